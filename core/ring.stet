@@ -1,0 +1,49 @@
+// First-in, first-out lines of numbered items, from which any item can leave in constant time.
+//
+// Many rings share one table of links, which has an entry for each item. So an item can be in only
+// one of those rings at a time, and joining one takes no memory.
+
+// Stands for no item, so a table has fewer entries than this.
+pub const nothing: u32 = 0xffff_ffff
+
+pub type Link { next: u32 = nothing, previous: u32 = nothing }
+
+// The last item is the one before the first, which keeps a ring down to four bytes.
+pub type Ring { pub readonly first: u32 = nothing }
+
+pub fn new_links(count: Size) -> List<Link> { List.filled(count, Link {}) }
+
+pub fn Ring.is_empty(self) -> Bool { @first == nothing }
+
+// Returns the item that follows one in this ring, or `nothing` after the last.
+pub fn Ring.after(self, links: [Link], item: u32) -> u32 {
+  next = links[item].next
+  if next == @first { nothing } else { next }
+}
+
+// Adds an item at the back. It mustn't be in a ring already.
+pub inline fn Ring.push(edit self, edit links: [Link], item: u32) {
+  if @is_empty() {
+    links[item] = Link { next: item, previous: item }
+    @first = item
+    return
+  }
+
+  last = links[@first].previous
+  links[item] = Link { next: @first, previous: last }
+  links[last].next = item
+  links[@first].previous = item
+}
+
+// Takes out an item, which has to be in this ring.
+pub inline fn Ring.remove(edit self, edit links: [Link], item: u32) {
+  Link { next, previous } = links[item]
+  if next == item {
+    @first = nothing
+    return
+  }
+
+  links[previous].next = next
+  links[next].previous = previous
+  if @first == item { @first = next }
+}
