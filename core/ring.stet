@@ -13,6 +13,8 @@ pub type Ring { pub readonly first: u32 = nothing }
 
 pub fn new_links(count: Size) -> List<Link> { List.filled(count, Link {}) }
 
+pub fn Ring.new() -> Ring { Ring {} }
+
 pub fn Ring.is_empty(self) -> Bool { @first == nothing }
 
 // Returns the item that follows one in this ring, or `nothing` after the last.

@@ -1,0 +1,40 @@
+// What tasks send to each other, and how a receiver says what it wants.
+
+// A message's type, whose meaning is up to the program. A set of kinds fits in a 32-bit mask.
+pub type Kind = u8 where it < 32
+
+// A higher number is more urgent. A set of priorities fits in a 32-bit bitmap.
+pub type Priority = u8 where it < 32
+
+pub data Message<Payload: Plain> { kind: Kind, priority: Priority, payload: Payload }
+
+// A set of kinds, with a bit for each.
+pub data Mask { bits: u32 }
+
+pub fn Mask.all() -> Mask {
+  claim every kind: Kind { result.has(kind) }
+
+  Mask { bits: 0xffff_ffff }
+}
+
+pub fn Mask.of(kinds: [Kind]) -> Mask {
+  var bits: u32 = 0
+  for kind in kinds { bits |= bit(kind) }
+  Mask { bits }
+}
+
+pub fn Mask.has(self, kind: Kind) -> Bool { (@bits & bit(kind)) != 0 }
+
+internal fn bit(position: u8) -> u32 {
+  require position < 32
+
+  u32(1) << position
+}
+
+// Returns the most urgent of the priorities whose bits are set.
+internal fn most_urgent(bitmap: u32) -> Priority {
+  require bitmap != 0
+  claim (bitmap >> result) == 1
+
+  Priority(31 - bitmap.leading_zeros())
+}

@@ -1,0 +1,99 @@
+// Holds the messages of all the mailboxes in one pool of slots, and finds the one that a receiver
+// should get without looking at the rest.
+//
+// Each mailbox has a lane for every pair of a priority and a kind, with the oldest message first.
+// Bitmaps say which lanes have anything in them.
+
+import ./message { Mask, Message, Priority, bit, most_urgent }
+import ./ring { Link, Ring, nothing }
+
+// `place` counts the messages that came before this one, so it tells apart those of one tick.
+pub data Entry<Payload: Plain> { message: Message<Payload>, mailbox: u32, place: Int }
+
+type Lanes {
+  busy_priorities: u32 = 0,
+  busy_kinds: [u32; 32] = [0; 32],               // For each priority.
+  rings: [[Ring; 32]; 32] = [[Ring(); 32]; 32],  // By priority, and then by kind.
+}
+
+pub type Store<Payload: Plain> {
+  pub readonly entries: List<Entry<Payload>>,
+  lanes: List<Lanes>,
+  links: List<Link>,
+  // A stack, so that the next message gets the slot that's likeliest to be in the cache.
+  free_slots: List<u32>,
+  free_count: Size,
+  next_place: Int = 0,
+}
+
+// `blank` fills the slots that aren't in use.
+pub fn Store.new(mailbox_count: Size, slot_count: Size, blank: Payload) -> Store<Payload> {
+  require slot_count <= nothing
+
+  unused = Entry { message: Message { kind: 0, priority: 0, payload: blank }, mailbox: 0, place: 0 }
+  Store {
+    entries: List.filled(slot_count, unused),
+    lanes: List.filled(mailbox_count, Lanes {}),
+    links: ring.new_links(slot_count),
+    free_slots: List.filled_by(slot_count, slot => u32(slot)),
+    free_count: slot_count,
+  }
+}
+
+// Puts a message behind its equals, and returns its slot. There has to be a free one.
+pub fn Store.add(edit self, mailbox: u32, message: Message<Payload>) -> u32 {
+  @free_count -= 1
+  slot = @free_slots[@free_count]
+  @entries[slot] = Entry { message, mailbox, place: @next_place }
+  @next_place += 1
+
+  edit lanes = @lanes[mailbox]
+  lanes.rings[message.priority][message.kind].push(edit @links, slot)
+  lanes.busy_kinds[message.priority] |= bit(message.kind)
+  lanes.busy_priorities |= bit(message.priority)
+  slot
+}
+
+// Frees a slot that's in use.
+pub fn Store.remove(edit self, slot: u32) {
+  Entry { message, mailbox, .. } = @entries[slot]
+  edit lanes = @lanes[mailbox]
+  edit lane = lanes.rings[message.priority][message.kind]
+  lane.remove(edit @links, slot)
+  if lane.is_empty() {
+    lanes.busy_kinds[message.priority] &= ~bit(message.kind)
+    if lanes.busy_kinds[message.priority] == 0 { lanes.busy_priorities &= ~bit(message.priority) }
+  }
+
+  @free_slots[@free_count] = slot
+  @free_count += 1
+}
+
+// Returns the slot of the most urgent message that matches, and of the oldest among equals. It
+// looks at no more than 32 bitmaps and 32 messages, however many there are.
+pub fn Store.select(self, mailbox: u32, mask: Mask) -> u32? {
+  lanes = @lanes[mailbox]
+  var priorities = lanes.busy_priorities
+  while priorities != 0 {
+    priority = most_urgent(priorities)
+    kinds = lanes.busy_kinds[priority] & mask.bits
+    if kinds != 0 { return @oldest_first(lanes.rings[priority], kinds) }
+    priorities ^= bit(priority)
+  }
+
+  none
+}
+
+// Returns the oldest of the messages at the front of some lanes, none of which is empty.
+fn Store.oldest_first(self, lanes: [Ring; 32], kinds: u32) -> u32 {
+  var oldest = nothing, oldest_place = Int.max_value(), rest = kinds
+  while rest != 0 {
+    slot = lanes[rest.trailing_zeros()].first
+    place = @entries[slot].place
+    oldest = if place < oldest_place { slot } else { oldest }
+    oldest_place = min(place, oldest_place)
+    rest &= rest - 1
+  }
+
+  oldest
+}

@@ -1,0 +1,43 @@
+import ./message { Kind }
+
+fn Store.put(edit self, mailbox: u32, kind: Kind, priority: Priority, payload: Payload) {
+  _ = @add(mailbox, Message { kind, priority, payload })
+}
+
+fn Store.drain(edit self, mailbox: u32, mask: Mask) -> List<Payload> {
+  var payloads = List<Payload>()
+  while @select(mailbox, mask) is some(slot) {
+    payloads.push(@entries[slot].message.payload)
+    @remove(slot)
+  }
+
+  payloads
+}
+
+test "the most urgent comes first, and then the oldest, whatever its kind" {
+  var store = Store<Int>.new(1, 5, 0)
+  store.put(0, kind: 31, priority: 0, payload: 1)
+  store.put(0, kind: 9, priority: 31, payload: 2)
+  store.put(0, kind: 0, priority: 0, payload: 3)
+  store.put(0, kind: 2, priority: 31, payload: 4)
+  store.put(0, kind: 31, priority: 0, payload: 5)
+  expect store.drain(0, Mask.all()) == [2, 4, 1, 3, 5]
+}
+
+test "other kinds and other mailboxes are passed over" {
+  var store = Store<Int>.new(2, 3, 0)
+  store.put(0, kind: 1, priority: 20, payload: 1)
+  store.put(1, kind: 2, priority: 20, payload: 2)
+  store.put(0, kind: 2, priority: 3, payload: 3)
+  expect store.drain(0, Mask.of([])) == []
+  expect store.drain(0, Mask.of([2, 7])) == [3]
+  expect store.drain(0, Mask.all()) == [1] and store.drain(1, Mask.all()) == [2]
+}
+
+test "each of the 1,024 lanes is kept apart, and its slot can be used again" {
+  var store = Store<Int>.new(1, 1024, 0)
+  for _ in 0..2 {
+    for n in 0..1024 { store.put(0, Kind(31 - n % 32), Priority(n / 32), n) }
+    expect store.drain(0, Mask.all()) == List.filled_by(1024, n => (31 - n / 32) * 32 + n % 32)
+  }
+}
