@@ -6,6 +6,9 @@ pub type Kind = u8 where it < 32
 // A higher number is more urgent. A set of priorities fits in a 32-bit bitmap.
 pub type Priority = u8 where it < 32
 
+// Messages of this priority and above are cues, and the rest are routine traffic.
+pub const lowest_cue: Priority = 16
+
 pub data Message<Payload: Plain> { kind: Kind, priority: Priority, payload: Payload }
 
 // A set of kinds, with a bit for each.

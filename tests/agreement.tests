@@ -1,0 +1,60 @@
+// Takes the same random steps in a kernel and in its plain version, and compares every answer.
+
+import random
+import ../mailboxes { Kernel, Kind, Limits, Mailbox, Mask, Message, Priority }
+import ./model { Model }
+
+// What a run draws its steps from. With few choices, steps often meet.
+type World { limits: List<Limits>, kinds: List<Kind>, priorities: List<Priority> }
+
+fn draw_world(edit rng: random.Rng, size: Int) -> World {
+  World {
+    limits: List.filled_by(1 + rng.below(2), _ => {
+      capacity = rng.below(size + 1)
+      Limits { capacity, cue_reserve: rng.below(capacity + 1) }
+    }),
+    kinds: List.filled_by(1 + rng.below(size), _ => Kind(rng.below(32))),
+    priorities: List.filled_by(1 + rng.below(size), _ => Priority(rng.below(32))),
+  }
+}
+
+fn pick<T: Plain>(edit rng: random.Rng, choices: [T]) -> T { choices[rng.below(choices.size)] }
+
+fn draw_message(edit rng: random.Rng, world: World, payload: Int) -> Message<Int> {
+  Message { kind: pick(edit rng, world.kinds), priority: pick(edit rng, world.priorities), payload }
+}
+
+fn draw_mask(edit rng: random.Rng, world: World) -> Mask {
+  match rng.below(4) {
+    0 => Mask.all()
+    1 => Mask { bits: u32(rng.below(1 << 32)) }
+    else => Mask.of([pick(edit rng, world.kinds)])
+  }
+}
+
+fn compare(seed: u64, size: Int, steps: Int) {
+  var rng = random.new(seed)
+  world = draw_world(edit rng, size)
+  var kernel = Kernel<Int>.new(world.limits, blank: -1), model = Model(world.limits)
+  for step in 0..steps {
+    mailbox = Mailbox(rng.below(world.limits.size))
+
+    // Senders and receivers take turns to be the busier, so that mailboxes both fill and empty.
+    send_chance = if step / (8 * size) % 2 == 0 { 7 } else { 3 }
+    if rng.below(10) < send_chance {
+      message = draw_message(edit rng, world, payload: step)
+      expect kernel.send(mailbox, message) == model.send(mailbox, message)
+    } else {
+      mask = draw_mask(edit rng, world)
+      expect kernel.receive(mailbox, mask) == model.receive(mailbox, mask)
+    }
+
+    for each in 0..world.limits.size {
+      expect kernel.counts(Mailbox(each)) == model.counts(Mailbox(each))
+    }
+  }
+}
+
+test "a small kernel agrees with the plain version" (seed: u64) { compare(seed, 4, steps: 300) }
+
+test "a larger kernel agrees with the plain version" (seed: u64) { compare(seed, 24, steps: 800) }

@@ -1,0 +1,56 @@
+// The plain version of a kernel. It keeps lists and searches them from the start, and it shares
+// only the types of the package.
+
+import ../mailboxes { Counts, Limits, Mailbox, Mask, Message, Received, Sent }
+
+type Letter { mailbox: Mailbox, message: Message<Int> }
+
+pub type Model {
+  limits: List<Limits>,
+  letters: List<Letter> = [],  // Oldest first.
+  totals: List<Counts>,
+}
+
+pub fn Model.new(limits: [Limits]) -> Model { Model { limits, totals: limits.map(_ => Counts {}) } }
+
+fn is_cue(message: Message<Int>) -> Bool { message.priority >= 16 }
+
+fn matches(mask: Mask, message: Message<Int>) -> Bool { (mask.bits >> message.kind) % 2 == 1 }
+
+pub fn Model.counts(self, mailbox: Mailbox) -> Counts {
+  queued = @letters.filter(letter => letter.mailbox == mailbox)
+  routine = queued.count(letter => not is_cue(letter.message))
+  Counts { ..@totals[mailbox], queued: queued.size, routine }
+}
+
+fn Model.has_room(self, mailbox: Mailbox, message: Message<Int>) -> Bool {
+  Counts { queued, routine, .. } = @counts(mailbox)
+  free = @limits[mailbox].capacity - queued
+  kept_for_cues = max(@limits[mailbox].cue_reserve - (queued - routine), 0)
+  if is_cue(message) { free > 0 } else { free > kept_for_cues }
+}
+
+// Returns the position of the most urgent letter that passes a test, and the first among equals.
+fn Model.best(self, passes: fn(Letter) -> Bool) -> Size? {
+  for priority in reverse 0..32 {
+    at = @letters.find_where(letter => letter.message.priority == priority and passes(letter))
+    if at is not none { return at }
+  }
+
+  none
+}
+
+pub fn Model.send(edit self, mailbox: Mailbox, message: Message<Int>) -> Sent {
+  if not @has_room(mailbox, message) { return :full }
+  @letters.push(Letter { mailbox, message })
+  @totals[mailbox].accepted += 1
+  :queued
+}
+
+pub fn Model.receive(edit self, mailbox: Mailbox, mask: Mask) -> Received<Int> {
+  at = @best(letter => letter.mailbox == mailbox and matches(mask, letter.message))
+    else return :empty
+
+  @totals[mailbox].received += 1
+  :message(@letters.remove(at).message)
+}
