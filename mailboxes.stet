@@ -1,4 +1,5 @@
-// Message queues for a kernel, with priorities and receiving by kind, in fixed storage.
+// Message queues for a kernel, with priorities, receiving by kind and replaceable updates, in
+// fixed storage.
 
 pub module
 
@@ -20,7 +21,10 @@ pub const lowest_cue: Priority = message.lowest_cue
 // A mailbox's position in the list that its kernel was made from.
 pub type Mailbox = u32
 
-pub type Sent = queued | full
+pub type Sent =
+  | queued
+  | replaced  // It's queued, in place of an older version.
+  | full
 
 pub type Received<Payload: Plain> = message(Message<Payload>) | empty
 
@@ -48,7 +52,7 @@ pub fn Kernel.new(mailboxes: [Limits], blank: Payload) -> Kernel<Payload> fails 
 
 pub fn Kernel.counts(self, mailbox: Mailbox) -> Counts {
   require mailbox < @mailbox_count()
-  claim result.accepted == result.received + result.queued
+  claim result.accepted == result.received + result.replaced + result.queued
 
   @rooms[mailbox].counts
 }
@@ -56,13 +60,42 @@ pub fn Kernel.counts(self, mailbox: Mailbox) -> Counts {
 pub fn Kernel.mailbox_count(self) -> Size { @rooms.size }
 
 pub fn Kernel.send(edit self, mailbox: Mailbox, message: Message<Payload>) -> Sent {
-  require mailbox < @mailbox_count()
   claim never allocates
 
+  @send_reporting(mailbox, message, _ => {})
+}
+
+// Like `send`, and passes on each message that's replaced, for a caller who has to log it or free
+// a buffer that it names.
+pub fn Kernel.send_reporting(
+  edit self,
+  mailbox: Mailbox,
+  message: Message<Payload>,
+  on_replaced: fn(Message<Payload>),
+) -> Sent {
+  require mailbox < @mailbox_count()
+
+  // Versions are found from the least urgent up, so one of the same priority is the last.
+  var has_replaced = false
+  while @store.find_replaceable(mailbox, message, _ => true) is some(slot) {
+    older = @store.entries[slot].message
+    @rooms[mailbox].replace(older.priority)
+    on_replaced(older)
+    has_replaced = true
+    if older.priority == message.priority {
+      @rooms[mailbox].accept(message.priority)
+      @store.overwrite(slot, message.payload)
+      return :replaced
+    }
+
+    @store.remove(slot)
+  }
+
+  // A message always fits in the room that a less urgent one has left.
   if not @rooms[mailbox].fits(message.priority) { return :full }
   @rooms[mailbox].accept(message.priority)
   _ = @store.add(mailbox, message)
-  :queued
+  if has_replaced { :replaced } else { :queued }
 }
 
 // Takes the most urgent message whose kind is in the mask, and the oldest among equals.

@@ -11,6 +11,10 @@ fn kernel_with(capacity: Size, cue_reserve: Size = 0) -> Kernel<Int> {
 fn cue(payload: Int) -> Message<Int> { Message { kind: go, priority: lowest_cue, payload } }
 fn report(payload: Int) -> Message<Int> { Message { kind: status, priority: 0, payload } }
 
+fn level(key: u32, payload: Int, priority: Priority = 8) -> Message<Int> {
+  Message { kind: fader, priority, payload, key }
+}
+
 fn drain(edit kernel: Kernel<Int>, mask: Mask = Mask.all()) -> List<Int> {
   var payloads = List<Int>()
   while kernel.receive(desk, mask) is :message(message) { payloads.push(message.payload) }
@@ -43,4 +47,41 @@ test "cues use the reserve first, and then any other room" {
 test "a kernel with more slots than can be numbered is refused" {
   half = Limits { capacity: 1 << 31 }
   expect Kernel<Int>.new([half, half], blank: 0) fails TooLarge {}
+}
+
+test "a new fader value takes the old one's place, even in a full mailbox" {
+  var kernel = kernel_with(capacity: 2)
+  expect kernel.send(desk, level(1, 10)) == :queued and kernel.send(desk, level(2, 20)) == :queued
+  expect kernel.send(desk, level(1, 11)) == :replaced and kernel.send(desk, level(3, 30)) == :full
+  expect drain(edit kernel) == [11, 20]
+  expect kernel.counts(desk) == Counts { accepted: 3, received: 2, replaced: 1 }
+}
+
+test "a message with no key, or of another kind, is never overwritten" {
+  var kernel = kernel_with(capacity: 4)
+  unmarked = Message { ..level(0, 1), key: none }
+  for message in [unmarked, level(0, 2), Message { ..level(0, 3), kind: status }, unmarked] {
+    expect kernel.send(desk, message) == :queued
+  }
+
+  expect drain(edit kernel) == [1, 2, 3, 1]
+}
+
+test "a routine update leaves an urgent version alone, and can't have its room" {
+  var kernel = kernel_with(capacity: 2, cue_reserve: 1)
+  _ = kernel.send(desk, level(1, 10, lowest_cue))
+  _ = kernel.send(desk, report(5))
+  expect kernel.send(desk, level(1, 11)) == :full
+  expect drain(edit kernel, Mask.of([status])) == [5]
+  expect kernel.send(desk, level(1, 11)) == :queued
+  expect drain(edit kernel) == [10, 11]
+}
+
+test "an urgent update replaces every less urgent version, and says which" {
+  var kernel = kernel_with(capacity: 3), replaced = List<Int>()
+  for message in [level(1, 10, 8), level(1, 11, 4), cue(1)] { _ = kernel.send(desk, message) }
+  sent =
+    kernel.send_reporting(desk, level(1, 12, lowest_cue), older => replaced.push(older.payload))
+  expect sent == :replaced and replaced == [11, 10]
+  expect drain(edit kernel) == [1, 12]
 }

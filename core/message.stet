@@ -9,7 +9,14 @@ pub type Priority = u8 where it < 32
 // Messages of this priority and above are cues, and the rest are routine traffic.
 pub const lowest_cue: Priority = 16
 
-pub data Message<Payload: Plain> { kind: Kind, priority: Priority, payload: Payload }
+// A key, such as a fader's number, marks a message as replaceable. Messages with the same kind and
+// key are versions of one value, and a newer one replaces those that are no more urgent than it is.
+pub data Message<Payload: Plain> {
+  kind: Kind,
+  priority: Priority,
+  payload: Payload,
+  key: u32? = none,
+}
 
 // A set of kinds, with a bit for each.
 pub data Mask { bits: u32 }

@@ -7,10 +7,16 @@ import ./message { Priority, lowest_cue }
 pub data Limits { capacity: Size, cue_reserve: Size = 0 } where cue_reserve <= capacity
 
 // `routine` is how many of those queued aren't cues.
-pub data Counts { accepted: Size = 0, received: Size = 0, queued: Size = 0, routine: Size = 0 }
+pub data Counts {
+  accepted: Size = 0,
+  received: Size = 0,
+  replaced: Size = 0,
+  queued: Size = 0,
+  routine: Size = 0,
+}
 
 pub type Room { pub readonly limits: Limits, pub readonly counts: Counts }
-  claim @counts.accepted == @counts.received + @counts.queued
+  claim @counts.accepted == @counts.received + @counts.replaced + @counts.queued
   claim @counts.routine <= @counts.queued <= @limits.capacity
   claim @counts.routine <= @limits.capacity - @limits.cue_reserve
 
@@ -47,6 +53,15 @@ pub fn Room.deliver(edit self, priority: Priority) {
   require @has_queued(priority)
 
   @counts.received += 1
+  @counts.queued -= 1
+  @counts.routine -= Int(priority < lowest_cue)
+}
+
+// Counts a queued message that's dropped for a newer version.
+pub fn Room.replace(edit self, priority: Priority) {
+  require @has_queued(priority)
+
+  @counts.replaced += 1
   @counts.queued -= 1
   @counts.routine -= Int(priority < lowest_cue)
 }

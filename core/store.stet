@@ -2,9 +2,9 @@
 // should get without looking at the rest.
 //
 // Each mailbox has a lane for every pair of a priority and a kind, with the oldest message first.
-// Bitmaps say which lanes have anything in them.
+// Bitmaps say which lanes have anything in them, and a hash table finds replaceable messages.
 
-import ./message { Mask, Message, Priority, bit, most_urgent }
+import ./message { Kind, Mask, Message, Priority, bit, most_urgent }
 import ./ring { Link, Ring, nothing }
 
 // `place` counts the messages that came before this one, so it tells apart those of one tick.
@@ -20,6 +20,10 @@ pub type Store<Payload: Plain> {
   pub readonly entries: List<Entry<Payload>>,
   lanes: List<Lanes>,
   links: List<Link>,
+  // Each bucket starts a chain of replaceable messages, with the newest first.
+  buckets: List<u32>,
+  chain_links: List<u32>,
+  hash_shift: Int,
   // A stack, so that the next message gets the slot that's likeliest to be in the cache.
   free_slots: List<u32>,
   free_count: Size,
@@ -31,10 +35,14 @@ pub fn Store.new(mailbox_count: Size, slot_count: Size, blank: Payload) -> Store
   require slot_count <= nothing
 
   unused = Entry { message: Message { kind: 0, priority: 0, payload: blank }, mailbox: 0, place: 0 }
+  bucket_bits = slot_count.bit_width() + 1  // At least half of the buckets are always empty.
   Store {
     entries: List.filled(slot_count, unused),
     lanes: List.filled(mailbox_count, Lanes {}),
     links: ring.new_links(slot_count),
+    buckets: List.filled(1 << bucket_bits, nothing),
+    chain_links: List.filled(slot_count, nothing),
+    hash_shift: 64 - bucket_bits,
     free_slots: List.filled_by(slot_count, slot => u32(slot)),
     free_count: slot_count,
   }
@@ -51,6 +59,13 @@ pub fn Store.add(edit self, mailbox: u32, message: Message<Payload>) -> u32 {
   lanes.rings[message.priority][message.kind].push(edit @links, slot)
   lanes.busy_kinds[message.priority] |= bit(message.kind)
   lanes.busy_priorities |= bit(message.priority)
+
+  if message.key is some(key) {
+    bucket = @bucket_of(mailbox, message.kind, key)
+    @chain_links[slot] = @buckets[bucket]
+    @buckets[bucket] = slot
+  }
+
   slot
 }
 
@@ -65,8 +80,14 @@ pub fn Store.remove(edit self, slot: u32) {
     if lanes.busy_kinds[message.priority] == 0 { lanes.busy_priorities &= ~bit(message.priority) }
   }
 
+  if message.key is some(key) { @unchain(@bucket_of(mailbox, message.kind, key), slot) }
   @free_slots[@free_count] = slot
   @free_count += 1
+}
+
+// Gives a replaceable message a new payload, and leaves it where it is in its lane.
+pub fn Store.overwrite(edit self, slot: u32, payload: Payload) {
+  @entries[slot].message.payload = payload
 }
 
 // Returns the slot of the most urgent message that matches, and of the oldest among equals. It
@@ -96,4 +117,50 @@ fn Store.oldest_first(self, lanes: [Ring; 32], kinds: u32) -> u32 {
   }
 
   oldest
+}
+
+// Returns the slot of the newest message that `newer` may replace, among those that pass a test.
+pub fn Store.find_replaceable(
+  self,
+  mailbox: u32,
+  newer: Message<Payload>,
+  passes: fn(Entry<Payload>) -> Bool,
+) -> u32? {
+  claim if result is some(slot) {
+    @entries.get(slot) is some(entry)
+      and entry.mailbox == mailbox
+      and entry.message.key is not none
+      and entry.message.key == newer.key
+      and entry.message.kind == newer.kind
+      and entry.message.priority <= newer.priority
+  }
+
+  key = try newer.key
+  var slot = @buckets[@bucket_of(mailbox, newer.kind, key)]
+  while slot != nothing {
+    entry = @entries[slot]
+    older = entry.message
+    is_version = older.key == key and older.kind == newer.kind and entry.mailbox == mailbox
+    if is_version and older.priority <= newer.priority and passes(entry) { return slot }
+    slot = @chain_links[slot]
+  }
+
+  none
+}
+
+// Multiplying by 2^64 over the golden ratio spreads runs of keys, such as fader numbers, evenly.
+fn Store.bucket_of(self, mailbox: u32, kind: Kind, key: u32) -> Int {
+  packed = (u64(mailbox) <<% 37) | (u64(kind) << 32) | u64(key)
+  Int((packed *% 0x9e37_79b9_7f4a_7c15) >> @hash_shift)
+}
+
+fn Store.unchain(edit self, bucket: Int, slot: u32) {
+  if @buckets[bucket] == slot {
+    @buckets[bucket] = @chain_links[slot]
+    return
+  }
+
+  var before = @buckets[bucket]
+  while @chain_links[before] != slot { before = @chain_links[before] }
+  @chain_links[before] = @chain_links[slot]
 }

@@ -1,5 +1,3 @@
-import ./message { Kind }
-
 fn Store.put(edit self, mailbox: u32, kind: Kind, priority: Priority, payload: Payload) {
   _ = @add(mailbox, Message { kind, priority, payload })
 }
@@ -39,5 +37,18 @@ test "each of the 1,024 lanes is kept apart, and its slot can be used again" {
   for _ in 0..2 {
     for n in 0..1024 { store.put(0, Kind(31 - n % 32), Priority(n / 32), n) }
     expect store.drain(0, Mask.all()) == List.filled_by(1024, n => (31 - n / 32) * 32 + n % 32)
+  }
+}
+
+test "keys that share a bucket are kept apart, whichever leaves" {
+  var store = Store<Int>.new(1, 3, 0)
+  keys = List.filled_by(100, n => u32(n)).filter(key => store.bucket_of(0, 0, key) == 0)
+  updates = keys[..3].map(key => Message { kind: 0, priority: 0, payload: 0, key })
+  slots = updates.map(update => store.add(0, update))
+  gone = each(0..3)
+  store.remove(slots[gone])
+  for at, update in updates {
+    expected: u32? = if at == gone { none } else { slots[at] }
+    expect store.find_replaceable(0, update, _ => true) == expected
   }
 }

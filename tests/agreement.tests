@@ -5,7 +5,7 @@ import ../mailboxes { Kernel, Kind, Limits, Mailbox, Mask, Message, Priority }
 import ./model { Model }
 
 // What a run draws its steps from. With few choices, steps often meet.
-type World { limits: List<Limits>, kinds: List<Kind>, priorities: List<Priority> }
+type World { limits: List<Limits>, kinds: List<Kind>, priorities: List<Priority>, keys: List<u32> }
 
 fn draw_world(edit rng: random.Rng, size: Int) -> World {
   World {
@@ -15,13 +15,19 @@ fn draw_world(edit rng: random.Rng, size: Int) -> World {
     }),
     kinds: List.filled_by(1 + rng.below(size), _ => Kind(rng.below(32))),
     priorities: List.filled_by(1 + rng.below(size), _ => Priority(rng.below(32))),
+    keys: List.filled_by(1 + rng.below(3), _ => u32(rng.below(1 << 32))),
   }
 }
 
 fn pick<T: Plain>(edit rng: random.Rng, choices: [T]) -> T { choices[rng.below(choices.size)] }
 
 fn draw_message(edit rng: random.Rng, world: World, payload: Int) -> Message<Int> {
-  Message { kind: pick(edit rng, world.kinds), priority: pick(edit rng, world.priorities), payload }
+  Message {
+    kind: pick(edit rng, world.kinds),
+    priority: pick(edit rng, world.priorities),
+    payload,
+    key: if rng.below(3) == 0 { none } else { pick(edit rng, world.keys) },
+  }
 }
 
 fn draw_mask(edit rng: random.Rng, world: World) -> Mask {
@@ -43,7 +49,10 @@ fn compare(seed: u64, size: Int, steps: Int) {
     send_chance = if step / (8 * size) % 2 == 0 { 7 } else { 3 }
     if rng.below(10) < send_chance {
       message = draw_message(edit rng, world, payload: step)
-      expect kernel.send(mailbox, message) == model.send(mailbox, message)
+      var replaced = List<Message<Int>>()
+      sent = kernel.send_reporting(mailbox, message, older => replaced.push(older))
+      expect sent == model.send(mailbox, message)
+      expect replaced == replace(edit model.replaced, [])
     } else {
       mask = draw_mask(edit rng, world)
       expect kernel.receive(mailbox, mask) == model.receive(mailbox, mask)

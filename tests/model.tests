@@ -9,6 +9,7 @@ pub type Model {
   limits: List<Limits>,
   letters: List<Letter> = [],  // Oldest first.
   totals: List<Counts>,
+  pub replaced: List<Message<Int>> = [],
 }
 
 pub fn Model.new(limits: [Limits]) -> Model { Model { limits, totals: limits.map(_ => Counts {}) } }
@@ -16,6 +17,14 @@ pub fn Model.new(limits: [Limits]) -> Model { Model { limits, totals: limits.map
 fn is_cue(message: Message<Int>) -> Bool { message.priority >= 16 }
 
 fn matches(mask: Mask, message: Message<Int>) -> Bool { (mask.bits >> message.kind) % 2 == 1 }
+
+fn is_outdated_by(letter: Letter, mailbox: Mailbox, newer: Message<Int>) -> Bool {
+  older = letter.message
+  letter.mailbox == mailbox
+    and older.key is not none
+    and (older.kind, older.key) == (newer.kind, newer.key)
+    and older.priority <= newer.priority
+}
 
 pub fn Model.counts(self, mailbox: Mailbox) -> Counts {
   queued = @letters.filter(letter => letter.mailbox == mailbox)
@@ -41,10 +50,21 @@ fn Model.best(self, passes: fn(Letter) -> Bool) -> Size? {
 }
 
 pub fn Model.send(edit self, mailbox: Mailbox, message: Message<Int>) -> Sent {
-  if not @has_room(mailbox, message) { return :full }
-  @letters.push(Letter { mailbox, message })
+  is_replacement = @letters.any(letter => is_outdated_by(letter, mailbox, message))
+  if not is_replacement and not @has_room(mailbox, message) { return :full }
+
+  var position: Size? = none
+  for at in reverse 0..@letters.size {
+    if not is_outdated_by(@letters[at], mailbox, message) { continue }
+    older = @letters.remove(at)
+    @replaced.push(older.message)
+    @totals[mailbox].replaced += 1
+    if older.message.priority == message.priority { position = at }
+  }
+
+  @letters.insert(position else @letters.size, Letter { mailbox, message })
   @totals[mailbox].accepted += 1
-  :queued
+  if is_replacement { :replaced } else { :queued }
 }
 
 pub fn Model.receive(edit self, mailbox: Mailbox, mask: Mask) -> Received<Int> {
