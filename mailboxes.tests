@@ -5,7 +5,7 @@ const fader: Kind = 1
 const status: Kind = 2
 
 fn kernel_with(capacity: Size, cue_reserve: Size = 0) -> Kernel<Int> {
-  Kernel.new([Limits { capacity, cue_reserve }], blank: 0)
+  Kernel.new([Limits { capacity, cue_reserve }], task_count: 4, blank: 0)
 }
 
 fn cue(payload: Int) -> Message<Int> { Message { kind: go, priority: lowest_cue, payload } }
@@ -19,6 +19,12 @@ fn drain(edit kernel: Kernel<Int>, mask: Mask = Mask.all()) -> List<Int> {
   var payloads = List<Int>()
   while kernel.receive(desk, mask) is :message(message) { payloads.push(message.payload) }
   payloads
+}
+
+fn wakeups(edit kernel: Kernel<Int>) -> List<(Task, Outcome<Int>)> {
+  var woken = List<(Task, Outcome<Int>)>()
+  while kernel.next_woken() is some(wakeup) { woken.push((wakeup.task, wakeup.outcome)) }
+  woken
 }
 
 test "a cue overtakes reports, unless the receiver asks only for reports" {
@@ -46,7 +52,7 @@ test "cues use the reserve first, and then any other room" {
 
 test "a kernel with more slots than can be numbered is refused" {
   half = Limits { capacity: 1 << 31 }
-  expect Kernel<Int>.new([half, half], blank: 0) fails TooLarge {}
+  expect Kernel<Int>.new([half, half], task_count: 0, blank: 0) fails TooLarge {}
 }
 
 test "a new fader value takes the old one's place, even in a full mailbox" {
@@ -84,4 +90,26 @@ test "an urgent update replaces every less urgent version, and says which" {
     kernel.send_reporting(desk, level(1, 12, lowest_cue), older => replaced.push(older.payload))
   expect sent == :replaced and replaced == [11, 10]
   expect drain(edit kernel) == [1, 12]
+}
+
+test "the longest sleeper that matches gets a message directly, though the mailbox is full" {
+  var kernel = kernel_with(capacity: 1)
+  _ = kernel.send(desk, report(1))
+  expect kernel.receive(desk, Mask.of([fader]), :forever(0)) == :blocked
+  expect kernel.receive(desk, Mask.of([go]), :forever(2)) == :blocked
+  expect kernel.receive(desk, Mask.of([go, fader]), :forever(1)) == :blocked
+  expect kernel.send(desk, cue(2)) == :handed_to(2) and kernel.send(desk, cue(3)) == :handed_to(1)
+  expect kernel.send(desk, cue(4)) == :full
+  expect not kernel.is_running(2)
+  expect wakeups(edit kernel) == [(2, :received(cue(2))), (1, :received(cue(3)))]
+  expect kernel.is_running(2) and not kernel.is_running(0)
+  expect kernel.counts(desk) == Counts { accepted: 3, received: 2, queued: 1, routine: 1 }
+}
+
+test "a value that's been handed over isn't replaced, even before its task runs" {
+  var kernel = kernel_with(capacity: 1)
+  _ = kernel.receive(desk, Mask.all(), :forever(0))
+  expect kernel.send(desk, level(1, 10)) == :handed_to(0)
+  expect kernel.send(desk, level(1, 11)) == :queued
+  expect wakeups(edit kernel) == [(0, :received(level(1, 10)))] and drain(edit kernel) == [11]
 }

@@ -57,6 +57,12 @@ pub fn Room.deliver(edit self, priority: Priority) {
   @counts.routine -= Int(priority < lowest_cue)
 }
 
+// Counts a message that goes straight from its sender to a receiver, and so needs no room.
+pub fn Room.hand_over(edit self) {
+  @counts.accepted += 1
+  @counts.received += 1
+}
+
 // Counts a queued message that's dropped for a newer version.
 pub fn Room.replace(edit self, priority: Priority) {
   require @has_queued(priority)

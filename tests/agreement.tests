@@ -1,11 +1,17 @@
 // Takes the same random steps in a kernel and in its plain version, and compares every answer.
 
 import random
-import ../mailboxes { Kernel, Kind, Limits, Mailbox, Mask, Message, Priority }
+import ../mailboxes { Kernel, Kind, Limits, Mailbox, Mask, Message, Priority, Task, Wait }
 import ./model { Model }
 
 // What a run draws its steps from. With few choices, steps often meet.
-type World { limits: List<Limits>, kinds: List<Kind>, priorities: List<Priority>, keys: List<u32> }
+type World {
+  limits: List<Limits>,
+  task_count: Size,
+  kinds: List<Kind>,
+  priorities: List<Priority>,
+  keys: List<u32>,
+}
 
 fn draw_world(edit rng: random.Rng, size: Int) -> World {
   World {
@@ -13,6 +19,7 @@ fn draw_world(edit rng: random.Rng, size: Int) -> World {
       capacity = rng.below(size + 1)
       Limits { capacity, cue_reserve: rng.below(capacity + 1) }
     }),
+    task_count: 1 + rng.below(2 * size),
     kinds: List.filled_by(1 + rng.below(size), _ => Kind(rng.below(32))),
     priorities: List.filled_by(1 + rng.below(size), _ => Priority(rng.below(32))),
     keys: List.filled_by(1 + rng.below(3), _ => u32(rng.below(1 << 32))),
@@ -38,12 +45,20 @@ fn draw_mask(edit rng: random.Rng, world: World) -> Mask {
   }
 }
 
+fn draw_wait(edit rng: random.Rng, model: Model, task: Task) -> Wait {
+  if not model.is_running(task) or rng.below(3) == 0 { :no_wait } else { :forever(task) }
+}
+
 fn compare(seed: u64, size: Int, steps: Int) {
   var rng = random.new(seed)
   world = draw_world(edit rng, size)
-  var kernel = Kernel<Int>.new(world.limits, blank: -1), model = Model(world.limits)
+  var kernel = Kernel<Int>.new(world.limits, world.task_count, blank: -1)
+  var model = Model(world.limits)
   for step in 0..steps {
     mailbox = Mailbox(rng.below(world.limits.size))
+    task = Task(rng.below(world.task_count))
+    expect kernel.is_running(task) == model.is_running(task)
+    wait = draw_wait(edit rng, model, task)
 
     // Senders and receivers take turns to be the busier, so that mailboxes both fill and empty.
     send_chance = if step / (8 * size) % 2 == 0 { 7 } else { 3 }
@@ -55,8 +70,11 @@ fn compare(seed: u64, size: Int, steps: Int) {
       expect replaced == replace(edit model.replaced, [])
     } else {
       mask = draw_mask(edit rng, world)
-      expect kernel.receive(mailbox, mask) == model.receive(mailbox, mask)
+      expect kernel.receive(mailbox, mask, wait) == model.receive(mailbox, mask, wait)
     }
+
+    // A scheduler may leave several wakeups uncollected for a while.
+    for _ in 0..rng.below(3) { expect kernel.next_woken() == model.next_woken() }
 
     for each in 0..world.limits.size {
       expect kernel.counts(Mailbox(each)) == model.counts(Mailbox(each))

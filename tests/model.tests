@@ -1,13 +1,18 @@
 // The plain version of a kernel. It keeps lists and searches them from the start, and it shares
 // only the types of the package.
 
-import ../mailboxes { Counts, Limits, Mailbox, Mask, Message, Received, Sent }
+import ../mailboxes {
+  Counts, Limits, Mailbox, Mask, Message, Outcome, Received, Sent, Task, Wait, Wakeup,
+}
 
 type Letter { mailbox: Mailbox, message: Message<Int> }
+type Sleeper { task: Task, mailbox: Mailbox, mask: Mask }
 
 pub type Model {
   limits: List<Limits>,
-  letters: List<Letter> = [],  // Oldest first.
+  letters: List<Letter> = [],    // Oldest first.
+  sleepers: List<Sleeper> = [],  // Oldest first.
+  woken: List<Wakeup<Int>> = [],
   totals: List<Counts>,
   pub replaced: List<Message<Int>> = [],
 }
@@ -50,6 +55,14 @@ fn Model.best(self, passes: fn(Letter) -> Bool) -> Size? {
 }
 
 pub fn Model.send(edit self, mailbox: Mailbox, message: Message<Int>) -> Sent {
+  wanting = @sleepers.first_where(each => each.mailbox == mailbox and matches(each.mask, message))
+  if wanting?.task is some(task) {
+    @totals[mailbox].accepted += 1
+    @totals[mailbox].received += 1
+    @wake(task, :received(message))
+    return :handed_to(task)
+  }
+
   is_replacement = @letters.any(letter => is_outdated_by(letter, mailbox, message))
   if not is_replacement and not @has_room(mailbox, message) { return :full }
 
@@ -67,10 +80,26 @@ pub fn Model.send(edit self, mailbox: Mailbox, message: Message<Int>) -> Sent {
   if is_replacement { :replaced } else { :queued }
 }
 
-pub fn Model.receive(edit self, mailbox: Mailbox, mask: Mask) -> Received<Int> {
-  at = @best(letter => letter.mailbox == mailbox and matches(mask, letter.message))
-    else return :empty
+pub fn Model.receive(edit self, mailbox: Mailbox, mask: Mask, wait: Wait) -> Received<Int> {
+  at = @best(letter => letter.mailbox == mailbox and matches(mask, letter.message)) else {
+    :forever(task) = wait else return :empty
+    @sleepers.push(Sleeper { task, mailbox, mask })
+    return :blocked
+  }
 
   @totals[mailbox].received += 1
   :message(@letters.remove(at).message)
+}
+
+fn Model.wake(edit self, task: Task, outcome: Outcome<Int>) {
+  @sleepers.retain(sleeper => sleeper.task != task)
+  @woken.push(Wakeup { task, outcome })
+}
+
+pub fn Model.next_woken(edit self) -> Wakeup<Int>? {
+  if @woken.is_empty() { none } else { @woken.remove(0) }
+}
+
+pub fn Model.is_running(self, task: Task) -> Bool {
+  not @sleepers.any(sleeper => sleeper.task == task) and not @woken.any(each => each.task == task)
 }

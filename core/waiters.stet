@@ -1,0 +1,85 @@
+// Keeps track of what each task is waiting for, and of those that are ready to run again.
+
+import ./message { Kind, Mask, Message }
+import ./ring { Link, Ring, nothing }
+
+// Tasks are numbered from 0.
+pub type Task = u32
+
+// How a wait ended.
+pub type Outcome<Payload: Plain> = received(Message<Payload>)
+
+pub data Wakeup<Payload: Plain> { task: Task, outcome: Outcome<Payload> }
+
+// `receiving` has the mailbox that the task sleeps on.
+pub type State<Payload: Plain> = running | receiving(u32, Mask) | woken(Outcome<Payload>)
+
+// The receivers that sleep on one mailbox, in the order they came. `wanted` has every kind that one
+// of them wants. It may have more, until a search for one of those finds nobody.
+type Sleepers { ring: Ring = Ring(), wanted: Mask = Mask { bits: 0 } }
+
+pub type Waiters<Payload: Plain> {
+  pub readonly states: List<State<Payload>>,
+  sleepers: List<Sleepers>,
+  woken: Ring = Ring(),
+  links: List<Link>,  // For `sleepers` and `woken`, since no task is in both.
+}
+
+pub fn Waiters.new(mailbox_count: Size, task_count: Size) -> Waiters<Payload> {
+  require task_count <= nothing
+
+  Waiters {
+    states: List.filled(task_count, State<Payload>.running),
+    sleepers: List.filled(mailbox_count, Sleepers {}),
+    links: ring.new_links(task_count),
+  }
+}
+
+// Puts a running task to sleep until a message comes.
+pub fn Waiters.sleep(edit self, task: Task, mailbox: u32, mask: Mask) {
+  @states[task] = :receiving(mailbox, mask)
+  edit sleepers = @sleepers[mailbox]
+  sleepers.ring.push(edit @links, task)
+  sleepers.wanted.bits |= mask.bits
+}
+
+// Returns the task that has slept the longest of those that want this kind from this mailbox.
+pub inline fn Waiters.find_sleeper(edit self, mailbox: u32, kind: Kind) -> Task? {
+  claim if result is some(task) {
+    @states.get(task) is some(:receiving(_, mask)) and mask.has(kind)
+  }
+
+  edit sleepers = @sleepers[mailbox]
+  if not sleepers.wanted.has(kind) { return none }
+
+  var task = sleepers.ring.first, still_wanted: u32 = 0
+  while task != nothing {
+    :receiving(_, mask) = @states[task] else panic("every sleeper is receiving")
+    if mask.has(kind) { return task }
+    still_wanted |= mask.bits
+    task = sleepers.ring.after(@links, task)
+  }
+
+  sleepers.wanted = Mask { bits: still_wanted }
+  none
+}
+
+// Ends a task's wait, and keeps the outcome until `next_woken` reports it.
+pub fn Waiters.wake(edit self, task: Task, outcome: Outcome<Payload>) {
+  match @states[task] {
+    :receiving(mailbox, _) => @sleepers[mailbox].ring.remove(edit @links, task)
+    :running | :woken(_) => panic("only a waiting task is woken")
+  }
+
+  @states[task] = :woken(outcome)
+  @woken.push(edit @links, task)
+}
+
+pub fn Waiters.next_woken(edit self) -> Wakeup<Payload>? {
+  if @woken.is_empty() { return none }
+  task = @woken.first
+  :woken(outcome) = @states[task] else panic("every task in that ring was woken")
+  @woken.remove(edit @links, task)
+  @states[task] = :running
+  Wakeup { task, outcome }
+}
