@@ -9,7 +9,7 @@ pub module
 import ./core/message
 import ./core/ring { nothing }
 import ./core/room { Room }
-import ./core/store { Store }
+import ./core/store { Entry, Store }
 import ./core/waiters { Waiters }
 
 pub type Kind = message.Kind
@@ -35,6 +35,7 @@ pub type Sent =
   | queued
   | replaced         // It's queued, in place of an older version.
   | handed_to(Task)  // A sleeping receiver has it, and has been woken.
+  | blocked          // There's no room yet, so the task has to wait.
   | full
 
 pub type Received<Payload: Plain> = message(Message<Payload>) | empty | blocked
@@ -58,13 +59,12 @@ pub type Kernel<Payload: Plain> {
 // unused slots, and is never delivered.
 pub fn Kernel.new(mailboxes: [Limits], task_count: Size, blank: Payload) -> Kernel<Payload>
     fails TooLarge {
-  var slot_count = 0
+  var slot_count: Int = task_count  // Each task may be blocked with a message.
   for limits in mailboxes {
-    slot_count += limits.capacity
-    if slot_count > nothing { fail TooLarge {} }
+    slot_count = slot_count.checked_add(limits.capacity) else fail TooLarge {}
   }
 
-  if mailboxes.size > nothing or task_count > nothing { fail TooLarge {} }
+  if mailboxes.size > nothing or slot_count > nothing { fail TooLarge {} }
   Kernel {
     rooms: mailboxes.map(Room.new),
     store: Store.new(mailboxes.size, slot_count, blank),
@@ -87,21 +87,29 @@ pub fn Kernel.task_count(self) -> Size { @waiters.states.size }
 // `next_woken` reports it.
 pub fn Kernel.is_running(self, task: Task) -> Bool { @waiters.states.get(task) is some(:running) }
 
-pub fn Kernel.send(edit self, mailbox: Mailbox, message: Message<Payload>) -> Sent {
+// Hands a message to a sleeping receiver if one matches, and otherwise queues it.
+pub fn Kernel.send(
+  edit self,
+  mailbox: Mailbox,
+  message: Message<Payload>,
+  wait: Wait = :no_wait,
+) -> Sent {
+  require mailbox < @mailbox_count(), @allows(wait)
   claim never allocates
 
-  @send_reporting(mailbox, message, _ => {})
+  @send_reporting(mailbox, message, wait, _ => {})
 }
 
-// Like `send`, and passes on each message that's replaced, for a caller who has to log it or free
-// a buffer that it names.
+// Like `send`, and passes on each queued message that's replaced, for a caller who has to log it or
+// free a buffer that it names.
 pub fn Kernel.send_reporting(
   edit self,
   mailbox: Mailbox,
   message: Message<Payload>,
+  wait: Wait,
   on_replaced: fn(Message<Payload>),
 ) -> Sent {
-  require mailbox < @mailbox_count()
+  require mailbox < @mailbox_count(), @allows(wait)
 
   // A receiver only sleeps while nothing matches, so there's no message to overtake or to replace.
   if @waiters.find_sleeper(mailbox, message.kind) is some(task) {
@@ -110,30 +118,61 @@ pub fn Kernel.send_reporting(
     return :handed_to(task)
   }
 
+  if wait.task() is none and not @can_accept(mailbox, message) { return :full }
+
   // Versions are found from the least urgent up, so one of the same priority is the last.
-  var has_replaced = false
-  while @store.find_replaceable(mailbox, message, _ => true) is some(slot) {
-    older = @store.entries[slot].message
-    @rooms[mailbox].replace(older.priority)
-    on_replaced(older)
-    has_replaced = true
-    if older.priority == message.priority {
-      @rooms[mailbox].accept(message.priority)
-      @store.overwrite(slot, message.payload)
-      return :replaced
+  var same_place: u32? = none, has_replaced = false
+  while same_place is none and @store.find_replaceable(mailbox, message, _ => true) is some(slot) {
+    older = @store.entries[slot]
+    if older.is_queued() {
+      @rooms[mailbox].replace(older.message.priority)
+      on_replaced(older.message)
+      has_replaced = true
+    } else {
+      @waiters.wake(older.blocked_sender, :superseded)
     }
 
-    @store.remove(slot)
+    if older.message.priority == message.priority {
+      @store.overwrite(slot, message.payload)
+      same_place = slot
+    } else {
+      @store.remove(slot)
+    }
   }
 
-  // A message always fits in the room that a less urgent one has left.
-  if not @rooms[mailbox].fits(message.priority) { return :full }
+  slot = same_place else @store.add(mailbox, message)
+  if not @rooms[mailbox].fits(message.priority) {
+    task = wait.task() else panic("a sender that can't wait was refused above")
+    @store.block(slot, task)
+    @waiters.block(task, slot)
+    return :blocked
+  }
+
   @rooms[mailbox].accept(message.priority)
-  _ = @store.add(mailbox, message)
-  if has_replaced { :replaced } else { :queued }
+  if not has_replaced { return :queued }
+  @admit_senders(mailbox)
+  :replaced
 }
 
-// Takes the most urgent message whose kind is in the mask, and the oldest among equals.
+// A message always fits in the room of one that it replaces, since that one is no more urgent.
+fn Kernel.can_accept(self, mailbox: Mailbox, message: Message<Payload>) -> Bool {
+  @rooms[mailbox].fits(message.priority)
+    or @store.find_replaceable(mailbox, message, older => older.is_queued()) is not none
+}
+
+// Gives free room to blocked senders. If the most urgent one doesn't fit, then none does.
+fn Kernel.admit_senders(edit self, mailbox: Mailbox) {
+  while @store.first_blocked(mailbox) is some(slot) {
+    Entry { message, blocked_sender, .. } = @store.entries[slot]
+    if not @rooms[mailbox].fits(message.priority) { return }
+    @rooms[mailbox].accept(message.priority)
+    @store.unblock(slot)
+    @waiters.wake(blocked_sender, :sent)
+  }
+}
+
+// Takes the most urgent message whose kind is in the mask, and the oldest among equals. That may be
+// one whose sender is still blocked.
 pub fn Kernel.receive(
   edit self,
   mailbox: Mailbox,
@@ -149,10 +188,17 @@ pub fn Kernel.receive(
     return :blocked
   }
 
-  message = @store.entries[slot].message
+  entry = @store.entries[slot]
   @store.remove(slot)
-  @rooms[mailbox].deliver(message.priority)
-  :message(message)
+  if entry.is_queued() {
+    @rooms[mailbox].deliver(entry.message.priority)
+    @admit_senders(mailbox)
+  } else {
+    @rooms[mailbox].hand_over()
+    @waiters.wake(entry.blocked_sender, :sent)
+  }
+
+  :message(entry.message)
 }
 
 // Reports the task that was woken first, which is then running again. Call it until it returns none

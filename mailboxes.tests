@@ -86,8 +86,12 @@ test "a routine update leaves an urgent version alone, and can't have its room" 
 test "an urgent update replaces every less urgent version, and says which" {
   var kernel = kernel_with(capacity: 3), replaced = List<Int>()
   for message in [level(1, 10, 8), level(1, 11, 4), cue(1)] { _ = kernel.send(desk, message) }
-  sent =
-    kernel.send_reporting(desk, level(1, 12, lowest_cue), older => replaced.push(older.payload))
+  sent = kernel.send_reporting(
+    desk,
+    level(1, 12, lowest_cue),
+    :no_wait,
+    older => replaced.push(older.payload),
+  )
   expect sent == :replaced and replaced == [11, 10]
   expect drain(edit kernel) == [1, 12]
 }
@@ -112,4 +116,54 @@ test "a value that's been handed over isn't replaced, even before its task runs"
   expect kernel.send(desk, level(1, 10)) == :handed_to(0)
   expect kernel.send(desk, level(1, 11)) == :queued
   expect wakeups(edit kernel) == [(0, :received(level(1, 10)))] and drain(edit kernel) == [11]
+}
+
+test "freed room goes to the most urgent blocked sender that may use it" {
+  var kernel = kernel_with(capacity: 2, cue_reserve: 1)
+  for message in [report(1), cue(2)] { _ = kernel.send(desk, message) }
+  expect kernel.send(desk, report(3), :forever(0)) == :blocked
+  expect kernel.send(desk, cue(4), :forever(1)) == :blocked
+  expect kernel.receive(desk, Mask.all()) == :message(cue(2))
+  expect wakeups(edit kernel) == [(1, :sent)]
+  expect kernel.receive(desk, Mask.all()) == :message(cue(4))
+  expect wakeups(edit kernel) == []  // Only the reserve is free.
+  expect kernel.receive(desk, Mask.all()) == :message(report(1))
+  expect wakeups(edit kernel) == [(0, :sent)] and drain(edit kernel) == [3]
+}
+
+test "a blocked sender's cue is received before the reports that fill the mailbox" {
+  var kernel = kernel_with(capacity: 1)
+  _ = kernel.send(desk, report(1))
+  expect kernel.send(desk, cue(2), :forever(0)) == :blocked
+  expect kernel.receive(desk, Mask.all()) == :message(cue(2))
+  expect wakeups(edit kernel) == [(0, :sent)] and drain(edit kernel) == [1]
+}
+
+test "a mailbox with no capacity is a meeting point, even with every task blocked on it" {
+  var kernel = kernel_with(capacity: 0)
+  for task in 0..4 {
+    expect kernel.send(desk, cue(task), :forever(Task(task))) == :blocked
+  }
+
+  expect kernel.counts(desk) == Counts {}
+  expect drain(edit kernel) == [0, 1, 2, 3]
+  expect kernel.counts(desk) == Counts { accepted: 4, received: 4 }
+}
+
+test "a blocked fader value gives its turn to a newer one, but not to one that's refused" {
+  var kernel = kernel_with(capacity: 0)
+  _ = kernel.send(desk, level(1, 10), :forever(0))
+  _ = kernel.send(desk, level(2, 20), :forever(1))
+  expect kernel.send(desk, level(1, 11)) == :full and wakeups(edit kernel) == []
+  expect kernel.send(desk, level(1, 12), :forever(2)) == :blocked
+  expect wakeups(edit kernel) == [(0, :superseded)]
+  expect drain(edit kernel) == [12, 20] and wakeups(edit kernel) == [(2, :sent), (1, :sent)]
+}
+
+test "an update that becomes a cue leaves its routine room to a blocked sender" {
+  var kernel = kernel_with(capacity: 2, cue_reserve: 1)
+  _ = kernel.send(desk, level(1, 10))
+  expect kernel.send(desk, report(5), :forever(0)) == :blocked
+  expect kernel.send(desk, level(1, 11, lowest_cue)) == :replaced
+  expect wakeups(edit kernel) == [(0, :sent)] and drain(edit kernel) == [11, 5]
 }

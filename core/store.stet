@@ -3,23 +3,36 @@
 //
 // Each mailbox has a lane for every pair of a priority and a kind, with the oldest message first.
 // Bitmaps say which lanes have anything in them, and a hash table finds replaceable messages.
+//
+// A blocked sender's message is in its lane too, so it's selected and replaced like any other, and
+// it doesn't move when it's given room.
 
 import ./message { Kind, Mask, Message, Priority, bit, most_urgent }
 import ./ring { Link, Ring, nothing }
 
 // `place` counts the messages that came before this one, so it tells apart those of one tick.
-pub data Entry<Payload: Plain> { message: Message<Payload>, mailbox: u32, place: Int }
+pub data Entry<Payload: Plain> {
+  message: Message<Payload>,
+  mailbox: u32,
+  blocked_sender: u32 = nothing,
+  place: Int,
+}
+
+pub fn Entry.is_queued(self) -> Bool { @blocked_sender == nothing }
 
 type Lanes {
   busy_priorities: u32 = 0,
   busy_kinds: [u32; 32] = [0; 32],               // For each priority.
   rings: [[Ring; 32]; 32] = [[Ring(); 32]; 32],  // By priority, and then by kind.
+  blocked_priorities: u32 = 0,
+  blocked: [Ring; 32] = [Ring(); 32],  // The messages that are waiting for room, by priority.
 }
 
 pub type Store<Payload: Plain> {
   pub readonly entries: List<Entry<Payload>>,
   lanes: List<Lanes>,
   links: List<Link>,
+  blocked_links: List<Link>,
   // Each bucket starts a chain of replaceable messages, with the newest first.
   buckets: List<u32>,
   chain_links: List<u32>,
@@ -40,6 +53,7 @@ pub fn Store.new(mailbox_count: Size, slot_count: Size, blank: Payload) -> Store
     entries: List.filled(slot_count, unused),
     lanes: List.filled(mailbox_count, Lanes {}),
     links: ring.new_links(slot_count),
+    blocked_links: ring.new_links(slot_count),
     buckets: List.filled(1 << bucket_bits, nothing),
     chain_links: List.filled(slot_count, nothing),
     hash_shift: 64 - bucket_bits,
@@ -71,6 +85,7 @@ pub fn Store.add(edit self, mailbox: u32, message: Message<Payload>) -> u32 {
 
 // Frees a slot that's in use.
 pub fn Store.remove(edit self, slot: u32) {
+  if not @entries[slot].is_queued() { @unblock(slot) }
   Entry { message, mailbox, .. } = @entries[slot]
   edit lanes = @lanes[mailbox]
   edit lane = lanes.rings[message.priority][message.kind]
@@ -88,6 +103,35 @@ pub fn Store.remove(edit self, slot: u32) {
 // Gives a replaceable message a new payload, and leaves it where it is in its lane.
 pub fn Store.overwrite(edit self, slot: u32, payload: Payload) {
   @entries[slot].message.payload = payload
+}
+
+// Marks a message as waiting for room. If it was already, it keeps its turn under the new sender.
+pub fn Store.block(edit self, slot: u32, sender: u32) {
+  edit entry = @entries[slot]
+  if entry.is_queued() {
+    edit lanes = @lanes[entry.mailbox]
+    lanes.blocked[entry.message.priority].push(edit @blocked_links, slot)
+    lanes.blocked_priorities |= bit(entry.message.priority)
+  }
+
+  entry.blocked_sender = sender
+}
+
+// Marks a message that was waiting for room as queued.
+pub fn Store.unblock(edit self, slot: u32) {
+  edit entry = @entries[slot]
+  edit lanes = @lanes[entry.mailbox]
+  edit line = lanes.blocked[entry.message.priority]
+  line.remove(edit @blocked_links, slot)
+  if line.is_empty() { lanes.blocked_priorities &= ~bit(entry.message.priority) }
+  entry.blocked_sender = nothing
+}
+
+// Returns the slot of the most urgent message that's waiting for room, and the oldest among equals.
+pub fn Store.first_blocked(self, mailbox: u32) -> u32? {
+  lanes = @lanes[mailbox]
+  if lanes.blocked_priorities == 0 { return none }
+  lanes.blocked[most_urgent(lanes.blocked_priorities)].first
 }
 
 // Returns the slot of the most urgent message that matches, and of the oldest among equals. It

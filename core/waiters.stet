@@ -7,12 +7,19 @@ import ./ring { Link, Ring, nothing }
 pub type Task = u32
 
 // How a wait ended.
-pub type Outcome<Payload: Plain> = received(Message<Payload>)
+pub type Outcome<Payload: Plain> =
+  | received(Message<Payload>)
+  | sent        // The message was accepted.
+  | superseded  // The message wasn't accepted, because a newer version was sent while it waited.
 
 pub data Wakeup<Payload: Plain> { task: Task, outcome: Outcome<Payload> }
 
-// `receiving` has the mailbox that the task sleeps on.
-pub type State<Payload: Plain> = running | receiving(u32, Mask) | woken(Outcome<Payload>)
+// `receiving` has the mailbox that the task sleeps on, and `sending` the slot of its message.
+pub type State<Payload: Plain> =
+  | running
+  | receiving(u32, Mask)
+  | sending(u32)
+  | woken(Outcome<Payload>)
 
 // The receivers that sleep on one mailbox, in the order they came. `wanted` has every kind that one
 // of them wants. It may have more, until a search for one of those finds nobody.
@@ -43,6 +50,9 @@ pub fn Waiters.sleep(edit self, task: Task, mailbox: u32, mask: Mask) {
   sleepers.wanted.bits |= mask.bits
 }
 
+// Suspends a running task until there's room for its message.
+pub fn Waiters.block(edit self, task: Task, slot: u32) { @states[task] = :sending(slot) }
+
 // Returns the task that has slept the longest of those that want this kind from this mailbox.
 pub inline fn Waiters.find_sleeper(edit self, mailbox: u32, kind: Kind) -> Task? {
   claim if result is some(task) {
@@ -68,6 +78,7 @@ pub inline fn Waiters.find_sleeper(edit self, mailbox: u32, kind: Kind) -> Task?
 pub fn Waiters.wake(edit self, task: Task, outcome: Outcome<Payload>) {
   match @states[task] {
     :receiving(mailbox, _) => @sleepers[mailbox].ring.remove(edit @links, task)
+    :sending(_) => {}
     :running | :woken(_) => panic("only a waiting task is woken")
   }
 

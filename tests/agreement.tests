@@ -65,8 +65,8 @@ fn compare(seed: u64, size: Int, steps: Int) {
     if rng.below(10) < send_chance {
       message = draw_message(edit rng, world, payload: step)
       var replaced = List<Message<Int>>()
-      sent = kernel.send_reporting(mailbox, message, older => replaced.push(older))
-      expect sent == model.send(mailbox, message)
+      sent = kernel.send_reporting(mailbox, message, wait, older => replaced.push(older))
+      expect sent == model.send(mailbox, message, wait)
       expect replaced == replace(edit model.replaced, [])
     } else {
       mask = draw_mask(edit rng, world)

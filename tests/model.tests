@@ -5,7 +5,8 @@ import ../mailboxes {
   Counts, Limits, Mailbox, Mask, Message, Outcome, Received, Sent, Task, Wait, Wakeup,
 }
 
-type Letter { mailbox: Mailbox, message: Message<Int> }
+// A letter is queued, unless its sender is still blocked.
+type Letter { mailbox: Mailbox, message: Message<Int>, sender: Task? }
 type Sleeper { task: Task, mailbox: Mailbox, mask: Mask }
 
 pub type Model {
@@ -31,8 +32,12 @@ fn is_outdated_by(letter: Letter, mailbox: Mailbox, newer: Message<Int>) -> Bool
     and older.priority <= newer.priority
 }
 
+fn task_of(wait: Wait) -> Task? {
+  if wait is :forever(task) { task } else { none }
+}
+
 pub fn Model.counts(self, mailbox: Mailbox) -> Counts {
-  queued = @letters.filter(letter => letter.mailbox == mailbox)
+  queued = @letters.filter(letter => letter.mailbox == mailbox and letter.sender is none)
   routine = queued.count(letter => not is_cue(letter.message))
   Counts { ..@totals[mailbox], queued: queued.size, routine }
 }
@@ -54,7 +59,7 @@ fn Model.best(self, passes: fn(Letter) -> Bool) -> Size? {
   none
 }
 
-pub fn Model.send(edit self, mailbox: Mailbox, message: Message<Int>) -> Sent {
+pub fn Model.send(edit self, mailbox: Mailbox, message: Message<Int>, wait: Wait) -> Sent {
   wanting = @sleepers.first_where(each => each.mailbox == mailbox and matches(each.mask, message))
   if wanting?.task is some(task) {
     @totals[mailbox].accepted += 1
@@ -63,32 +68,58 @@ pub fn Model.send(edit self, mailbox: Mailbox, message: Message<Int>) -> Sent {
     return :handed_to(task)
   }
 
-  is_replacement = @letters.any(letter => is_outdated_by(letter, mailbox, message))
-  if not is_replacement and not @has_room(mailbox, message) { return :full }
+  is_replacement =
+    @letters.any(each => each.sender is none and is_outdated_by(each, mailbox, message))
+  is_accepted = is_replacement or @has_room(mailbox, message)
+  if not is_accepted and task_of(wait) is none { return :full }
 
   var position: Size? = none
   for at in reverse 0..@letters.size {
     if not is_outdated_by(@letters[at], mailbox, message) { continue }
     older = @letters.remove(at)
-    @replaced.push(older.message)
-    @totals[mailbox].replaced += 1
     if older.message.priority == message.priority { position = at }
+    if older.sender is some(sender) {
+      @wake(sender, :superseded)
+    } else {
+      @replaced.push(older.message)
+      @totals[mailbox].replaced += 1
+    }
   }
 
-  @letters.insert(position else @letters.size, Letter { mailbox, message })
+  letter = Letter { mailbox, message, sender: if is_accepted { none } else { task_of(wait) } }
+  @letters.insert(position else @letters.size, letter)
+  if not is_accepted { return :blocked }
   @totals[mailbox].accepted += 1
+  @admit_senders()
   if is_replacement { :replaced } else { :queued }
 }
 
 pub fn Model.receive(edit self, mailbox: Mailbox, mask: Mask, wait: Wait) -> Received<Int> {
   at = @best(letter => letter.mailbox == mailbox and matches(mask, letter.message)) else {
-    :forever(task) = wait else return :empty
+    task = task_of(wait) else return :empty
     @sleepers.push(Sleeper { task, mailbox, mask })
     return :blocked
   }
 
+  letter = @letters.remove(at)
   @totals[mailbox].received += 1
-  :message(@letters.remove(at).message)
+  if letter.sender is some(sender) {
+    @totals[mailbox].accepted += 1
+    @wake(sender, :sent)
+  }
+
+  @admit_senders()
+  :message(letter.message)
+}
+
+fn Model.admit_senders(edit self) {
+  loop {
+    at = @best(each => each.sender is not none and @has_room(each.mailbox, each.message))
+      else return
+    sender = @letters[at].sender.take() else panic("it's blocked")
+    @totals[@letters[at].mailbox].accepted += 1
+    @wake(sender, :sent)
+  }
 }
 
 fn Model.wake(edit self, task: Task, outcome: Outcome<Int>) {
@@ -101,5 +132,7 @@ pub fn Model.next_woken(edit self) -> Wakeup<Int>? {
 }
 
 pub fn Model.is_running(self, task: Task) -> Bool {
-  not @sleepers.any(sleeper => sleeper.task == task) and not @woken.any(each => each.task == task)
+  not @sleepers.any(sleeper => sleeper.task == task)
+    and not @woken.any(each => each.task == task)
+    and not @letters.any(letter => letter.sender == task)
 }
