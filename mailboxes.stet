@@ -10,6 +10,7 @@ import ./core/message
 import ./core/ring { nothing }
 import ./core/room { Room }
 import ./core/store { Entry, Store }
+import ./core/timers
 import ./core/waiters { Waiters }
 
 pub type Kind = message.Kind
@@ -18,6 +19,7 @@ pub type Message<Payload: Plain> = message.Message<Payload>
 pub type Mask = message.Mask
 pub type Limits = room.Limits
 pub type Counts = room.Counts
+pub type Ticks = timers.Ticks
 pub type Task = waiters.Task
 pub type Outcome<Payload: Plain> = waiters.Outcome<Payload>
 pub type Wakeup<Payload: Plain> = waiters.Wakeup<Payload>
@@ -29,7 +31,8 @@ pub const lowest_cue: Priority = message.lowest_cue
 pub type Mailbox = u32
 
 // What to do when a call can't finish at once. An interrupt handler has no task, and can't wait.
-pub type Wait = no_wait | forever(Task)
+// Waiting for up to 0 ticks is the same as not waiting.
+pub type Wait = no_wait | up_to(Task, Ticks) | forever(Task)
 
 pub type Sent =
   | queued
@@ -144,7 +147,7 @@ pub fn Kernel.send_reporting(
   if not @rooms[mailbox].fits(message.priority) {
     task = wait.task() else panic("a sender that can't wait was refused above")
     @store.block(slot, task)
-    @waiters.block(task, slot)
+    @waiters.block(task, slot, wait.timeout())
     return :blocked
   }
 
@@ -184,7 +187,7 @@ pub fn Kernel.receive(
 
   slot = @store.select(mailbox, mask) else {
     task = wait.task() else return :empty
-    @waiters.sleep(task, mailbox, mask)
+    @waiters.sleep(task, mailbox, mask, wait.timeout())
     return :blocked
   }
 
@@ -199,6 +202,27 @@ pub fn Kernel.receive(
   }
 
   :message(entry.message)
+}
+
+pub fn Kernel.now(self) -> Ticks { @waiters.now }
+
+// When the next wait will time out, so that an idle kernel can set one alarm and stop ticking.
+pub fn Kernel.next_deadline(self) -> Ticks? { @waiters.timers.first()?.deadline }
+
+// Moves the clock forward, and times out the waits whose deadlines it reaches, earliest first.
+pub fn Kernel.advance_to(edit self, now: Ticks) {
+  require now >= @now()
+  claim never allocates
+  claim @now() == now
+  claim if @next_deadline() is some(deadline) { deadline > now }
+
+  while @waiters.timers.first() is some(timer) and timer.deadline <= now {
+    @waiters.set_clock(timer.deadline)
+    if @waiters.states[timer.task] is :sending(slot) { @store.remove(slot) }
+    @waiters.wake(timer.task, :timed_out)
+  }
+
+  @waiters.set_clock(now)
 }
 
 // Reports the task that was woken first, which is then running again. Call it until it returns none
@@ -216,7 +240,11 @@ pub fn Kernel.allows(self, wait: Wait) -> Bool {
 
 fn Wait.task(self) -> Task? {
   match self {
-    :no_wait => none
-    :forever(task) => task
+    :no_wait | :up_to(_, 0) => none
+    :up_to(task, _) | :forever(task) => task
   }
+}
+
+fn Wait.timeout(self) -> Ticks? {
+  if self is :up_to(_, ticks) { ticks } else { none }
 }

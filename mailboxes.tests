@@ -167,3 +167,45 @@ test "an update that becomes a cue leaves its routine room to a blocked sender" 
   expect kernel.send(desk, level(1, 11, lowest_cue)) == :replaced
   expect wakeups(edit kernel) == [(0, :sent)] and drain(edit kernel) == [11, 5]
 }
+
+test "a sender that times out takes its message back" {
+  var kernel = kernel_with(capacity: 1)
+  _ = kernel.send(desk, report(1))
+  expect kernel.send(desk, cue(2), :up_to(0, 0)) == :full
+  expect kernel.send(desk, cue(2), :up_to(0, 5)) == :blocked and kernel.next_deadline() == 5
+  kernel.advance_to(4)
+  expect kernel.next_woken() is none
+  kernel.advance_to(5)
+  expect kernel.next_woken() == Wakeup<Int> { task: 0, outcome: :timed_out, waited: 5 }
+  expect drain(edit kernel) == [1] and kernel.counts(desk).accepted == 1
+}
+
+test "a wait that ends early says how long it took, and doesn't time out later" {
+  var kernel = kernel_with(capacity: 1)
+  kernel.advance_to(100)
+  _ = kernel.receive(desk, Mask.all(), :up_to(0, 10))
+  kernel.advance_to(103)
+  _ = kernel.send(desk, cue(1))
+  kernel.advance_to(200)
+  expect kernel.next_woken() == Wakeup { task: 0, outcome: :received(cue(1)), waited: 3 }
+  expect kernel.next_woken() is none and kernel.next_deadline() is none
+}
+
+test "one jump of the clock times waits out by deadline, and then by age" {
+  var kernel = kernel_with(capacity: 0)
+  for wait in [Wait.up_to(0, 9), :up_to(3, 4), :up_to(1, 4), :forever(2)] {
+    _ = kernel.receive(desk, Mask.all(), wait)
+  }
+
+  kernel.advance_to(1000)
+  expect wakeups(edit kernel) == [(3, :timed_out), (1, :timed_out), (0, :timed_out)]
+}
+
+test "a deadline on the clock's last tick comes, and one past it doesn't" {
+  var kernel = kernel_with(capacity: 0)
+  kernel.advance_to(1)
+  _ = kernel.receive(desk, Mask.all(), :up_to(0, Int.max_value()))
+  _ = kernel.receive(desk, Mask.all(), :up_to(1, Int.max_value() - 1))
+  kernel.advance_to(Int.max_value())
+  expect wakeups(edit kernel) == [(1, :timed_out)]
+}

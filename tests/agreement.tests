@@ -46,7 +46,12 @@ fn draw_mask(edit rng: random.Rng, world: World) -> Mask {
 }
 
 fn draw_wait(edit rng: random.Rng, model: Model, task: Task) -> Wait {
-  if not model.is_running(task) or rng.below(3) == 0 { :no_wait } else { :forever(task) }
+  if not model.is_running(task) { return :no_wait }
+  match rng.below(4) {
+    0 => :no_wait
+    1 => :forever(task)
+    else => :up_to(task, rng.below(12))
+  }
 }
 
 fn compare(seed: u64, size: Int, steps: Int) {
@@ -72,6 +77,14 @@ fn compare(seed: u64, size: Int, steps: Int) {
       mask = draw_mask(edit rng, world)
       expect kernel.receive(mailbox, mask, wait) == model.receive(mailbox, mask, wait)
     }
+
+    if rng.below(size) == 0 {
+      now = model.now + rng.below(5)
+      kernel.advance_to(now)
+      model.advance_to(now)
+    }
+
+    expect kernel.now() == model.now and kernel.next_deadline() == model.next_deadline()
 
     // A scheduler may leave several wakeups uncollected for a while.
     for _ in 0..rng.below(3) { expect kernel.next_woken() == model.next_woken() }

@@ -2,17 +2,20 @@
 // only the types of the package.
 
 import ../mailboxes {
-  Counts, Limits, Mailbox, Mask, Message, Outcome, Received, Sent, Task, Wait, Wakeup,
+  Counts, Limits, Mailbox, Mask, Message, Outcome, Received, Sent, Task, Ticks, Wait, Wakeup,
 }
 
 // A letter is queued, unless its sender is still blocked.
 type Letter { mailbox: Mailbox, message: Message<Int>, sender: Task? }
 type Sleeper { task: Task, mailbox: Mailbox, mask: Mask }
+type Waiting { task: Task, since: Ticks, deadline: Ticks? }
 
 pub type Model {
   limits: List<Limits>,
   letters: List<Letter> = [],    // Oldest first.
   sleepers: List<Sleeper> = [],  // Oldest first.
+  waiting: List<Waiting> = [],   // Senders and receivers, oldest first.
+  pub now: Ticks = 0,
   woken: List<Wakeup<Int>> = [],
   totals: List<Counts>,
   pub replaced: List<Message<Int>> = [],
@@ -33,7 +36,11 @@ fn is_outdated_by(letter: Letter, mailbox: Mailbox, newer: Message<Int>) -> Bool
 }
 
 fn task_of(wait: Wait) -> Task? {
-  if wait is :forever(task) { task } else { none }
+  match wait {
+    :no_wait => none
+    :up_to(task, ticks) => if ticks > 0 { task } else { none }
+    :forever(task) => task
+  }
 }
 
 pub fn Model.counts(self, mailbox: Mailbox) -> Counts {
@@ -88,7 +95,11 @@ pub fn Model.send(edit self, mailbox: Mailbox, message: Message<Int>, wait: Wait
 
   letter = Letter { mailbox, message, sender: if is_accepted { none } else { task_of(wait) } }
   @letters.insert(position else @letters.size, letter)
-  if not is_accepted { return :blocked }
+  if not is_accepted {
+    @begin(wait)
+    return :blocked
+  }
+
   @totals[mailbox].accepted += 1
   @admit_senders()
   if is_replacement { :replaced } else { :queued }
@@ -98,6 +109,7 @@ pub fn Model.receive(edit self, mailbox: Mailbox, mask: Mask, wait: Wait) -> Rec
   at = @best(letter => letter.mailbox == mailbox and matches(mask, letter.message)) else {
     task = task_of(wait) else return :empty
     @sleepers.push(Sleeper { task, mailbox, mask })
+    @begin(wait)
     return :blocked
   }
 
@@ -124,7 +136,26 @@ fn Model.admit_senders(edit self) {
 
 fn Model.wake(edit self, task: Task, outcome: Outcome<Int>) {
   @sleepers.retain(sleeper => sleeper.task != task)
-  @woken.push(Wakeup { task, outcome })
+  @letters.retain(letter => letter.sender != task)
+  at = @waiting.find_where(each => each.task == task) else panic("it's waiting")
+  @woken.push(Wakeup { task, outcome, waited: @now - @waiting.remove(at).since })
+}
+
+fn Model.begin(edit self, wait: Wait) {
+  match wait {
+    :up_to(task, ticks) => @waiting.push(Waiting { task, since: @now, deadline: @now + ticks })
+    :forever(task) => @waiting.push(Waiting { task, since: @now, deadline: none })
+    :no_wait => panic("it can't wait")
+  }
+}
+
+pub fn Model.next_deadline(self) -> Ticks? { @waiting.filter_map(each => each.deadline).min() }
+
+pub fn Model.advance_to(edit self, now: Ticks) {
+  while @now < now {
+    @now += 1
+    for due in @waiting.filter(each => each.deadline == @now) { @wake(due.task, :timed_out) }
+  }
 }
 
 pub fn Model.next_woken(edit self) -> Wakeup<Int>? {
@@ -132,7 +163,5 @@ pub fn Model.next_woken(edit self) -> Wakeup<Int>? {
 }
 
 pub fn Model.is_running(self, task: Task) -> Bool {
-  not @sleepers.any(sleeper => sleeper.task == task)
-    and not @woken.any(each => each.task == task)
-    and not @letters.any(letter => letter.sender == task)
+  not @waiting.any(each => each.task == task) and not @woken.any(each => each.task == task)
 }
