@@ -1,0 +1,192 @@
+// Runs tasks against a kernel on a simulated clock, and reports what happened to their messages.
+//
+// Each task has a list of actions. It carries on until it blocks, pauses or ends, and then the task
+// that has been ready the longest goes next. Time passes only when none is ready. On each tick,
+// timeouts come first, and then the tasks whose pauses end, from the lowest number up.
+
+pub module
+
+import ./mailboxes { Counts, Kernel, Limits, Mailbox, Mask, Message, Task, Ticks, TooLarge, Wait }
+
+pub type Patience = no_wait | up_to(Ticks) | forever
+
+pub type Action<Payload: Plain> =
+  | send(Mailbox, Message<Payload>, Patience)
+  | receive(Mailbox, Mask, Patience)
+  | pause(Ticks)
+
+// One action of a script, by its task and its position in that task's list, and when it began.
+pub data Step { task: Task, action: Size, at: Ticks }
+
+// `waited` is the time from the send until the receiver had the message.
+pub data Delivery<Payload: Plain> {
+  mailbox: Mailbox,
+  message: Message<Payload>,
+  sent: Step,
+  receiver: Task,
+  waited: Ticks,
+}
+
+// `by` is the send that replaced a queued message.
+pub data Replacement<Payload: Plain> {
+  mailbox: Mailbox,
+  older: Message<Payload>,
+  newer: Message<Payload>,
+  by: Step,
+}
+
+pub type Ending = received | sent | superseded | timed_out
+
+// A step that blocked its task for a time.
+pub data Waited { step: Step, ticks: Ticks, ending: Ending }
+
+// Each list is in the order that things happened, apart from `stuck`, which is by task.
+pub data Report<Payload: Plain> {
+  deliveries: List<Delivery<Payload>> = [],
+  replacements: List<Replacement<Payload>> = [],
+  waits: List<Waited> = [],
+  refused: List<Step> = [],   // These wouldn't wait, and found no room or no message.
+  stuck: List<Step> = [],     // These were still blocked when nothing more could happen.
+  counts: List<Counts> = [],  // For each mailbox, at the end.
+  ended_at: Ticks = 0,
+}
+
+pub type Problem = unknown_mailbox(Step) | past_last_tick(Step)
+
+Problem is Shown {
+  fn text(self) -> Text {
+    match self {
+      :unknown_mailbox(step) => "task {step.task}, action {step.action}: there's no such mailbox"
+      :past_last_tick(step) => "task {step.task}, action {step.action}: the clock can't go that far"
+    }
+  }
+}
+
+// The kernel carries the step that sent each message, and the payloads stay in the script.
+type Run<Payload: Plain> {
+  tasks: [List<Action<Payload>>],
+  kernel: Kernel<Step>,
+  steps: List<Step>,  // Where each task has got to.
+  ready: Deque<Task> = Deque(),
+  paused: Heap<(Ticks, Task)> = Heap(),
+  report: Report<Payload>,
+}
+
+// Runs a script until every task has ended or is stuck. The same script gives the same report.
+pub fn run<Payload: Plain>(mailboxes: [Limits], tasks: [List<Action<Payload>>]) -> Report<Payload>
+    fails Problem | TooLarge {
+  kernel = Kernel.new(mailboxes, tasks.size, blank: Step { task: 0, action: 0, at: 0 })
+  steps = List.filled_by(tasks.size, task => Step { task: Task(task), action: 0, at: 0 })
+  var state = Run { tasks, kernel, steps, report: Report<Payload> {} }
+  for step in state.steps { state.ready.push_back(step.task) }
+  loop {
+    while state.ready.pop_front() is some(task) { state.resume(task) }
+    now = state.next_event() else break
+    state.advance_to(now)
+  }
+
+  Report {
+    ..take state.report,
+    stuck: state.steps.filter(step => not state.kernel.is_running(step.task)),
+    counts: List.filled_by(mailboxes.size, mailbox => state.kernel.counts(Mailbox(mailbox))),
+    ended_at: state.kernel.now(),
+  }
+}
+
+// Runs a task until it blocks, pauses or ends.
+fn Run.resume(edit self, task: Task) {
+  while @tasks[task].get(@steps[task].action) is some(action) {
+    @steps[task].at = @kernel.now()
+    step = @steps[task]
+    match action {
+      :send(mailbox, message, patience) => @send(step, mailbox, message, patience)
+      :receive(mailbox, mask, patience) => @receive(step, mailbox, mask, patience)
+      :pause(ticks) => {
+        until = step.at.checked_add(ticks) else fail Problem.past_last_tick(step)
+        @paused.push((until, task), ends_sooner)
+      }
+    }
+
+    @collect_wakeups()
+    if not @kernel.is_running(task) { return }
+    @steps[task].action += 1
+    if action is :pause(_) { return }
+  }
+}
+
+fn Run.send(edit self, step: Step, mailbox: Mailbox, newer: Message<Payload>, patience: Patience) {
+  if mailbox >= @kernel.mailbox_count() { fail Problem.unknown_mailbox(step) }
+  message = Message { kind: newer.kind, priority: newer.priority, payload: step, key: newer.key }
+  sent = @kernel.send_reporting(mailbox, message, patience.of(step.task), replaced => {
+    (_, older) = message_of(@tasks, replaced.payload)
+    @report.replacements.push(Replacement { mailbox, older, newer, by: step })
+  })
+
+  if sent is :full { @report.refused.push(step) }
+}
+
+fn Run.receive(edit self, step: Step, mailbox: Mailbox, mask: Mask, patience: Patience) {
+  if mailbox >= @kernel.mailbox_count() { fail Problem.unknown_mailbox(step) }
+  match @kernel.receive(mailbox, mask, patience.of(step.task)) {
+    :message(message) => @deliver(message.payload, step.task)
+    :empty => @report.refused.push(step)
+    :blocked => {}
+  }
+}
+
+fn Run.deliver(edit self, sent: Step, receiver: Task) {
+  (mailbox, message) = message_of(@tasks, sent)
+  waited = @kernel.now() - sent.at
+  @report.deliveries.push(Delivery { mailbox, message, sent, receiver, waited })
+}
+
+fn Run.collect_wakeups(edit self) {
+  while @kernel.next_woken() is some(wakeup) {
+    ending: Ending = match wakeup.outcome {
+      :received(message) => {
+        @deliver(message.payload, wakeup.task)
+        :received
+      }
+      :sent => :sent
+      :superseded => :superseded
+      :timed_out => :timed_out
+    }
+
+    @report.waits.push(Waited { step: @steps[wakeup.task], ticks: wakeup.waited, ending })
+    @steps[wakeup.task].action += 1
+    @ready.push_back(wakeup.task)
+  }
+}
+
+// Returns the next time at which a wait or a pause ends.
+fn Run.next_event(self) -> Ticks? {
+  (until, _) = @paused.peek() else return @kernel.next_deadline()
+  min(until, @kernel.next_deadline() else until)
+}
+
+fn Run.advance_to(edit self, now: Ticks) {
+  @kernel.advance_to(now)
+  @collect_wakeups()
+  while @paused.peek() is some((until, task)) and until == now {
+    @ready.push_back(task)
+    _ = @paused.pop(ends_sooner)
+  }
+}
+
+fn ends_sooner(a: (Ticks, Task), b: (Ticks, Task)) -> Bool { a < b }
+
+fn message_of<Payload: Plain>(
+  tasks: [List<Action<Payload>>],
+  step: Step,
+) -> (Mailbox, Message<Payload>) {
+  :send(mailbox, message, _) = tasks[step.task][step.action] else panic("only a send has a message")
+  (mailbox, message)
+}
+
+fn Patience.of(self, task: Task) -> Wait {
+  match self {
+    :no_wait => :no_wait
+    :up_to(ticks) => :up_to(task, ticks)
+    :forever => :forever(task)
+  }
+}

@@ -1,0 +1,75 @@
+const one_place = [Limits { capacity: 1 }]
+
+fn note(payload: Int) -> Message<Int> { Message { kind: 0, priority: 0, payload } }
+fn level(payload: Int) -> Message<Int> { Message { kind: 1, priority: 8, payload, key: 7 } }
+
+test "a run reports its deliveries, replacements and waiting times" {
+  sender: List<Action<Int>> = [
+    :send(0, level(10), :forever),
+    :pause(2),
+    :send(0, level(11), :forever),
+    :send(0, note(1), :forever),
+    :pause(4),
+    :send(0, note(2), :no_wait),
+  ]
+
+  receiver: List<Action<Int>> = List.filled(3, :receive(0, Mask.all(), :forever))
+  report = run(one_place, [sender, [Action<Int>.pause(5)].list() + receiver])
+  expect report.deliveries.map(each => (each.message.payload, each.sent.at, each.waited))
+    == [(11, 2, 3), (1, 2, 3), (2, 9, 0)]
+
+  by = Step { task: 0, action: 2, at: 2 }
+  expect report.replacements == [Replacement { mailbox: 0, older: level(10), newer: level(11), by }]
+  expect report.waits == [
+    Waited { step: Step { task: 0, action: 3, at: 2 }, ticks: 3, ending: :sent },
+    Waited { step: Step { task: 1, action: 3, at: 5 }, ticks: 4, ending: :received },
+  ]
+
+  expect report.counts == [Counts { accepted: 4, received: 3, replaced: 1 }]
+  expect report.ended_at == 9 and report.refused == [] and report.stuck == []
+}
+
+test "a timeout comes before a send on the same tick" {
+  tasks: List<List<Action<Int>>> = [
+    [:pause(3), :send(0, note(1), :no_wait)],
+    [:receive(0, Mask.all(), :up_to(3))],
+  ]
+
+  report = run(one_place, tasks)
+  expect report.waits.map(wait => (wait.ticks, wait.ending)) == [(3, :timed_out)]
+  expect report.deliveries == [] and report.counts[0].queued == 1
+}
+
+test "a pause of no ticks lets the other tasks go first" {
+  tasks: List<List<Action<Int>>> = [
+    [:pause(0), :send(0, note(1), :no_wait)],
+    [:send(0, note(2), :no_wait)],
+  ]
+
+  expect run(one_place, tasks).refused == [Step { task: 0, action: 1, at: 0 }]
+}
+
+test "a task that can never go on is reported as stuck" {
+  tasks: List<List<Action<Int>>> = [
+    [],
+    [:receive(0, Mask.all(), :no_wait), :pause(6), :receive(0, Mask.all(), :forever), :pause(1)],
+  ]
+
+  report = run(one_place, tasks)
+  expect report.refused == [Step { task: 1, action: 0, at: 0 }]
+  expect report.stuck == [Step { task: 1, action: 2, at: 6 }] and report.ended_at == 6
+}
+
+test "a script with no tasks or mailboxes does nothing" {
+  expect run<Int>([], []) == Report<Int> {}
+}
+
+test "a mailbox that doesn't exist is refused" {
+  action = each(Action<Int>.send(1, note(1), :no_wait), :receive(1, Mask.all(), :no_wait))
+  expect run(one_place, [[action].list()]) fails Problem.unknown_mailbox(Step { action: 0, .. })
+}
+
+test "a pause past the clock's last tick is refused" {
+  tasks: List<List<Action<Int>>> = [[:pause(Int.max_value()), :pause(1)]]
+  expect run(one_place, tasks) fails Problem.past_last_tick(Step { action: 1, .. })
+}
