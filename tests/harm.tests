@@ -1,0 +1,112 @@
+// Runs random scripts in which several tasks act on the same ticks, and looks in each report for
+// what would hurt a show. Nothing here knows how a message is chosen, replaced or given room.
+
+import random
+import ../mailboxes { Kind, Limits, Mailbox, Mask, Message, Priority }
+import ../script { Action, Patience, Report, Step }
+
+type Script = List<List<Action<Int>>>
+
+const limits = [Limits { capacity: 4, cue_reserve: 2 }, Limits { capacity: 1 }]
+
+// Every message has a payload of its own.
+fn draw_script(seed: u64) -> Script {
+  var rng = random.new(seed)
+  List.filled_by(6, task => List.filled_by(40, at => draw_action(edit rng, task * 40 + at)))
+}
+
+fn draw_action(edit rng: random.Rng, payload: Int) -> Action<Int> {
+  mailbox = Mailbox(rng.below(2))
+  patience: Patience = match rng.below(16) {
+    0 => :forever
+    1..=4 => :no_wait
+    else => :up_to(rng.below(6))
+  }
+
+  key: u32? = if rng.below(3) == 0 { none } else { u32(rng.below(2)) }
+  message = Message { kind: Kind(rng.below(2)), priority: Priority(8 * rng.below(4)), payload, key }
+  match rng.below(8) {
+    0..=3 => :send(mailbox, message, patience)
+    4..=6 => :receive(mailbox, Mask { bits: u32(1 + rng.below(3)) }, patience)
+    else => :pause(rng.below(3))
+  }
+}
+
+fn action_at(tasks: Script, step: Step) -> Action<Int> { tasks[step.task][step.action] }
+
+// Returns the payloads of the sends that finished, and whose tasks weren't told that they failed.
+fn accepted_payloads(tasks: Script, report: Report<Int>) -> List<Int> {
+  given_up = report.waits.filter(wait => wait.ending is :timed_out | :superseded)
+  failed = report.refused + given_up.map(wait => wait.step)
+  var payloads = List<Int>()
+  for task, actions in tasks {
+    reached = report.stuck.first_where(step => step.task == task)?.action else actions.size
+    for at, action in actions[..reached] {
+      has_failed = failed.any(step => step.task == task and step.action == at)
+      if action is :send(_, message, _) and not has_failed { payloads.push(message.payload) }
+    }
+  }
+
+  payloads
+}
+
+test "no message is lost, made up or used twice" (seed: u64) {
+  tasks = draw_script(seed)
+  report = script.run(limits, tasks)
+  accepted = accepted_payloads(tasks, report)
+  gone = report.deliveries.map(each => each.message.payload)
+    + report.replacements.map(each => each.older.payload)
+
+  expect Set.of(gone).size == gone.size and Set.of(accepted).has_all(Set.of(gone))
+  expect accepted.size == gone.size + report.counts.sum(counts => counts.queued)
+  expect accepted.size == report.counts.sum(counts => counts.accepted)
+}
+
+test "a message is only overwritten by a value for the same fader" (seed: u64) {
+  for each in script.run(limits, draw_script(seed)).replacements {
+    expect each.older.key is not none
+    expect each.older.key == each.newer.key and each.older.kind == each.newer.kind
+  }
+}
+
+test "a fader never jumps back to an older value" (seed: u64) {
+  var latest = Map<(Mailbox, Kind, u32), Step>()
+  for each in script.run(limits, draw_script(seed)).deliveries {
+    fader = (each.mailbox, each.message.kind, each.message.key else continue)
+    if latest.get(fader) is some(before) {
+      expect before.at <= each.sent.at
+      expect before.task != each.sent.task or before.action < each.sent.action
+    }
+
+    latest[fader] = each.sent
+  }
+}
+
+test "no task waits past its timeout, or times out early" (seed: u64) {
+  tasks = draw_script(seed)
+  report = script.run(limits, tasks)
+  for wait in report.waits {
+    if action_at(tasks, wait.step) is :send(_, _, :up_to(limit)) | :receive(_, _, :up_to(limit)) {
+      expect wait.ticks <= limit and (wait.ticks == limit) == (wait.ending is :timed_out)
+    } else {
+      expect wait.ending is not :timed_out
+    }
+  }
+
+  for step in report.stuck {
+    expect action_at(tasks, step) is :send(_, _, :forever) | :receive(_, _, :forever)
+  }
+}
+
+test "no flood of routine traffic delays the cues that the reserve is for" (seed: u64) {
+  var rng = random.new(seed)
+  var tasks: Script = List.filled_by(5, _ => List.filled_by(30, payload => {
+    key: u32? = if rng.below(2) == 0 { none } else { u32(rng.below(3)) }
+    message = Message { kind: 0, priority: Priority(rng.below(16)), payload, key }
+    Action<Int>.send(0, message, :up_to(rng.below(4)))
+  }))
+
+  cue = Action<Int>.send(0, Message { kind: 0, priority: 16, payload: -1 }, :no_wait)
+  tasks.push([:pause(rng.below(20)), cue, :pause(rng.below(20)), cue])
+  expect script.run(limits, tasks).refused.all(step => step.task != 5)
+}
