@@ -1,0 +1,96 @@
+// Times the kernel's calls, in a mailbox of a console's size and in one far larger.
+
+import mailboxes { Kernel, Kind, Limits, Mask, Message, Priority, Task }
+
+const rounds = 5_000_000
+
+// Scatters consecutive numbers, so that the processor can't guess what comes next.
+fn scatter(n: Int, limit: Int) -> Int {
+  mixed = u64(n) *% 0x9e37_79b9_7f4a_7c15
+  high_bits = ((mixed ^ (mixed >> 29)) *% 0xbf58_476d_1ce4_e5b9) >> 32
+  Int((high_bits * u64(limit)) >> 32)
+}
+
+fn message_of(n: Int, kinds: Int, priorities: Int) -> Message<Int> {
+  Message {
+    kind: Kind(scatter(n, kinds)),
+    priority: Priority(scatter(3 * n, priorities)),
+    payload: n,
+  }
+}
+
+fn level_of(fader: Int, payload: Int) -> Message<Int> {
+  Message { kind: 1, priority: 8, payload, key: u32(fader) }
+}
+
+// Runs one round after another. Each says whether the kernel did what it's meant to time.
+fn time(name: Str, round: fn(Int) -> Bool) {
+  start = Clock.monotonic()
+  for n in 0..rounds {
+    if not round(n) { panic("a round didn't do what it's meant to time") }
+  }
+
+  nanoseconds = (Clock.monotonic() - start).float_seconds() * 1e9 / F64(rounds)
+  Console.print("  {name.pad_end(48)}{nanoseconds.to_fixed(0).pad_start(5)} ns")
+}
+
+fn time_queueing(name: Str, size: Size, kinds: Int, priorities: Int) {
+  var kernel = Kernel<Int>.new([Limits { capacity: size }], task_count: 0, blank: 0)
+  for n in 1..size { _ = kernel.send(0, message_of(n, kinds, priorities)) }
+  time(name, n => {
+    kernel.send(0, message_of(n, kinds, priorities)) is :queued
+      and kernel.receive(0, Mask.all()) is :message(_)
+  })
+}
+
+fn time_selecting(size: Size) {
+  var kernel = Kernel<Int>.new([Limits { capacity: size }], task_count: 0, blank: 0)
+  for n in 1..size { _ = kernel.send(0, message_of(n, kinds: 31, priorities: 32)) }
+  mask = Mask.of([31])
+  time("send and receive, behind all 32 priorities", n => {
+    kernel.send(0, Message { kind: 31, priority: 0, payload: n }) is :queued
+      and kernel.receive(0, mask) is :message(_)
+  })
+}
+
+fn time_replacing(size: Size) {
+  var kernel = Kernel<Int>.new([Limits { capacity: size }], task_count: 0, blank: 0)
+  for fader in 0..size { _ = kernel.send(0, level_of(fader, 0)) }
+  time("replace a fader value", n => kernel.send(0, level_of(scatter(n, size), n)) is :replaced)
+}
+
+fn time_handoff(task_count: Size) {
+  var kernel = Kernel<Int>.new([Limits { capacity: 0 }], task_count, blank: 0)
+  for task in 0..task_count { _ = kernel.receive(0, Mask.all(), :up_to(Task(task), 1000)) }
+  time("hand off, wake and sleep with a timeout", n => {
+    _ = kernel.send(0, level_of(0, n))
+    wakeup = kernel.next_woken() else return false
+    kernel.receive(0, Mask.all(), :up_to(wakeup.task, 1 + scatter(n, 1000))) is :blocked
+  })
+}
+
+fn time_blocking(size: Size, task_count: Size) {
+  var kernel = Kernel<Int>.new([Limits { capacity: size }], task_count, blank: 0)
+  for n in 0..size { _ = kernel.send(0, message_of(n, 3, 1)) }
+  for task in 0..task_count {
+    _ = kernel.send(0, message_of(task, 3, 1), :forever(Task(task)))
+  }
+
+  time("receive, admit a sender and block it again", n => {
+    _ = kernel.receive(0, Mask.all())
+    wakeup = kernel.next_woken() else return false
+    kernel.send(0, message_of(n, 3, 1), :forever(wakeup.task)) is :blocked
+  })
+}
+
+fn main() {
+  for (size, task_count) in [(256, 16), (1_000_000, 10_000)] {
+    Console.print("{size} messages, {task_count} tasks")
+    time_queueing("send and receive, 3 kinds and 3 priorities", size, kinds: 3, priorities: 3)
+    time_queueing("send and receive, 32 kinds and 1 priority", size, kinds: 32, priorities: 1)
+    time_selecting(size)
+    time_replacing(size)
+    time_handoff(task_count)
+    time_blocking(size, task_count)
+  }
+}
