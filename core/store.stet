@@ -23,6 +23,7 @@ pub fn Entry.is_queued(self) -> Bool { @blocked_sender == nothing }
 type Lanes {
   busy_priorities: u32 = 0,
   busy_kinds: [u32; 32] = [0; 32],               // For each priority.
+  priorities_of_kind: [u32; 32] = [0; 32],       // The same bits, for each kind.
   rings: [[Ring; 32]; 32] = [[Ring(); 32]; 32],  // By priority, and then by kind.
   blocked_priorities: u32 = 0,
   blocked: [Ring; 32] = [Ring(); 32],  // The messages that are waiting for room, by priority.
@@ -72,6 +73,7 @@ pub fn Store.add(edit self, mailbox: u32, message: Message<Payload>) -> u32 {
   edit lanes = @lanes[mailbox]
   lanes.rings[message.priority][message.kind].push(edit @links, slot)
   lanes.busy_kinds[message.priority] |= bit(message.kind)
+  lanes.priorities_of_kind[message.kind] |= bit(message.priority)
   lanes.busy_priorities |= bit(message.priority)
 
   if message.key is some(key) {
@@ -92,6 +94,7 @@ pub fn Store.remove(edit self, slot: u32) {
   lane.remove(edit @links, slot)
   if lane.is_empty() {
     lanes.busy_kinds[message.priority] &= ~bit(message.kind)
+    lanes.priorities_of_kind[message.kind] &= ~bit(message.priority)
     if lanes.busy_kinds[message.priority] == 0 { lanes.busy_priorities &= ~bit(message.priority) }
   }
 
@@ -135,18 +138,28 @@ pub fn Store.first_blocked(self, mailbox: u32) -> u32? {
 }
 
 // Returns the slot of the most urgent message that matches, and of the oldest among equals. It
-// looks at no more than 32 bitmaps and 32 messages, however many there are.
+// looks at one bitmap and one message for each kind at most, however many are queued.
 pub fn Store.select(self, mailbox: u32, mask: Mask) -> u32? {
   lanes = @lanes[mailbox]
-  var priorities = lanes.busy_priorities
-  while priorities != 0 {
-    priority = most_urgent(priorities)
-    kinds = lanes.busy_kinds[priority] & mask.bits
-    if kinds != 0 { return @oldest_first(lanes.rings[priority], kinds) }
-    priorities ^= bit(priority)
+  priority = try lanes.top_priority(mask)
+  @oldest_first(lanes.rings[priority], lanes.busy_kinds[priority] & mask.bits)
+}
+
+// Returns the priority of the most urgent message that matches.
+fn Lanes.top_priority(self, mask: Mask) -> Priority? {
+  if @busy_priorities == 0 { return none }
+
+  // A wide mask usually matches at the very top, and a narrow one has few kinds to go through.
+  top = most_urgent(@busy_priorities)
+  if (@busy_kinds[top] & mask.bits) != 0 { return top }
+
+  var priorities: u32 = 0, rest = mask.bits
+  while rest != 0 {
+    priorities |= @priorities_of_kind[rest.trailing_zeros()]
+    rest &= rest - 1
   }
 
-  none
+  if priorities == 0 { none } else { most_urgent(priorities) }
 }
 
 // Returns the oldest of the messages at the front of some lanes, none of which is empty.
