@@ -218,11 +218,27 @@ pub fn Kernel.advance_to(edit self, now: Ticks) {
 
   while @waiters.timers.first() is some(timer) and timer.deadline <= now {
     @waiters.set_clock(timer.deadline)
-    if @waiters.states[timer.task] is :sending(slot) { @store.remove(slot) }
-    @waiters.wake(timer.task, :timed_out)
+    @abandon_wait(timer.task, :timed_out)
   }
 
   @waiters.set_clock(now)
+}
+
+// Ends a task's wait early, as before killing the task, and returns whether it was waiting. One
+// that has been woken already keeps its outcome, so a message that it was handed isn't lost.
+pub fn Kernel.cancel(edit self, task: Task) -> Bool {
+  require task < @task_count()
+  claim never allocates
+
+  if @waiters.states[task] is :running | :woken(_, _) { return false }
+  @abandon_wait(task, :canceled)
+  true
+}
+
+// A blocked sender's message took up no room, so taking it back lets no other sender in.
+fn Kernel.abandon_wait(edit self, task: Task, outcome: Outcome<Payload>) {
+  if @waiters.states[task] is :sending(slot) { @store.remove(slot) }
+  @waiters.wake(task, outcome)
 }
 
 // Reports the task that was woken first, which is then running again. Call it until it returns none

@@ -209,3 +209,13 @@ test "a deadline on the clock's last tick comes, and one past it doesn't" {
   kernel.advance_to(Int.max_value())
   expect wakeups(edit kernel) == [(1, :timed_out)]
 }
+
+test "canceling ends a wait, but doesn't take back a message that was handed over" {
+  var kernel = kernel_with(capacity: 0)
+  _ = kernel.send(desk, report(1), :up_to(0, 5))
+  _ = kernel.receive(desk, Mask.of([go]), :forever(1))
+  _ = kernel.send(desk, cue(2))
+  expect kernel.cancel(0) and not kernel.cancel(1) and not kernel.cancel(2)
+  expect wakeups(edit kernel) == [(1, :received(cue(2))), (0, :canceled)]
+  expect drain(edit kernel) == [] and kernel.next_deadline() is none
+}

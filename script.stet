@@ -150,6 +150,7 @@ fn Run.collect_wakeups(edit self) {
       :sent => :sent
       :superseded => :superseded
       :timed_out => :timed_out
+      :canceled => panic("a script never cancels a wait")
     }
 
     @report.waits.push(Waited { step: @steps[wakeup.task], ticks: wakeup.waited, ending })

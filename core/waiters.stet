@@ -13,6 +13,7 @@ pub type Outcome<Payload: Plain> =
   | sent        // The message was accepted.
   | superseded  // The message wasn't accepted, because a newer version was sent while it waited.
   | timed_out   // Nothing was sent or received.
+  | canceled    // Nothing was sent or received.
 
 // `waited` runs to when the task was woken, however much later that's reported.
 pub data Wakeup<Payload: Plain> { task: Task, outcome: Outcome<Payload>, waited: Ticks }

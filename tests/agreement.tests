@@ -78,6 +78,8 @@ fn compare(seed: u64, size: Int, steps: Int) {
       expect kernel.receive(mailbox, mask, wait) == model.receive(mailbox, mask, wait)
     }
 
+    if rng.below(12) == 0 { expect kernel.cancel(task) == model.cancel(task) }
+
     if rng.below(size) == 0 {
       now = model.now + rng.below(5)
       kernel.advance_to(now)

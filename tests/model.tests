@@ -158,6 +158,12 @@ pub fn Model.advance_to(edit self, now: Ticks) {
   }
 }
 
+pub fn Model.cancel(edit self, task: Task) -> Bool {
+  is_waiting = @waiting.any(each => each.task == task)
+  if is_waiting { @wake(task, :canceled) }
+  is_waiting
+}
+
 pub fn Model.next_woken(edit self) -> Wakeup<Int>? {
   if @woken.is_empty() { none } else { @woken.remove(0) }
 }
