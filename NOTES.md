@@ -20,3 +20,23 @@
    queued.
 5. No task sleeps while there's a message or room for it, or after its timeout.
 6. Once a kernel is made, it needs no more memory.
+
+## Other rules
+- Cues count against the reserve first, so routine traffic may fill every place outside it that cues
+  haven't spilled into.
+- Of the sleepers that match a message, the one that has slept the longest gets it. Tasks have no
+  priorities of their own.
+- Freed room goes to the most urgent blocked sender, and the earliest among equals. A message is as
+  old as its `send`, however long it was blocked, and counts as accepted once it's queued or
+  received.
+- A message counts as received as soon as it's handed to a sleeper. It can't be replaced or
+  canceled after that.
+- A newer version also takes over from a blocked sender's message. That sender wakes with
+  `:superseded`, and its message is counted as neither accepted nor replaced. If the newer one then
+  times out, neither arrives, and both senders have been told.
+- A send that returns `:full` changes nothing, and so replaces nothing.
+- A wait of n ticks times out when the clock reaches its start plus n. Waits time out by deadline,
+  and then by age. A wait of 0 ticks doesn't block.
+- In a script, a task goes on to its next action however the last one ended, and only waits and
+  pauses take time. A run fails if it reaches an unknown mailbox, or a pause past the last tick.
+- A kernel's capacities and tasks add up to less than 2^32.
