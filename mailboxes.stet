@@ -77,6 +77,7 @@ pub fn Kernel.new(mailboxes: [Limits], task_count: Size, blank: Payload) -> Kern
 
 pub fn Kernel.counts(self, mailbox: Mailbox) -> Counts {
   require mailbox < @mailbox_count()
+  claim result == @rooms[mailbox].counts
   claim result.accepted == result.received + result.replaced + result.queued
 
   @rooms[mailbox].counts

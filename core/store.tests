@@ -52,3 +52,17 @@ test "keys that share a bucket are kept apart, whichever leaves" {
     expect store.find_replaceable(0, update, _ => true) == expected
   }
 }
+
+// Random steps seldom reach this, since the hash usually parts them.
+test "one key in two mailboxes or of two kinds is kept apart, even in one bucket" {
+  var store = Store<Int>.new(32, 1, 0)
+  update = Message { kind: 0, priority: 0, payload: 0, key: 7 }
+  slot = store.add(0, update)
+  neighbors = List.filled_by(32, n => u8(n))
+  mailbox = neighbors.last_where(n => store.bucket_of(n, 0, 7) == store.bucket_of(0, 0, 7)) else 0
+  kind = neighbors.last_where(n => store.bucket_of(0, n, 7) == store.bucket_of(0, 0, 7)) else 0
+  expect mailbox != 0 and kind != 0
+  expect store.find_replaceable(mailbox, update, _ => true) is none
+  expect store.find_replaceable(0, Message { ..update, kind }, _ => true) is none
+  expect store.find_replaceable(0, update, _ => true) == slot
+}
