@@ -112,8 +112,11 @@ a search as long as the queue. Each mailbox takes about 4.5 KB, besides its mess
   after the unused part of the reserve.
 - The search for a message to replace only finds one that has a key, with the new message's mailbox,
   kind and key, and that's no more urgent.
-- The search for a sleeper only finds a task that's receiving and asked for that kind.
-- `send`, `receive`, `advance_to`, `cancel` and `next_woken` never allocate.
+- The search for a sleeper only finds a task that's receiving, and whose mask has that kind.
+  Building and reading a mask are only tested.
+
+The proofs of generic code are for the payloads that this package uses, such as Int. The compiler
+also checks that `send`, `receive`, `advance_to`, `cancel` and `next_woken` never allocate.
 
 **Checked on every call.** A message is only counted as queued if there's room for its class.
 Indexes and counters keep their run-time checks.
