@@ -10,7 +10,7 @@ import ./core/message
 import ./core/ring { nothing }
 import ./core/room { Room }
 import ./core/store { Entry, Store }
-import ./core/timers
+import ./core/timer_heap
 import ./core/waiters { Waiters }
 
 pub type Kind = message.Kind
@@ -19,7 +19,7 @@ pub type Message<Payload: Plain> = message.Message<Payload>
 pub type Mask = message.Mask
 pub type Limits = room.Limits
 pub type Counts = room.Counts
-pub type Ticks = timers.Ticks
+pub type Ticks = timer_heap.Ticks
 pub type Task = waiters.Task
 pub type Outcome<Payload: Plain> = waiters.Outcome<Payload>
 pub type Wakeup<Payload: Plain> = waiters.Wakeup<Payload>
@@ -205,7 +205,7 @@ pub fn Kernel.receive(
   :message(entry.message)
 }
 
-pub fn Kernel.now(self) -> Ticks { @waiters.now }
+pub fn Kernel.now(self) -> Ticks { @waiters.timers.now }
 
 // When the next wait will time out, so that an idle kernel can set one alarm and stop ticking.
 pub fn Kernel.next_deadline(self) -> Ticks? { @waiters.timers.first()?.deadline }
@@ -214,8 +214,8 @@ pub fn Kernel.next_deadline(self) -> Ticks? { @waiters.timers.first()?.deadline 
 pub fn Kernel.advance_to(edit self, now: Ticks) {
   require now >= @now()
   claim never allocates
-  claim @now() == now
-  claim if @next_deadline() is some(deadline) { deadline > now }
+  tested claim @now() == now
+  tested claim if @next_deadline() is some(deadline) { deadline > now }
 
   while @waiters.timers.first() is some(timer) and timer.deadline <= now {
     @waiters.set_clock(timer.deadline)

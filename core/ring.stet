@@ -2,6 +2,9 @@
 //
 // Many rings share one table of links, which has an entry for each item. So an item can be in only
 // one of those rings at a time, and joining one takes no memory.
+//
+// A processor can't guess whether a ring is empty, so joining and leaving choose between values,
+// and don't branch.
 
 // Stands for no item, so a table has fewer entries than this.
 pub const nothing: u32 = 0xffff_ffff
@@ -25,27 +28,22 @@ pub fn Ring.after(self, links: [Link], item: u32) -> u32 {
 
 // Adds an item at the back. It mustn't be in a ring already.
 pub inline fn Ring.push(edit self, edit links: [Link], item: u32) {
-  if @is_empty() {
-    links[item] = Link { next: item, previous: item }
-    @first = item
-    return
-  }
-
-  last = links[@first].previous
-  links[item] = Link { next: @first, previous: last }
+  // In an empty ring, the item is linked in behind itself.
+  first = if @is_empty() { item } else { @first }
+  links[item].previous = item
+  last = links[first].previous
+  links[item] = Link { next: first, previous: last }
   links[last].next = item
-  links[@first].previous = item
+  links[first].previous = item
+  @first = first
 }
 
 // Takes out an item, which has to be in this ring.
 pub inline fn Ring.remove(edit self, edit links: [Link], item: u32) {
   Link { next, previous } = links[item]
-  if next == item {
-    @first = nothing
-    return
-  }
-
   links[previous].next = next
   links[next].previous = previous
-  if @first == item { @first = next }
+  first = @first
+  successor = if next == item { nothing } else { next }
+  @first = if first == item { successor } else { first }
 }

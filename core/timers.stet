@@ -1,77 +1,78 @@
-// At most one deadline for each task, in a binary heap from which any of them can be removed.
+// The clock, and at most one deadline for each task.
+//
+// Most timeouts are short, and those go on a wheel, which has a line for each of the next 64 ticks
+// and takes constant time. The rest go in a heap.
 
-import ./ring { nothing }
+import ./ring { Link, Ring }
+import ./timer_heap { Ticks, TimerHeap }
 
-// A time on the kernel's clock, or a length of time. How long a tick is, is up to the program.
-pub type Ticks = Int where it >= 0
+const spoke_count = 64
 
-// `order` counts the timers that were started before this one, and breaks ties.
-pub data Timer { deadline: Ticks, order: Int, task: u32 }
+// Where a task's timer is: on one of the wheel's spokes, in the heap, or nowhere.
+type Position = u8 where it <= nowhere
+const in_heap = 64
+const nowhere = 65
+
+pub data Due { deadline: Ticks, task: u32 }
 
 pub type Timers {
-  heap: List<Timer>,
-  count: Size = 0,
-  positions: List<u32>,  // Where each task's timer is in the heap, or `nothing`.
-  next_order: Int = 0,
+  pub readonly now: Ticks = 0,
+  busy_spokes: u64 = 0,
+  spokes: [Ring; spoke_count] = [Ring(); spoke_count],
+  links: List<Link>,
+  positions: List<Position>,
+  heap: TimerHeap,
 }
 
 pub fn Timers.new(task_count: Size) -> Timers {
-  require task_count <= nothing
-
   Timers {
-    heap: List.filled(task_count, Timer { deadline: 0, order: 0, task: 0 }),
-    positions: List.filled(task_count, nothing),
+    links: ring.new_links(task_count),
+    positions: List.filled(task_count, Position(nowhere)),
+    heap: TimerHeap(task_count),
   }
 }
 
-// Returns the timer that's due first.
-pub fn Timers.first(self) -> Timer? {
-  if @count == 0 { none } else { @heap[0] }
+// The clock mustn't pass a deadline, since the wheel would take it for a later one.
+pub inline fn Timers.set_clock(edit self, now: Ticks) {
+  require now >= @now
+
+  @now = now
 }
 
-pub fn Timers.start(edit self, task: u32, deadline: Ticks) {
-  require @positions.get(task) == nothing
+// Returns the timer that's due first, and the first that was started among equals.
+pub inline fn Timers.first(self) -> Due? {
+  far = @heap.first().map(timer => Due { deadline: timer.deadline, task: timer.task })
+  if @busy_spokes == 0 { return far }
+  deadline = @now + @busy_spokes.rotate_right(@now % spoke_count).trailing_zeros()
 
-  timer = Timer { deadline, order: @next_order, task }
-  @next_order += 1
-  @count += 1
-  @sift_up(@count - 1, timer)
+  // In a tie, the one in the heap is the longer, so it was started earlier.
+  if far is some(due) and due.deadline <= deadline { return due }
+  Due { deadline, task: @spokes[deadline % spoke_count].first }
+}
+
+// Starts a timer for a task that has none.
+pub inline fn Timers.start(edit self, task: u32, ticks: Ticks) {
+  // A deadline that's past the clock's last tick never comes, so it needs no timer.
+  deadline = @now.checked_add(ticks) else return
+  if ticks >= spoke_count {
+    @positions[task] = in_heap
+    @heap.start(task, deadline)
+    return
+  }
+
+  spoke = deadline % spoke_count
+  @positions[task] = Position(spoke)
+  @spokes[spoke].push(edit @links, task)
+  @busy_spokes |= u64(1) << spoke
 }
 
 // Removes a task's timer, if it has one.
-pub fn Timers.stop(edit self, task: u32) {
-  position = replace(edit @positions[task], nothing)
-  if position == nothing { return }
-  @count -= 1
-  if position == @count { return }
-
-  // The gap sinks to a leaf, since the last timer, which fills it, usually belongs near there.
-  var gap = Int(position)
-  while 2 * gap + 1 < @count {
-    var child = 2 * gap + 1
-    if child + 1 < @count { child += Int(is_earlier(@heap[child + 1], @heap[child])) }
-    @put(gap, @heap[child])
-    gap = child
+pub inline fn Timers.stop(edit self, task: u32) {
+  position = replace(edit @positions[task], nowhere)
+  if position < spoke_count {
+    @spokes[position].remove(edit @links, task)
+    @busy_spokes ^= u64(Int(@spokes[position].is_empty())) << position
+  } else if position == in_heap {
+    @heap.stop(task)
   }
-
-  @sift_up(gap, @heap[@count])
 }
-
-// Puts a timer in a gap, or as far above it as it belongs.
-fn Timers.sift_up(edit self, from: Size, timer: Timer) {
-  var gap = from
-  while gap > 0 and is_earlier(timer, @heap[(gap - 1) / 2]) {
-    parent = (gap - 1) / 2
-    @put(gap, @heap[parent])
-    gap = parent
-  }
-
-  @put(gap, timer)
-}
-
-fn Timers.put(edit self, position: Size, timer: Timer) {
-  @heap[position] = timer
-  @positions[timer.task] = u32(position)
-}
-
-fn is_earlier(a: Timer, b: Timer) -> Bool { (a.deadline, a.order) < (b.deadline, b.order) }

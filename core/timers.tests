@@ -1,21 +1,22 @@
 import random
 
-test "the first timer is the earliest, and the first started among equals" (seed: u64) {
-  var rng = random.new(seed), timers = Timers(40), started = List<(u32, Ticks)>()
+test "timers are due by deadline and then by age, on the wheel or off it" (seed: u64) {
+  var rng = random.new(seed), timers = Timers(40), started = List<Due>()
   for _ in 0..400 {
-    // Sometimes it's the first timer that stops, as when it's due.
     var task = u32(rng.below(40))
-    if rng.below(4) == 0 and timers.first() is some(first) { task = first.task }
-
-    timers.stop(task)
-    started.retain(((other, _)) => other != task)
-    if rng.below(4) > 0 {
-      deadline = Ticks(rng.below(20))
-      timers.start(task, deadline)
-      started.push((task, deadline))
+    if rng.below(4) == 0 and timers.first() is some(first) {
+      timers.set_clock(min(first.deadline, timers.now + rng.below(100)))
+      if timers.now == first.deadline { task = first.task }
     }
 
-    by_deadline = started.sorted_by(((_, deadline)) => deadline)
-    expect timers.first().map(timer => (timer.task, timer.deadline)) == by_deadline.first()
+    timers.stop(task)
+    started.retain(due => due.task != task)
+    if rng.below(4) > 0 {
+      ticks = if rng.below(2) == 0 { 60 + rng.below(8) } else { 1 + rng.below(130) }
+      timers.start(task, ticks)
+      started.push(Due { deadline: timers.now + ticks, task })
+    }
+
+    expect timers.first() == started.sorted_by(due => due.deadline).first()
   }
 }

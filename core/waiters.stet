@@ -2,7 +2,8 @@
 
 import ./message { Kind, Mask, Message }
 import ./ring { Link, Ring, nothing }
-import ./timers { Ticks, Timers }
+import ./timer_heap { Ticks }
+import ./timers { Timers }
 
 // Tasks are numbered from 0.
 pub type Task = u32
@@ -32,7 +33,6 @@ type Sleepers { ring: Ring = Ring(), wanted: Mask = Mask { bits: 0 } }
 pub type Waiters<Payload: Plain> {
   pub readonly states: List<State<Payload>>,
   pub readonly timers: Timers,
-  pub readonly now: Ticks = 0,
   waiting_since: List<Ticks>,
   sleepers: List<Sleepers>,
   woken: Ring = Ring(),
@@ -67,18 +67,14 @@ pub fn Waiters.block(edit self, task: Task, slot: u32, timeout: Ticks?) {
 }
 
 fn Waiters.start_timing(edit self, task: Task, timeout: Ticks?) {
-  @waiting_since[task] = @now
-
-  // A deadline that's past the clock's last tick never comes, so it needs no timer.
-  if timeout is some(ticks) and ticks <= Int.max_value() - @now {
-    @timers.start(task, @now + ticks)
-  }
+  @waiting_since[task] = @timers.now
+  if timeout is some(ticks) { @timers.start(task, ticks) }
 }
 
 pub fn Waiters.set_clock(edit self, now: Ticks) {
-  require now >= @now
+  require now >= @timers.now
 
-  @now = now
+  @timers.set_clock(now)
 }
 
 // Returns the task that has slept the longest of those that want this kind from this mailbox.
@@ -111,7 +107,7 @@ pub fn Waiters.wake(edit self, task: Task, outcome: Outcome<Payload>) {
   }
 
   @timers.stop(task)
-  @states[task] = :woken(outcome, @now - @waiting_since[task])
+  @states[task] = :woken(outcome, @timers.now - @waiting_since[task])
   @woken.push(edit @links, task)
 }
 

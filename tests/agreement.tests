@@ -47,9 +47,10 @@ fn draw_mask(edit rng: random.Rng, world: World) -> Mask {
 
 fn draw_wait(edit rng: random.Rng, model: Model, task: Task) -> Wait {
   if not model.is_running(task) { return :no_wait }
-  match rng.below(4) {
+  match rng.below(5) {
     0 => :no_wait
     1 => :forever(task)
+    2 => :up_to(task, 56 + rng.below(16))  // Some of these are too long for the timers' wheel.
     else => :up_to(task, rng.below(12))
   }
 }
