@@ -6,10 +6,11 @@
 
 pub module
 
+import hint
 import ./core/message
 import ./core/ring { nothing }
 import ./core/room { Room }
-import ./core/store { Entry, Store }
+import ./core/store { Entry, Lanes, Store }
 import ./core/timer_heap
 import ./core/waiters { Waiters }
 
@@ -52,8 +53,11 @@ TooLarge is Shown {
   }
 }
 
+// What the kernel keeps for each mailbox.
+type Inbox { room: Room, lanes: Lanes }
+
 pub type Kernel<Payload: Plain> {
-  rooms: List<Room>,
+  inboxes: List<Inbox>,
   store: Store<Payload>,
   waiters: Waiters<Payload>,
 }
@@ -68,22 +72,23 @@ pub fn Kernel.new(mailboxes: [Limits], task_count: Size, blank: Payload) -> Kern
   }
 
   if mailboxes.size > nothing or slot_count > nothing { fail TooLarge {} }
-  Kernel {
-    rooms: mailboxes.map(Room.new),
-    store: Store.new(mailboxes.size, slot_count, blank),
-    waiters: Waiters.new(mailboxes.size, task_count),
-  }
+  store = Store.new(mailboxes.size, slot_count, blank)
+  inboxes = List.filled_by(mailboxes.size, mailbox => {
+    Inbox { room: Room(mailboxes[mailbox]), lanes: store.new_lanes(Mailbox(mailbox)) }
+  })
+
+  Kernel { inboxes, store, waiters: Waiters.new(mailboxes.size, task_count) }
 }
 
 pub fn Kernel.counts(self, mailbox: Mailbox) -> Counts {
   require mailbox < @mailbox_count()
-  claim result == @rooms[mailbox].counts
+  claim result == @inboxes[mailbox].room.counts
   claim result.accepted == result.received + result.replaced + result.queued
 
-  @rooms[mailbox].counts
+  @inboxes[mailbox].room.counts
 }
 
-pub fn Kernel.mailbox_count(self) -> Size { @rooms.size }
+pub fn Kernel.mailbox_count(self) -> Size { @inboxes.size }
 
 pub fn Kernel.task_count(self) -> Size { @waiters.states.size }
 
@@ -92,7 +97,7 @@ pub fn Kernel.task_count(self) -> Size { @waiters.states.size }
 pub fn Kernel.is_running(self, task: Task) -> Bool { @waiters.states.get(task) is some(:running) }
 
 // Hands a message to a sleeping receiver if one matches, and otherwise queues it.
-pub fn Kernel.send(
+pub inline fn Kernel.send(
   edit self,
   mailbox: Mailbox,
   message: Message<Payload>,
@@ -106,7 +111,7 @@ pub fn Kernel.send(
 
 // Like `send`, and passes on each queued message that's replaced, for a caller who has to log it or
 // free a buffer that it names.
-pub fn Kernel.send_reporting(
+pub inline fn Kernel.send_reporting(
   edit self,
   mailbox: Mailbox,
   message: Message<Payload>,
@@ -117,19 +122,50 @@ pub fn Kernel.send_reporting(
 
   // A receiver only sleeps while nothing matches, so there's no message to overtake or to replace.
   if @waiters.find_sleeper(mailbox, message.kind) is some(task) {
-    @rooms[mailbox].hand_over()
+    @inboxes[mailbox].room.hand_over()
     @waiters.wake(task, :received(message))
     return :handed_to(task)
   }
 
-  if wait.task() is none and not @can_accept(mailbox, message) { return :full }
+  // Most messages are either the only version of their value, or follow one that's just like them.
+  edit inbox = @inboxes[mailbox]
+  bucket = @store.bucket_of(inbox.lanes, message)
+  newest = @store.newest_in(bucket)
+  if newest == nothing {
+    if inbox.room.fits(message.priority) {
+      inbox.room.accept(message.priority)
+      _ = @store.add(edit inbox.lanes, message, bucket)
+      return :queued
+    }
+  } else if @store.entries[newest].is_overwritten_by(message) {
+    inbox.room.overwrite()
+    on_replaced(@store.entries[newest].message)
+    @store.overwrite(newest, message.payload)
+    return :replaced
+  }
+
+  @replace_or_block(mailbox, message, bucket, wait, on_replaced)
+}
+
+// Sends a message that no sleeper wants, whatever versions of it there are, and with room or
+// without.
+fn Kernel.replace_or_block(
+  edit self,
+  mailbox: Mailbox,
+  message: Message<Payload>,
+  bucket: Int,
+  wait: Wait,
+  on_replaced: fn(Message<Payload>),
+) -> Sent {
+  hint.no_inline()
+  if wait.task() is none and not @can_accept(mailbox, message, bucket) { return :full }
 
   // Versions are found from the least urgent up, so one of the same priority is the last.
   var same_place: u32? = none, has_replaced = false
-  while same_place is none and @store.find_replaceable(mailbox, message, _ => true) is some(slot) {
+  while same_place is none and @store.find_replaceable(bucket, message, _ => true) is some(slot) {
     older = @store.entries[slot]
     if older.is_queued() {
-      @rooms[mailbox].replace(older.message.priority)
+      @inboxes[mailbox].room.replace(older.message.priority)
       on_replaced(older.message)
       has_replaced = true
     } else {
@@ -140,44 +176,44 @@ pub fn Kernel.send_reporting(
       @store.overwrite(slot, message.payload)
       same_place = slot
     } else {
-      @store.remove(slot)
+      @discard(mailbox, slot)
     }
   }
 
-  slot = same_place else @store.add(mailbox, message)
-  if not @rooms[mailbox].fits(message.priority) {
+  slot = same_place else @store.add(edit @inboxes[mailbox].lanes, message, bucket)
+  if not @inboxes[mailbox].room.fits(message.priority) {
     task = wait.task() else panic("a sender that can't wait was refused above")
-    @store.block(slot, task)
-    @waiters.block(task, slot, wait.timeout())
+    @store.block(edit @inboxes[mailbox].lanes, slot, task)
+    @waiters.block(task, mailbox, slot, wait.timeout())
     return :blocked
   }
 
-  @rooms[mailbox].accept(message.priority)
+  @inboxes[mailbox].room.accept(message.priority)
   if not has_replaced { return :queued }
   @admit_senders(mailbox)
   :replaced
 }
 
 // A message always fits in the room of one that it replaces, since that one is no more urgent.
-fn Kernel.can_accept(self, mailbox: Mailbox, message: Message<Payload>) -> Bool {
-  @rooms[mailbox].fits(message.priority)
-    or @store.find_replaceable(mailbox, message, older => older.is_queued()) is not none
+fn Kernel.can_accept(self, mailbox: Mailbox, message: Message<Payload>, bucket: Int) -> Bool {
+  @inboxes[mailbox].room.fits(message.priority)
+    or @store.find_replaceable(bucket, message, older => older.is_queued()) is not none
 }
 
 // Gives free room to blocked senders. If the most urgent one doesn't fit, then none does.
 fn Kernel.admit_senders(edit self, mailbox: Mailbox) {
-  while @store.first_blocked(mailbox) is some(slot) {
+  while @inboxes[mailbox].lanes.first_blocked() is some(slot) {
     Entry { message, blocked_sender, .. } = @store.entries[slot]
-    if not @rooms[mailbox].fits(message.priority) { return }
-    @rooms[mailbox].accept(message.priority)
-    @store.unblock(slot)
+    if not @inboxes[mailbox].room.fits(message.priority) { return }
+    @inboxes[mailbox].room.accept(message.priority)
+    @store.unblock(edit @inboxes[mailbox].lanes, slot)
     @waiters.wake(blocked_sender, :sent)
   }
 }
 
 // Takes the most urgent message whose kind is in the mask, and the oldest among equals. That may be
 // one whose sender is still blocked.
-pub fn Kernel.receive(
+pub inline fn Kernel.receive(
   edit self,
   mailbox: Mailbox,
   mask: Mask,
@@ -186,19 +222,21 @@ pub fn Kernel.receive(
   require mailbox < @mailbox_count(), @allows(wait)
   claim never allocates
 
-  slot = @store.select(mailbox, mask) else {
+  edit inbox = @inboxes[mailbox]
+  slot = inbox.lanes.select(mask) else {
     task = wait.task() else return :empty
     @waiters.sleep(task, mailbox, mask, wait.timeout())
     return :blocked
   }
 
   entry = @store.entries[slot]
-  @store.remove(slot)
   if entry.is_queued() {
-    @rooms[mailbox].deliver(entry.message.priority)
-    @admit_senders(mailbox)
+    @store.remove(edit inbox.lanes, slot)
+    inbox.room.deliver(entry.message.priority)
+    if inbox.lanes.first_blocked() is not none { @admit_senders(mailbox) }
   } else {
-    @rooms[mailbox].hand_over()
+    @discard(mailbox, slot)
+    @inboxes[mailbox].room.hand_over()
     @waiters.wake(entry.blocked_sender, :sent)
   }
 
@@ -238,21 +276,33 @@ pub fn Kernel.cancel(edit self, task: Task) -> Bool {
 
 // A blocked sender's message took up no room, so taking it back lets no other sender in.
 fn Kernel.abandon_wait(edit self, task: Task, outcome: Outcome<Payload>) {
-  if @waiters.states[task] is :sending(slot) { @store.remove(slot) }
+  if @waiters.states[task] is :sending(mailbox, slot) { @discard(mailbox, slot) }
   @waiters.wake(task, outcome)
+}
+
+// Frees a message's slot, whether it's queued or its sender is blocked.
+fn Kernel.discard(edit self, mailbox: Mailbox, slot: u32) {
+  edit lanes = @inboxes[mailbox].lanes
+  if not @store.entries[slot].is_queued() { @store.unblock(edit lanes, slot) }
+  @store.remove(edit lanes, slot)
 }
 
 // Reports the task that was woken first, which is then running again. Call it until it returns none
 // after each call that edits the kernel.
-pub fn Kernel.next_woken(edit self) -> Wakeup<Payload>? {
+pub inline fn Kernel.next_woken(edit self) -> Wakeup<Payload>? {
   claim never allocates
 
   @waiters.next_woken()
 }
 
 // Whether the task that would wait, if any, is running.
-pub fn Kernel.allows(self, wait: Wait) -> Bool {
-  if wait.task() is some(task) { @is_running(task) } else { true }
+pub inline fn Kernel.allows(self, wait: Wait) -> Bool {
+  // Whether the task is running comes first, since it's the easier to guess.
+  match wait {
+    :no_wait => true
+    :up_to(task, ticks) => @is_running(task) or ticks == 0
+    :forever(task) => @is_running(task)
+  }
 }
 
 fn Wait.task(self) -> Task? {

@@ -72,6 +72,12 @@ pub fn Room.replace(edit self, priority: Priority) {
   @counts.routine -= Int(priority < lowest_cue)
 }
 
+// Counts a message that takes the place of a queued one of its own priority.
+pub fn Room.overwrite(edit self) {
+  @counts.accepted += 1
+  @counts.replaced += 1
+}
+
 // Whether anything is queued in the class that this priority belongs to.
 pub fn Room.has_queued(self, priority: Priority) -> Bool {
   if priority < lowest_cue { @counts.routine > 0 } else { @counts.queued > @counts.routine }

@@ -1,19 +1,43 @@
-fn Store.put(edit self, mailbox: u32, kind: Kind, priority: Priority, payload: Payload) {
+// A store, with the lanes of each of its mailboxes.
+type Rig { store: Store<Int>, lanes: List<Lanes> }
+
+fn Rig.new(mailbox_count: Size, slot_count: Size) -> Rig {
+  store = Store<Int>.new(mailbox_count, slot_count, 0)
+  lanes = List.filled_by(mailbox_count, mailbox => store.new_lanes(u32(mailbox)))
+  Rig { store, lanes }
+}
+
+fn Rig.bucket_of(self, mailbox: u32, message: Message<Int>) -> Int {
+  @store.bucket_of(@lanes[mailbox], message)
+}
+
+fn Rig.add(edit self, mailbox: u32, message: Message<Int>) -> u32 {
+  bucket = @bucket_of(mailbox, message)
+  @store.add(edit @lanes[mailbox], message, bucket)
+}
+
+fn Rig.put(edit self, mailbox: u32, kind: Kind, priority: Priority, payload: Int) {
   _ = @add(mailbox, Message { kind, priority, payload })
 }
 
-fn Store.drain(edit self, mailbox: u32, mask: Mask) -> List<Payload> {
-  var payloads = List<Payload>()
-  while @select(mailbox, mask) is some(slot) {
-    payloads.push(@entries[slot].message.payload)
-    @remove(slot)
+fn Rig.find(self, mailbox: u32, newer: Message<Int>) -> u32? {
+  @store.find_replaceable(@bucket_of(mailbox, newer), newer, _ => true)
+}
+
+fn Rig.drain(edit self, mailbox: u32, mask: Mask) -> List<Int> {
+  var payloads = List<Int>()
+  while @lanes[mailbox].select(mask) is some(slot) {
+    payloads.push(@store.entries[slot].message.payload)
+    @store.remove(edit @lanes[mailbox], slot)
   }
 
   payloads
 }
 
+fn update_of(key: u32) -> Message<Int> { Message { kind: 0, priority: 0, payload: 0, key } }
+
 test "the most urgent comes first, and then the oldest, whatever its kind" {
-  var store = Store<Int>.new(1, 5, 0)
+  var store = Rig(1, 5)
   store.put(0, kind: 31, priority: 0, payload: 1)
   store.put(0, kind: 9, priority: 31, payload: 2)
   store.put(0, kind: 0, priority: 0, payload: 3)
@@ -23,7 +47,7 @@ test "the most urgent comes first, and then the oldest, whatever its kind" {
 }
 
 test "other kinds and other mailboxes are passed over" {
-  var store = Store<Int>.new(2, 3, 0)
+  var store = Rig(2, 3)
   store.put(0, kind: 1, priority: 20, payload: 1)
   store.put(1, kind: 2, priority: 20, payload: 2)
   store.put(0, kind: 2, priority: 3, payload: 3)
@@ -33,7 +57,7 @@ test "other kinds and other mailboxes are passed over" {
 }
 
 test "each of the 1,024 lanes is kept apart, and its slot can be used again" {
-  var store = Store<Int>.new(1, 1024, 0)
+  var store = Rig(1, 1024)
   for _ in 0..2 {
     for n in 0..1024 { store.put(0, Kind(31 - n % 32), Priority(n / 32), n) }
     expect store.drain(0, Mask.all()) == List.filled_by(1024, n => (31 - n / 32) * 32 + n % 32)
@@ -41,28 +65,33 @@ test "each of the 1,024 lanes is kept apart, and its slot can be used again" {
 }
 
 test "keys that share a bucket are kept apart, whichever leaves" {
-  var store = Store<Int>.new(1, 3, 0)
-  keys = List.filled_by(100, n => u32(n)).filter(key => store.bucket_of(0, 0, key) == 0)
-  updates = keys[..3].map(key => Message { kind: 0, priority: 0, payload: 0, key })
-  slots = updates.map(update => store.add(0, update))
+  var rig = Rig(1, 3)
+  updates = List.filled_by(100, n => update_of(u32(n))).filter(each => rig.bucket_of(0, each) == 0)
+  slots = updates[..3].map(update => rig.add(0, update))
   gone = each(0..3)
-  store.remove(slots[gone])
-  for at, update in updates {
+  rig.store.remove(edit rig.lanes[0], slots[gone])
+  for at, update in updates[..3] {
     expected: u32? = if at == gone { none } else { slots[at] }
-    expect store.find_replaceable(0, update, _ => true) == expected
+    expect rig.find(0, update) == expected
   }
 }
 
 // Random steps seldom reach this, since the hash usually parts them.
-test "one key in two mailboxes or of two kinds is kept apart, even in one bucket" {
-  var store = Store<Int>.new(32, 1, 0)
-  update = Message { kind: 0, priority: 0, payload: 0, key: 7 }
-  slot = store.add(0, update)
-  neighbors = List.filled_by(32, n => u8(n))
-  mailbox = neighbors.last_where(n => store.bucket_of(n, 0, 7) == store.bucket_of(0, 0, 7)) else 0
-  kind = neighbors.last_where(n => store.bucket_of(0, n, 7) == store.bucket_of(0, 0, 7)) else 0
-  expect mailbox != 0 and kind != 0
-  expect store.find_replaceable(mailbox, update, _ => true) is none
-  expect store.find_replaceable(0, Message { ..update, kind }, _ => true) is none
-  expect store.find_replaceable(0, update, _ => true) == slot
+test "one key of two kinds is kept apart, even in one bucket" {
+  var rig = Rig(1, 1)
+  slot = rig.add(0, update_of(7))
+  other = List
+      .filled_by(31, n => Message { ..update_of(7), kind: Kind(n + 1) })
+      .first_where(each => rig.bucket_of(0, each) == rig.bucket_of(0, update_of(7)))
+    else panic("there are fewer buckets than kinds")
+  expect rig.find(0, other) is none and rig.find(0, update_of(7)) == slot
+}
+
+test "one key never shares a bucket between mailboxes, however few the slots" (key: u32) {
+  var rig = Rig(32, 1)
+  slot = rig.add(0, update_of(key))
+  expect Set.of(List.filled_by(32, mailbox => rig.bucket_of(u32(mailbox), update_of(key)))).size
+    == 32
+  for mailbox in 1..32 { expect rig.find(u32(mailbox), update_of(key)) is none }
+  expect rig.find(0, update_of(key)) == slot
 }

@@ -19,11 +19,11 @@ pub type Outcome<Payload: Plain> =
 // `waited` runs to when the task was woken, however much later that's reported.
 pub data Wakeup<Payload: Plain> { task: Task, outcome: Outcome<Payload>, waited: Ticks }
 
-// `receiving` has the mailbox that the task sleeps on, and `sending` the slot of its message.
+// `receiving` has the mailbox that the task sleeps on, and `sending` has that and a slot.
 pub type State<Payload: Plain> =
   | running
   | receiving(u32, Mask)
-  | sending(u32)
+  | sending(u32, u32)
   | woken(Outcome<Payload>, Ticks)
 
 // The receivers that sleep on one mailbox, in the order they came. `wanted` has every kind that one
@@ -61,8 +61,8 @@ pub fn Waiters.sleep(edit self, task: Task, mailbox: u32, mask: Mask, timeout: T
 }
 
 // Suspends a running task until there's room for its message.
-pub fn Waiters.block(edit self, task: Task, slot: u32, timeout: Ticks?) {
-  @states[task] = :sending(slot)
+pub fn Waiters.block(edit self, task: Task, mailbox: u32, slot: u32, timeout: Ticks?) {
+  @states[task] = :sending(mailbox, slot)
   @start_timing(task, timeout)
 }
 
@@ -102,7 +102,7 @@ pub inline fn Waiters.find_sleeper(edit self, mailbox: u32, kind: Kind) -> Task?
 pub fn Waiters.wake(edit self, task: Task, outcome: Outcome<Payload>) {
   match @states[task] {
     :receiving(mailbox, _) => @sleepers[mailbox].ring.remove(edit @links, task)
-    :sending(_) => {}
+    :sending(_, _) => {}
     :running | :woken(_, _) => panic("only a waiting task is woken")
   }
 
