@@ -82,10 +82,10 @@ pub fn Kernel.new(mailboxes: [Limits], task_count: Size, blank: Payload) -> Kern
 
 pub fn Kernel.counts(self, mailbox: Mailbox) -> Counts {
   require mailbox < @mailbox_count()
-  claim result == @inboxes[mailbox].room.counts
+  claim result == @inboxes[mailbox].room.counts()
   claim result.accepted == result.received + result.replaced + result.queued
 
-  @inboxes[mailbox].room.counts
+  @inboxes[mailbox].room.counts()
 }
 
 pub fn Kernel.mailbox_count(self) -> Size { @inboxes.size }

@@ -15,70 +15,73 @@ pub data Counts {
   routine: Size = 0,
 }
 
-pub type Room { pub readonly limits: Limits, pub readonly counts: Counts }
-  claim @counts.accepted == @counts.received + @counts.replaced + @counts.queued
-  claim @counts.routine <= @counts.queued <= @limits.capacity
-  claim @counts.routine <= @limits.capacity - @limits.cue_reserve
+// Each array has a number for routine traffic and then one for cues, so that choosing between them
+// takes no branch.
+pub type Room { held: [u32; 2] = [0; 2], allowed: [u32; 2], received: u64 = 0, replaced: u64 = 0 }
+  claim @held[0] <= @allowed[0] <= @allowed[1]
+  claim Int(@held[0]) + Int(@held[1]) <= @allowed[1]
 
-pub fn Room.new(limits: Limits) -> Room { Room { limits, counts: Counts {} } }
+fn class_of(priority: Priority) -> Int { Int(priority / lowest_cue) }
 
-pub fn Room.fits(self, priority: Priority) -> Bool {
-  spec cues = @counts.queued - @counts.routine
+pub fn Room.new(limits: Limits) -> Room {
+  require limits.capacity <= u32.max_value()
+  claim result.limits() == limits and result.counts() == Counts {}
+
+  Room { allowed: [u32(limits.capacity - limits.cue_reserve), u32(limits.capacity)] }
+}
+
+pub fn Room.limits(self) -> Limits {
+  Limits { capacity: @allowed[1], cue_reserve: @allowed[1] - @allowed[0] }
+}
+
+// `accepted` isn't stored, since the other counts give it.
+pub fn Room.counts(self) -> Counts {
+  queued = Int(@held[0]) + Int(@held[1])
+  received = Int(@received)
+  replaced = Int(@replaced)
+  Counts { accepted: received + replaced + queued, received, replaced, queued, routine: @held[0] }
+}
+
+pub inline fn Room.fits(self, priority: Priority) -> Bool {
+  spec limits = @limits()
+  spec queued = Int(@held[0]) + Int(@held[1])
+  spec cues = Int(@held[1])
 
   // A cue may use any free place, and routine traffic any that cues don't still have a right to.
   claim if priority >= lowest_cue {
-    result == (@counts.queued < @limits.capacity)
+    result == (queued < limits.capacity)
   } else {
-    result == (@limits.capacity - @counts.queued > max(@limits.cue_reserve - cues, 0))
+    result == (limits.capacity - queued > max(limits.cue_reserve - cues, 0))
   }
 
   // However much routine traffic there is, it's never what keeps a cue out of the reserve.
-  claim if priority >= lowest_cue and cues < @limits.cue_reserve { result }
+  claim if priority >= lowest_cue and cues < limits.cue_reserve { result }
 
-  @counts.queued < @limits.capacity
-    and (priority >= lowest_cue or @counts.routine < @limits.capacity - @limits.cue_reserve)
+  class = class_of(priority)
+  @held[class] < @allowed[class] and Int(@held[0]) + Int(@held[1]) < @allowed[1]
 }
 
 // Counts a message that joins the queue.
-pub fn Room.accept(edit self, priority: Priority) {
+pub inline fn Room.accept(edit self, priority: Priority) {
   require @fits(priority)
 
-  @counts.accepted += 1
-  @counts.queued += 1
-  @counts.routine += Int(priority < lowest_cue)
+  @held[class_of(priority)] += 1
 }
 
 // Counts a queued message that a receiver takes.
-pub fn Room.deliver(edit self, priority: Priority) {
-  require @has_queued(priority)
-
-  @counts.received += 1
-  @counts.queued -= 1
-  @counts.routine -= Int(priority < lowest_cue)
+pub inline fn Room.deliver(edit self, priority: Priority) {
+  @held[class_of(priority)] -= 1
+  @received += 1
 }
 
 // Counts a message that goes straight from its sender to a receiver, and so needs no room.
-pub fn Room.hand_over(edit self) {
-  @counts.accepted += 1
-  @counts.received += 1
-}
+pub inline fn Room.hand_over(edit self) { @received += 1 }
 
 // Counts a queued message that's dropped for a newer version.
-pub fn Room.replace(edit self, priority: Priority) {
-  require @has_queued(priority)
-
-  @counts.replaced += 1
-  @counts.queued -= 1
-  @counts.routine -= Int(priority < lowest_cue)
+pub inline fn Room.replace(edit self, priority: Priority) {
+  @held[class_of(priority)] -= 1
+  @replaced += 1
 }
 
 // Counts a message that takes the place of a queued one of its own priority.
-pub fn Room.overwrite(edit self) {
-  @counts.accepted += 1
-  @counts.replaced += 1
-}
-
-// Whether anything is queued in the class that this priority belongs to.
-pub fn Room.has_queued(self, priority: Priority) -> Bool {
-  if priority < lowest_cue { @counts.routine > 0 } else { @counts.queued > @counts.routine }
-}
+pub inline fn Room.overwrite(edit self) { @replaced += 1 }
