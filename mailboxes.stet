@@ -223,19 +223,19 @@ pub inline fn Kernel.receive(
   claim never allocates
 
   edit inbox = @inboxes[mailbox]
-  slot = inbox.lanes.select(mask) else {
+  front = inbox.lanes.select(mask) else {
     task = wait.task() else return :empty
     @waiters.sleep(task, mailbox, mask, wait.timeout())
     return :blocked
   }
 
-  entry = @store.entries[slot]
+  entry = @store.entries[front.slot]
   if entry.is_queued() {
-    @store.remove(edit inbox.lanes, slot)
-    inbox.room.deliver(entry.message.priority)
+    @store.remove_front(edit inbox.lanes, front)
+    inbox.room.deliver(front.priority)
     if inbox.lanes.first_blocked() is not none { @admit_senders(mailbox) }
   } else {
-    @discard(mailbox, slot)
+    @discard(mailbox, front.slot)
     @inboxes[mailbox].room.hand_over()
     @waiters.wake(entry.blocked_sender, :sent)
   }

@@ -21,8 +21,10 @@ const priority_shift = 59
 pub data Entry<Payload: Plain> {
   message: Message<Payload>,
   rank: Rank = 0,
+  behind: u32 = nothing,   // The next slot in its lane, or the next free one.
+  ahead: u32 = nothing,    // The slot before it in its lane. It's out of date in the lane's first.
+  chained: u32 = nothing,  // The next slot in its bucket's chain.
   blocked_sender: u32 = nothing,
-  next: u32 = nothing,  // The next slot in its bucket's chain, or the next free one.
 }
 
 pub fn Entry.is_queued(self) -> Bool { @blocked_sender == nothing }
@@ -37,22 +39,29 @@ pub inline fn Entry.is_overwritten_by(self, newer: Message<Payload>) -> Bool {
     and @is_queued()
 }
 
+// `last` is out of date while a lane is empty.
+type Lane { first: u32 = nothing, last: u32 = nothing }
+
 // One mailbox's part of the store.
 pub type Lanes {
   salt: u64,  // The mailbox's number, in the bits of a hash that choose a bucket.
   busy_kinds: u32 = 0,
   blocked_priorities: u32 = 0,
-  best_ranks: [Rank; 33] = [0; 33],  // For each kind, and then a 0 for no kind at all.
+  best_ranks: [Rank; 33] = [0; 33],      // For each kind, and then a 0 for no kind at all.
   busy_priorities: [u32; 32] = [0; 32],  // For each kind.
-  rings: [[Ring; 32]; 32] = [[Ring(); 32]; 32],  // By priority, and then by kind.
+  grid: [Lane; 1024] = [Lane {}; 1024],
   blocked: [Ring; 32] = [Ring(); 32],  // The messages that are waiting for room, by priority.
 }
+
+inline fn lane_of(kind: Kind, priority: Priority) -> Int { Int(priority) * 32 + kind }
+
+// The first message of a lane.
+pub data Front { slot: u32, kind: Kind, priority: Priority }
 
 type Shift = u8 where 30 <= it < 64
 
 pub type Store<Payload: Plain> {
   pub readonly entries: List<Entry<Payload>>,
-  links: List<Link>,
   blocked_links: List<Link>,
   // Each bucket starts a chain of replaceable messages, with the newest first. The last one stands
   // for the messages that have no key, and is always empty.
@@ -71,8 +80,7 @@ pub fn Store.new(mailbox_count: Size, slot_count: Size, blank: Payload) -> Store
   bucket_bits = max(slot_count, mailbox_count).bit_width() + 1
   unused = Message { kind: 0, priority: 0, payload: blank }
   Store {
-    entries: List.filled_by(slot_count, slot => Entry { message: unused, next: u32(slot + 1) }),
-    links: ring.new_links(slot_count),
+    entries: List.filled_by(slot_count, slot => Entry { message: unused, behind: u32(slot + 1) }),
     blocked_links: ring.new_links(slot_count),
     buckets: List.filled((1 << bucket_bits) + 1, nothing),
     hash_shift: Shift(64 - bucket_bits),
@@ -105,47 +113,67 @@ pub inline fn Store.add(
   @countdown -= 1
 
   slot = @first_free
-  @first_free = @entries[slot].next
-  @entries[slot] = Entry { message, rank, next: @buckets[bucket] }
+  edit lane = lanes.grid[lane_of(kind, priority)]
+  Lane { first, last } = lane
+  ahead = if first == nothing { slot } else { last }
+  lane = Lane { first: if first == nothing { slot } else { first }, last: slot }
+
+  // In an empty lane, this links the slot to itself, which the new entry then undoes.
+  @first_free = @entries[slot].behind
+  @entries[ahead].behind = slot
+  @entries[slot] = Entry { message, rank, ahead, chained: @buckets[bucket] }
   @buckets[bucket] = if message.key is none { nothing } else { slot }
 
-  lanes.rings[priority][kind].push(edit @links, slot)
   lanes.best_ranks[kind] = max(lanes.best_ranks[kind], rank)
   lanes.busy_priorities[kind] |= bit(priority)
   lanes.busy_kinds |= bit(kind)
   slot
 }
 
-// Frees a slot that's in use, and isn't waiting for room.
-pub inline fn Store.remove(edit self, edit lanes: Lanes, slot: u32) {
-  message = @entries[slot].message
-  Message { kind, priority, .. } = message
-  @unchain(@bucket_of(lanes, message), slot)
-  @entries[slot].next = @first_free
-  @entries[slot].rank = 0
-  @first_free = slot
-
-  edit lane = lanes.rings[priority][kind]
-  lane.remove(edit @links, slot)
-  priorities = lanes.busy_priorities[kind] ^ (u32(Int(lane.is_empty())) << priority)
+// Frees the first slot of a lane. Its message mustn't be waiting for room.
+pub inline fn Store.remove_front(edit self, edit lanes: Lanes, front: Front) {
+  Front { slot, kind, priority } = front
+  behind = @entries[slot].behind
+  lanes.grid[lane_of(kind, priority)].first = behind
+  priorities = lanes.busy_priorities[kind] ^ (u32(Int(behind == nothing)) << priority)
   lanes.busy_priorities[kind] = priorities
   lanes.busy_kinds ^= u32(Int(priorities == 0)) << kind
 
-  // If that was the last of its kind, the slot that was just freed supplies the rank of 0.
-  best = lanes.rings[most_urgent(priorities | 1)][kind].first
+  // If that was the last of its kind, the slot itself supplies the rank of 0.
+  @entries[slot].rank = 0
+  best = lanes.grid[lane_of(kind, most_urgent(priorities | 1))].first
   lanes.best_ranks[kind] = @entries[if priorities == 0 { slot } else { best }].rank
+  @release(lanes, slot)
 }
 
-inline fn Store.unchain(edit self, bucket: Int, slot: u32) {
-  next = @entries[slot].next
-  var before = @buckets[bucket]
-  if (before == slot) | (before == nothing) {
-    @buckets[bucket] = next
+// Frees any slot that's in use, and isn't waiting for room.
+pub fn Store.remove(edit self, edit lanes: Lanes, slot: u32) {
+  Entry { message, behind, ahead, .. } = @entries[slot]
+  edit lane = lanes.grid[lane_of(message.kind, message.priority)]
+  if lane.first == slot {
+    @remove_front(edit lanes, Front { slot, kind: message.kind, priority: message.priority })
     return
   }
 
-  while @entries[before].next != slot { before = @entries[before].next }
-  @entries[before].next = next
+  @entries[ahead].behind = behind
+  if behind == nothing { lane.last = ahead } else { @entries[behind].ahead = ahead }
+  @release(lanes, slot)
+}
+
+// Takes a slot that has left its lane out of its bucket's chain, and frees it.
+inline fn Store.release(edit self, lanes: Lanes, slot: u32) {
+  bucket = @bucket_of(lanes, @entries[slot].message)
+  chained = @entries[slot].chained
+  @entries[slot].behind = replace(edit @first_free, slot)
+
+  var before = @buckets[bucket]
+  if (if before == nothing { slot } else { before }) == slot {
+    @buckets[bucket] = chained
+    return
+  }
+
+  while @entries[before].chained != slot { before = @entries[before].chained }
+  @entries[before].chained = chained
 }
 
 // Gives a replaceable message a new payload, and leaves it where it is in its lane.
@@ -179,9 +207,9 @@ pub inline fn Lanes.first_blocked(self) -> u32? {
   @blocked[most_urgent(@blocked_priorities)].first
 }
 
-// Returns the slot of the most urgent message that matches, and of the oldest among equals. It
+// Returns the most urgent message that matches, and the oldest among equals. It
 // looks at one rank for each kind at most, however many messages are queued.
-pub inline fn Lanes.select(self, mask: Mask) -> u32? {
+pub inline fn Lanes.select(self, mask: Mask) -> Front? {
   var rest = @busy_kinds & mask.bits
   if rest == 0 { return none }
 
@@ -197,7 +225,8 @@ pub inline fn Lanes.select(self, mask: Mask) -> u32? {
     }
   }
 
-  @rings[best_rank >> priority_shift][best_kind].first
+  priority = Priority(best_rank >> priority_shift)
+  Front { slot: @grid[lane_of(Kind(best_kind), priority)].first, kind: Kind(best_kind), priority }
 }
 
 // Returns the slot of the newest message in a bucket that `newer` may replace, among those that
@@ -223,7 +252,7 @@ pub fn Store.find_replaceable(
     older = entry.message
     is_version = older.key == key and older.kind == newer.kind
     if is_version and older.priority <= newer.priority and passes(entry) { return slot }
-    slot = entry.next
+    slot = entry.chained
   }
 
   none

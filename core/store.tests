@@ -26,9 +26,9 @@ fn Rig.find(self, mailbox: u32, newer: Message<Int>) -> u32? {
 
 fn Rig.drain(edit self, mailbox: u32, mask: Mask) -> List<Int> {
   var payloads = List<Int>()
-  while @lanes[mailbox].select(mask) is some(slot) {
-    payloads.push(@store.entries[slot].message.payload)
-    @store.remove(edit @lanes[mailbox], slot)
+  while @lanes[mailbox].select(mask) is some(front) {
+    payloads.push(@store.entries[front.slot].message.payload)
+    @store.remove_front(edit @lanes[mailbox], front)
   }
 
   payloads
@@ -62,6 +62,18 @@ test "each of the 1,024 lanes is kept apart, and its slot can be used again" {
     for n in 0..1024 { store.put(0, Kind(31 - n % 32), Priority(n / 32), n) }
     expect store.drain(0, Mask.all()) == List.filled_by(1024, n => (31 - n / 32) * 32 + n % 32)
   }
+}
+
+test "any message can leave a lane, even after its first has" {
+  var rig = Rig(1, 5), payloads: List<Int> = [0, 1, 2, 3]
+  slots = payloads.map(payload => rig.add(0, Message { kind: 3, priority: 5, payload }))
+  for count in reverse 1..=4 {
+    if each(false, true) { break }
+    rig.store.remove(edit rig.lanes[0], slots[payloads.remove(each(0..count))])
+  }
+
+  rig.put(0, kind: 3, priority: 5, payload: 4)
+  expect rig.drain(0, Mask.all()) == payloads + [4]
 }
 
 test "keys that share a bucket are kept apart, whichever leaves" {
