@@ -12,7 +12,7 @@ import ./core/ring { nothing }
 import ./core/room { Room }
 import ./core/store { Entry, Lanes, Store }
 import ./core/timer_heap
-import ./core/waiters { Waiters }
+import ./core/waiters { Sleepers, Waiters }
 
 pub type Kind = message.Kind
 pub type Priority = message.Priority
@@ -54,7 +54,7 @@ TooLarge is Shown {
 }
 
 // What the kernel keeps for each mailbox.
-type Inbox { room: Room, lanes: Lanes }
+type Inbox { room: Room, sleepers: Sleepers = Sleepers(), lanes: Lanes }
 
 pub type Kernel<Payload: Plain> {
   inboxes: List<Inbox>,
@@ -77,7 +77,7 @@ pub fn Kernel.new(mailboxes: [Limits], task_count: Size, blank: Payload) -> Kern
     Inbox { room: Room(mailboxes[mailbox]), lanes: store.new_lanes(Mailbox(mailbox)) }
   })
 
-  Kernel { inboxes, store, waiters: Waiters.new(mailboxes.size, task_count) }
+  Kernel { inboxes, store, waiters: Waiters.new(task_count) }
 }
 
 pub fn Kernel.counts(self, mailbox: Mailbox) -> Counts {
@@ -90,11 +90,13 @@ pub fn Kernel.counts(self, mailbox: Mailbox) -> Counts {
 
 pub fn Kernel.mailbox_count(self) -> Size { @inboxes.size }
 
-pub fn Kernel.task_count(self) -> Size { @waiters.states.size }
+pub fn Kernel.task_count(self) -> Size { @waiters.tasks.size }
 
 // Whether this is a task that may begin a wait. It isn't from when a call returns `:blocked` until
 // `next_woken` reports it.
-pub fn Kernel.is_running(self, task: Task) -> Bool { @waiters.states.get(task) is some(:running) }
+pub fn Kernel.is_running(self, task: Task) -> Bool {
+  @waiters.tasks.get(task)?.state is some(:running)
+}
 
 // Hands a message to a sleeping receiver if one matches, and otherwise queues it.
 pub inline fn Kernel.send(
@@ -121,14 +123,15 @@ pub inline fn Kernel.send_reporting(
   require mailbox < @mailbox_count(), @allows(wait)
 
   // A receiver only sleeps while nothing matches, so there's no message to overtake or to replace.
-  if @waiters.find_sleeper(mailbox, message.kind) is some(task) {
-    @inboxes[mailbox].room.hand_over()
+  edit inbox = @inboxes[mailbox]
+  if @waiters.find_sleeper(edit inbox.sleepers, message.kind) is some(task) {
+    inbox.room.hand_over()
+    @waiters.dismiss(edit inbox.sleepers, task)
     @waiters.wake(task, :received(message))
     return :handed_to(task)
   }
 
   // Most messages are either the only version of their value, or follow one that's just like them.
-  edit inbox = @inboxes[mailbox]
   bucket = @store.bucket_of(inbox.lanes, message)
   newest = @store.newest_in(bucket)
   if newest == nothing {
@@ -225,7 +228,7 @@ pub inline fn Kernel.receive(
   edit inbox = @inboxes[mailbox]
   front = inbox.lanes.select(mask) else {
     task = wait.task() else return :empty
-    @waiters.sleep(task, mailbox, mask, wait.timeout())
+    @waiters.sleep(edit inbox.sleepers, task, mailbox, mask, wait.timeout())
     return :blocked
   }
 
@@ -269,14 +272,19 @@ pub fn Kernel.cancel(edit self, task: Task) -> Bool {
   require task < @task_count()
   claim never allocates
 
-  if @waiters.states[task] is :running | :woken(_, _) { return false }
+  if @waiters.tasks[task].state is :running | :woken { return false }
   @abandon_wait(task, :canceled)
   true
 }
 
 // A blocked sender's message took up no room, so taking it back lets no other sender in.
 fn Kernel.abandon_wait(edit self, task: Task, outcome: Outcome<Payload>) {
-  if @waiters.states[task] is :sending(mailbox, slot) { @discard(mailbox, slot) }
+  match @waiters.tasks[task].state {
+    :receiving(mailbox, _) => @waiters.dismiss(edit @inboxes[mailbox].sleepers, task)
+    :sending(mailbox, slot) => @discard(mailbox, slot)
+    :running | :woken => panic("only a waiting task gives up")
+  }
+
   @waiters.wake(task, outcome)
 }
 

@@ -20,54 +20,59 @@ pub type Outcome<Payload: Plain> =
 pub data Wakeup<Payload: Plain> { task: Task, outcome: Outcome<Payload>, waited: Ticks }
 
 // `receiving` has the mailbox that the task sleeps on, and `sending` has that and a slot.
-pub type State<Payload: Plain> =
-  | running
-  | receiving(u32, Mask)
-  | sending(u32, u32)
-  | woken(Outcome<Payload>, Ticks)
+pub type State = running | receiving(u32, Mask) | sending(u32, u32) | woken
+
+pub data Waiter { state: State = :running, since: Ticks = 0 }
 
 // The receivers that sleep on one mailbox, in the order they came. `wanted` has every kind that one
 // of them wants. It may have more, until a search for one of those finds nobody.
-type Sleepers { ring: Ring = Ring(), wanted: Mask = Mask { bits: 0 } }
+pub type Sleepers { ring: Ring = Ring(), wanted: Mask = Mask { bits: 0 } }
+
+pub fn Sleepers.new() -> Sleepers { Sleepers {} }
 
 pub type Waiters<Payload: Plain> {
-  pub readonly states: List<State<Payload>>,
+  pub readonly tasks: List<Waiter>,
   pub readonly timers: Timers,
-  waiting_since: List<Ticks>,
-  sleepers: List<Sleepers>,
-  woken: Ring = Ring(),
-  links: List<Link>,  // For `sleepers` and `woken`, since no task is in both.
+  links: List<Link>,
+  // The wakeups that haven't been reported, in a circular buffer that always has a place to spare.
+  wakeups: List<Wakeup<Payload>>,
+  read_at: Int = 0,
+  write_at: Int = 0,
 }
 
-pub fn Waiters.new(mailbox_count: Size, task_count: Size) -> Waiters<Payload> {
+pub fn Waiters.new(task_count: Size) -> Waiters<Payload> {
   require task_count <= nothing
 
+  unused = Wakeup<Payload> { task: 0, outcome: :canceled, waited: 0 }
   Waiters {
-    states: List.filled(task_count, State<Payload>.running),
+    tasks: List.filled(task_count, Waiter {}),
     timers: Timers(task_count),
-    waiting_since: List.filled(task_count, Ticks(0)),
-    sleepers: List.filled(mailbox_count, Sleepers {}),
     links: ring.new_links(task_count),
+    wakeups: List.filled(task_count + 1, unused),
   }
 }
 
 // Puts a running task to sleep until a message comes.
-pub fn Waiters.sleep(edit self, task: Task, mailbox: u32, mask: Mask, timeout: Ticks?) {
-  @states[task] = :receiving(mailbox, mask)
-  @start_timing(task, timeout)
-  edit sleepers = @sleepers[mailbox]
+pub fn Waiters.sleep(
+  edit self,
+  edit sleepers: Sleepers,
+  task: Task,
+  mailbox: u32,
+  mask: Mask,
+  timeout: Ticks?,
+) {
+  @suspend(task, :receiving(mailbox, mask), timeout)
   sleepers.ring.push(edit @links, task)
   sleepers.wanted.bits |= mask.bits
 }
 
 // Suspends a running task until there's room for its message.
 pub fn Waiters.block(edit self, task: Task, mailbox: u32, slot: u32, timeout: Ticks?) {
-  @states[task] = :sending(mailbox, slot)
-  @start_timing(task, timeout)
+  @suspend(task, :sending(mailbox, slot), timeout)
 }
 
-fn Waiters.start_timing(edit self, task: Task, timeout: Ticks?) {
-  @waiting_since[task] = @timers.now
+inline fn Waiters.suspend(edit self, task: Task, state: State, timeout: Ticks?) {
+  @tasks[task] = Waiter { state, since: @timers.now }
   if timeout is some(ticks) { @timers.start(task, ticks) }
 }
 
@@ -78,17 +83,16 @@ pub fn Waiters.set_clock(edit self, now: Ticks) {
 }
 
 // Returns the task that has slept the longest of those that want this kind from this mailbox.
-pub inline fn Waiters.find_sleeper(edit self, mailbox: u32, kind: Kind) -> Task? {
+pub inline fn Waiters.find_sleeper(self, edit sleepers: Sleepers, kind: Kind) -> Task? {
   claim if result is some(task) {
-    @states.get(task) is some(:receiving(_, mask)) and mask.has(kind)
+    @tasks.get(task)?.state is some(:receiving(_, mask)) and mask.has(kind)
   }
 
-  edit sleepers = @sleepers[mailbox]
   if not sleepers.wanted.has(kind) { return none }
 
   var task = sleepers.ring.first, still_wanted: u32 = 0
   while task != nothing {
-    :receiving(_, mask) = @states[task] else panic("every sleeper is receiving")
+    :receiving(_, mask) = @tasks[task].state else panic("every sleeper is receiving")
     if mask.has(kind) { return task }
     still_wanted |= mask.bits
     task = sleepers.ring.after(@links, task)
@@ -98,24 +102,30 @@ pub inline fn Waiters.find_sleeper(edit self, mailbox: u32, kind: Kind) -> Task?
   none
 }
 
-// Ends a task's wait, and keeps the outcome until `next_woken` reports it.
-pub fn Waiters.wake(edit self, task: Task, outcome: Outcome<Payload>) {
-  match @states[task] {
-    :receiving(mailbox, _) => @sleepers[mailbox].ring.remove(edit @links, task)
-    :sending(_, _) => {}
-    :running | :woken(_, _) => panic("only a waiting task is woken")
-  }
-
-  @timers.stop(task)
-  @states[task] = :woken(outcome, @timers.now - @waiting_since[task])
-  @woken.push(edit @links, task)
+// Takes a task out of a mailbox's sleepers, before it's woken.
+pub inline fn Waiters.dismiss(edit self, edit sleepers: Sleepers, task: Task) {
+  sleepers.ring.remove(edit @links, task)
 }
 
-pub fn Waiters.next_woken(edit self) -> Wakeup<Payload>? {
-  if @woken.is_empty() { return none }
-  task = @woken.first
-  :woken(outcome, waited) = @states[task] else panic("every task in that ring was woken")
-  @woken.remove(edit @links, task)
-  @states[task] = :running
-  Wakeup { task, outcome, waited }
+// Ends a task's wait, and keeps the outcome until `next_woken` reports it.
+pub inline fn Waiters.wake(edit self, task: Task, outcome: Outcome<Payload>) {
+  edit waiter = @tasks[task]
+  if waiter.state is :running | :woken { panic("only a waiting task is woken") }
+  waiter.state = :woken
+  @wakeups[@write_at] = Wakeup { task, outcome, waited: @timers.now - waiter.since }
+  @write_at = @place_after(@write_at)
+  @timers.stop(task)
+}
+
+pub inline fn Waiters.next_woken(edit self) -> Wakeup<Payload>? {
+  if @read_at == @write_at { return none }
+  wakeup = @wakeups[@read_at]
+  @read_at = @place_after(@read_at)
+  @tasks[wakeup.task].state = :running
+  wakeup
+}
+
+inline fn Waiters.place_after(self, at: Int) -> Int {
+  next = at + 1
+  if next == @wakeups.size { 0 } else { next }
 }
