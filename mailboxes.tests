@@ -110,6 +110,27 @@ test "the longest sleeper that matches gets a message directly, though the mailb
   expect kernel.counts(desk) == Counts { accepted: 3, received: 2, queued: 1, routine: 1 }
 }
 
+test "sleepers keep their order when there are more of them than seats" {
+  var kernel = Kernel<Int>.new([Limits { capacity: 0 }], task_count: 20, blank: 0)
+  for task in 0..19 {
+    _ = kernel.receive(
+      desk,
+      Mask.of([if task % 6 == 5 { go } else { status }]),
+      :forever(Task(task)),
+    )
+  }
+
+  expect kernel.cancel(2) and kernel.cancel(12)
+  _ = kernel.receive(desk, Mask.all(), :forever(19))
+  for task in [Task(5), 11, 17, 19] { expect kernel.send(desk, cue(1)) == :handed_to(task) }
+  expect kernel.send(desk, cue(1)) == :full
+  for task in [Task(0), 1, 3, 4, 6, 7, 8, 9, 10, 13, 14, 15, 16, 18] {
+    expect kernel.send(desk, report(1)) == :handed_to(task)
+  }
+
+  expect kernel.send(desk, report(1)) == :full
+}
+
 test "a value that's been handed over isn't replaced, even before its task runs" {
   var kernel = kernel_with(capacity: 1)
   _ = kernel.receive(desk, Mask.all(), :forever(0))

@@ -1,7 +1,9 @@
 // Keeps track of what each task is waiting for, and of those that are ready to run again.
 
+import hint
 import ./message { Kind, Mask, Message }
 import ./ring { Link, Ring, nothing }
+import ./seats { Seat, Seats, seat_count }
 import ./timer_heap { Ticks }
 import ./timers { Timers }
 
@@ -22,11 +24,18 @@ pub data Wakeup<Payload: Plain> { task: Task, outcome: Outcome<Payload>, waited:
 // `receiving` has the mailbox that the task sleeps on, and `sending` has that and a slot.
 pub type State = running | receiving(u32, Mask) | sending(u32, u32) | woken
 
-pub data Waiter { state: State = :running, since: Ticks = 0 }
+// A receiver has no seat while it's standing in line for one.
+pub data Waiter { state: State = :running, seat: Seat? = none, since: Ticks = 0 }
 
-// The receivers that sleep on one mailbox, in the order they came. `wanted` has every kind that one
-// of them wants. It may have more, until a search for one of those finds nobody.
-pub type Sleepers { ring: Ring = Ring(), wanted: Mask = Mask { bits: 0 } }
+// The receivers that sleep on one mailbox. Those that came first have seats, and any more stand in
+// line. `wanted` has every kind that's wanted in that line. It may have more, until a search for
+// one of those finds nobody.
+pub type Sleepers {
+  seats: Seats = Seats(),
+  seated: [Task; seat_count] = [nothing; seat_count],
+  standing: Ring = Ring(),
+  wanted: Mask = Mask { bits: 0 },
+}
 
 pub fn Sleepers.new() -> Sleepers { Sleepers {} }
 
@@ -62,8 +71,23 @@ pub fn Waiters.sleep(
   timeout: Ticks?,
 ) {
   @suspend(task, :receiving(mailbox, mask), timeout)
-  sleepers.ring.push(edit @links, task)
-  sleepers.wanted.bits |= mask.bits
+  if sleepers.seats.are_full() {
+    sleepers.standing.push(edit @links, task)
+    sleepers.wanted.bits |= mask.bits
+  } else {
+    @give_seat(edit sleepers, task, mask)
+  }
+}
+
+inline fn Waiters.give_seat(edit self, edit sleepers: Sleepers, task: Task, mask: Mask) {
+  seat = sleepers.seats.sit(mask)
+  sleepers.seated[seat] = task
+  @tasks[task].seat = seat
+}
+
+inline fn Waiters.mask_of(self, task: Task) -> Mask {
+  :receiving(_, mask) = @tasks[task].state else panic("every sleeper is receiving")
+  mask
 }
 
 // Suspends a running task until there's room for its message.
@@ -88,14 +112,28 @@ pub inline fn Waiters.find_sleeper(self, edit sleepers: Sleepers, kind: Kind) ->
     @tasks.get(task)?.state is some(:receiving(_, mask)) and mask.has(kind)
   }
 
-  if not sleepers.wanted.has(kind) { return none }
+  if sleepers.seats.first_wanting(kind) is some(seat) {
+    task = sleepers.seated[seat]
+    if not @mask_of(task).has(kind) { panic("a seat wants what its task does") }
+    return task
+  }
 
-  var task = sleepers.ring.first, still_wanted: u32 = 0
+  if not sleepers.wanted.has(kind) { return none }
+  @find_standing(edit sleepers, kind)
+}
+
+fn Waiters.find_standing(self, edit sleepers: Sleepers, kind: Kind) -> Task? {
+  claim if result is some(task) {
+    @tasks.get(task)?.state is some(:receiving(_, mask)) and mask.has(kind)
+  }
+
+  hint.no_inline()
+  var task = sleepers.standing.first, still_wanted: u32 = 0
   while task != nothing {
-    :receiving(_, mask) = @tasks[task].state else panic("every sleeper is receiving")
+    mask = @mask_of(task)
     if mask.has(kind) { return task }
     still_wanted |= mask.bits
-    task = sleepers.ring.after(@links, task)
+    task = sleepers.standing.after(@links, task)
   }
 
   sleepers.wanted = Mask { bits: still_wanted }
@@ -104,7 +142,19 @@ pub inline fn Waiters.find_sleeper(self, edit sleepers: Sleepers, kind: Kind) ->
 
 // Takes a task out of a mailbox's sleepers, before it's woken.
 pub inline fn Waiters.dismiss(edit self, edit sleepers: Sleepers, task: Task) {
-  sleepers.ring.remove(edit @links, task)
+  if @tasks[task].seat is some(seat) {
+    sleepers.seats.leave(seat)
+    if not sleepers.standing.is_empty() { @seat_first_standing(edit sleepers) }
+  } else {
+    sleepers.standing.remove(edit @links, task)
+  }
+}
+
+fn Waiters.seat_first_standing(edit self, edit sleepers: Sleepers) {
+  hint.no_inline()
+  task = sleepers.standing.first
+  sleepers.standing.remove(edit @links, task)
+  @give_seat(edit sleepers, task, @mask_of(task))
 }
 
 // Ends a task's wait, and keeps the outcome until `next_woken` reports it.
