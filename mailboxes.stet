@@ -134,7 +134,7 @@ pub inline fn Kernel.send_reporting(
   // Most messages are either the only version of their value, or follow one that's just like them.
   bucket = @store.bucket_of(inbox.lanes, message)
   newest = @store.newest_in(bucket)
-  if newest == nothing {
+  if message.key is none or newest == nothing {
     if inbox.room.fits(message.priority) {
       inbox.room.accept(message.priority)
       _ = @store.add(edit inbox.lanes, message, bucket)
@@ -147,7 +147,9 @@ pub inline fn Kernel.send_reporting(
     return :replaced
   }
 
-  @replace_or_block(mailbox, message, bucket, wait, on_replaced)
+  // Passing `message` itself would make the paths above write it to the stack too.
+  Message { kind, priority, payload, key } = message
+  @replace_or_block(mailbox, Message { kind, priority, payload, key }, bucket, wait, on_replaced)
 }
 
 // Sends a message that no sleeper wants, whatever versions of it there are, and with room or

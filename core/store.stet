@@ -25,6 +25,7 @@ pub data Entry<Payload: Plain> {
   ahead: u32 = nothing,    // The slot before it in its lane. It's out of date in the lane's first.
   chained: u32 = nothing,  // The next slot in its bucket's chain.
   blocked_sender: u32 = nothing,
+  bucket: Int = 0,
 }
 
 pub fn Entry.is_queued(self) -> Bool { @blocked_sender == nothing }
@@ -58,7 +59,7 @@ inline fn lane_of(kind: Kind, priority: Priority) -> Int { Int(priority) * 32 + 
 // The first message of a lane.
 pub data Front { slot: u32, kind: Kind, priority: Priority }
 
-type Shift = u8 where 30 <= it < 64
+type Shift = u8 where 32 <= it < 64
 
 pub type Store<Payload: Plain> {
   pub readonly entries: List<Entry<Payload>>,
@@ -76,8 +77,8 @@ pub type Store<Payload: Plain> {
 pub fn Store.new(mailbox_count: Size, slot_count: Size, blank: Payload) -> Store<Payload> {
   require mailbox_count <= nothing, slot_count <= nothing
 
-  // At least half of the buckets are always empty, and there's one for each mailbox.
-  bucket_bits = max(slot_count, mailbox_count).bit_width() + 1
+  // There's a bucket for each slot, and for each mailbox.
+  bucket_bits = max(max(slot_count, mailbox_count), 1).bit_width()
   unused = Message { kind: 0, priority: 0, payload: blank }
   Store {
     entries: List.filled_by(slot_count, slot => Entry { message: unused, behind: u32(slot + 1) }),
@@ -121,7 +122,7 @@ pub inline fn Store.add(
   // In an empty lane, this links the slot to itself, which the new entry then undoes.
   @first_free = @entries[slot].behind
   @entries[ahead].behind = slot
-  @entries[slot] = Entry { message, rank, ahead, chained: @buckets[bucket] }
+  @entries[slot] = Entry { message, rank, ahead, chained: @buckets[bucket], bucket }
   @buckets[bucket] = if message.key is none { nothing } else { slot }
 
   lanes.best_ranks[kind] = max(lanes.best_ranks[kind], rank)
@@ -143,7 +144,7 @@ pub inline fn Store.remove_front(edit self, edit lanes: Lanes, front: Front) {
   @entries[slot].rank = 0
   best = lanes.grid[lane_of(kind, most_urgent(priorities | 1))].first
   lanes.best_ranks[kind] = @entries[if priorities == 0 { slot } else { best }].rank
-  @release(lanes, slot)
+  @release(slot)
 }
 
 // Frees any slot that's in use, and isn't waiting for room.
@@ -157,13 +158,12 @@ pub fn Store.remove(edit self, edit lanes: Lanes, slot: u32) {
 
   @entries[ahead].behind = behind
   if behind == nothing { lane.last = ahead } else { @entries[behind].ahead = ahead }
-  @release(lanes, slot)
+  @release(slot)
 }
 
 // Takes a slot that has left its lane out of its bucket's chain, and frees it.
-inline fn Store.release(edit self, lanes: Lanes, slot: u32) {
-  bucket = @bucket_of(lanes, @entries[slot].message)
-  chained = @entries[slot].chained
+inline fn Store.release(edit self, slot: u32) {
+  Entry { bucket, chained, .. } = @entries[slot]
   @entries[slot].behind = replace(edit @first_free, slot)
 
   var before = @buckets[bucket]
@@ -213,16 +213,20 @@ pub inline fn Lanes.select(self, mask: Mask) -> Front? {
   var rest = @busy_kinds & mask.bits
   if rest == 0 { return none }
 
-  // Taking three kinds on each pass lets most searches end after the first.
-  var best_rank: Rank = 0, best_kind = 0
-  while rest != 0 {
-    for _ in 0..3 {
+  // Taking several kinds on each pass lets most searches end after the first.
+  var best_kind = rest.trailing_zeros()
+  var best_rank = @best_ranks[best_kind]
+  rest &= rest - 1
+  loop {
+    for _ in 0..4 {
       kind = rest.trailing_zeros()
       rank = @best_ranks[kind]
       best_kind = if rank > best_rank { kind } else { best_kind }
       best_rank = max(rank, best_rank)
       rest &= rest -% 1
     }
+
+    if rest == 0 { break }
   }
 
   priority = Priority(best_rank >> priority_shift)

@@ -62,7 +62,7 @@ pub fn Waiters.new(task_count: Size) -> Waiters<Payload> {
 }
 
 // Puts a running task to sleep until a message comes.
-pub fn Waiters.sleep(
+pub inline fn Waiters.sleep(
   edit self,
   edit sleepers: Sleepers,
   task: Task,
@@ -169,6 +169,12 @@ pub inline fn Waiters.wake(edit self, task: Task, outcome: Outcome<Payload>) {
 
 pub inline fn Waiters.next_woken(edit self) -> Wakeup<Payload>? {
   if @read_at == @write_at { return none }
+  @take_wakeup()
+}
+
+// Inlining this makes a scheduler's loop save and load registers even when nobody has woken.
+fn Waiters.take_wakeup(edit self) -> Wakeup<Payload> {
+  hint.no_inline()
   wakeup = @wakeups[@read_at]
   @read_at = @place_after(@read_at)
   @tasks[wakeup.task].state = :running
