@@ -6,7 +6,10 @@
 
 pub module
 
-import ./mailboxes { Counts, Kernel, Limits, Mailbox, Mask, Message, Task, Ticks, TooLarge, Wait }
+import hint
+import ./mailboxes {
+  Counts, Kernel, Limits, Mailbox, Mask, Message, Task, Ticks, TooLarge, Wait, Wakeup,
+}
 
 pub type Patience = no_wait | up_to(Ticks) | forever
 
@@ -62,6 +65,9 @@ Problem is Shown {
   }
 }
 
+// The tasks take turns too often for the processor to see that each list is read in order.
+const prefetch_distance = 12
+
 // The kernel carries the step that sent each message, and the payloads stay in the script.
 type Run<Payload: Plain> {
   tasks: [List<Action<Payload>>],
@@ -78,6 +84,7 @@ pub fn run<Payload: Plain>(mailboxes: [Limits], tasks: [List<Action<Payload>>]) 
   kernel = Kernel.new(mailboxes, tasks.size, blank: Step { task: 0, action: 0, at: 0 })
   steps = List.filled_by(tasks.size, task => Step { task: Task(task), action: 0, at: 0 })
   var state = Run { tasks, kernel, steps, report: Report<Payload> {} }
+  state.report.reserve_for(tasks.sum(actions => actions.size))
   for step in state.steps { state.ready.push_back(step.task) }
   loop {
     while state.ready.pop_front() is some(task) { state.resume(task) }
@@ -93,70 +100,104 @@ pub fn run<Payload: Plain>(mailboxes: [Limits], tasks: [List<Action<Payload>>]) 
   }
 }
 
+// Growing these lists would copy them, whereas room that's never written to takes up no memory. A
+// long script starts with less than it could need, so as not to ask the system for too much.
+fn Report.reserve_for(edit self, action_count: Int) {
+  count = min(action_count, 1 << 20)
+  @deliveries.reserve_exact(count / 2)
+  @replacements.reserve_exact(count)
+  @waits.reserve_exact(count)
+  @refused.reserve_exact(count)
+}
+
 // Runs a task until it blocks, pauses or ends.
 fn Run.resume(edit self, task: Task) {
-  while @tasks[task].get(@steps[task].action) is some(action) {
-    @steps[task].at = @kernel.now()
-    step = @steps[task]
-    match action {
+  actions = @tasks[task]
+  now = @kernel.now()
+  for index in @steps[task].action..actions.size {
+    actions.prefetch(index + prefetch_distance)
+    step = Step { task, action: index, at: now }
+    is_blocked = match actions[index] {
       :send(mailbox, message, patience) => @send(step, mailbox, message, patience)
       :receive(mailbox, mask, patience) => @receive(step, mailbox, mask, patience)
       :pause(ticks) => {
-        until = step.at.checked_add(ticks) else fail Problem.past_last_tick(step)
+        until = now.checked_add(ticks) else fail Problem.past_last_tick(step)
         @paused.push((until, task), ends_sooner)
+        @steps[task].action = index + 1
+        return
       }
     }
 
     @collect_wakeups()
-    if not @kernel.is_running(task) { return }
-    @steps[task].action += 1
-    if action is :pause(_) { return }
+    if is_blocked {
+      @steps[task] = step
+      return
+    }
   }
 }
 
-fn Run.send(edit self, step: Step, mailbox: Mailbox, newer: Message<Payload>, patience: Patience) {
+// Returns whether the task is blocked, as `receive` does.
+inline fn Run.send(
+  edit self,
+  step: Step,
+  mailbox: Mailbox,
+  newer: Message<Payload>,
+  patience: Patience,
+) -> Bool {
   if mailbox >= @kernel.mailbox_count() { fail Problem.unknown_mailbox(step) }
   message = Message { kind: newer.kind, priority: newer.priority, payload: step, key: newer.key }
   sent = @kernel.send_reporting(mailbox, message, patience.of(step.task), replaced => {
-    (_, older) = message_of(@tasks, replaced.payload)
+    older = message_of(@tasks, replaced.payload).1
     @report.replacements.push(Replacement { mailbox, older, newer, by: step })
   })
 
   if sent is :full { @report.refused.push(step) }
+  sent is :blocked
 }
 
-fn Run.receive(edit self, step: Step, mailbox: Mailbox, mask: Mask, patience: Patience) {
+inline fn Run.receive(
+  edit self,
+  step: Step,
+  mailbox: Mailbox,
+  mask: Mask,
+  patience: Patience,
+) -> Bool {
   if mailbox >= @kernel.mailbox_count() { fail Problem.unknown_mailbox(step) }
   match @kernel.receive(mailbox, mask, patience.of(step.task)) {
     :message(message) => @deliver(message.payload, step.task)
     :empty => @report.refused.push(step)
-    :blocked => {}
+    :blocked => return true
   }
+
+  false
 }
 
-fn Run.deliver(edit self, sent: Step, receiver: Task) {
+inline fn Run.deliver(edit self, sent: Step, receiver: Task) {
   (mailbox, message) = message_of(@tasks, sent)
   waited = @kernel.now() - sent.at
   @report.deliveries.push(Delivery { mailbox, message, sent, receiver, waited })
 }
 
-fn Run.collect_wakeups(edit self) {
-  while @kernel.next_woken() is some(wakeup) {
-    ending: Ending = match wakeup.outcome {
-      :received(message) => {
-        @deliver(message.payload, wakeup.task)
-        :received
-      }
-      :sent => :sent
-      :superseded => :superseded
-      :timed_out => :timed_out
-      :canceled => panic("a script never cancels a wait")
-    }
+inline fn Run.collect_wakeups(edit self) {
+  while @kernel.next_woken() is some(wakeup) { @finish_wait(wakeup) }
+}
 
-    @report.waits.push(Waited { step: @steps[wakeup.task], ticks: wakeup.waited, ending })
-    @steps[wakeup.task].action += 1
-    @ready.push_back(wakeup.task)
+fn Run.finish_wait(edit self, wakeup: Wakeup<Step>) {
+  hint.no_inline()
+  ending: Ending = match wakeup.outcome {
+    :received(message) => {
+      @deliver(message.payload, wakeup.task)
+      :received
+    }
+    :sent => :sent
+    :superseded => :superseded
+    :timed_out => :timed_out
+    :canceled => panic("a script never cancels a wait")
   }
+
+  @report.waits.push(Waited { step: @steps[wakeup.task], ticks: wakeup.waited, ending })
+  @steps[wakeup.task].action += 1
+  @ready.push_back(wakeup.task)
 }
 
 // Returns the next time at which a wait or a pause ends.
@@ -176,7 +217,7 @@ fn Run.advance_to(edit self, now: Ticks) {
 
 fn ends_sooner(a: (Ticks, Task), b: (Ticks, Task)) -> Bool { a < b }
 
-fn message_of<Payload: Plain>(
+inline fn message_of<Payload: Plain>(
   tasks: [List<Action<Payload>>],
   step: Step,
 ) -> (Mailbox, Message<Payload>) {
