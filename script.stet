@@ -7,6 +7,7 @@
 pub module
 
 import hint
+import ./core/pauses { Pauses }
 import ./mailboxes {
   Counts, Kernel, Limits, Mailbox, Mask, Message, Task, Ticks, TooLarge, Wait, Wakeup,
 }
@@ -74,7 +75,7 @@ type Run<Payload: Plain> {
   kernel: Kernel<Step>,
   steps: List<Step>,  // Where each task has got to.
   ready: Deque<Task> = Deque(),
-  paused: Heap<(Ticks, Task)> = Heap(),
+  pauses: Pauses,
   report: Report<Payload>,
 }
 
@@ -83,11 +84,15 @@ pub fn run<Payload: Plain>(mailboxes: [Limits], tasks: [List<Action<Payload>>]) 
     fails Problem | TooLarge {
   kernel = Kernel.new(mailboxes, tasks.size, blank: Step { task: 0, action: 0, at: 0 })
   steps = List.filled_by(tasks.size, task => Step { task: Task(task), action: 0, at: 0 })
-  var state = Run { tasks, kernel, steps, report: Report<Payload> {} }
+  var state = Run { tasks, kernel, steps, pauses: Pauses(tasks.size), report: Report<Payload> {} }
   state.report.reserve_for(tasks.sum(actions => actions.size))
   for step in state.steps { state.ready.push_back(step.task) }
   loop {
-    while state.ready.pop_front() is some(task) { state.resume(task) }
+    while state.ready.pop_front() is some(task) {
+      if state.ready.first() is some(next) { state.prefetch_actions(next) }
+      state.resume(task)
+    }
+
     now = state.next_event() else break
     state.advance_to(now)
   }
@@ -110,6 +115,10 @@ fn Report.reserve_for(edit self, action_count: Int) {
   @refused.reserve_exact(count)
 }
 
+inline fn Run.prefetch_actions(self, task: Task) {
+  for ahead in 0..prefetch_distance / 2 { @tasks[task].prefetch(@steps[task].action + ahead) }
+}
+
 // Runs a task until it blocks, pauses or ends.
 fn Run.resume(edit self, task: Task) {
   actions = @tasks[task]
@@ -121,8 +130,8 @@ fn Run.resume(edit self, task: Task) {
       :send(mailbox, message, patience) => @send(step, mailbox, message, patience)
       :receive(mailbox, mask, patience) => @receive(step, mailbox, mask, patience)
       :pause(ticks) => {
-        until = now.checked_add(ticks) else fail Problem.past_last_tick(step)
-        @paused.push((until, task), ends_sooner)
+        if now.checked_add(ticks) is none { fail Problem.past_last_tick(step) }
+        @pauses.start(task, ticks)
         @steps[task].action = index + 1
         return
       }
@@ -202,20 +211,15 @@ fn Run.finish_wait(edit self, wakeup: Wakeup<Step>) {
 
 // Returns the next time at which a wait or a pause ends.
 fn Run.next_event(self) -> Ticks? {
-  (until, _) = @paused.peek() else return @kernel.next_deadline()
+  until = @pauses.next_end() else return @kernel.next_deadline()
   min(until, @kernel.next_deadline() else until)
 }
 
 fn Run.advance_to(edit self, now: Ticks) {
   @kernel.advance_to(now)
   @collect_wakeups()
-  while @paused.peek() is some((until, task)) and until == now {
-    @ready.push_back(task)
-    _ = @paused.pop(ends_sooner)
-  }
+  @pauses.advance_to(now, task => @ready.push_back(task))
 }
-
-fn ends_sooner(a: (Ticks, Task), b: (Ticks, Task)) -> Bool { a < b }
 
 inline fn message_of<Payload: Plain>(
   tasks: [List<Action<Payload>>],

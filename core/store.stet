@@ -93,10 +93,9 @@ pub fn Store.new_lanes(self, mailbox: u32) -> Lanes { Lanes { salt: u64(mailbox)
 // Multiplying by 2^64 over the golden ratio spreads runs of keys, such as fader numbers, evenly.
 // The salt puts one key in a different bucket for each mailbox, so an entry needn't name its own.
 pub inline fn Store.bucket_of(self, lanes: Lanes, message: Message<Payload>) -> Int {
-  packed = (u64(message.kind) << 32) | u64(message.key else 0)
-  hashed = Int((packed *% 0x9e37_79b9_7f4a_7c15 +% lanes.salt) >> @hash_shift)
-  keyless = @buckets.size - 1
-  if message.key is none { keyless } else { hashed }
+  key = message.key else return @buckets.size - 1
+  packed = (u64(message.kind) << 32) | u64(key)
+  Int((packed *% 0x9e37_79b9_7f4a_7c15 +% lanes.salt) >> @hash_shift)
 }
 
 // Returns the first slot in a bucket's chain, or `nothing`.
