@@ -1,8 +1,9 @@
 // Holds the messages of all the mailboxes in one pool of slots, and finds the one that a receiver
 // should get without looking at the rest.
 //
-// Each mailbox has a lane for every pair of a kind and a priority, with the oldest message first.
-// Bitmaps say which lanes have anything in them, and a hash table finds replaceable messages.
+// Each mailbox has a lane for each kind, in the order that its messages would be received. A bitmap
+// of the lane's priorities, and the last message of each, say where a new one goes. A hash table
+// finds replaceable messages.
 //
 // A blocked sender's message is in its lane too, so it's selected and replaced like any other, and
 // it doesn't move when it's given room.
@@ -40,21 +41,19 @@ pub inline fn Entry.is_overwritten_by(self, newer: Message<Payload>) -> Bool {
     and @is_queued()
 }
 
-// `last` is out of date while a lane is empty.
-type Lane { first: u32 = nothing, last: u32 = nothing }
-
 // One mailbox's part of the store.
 pub type Lanes {
   salt: u64,  // The mailbox's number, in the bits of a hash that choose a bucket.
   busy_kinds: u32 = 0,
   blocked_priorities: u32 = 0,
-  best_ranks: [Rank; 33] = [0; 33],      // For each kind, and then a 0 for no kind at all.
-  busy_priorities: [u32; 32] = [0; 32],  // For each kind.
-  grid: [Lane; 1024] = [Lane {}; 1024],
+  // These are for each kind. `best_ranks` has the rank of its front, and then a 0 for no kind.
+  fronts: [u32; 32] = [nothing; 32],
+  best_ranks: [Rank; 33] = [0; 33],
+  busy_priorities: [u32; 32] = [0; 32],
+  // By priority, and then by kind. Those that `busy_priorities` doesn't list are out of date.
+  lasts: [[u32; 32]; 32] = [[nothing; 32]; 32],
   blocked: [Ring; 32] = [Ring(); 32],  // The messages that are waiting for room, by priority.
 }
-
-inline fn lane_of(kind: Kind, priority: Priority) -> Int { Int(priority) * 32 + kind }
 
 // The first message of a lane.
 pub data Front { slot: u32, kind: Kind, priority: Priority }
@@ -113,15 +112,21 @@ pub inline fn Store.add(
   @countdown -= 1
 
   slot = @first_free
-  edit lane = lanes.grid[lane_of(kind, priority)]
-  Lane { first, last } = lane
-  ahead = if first == nothing { slot } else { last }
-  lane = Lane { first: if first == nothing { slot } else { first }, last: slot }
-
-  // In an empty lane, this links the slot to itself, which the new entry then undoes.
   @first_free = @entries[slot].behind
-  @entries[ahead].behind = slot
-  @entries[slot] = Entry { message, rank, ahead, chained: @buckets[bucket], bucket }
+
+  // It follows the last of the messages that are at least as urgent, if there are any.
+  as_urgent = lanes.busy_priorities[kind] & (u32.max_value() <<% priority)
+  last = lanes.lasts[(as_urgent | bit(31)).trailing_zeros()][kind]
+  front = lanes.fronts[kind]
+  lanes.lasts[priority][kind] = slot
+  lanes.fronts[kind] = if as_urgent == 0 { slot } else { front }
+
+  // Where it has no neighbor, the slot stands in for one, and the new entry then undoes that.
+  ahead = if as_urgent == 0 { slot } else { last }
+  was_behind = replace(edit @entries[ahead].behind, slot)
+  behind = if as_urgent == 0 { front } else { was_behind }
+  @entries[if behind == nothing { slot } else { behind }].ahead = slot
+  @entries[slot] = Entry { message, rank, behind, ahead, chained: @buckets[bucket], bucket }
   @buckets[bucket] = if message.key is none { nothing } else { slot }
 
   lanes.best_ranks[kind] = max(lanes.best_ranks[kind], rank)
@@ -134,29 +139,33 @@ pub inline fn Store.add(
 pub inline fn Store.remove_front(edit self, edit lanes: Lanes, front: Front) {
   Front { slot, kind, priority } = front
   behind = @entries[slot].behind
-  lanes.grid[lane_of(kind, priority)].first = behind
-  priorities = lanes.busy_priorities[kind] ^ (u32(Int(behind == nothing)) << priority)
-  lanes.busy_priorities[kind] = priorities
-  lanes.busy_kinds ^= u32(Int(priorities == 0)) << kind
+  lanes.fronts[kind] = behind
+  lanes.busy_kinds ^= u32(Int(behind == nothing)) << kind
+  was_last = lanes.lasts[priority][kind] == slot
+  lanes.busy_priorities[kind] ^= u32(Int(was_last)) << priority
 
   // If that was the last of its kind, the slot itself supplies the rank of 0.
   @entries[slot].rank = 0
-  best = lanes.grid[lane_of(kind, most_urgent(priorities | 1))].first
-  lanes.best_ranks[kind] = @entries[if priorities == 0 { slot } else { best }].rank
+  lanes.best_ranks[kind] = @entries[if behind == nothing { slot } else { behind }].rank
   @release(slot)
 }
 
 // Frees any slot that's in use, and isn't waiting for room.
 pub fn Store.remove(edit self, edit lanes: Lanes, slot: u32) {
   Entry { message, behind, ahead, .. } = @entries[slot]
-  edit lane = lanes.grid[lane_of(message.kind, message.priority)]
-  if lane.first == slot {
-    @remove_front(edit lanes, Front { slot, kind: message.kind, priority: message.priority })
+  Message { kind, priority, .. } = message
+  if lanes.fronts[kind] == slot {
+    @remove_front(edit lanes, Front { slot, kind, priority })
     return
   }
 
   @entries[ahead].behind = behind
-  if behind == nothing { lane.last = ahead } else { @entries[behind].ahead = ahead }
+  if behind != nothing { @entries[behind].ahead = ahead }
+  if lanes.lasts[priority][kind] == slot {
+    lanes.lasts[priority][kind] = ahead
+    if @entries[ahead].message.priority != priority { lanes.busy_priorities[kind] ^= bit(priority) }
+  }
+
   @release(slot)
 }
 
@@ -229,7 +238,7 @@ pub inline fn Lanes.select(self, mask: Mask) -> Front? {
   }
 
   priority = Priority(best_rank >> priority_shift)
-  Front { slot: @grid[lane_of(Kind(best_kind), priority)].first, kind: Kind(best_kind), priority }
+  Front { slot: @fronts[best_kind], kind: Kind(best_kind), priority }
 }
 
 // Returns the slot of the newest message in a bucket that `newer` may replace, among those that

@@ -56,7 +56,7 @@ test "other kinds and other mailboxes are passed over" {
   expect store.drain(0, Mask.all()) == [1] and store.drain(1, Mask.all()) == [2]
 }
 
-test "each of the 1,024 lanes is kept apart, and its slot can be used again" {
+test "each of the 1,024 pairs of a kind and a priority is kept apart, and its slot can be used again" {
   var store = Rig(1, 1024)
   for _ in 0..2 {
     for n in 0..1024 { store.put(0, Kind(31 - n % 32), Priority(n / 32), n) }
@@ -64,16 +64,21 @@ test "each of the 1,024 lanes is kept apart, and its slot can be used again" {
   }
 }
 
-test "any message can leave a lane, even after its first has" {
-  var rig = Rig(1, 5), payloads: List<Int> = [0, 1, 2, 3]
-  slots = payloads.map(payload => rig.add(0, Message { kind: 3, priority: 5, payload }))
-  for count in reverse 1..=4 {
-    if each(false, true) { break }
-    rig.store.remove(edit rig.lanes[0], slots[payloads.remove(each(0..count))])
+test "any message can leave a lane, and a new one still finds its place" {
+  var rig = Rig(1, 5), kept = [(6, 0), (5, 1), (5, 2), (4, 3)].list()
+  slots = kept.map(((priority, payload)) => {
+    rig.add(0, Message { kind: 3, priority: Priority(priority), payload })
+  })
+
+  for _ in 0..each(0..=4) {
+    (_, gone) = kept.remove(each(0..kept.size))
+    rig.store.remove(edit rig.lanes[0], slots[gone])
   }
 
-  rig.put(0, kind: 3, priority: 5, payload: 4)
-  expect rig.drain(0, Mask.all()) == payloads + [4]
+  added = each(4..=6)
+  rig.put(0, kind: 3, priority: Priority(added), payload: 4)
+  kept.push((added, 4))
+  expect rig.drain(0, Mask.all()) == kept.sorted_by(pair => -pair.0).map(pair => pair.1)
 }
 
 test "keys that share a bucket are kept apart, whichever leaves" {
