@@ -72,7 +72,7 @@ pub fn Kernel.new(mailboxes: [Limits], task_count: Size, blank: Payload) -> Kern
   }
 
   if mailboxes.size > nothing or slot_count > nothing { fail TooLarge {} }
-  store = Store.new(mailboxes.size, slot_count, blank)
+  store = Store.new(mailboxes.size, slot_count, task_count, blank)
   inboxes = List.filled_by(mailboxes.size, mailbox => {
     Inbox { room: Room(mailboxes[mailbox]), lanes: store.new_lanes(Mailbox(mailbox)) }
   })
@@ -142,7 +142,7 @@ pub inline fn Kernel.send_reporting(
     }
   } else if @store.entries[newest].is_overwritten_by(message) {
     inbox.room.overwrite()
-    on_replaced(@store.entries[newest].message)
+    on_replaced(@store.entries[newest].message())
     @store.overwrite(newest, message.payload)
     return :replaced
   }
@@ -158,7 +158,7 @@ fn Kernel.replace_or_block(
   edit self,
   mailbox: Mailbox,
   message: Message<Payload>,
-  bucket: Int,
+  bucket: u32,
   wait: Wait,
   on_replaced: fn(Message<Payload>),
 ) -> Sent {
@@ -169,19 +169,21 @@ fn Kernel.replace_or_block(
   var same_place: u32? = none, has_replaced = false
   while same_place is none and @store.find_replaceable(bucket, message, _ => true) is some(slot) {
     older = @store.entries[slot]
-    if older.is_queued() {
-      @inboxes[mailbox].room.replace(older.message.priority)
-      on_replaced(older.message)
-      has_replaced = true
+    if older.status is :blocked(sender) {
+      @waiters.wake(sender, :superseded)
     } else {
-      @waiters.wake(older.blocked_sender, :superseded)
+      @inboxes[mailbox].room.replace(older.priority)
+      on_replaced(older.message())
+      has_replaced = true
     }
 
-    if older.message.priority == message.priority {
+    if older.priority == message.priority {
       @store.overwrite(slot, message.payload)
       same_place = slot
+    } else if older.status is :blocked(sender) {
+      @withdraw(mailbox, sender)
     } else {
-      @discard(mailbox, slot)
+      @store.remove(edit @inboxes[mailbox].lanes, slot)
     }
   }
 
@@ -189,7 +191,7 @@ fn Kernel.replace_or_block(
   if not @inboxes[mailbox].room.fits(message.priority) {
     task = wait.task() else panic("a sender that can't wait was refused above")
     @store.block(edit @inboxes[mailbox].lanes, slot, task)
-    @waiters.block(task, mailbox, slot, wait.timeout())
+    @waiters.block(task, mailbox, wait.timeout())
     return :blocked
   }
 
@@ -200,19 +202,18 @@ fn Kernel.replace_or_block(
 }
 
 // A message always fits in the room of one that it replaces, since that one is no more urgent.
-fn Kernel.can_accept(self, mailbox: Mailbox, message: Message<Payload>, bucket: Int) -> Bool {
+fn Kernel.can_accept(self, mailbox: Mailbox, message: Message<Payload>, bucket: u32) -> Bool {
   @inboxes[mailbox].room.fits(message.priority)
     or @store.find_replaceable(bucket, message, older => older.is_queued()) is not none
 }
 
 // Gives free room to blocked senders. If the most urgent one doesn't fit, then none does.
 fn Kernel.admit_senders(edit self, mailbox: Mailbox) {
-  while @inboxes[mailbox].lanes.first_blocked() is some(slot) {
-    Entry { message, blocked_sender, .. } = @store.entries[slot]
-    if not @inboxes[mailbox].room.fits(message.priority) { return }
-    @inboxes[mailbox].room.accept(message.priority)
-    @store.unblock(edit @inboxes[mailbox].lanes, slot)
-    @waiters.wake(blocked_sender, :sent)
+  edit inbox = @inboxes[mailbox]
+  while inbox.lanes.first_blocked() is some((priority, sender)) and inbox.room.fits(priority) {
+    inbox.room.accept(priority)
+    _ = @store.unblock(edit inbox.lanes, sender)
+    @waiters.wake(sender, :sent)
   }
 }
 
@@ -235,17 +236,17 @@ pub inline fn Kernel.receive(
   }
 
   entry = @store.entries[front.slot]
-  if entry.is_queued() {
+  if entry.status is :blocked(sender) {
+    @withdraw(mailbox, sender)
+    @inboxes[mailbox].room.hand_over()
+    @waiters.wake(sender, :sent)
+  } else {
     @store.remove_front(edit inbox.lanes, front)
     inbox.room.deliver(front.priority)
     if inbox.lanes.first_blocked() is not none { @admit_senders(mailbox) }
-  } else {
-    @discard(mailbox, front.slot)
-    @inboxes[mailbox].room.hand_over()
-    @waiters.wake(entry.blocked_sender, :sent)
   }
 
-  :message(entry.message)
+  :message(entry.message())
 }
 
 pub fn Kernel.now(self) -> Ticks { @waiters.timers.now }
@@ -283,17 +284,17 @@ pub fn Kernel.cancel(edit self, task: Task) -> Bool {
 fn Kernel.abandon_wait(edit self, task: Task, outcome: Outcome<Payload>) {
   match @waiters.tasks[task].state {
     :receiving(mailbox, _) => @waiters.dismiss(edit @inboxes[mailbox].sleepers, task)
-    :sending(mailbox, slot) => @discard(mailbox, slot)
+    :sending(mailbox) => @withdraw(mailbox, task)
     :running | :woken => panic("only a waiting task gives up")
   }
 
   @waiters.wake(task, outcome)
 }
 
-// Frees a message's slot, whether it's queued or its sender is blocked.
-fn Kernel.discard(edit self, mailbox: Mailbox, slot: u32) {
+// Frees the slot of a blocked sender's message.
+fn Kernel.withdraw(edit self, mailbox: Mailbox, sender: Task) {
   edit lanes = @inboxes[mailbox].lanes
-  if not @store.entries[slot].is_queued() { @store.unblock(edit lanes, slot) }
+  slot = @store.unblock(edit lanes, sender)
   @store.remove(edit lanes, slot)
 }
 

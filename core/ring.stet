@@ -38,6 +38,15 @@ pub inline fn Ring.push(edit self, edit links: [Link], item: u32) {
   @first = first
 }
 
+// Gives an item's turn to another, which mustn't be in a ring already.
+pub fn Ring.substitute(edit self, edit links: [Link], leaving: u32, joining: u32) {
+  // Pushing puts an item just ahead of the first.
+  first = replace(edit @first, leaving)
+  @push(edit links, joining)
+  @remove(edit links, leaving)
+  @first = if first == leaving { joining } else { first }
+}
+
 // Takes out an item, which has to be in this ring.
 pub inline fn Ring.remove(edit self, edit links: [Link], item: u32) {
   Link { next, previous } = links[item]

@@ -25,3 +25,13 @@ test "two rings on one table behave like two lists" (steps: List<(Item, Bool)>) 
     for side in 0..2 { expect items_of(rings[side], links) == lists[side] }
   }
 }
+
+test "a substitute takes an item's turn, wherever that is" {
+  var links = new_links(6), ring = Ring {}
+  var items = List.filled_by(each(1..=3), item => u32(item))
+  for item in items { ring.push(edit links, item) }
+  leaving = each(0..items.size)
+  ring.substitute(edit links, u32(leaving), 5)
+  items[leaving] = 5
+  expect items_of(ring, links) == items
+}

@@ -19,25 +19,34 @@ import ./ring { Link, Ring, nothing }
 type Rank = u64
 const priority_shift = 59
 
+// A queued message remembers its bucket, and one that's waiting for room has its sender instead.
+pub type Status = queued(u32) | blocked(u32)
+
+// It has a message's fields and not a Message, whose padding would make it 8 bytes larger.
 pub data Entry<Payload: Plain> {
-  message: Message<Payload>,
+  payload: Payload,
+  kind: Kind = 0,
+  priority: Priority = 0,
+  key: u32? = none,
   rank: Rank = 0,
   behind: u32 = nothing,   // The next slot in its lane, or the next free one.
   ahead: u32 = nothing,    // The slot before it in its lane. It's out of date in the lane's first.
   chained: u32 = nothing,  // The next slot in its bucket's chain.
-  blocked_sender: u32 = nothing,
-  bucket: Int = 0,
+  status: Status = :queued(0),
 }
 
-pub fn Entry.is_queued(self) -> Bool { @blocked_sender == nothing }
+pub inline fn Entry.message(self) -> Message<Payload> {
+  Message { kind: @kind, priority: @priority, payload: @payload, key: @key }
+}
+
+pub fn Entry.is_queued(self) -> Bool { @status is :queued(_) }
 
 // Whether this is a queued version of the same value, with the same priority.
 pub inline fn Entry.is_overwritten_by(self, newer: Message<Payload>) -> Bool {
-  older = @message
-  older.key is some(key)
+  @key is some(key)
     and newer.key == key
-    and older.kind == newer.kind
-    and older.priority == newer.priority
+    and @kind == newer.kind
+    and @priority == newer.priority
     and @is_queued()
 }
 
@@ -52,7 +61,7 @@ pub type Lanes {
   busy_priorities: [u32; 32] = [0; 32],
   // By priority, and then by kind. Those that `busy_priorities` doesn't list are out of date.
   lasts: [[u32; 32]; 32] = [[nothing; 32]; 32],
-  blocked: [Ring; 32] = [Ring(); 32],  // The messages that are waiting for room, by priority.
+  blocked: [Ring; 32] = [Ring(); 32],  // The senders that are waiting for room, by priority.
 }
 
 // The first message of a lane.
@@ -62,28 +71,34 @@ type Shift = u8 where 32 <= it < 64
 
 pub type Store<Payload: Plain> {
   pub readonly entries: List<Entry<Payload>>,
-  blocked_links: List<Link>,
-  // Each bucket starts a chain of replaceable messages, with the newest first. The last one stands
-  // for the messages that have no key, and is always empty.
+  // Each bucket starts a chain of replaceable messages, with the newest first.
   buckets: List<u32>,
   hash_shift: Shift,
   // The free slots are a stack, so that a message gets the one that's likeliest to be in the cache.
   first_free: u32 = 0,
   countdown: u64 = (1 << priority_shift) - 1,
+  // These are for each task, while it's a blocked sender.
+  blocked_links: List<Link>,
+  blocked_slots: List<u32>,
 }
 
 // `blank` fills the slots that aren't in use.
-pub fn Store.new(mailbox_count: Size, slot_count: Size, blank: Payload) -> Store<Payload> {
+pub fn Store.new(
+  mailbox_count: Size,
+  slot_count: Size,
+  task_count: Size,
+  blank: Payload,
+) -> Store<Payload> {
   require mailbox_count <= nothing, slot_count <= nothing
 
   // There's a bucket for each slot, and for each mailbox.
   bucket_bits = max(max(slot_count, mailbox_count), 1).bit_width()
-  unused = Message { kind: 0, priority: 0, payload: blank }
   Store {
-    entries: List.filled_by(slot_count, slot => Entry { message: unused, behind: u32(slot + 1) }),
-    blocked_links: ring.new_links(slot_count),
-    buckets: List.filled((1 << bucket_bits) + 1, nothing),
+    entries: List.filled_by(slot_count, slot => Entry { payload: blank, behind: u32(slot + 1) }),
+    buckets: List.filled(1 << bucket_bits, nothing),
     hash_shift: Shift(64 - bucket_bits),
+    blocked_links: ring.new_links(task_count),
+    blocked_slots: List.filled(task_count, nothing),
   }
 }
 
@@ -91,23 +106,23 @@ pub fn Store.new_lanes(self, mailbox: u32) -> Lanes { Lanes { salt: u64(mailbox)
 
 // Multiplying by 2^64 over the golden ratio spreads runs of keys, such as fader numbers, evenly.
 // The salt puts one key in a different bucket for each mailbox, so an entry needn't name its own.
-pub inline fn Store.bucket_of(self, lanes: Lanes, message: Message<Payload>) -> Int {
-  key = message.key else return @buckets.size - 1
+pub inline fn Store.bucket_of(self, lanes: Lanes, message: Message<Payload>) -> u32 {
+  key = message.key else return 0  // It joins no chain, so any bucket will do.
   packed = (u64(message.kind) << 32) | u64(key)
-  Int((packed *% 0x9e37_79b9_7f4a_7c15 +% lanes.salt) >> @hash_shift)
+  u32((packed *% 0x9e37_79b9_7f4a_7c15 +% lanes.salt) >> @hash_shift)
 }
 
 // Returns the first slot in a bucket's chain, or `nothing`.
-pub inline fn Store.newest_in(self, bucket: Int) -> u32 { @buckets[bucket] }
+pub inline fn Store.newest_in(self, bucket: u32) -> u32 { @buckets[bucket] }
 
 // Puts a message behind its equals, and returns its slot. There has to be a free one.
 pub inline fn Store.add(
   edit self,
   edit lanes: Lanes,
   message: Message<Payload>,
-  bucket: Int,
+  bucket: u32,
 ) -> u32 {
-  Message { kind, priority, .. } = message
+  Message { kind, priority, payload, key } = message
   rank = (u64(priority) << priority_shift) | @countdown
   @countdown -= 1
 
@@ -126,8 +141,10 @@ pub inline fn Store.add(
   was_behind = replace(edit @entries[ahead].behind, slot)
   behind = if as_urgent == 0 { front } else { was_behind }
   @entries[if behind == nothing { slot } else { behind }].ahead = slot
-  @entries[slot] = Entry { message, rank, behind, ahead, chained: @buckets[bucket], bucket }
-  @buckets[bucket] = if message.key is none { nothing } else { slot }
+  chained = @buckets[bucket]
+  status = Status.queued(bucket)
+  @entries[slot] = Entry { payload, kind, priority, key, rank, behind, ahead, chained, status }
+  @buckets[bucket] = if key is none { chained } else { slot }
 
   lanes.best_ranks[kind] = max(lanes.best_ranks[kind], rank)
   lanes.busy_priorities[kind] |= bit(priority)
@@ -152,8 +169,7 @@ pub inline fn Store.remove_front(edit self, edit lanes: Lanes, front: Front) {
 
 // Frees any slot that's in use, and isn't waiting for room.
 pub fn Store.remove(edit self, edit lanes: Lanes, slot: u32) {
-  Entry { message, behind, ahead, .. } = @entries[slot]
-  Message { kind, priority, .. } = message
+  Entry { kind, priority, behind, ahead, .. } = @entries[slot]
   if lanes.fronts[kind] == slot {
     @remove_front(edit lanes, Front { slot, kind, priority })
     return
@@ -163,7 +179,7 @@ pub fn Store.remove(edit self, edit lanes: Lanes, slot: u32) {
   if behind != nothing { @entries[behind].ahead = ahead }
   if lanes.lasts[priority][kind] == slot {
     lanes.lasts[priority][kind] = ahead
-    if @entries[ahead].message.priority != priority { lanes.busy_priorities[kind] ^= bit(priority) }
+    if @entries[ahead].priority != priority { lanes.busy_priorities[kind] ^= bit(priority) }
   }
 
   @release(slot)
@@ -171,12 +187,14 @@ pub fn Store.remove(edit self, edit lanes: Lanes, slot: u32) {
 
 // Takes a slot that has left its lane out of its bucket's chain, and frees it.
 inline fn Store.release(edit self, slot: u32) {
-  Entry { bucket, chained, .. } = @entries[slot]
+  Entry { key, chained, status, .. } = @entries[slot]
+  :queued(bucket) = status else panic("a message is unblocked before it's removed")
   @entries[slot].behind = replace(edit @first_free, slot)
 
+  // With no key, this leaves the bucket as it was.
   var before = @buckets[bucket]
-  if (if before == nothing { slot } else { before }) == slot {
-    @buckets[bucket] = chained
+  if (if key is none { slot } else { before }) == slot {
+    @buckets[bucket] = if key is none { before } else { chained }
     return
   }
 
@@ -186,33 +204,40 @@ inline fn Store.release(edit self, slot: u32) {
 
 // Gives a replaceable message a new payload, and leaves it where it is in its lane.
 pub inline fn Store.overwrite(edit self, slot: u32, payload: Payload) {
-  @entries[slot].message.payload = payload
+  @entries[slot].payload = payload
 }
 
 // Marks a message as waiting for room. If it was already, it keeps its turn under the new sender.
 pub fn Store.block(edit self, edit lanes: Lanes, slot: u32, sender: u32) {
   edit entry = @entries[slot]
-  if entry.is_queued() {
-    lanes.blocked[entry.message.priority].push(edit @blocked_links, slot)
-    lanes.blocked_priorities |= bit(entry.message.priority)
+  edit line = lanes.blocked[entry.priority]
+  match entry.status {
+    :queued(_) => line.push(edit @blocked_links, sender)
+    :blocked(earlier) => line.substitute(edit @blocked_links, earlier, sender)
   }
 
-  entry.blocked_sender = sender
+  lanes.blocked_priorities |= bit(entry.priority)
+  entry.status = :blocked(sender)
+  @blocked_slots[sender] = slot
 }
 
-// Marks a message that was waiting for room as queued.
-pub fn Store.unblock(edit self, edit lanes: Lanes, slot: u32) {
-  edit entry = @entries[slot]
-  edit line = lanes.blocked[entry.message.priority]
-  line.remove(edit @blocked_links, slot)
-  lanes.blocked_priorities ^= u32(Int(line.is_empty())) << entry.message.priority
-  entry.blocked_sender = nothing
+// Marks a blocked sender's message as queued, and returns its slot.
+pub fn Store.unblock(edit self, edit lanes: Lanes, sender: u32) -> u32 {
+  slot = @blocked_slots[sender]
+  message = @entries[slot].message()
+  edit line = lanes.blocked[message.priority]
+  line.remove(edit @blocked_links, sender)
+  lanes.blocked_priorities ^= u32(Int(line.is_empty())) << message.priority
+  @entries[slot].status = :queued(@bucket_of(lanes, message))
+  slot
 }
 
-// Returns the slot of the most urgent message that's waiting for room, and the oldest among equals.
-pub inline fn Lanes.first_blocked(self) -> u32? {
+// Returns the priority and the sender of the most urgent message that's waiting for room, and of
+// the oldest among equals.
+pub inline fn Lanes.first_blocked(self) -> (Priority, u32)? {
   if @blocked_priorities == 0 { return none }
-  @blocked[most_urgent(@blocked_priorities)].first
+  priority = most_urgent(@blocked_priorities)
+  (priority, @blocked[priority].first)
 }
 
 // Returns the most urgent message that matches, and the oldest among equals. It
@@ -245,25 +270,24 @@ pub inline fn Lanes.select(self, mask: Mask) -> Front? {
 // pass a test.
 pub fn Store.find_replaceable(
   self,
-  bucket: Int,
+  bucket: u32,
   newer: Message<Payload>,
   passes: fn(Entry<Payload>) -> Bool,
 ) -> u32? {
   tested claim if result is some(slot) {
     @entries.get(slot) is some(entry)
-      and entry.message.key is not none
-      and entry.message.key == newer.key
-      and entry.message.kind == newer.kind
-      and entry.message.priority <= newer.priority
+      and entry.key is not none
+      and entry.key == newer.key
+      and entry.kind == newer.kind
+      and entry.priority <= newer.priority
   }
 
   key = try newer.key
   var slot = @buckets[bucket]
   while slot != nothing {
     entry = @entries[slot]
-    older = entry.message
-    is_version = older.key == key and older.kind == newer.kind
-    if is_version and older.priority <= newer.priority and passes(entry) { return slot }
+    is_version = entry.key == key and entry.kind == newer.kind
+    if is_version and entry.priority <= newer.priority and passes(entry) { return slot }
     slot = entry.chained
   }
 

@@ -2,12 +2,12 @@
 type Rig { store: Store<Int>, lanes: List<Lanes> }
 
 fn Rig.new(mailbox_count: Size, slot_count: Size) -> Rig {
-  store = Store<Int>.new(mailbox_count, slot_count, 0)
+  store = Store<Int>.new(mailbox_count, slot_count, task_count: 0, blank: 0)
   lanes = List.filled_by(mailbox_count, mailbox => store.new_lanes(u32(mailbox)))
   Rig { store, lanes }
 }
 
-fn Rig.bucket_of(self, mailbox: u32, message: Message<Int>) -> Int {
+fn Rig.bucket_of(self, mailbox: u32, message: Message<Int>) -> u32 {
   @store.bucket_of(@lanes[mailbox], message)
 }
 
@@ -27,7 +27,7 @@ fn Rig.find(self, mailbox: u32, newer: Message<Int>) -> u32? {
 fn Rig.drain(edit self, mailbox: u32, mask: Mask) -> List<Int> {
   var payloads = List<Int>()
   while @lanes[mailbox].select(mask) is some(front) {
-    payloads.push(@store.entries[front.slot].message.payload)
+    payloads.push(@store.entries[front.slot].payload)
     @store.remove_front(edit @lanes[mailbox], front)
   }
 

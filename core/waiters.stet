@@ -21,8 +21,8 @@ pub type Outcome<Payload: Plain> =
 // `waited` runs to when the task was woken, however much later that's reported.
 pub data Wakeup<Payload: Plain> { task: Task, outcome: Outcome<Payload>, waited: Ticks }
 
-// `receiving` has the mailbox that the task sleeps on, and `sending` has that and a slot.
-pub type State = running | receiving(u32, Mask) | sending(u32, u32) | woken
+// A task that's waiting has the mailbox that it waits on.
+pub type State = running | receiving(u32, Mask) | sending(u32) | woken
 
 // A receiver has no seat while it's standing in line for one.
 pub data Waiter { state: State = :running, seat: Seat? = none, since: Ticks = 0 }
@@ -91,8 +91,8 @@ inline fn Waiters.mask_of(self, task: Task) -> Mask {
 }
 
 // Suspends a running task until there's room for its message.
-pub fn Waiters.block(edit self, task: Task, mailbox: u32, slot: u32, timeout: Ticks?) {
-  @suspend(task, :sending(mailbox, slot), timeout)
+pub fn Waiters.block(edit self, task: Task, mailbox: u32, timeout: Ticks?) {
+  @suspend(task, :sending(mailbox), timeout)
 }
 
 inline fn Waiters.suspend(edit self, task: Task, state: State, timeout: Ticks?) {
