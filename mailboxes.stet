@@ -140,6 +140,10 @@ pub inline fn Kernel.send_reporting(
       _ = @store.add(edit inbox.lanes, message, bucket)
       return :queued
     }
+
+    task = wait.task() else return :full
+    slot = @store.add(edit inbox.lanes, message, bucket)
+    return @block_sender(mailbox, slot, task, wait.timeout())
   } else if @store.entries[newest].is_overwritten_by(message) {
     inbox.room.overwrite()
     on_replaced(@store.entries[newest].message())
@@ -190,15 +194,25 @@ fn Kernel.replace_or_block(
   slot = same_place else @store.add(edit @inboxes[mailbox].lanes, message, bucket)
   if not @inboxes[mailbox].room.fits(message.priority) {
     task = wait.task() else panic("a sender that can't wait was refused above")
-    @store.block(edit @inboxes[mailbox].lanes, slot, task)
-    @waiters.block(task, mailbox, wait.timeout())
-    return :blocked
+    return @block_sender(mailbox, slot, task, wait.timeout())
   }
 
   @inboxes[mailbox].room.accept(message.priority)
   if not has_replaced { return :queued }
   @admit_senders(mailbox)
   :replaced
+}
+
+fn Kernel.block_sender(
+  edit self,
+  mailbox: Mailbox,
+  slot: u32,
+  task: Task,
+  timeout: Ticks?,
+) -> Sent {
+  @store.block(edit @inboxes[mailbox].lanes, slot, task)
+  @waiters.block(task, mailbox, timeout)
+  :blocked
 }
 
 // A message always fits in the room of one that it replaces, since that one is no more urgent.
