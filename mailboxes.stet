@@ -272,7 +272,7 @@ pub fn Kernel.next_deadline(self) -> Ticks? { @waiters.timers.first()?.deadline 
 pub fn Kernel.advance_to(edit self, now: Ticks) {
   require now >= @now()
   claim never allocates
-  tested claim @now() == now
+  claim @now() == now
   tested claim if @next_deadline() is some(deadline) { deadline > now }
 
   while @waiters.timers.first() is some(timer) and timer.deadline <= now {

@@ -34,8 +34,12 @@ pub fn Room.limits(self) -> Limits {
   Limits { capacity: @allowed[1], cue_reserve: @allowed[1] - @allowed[0] }
 }
 
-// `accepted` isn't stored, since the other counts give it.
+// Each method that counts something claims what it does to this, since `counts` only computes it.
+spec fn Room.accepted(self) -> i128 { i128(@received) + i128(@replaced) + @held[0] + @held[1] }
+
 pub fn Room.counts(self) -> Counts {
+  claim result.accepted == @accepted()
+
   queued = Int(@held[0]) + Int(@held[1])
   received = Int(@received)
   replaced = Int(@replaced)
@@ -64,24 +68,37 @@ pub inline fn Room.fits(self, priority: Priority) -> Bool {
 // Counts a message that joins the queue.
 pub inline fn Room.accept(edit self, priority: Priority) {
   require @fits(priority)
+  claim @accepted() == (old self).accepted() + 1
 
   @held[class_of(priority)] += 1
 }
 
 // Counts a queued message that a receiver takes.
 pub inline fn Room.deliver(edit self, priority: Priority) {
+  claim @accepted() == (old self).accepted()
+
   @held[class_of(priority)] -= 1
   @received += 1
 }
 
 // Counts a message that goes straight from its sender to a receiver, and so needs no room.
-pub inline fn Room.hand_over(edit self) { @received += 1 }
+pub inline fn Room.hand_over(edit self) {
+  claim @accepted() == (old self).accepted() + 1
+
+  @received += 1
+}
 
 // Counts a queued message that's dropped for a newer version.
 pub inline fn Room.replace(edit self, priority: Priority) {
+  claim @accepted() == (old self).accepted()
+
   @held[class_of(priority)] -= 1
   @replaced += 1
 }
 
 // Counts a message that takes the place of a queued one of its own priority.
-pub inline fn Room.overwrite(edit self) { @replaced += 1 }
+pub inline fn Room.overwrite(edit self) {
+  claim @accepted() == (old self).accepted() + 1
+
+  @replaced += 1
+}

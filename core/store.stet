@@ -41,8 +41,14 @@ pub inline fn Entry.message(self) -> Message<Payload> {
 
 pub fn Entry.is_queued(self) -> Bool { @status is :queued(_) }
 
+spec fn Entry.is_replaceable_by(self, newer: Message<Payload>) -> Bool {
+  @key is not none and @key == newer.key and @kind == newer.kind and @priority <= newer.priority
+}
+
 // Whether this is a queued version of the same value, with the same priority.
 pub inline fn Entry.is_overwritten_by(self, newer: Message<Payload>) -> Bool {
+  claim if result { @is_replaceable_by(newer) }
+
   @key is some(key)
     and newer.key == key
     and @kind == newer.kind
@@ -240,8 +246,8 @@ pub inline fn Lanes.first_blocked(self) -> (Priority, u32)? {
   (priority, @blocked[priority].first)
 }
 
-// Returns the most urgent message that matches, and the oldest among equals. It
-// looks at one rank for each kind at most, however many messages are queued.
+// Returns the most urgent message that matches, and the oldest among equals. It looks at one rank
+// for each kind at most, however many messages are queued.
 pub inline fn Lanes.select(self, mask: Mask) -> Front? {
   var rest = @busy_kinds & mask.bits
   if rest == 0 { return none }
@@ -274,12 +280,8 @@ pub fn Store.find_replaceable(
   newer: Message<Payload>,
   passes: fn(Entry<Payload>) -> Bool,
 ) -> u32? {
-  tested claim if result is some(slot) {
-    @entries.get(slot) is some(entry)
-      and entry.key is not none
-      and entry.key == newer.key
-      and entry.kind == newer.kind
-      and entry.priority <= newer.priority
+  claim if result is some(slot) {
+    @entries.get(slot) is some(entry) and entry.is_replaceable_by(newer)
   }
 
   key = try newer.key

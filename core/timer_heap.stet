@@ -1,4 +1,5 @@
-// At most one deadline for each task, in a binary heap from which any of them can be removed.
+// At most one deadline for each task, in a binary heap from which any of them can be removed. It
+// has the timers that are too long for the wheel in timers.stet.
 
 import ./ring { nothing }
 
