@@ -55,9 +55,7 @@ fn draw_wait(edit rng: random.Rng, model: Model, task: Task) -> Wait {
   }
 }
 
-fn compare(seed: u64, size: Int, steps: Int) {
-  var rng = random.new(seed)
-  world = draw_world(edit rng, size)
+fn compare(edit rng: random.Rng, world: World, size: Int, steps: Int) {
   var kernel = Kernel<Int>.new(world.limits, world.task_count, blank: -1)
   var model = Model(world.limits)
   for step in 0..steps {
@@ -98,6 +96,30 @@ fn compare(seed: u64, size: Int, steps: Int) {
   }
 }
 
-test "a small kernel agrees with the plain version" (seed: u64) { compare(seed, 4, steps: 300) }
+fn compare_drawn(seed: u64, size: Int, steps: Int) {
+  var rng = random.new(seed)
+  world = draw_world(edit rng, size)
+  compare(edit rng, world, size, steps)
+}
 
-test "a larger kernel agrees with the plain version" (seed: u64) { compare(seed, 24, steps: 800) }
+test "a small kernel agrees with the plain version" (seed: u64) {
+  compare_drawn(seed, 4, steps: 300)
+}
+
+test "a larger kernel agrees with the plain version" (seed: u64) {
+  compare_drawn(seed, 24, steps: 800)
+}
+
+// There are 32 buckets for 120 values, so unrelated messages are often in one chain.
+test "a kernel with a crowded hash table agrees with the plain version" (seed: u64) {
+  var rng = random.new(seed)
+  world = World {
+    limits: List.filled(5, Limits { capacity: 5, cue_reserve: 1 }),
+    task_count: 6,
+    kinds: [0, 31],
+    priorities: [0, 15, 31],
+    keys: List.filled_by(12, key => if key < 6 { u32(key) } else { u32(rng.below(1 << 32)) }),
+  }
+
+  compare(edit rng, world, size: 16, steps: 500)
+}

@@ -1,0 +1,139 @@
+// Runs random scripts in a plain way, on the plain kernel, and compares the whole report.
+
+import random
+import ../mailboxes { Kind, Limits, Mailbox, Mask, Message, Priority, Task, Ticks, Wait }
+import ../script { Action, Delivery, Ending, Patience, Replacement, Report, Step, Waited }
+import ./model { Model }
+
+// Every message has a payload of its own, by which `sends` finds its mailbox and its step.
+type PlainRun {
+  model: Model,
+  steps: List<Step>,
+  ready: List<Task>,
+  paused: List<(Ticks, Task)> = [],
+  sends: Map<Int, (Mailbox, Step)> = Map(),
+  report: Report<Int> = Report<Int> {},
+}
+
+fn plain_run(limits: [Limits], tasks: [List<Action<Int>>]) -> Report<Int> {
+  steps = List.filled_by(tasks.size, task => Step { task: Task(task), action: 0, at: 0 })
+  ready = steps.map(step => step.task)
+  var run = PlainRun { model: Model(limits), steps, ready }
+  loop {
+    while not run.ready.is_empty() {
+      task = run.ready.remove(0)
+      while tasks[task].get(run.steps[task].action) is some(action) and run.act(task, action) {}
+    }
+
+    var times = run.paused.map(pause => pause.0)
+    if run.model.next_deadline() is some(deadline) { times.push(deadline) }
+    now = times.min() else break
+    run.model.advance_to(now)
+    run.collect_wakeups()
+    run.ready.append(run.paused.filter(pause => pause.0 == now).map(pause => pause.1).sorted())
+    run.paused.retain(pause => pause.0 != now)
+  }
+
+  Report {
+    ..run.report,
+    stuck: run.steps.filter(step => not run.model.is_running(step.task)),
+    counts: List.filled_by(limits.size, mailbox => run.model.counts(Mailbox(mailbox))),
+    ended_at: run.model.now,
+  }
+}
+
+// Returns whether the task carries on.
+fn PlainRun.act(edit self, task: Task, action: Action<Int>) -> Bool {
+  @steps[task].at = @model.now
+  step = @steps[task]
+  match action {
+    :send(mailbox, newer, patience) => {
+      @sends[newer.payload] = (mailbox, step)
+      if @model.send(mailbox, newer, wait_of(task, patience)) is :full {
+        @report.refused.push(step)
+      }
+
+      for older in replace(edit @model.replaced, []) {
+        @report.replacements.push(Replacement { mailbox, older, newer, by: step })
+      }
+    }
+    :receive(mailbox, mask, patience) => match @model.receive(
+      mailbox,
+      mask,
+      wait_of(task, patience),
+    ) {
+      :message(message) => @deliver(message, task)
+      :empty => @report.refused.push(step)
+      :blocked => {}
+    }
+    :pause(ticks) => @paused.push((step.at + ticks, task))
+  }
+
+  @collect_wakeups()
+  if not @model.is_running(task) { return false }
+  @steps[task].action += 1
+  action is not :pause(_)
+}
+
+fn PlainRun.deliver(edit self, message: Message<Int>, receiver: Task) {
+  (mailbox, sent) = @sends.get(message.payload) else panic("it was sent")
+  waited = @model.now - sent.at
+  @report.deliveries.push(Delivery { mailbox, message, sent, receiver, waited })
+}
+
+fn PlainRun.collect_wakeups(edit self) {
+  while @model.next_woken() is some(wakeup) {
+    if wakeup.outcome is :received(message) { @deliver(message, wakeup.task) }
+    ending: Ending = match wakeup.outcome {
+      :received(_) => :received
+      :sent => :sent
+      :superseded => :superseded
+      :timed_out => :timed_out
+      :canceled => panic("nothing is canceled")
+    }
+
+    @report.waits.push(Waited { step: @steps[wakeup.task], ticks: wakeup.waited, ending })
+    @steps[wakeup.task].action += 1
+    @ready.push(wakeup.task)
+  }
+}
+
+fn wait_of(task: Task, patience: Patience) -> Wait {
+  match patience {
+    :no_wait => :no_wait
+    :up_to(ticks) => :up_to(task, ticks)
+    :forever => :forever(task)
+  }
+}
+
+// Some of these are too long for the timers' wheel.
+fn draw_ticks(edit rng: random.Rng) -> Ticks { rng.below(4) + 62 * Int(rng.below(4) == 0) }
+
+fn draw_action(edit rng: random.Rng, payload: Int) -> Action<Int> {
+  mailbox = Mailbox(rng.below(2))
+  patience: Patience = match rng.below(16) {
+    0 => :forever
+    1..=3 => :no_wait
+    else => :up_to(draw_ticks(edit rng))
+  }
+
+  key: u32? = if rng.below(3) == 0 { none } else { u32(rng.below(4)) }
+  message = Message { kind: Kind(rng.below(3)), priority: Priority(8 * rng.below(3)), payload, key }
+  match rng.below(8) {
+    0..=2 => :send(mailbox, message, patience)
+    3..=5 => :receive(mailbox, Mask { bits: u32(1 + rng.below(7)) }, patience)
+    else => :pause(draw_ticks(edit rng))
+  }
+}
+
+test "a script's report is the one that a plain run gives" (seed: u64) {
+  var rng = random.new(seed)
+  limits = [Limits { capacity: 4, cue_reserve: 1 }, Limits { capacity: rng.below(3) }]
+  task_count = 1 + rng.below(100)
+  length = 300 / task_count
+  tasks = List.filled_by(task_count, task => {
+    List.filled_by(length, at => draw_action(edit rng, task * length + at))
+  })
+
+  expect script.run(limits, tasks) == plain_run(limits, tasks)
+}
