@@ -59,13 +59,16 @@ fn time_replacing(size: Size) {
   time("replace a fader value", n => kernel.send(0, level_of(scatter(n, size), n)) is :replaced)
 }
 
-fn time_handoff(task_count: Size) {
+fn time_handoff(name: Str, task_count: Size, longest: Int) {
   var kernel = Kernel<Int>.new([Limits { capacity: 0 }], task_count, blank: 0)
-  for task in 0..task_count { _ = kernel.receive(0, Mask.all(), :up_to(Task(task), 1000)) }
-  time("hand off, wake and sleep with a timeout", n => {
+  for task in 0..task_count {
+    _ = kernel.receive(0, Mask.all(), :up_to(Task(task), longest))
+  }
+
+  time(name, n => {
     _ = kernel.send(0, level_of(0, n))
     wakeup = kernel.next_woken() else return false
-    kernel.receive(0, Mask.all(), :up_to(wakeup.task, 1 + scatter(n, 1000))) is :blocked
+    kernel.receive(0, Mask.all(), :up_to(wakeup.task, 1 + scatter(n, longest))) is :blocked
   })
 }
 
@@ -90,7 +93,8 @@ fn main() {
     time_queueing("send and receive, 32 kinds and 1 priority", size, kinds: 32, priorities: 1)
     time_selecting(size)
     time_replacing(size)
-    time_handoff(task_count)
+    time_handoff("hand off, wake and sleep with a timeout", task_count, longest: 1000)
+    time_handoff("the same, with a very long timeout", task_count, longest: 1_000_000)
     time_blocking(size, task_count)
   }
 }

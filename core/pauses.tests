@@ -6,14 +6,14 @@ test "pauses end by time and then by task, however long and however many" (seed:
   for _ in 0..20 {
     for _ in 0..min(1 + rng.below(40), idle.size) {
       task = idle.swap_remove(rng.below(idle.size))
-      ticks = rng.below(3) + if rng.below(2) == 0 { 0 } else { 63 }
+      ticks = rng.below(3) + [0, 63, 1023][rng.below(3)]
       pauses.start(task, ticks)
       expected.push((now + ticks, task))
     }
 
     expected.sort()
     expect pauses.next_end() == expected[0].0
-    now = min(expected[0].0, now + rng.below(80))
+    now = min(expected[0].0, now + rng.below(1300))
     var ended = List<(Ticks, u32)>()
     pauses.advance_to(now, task => ended.push((now, task)))
     expect ended == expected.filter(each => each.0 == now)

@@ -50,7 +50,8 @@ fn draw_wait(edit rng: random.Rng, model: Model, task: Task) -> Wait {
   match rng.below(5) {
     0 => :no_wait
     1 => :forever(task)
-    2 => :up_to(task, 56 + rng.below(16))  // Some of these are too long for the timers' wheel.
+    // Some of these are too long for the timers' wheel.
+    2 => :up_to(task, pick(edit rng, [56, 1016]) + rng.below(16))
     else => :up_to(task, rng.below(12))
   }
 }
@@ -80,7 +81,7 @@ fn compare(edit rng: random.Rng, world: World, size: Int, steps: Int) {
     if rng.below(12) == 0 { expect kernel.cancel(task) == model.cancel(task) }
 
     if rng.below(size) == 0 {
-      now = model.now + rng.below(5)
+      now = model.now + rng.below(5) + 1010 * Int(rng.below(40) == 0)
       kernel.advance_to(now)
       model.advance_to(now)
     }

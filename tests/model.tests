@@ -153,7 +153,7 @@ pub fn Model.next_deadline(self) -> Ticks? { @waiting.filter_map(each => each.de
 
 pub fn Model.advance_to(edit self, now: Ticks) {
   while @now < now {
-    @now += 1
+    @now = min(now, @next_deadline() else now)
     for due in @waiting.filter(each => each.deadline == @now) { @wake(due.task, :timed_out) }
   }
 }

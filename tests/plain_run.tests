@@ -107,7 +107,7 @@ fn wait_of(task: Task, patience: Patience) -> Wait {
 }
 
 // Some of these are too long for the timers' wheel.
-fn draw_ticks(edit rng: random.Rng) -> Ticks { rng.below(4) + 62 * Int(rng.below(4) == 0) }
+fn draw_ticks(edit rng: random.Rng) -> Ticks { rng.below(4) + [0, 0, 0, 0, 62, 1022][rng.below(6)] }
 
 fn draw_action(edit rng: random.Rng, payload: Int) -> Action<Int> {
   mailbox = Mailbox(rng.below(2))
