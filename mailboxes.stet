@@ -6,7 +6,6 @@
 
 pub module
 
-import hint
 import ./core/message
 import ./core/ring { nothing }
 import ./core/room { Room }
@@ -166,7 +165,6 @@ fn Kernel.replace_or_block(
   wait: Wait,
   on_replaced: fn(Message<Payload>),
 ) -> Sent {
-  hint.no_inline()
   if wait.task() is none and not @can_accept(mailbox, message, bucket) { return :full }
 
   // Versions are found from the least urgent up, so one of the same priority is the last.

@@ -6,7 +6,6 @@
 
 pub module
 
-import hint
 import ./core/pauses { Pauses }
 import ./mailboxes {
   Counts, Kernel, Limits, Mailbox, Mask, Message, Task, Ticks, TooLarge, Wait, Wakeup,
@@ -191,8 +190,8 @@ inline fn Run.collect_wakeups(edit self) {
   while @kernel.next_woken() is some(wakeup) { @finish_wait(wakeup) }
 }
 
-fn Run.finish_wait(edit self, wakeup: Wakeup<Step>) {
-  hint.no_inline()
+// `simd` only keeps this from being inlined, which would slow the loop over a task's actions.
+simd fn Run.finish_wait(edit self, wakeup: Wakeup<Step>) {
   ending: Ending = match wakeup.outcome {
     :received(message) => {
       @deliver(message.payload, wakeup.task)

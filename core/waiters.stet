@@ -1,6 +1,5 @@
 // Keeps track of what each task is waiting for, and of those that are ready to run again.
 
-import hint
 import ./message { Kind, Mask, Message }
 import ./ring { Link, Ring, nothing }
 import ./seats { Seat, Seats, seat_count }
@@ -127,7 +126,6 @@ fn Waiters.find_standing(self, edit sleepers: Sleepers, kind: Kind) -> Task? {
     @tasks.get(task)?.state is some(:receiving(_, mask)) and mask.has(kind)
   }
 
-  hint.no_inline()
   var task = sleepers.standing.first, still_wanted: u32 = 0
   while task != nothing {
     mask = @mask_of(task)
@@ -151,7 +149,6 @@ pub inline fn Waiters.dismiss(edit self, edit sleepers: Sleepers, task: Task) {
 }
 
 fn Waiters.seat_first_standing(edit self, edit sleepers: Sleepers) {
-  hint.no_inline()
   task = sleepers.standing.first
   sleepers.standing.remove(edit @links, task)
   @give_seat(edit sleepers, task, @mask_of(task))
@@ -172,9 +169,9 @@ pub inline fn Waiters.next_woken(edit self) -> Wakeup<Payload>? {
   @take_wakeup()
 }
 
-// Inlining this makes a scheduler's loop save and load registers even when nobody has woken.
-fn Waiters.take_wakeup(edit self) -> Wakeup<Payload> {
-  hint.no_inline()
+// Inlining this makes a scheduler's loop save and load registers even when nobody has woken. It's
+// `simd` only because such a function is never inlined into ordinary code.
+simd fn Waiters.take_wakeup(edit self) -> Wakeup<Payload> {
   wakeup = @wakeups[@read_at]
   @read_at = @place_after(@read_at)
   @tasks[wakeup.task].state = :running
