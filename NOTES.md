@@ -39,4 +39,5 @@
   and then by age. A wait of 0 ticks doesn't block.
 - In a script, a task goes on to its next action however the last one ended, and only waits and
   pauses take time. A run fails if it reaches an unknown mailbox, or a pause past the last tick.
-- A kernel's capacities and tasks add up to less than 2^32.
+- A kernel's capacities and tasks add up to less than 2^32. In its life it can queue 2^59 messages,
+  which would take over a century, and then it panics.

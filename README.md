@@ -90,39 +90,56 @@ fn main() {
 demo/main.stet is a longer one. Build it with `stet build demo/main.stet -o tmp/demo`.
 
 ## Speed
-These are from bench/main.stet, on one x86-64 core.
+These are from one x86-64 core. bench/console.stet runs a large console's traffic, with 64 tasks, 16
+mailboxes of 256 places and 16-byte payloads, in a kernel of about 320 KB.
+
+| Load | Time |
+|-|-:|
+| 100 million sends and 57 million receives, with the scheduler that makes them | 2.6 s |
+| 20 runs of a script of a million actions | 0.6 s |
+
+bench/main.stet times one kind of call at a time.
 
 | One round | 256 messages, 16 tasks | 1,000,000 messages, 10,000 tasks |
 |-|-:|-:|
-| Send and receive, among 3 kinds | 30 ns | 100 ns |
-| Send and receive, among 32 kinds of one priority | 60 ns | 75 ns |
-| Replace a fader value | 15 ns | 180 ns |
-| Hand off, wake, and sleep again with a timeout | 45 ns | 55 ns |
+| Send and receive, among 3 kinds | 15 ns | 60 ns |
+| Send and receive, among 32 kinds of one priority | 30 ns | 55 ns |
+| Replace a fader value | 3 ns | 45 ns |
+| Hand off, wake, and sleep again with a timeout | 20 ns | 20 ns |
+| The same, with a timeout of up to a million ticks | 40 ns | 45 ns |
 
-Choosing a message looks at no more than one for each kind, however many are queued. A timeout takes
-time in the logarithm of the number of tasks. A handoff passes over the earlier sleepers on that
-mailbox that want other kinds. Keys go through a fixed hash, so keys that are chosen to collide make
-a search as long as the queue. Each mailbox takes about 4.5 KB, besides its messages.
+Choosing a message compares one number for each kind, however many are queued. A timeout of under
+1,024 ticks takes constant time, and a longer one takes time in the logarithm of the number of
+tasks. A handoff to one of a mailbox's first eight sleepers needs no search, and one to a later
+sleeper passes over those ahead of it that want other kinds. Keys go through a fixed hash, so keys
+that are chosen to collide make a search as long as the queue.
+
+A kernel takes about 5 KB, and as much again for each mailbox. Each place and each task takes a
+payload and about 40 bytes, and a task another payload and 100 bytes. `send` and `receive` are
+inlined, so if your code has to be small, call each from one function of your own.
 
 ## What's proved and what's tested
 **Proved**
-- A mailbox's counts add up: accepted equals received plus replaced plus queued.
+- A mailbox's counts add up: accepted equals received plus replaced plus queued. It's computed that
+  way, and what's proved is that counting an arrival adds one to it, and that counting a queued
+  message as received or replaced leaves it alone.
 - By those counts, there's room for a cue whenever a place is free, and always while fewer cues are
   queued than the reserve. There's room for routine traffic exactly when a free place is left over
   after the unused part of the reserve.
-- The search for a message to replace only finds one that has a key, with the new message's mailbox,
-  kind and key, and that's no more urgent.
-- The search for a sleeper only finds a task that's receiving, and whose mask has that kind.
-  Building and reading a mask are only tested.
+- The searches for a message to replace only find one that has a key, with the new message's kind
+  and key, and that's no more urgent. That it's in the same mailbox is only tested.
 
 The proofs of generic code are for the payloads that this package uses, such as Int. The compiler
 also checks that `send`, `receive`, `advance_to`, `cancel` and `next_woken` never allocate.
 
-**Checked on every call.** A message is only counted as queued if there's room for its class.
-Indexes and counters keep their run-time checks.
+**Checked on every call.** A message is only counted as queued if there's room for its class, and
+it's only handed to a task that's receiving and whose mask has its kind. Indexes and counters keep
+their run-time checks.
 
-**Only tested.** That the counts match the messages really held, that a receiver gets the most
-urgent and oldest match, that those searches miss nothing and nothing else is overwritten, the order
-and timing of wakeups, and scripted runs. Random steps are compared with a plain version that
-searches lists (tests/model.tests), and random scripts are searched for lost messages, stale fader
-values, late wakeups and cues that were crowded out (tests/harm.tests).
+**Only tested.** That the counts match the messages really held, building and reading a mask, that a
+receiver gets the most urgent and oldest match, that the searches miss nothing and nothing else is
+overwritten, the order and timing of wakeups, that `advance_to` leaves no wait past its deadline,
+and scripted runs. Random steps and random scripts are compared with plain versions that search
+lists (tests/model.tests and tests/plain_run.tests), and random scripts are searched for lost
+messages, stale fader values, late wakeups and cues that were crowded out (tests/harm.tests).
+test/console.sh checks the answers to the console's whole load.
