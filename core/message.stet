@@ -28,12 +28,23 @@ pub fn Mask.all() -> Mask {
 }
 
 pub fn Mask.of(kinds: [Kind]) -> Mask {
+  claim every kind: Kind { result.has(kind) == kinds.has(kind) }
+
   var bits: u32 = 0
-  for kind in kinds { bits |= bit(kind) }
+  for at, kind in kinds {
+    invariant every each: Kind { has_bit32(bits, each) == kinds[..at].has(each) }
+
+    bits |= bit(kind)
+  }
+
   Mask { bits }
 }
 
-pub fn Mask.has(self, kind: Kind) -> Bool { (@bits & bit(kind)) != 0 }
+pub fn Mask.has(self, kind: Kind) -> Bool {
+  claim result == has_bit32(@bits, kind)
+
+  (@bits & bit(kind)) != 0
+}
 
 internal fn bit(position: u8) -> u32 {
   require position < 32
