@@ -120,6 +120,7 @@ pub inline fn Kernel.send_reporting(
   on_replaced: fn(Message<Payload>),
 ) -> Sent {
   require mailbox < @mailbox_count(), @allows(wait)
+  claim never allocates
 
   // A receiver only sleeps while nothing matches, so there's no message to overtake or to replace.
   edit inbox = @inboxes[mailbox]

@@ -68,6 +68,8 @@ Problem is Shown {
 // The tasks take turns too often for the processor to see that each list is read in order.
 const prefetch_distance = 12
 
+const no_step = Step { task: 0, action: 0, at: 0 }
+
 // The kernel carries the step that sent each message, and the payloads stay in the script.
 type Run<Payload: Plain> {
   tasks: [List<Action<Payload>>],
@@ -75,13 +77,16 @@ type Run<Payload: Plain> {
   steps: List<Step>,  // Where each task has got to.
   ready: Deque<Task> = Deque(),
   pauses: Pauses,
+  // What one send replaces waits here for the report, since nothing may allocate during a send. A
+  // value has at most one version of each priority.
+  replaced: [Step; 32] = [no_step; 32],
   report: Report<Payload>,
 }
 
 // Runs a script until every task has ended or is stuck. The same script gives the same report.
 pub fn run<Payload: Plain>(mailboxes: [Limits], tasks: [List<Action<Payload>>]) -> Report<Payload>
     fails Problem | TooLarge {
-  kernel = Kernel.new(mailboxes, tasks.size, blank: Step { task: 0, action: 0, at: 0 })
+  kernel = Kernel.new(mailboxes, tasks.size, blank: no_step)
   steps = List.filled_by(tasks.size, task => Step { task: Task(task), action: 0, at: 0 })
   var state = Run { tasks, kernel, steps, pauses: Pauses(tasks.size), report: Report<Payload> {} }
   state.report.reserve_for(tasks.sum(actions => actions.size))
@@ -154,10 +159,16 @@ inline fn Run.send(
 ) -> Bool {
   if mailbox >= @kernel.mailbox_count() { fail Problem.unknown_mailbox(step) }
   message = Message { kind: newer.kind, priority: newer.priority, payload: step, key: newer.key }
-  sent = @kernel.send_reporting(mailbox, message, patience.of(step.task), replaced => {
-    older = message_of(@tasks, replaced.payload).1
-    @report.replacements.push(Replacement { mailbox, older, newer, by: step })
+  var replaced_count: Size = 0
+  sent = @kernel.send_reporting(mailbox, message, patience.of(step.task), older => {
+    @replaced[replaced_count] = older.payload
+    replaced_count += 1
   })
+
+  for at in 0..replaced_count {
+    older = message_of(@tasks, @replaced[at]).1
+    @report.replacements.push(Replacement { mailbox, older, newer, by: step })
+  }
 
   if sent is :full { @report.refused.push(step) }
   sent is :blocked

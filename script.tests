@@ -73,3 +73,13 @@ test "a pause past the clock's last tick is refused" {
   tasks: List<List<Action<Int>>> = [[:pause(Int.max_value()), :pause(1)]]
   expect run(one_place, tasks) fails Problem.past_last_tick(Step { action: 1, .. })
 }
+
+test "one send can replace a version of every priority" {
+  var actions = List.filled_by(32, n => {
+    Action<Int>.send(0, Message { kind: 0, priority: u8(31 - n), payload: n, key: 7 }, :no_wait)
+  })
+
+  actions.push(:send(0, Message { kind: 0, priority: 31, payload: 32, key: 7 }, :no_wait))
+  report = run([Limits { capacity: 32 }], [actions])
+  expect report.replacements.map(each => each.older.payload) == List.filled_by(32, n => 31 - n)
+}
