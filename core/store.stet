@@ -12,7 +12,7 @@
 // are already computed. Those need no branch.
 
 import ./message { Kind, Mask, Message, Priority, bit, most_urgent }
-import ./ring { Link, Ring, nothing }
+import ./ring { Links, Ring, nothing }
 
 // Of two messages, the one with the higher rank is received first. A rank has the priority in its
 // top five bits, and below them a number that counts down with each message. No rank is 0.
@@ -84,7 +84,7 @@ pub type Store<Payload: Plain> {
   first_free: u32 = 0,
   countdown: u64 = (1 << priority_shift) - 1,
   // These are for each task, while it's a blocked sender.
-  blocked_links: List<Link>,
+  blocked_links: Links,
   blocked_slots: List<u32>,
 }
 
@@ -103,7 +103,7 @@ pub fn Store.new(
     entries: List.filled_by(slot_count, slot => Entry { payload: blank, behind: u32(slot + 1) }),
     buckets: List.filled(1 << bucket_bits, nothing),
     hash_shift: Shift(64 - bucket_bits),
-    blocked_links: ring.new_links(task_count),
+    blocked_links: Links(task_count),
     blocked_slots: List.filled(task_count, nothing),
   }
 }
@@ -218,7 +218,7 @@ pub fn Store.block(edit self, edit lanes: Lanes, slot: u32, sender: u32) {
   edit entry = @entries[slot]
   edit line = lanes.blocked[entry.priority]
   match entry.status {
-    :queued(_) => line.push(edit @blocked_links, sender)
+    :queued(_) => line.push(edit @blocked_links, sender, proof_only(entry.priority))
     :blocked(earlier) => line.substitute(edit @blocked_links, earlier, sender)
   }
 

@@ -3,7 +3,7 @@
 // Most timeouts are short, and those go on a wheel, which has a line for each of the next 1,024
 // ticks and takes constant time. The rest go in a heap.
 
-import ./ring { Link, Ring }
+import ./ring { Links, Ring }
 import ./timer_heap { Ticks, TimerHeap }
 
 const spoke_count = 1024
@@ -20,14 +20,14 @@ pub type Timers {
   pub readonly now: Ticks = 0,
   busy_spokes: [u64; word_count] = [0; word_count],
   spokes: [Ring; spoke_count] = [Ring(); spoke_count],
-  links: List<Link>,
+  links: Links,
   positions: List<Position>,
   heap: TimerHeap,
 }
 
 pub fn Timers.new(task_count: Size) -> Timers {
   Timers {
-    links: ring.new_links(task_count),
+    links: Links(task_count),
     positions: List.filled(task_count, Position(nowhere)),
     heap: TimerHeap(task_count),
   }
@@ -76,7 +76,7 @@ pub inline fn Timers.start(edit self, task: u32, ticks: Ticks) {
 
   spoke = deadline % spoke_count
   @positions[task] = Position(spoke)
-  @spokes[spoke].push(edit @links, task)
+  @spokes[spoke].push(edit @links, task, proof_only(spoke))
   @busy_spokes[spoke / 64] |= u64(1) << (spoke % 64)
 }
 

@@ -1,7 +1,7 @@
 // Keeps track of what each task is waiting for, and of those that are ready to run again.
 
 import ./message { Kind, Mask, Message }
-import ./ring { Link, Ring, nothing }
+import ./ring { Links, Ring, nothing }
 import ./seats { Seat, Seats, seat_count }
 import ./timer_heap { Ticks }
 import ./timers { Timers }
@@ -41,7 +41,7 @@ pub fn Sleepers.new() -> Sleepers { Sleepers {} }
 pub type Waiters<Payload: Plain> {
   pub readonly tasks: List<Waiter>,
   pub readonly timers: Timers,
-  links: List<Link>,
+  links: Links,
   // The wakeups that haven't been reported, in a circular buffer that always has a place to spare.
   wakeups: List<Wakeup<Payload>>,
   read_at: Int = 0,
@@ -55,7 +55,7 @@ pub fn Waiters.new(task_count: Size) -> Waiters<Payload> {
   Waiters {
     tasks: List.filled(task_count, Waiter {}),
     timers: Timers(task_count),
-    links: ring.new_links(task_count),
+    links: Links(task_count),
     wakeups: List.filled(task_count + 1, unused),
   }
 }
@@ -71,7 +71,7 @@ pub inline fn Waiters.sleep(
 ) {
   @suspend(task, :receiving(mailbox, mask), timeout)
   if sleepers.seats.are_full() {
-    sleepers.standing.push(edit @links, task)
+    sleepers.standing.push(edit @links, task, proof_only(mailbox))
     sleepers.wanted.bits |= mask.bits
   } else {
     @give_seat(edit sleepers, task, mask)
