@@ -11,13 +11,17 @@ pub fn Pauses.new(task_count: Size) -> Pauses {
   Pauses { timers: Timers(task_count), due_bits: List.filled(task_count.ceil_div(64), u64(0)) }
 }
 
-pub fn Pauses.start(edit self, task: u32, ticks: Ticks) { @timers.start(task, ticks) }
+pub fn Pauses.start(edit self, task: u32, ticks: Ticks) {
+  require @timers.can_start(task)
+
+  @timers.start(task, ticks)
+}
 
 pub fn Pauses.next_end(self) -> Ticks? { @timers.first()?.deadline }
 
 // Moves the clock, no further than `next_end`, and passes on each task whose pause ends then.
 pub fn Pauses.advance_to(edit self, now: Ticks, on_end: fn(u32)) {
-  require now <= (@next_end() else now)
+  require @timers.now <= now <= (@next_end() else now)
 
   @timers.set_clock(now)
   while @timers.first() is some(due) and due.deadline == now {

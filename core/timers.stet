@@ -3,7 +3,9 @@
 // Most timeouts are short, and those go on a wheel, which has a line for each of the next 1,024
 // ticks and takes constant time. The rest go in a heap.
 
-import ./ring { Links, Ring }
+must only panic explicitly
+
+import ./ring { Links, Ring, no_ring, nothing }
 import ./timer_heap { Ticks, TimerHeap }
 
 const spoke_count = 1024
@@ -23,25 +25,91 @@ pub type Timers {
   links: Links,
   positions: List<Position>,
   heap: TimerHeap,
+  pub readonly deadlines: ProofOnly<List<Ticks?>>,  // For each task.
+}
+  claim @positions.size == @deadlines.size == @links.places.size == @heap.deadlines.size
+  claim @heap.is_valid()
+  // The clock never passes a deadline.
+  claim every task in 0..@deadlines.size {
+    if @deadlines[task] is some(deadline) { deadline >= @now }
+  }
+  // Each timer is in just one place, which its position names.
+  claim every task in 0..@deadlines.size {
+    (@deadlines[task] is none) == (@positions[task] == nowhere)
+      and @heap.deadlines[task]
+        == (if @positions[task] == in_heap { @deadlines[task] } else { none })
+      and @links.places[task].ring
+        == (if @positions[task] < spoke_count { Int(@positions[task]) } else { no_ring })
+  }
+  claim every task in 0..@deadlines.size {
+    if @positions[task] < spoke_count {
+      @deadlines[task] == @now + ticks_between(@now, @positions[task])
+    }
+  }
+  claim every spoke in 0..spoke_count {
+    @spokes[spoke].is_named(spoke, @links.places)
+      and is_busy(@busy_spokes, spoke) == (@spokes[spoke].first != nothing)
+  }
+
+// How long it is until the clock next points at a spoke.
+inline spec fn ticks_between(now: Int, spoke: Int) -> Int {
+  if spoke >= now % spoke_count {
+    spoke - now % spoke_count
+  } else {
+    spoke + spoke_count - now % spoke_count
+  }
+}
+
+spec fn is_busy(words: [u64; word_count], spoke: Int) -> Bool {
+  0 <= spoke < spoke_count and has_bit(words[spoke / 64], spoke % 64)
 }
 
 pub fn Timers.new(task_count: Size) -> Timers {
+  require task_count <= nothing
+  claim result.now == 0, result.deadlines.size == task_count
+  claim every task in 0..task_count { result.deadlines[task] is none }
+
   Timers {
     links: Links(task_count),
     positions: List.filled(task_count, Position(nowhere)),
     heap: TimerHeap(task_count),
+    deadlines: proof_only(List<Ticks?>.filled(task_count, none)),
   }
+}
+
+// Whether this is a task that has no timer.
+pub inline fn Timers.can_start(self, task: u32) -> Bool {
+  claim result == (task < @deadlines.size and @deadlines[task] is none)
+
+  @positions.get(task) == nowhere
 }
 
 // The clock mustn't pass a deadline, since the wheel would take it for a later one.
 pub inline fn Timers.set_clock(edit self, now: Ticks) {
-  require now >= @now
+  proved require now >= @now
+  proved require every task in 0..@deadlines.size {
+    if @deadlines[task] is some(deadline) { deadline >= now }
+  }
+
+  claim @now == now, @deadlines == old @deadlines
 
   @now = now
 }
 
 // Returns the timer that's due first, and the first that was started among equals.
 pub inline fn Timers.first(self) -> Due? {
+  claim if result is some(due) {
+    due.task < @deadlines.size and @deadlines[due.task] == due.deadline
+  }
+
+  claim every task in 0..@deadlines.size {
+    if @deadlines[task] is some(deadline) { result is some(due) and due.deadline <= deadline }
+  }
+
+  prove every task in 0..@deadlines.size {
+    if @positions[task] < spoke_count { is_busy(@busy_spokes, @positions[task]) }
+  }
+
   far = @heap.first().map(timer => Due { deadline: timer.deadline, task: timer.task })
   deadline = @now + (@ticks_to_busy_spoke() else return far)
 
@@ -51,13 +119,29 @@ pub inline fn Timers.first(self) -> Due? {
 }
 
 inline fn Timers.ticks_to_busy_spoke(self) -> Int? {
+  claim if result is some(ticks) {
+    0 <= ticks < spoke_count and is_busy(@busy_spokes, (@now + ticks) % spoke_count)
+  }
+
+  claim every spoke in 0..spoke_count {
+    if is_busy(@busy_spokes, spoke) {
+      result is some(ticks) and ticks <= ticks_between(@now, spoke)
+    }
+  }
+
   from = @now % spoke_count
   nearby = @busy_spokes[from / 64] >> (from % 64)
+  proof lowest_bit_from(@busy_spokes[from / 64], from % 64)
   if nearby != 0 { return nearby.trailing_zeros() }
 
   // The last pass comes back to the first word, for the spokes that are just behind the clock.
   for ahead in 1..=word_count {
+    invariant every spoke in 0..spoke_count {
+      if is_busy(@busy_spokes, spoke) { ticks_between(@now, spoke) >= 64 * ahead - from % 64 }
+    }
+
     word = @busy_spokes[(from / 64 + ahead) % word_count]
+    proof lowest_bit_from(word, 0)
     if word != 0 { return 64 * ahead - from % 64 + word.trailing_zeros() }
   }
 
@@ -66,27 +150,69 @@ inline fn Timers.ticks_to_busy_spoke(self) -> Int? {
 
 // Starts a timer for a task that has none.
 pub inline fn Timers.start(edit self, task: u32, ticks: Ticks) {
+  proved require task < @deadlines.size, @deadlines[task] is none
+  claim @now == old @now
+  claim @deadlines == (old @deadlines).with_item_at(task, Ticks.of(@now + ticks))
+
   // A deadline that's past the clock's last tick never comes, so it needs no timer.
   deadline = @now.checked_add(ticks) else return
   if ticks >= spoke_count {
     @positions[task] = in_heap
     @heap.start(task, deadline)
+    @deadlines = proof_only(@deadlines.with_item_at(task, deadline))
     return
   }
 
   spoke = deadline % spoke_count
   @positions[task] = Position(spoke)
   @spokes[spoke].push(edit @links, task, proof_only(spoke))
-  @busy_spokes[spoke / 64] |= u64(1) << (spoke % 64)
+  mark_busy(edit @busy_spokes, spoke)
+  @deadlines = proof_only(@deadlines.with_item_at(task, deadline))
 }
 
 // Removes a task's timer, if it has one.
 pub inline fn Timers.stop(edit self, task: u32) {
+  proved require task < @deadlines.size
+  claim @now == old @now, @deadlines == (old @deadlines).with_item_at(task, none)
+
   position = replace(edit @positions[task], nowhere)
   if position < spoke_count {
     @spokes[position].remove(edit @links, task)
-    @busy_spokes[position / 64] ^= u64(Int(@spokes[position].is_empty())) << (position % 64)
+    flip_if(edit @busy_spokes, position, @spokes[position].is_empty())
   } else if position == in_heap {
     @heap.stop(task)
+  }
+
+  @deadlines = proof_only(@deadlines.with_item_at(task, none))
+}
+
+inline fn mark_busy(edit words: [u64; word_count], spoke: Int) {
+  proved require 0 <= spoke < spoke_count
+  claim every each in 0..spoke_count {
+    is_busy(words, each) == (each == spoke or is_busy(old words, each))
+  }
+
+  words[spoke / 64] |= u64(1) << (spoke % 64)
+}
+
+inline fn flip_if(edit words: [u64; word_count], spoke: Int, should_flip: Bool) {
+  proved require 0 <= spoke < spoke_count
+  claim every each in 0..spoke_count {
+    is_busy(words, each) == (is_busy(old words, each) != (should_flip and each == spoke))
+  }
+
+  words[spoke / 64] ^= u64(Int(should_flip)) << (spoke % 64)
+}
+
+proof fn lowest_bit_from(word: u64, from: Int) {
+  require 0 <= from < 64
+
+  spec rest = word >> from
+  claim if rest != 0 {
+    from + rest.trailing_zeros() < 64 and has_bit(word, from + rest.trailing_zeros())
+  }
+
+  claim every n in 0..64 {
+    if n >= from and has_bit(word, n) { rest != 0 and from + rest.trailing_zeros() <= n }
   }
 }
