@@ -3,6 +3,8 @@
 //
 // A set of seats is a byte, and most of the work is done on eight of those at once, in a u64.
 
+must only panic explicitly
+
 import ./message { Kind, Mask }
 
 pub const seat_count = 8
@@ -30,37 +32,200 @@ pub type Seats {
   wanting: [u8; 32] = [0; 32],  // For each kind, the seats that want it.
   elders: u64 = diagonal,       // Byte n has seat n, and the seats that were taken before it.
 }
+  claim is_in_order(@taken, @elders)
 
-pub fn Seats.new() -> Seats { Seats {} }
+pub spec fn Seats.is_taken(self, seat: Int) -> Bool { has_bit(@taken, seat) }
 
-pub inline fn Seats.are_full(self) -> Bool { @taken == 0xff }
+pub spec fn Seats.wants(self, seat: Int, kind: Int) -> Bool {
+  0 <= kind < 32 and has_bit(@wanting[kind], seat)
+}
+
+spec fn is_elder(elders: u64, elder: Int, seat: Int) -> Bool { has_bit(elders, 8 * seat + elder) }
+
+// Of any two seats that are taken, just one is the elder, and an elder's elders are elders too.
+spec fn is_in_order(taken: u8, elders: u64) -> Bool {
+  every a in 0..8, b in 0..8 {
+    if has_bit(taken, a) and has_bit(taken, b) {
+      (if a == b {
+        is_elder(elders, a, a)
+      } else {
+        is_elder(elders, a, b) != is_elder(elders, b, a)
+      })
+        and every c in 0..8 {
+          if has_bit(taken, c) and is_elder(elders, a, b) and is_elder(elders, b, c) {
+            is_elder(elders, a, c)
+          }
+        }
+    }
+  }
+}
+
+pub fn Seats.new() -> Seats {
+  claim every seat in 0..seat_count { not result.is_taken(seat) }
+
+  Seats {}
+}
+
+pub inline fn Seats.are_full(self) -> Bool {
+  claim if result {
+    every seat in 0..seat_count { @is_taken(seat) }
+  }
+
+  @taken == 0xff
+}
 
 // Takes a free seat for a receiver that wants these kinds.
 pub inline fn Seats.sit(edit self, mask: Mask) -> Seat {
   require not @are_full()
+  claim not (old self).is_taken(result)
+  claim every each in 0..seat_count {
+    @is_taken(each) == (each == result or (old self).is_taken(each))
+  }
+
+  claim every each in 0..seat_count, kind in 0..32 {
+    @wants(each, kind)
+      == if each == result { has_bit32(mask.bits, kind) } else { (old self).wants(each, kind) }
+  }
 
   seat = Seat((~@taken).trailing_zeros())
-  others = ~(low_bits << seat)
   for group in 0..4 {
-    wanted = spread[(mask.bits >> (8 * group)) & 0xff] <<% seat
-    @wanting.store_le64(8 * group, (@wanting.load_le64(8 * group) & others) | wanted)
+    invariant every each in 0..seat_count, kind in 0..32 {
+      has_bit(@wanting[kind], each)
+        == if each == seat and kind < 8 * group {
+          has_bit32(mask.bits, kind)
+        } else {
+          has_bit((old @wanting)[kind], each)
+        }
+    }
+
+    set_group(edit @wanting, group, seat, mask)
   }
 
   @taken |= u8(1) << seat
-  row = 8 * Int(seat)
-  @elders = (@elders & others & ~(u64(0xff) << row)) | (u64(@taken) << row)
+  prove every each in 0..8 {
+    has_bit(@taken, each) == (each == seat or has_bit(old @taken, each))
+  }
+
+  @elders = with_youngest(@taken, @elders, seat)
   seat
 }
 
-pub inline fn Seats.leave(edit self, seat: Seat) { @taken &= ~(u8(1) << seat) }
+// Says which of eight kinds a seat wants.
+inline fn set_group(edit wanting: [u8; 32], group: Int, seat: Seat, mask: Mask) {
+  proved require 0 <= group < 4
+  claim every each in 0..seat_count, kind in 0..32 {
+    has_bit(wanting[kind], each)
+      == if each == seat and 8 * group <= kind < 8 * group + 8 {
+        has_bit32(mask.bits, kind)
+      } else {
+        has_bit((old wanting)[kind], each)
+      }
+  }
+
+  wanted = u8.wrap(mask.bits >> (8 * group))
+  spec before = wanting.load_le64(8 * group)
+  word = with_column(wanting.load_le64(8 * group), seat, wanted)
+  prove every n in 0..8, each in 0..8 {
+    has_bit(before, 8 * n + each) == has_bit(wanting[8 * group + n], each)
+  }
+
+  wanting.store_le64(8 * group, word)
+  prove every n in 0..8, each in 0..8 {
+    has_bit(word, 8 * n + each) == has_bit(wanting[8 * group + n], each)
+  }
+
+  prove every n in 0..8 { has_bit(wanted, n) == has_bit32(mask.bits, 8 * group + n) }
+}
+
+// Gives a seat's bit in byte n the value of bit n of a column.
+inline fn with_column(word: u64, seat: Seat, column: u8) -> u64 {
+  claim every n in 0..8, each in 0..8 {
+    has_bit(result, 8 * n + each)
+      == if each == seat { has_bit(column, n) } else { has_bit(word, 8 * n + each) }
+  } by bits
+
+  (word & ~(low_bits << seat)) | (spread[column] <<% seat)
+}
+
+inline fn with_youngest(taken: u8, elders: u64, seat: Seat) -> u64 {
+  claim every a in 0..8, b in 0..8 {
+    is_elder(result, a, b)
+      == if b == seat { has_bit(taken, a) } else { a != seat and is_elder(elders, a, b) }
+  } by bits
+
+  row = 8 * Int(seat)
+  (elders & ~(low_bits << seat) & ~(u64(0xff) << row)) | (u64(taken) << row)
+}
+
+pub inline fn Seats.leave(edit self, seat: Seat) {
+  claim not @are_full()
+  claim every each in 0..seat_count {
+    @is_taken(each) == (each != seat and (old self).is_taken(each))
+  }
+
+  claim every each in 0..seat_count, kind in 0..32 {
+    @wants(each, kind) == (old self).wants(each, kind)
+  }
+
+  @taken &= ~(u8(1) << seat)
+}
 
 // Returns the seat that was taken first, of those that want this kind.
 pub inline fn Seats.first_wanting(self, kind: Kind) -> Seat? {
+  claim if result is some(seat) { @is_taken(seat) and @wants(seat, kind) }
+  claim every seat in 0..seat_count {
+    if @is_taken(seat) and @wants(seat, kind) { result is not none }
+  }
+
   candidates = @wanting[kind] & @taken
   if candidates == 0 { return none }
+  prove every each in 0..8 {
+    has_bit(candidates, each) == (@is_taken(each) and @wants(each, kind))
+  }
 
-  // Only the answer is a candidate with no other among its elders, so only its byte comes to 0.
-  // Subtracting 1 from each byte then finds that one.
-  rows = (@elders & (u64(candidates) * low_bits)) ^ diagonal
-  Seat(((rows -% low_bits) & ~rows & high_bits).trailing_zeros() / 8)
+  prove any each in 0..8 { has_bit(candidates, each) } by bits
+  prove is_eldest(@elders, candidates, eldest_below(@taken, @elders, candidates, seat_count))
+  Seat(eldest_of(candidates, @elders))
+}
+
+// Only the answer is a candidate with no other among its elders, so only its byte comes to 0.
+// Subtracting 1 from each byte then finds that one.
+inline fn eldest_of(candidates: u8, elders: u64) -> Int {
+  claim every seat in 0..8 {
+    if is_eldest(elders, candidates, seat) {
+      0 <= result < seat_count and has_bit(candidates, result)
+    }
+  } by bits
+
+  rows = (elders & (u64(candidates) * low_bits)) ^ diagonal
+  ((rows -% low_bits) & ~rows & high_bits).trailing_zeros() / 8
+}
+
+spec fn is_eldest(elders: u64, candidates: u8, seat: Int) -> Bool {
+  has_bit(candidates, seat) and every other in 0..8 {
+    if has_bit(candidates, other) { is_elder(elders, other, seat) == (other == seat) }
+  }
+}
+
+// Shows that there is an eldest, by searching the seats below a limit. It's -1 if none is a
+// candidate.
+spec fn eldest_below(taken: u8, elders: u64, candidates: u8, limit: Int) -> Int {
+  require 0 <= limit <= 8, is_in_order(taken, elders)
+  require every seat in 0..8 {
+    if has_bit(candidates, seat) { has_bit(taken, seat) }
+  }
+
+  claim result == -1 or (0 <= result < limit and has_bit(candidates, result))
+  claim every other in 0..limit {
+    if has_bit(candidates, other) { result != -1 and is_elder(elders, result, other) }
+  }
+
+  if limit == 0 { return -1 }
+  seat = limit - 1
+  eldest = eldest_below(taken, elders, candidates, seat)
+  if has_bit(candidates, seat) and (eldest == -1 or is_elder(elders, seat, eldest)) {
+    seat
+  } else {
+    eldest
+  }
 }
