@@ -53,7 +53,7 @@ TooLarge is Shown {
 }
 
 // What the kernel keeps for each mailbox.
-type Inbox { room: Room, sleepers: Sleepers = Sleepers(), lanes: Lanes }
+type Inbox { room: Room, sleepers: Sleepers, lanes: Lanes }
 
 pub type Kernel<Payload: Plain> {
   inboxes: List<Inbox>,
@@ -72,11 +72,16 @@ pub fn Kernel.new(mailboxes: [Limits], task_count: Size, blank: Payload) -> Kern
 
   if mailboxes.size > nothing or slot_count > nothing { fail TooLarge {} }
   store = Store.new(mailboxes.size, slot_count, task_count, blank)
+  waiters = Waiters<Payload>.new(task_count)
   inboxes = List.filled_by(mailboxes.size, mailbox => {
-    Inbox { room: Room(mailboxes[mailbox]), lanes: store.new_lanes(Mailbox(mailbox)) }
+    Inbox {
+      room: Room(mailboxes[mailbox]),
+      sleepers: waiters.new_sleepers(Mailbox(mailbox)),
+      lanes: store.new_lanes(Mailbox(mailbox)),
+    }
   })
 
-  Kernel { inboxes, store, waiters: Waiters.new(task_count) }
+  Kernel { inboxes, store, waiters }
 }
 
 pub fn Kernel.counts(self, mailbox: Mailbox) -> Counts {
@@ -89,12 +94,12 @@ pub fn Kernel.counts(self, mailbox: Mailbox) -> Counts {
 
 pub fn Kernel.mailbox_count(self) -> Size { @inboxes.size }
 
-pub fn Kernel.task_count(self) -> Size { @waiters.tasks.size }
+pub fn Kernel.task_count(self) -> Size { @waiters.task_count() }
 
 // Whether this is a task that may begin a wait. It isn't from when a call returns `:blocked` until
 // `next_woken` reports it.
 pub fn Kernel.is_running(self, task: Task) -> Bool {
-  @waiters.tasks.get(task)?.state is some(:running)
+  task < @task_count() and @waiters.state_of(task) is :running
 }
 
 // Hands a message to a sleeping receiver if one matches, and otherwise queues it.
@@ -126,8 +131,7 @@ pub inline fn Kernel.send_reporting(
   edit inbox = @inboxes[mailbox]
   if @waiters.find_sleeper(edit inbox.sleepers, message.kind) is some(task) {
     inbox.room.hand_over()
-    @waiters.dismiss(edit inbox.sleepers, task)
-    @waiters.wake(task, :received(message))
+    @waiters.wake_sleeper(edit inbox.sleepers, task, :received(message))
     return :handed_to(task)
   }
 
@@ -173,7 +177,7 @@ fn Kernel.replace_or_block(
   while same_place is none and @store.find_replaceable(bucket, message, _ => true) is some(slot) {
     older = @store.entries[slot]
     if older.status is :blocked(sender) {
-      @waiters.wake(sender, :superseded)
+      @waiters.wake_sender(sender, :superseded)
     } else {
       @inboxes[mailbox].room.replace(older.priority)
       on_replaced(older.message())
@@ -226,7 +230,7 @@ fn Kernel.admit_senders(edit self, mailbox: Mailbox) {
   while inbox.lanes.first_blocked() is some((priority, sender)) and inbox.room.fits(priority) {
     inbox.room.accept(priority)
     _ = @store.unblock(edit inbox.lanes, sender)
-    @waiters.wake(sender, :sent)
+    @waiters.wake_sender(sender, :sent)
   }
 }
 
@@ -252,7 +256,7 @@ pub inline fn Kernel.receive(
   if entry.status is :blocked(sender) {
     @withdraw(mailbox, sender)
     @inboxes[mailbox].room.hand_over()
-    @waiters.wake(sender, :sent)
+    @waiters.wake_sender(sender, :sent)
   } else {
     @store.remove_front(edit inbox.lanes, front)
     inbox.room.deliver(front.priority)
@@ -262,10 +266,10 @@ pub inline fn Kernel.receive(
   :message(entry.message())
 }
 
-pub fn Kernel.now(self) -> Ticks { @waiters.timers.now }
+pub fn Kernel.now(self) -> Ticks { @waiters.now() }
 
 // When the next wait will time out, so that an idle kernel can set one alarm and stop ticking.
-pub fn Kernel.next_deadline(self) -> Ticks? { @waiters.timers.first()?.deadline }
+pub fn Kernel.next_deadline(self) -> Ticks? { @waiters.first_due()?.deadline }
 
 // Moves the clock forward, and times out the waits whose deadlines it reaches, earliest first.
 pub fn Kernel.advance_to(edit self, now: Ticks) {
@@ -274,7 +278,7 @@ pub fn Kernel.advance_to(edit self, now: Ticks) {
   claim @now() == now
   tested claim if @next_deadline() is some(deadline) { deadline > now }
 
-  while @waiters.timers.first() is some(timer) and timer.deadline <= now {
+  while @waiters.first_due() is some(timer) and timer.deadline <= now {
     @waiters.set_clock(timer.deadline)
     @abandon_wait(timer.task, :timed_out)
   }
@@ -288,20 +292,21 @@ pub fn Kernel.cancel(edit self, task: Task) -> Bool {
   require task < @task_count()
   claim never allocates
 
-  if @waiters.tasks[task].state is :running | :woken { return false }
+  if @waiters.state_of(task) is :running | :woken { return false }
   @abandon_wait(task, :canceled)
   true
 }
 
 // A blocked sender's message took up no room, so taking it back lets no other sender in.
 fn Kernel.abandon_wait(edit self, task: Task, outcome: Outcome<Payload>) {
-  match @waiters.tasks[task].state {
-    :receiving(mailbox, _) => @waiters.dismiss(edit @inboxes[mailbox].sleepers, task)
-    :sending(mailbox) => @withdraw(mailbox, task)
+  match @waiters.state_of(task) {
+    :receiving(mailbox, _) => @waiters.wake_sleeper(edit @inboxes[mailbox].sleepers, task, outcome)
+    :sending(mailbox) => {
+      @withdraw(mailbox, task)
+      @waiters.wake_sender(task, outcome)
+    }
     :running | :woken => panic("only a waiting task gives up")
   }
-
-  @waiters.wake(task, outcome)
 }
 
 // Frees the slot of a blocked sender's message.

@@ -1,5 +1,7 @@
 // What tasks send to each other, and how a receiver says what it wants.
 
+must only panic explicitly
+
 // A message's type, whose meaning is up to the program. A set of kinds fits in a 32-bit mask.
 pub type Kind = u8 where it < 32
 
@@ -44,6 +46,20 @@ pub fn Mask.has(self, kind: Kind) -> Bool {
   claim result == has_bit32(@bits, kind)
 
   (@bits & bit(kind)) != 0
+}
+
+internal spec fn is_subset(part: u32, whole: u32) -> Bool {
+  every kind in 0..32 {
+    if has_bit32(part, kind) { has_bit32(whole, kind) }
+  }
+}
+
+internal inline fn Mask.union(self, other: Mask) -> Mask {
+  claim every kind in 0..32 {
+    has_bit32(result.bits, kind) == (has_bit32(@bits, kind) or has_bit32(other.bits, kind))
+  }
+
+  Mask { bits: @bits | other.bits }
 }
 
 internal fn bit(position: u8) -> u32 {

@@ -77,6 +77,13 @@ pub spec fn Ring.is_named(self, name: Int, places: [Place]) -> Bool {
     }
 }
 
+// This falls with each call of `after`, so a loop over a ring ends.
+pub spec fn Ring.turns_from(self, links: Links, item: u32) -> Int {
+  if item >= links.places.size or @first >= links.places.size { return 0 }
+  last = links.table[@first].previous
+  if last >= links.places.size { 0 } else { 1 + links.places[last].turn - links.places[item].turn }
+}
+
 pub fn Ring.new() -> Ring { Ring {} }
 
 pub fn Ring.is_empty(self) -> Bool { @first == nothing }
@@ -94,6 +101,8 @@ pub fn Ring.after(self, links: Links, item: u32) -> u32 {
       result != nothing and places[result].turn <= places[other].turn
     }
   }
+
+  claim 0 <= @turns_from(links, result) < @turns_from(links, item)
 
   next = links.table[item].next
   if next == @first { nothing } else { next }

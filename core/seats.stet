@@ -31,14 +31,21 @@ pub type Seats {
   taken: u8 = 0,
   wanting: [u8; 32] = [0; 32],  // For each kind, the seats that want it.
   elders: u64 = diagonal,       // Byte n has seat n, and the seats that were taken before it.
+  masks: ProofOnly<[u32; seat_count]> = proof_only([0; seat_count]),
 }
   claim is_in_order(@taken, @elders)
+  claim every seat in 0..seat_count, kind in 0..32 {
+    has_bit(@wanting[kind], seat) == has_bit32(@masks[seat], kind)
+  }
 
 pub spec fn Seats.is_taken(self, seat: Int) -> Bool { has_bit(@taken, seat) }
 
-pub spec fn Seats.wants(self, seat: Int, kind: Int) -> Bool {
-  0 <= kind < 32 and has_bit(@wanting[kind], seat)
+// The bits of the mask that a seat was last taken with.
+pub spec fn Seats.mask_at(self, seat: Int) -> u32 {
+  if 0 <= seat < seat_count { @masks[seat] } else { 0 }
 }
+
+spec fn Seats.wants(self, seat: Int, kind: Kind) -> Bool { has_bit32(@mask_at(seat), kind) }
 
 spec fn is_elder(elders: u64, elder: Int, seat: Int) -> Bool { has_bit(elders, 8 * seat + elder) }
 
@@ -82,9 +89,8 @@ pub inline fn Seats.sit(edit self, mask: Mask) -> Seat {
     @is_taken(each) == (each == result or (old self).is_taken(each))
   }
 
-  claim every each in 0..seat_count, kind in 0..32 {
-    @wants(each, kind)
-      == if each == result { has_bit32(mask.bits, kind) } else { (old self).wants(each, kind) }
+  claim every each in 0..seat_count {
+    @mask_at(each) == if each == result { mask.bits } else { (old self).mask_at(each) }
   }
 
   seat = Seat((~@taken).trailing_zeros())
@@ -107,7 +113,14 @@ pub inline fn Seats.sit(edit self, mask: Mask) -> Seat {
   }
 
   @elders = with_youngest(@taken, @elders, seat)
+  @masks = proof_only(with_mask(@masks, seat, mask))
   seat
+}
+
+spec fn with_mask(masks: [u32; seat_count], seat: Seat, mask: Mask) -> [u32; seat_count] {
+  var changed = masks
+  changed[seat] = mask.bits
+  changed
 }
 
 // Says which of eight kinds a seat wants.
@@ -163,9 +176,7 @@ pub inline fn Seats.leave(edit self, seat: Seat) {
     @is_taken(each) == (each != seat and (old self).is_taken(each))
   }
 
-  claim every each in 0..seat_count, kind in 0..32 {
-    @wants(each, kind) == (old self).wants(each, kind)
-  }
+  claim every each in 0..seat_count { @mask_at(each) == (old self).mask_at(each) }
 
   @taken &= ~(u8(1) << seat)
 }

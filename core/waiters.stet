@@ -1,10 +1,12 @@
 // Keeps track of what each task is waiting for, and of those that are ready to run again.
 
-import ./message { Kind, Mask, Message }
-import ./ring { Links, Ring, nothing }
+must only panic explicitly
+
+import ./message { Kind, Mask, Message, is_subset }
+import ./ring { Links, Ring, no_ring, nothing }
 import ./seats { Seat, Seats, seat_count }
 import ./timer_heap { Ticks }
-import ./timers { Timers }
+import ./timers { Due, Timers }
 
 // Tasks are numbered from 0.
 pub type Task = u32
@@ -23,24 +25,37 @@ pub data Wakeup<Payload: Plain> { task: Task, outcome: Outcome<Payload>, waited:
 // A task that's waiting has the mailbox that it waits on.
 pub type State = running | receiving(u32, Mask) | sending(u32) | woken
 
+// All that claims need to know about a task. Only one that's waiting has a deadline, and only one
+// that's woken has an outcome.
+pub spec data TaskView<Payload: Plain> {
+  state: State,
+  deadline: Ticks? = none,
+  outcome: Outcome<Payload>? = none,
+}
+
 // A receiver has no seat while it's standing in line for one.
-pub data Waiter { state: State = :running, seat: Seat? = none, since: Ticks = 0 }
+type Waiter {
+  state: State = :running,
+  seat: Seat? = none,
+  since: Ticks = 0,
+  wakeup_at: ProofOnly<Int> = proof_only(0),
+}
 
 // The receivers that sleep on one mailbox. Those that came first have seats, and any more stand in
 // line. `wanted` has every kind that's wanted in that line. It may have more, until a search for
 // one of those finds nobody.
 pub type Sleepers {
+  pub readonly mailbox: ProofOnly<u32>,
   seats: Seats = Seats(),
   seated: [Task; seat_count] = [nothing; seat_count],
   standing: Ring = Ring(),
   wanted: Mask = Mask { bits: 0 },
 }
 
-pub fn Sleepers.new() -> Sleepers { Sleepers {} }
-
 pub type Waiters<Payload: Plain> {
-  pub readonly tasks: List<Waiter>,
-  pub readonly timers: Timers,
+  pub readonly view: ProofOnly<List<TaskView<Payload>>>,
+  tasks: List<Waiter>,
+  timers: Timers,
   links: Links,
   // The wakeups that haven't been reported, in a circular buffer that always has a place to spare.
   wakeups: List<Wakeup<Payload>>,
@@ -48,16 +63,185 @@ pub type Waiters<Payload: Plain> {
   write_at: Int = 0,
 }
 
+// Whether the tasks, their timers and their wakeups all agree with the view.
+pub spec fn Waiters.is_valid(self) -> Bool {
+  opaque
+
+  @has_tasks() and @has_wakeups() and @has_lines()
+}
+
+spec fn Waiters.has_tasks(self) -> Bool {
+  @tasks.size == @view.size == @timers.deadlines.size == @links.places.size
+    and every task in 0..@tasks.size {
+      @tasks[task].state == @view[task].state
+        and @tasks[task].since <= @timers.now
+        and @timers.deadlines[task] == @view[task].deadline
+        and (@view[task].deadline is none or @view[task].state is :receiving(_, _) | :sending(_))
+    }
+}
+
+spec fn Waiters.has_lines(self) -> Bool {
+  @tasks.size == @links.places.size
+    and every task in 0..@tasks.size { @links.places[task].ring == line_of(@tasks[task]) }
+}
+
+inline spec fn line_of(waiter: Waiter) -> Int {
+  if waiter.state is :receiving(mailbox, _) and waiter.seat is none {
+    Int(mailbox)
+  } else {
+    no_ring
+  }
+}
+
+spec fn Waiters.has_wakeups(self) -> Bool {
+  @wakeups.size == @tasks.size + 1
+    and @view.size == @tasks.size
+    and 0 <= @read_at < @wakeups.size
+    and 0 <= @write_at < @wakeups.size
+    and @view.count(task => task.state is :woken)
+      == @write_at - @read_at + (if @write_at < @read_at { @wakeups.size } else { 0 })
+    and (every at in 0..@wakeups.size {
+      if @is_unreported(at) {
+        @wakeups[at].task < @tasks.size
+          and @view[@wakeups[at].task].state is :woken
+          and @tasks[@wakeups[at].task].wakeup_at == at
+          and identical(@view[@wakeups[at].task].outcome, some(@wakeups[at].outcome))
+      }
+    })
+}
+
+inline spec fn Waiters.is_unreported(self, at: Int) -> Bool {
+  if @read_at <= @write_at { @read_at <= at < @write_at } else { at >= @read_at or at < @write_at }
+}
+
+// Whether these sleepers are just the tasks that are receiving from their mailbox.
+pub spec fn Waiters.agrees_with(self, sleepers: Sleepers) -> Bool {
+  opaque
+
+  sleepers.standing.is_named(sleepers.mailbox, @links.places)
+    and (every seat in 0..seat_count {
+      if sleepers.seats.is_taken(seat) {
+        sleepers.seated[seat] < @tasks.size
+          and @tasks[sleepers.seated[seat]].seat is some(own)
+          and own == seat
+          and @tasks[sleepers.seated[seat]].state is :receiving(mailbox, mask)
+          and mailbox == sleepers.mailbox
+          and sleepers.seats.mask_at(seat) == mask.bits
+      }
+    })
+    and every task in 0..@tasks.size {
+      if @tasks[task].state is :receiving(mailbox, mask) and mailbox == sleepers.mailbox {
+        if @tasks[task].seat is some(seat) {
+          sleepers.seats.is_taken(seat) and sleepers.seated[seat] == task
+        } else {
+          is_subset(mask.bits, sleepers.wanted.bits)
+        }
+      }
+    }
+}
+
+pub const no_mailbox = -1
+
+// Whether a change has left alone the sleepers of every mailbox but one.
+pub spec fn Waiters.keeps_sleepers(self, before: Waiters<Payload>, except: Int) -> Bool {
+  every other: Sleepers {
+    if other.mailbox != except and before.agrees_with(other) { @agrees_with(other) }
+  }
+}
+
+// Whether only this task's view has changed, and the clock hasn't.
+pub inline spec fn Waiters.has_changed(
+  self,
+  before: Waiters<Payload>,
+  task: Task,
+  to: TaskView<Payload>,
+) -> Bool {
+  task < before.view.size
+    and identical(@view, before.view.with_item_at(task, to))
+    and @time() == before.time()
+}
+
+pub inline spec fn Waiters.time(self) -> Int { @timers.now }
+
+// A deadline that's past the clock's last tick never comes.
+pub spec fn deadline_after(now: Int, timeout: Ticks?) -> Ticks? {
+  if timeout is some(ticks) { Ticks.of(now + ticks) } else { none }
+}
+
 pub fn Waiters.new(task_count: Size) -> Waiters<Payload> {
   require task_count <= nothing
+  claim result.is_valid(), result.time() == 0, result.view.size == task_count
+  claim every task in 0..task_count {
+    identical(result.view[task], TaskView<Payload> { state: :running })
+  }
 
   unused = Wakeup<Payload> { task: 0, outcome: :canceled, waited: 0 }
   Waiters {
+    view: proof_only(range_list(0, task_count).map(_ => TaskView<Payload> { state: :running })),
     tasks: List.filled(task_count, Waiter {}),
     timers: Timers(task_count),
     links: Links(task_count),
     wakeups: List.filled(task_count + 1, unused),
   }
+}
+
+pub fn Waiters.new_sleepers(self, mailbox: u32) -> Sleepers {
+  claim result.mailbox == mailbox
+  claim if @is_valid() and every task in 0..@view.size { @view[task].state is :running } {
+    @agrees_with(result)
+  }
+
+  Sleepers { mailbox: proof_only(mailbox) }
+}
+
+pub inline fn Waiters.task_count(self) -> Size {
+  claim if @is_valid() { result == @view.size }
+
+  @tasks.size
+}
+
+pub inline fn Waiters.state_of(self, task: Task) -> State {
+  proved require @is_valid(), task < @view.size
+  claim result == @view[task].state
+
+  @tasks[task].state
+}
+
+pub inline fn Waiters.now(self) -> Ticks {
+  claim result == @time()
+
+  @timers.now
+}
+
+// Returns the wait that times out first.
+pub inline fn Waiters.first_due(self) -> Due? {
+  proved require @is_valid()
+  claim if result is some(due) {
+    due.task < @view.size
+      and @view[due.task].deadline == due.deadline
+      and due.deadline >= @time()
+      and @view[due.task].state is :receiving(_, _) | :sending(_)
+  }
+
+  claim every task in 0..@view.size {
+    if @view[task].deadline is some(deadline) { result is some(due) and due.deadline <= deadline }
+  }
+
+  @timers.first()
+}
+
+pub fn Waiters.set_clock(edit self, now: Ticks) {
+  proved require @is_valid(), now >= @time()
+  proved require every task in 0..@view.size {
+    if @view[task].deadline is some(deadline) { deadline >= now }
+  }
+
+  claim @is_valid(),
+    @keeps_sleepers(old self, no_mailbox),
+    identical(@view, old @view),
+    @time() == now
+
+  @timers.set_clock(now)
 }
 
 // Puts a running task to sleep until a message comes.
@@ -69,10 +253,19 @@ pub inline fn Waiters.sleep(
   mask: Mask,
   timeout: Ticks?,
 ) {
+  proved require @is_valid(), @agrees_with(sleepers), sleepers.mailbox == mailbox
+  proved require task < @view.size, @view[task].state is :running
+  claim @is_valid(), @agrees_with(sleepers), sleepers.mailbox == mailbox
+  claim @keeps_sleepers(old self, mailbox)
+  claim @has_changed(old self, task, TaskView {
+    state: :receiving(mailbox, mask),
+    deadline: deadline_after(@time(), timeout),
+  })
+
   @suspend(task, :receiving(mailbox, mask), timeout)
   if sleepers.seats.are_full() {
     sleepers.standing.push(edit @links, task, proof_only(mailbox))
-    sleepers.wanted.bits |= mask.bits
+    sleepers.wanted = sleepers.wanted.union(mask)
   } else {
     @give_seat(edit sleepers, task, mask)
   }
@@ -85,96 +278,195 @@ inline fn Waiters.give_seat(edit self, edit sleepers: Sleepers, task: Task, mask
 }
 
 inline fn Waiters.mask_of(self, task: Task) -> Mask {
-  :receiving(_, mask) = @tasks[task].state else panic("every sleeper is receiving")
+  :receiving(_, mask) = @tasks[task].state else never
   mask
 }
 
 // Suspends a running task until there's room for its message.
 pub fn Waiters.block(edit self, task: Task, mailbox: u32, timeout: Ticks?) {
+  proved require @is_valid(), task < @view.size, @view[task].state is :running
+  claim @is_valid(), @keeps_sleepers(old self, no_mailbox)
+  claim @has_changed(old self, task, TaskView {
+    state: :sending(mailbox),
+    deadline: deadline_after(@time(), timeout),
+  })
+
   @suspend(task, :sending(mailbox), timeout)
 }
 
 inline fn Waiters.suspend(edit self, task: Task, state: State, timeout: Ticks?) {
+  proved require @has_tasks(), @has_wakeups(), task < @view.size, @view[task].state is :running
+  proved require state is :receiving(_, _) | :sending(_)
+  claim @has_tasks(), @has_wakeups()
+  claim @has_changed(old self, task, TaskView { state, deadline: deadline_after(@time(), timeout) })
+  claim @tasks == (old @tasks).with_item_at(task, Waiter { state, since: @timers.now })
+
   @tasks[task] = Waiter { state, since: @timers.now }
   if timeout is some(ticks) { @timers.start(task, ticks) }
+  @view = proof_only(
+    @view.with_item_at(task, TaskView { state, deadline: deadline_after(@timers.now, timeout) })
+  )
 }
 
-pub fn Waiters.set_clock(edit self, now: Ticks) {
-  require now >= @timers.now
-
-  @timers.set_clock(now)
+// Whether a task is asleep on a mailbox, and would take a message of this kind.
+pub spec fn TaskView.wants(self, mailbox: u32, kind: Kind) -> Bool {
+  @state is :receiving(from, mask) and from == mailbox and has_bit32(mask.bits, kind)
 }
 
 // Returns the task that has slept the longest of those that want this kind from this mailbox.
 pub inline fn Waiters.find_sleeper(self, edit sleepers: Sleepers, kind: Kind) -> Task? {
+  proved require @is_valid(), @agrees_with(sleepers)
+  claim @agrees_with(sleepers), sleepers.mailbox == old sleepers.mailbox
   claim if result is some(task) {
-    @tasks.get(task)?.state is some(:receiving(_, mask)) and mask.has(kind)
+    task < @view.size and @view[task].wants(sleepers.mailbox, kind)
+  } else {
+    every task in 0..@view.size { not @view[task].wants(sleepers.mailbox, kind) }
   }
 
-  if sleepers.seats.first_wanting(kind) is some(seat) {
-    task = sleepers.seated[seat]
-    if not @mask_of(task).has(kind) { panic("a seat wants what its task does") }
-    return task
-  }
-
+  if sleepers.seats.first_wanting(kind) is some(seat) { return sleepers.seated[seat] }
   if not sleepers.wanted.has(kind) { return none }
   @find_standing(edit sleepers, kind)
 }
 
 fn Waiters.find_standing(self, edit sleepers: Sleepers, kind: Kind) -> Task? {
+  proved require @is_valid(), @agrees_with(sleepers)
+  claim @agrees_with(sleepers), sleepers.mailbox == old sleepers.mailbox
   claim if result is some(task) {
-    @tasks.get(task)?.state is some(:receiving(_, mask)) and mask.has(kind)
+    task < @view.size and @view[task].wants(sleepers.mailbox, kind)
+  } else {
+    every task in 0..@view.size {
+      not (@view[task].wants(sleepers.mailbox, kind) and @tasks[task].seat is none)
+    }
   }
 
-  var task = sleepers.standing.first, still_wanted: u32 = 0
+  claim terminates
+
+  spec places = @links.places
+  var task = sleepers.standing.first, still_wanted = Mask { bits: 0 }
   while task != nothing {
+    invariant task == nothing or (task < places.size and places[task].ring == sleepers.mailbox)
+    invariant not has_bit32(still_wanted.bits, kind)
+    invariant every other in 0..@tasks.size {
+      if places[other].ring == sleepers.mailbox
+          and (task == nothing or places[other].turn < places[task].turn) {
+        @tasks[other].state is :receiving(_, mask) and is_subset(mask.bits, still_wanted.bits)
+      }
+    }
+
+    decreases sleepers.standing.turns_from(@links, task)
+
     mask = @mask_of(task)
     if mask.has(kind) { return task }
-    still_wanted |= mask.bits
+    still_wanted = still_wanted.union(mask)
     task = sleepers.standing.after(@links, task)
   }
 
-  sleepers.wanted = Mask { bits: still_wanted }
+  sleepers.wanted = still_wanted
   none
 }
 
-// Takes a task out of a mailbox's sleepers, before it's woken.
-pub inline fn Waiters.dismiss(edit self, edit sleepers: Sleepers, task: Task) {
+// Ends the wait of a task that's one of these sleepers.
+pub inline fn Waiters.wake_sleeper(
+  edit self,
+  edit sleepers: Sleepers,
+  task: Task,
+  outcome: Outcome<Payload>,
+) {
+  proved require @is_valid(), @agrees_with(sleepers), task < @view.size
+  proved require @view[task].state is :receiving(mailbox, _) and mailbox == sleepers.mailbox
+  claim @is_valid(), @agrees_with(sleepers), sleepers.mailbox == old sleepers.mailbox
+  claim @keeps_sleepers(old self, sleepers.mailbox)
+  claim @has_changed(old self, task, TaskView { state: :woken, outcome })
+
   if @tasks[task].seat is some(seat) {
     sleepers.seats.leave(seat)
-    if not sleepers.standing.is_empty() { @seat_first_standing(edit sleepers) }
   } else {
     sleepers.standing.remove(edit @links, task)
+  }
+
+  @wake(task, outcome)
+  prove @is_valid(), @agrees_with(sleepers), @keeps_sleepers(old self, sleepers.mailbox)
+  if not sleepers.standing.is_empty() and not sleepers.seats.are_full() {
+    @seat_first_standing(edit sleepers)
   }
 }
 
 fn Waiters.seat_first_standing(edit self, edit sleepers: Sleepers) {
+  proved require @is_valid(), @agrees_with(sleepers)
+  proved require not sleepers.standing.is_empty(), not sleepers.seats.are_full()
+  claim @is_valid(), @agrees_with(sleepers), sleepers.mailbox == old sleepers.mailbox
+  claim @keeps_sleepers(old self, sleepers.mailbox),
+    identical(@view, old @view),
+    @time() == (old self).time()
+
   task = sleepers.standing.first
   sleepers.standing.remove(edit @links, task)
   @give_seat(edit sleepers, task, @mask_of(task))
 }
 
-// Ends a task's wait, and keeps the outcome until `next_woken` reports it.
-pub inline fn Waiters.wake(edit self, task: Task, outcome: Outcome<Payload>) {
+// Ends the wait of a blocked sender.
+pub inline fn Waiters.wake_sender(edit self, task: Task, outcome: Outcome<Payload>) {
+  proved require @is_valid(), task < @view.size, @view[task].state is :sending(_)
+  claim @is_valid(), @keeps_sleepers(old self, no_mailbox)
+  claim @has_changed(old self, task, TaskView { state: :woken, outcome })
+
+  @wake(task, outcome)
+}
+
+// Keeps the outcome until `next_woken` reports it.
+inline fn Waiters.wake(edit self, task: Task, outcome: Outcome<Payload>) {
+  proved require @has_tasks(), @has_wakeups(), task < @view.size
+  proved require @view[task].state is :receiving(_, _) | :sending(_)
+  claim @has_tasks(), @has_wakeups()
+  claim @has_changed(old self, task, TaskView { state: :woken, outcome })
+  claim @tasks == (old @tasks).with_item_at(task, Waiter {
+    ..(old @tasks)[task],
+    state: :woken,
+    wakeup_at: proof_only(old @write_at),
+  })
+
   edit waiter = @tasks[task]
-  if waiter.state is :running | :woken { panic("only a waiting task is woken") }
   waiter.state = :woken
+  waiter.wakeup_at = proof_only(@write_at)
   @wakeups[@write_at] = Wakeup { task, outcome, waited: @timers.now - waiter.since }
   @write_at = @place_after(@write_at)
   @timers.stop(task)
+  @view = proof_only(@view.with_item_at(task, TaskView { state: :woken, outcome }))
 }
 
 pub inline fn Waiters.next_woken(edit self) -> Wakeup<Payload>? {
+  proved require @is_valid()
+  claim @is_valid(), @keeps_sleepers(old self, no_mailbox)
+  claim if result is some(wakeup) {
+    @has_reported(old self, wakeup)
+  } else {
+    identical(self, old self) and every task in 0..@view.size { @view[task].state is not :woken }
+  }
+
   if @read_at == @write_at { return none }
   @take_wakeup()
+}
+
+pub inline spec fn Waiters.has_reported(
+  self,
+  before: Waiters<Payload>,
+  wakeup: Wakeup<Payload>,
+) -> Bool {
+  @has_changed(before, wakeup.task, TaskView { state: :running })
+    and before.view[wakeup.task].state is :woken
+    and identical(before.view[wakeup.task].outcome, some(wakeup.outcome))
 }
 
 // Inlining this makes a scheduler's loop save and load registers even when nobody has woken. It's
 // `simd` only because such a function is never inlined into ordinary code.
 simd fn Waiters.take_wakeup(edit self) -> Wakeup<Payload> {
+  proved require @is_valid(), @read_at != @write_at
+  claim @is_valid(), @keeps_sleepers(old self, no_mailbox), @has_reported(old self, result)
+
   wakeup = @wakeups[@read_at]
   @read_at = @place_after(@read_at)
   @tasks[wakeup.task].state = :running
+  @view = proof_only(@view.with_item_at(wakeup.task, TaskView { state: :running }))
   wakeup
 }
 
