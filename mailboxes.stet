@@ -227,7 +227,8 @@ fn Kernel.can_accept(self, mailbox: Mailbox, message: Message<Payload>, bucket: 
 // Gives free room to blocked senders. If the most urgent one doesn't fit, then none does.
 fn Kernel.admit_senders(edit self, mailbox: Mailbox) {
   edit inbox = @inboxes[mailbox]
-  while inbox.lanes.first_blocked() is some((priority, sender)) and inbox.room.fits(priority) {
+  while @store.first_blocked(inbox.lanes) is some((priority, sender))
+      and inbox.room.fits(priority) {
     inbox.room.accept(priority)
     _ = @store.unblock(edit inbox.lanes, sender)
     @waiters.wake_sender(sender, :sent)
@@ -246,7 +247,7 @@ pub inline fn Kernel.receive(
   claim never allocates
 
   edit inbox = @inboxes[mailbox]
-  front = inbox.lanes.select(mask) else {
+  front = @store.select(inbox.lanes, mask) else {
     task = wait.task() else return :empty
     @waiters.sleep(edit inbox.sleepers, task, mailbox, mask, wait.timeout())
     return :blocked
@@ -260,7 +261,7 @@ pub inline fn Kernel.receive(
   } else {
     @store.remove_front(edit inbox.lanes, front)
     inbox.room.deliver(front.priority)
-    if inbox.lanes.first_blocked() is not none { @admit_senders(mailbox) }
+    if @store.first_blocked(inbox.lanes) is not none { @admit_senders(mailbox) }
   }
 
   :message(entry.message())

@@ -68,10 +68,33 @@ internal fn bit(position: u8) -> u32 {
   u32(1) << position
 }
 
+internal inline fn with_bit(bitmap: u32, position: u8) -> u32 {
+  proved require position < 32
+  claim every n in 0..32 {
+    has_bit32(result, n) == (n == position or has_bit32(bitmap, n))
+  }
+
+  bitmap | bit(position)
+}
+
+// Flips a bit or leaves it, without a branch.
+internal inline fn flipped_if(bitmap: u32, position: u8, should_flip: Bool) -> u32 {
+  proved require position < 32
+  claim every n in 0..32 {
+    has_bit32(result, n) == (has_bit32(bitmap, n) != (should_flip and n == position))
+  }
+
+  bitmap ^ (u32(Int(should_flip)) << position)
+}
+
 // Returns the most urgent of the priorities whose bits are set.
 internal fn most_urgent(bitmap: u32) -> Priority {
   require bitmap != 0
   claim (bitmap >> result) == 1
+  claim has_bit32(bitmap, result),
+    every n in 0..32 {
+      if has_bit32(bitmap, n) { n <= result }
+    }
 
   Priority(31 - bitmap.leading_zeros())
 }

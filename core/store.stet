@@ -11,13 +11,17 @@
 // Traffic is too mixed for a processor to guess, so most `if`s here choose between two values that
 // are already computed. Those need no branch.
 
-import ./message { Kind, Mask, Message, Priority, bit, most_urgent }
-import ./ring { Links, Ring, nothing }
+part proofs/store
+
+import ./letter { Letter, is_best_match, no_mailbox }
+import ./message { Kind, Mask, Message, Priority, bit, flipped_if, most_urgent, with_bit }
+import ./ring { Links, Place, Ring, no_ring, nothing }
 
 // Of two messages, the one with the higher rank is received first. A rank has the priority in its
 // top five bits, and below them a number that counts down with each message. No rank is 0.
 type Rank = u64
 const priority_shift = 59
+const serial_count = 1 << priority_shift
 
 // A queued message remembers its bucket, and one that's waiting for room has its sender instead.
 pub type Status = queued(u32) | blocked(u32)
@@ -58,6 +62,7 @@ pub inline fn Entry.is_overwritten_by(self, newer: Message<Payload>) -> Bool {
 
 // One mailbox's part of the store.
 pub type Lanes {
+  pub readonly mailbox: ProofOnly<u32>,
   salt: u64,  // The mailbox's number, in the bits of a hash that choose a bucket.
   busy_kinds: u32 = 0,
   blocked_priorities: u32 = 0,
@@ -82,11 +87,54 @@ pub type Store<Payload: Plain> {
   hash_shift: Shift,
   // The free slots are a stack, so that a message gets the one that's likeliest to be in the cache.
   first_free: u32 = 0,
-  countdown: u64 = (1 << priority_shift) - 1,
+  countdown: u64 = serial_count - 1,
   // These are for each task, while it's a blocked sender.
   blocked_links: Links,
-  blocked_slots: List<u32>,
+  pub readonly blocked_slots: List<u32>,
+  pub readonly letters: ProofOnly<List<Letter<Payload>>>,
+  pub readonly free: ProofOnly<List<u32>>,
 }
+
+pub spec fn Store.is_valid(self) -> Bool {
+  opaque
+
+  @entries.size == @letters.size
+    and @letters.size <= nothing
+    and has_serials(@letters, @countdown)
+    and @has_entries()
+    and @has_free_slots()
+    and are_in_lanes(@entries, @letters)
+    and are_in_lines(@letters, @blocked_slots, @blocked_links.places)
+}
+
+// Whether these lanes lead to just the letters of their mailbox.
+pub spec fn Store.agrees_with(self, lanes: Lanes) -> Bool {
+  opaque
+
+  lanes.has_fronts(@letters)
+    and lanes.has_lasts(@letters)
+    and lanes.has_lines(@blocked_links.places)
+}
+
+// Whether a change has left alone the lanes of every mailbox but one.
+pub spec fn Store.keeps_lanes(self, before: Store<Payload>, except: Int) -> Bool {
+  every other: Lanes {
+    if other.mailbox != except and before.agrees_with(other) { @agrees_with(other) }
+  }
+}
+
+// Whether only this slot's letter has changed.
+pub inline spec fn Store.has_changed(
+  self,
+  before: Store<Payload>,
+  slot: u32,
+  to: Letter<Payload>,
+) -> Bool {
+  slot < before.letters.size and identical(@letters, before.letters.with_item_at(slot, to))
+}
+
+// The serial that the next letter will have.
+pub spec fn Store.next_serial(self) -> Int { serial_count - 1 - @countdown }
 
 // `blank` fills the slots that aren't in use.
 pub fn Store.new(
@@ -95,7 +143,18 @@ pub fn Store.new(
   task_count: Size,
   blank: Payload,
 ) -> Store<Payload> {
-  require mailbox_count <= nothing, slot_count <= nothing
+  require mailbox_count <= nothing, slot_count <= nothing, task_count <= nothing
+  claim result.is_valid(), result.letters.size == slot_count, result.free.size == slot_count
+  claim result.blocked_slots.size == task_count
+  claim every slot in 0..slot_count {
+    not result.letters[slot].is_held() and result.letters[slot].sender is none
+  }
+
+  spec unused = Letter {
+    mailbox: no_mailbox,
+    message: Message { kind: 0, priority: 0, payload: blank },
+    serial: 0,
+  }
 
   // There's a bucket for each slot, and for each mailbox.
   bucket_bits = max(max(slot_count, mailbox_count), 1).bit_width()
@@ -105,10 +164,18 @@ pub fn Store.new(
     hash_shift: Shift(64 - bucket_bits),
     blocked_links: Links(task_count),
     blocked_slots: List.filled(task_count, nothing),
+    letters: proof_only(range_list(0, slot_count).map(_ => unused)),
+    free: proof_only(range_list(0, slot_count).map(slot => u32(slot))),
   }
 }
 
-pub fn Store.new_lanes(self, mailbox: u32) -> Lanes { Lanes { salt: u64(mailbox) << @hash_shift } }
+pub fn Store.new_lanes(self, mailbox: u32) -> Lanes {
+  proved require @is_valid(), every slot in 0..@letters.size { not @letters[slot].is_held() }
+  claim result.mailbox == mailbox, @agrees_with(result)
+
+  proof zero_has_no_bits()
+  Lanes { mailbox: proof_only(mailbox), salt: u64(mailbox) << @hash_shift }
+}
 
 // Multiplying by 2^64 over the golden ratio spreads runs of keys, such as fader numbers, evenly.
 // The salt puts one key in a different bucket for each mailbox, so an entry needn't name its own.
@@ -121,13 +188,24 @@ pub inline fn Store.bucket_of(self, lanes: Lanes, message: Message<Payload>) -> 
 // Returns the first slot in a bucket's chain, or `nothing`.
 pub inline fn Store.newest_in(self, bucket: u32) -> u32 { @buckets[bucket] }
 
-// Puts a message behind its equals, and returns its slot. There has to be a free one.
+// Puts a message behind its equals, and returns its slot.
 pub inline fn Store.add(
   edit self,
   edit lanes: Lanes,
   message: Message<Payload>,
   bucket: u32,
 ) -> u32 {
+  spec letter = Letter { mailbox: old lanes.mailbox, message, serial: (old self).next_serial() }
+  proved require @is_valid(), @agrees_with(lanes), @free.size > 0
+  claim @is_valid(), @agrees_with(lanes), @keeps_lanes(old self, lanes.mailbox)
+  claim @has_changed(old self, result, letter), not (old @letters)[result].is_held()
+  claim every slot in 0..@letters.size {
+    if (old @letters)[slot].is_held() { (old @letters)[slot].serial < letter.serial }
+  }
+
+  claim @free.size == old @free.size - 1
+
+  if @countdown == 0 { out_of_serials() }
   Message { kind, priority, payload, key } = message
   rank = (u64(priority) << priority_shift) | @countdown
   @countdown -= 1
@@ -136,6 +214,7 @@ pub inline fn Store.add(
   @first_free = @entries[slot].behind
 
   // It follows the last of the messages that are at least as urgent, if there are any.
+  proof lowest_bit_from(lanes.busy_priorities[kind], priority)
   as_urgent = lanes.busy_priorities[kind] & (u32.max_value() <<% priority)
   last = lanes.lasts[(as_urgent | bit(31)).trailing_zeros()][kind]
   front = lanes.fronts[kind]
@@ -153,47 +232,97 @@ pub inline fn Store.add(
   @buckets[bucket] = if key is none { chained } else { slot }
 
   lanes.best_ranks[kind] = max(lanes.best_ranks[kind], rank)
-  lanes.busy_priorities[kind] |= bit(priority)
-  lanes.busy_kinds |= bit(kind)
+  lanes.busy_priorities[kind] = with_bit(lanes.busy_priorities[kind], priority)
+  lanes.busy_kinds = with_bit(lanes.busy_kinds, kind)
+
+  @letters = proof_only(@letters.with_item_at(slot, letter))
+  @free = proof_only(@free[1..])
+  prove rank == rank_of(letter)
+  prove has_serials(@letters, @countdown)
+  prove @has_entries()
+  prove @has_free_slots()
+  prove are_in_lanes(@entries, @letters)
+  prove are_in_lines(@letters, @blocked_slots, @blocked_links.places)
+  prove lanes.has_fronts(@letters)
+  prove lanes.has_lasts(@letters)
   slot
 }
 
-// Frees the first slot of a lane. Its message mustn't be waiting for room.
+fn out_of_serials() -> never { panic("a kernel can only queue 2^59 messages in its life") }
+
+// Frees the first slot of a lane.
 pub inline fn Store.remove_front(edit self, edit lanes: Lanes, front: Front) {
+  proved require @is_valid(), @agrees_with(lanes), @is_front(lanes, front)
+  proved require front.slot < @letters.size, @letters[front.slot].sender is none
+  claim @is_valid(), @agrees_with(lanes), @keeps_lanes(old self, lanes.mailbox)
+  claim @has_changed(old self, front.slot, (old @letters)[front.slot].gone())
+  claim @free.size == old @free.size + 1
+
   Front { slot, kind, priority } = front
   behind = @entries[slot].behind
   lanes.fronts[kind] = behind
-  lanes.busy_kinds ^= u32(Int(behind == nothing)) << kind
+  lanes.busy_kinds = flipped_if(lanes.busy_kinds, kind, behind == nothing)
   was_last = lanes.lasts[priority][kind] == slot
-  lanes.busy_priorities[kind] ^= u32(Int(was_last)) << priority
+  lanes.busy_priorities[kind] = flipped_if(lanes.busy_priorities[kind], priority, was_last)
 
   // If that was the last of its kind, the slot itself supplies the rank of 0.
   @entries[slot].rank = 0
   lanes.best_ranks[kind] = @entries[if behind == nothing { slot } else { behind }].rank
   @release(slot)
+  prove has_serials(@letters, @countdown)
+  prove @has_entries()
+  prove are_in_lanes(@entries, @letters)
+  prove are_in_lines(@letters, @blocked_slots, @blocked_links.places)
+  prove lanes.has_fronts(@letters)
+  prove lanes.has_lasts(@letters)
 }
 
 // Frees any slot that's in use, and isn't waiting for room.
 pub fn Store.remove(edit self, edit lanes: Lanes, slot: u32) {
+  proved require @is_valid(), @agrees_with(lanes), slot < @letters.size
+  proved require @letters[slot].mailbox == lanes.mailbox, @letters[slot].sender is none
+  claim @is_valid(), @agrees_with(lanes), @keeps_lanes(old self, lanes.mailbox)
+  claim @has_changed(old self, slot, (old @letters)[slot].gone())
+  claim @free.size == old @free.size + 1
+
   Entry { kind, priority, behind, ahead, .. } = @entries[slot]
   if lanes.fronts[kind] == slot {
     @remove_front(edit lanes, Front { slot, kind, priority })
     return
   }
 
+  prove lanes.fronts[kind] < @letters.size,
+    rank_of(@letters[slot]) < rank_of(@letters[lanes.fronts[kind]])
+  prove ahead < @letters.size,
+    share_a_lane(@letters[ahead], @letters[slot]),
+    @entries[ahead].behind == slot
   @entries[ahead].behind = behind
   if behind != nothing { @entries[behind].ahead = ahead }
   if lanes.lasts[priority][kind] == slot {
     lanes.lasts[priority][kind] = ahead
-    if @entries[ahead].priority != priority { lanes.busy_priorities[kind] ^= bit(priority) }
+    was_alone = @entries[ahead].priority != priority
+    lanes.busy_priorities[kind] = flipped_if(lanes.busy_priorities[kind], priority, was_alone)
   }
 
   @release(slot)
+  prove has_serials(@letters, @countdown)
+  prove @has_entries()
+  prove are_in_lanes(@entries, @letters)
+  prove are_in_lines(@letters, @blocked_slots, @blocked_links.places)
+  prove lanes.has_fronts(@letters)
+  prove lanes.has_lasts(@letters)
 }
 
 // Takes a slot that has left its lane out of its bucket's chain, and frees it.
 inline fn Store.release(edit self, slot: u32) {
+  proved require @has_free_slots(), slot < @letters.size, @letters[slot].is_held()
+  claim @has_free_slots(), @free.size == old @free.size + 1
+  claim @has_changed(old self, slot, (old @letters)[slot].gone())
+  claim differ_only_in_chains(@entries, old @entries, slot)
+
   Entry { key, chained, status, .. } = @entries[slot]
+  @letters = proof_only(@letters.with_item_at(slot, @letters[slot].gone()))
+  @free = proof_only([slot] + @free)
   :queued(bucket) = status else panic("a message is unblocked before it's removed")
   @entries[slot].behind = replace(edit @first_free, slot)
 
@@ -210,54 +339,163 @@ inline fn Store.release(edit self, slot: u32) {
 
 // Gives a replaceable message a new payload, and leaves it where it is in its lane.
 pub inline fn Store.overwrite(edit self, slot: u32, payload: Payload) {
+  spec older = (old @letters)[slot]
+  proved require @is_valid(), slot < @letters.size, @letters[slot].is_held()
+  claim @is_valid(), @keeps_lanes(old self, no_mailbox)
+  claim @has_changed(old self, slot, Letter {
+    ..older,
+    message: Message { ..older.message, payload },
+  })
+
   @entries[slot].payload = payload
+  @letters = proof_only(
+    @letters.with_item_at(slot, Letter { ..older, message: Message { ..older.message, payload } })
+  )
 }
 
 // Marks a message as waiting for room. If it was already, it keeps its turn under the new sender.
 pub fn Store.block(edit self, edit lanes: Lanes, slot: u32, sender: u32) {
+  proved require @is_valid(), @agrees_with(lanes), sender < @blocked_slots.size
+  proved require slot < @letters.size, @letters[slot].mailbox == lanes.mailbox
+  proved require every other in 0..@letters.size { @letters[other].sender != sender }
+  claim @is_valid(), @agrees_with(lanes), @keeps_lanes(old self, lanes.mailbox)
+  claim @has_changed(old self, slot, Letter { ..(old @letters)[slot], sender })
+  claim @blocked_slots == (old @blocked_slots).with_item_at(sender, slot)
+
   edit entry = @entries[slot]
   edit line = lanes.blocked[entry.priority]
   match entry.status {
-    :queued(_) => line.push(edit @blocked_links, sender, proof_only(entry.priority))
+    :queued(_) =>
+      line.push(edit @blocked_links, sender, proof_only(line_of(lanes.mailbox, entry.priority)))
     :blocked(earlier) => line.substitute(edit @blocked_links, earlier, sender)
   }
 
-  lanes.blocked_priorities |= bit(entry.priority)
+  lanes.blocked_priorities = with_bit(lanes.blocked_priorities, entry.priority)
   entry.status = :blocked(sender)
   @blocked_slots[sender] = slot
+  @letters = proof_only(@letters.with_item_at(slot, Letter { ..@letters[slot], sender }))
+}
+
+// Whether a task is blocked with a letter in this mailbox.
+pub inline spec fn Store.has_sender(self, mailbox: u32, sender: u32) -> Bool {
+  sender < @blocked_slots.size
+    and @blocked_slots[sender] < @letters.size
+    and @letters[@blocked_slots[sender]].mailbox == mailbox
+    and @letters[@blocked_slots[sender]].sender == sender
 }
 
 // Marks a blocked sender's message as queued, and returns its slot.
 pub fn Store.unblock(edit self, edit lanes: Lanes, sender: u32) -> u32 {
+  proved require @is_valid(), @agrees_with(lanes), @has_sender(lanes.mailbox, sender)
+  claim @is_valid(), @agrees_with(lanes), @keeps_lanes(old self, lanes.mailbox)
+  claim result == @blocked_slots[sender]
+  claim @has_changed(old self, result, Letter { ..(old @letters)[result], sender: none })
+
   slot = @blocked_slots[sender]
   message = @entries[slot].message()
   edit line = lanes.blocked[message.priority]
   line.remove(edit @blocked_links, sender)
-  lanes.blocked_priorities ^= u32(Int(line.is_empty())) << message.priority
+  lanes.blocked_priorities = flipped_if(lanes.blocked_priorities, message.priority, line.is_empty())
   @entries[slot].status = :queued(@bucket_of(lanes, message))
+  @letters = proof_only(@letters.with_item_at(slot, Letter { ..@letters[slot], sender: none }))
   slot
 }
 
 // Returns the priority and the sender of the most urgent message that's waiting for room, and of
 // the oldest among equals.
-pub inline fn Lanes.first_blocked(self) -> (Priority, u32)? {
-  if @blocked_priorities == 0 { return none }
-  priority = most_urgent(@blocked_priorities)
-  (priority, @blocked[priority].first)
+pub inline fn Store.first_blocked(self, lanes: Lanes) -> (Priority, u32)? {
+  proved require @is_valid(), @agrees_with(lanes)
+  claim if result is some((priority, sender)) {
+    @has_sender(lanes.mailbox, sender)
+      and @letters[@blocked_slots[sender]].message.priority == priority
+  }
+
+  claim every slot in 0..@letters.size {
+    if @letters[slot].mailbox == lanes.mailbox and @letters[slot].sender is not none {
+      result is some((priority, _)) and @letters[slot].message.priority <= priority
+    }
+  }
+
+  proof zero_has_no_bits()
+  if lanes.blocked_priorities == 0 { return none }
+  priority = most_urgent(lanes.blocked_priorities)
+  (priority, lanes.blocked[priority].first)
 }
 
-// Returns the most urgent message that matches, and the oldest among equals. It looks at one rank
-// for each kind at most, however many messages are queued.
-pub inline fn Lanes.select(self, mask: Mask) -> Front? {
+// Returns a slot's message, and its sender if that's blocked.
+pub inline fn Store.entry_at(self, slot: u32) -> Entry<Payload> {
+  proved require @is_valid(), slot < @letters.size, @letters[slot].is_held()
+  claim identical(result.message(), @letters[slot].message)
+  claim match result.status {
+    :queued(_) => @letters[slot].sender is none
+    :blocked(sender) => @letters[slot].sender == sender
+  }
+
+  @entries[slot]
+}
+
+// Whether this is the first letter of one of these lanes.
+pub spec fn Store.is_front(self, lanes: Lanes, front: Front) -> Bool {
+  front.slot < @letters.size
+    and lanes.fronts[front.kind] == front.slot
+    and @letters[front.slot].message.priority == front.priority
+}
+
+// Returns the most urgent message that matches, and the oldest among equals.
+pub inline fn Store.select(self, lanes: Lanes, mask: Mask) -> Front? {
+  proved require @is_valid(), @agrees_with(lanes)
+  claim if result is some(front) {
+    is_best_match(@letters, front.slot, lanes.mailbox, mask) and @is_front(lanes, front)
+  } else {
+    every slot in 0..@letters.size { not @letters[slot].matches(lanes.mailbox, mask) }
+  }
+
+  lanes.select(mask)
+}
+
+// Returns the front of the highest rank, of those that match. It looks at one rank for each kind at
+// most, however many messages are queued.
+inline fn Lanes.select(self, mask: Mask) -> Front? {
+  proved require @best_ranks[32] == 0
+  claim if result is some(front) {
+    has_bit32(mask.bits, front.kind)
+      and has_bit32(@busy_kinds, front.kind)
+      and front.slot == @fronts[front.kind]
+      and front.priority == @best_ranks[front.kind] / serial_count
+  }
+
+  claim every kind in 0..32 {
+    if has_bit32(mask.bits, kind) and has_bit32(@busy_kinds, kind) {
+      result is some(front) and @best_ranks[kind] <= @best_ranks[front.kind]
+    }
+  }
+
+  claim terminates
+
   var rest = @busy_kinds & mask.bits
+  spec matching = rest
+  prove every kind in 0..32 {
+    has_bit32(matching, kind) == (has_bit32(mask.bits, kind) and has_bit32(@busy_kinds, kind))
+  }
+
+  proof zero_has_no_bits()
   if rest == 0 { return none }
 
   // Taking several kinds on each pass lets most searches end after the first.
+  proof clears_lowest_bit(rest)
   var best_kind = rest.trailing_zeros()
   var best_rank = @best_ranks[best_kind]
   rest &= rest - 1
   loop {
-    for _ in 0..4 {
+    invariant @is_best_so_far(matching, rest, best_kind), best_rank == @best_ranks[best_kind]
+    decreases rest
+
+    spec at_first = rest
+    for pass in 0..4 {
+      invariant @is_best_so_far(matching, rest, best_kind), best_rank == @best_ranks[best_kind]
+      invariant rest <= at_first, pass == 0 or rest == 0 or rest < at_first
+
+      proof clears_lowest_bit(rest)
       kind = rest.trailing_zeros()
       rank = @best_ranks[kind]
       best_kind = if rank > best_rank { kind } else { best_kind }

@@ -26,7 +26,7 @@ fn Rig.find(self, mailbox: u32, newer: Message<Int>) -> u32? {
 
 fn Rig.drain(edit self, mailbox: u32, mask: Mask) -> List<Int> {
   var payloads = List<Int>()
-  while @lanes[mailbox].select(mask) is some(front) {
+  while @store.select(@lanes[mailbox], mask) is some(front) {
     payloads.push(@store.entries[front.slot].payload)
     @store.remove_front(edit @lanes[mailbox], front)
   }

@@ -2,6 +2,7 @@
 
 must only panic explicitly
 
+import ./letter { no_mailbox }
 import ./message { Kind, Mask, Message, is_subset }
 import ./ring { Links, Ring, no_ring, nothing }
 import ./seats { Seat, Seats, seat_count }
@@ -139,8 +140,6 @@ pub spec fn Waiters.agrees_with(self, sleepers: Sleepers) -> Bool {
       }
     }
 }
-
-pub const no_mailbox = -1
 
 // Whether a change has left alone the sleepers of every mailbox but one.
 pub spec fn Waiters.keeps_sleepers(self, before: Waiters<Payload>, except: Int) -> Bool {
