@@ -137,8 +137,7 @@ pub inline fn Kernel.send_reporting(
 
   // Most messages are either the only version of their value, or follow one that's just like them.
   bucket = @store.bucket_of(inbox.lanes, message)
-  newest = @store.newest_in(bucket)
-  if message.key is none or newest == nothing {
+  if not @store.may_have_version(inbox.lanes, bucket, message) {
     if inbox.room.fits(message.priority) {
       inbox.room.accept(message.priority)
       _ = @store.add(edit inbox.lanes, message, bucket)
@@ -148,10 +147,10 @@ pub inline fn Kernel.send_reporting(
     task = wait.task() else return :full
     slot = @store.add(edit inbox.lanes, message, bucket)
     return @block_sender(mailbox, slot, task, wait.timeout())
-  } else if @store.entries[newest].is_overwritten_by(message) {
+  } else if @store.find_twin(inbox.lanes, bucket, message) is some(newest) {
     inbox.room.overwrite()
     on_replaced(@store.entries[newest].message())
-    @store.overwrite(newest, message.payload)
+    @store.overwrite(newest, message)
     return :replaced
   }
 
@@ -174,7 +173,9 @@ fn Kernel.replace_or_block(
 
   // Versions are found from the least urgent up, so one of the same priority is the last.
   var same_place: u32? = none, has_replaced = false
-  while same_place is none and @store.find_replaceable(bucket, message, _ => true) is some(slot) {
+  while same_place is none
+      and @store.find_replaceable(@inboxes[mailbox].lanes, bucket, message, only_queued: false)
+        is some(slot) {
     older = @store.entries[slot]
     if older.status is :blocked(sender) {
       @waiters.wake_sender(sender, :superseded)
@@ -185,7 +186,7 @@ fn Kernel.replace_or_block(
     }
 
     if older.priority == message.priority {
-      @store.overwrite(slot, message.payload)
+      @store.overwrite(slot, message)
       same_place = slot
     } else if older.status is :blocked(sender) {
       @withdraw(mailbox, sender)
@@ -221,7 +222,8 @@ fn Kernel.block_sender(
 // A message always fits in the room of one that it replaces, since that one is no more urgent.
 fn Kernel.can_accept(self, mailbox: Mailbox, message: Message<Payload>, bucket: u32) -> Bool {
   @inboxes[mailbox].room.fits(message.priority)
-    or @store.find_replaceable(bucket, message, older => older.is_queued()) is not none
+    or @store.find_replaceable(@inboxes[mailbox].lanes, bucket, message, only_queued: true)
+      is not none
 }
 
 // Gives free room to blocked senders. If the most urgent one doesn't fit, then none does.

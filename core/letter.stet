@@ -24,6 +24,18 @@ pub inline spec fn Letter.matches(self, mailbox: u32, mask: Mask) -> Bool {
   @mailbox == mailbox and has_bit32(mask.bits, @message.kind)
 }
 
+// Whether it's marked replaceable, and is a value for the same thing as a message to this mailbox.
+pub inline spec fn Letter.is_version_of(self, mailbox: Int, message: Message<Payload>) -> Bool {
+  @mailbox == mailbox
+    and @message.key is not none
+    and @message.key == message.key
+    and @message.kind == message.kind
+}
+
+pub inline spec fn Letter.is_outdated_by(self, mailbox: Int, newer: Message<Payload>) -> Bool {
+  @is_version_of(mailbox, newer) and @message.priority <= newer.priority
+}
+
 // Whether it's the more urgent, or the older of two equals.
 pub inline spec fn Letter.goes_before(self, other: Letter<Payload>) -> Bool {
   @message.priority > other.message.priority

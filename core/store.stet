@@ -11,6 +11,8 @@
 // Traffic is too mixed for a processor to guess, so most `if`s here choose between two values that
 // are already computed. Those need no branch.
 
+must only panic explicitly
+
 part proofs/store
 
 import ./letter { Letter, is_best_match, no_mailbox }
@@ -44,21 +46,6 @@ pub inline fn Entry.message(self) -> Message<Payload> {
 }
 
 pub fn Entry.is_queued(self) -> Bool { @status is :queued(_) }
-
-spec fn Entry.is_replaceable_by(self, newer: Message<Payload>) -> Bool {
-  @key is not none and @key == newer.key and @kind == newer.kind and @priority <= newer.priority
-}
-
-// Whether this is a queued version of the same value, with the same priority.
-pub inline fn Entry.is_overwritten_by(self, newer: Message<Payload>) -> Bool {
-  claim if result { @is_replaceable_by(newer) }
-
-  @key is some(key)
-    and newer.key == key
-    and @kind == newer.kind
-    and @priority == newer.priority
-    and @is_queued()
-}
 
 // One mailbox's part of the store.
 pub type Lanes {
@@ -103,6 +90,8 @@ pub spec fn Store.is_valid(self) -> Bool {
     and has_serials(@letters, @countdown)
     and @has_entries()
     and @has_free_slots()
+    and @has_buckets()
+    and @has_chains()
     and are_in_lanes(@entries, @letters)
     and are_in_lines(@letters, @blocked_slots, @blocked_links.places)
 }
@@ -111,7 +100,9 @@ pub spec fn Store.is_valid(self) -> Bool {
 pub spec fn Store.agrees_with(self, lanes: Lanes) -> Bool {
   opaque
 
-  lanes.has_fronts(@letters)
+  lanes.mailbox < @buckets.size
+    and @has_salt(lanes)
+    and lanes.has_fronts(@letters)
     and lanes.has_lasts(@letters)
     and lanes.has_lines(@blocked_links.places)
 }
@@ -133,6 +124,14 @@ pub inline spec fn Store.has_changed(
   slot < before.letters.size and identical(@letters, before.letters.with_item_at(slot, to))
 }
 
+// How many mailboxes the hash can tell apart.
+pub spec fn Store.max_mailboxes(self) -> Int { @buckets.size }
+
+// The bucket that has the versions of a message, if it has a key.
+pub spec fn Store.bucket_for(self, mailbox: u32, message: Message<Payload>) -> Int {
+  if message.key is some(key) { hash_of(@hash_shift, mailbox, message.kind, key) } else { 0 }
+}
+
 // The serial that the next letter will have.
 pub spec fn Store.next_serial(self) -> Int { serial_count - 1 - @countdown }
 
@@ -145,7 +144,7 @@ pub fn Store.new(
 ) -> Store<Payload> {
   require mailbox_count <= nothing, slot_count <= nothing, task_count <= nothing
   claim result.is_valid(), result.letters.size == slot_count, result.free.size == slot_count
-  claim result.blocked_slots.size == task_count
+  claim result.blocked_slots.size == task_count, mailbox_count <= result.max_mailboxes()
   claim every slot in 0..slot_count {
     not result.letters[slot].is_held() and result.letters[slot].sender is none
   }
@@ -171,22 +170,28 @@ pub fn Store.new(
 
 pub fn Store.new_lanes(self, mailbox: u32) -> Lanes {
   proved require @is_valid(), every slot in 0..@letters.size { not @letters[slot].is_held() }
+  proved require mailbox < @max_mailboxes()
   claim result.mailbox == mailbox, @agrees_with(result)
 
   proof zero_has_no_bits()
-  Lanes { mailbox: proof_only(mailbox), salt: u64(mailbox) << @hash_shift }
+  Lanes { mailbox: proof_only(mailbox), salt: u64(mailbox) <<% @hash_shift }
+}
+
+// The salt puts one key in a different bucket for each mailbox, so an entry needn't name its own.
+pub inline fn Store.bucket_of(self, lanes: Lanes, message: Message<Payload>) -> u32 {
+  proved require @has_salt(lanes)
+  claim result == @bucket_for(lanes.mailbox, message)
+
+  key = message.key else return 0  // It joins no chain, so any bucket will do.
+  salted(spread(message.kind, key), lanes.salt, @hash_shift)
 }
 
 // Multiplying by 2^64 over the golden ratio spreads runs of keys, such as fader numbers, evenly.
-// The salt puts one key in a different bucket for each mailbox, so an entry needn't name its own.
-pub inline fn Store.bucket_of(self, lanes: Lanes, message: Message<Payload>) -> u32 {
-  key = message.key else return 0  // It joins no chain, so any bucket will do.
-  packed = (u64(message.kind) << 32) | u64(key)
-  u32((packed *% 0x9e37_79b9_7f4a_7c15 +% lanes.salt) >> @hash_shift)
+inline fn spread(kind: Kind, key: u32) -> u64 {
+  ((u64(kind) << 32) | u64(key)) *% 0x9e37_79b9_7f4a_7c15
 }
 
-// Returns the first slot in a bucket's chain, or `nothing`.
-pub inline fn Store.newest_in(self, bucket: u32) -> u32 { @buckets[bucket] }
+inline fn salted(hash: u64, salt: u64, shift: Shift) -> u32 { u32((hash +% salt) >> shift) }
 
 // Puts a message behind its equals, and returns its slot.
 pub inline fn Store.add(
@@ -197,6 +202,7 @@ pub inline fn Store.add(
 ) -> u32 {
   spec letter = Letter { mailbox: old lanes.mailbox, message, serial: (old self).next_serial() }
   proved require @is_valid(), @agrees_with(lanes), @free.size > 0
+  proved require bucket == @bucket_for(lanes.mailbox, message)
   claim @is_valid(), @agrees_with(lanes), @keeps_lanes(old self, lanes.mailbox)
   claim @has_changed(old self, result, letter), not (old @letters)[result].is_held()
   claim every slot in 0..@letters.size {
@@ -241,10 +247,13 @@ pub inline fn Store.add(
   prove has_serials(@letters, @countdown)
   prove @has_entries()
   prove @has_free_slots()
+  prove @has_buckets()
+  prove @has_chains()
   prove are_in_lanes(@entries, @letters)
   prove are_in_lines(@letters, @blocked_slots, @blocked_links.places)
   prove lanes.has_fronts(@letters)
   prove lanes.has_lasts(@letters)
+  proof other_lanes_are_kept(old self, self, slot, lanes.mailbox)
   slot
 }
 
@@ -271,10 +280,12 @@ pub inline fn Store.remove_front(edit self, edit lanes: Lanes, front: Front) {
   @release(slot)
   prove has_serials(@letters, @countdown)
   prove @has_entries()
+  prove @has_buckets()
   prove are_in_lanes(@entries, @letters)
   prove are_in_lines(@letters, @blocked_slots, @blocked_links.places)
   prove lanes.has_fronts(@letters)
   prove lanes.has_lasts(@letters)
+  proof other_lanes_are_kept(old self, self, slot, lanes.mailbox)
 }
 
 // Frees any slot that's in use, and isn't waiting for room.
@@ -296,6 +307,17 @@ pub fn Store.remove(edit self, edit lanes: Lanes, slot: u32) {
   prove ahead < @letters.size,
     share_a_lane(@letters[ahead], @letters[slot]),
     @entries[ahead].behind == slot
+  prove rank_of(@letters[slot]) < rank_of(@letters[ahead])
+  prove every other in 0..@letters.size {
+    if share_a_lane(@letters[other], @letters[slot])
+        and rank_of(@letters[slot]) < rank_of(@letters[other]) {
+      rank_of(@letters[ahead]) <= rank_of(@letters[other])
+    }
+  }
+
+  prove @entries[ahead].priority == @letters[ahead].message.priority
+  prove priority == @letters[slot].message.priority, kind == @letters[slot].message.kind
+
   @entries[ahead].behind = behind
   if behind != nothing { @entries[behind].ahead = ahead }
   if lanes.lasts[priority][kind] == slot {
@@ -304,26 +326,38 @@ pub fn Store.remove(edit self, edit lanes: Lanes, slot: u32) {
     lanes.busy_priorities[kind] = flipped_if(lanes.busy_priorities[kind], priority, was_alone)
   }
 
+  prove lanes.has_lasts(@letters.with_item_at(slot, @letters[slot].gone()))
   @release(slot)
   prove has_serials(@letters, @countdown)
   prove @has_entries()
+  prove @has_buckets()
   prove are_in_lanes(@entries, @letters)
   prove are_in_lines(@letters, @blocked_slots, @blocked_links.places)
   prove lanes.has_fronts(@letters)
   prove lanes.has_lasts(@letters)
+  proof other_lanes_are_kept(old self, self, slot, lanes.mailbox)
 }
 
 // Takes a slot that has left its lane out of its bucket's chain, and frees it.
 inline fn Store.release(edit self, slot: u32) {
-  proved require @has_free_slots(), slot < @letters.size, @letters[slot].is_held()
-  claim @has_free_slots(), @free.size == old @free.size + 1
+  spec letter = (old @letters)[slot]
+  proved require @has_free_slots(), @has_chains(), has_serials(@letters, @countdown)
+  proved require @letters.size <= nothing,
+    slot < @letters.size,
+    letter.is_held(),
+    @entries[slot].key == letter.message.key
+  proved require @entries[slot].status is :queued(bucket)
+    and bucket == bucket_of_letter(@hash_shift, letter)
+    and bucket < @buckets.size
+  claim terminates
+  claim @has_chains(), @has_free_slots(), @free.size == old @free.size + 1
   claim @has_changed(old self, slot, (old @letters)[slot].gone())
   claim differ_only_in_chains(@entries, old @entries, slot)
 
   Entry { key, chained, status, .. } = @entries[slot]
   @letters = proof_only(@letters.with_item_at(slot, @letters[slot].gone()))
   @free = proof_only([slot] + @free)
-  :queued(bucket) = status else panic("a message is unblocked before it's removed")
+  :queued(bucket) = status else never
   @entries[slot].behind = replace(edit @first_free, slot)
 
   // With no key, this leaves the bucket as it was.
@@ -333,24 +367,27 @@ inline fn Store.release(edit self, slot: u32) {
     return
   }
 
-  while @entries[before].chained != slot { before = @entries[before].chained }
+  while @entries[before].chained != slot {
+    invariant before < @letters.size, is_in_chain(@hash_shift, (old @letters)[before], bucket)
+    invariant (old @letters)[before].serial > letter.serial
+    decreases (old @letters)[before].serial
+
+    before = @entries[before].chained
+  }
+
   @entries[before].chained = chained
 }
 
-// Gives a replaceable message a new payload, and leaves it where it is in its lane.
-pub inline fn Store.overwrite(edit self, slot: u32, payload: Payload) {
+// Puts a new version in the place of an old one of the same priority, so only the payload differs.
+pub inline fn Store.overwrite(edit self, slot: u32, newer: Message<Payload>) {
   spec older = (old @letters)[slot]
-  proved require @is_valid(), slot < @letters.size, @letters[slot].is_held()
+  proved require @is_valid(), slot < @letters.size, older.is_held()
+  proved require older.is_version_of(older.mailbox, newer), older.message.priority == newer.priority
   claim @is_valid(), @keeps_lanes(old self, no_mailbox)
-  claim @has_changed(old self, slot, Letter {
-    ..older,
-    message: Message { ..older.message, payload },
-  })
+  claim @has_changed(old self, slot, Letter { ..older, message: newer })
 
-  @entries[slot].payload = payload
-  @letters = proof_only(
-    @letters.with_item_at(slot, Letter { ..older, message: Message { ..older.message, payload } })
-  )
+  @entries[slot].payload = newer.payload
+  @letters = proof_only(@letters.with_item_at(slot, Letter { ..older, message: newer }))
 }
 
 // Marks a message as waiting for room. If it was already, it keeps its turn under the new sender.
@@ -413,6 +450,13 @@ pub inline fn Store.first_blocked(self, lanes: Lanes) -> (Priority, u32)? {
   claim every slot in 0..@letters.size {
     if @letters[slot].mailbox == lanes.mailbox and @letters[slot].sender is not none {
       result is some((priority, _)) and @letters[slot].message.priority <= priority
+    }
+  }
+
+  prove every slot in 0..@letters.size {
+    if @letters[slot].mailbox == lanes.mailbox and @letters[slot].sender is not none {
+      lanes.blocked[@letters[slot].message.priority].first != nothing
+        and has_bit32(lanes.blocked_priorities, @letters[slot].message.priority)
     }
   }
 
@@ -510,24 +554,105 @@ inline fn Lanes.select(self, mask: Mask) -> Front? {
   Front { slot: @fronts[best_kind], kind: Kind(best_kind), priority }
 }
 
-// Returns the slot of the newest message in a bucket that `newer` may replace, among those that
-// pass a test.
+// Whether a slot has the newest letter that a message outdates.
+pub spec fn Store.is_newest_outdated(
+  self,
+  slot: u32,
+  mailbox: u32,
+  newer: Message<Payload>,
+) -> Bool {
+  slot < @letters.size
+    and @letters[slot].is_outdated_by(mailbox, newer)
+    and every other in 0..@letters.size {
+      if other != slot and @letters[other].is_outdated_by(mailbox, newer) {
+        @letters[other].serial < @letters[slot].serial
+      }
+    }
+}
+
+// Says, without a search, whether a mailbox might have a version of a message.
+pub inline fn Store.may_have_version(
+  self,
+  lanes: Lanes,
+  bucket: u32,
+  message: Message<Payload>,
+) -> Bool {
+  proved require @is_valid(), @agrees_with(lanes), bucket == @bucket_for(lanes.mailbox, message)
+  claim result
+    or every slot in 0..@letters.size { not @letters[slot].is_version_of(lanes.mailbox, message) }
+
+  newest = @buckets[bucket]
+  message.key is not none and newest != nothing
+}
+
+// Returns the first slot in a bucket's chain, if that has a queued version of a message with the
+// same priority.
+pub inline fn Store.find_twin(self, lanes: Lanes, bucket: u32, newer: Message<Payload>) -> u32? {
+  proved require @is_valid(), @agrees_with(lanes), bucket == @bucket_for(lanes.mailbox, newer)
+  claim if result is some(slot) {
+    @is_newest_outdated(slot, lanes.mailbox, newer)
+      and @letters[slot].message.priority == newer.priority
+      and @letters[slot].sender is none
+  }
+
+  key = try newer.key
+  slot = @buckets[bucket]
+  if slot == nothing { return none }
+  proof salt_parts_mailboxes(@hash_shift, @letters[slot].mailbox, lanes.mailbox, newer.kind, key)
+  entry = @entries[slot]
+  is_twin = entry.key == key
+    and entry.kind == newer.kind
+    and entry.priority == newer.priority
+    and entry.is_queued()
+  if is_twin { slot } else { none }
+}
+
+// Returns the slot of the newest message that `newer` may replace.
 pub fn Store.find_replaceable(
   self,
+  lanes: Lanes,
   bucket: u32,
   newer: Message<Payload>,
-  passes: fn(Entry<Payload>) -> Bool,
+  only_queued: Bool,
 ) -> u32? {
+  proved require @is_valid(), @agrees_with(lanes), bucket == @bucket_for(lanes.mailbox, newer)
   claim if result is some(slot) {
-    @entries.get(slot) is some(entry) and entry.is_replaceable_by(newer)
+    slot < @letters.size
+      and @letters[slot].is_outdated_by(lanes.mailbox, newer)
+      and if only_queued { @letters[slot].sender is none }
   }
+
+  claim every other in 0..@letters.size {
+    if @letters[other].is_outdated_by(lanes.mailbox, newer)
+        and (@letters[other].sender is none or not only_queued) {
+      result is some(slot) and (other == slot or @letters[other].serial < @letters[slot].serial)
+    }
+  }
+
+  claim terminates
 
   key = try newer.key
   var slot = @buckets[bucket]
   while slot != nothing {
+    invariant slot == nothing
+      or (slot < @letters.size and is_in_chain(@hash_shift, @letters[slot], bucket))
+    invariant every other in 0..@letters.size {
+      if @letters[other].is_outdated_by(lanes.mailbox, newer)
+          and (@letters[other].sender is none or not only_queued) {
+        slot != nothing and @letters[other].serial <= @letters[slot].serial
+      }
+    }
+
+    decreases if slot == nothing { 0 } else { @letters[slot].serial + 1 }
+
+    proof salt_parts_mailboxes(@hash_shift, @letters[slot].mailbox, lanes.mailbox, newer.kind, key)
     entry = @entries[slot]
     is_version = entry.key == key and entry.kind == newer.kind
-    if is_version and entry.priority <= newer.priority and passes(entry) { return slot }
+    if is_version and entry.priority <= newer.priority and (entry.is_queued() or not only_queued) {
+      return slot
+    }
+
+    prove @letters[slot].serial >= 0
     slot = entry.chained
   }
 

@@ -21,7 +21,7 @@ fn Rig.put(edit self, mailbox: u32, kind: Kind, priority: Priority, payload: Int
 }
 
 fn Rig.find(self, mailbox: u32, newer: Message<Int>) -> u32? {
-  @store.find_replaceable(@bucket_of(mailbox, newer), newer, _ => true)
+  @store.find_replaceable(@lanes[mailbox], @bucket_of(mailbox, newer), newer, only_queued: false)
 }
 
 fn Rig.drain(edit self, mailbox: u32, mask: Mask) -> List<Int> {
