@@ -6,14 +6,19 @@
 
 pub module
 
-part core/pool
+must only panic explicitly
 
+part rules, core/pool, core/proofs/pool
+
+import ./core/letter { Letter, no_mailbox }
 import ./core/message
 import ./core/ring { nothing }
-import ./core/room { Room }
+import ./core/room { Books, Room }
 import ./core/store { Front, Lanes, Store }
 import ./core/timer_heap
-import ./core/waiters { Sleepers, Waiters }
+import ./core/waiters { Sleepers, State, TaskView, Waiters, deadline_after }
+
+pub type Total = room.Total
 
 pub type Kind = message.Kind
 pub type Priority = message.Priority
@@ -55,26 +60,68 @@ TooLarge is Shown {
 }
 
 pub type Kernel<Payload: Plain> { inboxes: List<Inbox>, pool: Pool<Payload> }
+  claim @pool.serves(@inboxes)
+
+// A mailbox, as the words in rules.stet see it.
+inline spec fn Kernel.snapshot(self, mailbox: Int) -> Snapshot<Payload> {
+  require 0 <= mailbox < @inboxes.size
+
+  @pool.snapshot(@inboxes[mailbox])
+}
+
+inline spec fn Kernel.time(self) -> Int { @pool.waiters.time() }
+
+// Whatever calls have been made, every mailbox keeps the rules.
+pub proof fn always_keeps_the_rules<Payload: Plain>(kernel: Kernel<Payload>, mailbox: Mailbox) {
+  require mailbox < kernel.inboxes.size
+  claim kernel.snapshot(mailbox).keeps_the_rules()
+}
 
 // Allocates all the memory that the kernel will ever use. `blank` is any payload. It fills the
 // unused slots, and is never delivered.
 pub fn Kernel.new(mailboxes: [Limits], task_count: Size, blank: Payload) -> Kernel<Payload>
     fails TooLarge {
   var slot_count: Int = task_count  // Each task may be blocked with a message.
-  for limits in mailboxes {
+  for at, limits in mailboxes {
+    invariant slot_count == task_count + mailboxes[..at].sum(each => each.capacity)
+    invariant slot_count >= task_count,
+      every earlier in 0..at { mailboxes[earlier].capacity <= slot_count }
+
     slot_count = slot_count.checked_add(limits.capacity) else fail TooLarge {}
   }
 
   if mailboxes.size > nothing or slot_count > nothing { fail TooLarge {} }
-  store = Store.new(mailboxes.size, slot_count, task_count, blank)
-  pool = Pool { store, waiters: Waiters<Payload>.new(task_count) }
-  inboxes = List.filled_by(mailboxes.size, at => pool.new_inbox(Mailbox(at), mailboxes[at]))
+  pool = Pool {
+    store: Store.new(mailboxes.size, slot_count, task_count, blank),
+    waiters: Waiters<Payload>.new(task_count),
+    mailbox_count: proof_only(mailboxes.size),
+  }
+
+  prove pool.is_valid(), pool.is_unused()
+  var inboxes = List<Inbox>()
+  inboxes.reserve_exact(mailboxes.size)
+  for at, limits in mailboxes {
+    invariant inboxes.size == at
+    invariant inboxes.sum(inbox => inbox.room.books().vacancies())
+      == mailboxes[..at].sum(each => each.capacity)
+    invariant every each in 0..at {
+      inboxes[each].mailbox() == each
+        and pool.agrees_with(inboxes[each])
+        and pool.snapshot(inboxes[each]).has_no_room_for_senders()
+    }
+
+    inboxes.push(pool.new_inbox(Mailbox(at), limits))
+  }
+
   Kernel { inboxes, pool }
 }
 
 pub fn Kernel.counts(self, mailbox: Mailbox) -> Counts {
   require mailbox < @mailbox_count()
-  claim result == @inboxes[mailbox].room.counts()
+  spec state = @snapshot(mailbox)
+  claim result.queued == state.letters.count(letter => letter.is_queued_in(mailbox))
+  claim result.routine == routine_count(state.letters, mailbox)
+  claim result.received == state.books.received, result.replaced == state.books.replaced
   claim result.accepted == result.received + result.replaced + result.queued
 
   @inboxes[mailbox].room.counts()
@@ -115,7 +162,10 @@ pub inline fn Kernel.send_reporting(
   require mailbox < @mailbox_count(), @allows(wait)
   claim never allocates
 
-  @pool.send(edit @inboxes[mailbox], mailbox, message, wait, on_replaced)
+  proof is_ready_for_any(@pool, @inboxes, mailbox)
+  sent = @pool.send(edit @inboxes[mailbox], mailbox, message, wait, on_replaced)
+  proof still_serves(@pool, @inboxes, old @pool, old @inboxes, mailbox)
+  sent
 }
 
 // Takes the most urgent message whose kind is in the mask, and the oldest among equals. That may be
@@ -129,7 +179,10 @@ pub inline fn Kernel.receive(
   require mailbox < @mailbox_count(), @allows(wait)
   claim never allocates
 
-  @pool.receive(edit @inboxes[mailbox], mailbox, mask, wait)
+  proof is_ready_for_any(@pool, @inboxes, mailbox)
+  received = @pool.receive(edit @inboxes[mailbox], mailbox, mask, wait)
+  proof still_serves(@pool, @inboxes, old @pool, old @inboxes, mailbox)
+  received
 }
 
 pub fn Kernel.now(self) -> Ticks { @pool.waiters.now() }
@@ -142,14 +195,18 @@ pub fn Kernel.advance_to(edit self, now: Ticks) {
   require now >= @now()
   claim never allocates
   claim @now() == now
-  tested claim if @next_deadline() is some(deadline) { deadline > now }
+  claim terminates
+  claim if @next_deadline() is some(deadline) { deadline > now }
 
   while @pool.waiters.first_due() is some(timer) and timer.deadline <= now {
-    @pool.waiters.set_clock(timer.deadline)
+    invariant @pool.serves(@inboxes), @time() <= now
+    decreases @pool.waiters.view.count(task => task.deadline is not none)
+
+    @set_clock(timer.deadline)
     @abandon_wait(timer.task, :timed_out)
   }
 
-  @pool.waiters.set_clock(now)
+  @set_clock(now)
 }
 
 // Ends a task's wait early, as before killing the task, and returns whether it was waiting. One
@@ -163,13 +220,27 @@ pub fn Kernel.cancel(edit self, task: Task) -> Bool {
   true
 }
 
-fn Kernel.abandon_wait(edit self, task: Task, outcome: Outcome<Payload>) {
-  match @pool.waiters.state_of(task) {
-    :receiving(mailbox, _) =>
-      @pool.waiters.wake_sleeper(edit @inboxes[mailbox].sleepers, task, outcome)
-    :sending(mailbox) => @pool.withdraw(edit @inboxes[mailbox], task, outcome)
-    :running | :woken => never
+fn Kernel.set_clock(edit self, now: Ticks) {
+  proved require now >= @time()
+  proved require every task in 0..@pool.waiters.view.size {
+    if @pool.waiters.view[task].deadline is some(deadline) { deadline >= now }
   }
+
+  claim @time() == now, identical(@pool.waiters.view, old @pool.waiters.view)
+
+  @pool.waiters.set_clock(now)
+  proof serves_idle_change(@pool, old @pool, @inboxes)
+}
+
+fn Kernel.abandon_wait(edit self, task: Task, outcome: Outcome<Payload>) {
+  proved require task < @pool.waiters.view.size,
+    @pool.waiters.view[task].state is :receiving(_, _) | :sending(_)
+  claim @pool.waiters.has_changed(old @pool.waiters, task, woken(outcome))
+
+  :receiving(mailbox, _) | :sending(mailbox) = @pool.waiters.state_of(task) else never
+  proof is_ready_for_any(@pool, @inboxes, mailbox)
+  @pool.abandon_wait(edit @inboxes[mailbox], task, outcome)
+  proof still_serves(@pool, @inboxes, old @pool, old @inboxes, mailbox)
 }
 
 // Reports the task that was woken first, which is then running again. Call it until it returns none
@@ -177,7 +248,9 @@ fn Kernel.abandon_wait(edit self, task: Task, outcome: Outcome<Payload>) {
 pub inline fn Kernel.next_woken(edit self) -> Wakeup<Payload>? {
   claim never allocates
 
-  @pool.waiters.next_woken()
+  wakeup = @pool.waiters.next_woken()
+  proof serves_idle_change(@pool, old @pool, @inboxes)
+  wakeup
 }
 
 // Whether the task that would wait, if any, is running.

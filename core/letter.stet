@@ -15,6 +15,14 @@ pub spec data Letter<Payload: Plain> {
 
 pub inline spec fn Letter.is_held(self) -> Bool { @mailbox != no_mailbox }
 
+pub inline spec fn Letter.is_elsewhere(self, mailbox: u32) -> Bool {
+  @is_held() and @mailbox != mailbox
+}
+
+pub inline spec fn Letter.is_queued_in(self, mailbox: u32) -> Bool {
+  @mailbox == mailbox and @sender is none
+}
+
 // The slot, once this letter has left it.
 pub inline spec fn Letter.gone(self) -> Letter<Payload> {
   Letter { ..self, mailbox: no_mailbox, sender: none }
@@ -34,6 +42,10 @@ pub inline spec fn Letter.is_version_of(self, mailbox: Int, message: Message<Pay
 
 pub inline spec fn Letter.is_outdated_by(self, mailbox: Int, newer: Message<Payload>) -> Bool {
   @is_version_of(mailbox, newer) and @message.priority <= newer.priority
+}
+
+pub inline spec fn Letter.is_twin_of(self, mailbox: Int, newer: Message<Payload>) -> Bool {
+  @is_version_of(mailbox, newer) and @message.priority == newer.priority
 }
 
 // Whether it's the more urgent, or the older of two equals.

@@ -73,17 +73,17 @@ pub fn Seats.new() -> Seats {
   Seats {}
 }
 
+pub spec fn Seats.has_free_seat(self) -> Bool { @taken != 0xff }
+
 pub inline fn Seats.are_full(self) -> Bool {
-  claim if result {
-    every seat in 0..seat_count { @is_taken(seat) }
-  }
+  claim result == not @has_free_seat()
 
   @taken == 0xff
 }
 
 // Takes a free seat for a receiver that wants these kinds.
 pub inline fn Seats.sit(edit self, mask: Mask) -> Seat {
-  require not @are_full()
+  proved require @has_free_seat()
   claim not (old self).is_taken(result)
   claim every each in 0..seat_count {
     @is_taken(each) == (each == result or (old self).is_taken(each))
@@ -171,7 +171,7 @@ inline fn with_youngest(taken: u8, elders: u64, seat: Seat) -> u64 {
 }
 
 pub inline fn Seats.leave(edit self, seat: Seat) {
-  claim not @are_full()
+  claim @has_free_seat()
   claim every each in 0..seat_count {
     @is_taken(each) == (each != seat and (old self).is_taken(each))
   }

@@ -177,21 +177,18 @@ pub fn Store.new_lanes(self, mailbox: u32) -> Lanes {
   Lanes { mailbox: proof_only(mailbox), salt: u64(mailbox) <<% @hash_shift }
 }
 
+// Multiplying by 2^64 over the golden ratio spreads runs of keys, such as fader numbers, evenly.
+const golden_ratio: u64 = 0x9e37_79b9_7f4a_7c15
+
 // The salt puts one key in a different bucket for each mailbox, so an entry needn't name its own.
 pub inline fn Store.bucket_of(self, lanes: Lanes, message: Message<Payload>) -> u32 {
   proved require @has_salt(lanes)
   claim result == @bucket_for(lanes.mailbox, message)
 
   key = message.key else return 0  // It joins no chain, so any bucket will do.
-  salted(spread(message.kind, key), lanes.salt, @hash_shift)
+  packed = (u64(message.kind) << 32) | u64(key)
+  u32((packed *% golden_ratio +% lanes.salt) >> @hash_shift)
 }
-
-// Multiplying by 2^64 over the golden ratio spreads runs of keys, such as fader numbers, evenly.
-inline fn spread(kind: Kind, key: u32) -> u64 {
-  ((u64(kind) << 32) | u64(key)) *% 0x9e37_79b9_7f4a_7c15
-}
-
-inline fn salted(hash: u64, salt: u64, shift: Shift) -> u32 { u32((hash +% salt) >> shift) }
 
 // Puts a message behind its equals, and returns its slot.
 pub inline fn Store.add(

@@ -108,8 +108,12 @@ spec fn hash_of(shift: Shift, mailbox: Int, kind: Kind, key: u32) -> Int {
 
   claim 0 <= result < 1 << (64 - shift)
 
-  Int(salted(spread(kind, key), u64.wrap(mailbox) <<% shift, shift))
+  salted(spread(kind, key), u64.wrap(mailbox) <<% shift, shift)
 }
+
+spec fn spread(kind: Kind, key: u32) -> u64 { ((u64(kind) << 32) | u64(key)) *% golden_ratio }
+
+spec fn salted(hash: u64, salt: u64, shift: Shift) -> Int { Int((hash +% salt) >> shift) }
 
 spec fn Store.has_salt(self, lanes: Lanes) -> Bool {
   lanes.salt == u64(lanes.mailbox) <<% @hash_shift
@@ -292,7 +296,7 @@ proof fn other_lanes_are_kept<Payload: Plain>(
 proof fn lowest_bit_from(bitmap: u32, from: u8) {
   require from < 32
 
-  spec rest = bitmap & (u32.max_value() <<% from)
+  spec rest = bitmap & (u32(0xffff_ffff) <<% from)
   spec lowest = (rest | (u32(1) << 31)).trailing_zeros()
   claim lowest < 32
   claim if rest != 0 { lowest >= from and has_bit32(bitmap, lowest) }
