@@ -195,13 +195,15 @@ pub fn Kernel.advance_to(edit self, now: Ticks) {
   require now >= @now()
   claim never allocates
   claim @now() == now
-  claim terminates
   claim if @next_deadline() is some(deadline) { deadline > now }
 
-  while @pool.waiters.first_due() is some(timer) and timer.deadline <= now {
+  for timed_out in 0..@task_count() {
     invariant @pool.serves(@inboxes), @time() <= now
-    decreases @pool.waiters.view.count(task => task.deadline is not none)
+    invariant timed_out + @pool.waiters.view.count(task => task.deadline is not none)
+      <= (old @pool.waiters.view).size
 
+    timer = @pool.waiters.first_due() else break
+    if timer.deadline > now { break }
     @set_clock(timer.deadline)
     @abandon_wait(timer.task, :timed_out)
   }

@@ -152,16 +152,19 @@ inline fn Pool.drop_less_urgent(
     }
   }
 
-  claim terminates
-
   // Versions are found from the least urgent up, so one of the same priority is the last.
   var has_replaced = false
-  while @store.find_replaceable(inbox.lanes, bucket, message, only_queued: false) is some(slot) {
+  for lowest in 0..message.priority + 1 {
     invariant @follows(inbox, old self, old inbox)
     invariant @snapshot(inbox).has_dropped_versions(before, message, has_replaced)
     invariant bucket == @store.bucket_for(inbox.mailbox(), message)
-    decreases @store.letters.count(letter => letter.is_held())
+    invariant every each in 0..@store.letters.size {
+      if @store.letters[each].is_outdated_by(inbox.mailbox(), message) {
+        @store.letters[each].message.priority >= lowest
+      }
+    }
 
+    slot = @store.find_replaceable(inbox.lanes, bucket, message, only_queued: false) else break
     older = @store.entry_at(slot)
     if older.priority == message.priority { return (slot, has_replaced) }
     if older.status is :blocked(sender) {
@@ -209,13 +212,14 @@ inline fn Pool.receive(
 fn Pool.admit_senders(edit self, edit inbox: Inbox) {
   proved require @is_ready(inbox)
   claim @follows(inbox, old self, old inbox), @snapshot(inbox).has_no_room_for_senders()
-  claim terminates
 
-  while @store.first_blocked(inbox.lanes) is some((priority, sender))
-      and inbox.room.fits(priority) {
+  spec vacancies = inbox.room.books().vacancies()
+  for admitted in 0..inbox.room.vacancies() {
     invariant @follows(inbox, old self, old inbox)
-    decreases inbox.room.books().vacancies()
+    invariant inbox.room.books().vacancies() == vacancies - admitted
 
+    (priority, sender) = @store.first_blocked(inbox.lanes) else return
+    if not inbox.room.fits(priority) { return }
     @admit(edit inbox, sender, priority)
   }
 }

@@ -77,11 +77,13 @@ pub spec fn Ring.is_named(self, name: Int, places: [Place]) -> Bool {
     }
 }
 
-// This falls with each call of `after`, so a loop over a ring ends.
-pub spec fn Ring.turns_from(self, links: Links, item: u32) -> Int {
-  if item >= links.places.size or @first >= links.places.size { return 0 }
-  last = links.table[@first].previous
-  if last >= links.places.size { 0 } else { 1 + links.places[last].turn - links.places[item].turn }
+// How many items are in a ring from one of them on, or 0 for `nothing`. A walk has that many left.
+pub spec fn count_from(places: [Place], item: u32) -> Int {
+  claim 0 <= result <= places.size
+  claim if item < places.size { result > 0 }
+
+  if item >= places.size { return 0 }
+  places.count(place => place.ring == places[item].ring and place.turn >= places[item].turn)
 }
 
 pub fn Ring.new() -> Ring { Ring {} }
@@ -102,10 +104,17 @@ pub fn Ring.after(self, links: Links, item: u32) -> u32 {
     }
   }
 
-  claim 0 <= @turns_from(links, result) < @turns_from(links, item)
+  claim count_from(places, result) < count_from(places, item)
 
   next = links.table[item].next
+  proof if next != @first { fewer_are_left(places, item, next) }
   if next == @first { nothing } else { next }
+}
+
+proof fn fewer_are_left(places: [Place], item: u32, later: u32) {
+  require item < places.size, later < places.size
+  require places[later].ring == places[item].ring, places[later].turn > places[item].turn
+  claim count_from(places, later) < count_from(places, item)
 }
 
 // Adds an item at the back.

@@ -90,6 +90,12 @@ pub fn Room.counts(self) -> Counts {
 
 fn out_of_counts() -> never { panic("a mailbox can only count 2^63 messages in its life") }
 
+pub inline fn Room.vacancies(self) -> Int {
+  claim result == @books().vacancies()
+
+  Int(@allowed[1]) - Int(@held[0]) - Int(@held[1])
+}
+
 pub inline fn Room.fits(self, priority: Priority) -> Bool {
   claim result == @books().has_room_for(priority)
 

@@ -346,7 +346,6 @@ inline fn Store.release(edit self, slot: u32) {
   proved require @entries[slot].status is :queued(bucket)
     and bucket == bucket_of_letter(@hash_shift, letter)
     and bucket < @buckets.size
-  claim terminates
   claim @has_chains(), @has_free_slots(), @free.size == old @free.size + 1
   claim @has_changed(old self, slot, (old @letters)[slot].gone())
   claim differ_only_in_chains(@entries, old @entries, slot)
@@ -364,11 +363,13 @@ inline fn Store.release(edit self, slot: u32) {
     return
   }
 
-  while @entries[before].chained != slot {
+  for passed in 0..@entries.size {
     invariant before < @letters.size, is_in_chain(@hash_shift, (old @letters)[before], bucket)
     invariant (old @letters)[before].serial > letter.serial
-    decreases (old @letters)[before].serial
+    invariant passed + count_as_old(old @letters, before) <= @entries.size
 
+    if @entries[before].chained == slot { break }
+    proof fewer_are_as_old(old @letters, before, @entries[before].chained)
     before = @entries[before].chained
   }
 
@@ -511,8 +512,6 @@ inline fn Lanes.select(self, mask: Mask) -> Front? {
     }
   }
 
-  claim terminates
-
   var rest = @busy_kinds & mask.bits
   spec matching = rest
   prove every kind in 0..32 {
@@ -527,14 +526,17 @@ inline fn Lanes.select(self, mask: Mask) -> Front? {
   var best_kind = rest.trailing_zeros()
   var best_rank = @best_ranks[best_kind]
   rest &= rest - 1
-  loop {
+  for pass in 0..8 {
     invariant @is_best_so_far(matching, rest, best_kind), best_rank == @best_ranks[best_kind]
-    decreases rest
+    invariant every each in 0..32 {
+      if has_bit32(rest, each) { each > 4 * pass }
+    }
 
-    spec at_first = rest
-    for pass in 0..4 {
+    for taken in 0..4 {
       invariant @is_best_so_far(matching, rest, best_kind), best_rank == @best_ranks[best_kind]
-      invariant rest <= at_first, pass == 0 or rest == 0 or rest < at_first
+      invariant every each in 0..32 {
+        if has_bit32(rest, each) { each > 4 * pass + taken }
+      }
 
       proof clears_lowest_bit(rest)
       kind = rest.trailing_zeros()
@@ -626,11 +628,10 @@ pub fn Store.find_replaceable(
     }
   }
 
-  claim terminates
-
   key = try newer.key
   var slot = @buckets[bucket]
-  while slot != nothing {
+  for passed in 0..@entries.size {
+    invariant passed + count_as_old(@letters, slot) <= @entries.size
     invariant slot == nothing
       or (slot < @letters.size and is_in_chain(@hash_shift, @letters[slot], bucket))
     invariant every other in 0..@letters.size {
@@ -640,8 +641,7 @@ pub fn Store.find_replaceable(
       }
     }
 
-    decreases if slot == nothing { 0 } else { @letters[slot].serial + 1 }
-
+    if slot == nothing { break }
     proof salt_parts_mailboxes(@hash_shift, @letters[slot].mailbox, lanes.mailbox, newer.kind, key)
     entry = @entries[slot]
     is_version = entry.key == key and entry.kind == newer.kind
@@ -649,7 +649,7 @@ pub fn Store.find_replaceable(
       return slot
     }
 
-    prove @letters[slot].serial >= 0
+    proof fewer_are_as_old(@letters, slot, entry.chained)
     slot = entry.chained
   }
 

@@ -292,6 +292,24 @@ proof fn other_lanes_are_kept<Payload: Plain>(
   claim after.keeps_lanes(before, mailbox)
 }
 
+// How many letters are as old as one in a slot, or 0 for `nothing`. A walk along a chain has at
+// most that many left.
+spec fn count_as_old<Payload: Plain>(letters: [Letter<Payload>], slot: u32) -> Int {
+  claim 0 <= result <= letters.size
+  claim if slot < letters.size { result > 0 }
+
+  if slot >= letters.size {
+    0
+  } else {
+    letters.count(letter => letter.serial <= letters[slot].serial)
+  }
+}
+
+proof fn fewer_are_as_old<Payload: Plain>(letters: [Letter<Payload>], slot: u32, older: u32) {
+  require slot < letters.size, older >= letters.size or letters[older].serial < letters[slot].serial
+  claim count_as_old(letters, older) < count_as_old(letters, slot)
+}
+
 // The lowest set bit, of those from a position up.
 proof fn lowest_bit_from(bitmap: u32, from: u8) {
   require from < 32
@@ -311,7 +329,11 @@ proof fn clears_lowest_bit(bitmap: u32) {
   claim if bitmap == 0 {
     lowest == 32 and rest == 0
   } else {
-    lowest < 32 and has_bit32(bitmap, lowest) and rest < bitmap
+    lowest < 32 and has_bit32(bitmap, lowest)
+  }
+
+  claim every n in 0..32 {
+    if has_bit32(bitmap, n) { lowest <= n }
   }
 
   claim if bitmap != 0 { rest == bitmap & (bitmap - 1) }
