@@ -10,7 +10,7 @@ must only panic explicitly
 
 part rules, core/pool, core/proofs/pool
 
-import ./core/letter { Letter, no_mailbox }
+import ./core/letter { Letter, is_best_match, no_mailbox }
 import ./core/message
 import ./core/ring { nothing }
 import ./core/room { Books, Room }
@@ -70,6 +70,17 @@ inline spec fn Kernel.snapshot(self, mailbox: Int) -> Snapshot<Payload> {
 }
 
 inline spec fn Kernel.time(self) -> Int { @pool.waiters.time() }
+
+// Whether the clock and every other mailbox are as they were.
+spec fn Kernel.has_touched_only(self, mailbox: Mailbox, before: Kernel<Payload>) -> Bool {
+  @time() == before.time()
+    and are_same_elsewhere(mailbox, @pool.store.letters, before.pool.store.letters)
+    and wait_alike_elsewhere(mailbox, @pool.waiters.view, before.pool.waiters.view)
+    and @inboxes.size == before.inboxes.size
+    and every other in 0..@inboxes.size {
+      other == mailbox or @inboxes[other].room.books() == before.inboxes[other].room.books()
+    }
+}
 
 // Whatever calls have been made, every mailbox keeps the rules.
 pub proof fn always_keeps_the_rules<Payload: Plain>(kernel: Kernel<Payload>, mailbox: Mailbox) {
@@ -178,6 +189,8 @@ pub inline fn Kernel.receive(
 ) -> Received<Payload> {
   require mailbox < @mailbox_count(), @allows(wait)
   claim never allocates
+  claim @snapshot(mailbox).is_after_receive((old self).snapshot(mailbox), mask, wait, result)
+  claim @has_touched_only(mailbox, old self)
 
   proof is_ready_for_any(@pool, @inboxes, mailbox)
   received = @pool.receive(edit @inboxes[mailbox], mailbox, mask, wait)

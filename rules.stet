@@ -26,6 +26,10 @@ spec fn waiting_task(wait: Wait) -> Task? {
   }
 }
 
+spec fn timeout_of(wait: Wait) -> Ticks? {
+  if wait is :up_to(_, ticks) { ticks } else { none }
+}
+
 // A task that begins to wait now.
 inline spec fn Snapshot.waiting(self, state: State, timeout: Ticks?) -> TaskView<Payload> {
   TaskView { state, deadline: deadline_after(@now, timeout) }
@@ -114,13 +118,135 @@ spec fn Snapshot.has_no_room_for_senders(self) -> Bool {
   }
 }
 
+// Each task that's blocked on the mailbox has its message there.
+spec fn Snapshot.has_each_senders_letter(self) -> Bool {
+  every task in 0..@tasks.size {
+    if @tasks[task].is_sending_to(@mailbox) {
+      any slot in 0..@letters.size {
+        @letters[slot].mailbox == @mailbox
+          and @letters[slot].sender is some(sender)
+          and sender == task
+      }
+    }
+  }
+}
+
 // What's true of every mailbox between calls.
 spec fn Snapshot.keeps_the_rules(self) -> Bool {
   @has_true_books()
     and @books.is_within_limits()
+    and @has_each_senders_letter()
     and @has_versions_in_order()
     and @has_nothing_for_sleepers()
     and @has_no_room_for_senders()
+}
+
+// All that a receive does. If anything matches, it takes the most urgent match and the oldest among
+// equals, and loses nothing else.
+spec fn Snapshot.is_after_receive(
+  self,
+  before: Snapshot<Payload>,
+  mask: Mask,
+  wait: Wait,
+  received: Received<Payload>,
+) -> Bool {
+  @has_counted(before, received: Int(received is :message(_)), replaced: 0, accepted: 0)
+    and match received {
+      :message(message) => any slot in 0..before.letters.size {
+        is_best_match(before.letters, slot, @mailbox, mask)
+          and identical(message, before.letters[slot].message)
+          and @has_delivered(before, slot)
+      }
+      :empty =>
+        not before.has_match(mask) and waiting_task(wait) is none and identical(self, before)
+      :blocked => not before.has_match(mask)
+        and identical(@letters, before.letters)
+        and waiting_task(wait) is some(task)
+        and @has_changed_task(
+          before,
+          task,
+          before.waiting(:receiving(@mailbox, mask), timeout_of(wait)),
+        )
+    }
+}
+
+// Whether one letter has gone, its sender knows if it was blocked, and every other is kept.
+spec fn Snapshot.has_delivered(self, before: Snapshot<Payload>, slot: Int) -> Bool {
+  0 <= slot < before.letters.size
+    and @keeps_bystanders(before, none)
+    and not @letters[slot].is_held()
+    and @has_told(before.letters[slot].sender, :sent)
+    and every other in 0..@letters.size { other == slot or @keeps_letter(before, other) }
+}
+
+// Whether a slot and its sender are as they were, or the sender has been given room and told so.
+inline spec fn Snapshot.keeps_letter(self, before: Snapshot<Payload>, slot: Int) -> Bool {
+  require 0 <= slot < @letters.size, slot < before.letters.size
+
+  letter = before.letters[slot]
+  if letter.sender is some(sender) and @letters[slot].sender is none {
+    identical(@letters[slot], Letter { ..letter, sender: none })
+      and letter.mailbox == @mailbox
+      and @has_told(sender, :sent)
+  } else {
+    identical(@letters[slot], letter)
+      and if letter.sender is some(sender) { @keeps_task(before, sender) }
+  }
+}
+
+// Whether nothing has happened to any task, apart from the caller and the mailbox's blocked
+// senders.
+inline spec fn Snapshot.keeps_bystanders(self, before: Snapshot<Payload>, caller: Task?) -> Bool {
+  @letters.size == before.letters.size
+    and @tasks.size == before.tasks.size
+    and every task in 0..@tasks.size {
+      (caller is some(own) and own == task)
+        or before.tasks[task].is_sending_to(@mailbox)
+        or @keeps_task(before, task)
+    }
+}
+
+inline spec fn Snapshot.keeps_task(self, before: Snapshot<Payload>, task: Int) -> Bool {
+  0 <= task < @tasks.size
+    and task < before.tasks.size
+    and identical(@tasks[task], before.tasks[task])
+}
+
+// Whether a sender, if there is one, has been woken with this outcome.
+inline spec fn Snapshot.has_told(self, sender: Task?, outcome: Outcome<Payload>) -> Bool {
+  if sender is some(task) {
+    task < @tasks.size and identical(@tasks[task], woken(outcome))
+  }
+}
+
+// Whether one task has become this, and the rest are as they were.
+inline spec fn Snapshot.has_changed_task(
+  self,
+  before: Snapshot<Payload>,
+  task: Task,
+  to: TaskView<Payload>,
+) -> Bool {
+  task < before.tasks.size and identical(@tasks, before.tasks.with_item_at(task, to))
+}
+
+// Whether the totals have risen by these amounts. `accepted` is for the call's own message, and the
+// total also rises by one for each blocked sender that the call wakes with `:sent`.
+inline spec fn Snapshot.has_counted(
+  self,
+  before: Snapshot<Payload>,
+  received: Int,
+  replaced: Int,
+  accepted: Int,
+) -> Bool {
+  @books.limits == before.books.limits
+    and @books.received == before.books.received + received
+    and @books.replaced == before.books.replaced + replaced
+    and @books.accepted()
+      == before.books.accepted() + accepted + @sent_count() - before.sent_count()
+}
+
+inline spec fn Snapshot.sent_count(self) -> Int {
+  @tasks.count(task => task.state is :woken and task.outcome is some(:sent))
 }
 
 // Whether every other mailbox has the same letters.

@@ -106,6 +106,13 @@ spec fn Snapshot.has_dropped_versions(
     }
 }
 
+// Whether the only changes are that some blocked senders have been given room.
+spec fn Snapshot.has_only_admitted(self, before: Snapshot<Payload>) -> Bool {
+  @keeps_bystanders(before, none)
+    and @has_counted(before, received: 0, replaced: 0, accepted: 0)
+    and every slot in 0..@letters.size { @keeps_letter(before, slot) }
+}
+
 // The free slots that are left once each task that isn't a blocked sender has been kept one.
 spec fn Pool.slots_for_queues(self) -> Int {
   @store.free.size - @waiters.view.count(task => task.state is not :sending(_))
