@@ -157,6 +157,8 @@ pub inline fn Kernel.send(
 ) -> Sent {
   require mailbox < @mailbox_count(), @allows(wait)
   claim never allocates
+  claim @snapshot(mailbox).is_after_send((old self).snapshot(mailbox), message, wait, result)
+  claim @has_touched_only(mailbox, old self)
 
   @send_reporting(mailbox, message, wait, _ => {})
 }
@@ -172,6 +174,8 @@ pub inline fn Kernel.send_reporting(
 ) -> Sent {
   require mailbox < @mailbox_count(), @allows(wait)
   claim never allocates
+  claim @snapshot(mailbox).is_after_send((old self).snapshot(mailbox), message, wait, result)
+  claim @has_touched_only(mailbox, old self)
 
   proof is_ready_for_any(@pool, @inboxes, mailbox)
   sent = @pool.send(edit @inboxes[mailbox], mailbox, message, wait, on_replaced)
@@ -283,6 +287,14 @@ fn Wait.task(self) -> Task? {
     :no_wait | :up_to(_, 0) => none
     :up_to(task, _) | :forever(task) => task
   }
+}
+
+// The task of a call that's known to be willing to wait.
+fn Wait.known_task(self) -> Task {
+  proved require waiting_task(self) is not none
+  claim result == waiting_task(self)
+
+  @task() else never
 }
 
 fn Wait.timeout(self) -> Ticks? {

@@ -141,6 +141,101 @@ spec fn Snapshot.keeps_the_rules(self) -> Bool {
     and @has_no_room_for_senders()
 }
 
+// All that a send does. It only takes away the versions that its message outdates.
+spec fn Snapshot.is_after_send(
+  self,
+  before: Snapshot<Payload>,
+  message: Message<Payload>,
+  wait: Wait,
+  sent: Sent,
+) -> Bool {
+  before.is_answer_to(message, wait, sent)
+    and @has_counted(
+      before,
+      received: Int(sent is :handed_to(_)),
+      replaced: before.replaceable_count(message),
+      accepted: Int(sent is not :blocked | :full),
+    )
+    and match sent {
+      :handed_to(task) => identical(@letters, before.letters)
+        and @has_changed_task(before, task, woken(:received(message)))
+      :queued | :replaced => any slot in 0..@letters.size {
+        @has_placed(before, slot, message, none)
+      }
+      :blocked => waiting_task(wait) is some(task)
+        and task < @tasks.size
+        and identical(@tasks[task], before.waiting(:sending(@mailbox), timeout_of(wait)))
+        and any slot in 0..@letters.size { @has_placed(before, slot, message, task) }
+      :full => identical(self, before)
+    }
+}
+
+// A message goes to a sleeper if it can, or else into the queue, or else it waits if it may.
+spec fn Snapshot.is_answer_to(self, message: Message<Payload>, wait: Wait, sent: Sent) -> Bool {
+  if @has_sleeper_for(message.kind) {
+    sent is :handed_to(task) and task < @tasks.size and @tasks[task].wants(@mailbox, message.kind)
+  } else if @has_queued_version(message) {
+    sent is :replaced
+  } else if @books.has_room_for(message.priority) {
+    sent is :queued
+  } else if waiting_task(wait) is not none {
+    sent is :blocked
+  } else {
+    sent is :full
+  }
+}
+
+inline spec fn Snapshot.replaceable_count(self, message: Message<Payload>) -> Int {
+  @letters.count(letter => letter.is_outdated_by(@mailbox, message) and letter.sender is none)
+}
+
+// Whether a slot now has the message, the letters that it outdates have gone, their senders know if
+// they were blocked, and every other letter is kept.
+spec fn Snapshot.has_placed(
+  self,
+  before: Snapshot<Payload>,
+  slot: Int,
+  message: Message<Payload>,
+  sender: Task?,
+) -> Bool {
+  0 <= slot < @letters.size
+    and @keeps_bystanders(before, sender)
+    and identical(@letters[slot], Letter {
+      mailbox: @mailbox,
+      message,
+      serial: @letters[slot].serial,
+      sender,
+    })
+    and @has_its_turn(before, slot)
+    and every other in 0..@letters.size {
+      older = before.letters[other]
+      if older.is_outdated_by(@mailbox, message) {
+        (other == slot or not @letters[other].is_held()) and @has_told(older.sender, :superseded)
+      } else if other == slot {
+        not older.is_held()
+      } else {
+        @keeps_letter(before, other)
+      }
+    }
+}
+
+// A new letter is as old as a version of its own priority that it replaces, or else is the newest.
+inline spec fn Snapshot.has_its_turn(self, before: Snapshot<Payload>, slot: Int) -> Bool {
+  require 0 <= slot < @letters.size, before.letters.size == @letters.size
+
+  letter = @letters[slot]
+  if before.letters[slot].is_twin_of(@mailbox, letter.message) {
+    letter.serial == before.letters[slot].serial
+  } else {
+    every other in 0..@letters.size {
+      not before.letters[other].is_twin_of(@mailbox, letter.message)
+        and if other != slot and @letters[other].is_held() {
+          @letters[other].serial < letter.serial
+        }
+    }
+  }
+}
+
 // All that a receive does. If anything matches, it takes the most urgent match and the oldest among
 // equals, and loses nothing else.
 spec fn Snapshot.is_after_receive(

@@ -38,6 +38,7 @@ inline fn Pool.send(
   proved require @is_ready(inbox), inbox.mailbox() == mailbox, @allows(wait)
   proved require @snapshot(inbox).has_no_room_for_senders()
   claim @follows(inbox, old self, old inbox), @snapshot(inbox).has_no_room_for_senders()
+  claim @snapshot(inbox).is_after_send((old self).snapshot(old inbox), message, wait, result)
 
   // A receiver only sleeps while nothing matches, so there's no message to overtake or to replace.
   if @waiters.find_sleeper(edit inbox.sleepers, message.kind) is some(task) {
@@ -90,30 +91,53 @@ fn Pool.replace_or_block(
   proved require bucket == @store.bucket_for(mailbox, message),
     not @snapshot(inbox).has_sleeper_for(message.kind)
   claim @follows(inbox, old self, old inbox), @snapshot(inbox).has_no_room_for_senders()
+  claim @snapshot(inbox).is_after_send((old self).snapshot(old inbox), message, wait, result)
 
   if wait.task() is none and not @can_accept(inbox, message, bucket) { return :full }
 
+  spec before = @snapshot(inbox)
   (twin, has_replaced) = @drop_less_urgent(edit inbox, message, bucket, on_replaced)
-  if twin is some(slot) {
+  spec dropped = @snapshot(inbox)
+  var slot: u32 = 0
+  if twin is some(same_place) {
+    slot = same_place
     older = @store.entry_at(slot)
     if older.status is :blocked(sender) {
-      task = wait.task() else never
+      prove not has_replaced, not before.has_queued_version(message)
+      task = wait.known_task()
       @take_over(edit inbox, mailbox, slot, sender, message, task, wait.timeout())
+      prove @snapshot(inbox).has_placed(before, slot, message, task)
+      prove dropped.replaceable_count(message) == 0
       return :blocked
     }
 
     on_replaced(older.message())
     @overwrite(edit inbox, slot, message)
+    proof only_twin_is_replaceable(dropped, slot, message)
+    prove @snapshot(inbox).has_placed(before, slot, message, none)
   } else if inbox.room.fits(message.priority) {
-    _ = @enqueue(edit inbox, message, bucket)
+    slot = @enqueue(edit inbox, message, bucket)
+    prove dropped.replaceable_count(message) == 0
+    prove @snapshot(inbox).has_placed(before, slot, message, none)
     if not has_replaced { return :queued }
   } else {
-    task = wait.task() else never
-    _ = @add_blocked(edit inbox, mailbox, message, bucket, task, wait.timeout())
+    prove not has_replaced, not before.has_queued_version(message)
+    task = wait.known_task()
+    slot = @add_blocked(edit inbox, mailbox, message, bucket, task, wait.timeout())
+    prove dropped.replaceable_count(message) == 0
+    prove @snapshot(inbox).has_placed(before, slot, message, task)
     return :blocked
   }
 
+  spec placed = @snapshot(inbox)
+  prove placed.has_counted(
+    before,
+    received: 0,
+    replaced: before.replaceable_count(message),
+    accepted: 1,
+  )
   @admit_senders(edit inbox)
+  prove @snapshot(inbox).has_placed(before, slot, message, none)
   :replaced
 }
 

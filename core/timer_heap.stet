@@ -173,6 +173,8 @@ fn TimerHeap.sift_up(edit self, from: Size, timer: Timer) {
 }
 
 inline fn TimerHeap.put(edit self, position: Size, timer: Timer) {
+  proved require position < @heap.size <= nothing, timer.task < @positions.size
+
   @heap[position] = timer
   @positions[timer.task] = u32(position)
 }

@@ -271,12 +271,16 @@ pub inline fn Waiters.sleep(
 }
 
 inline fn Waiters.give_seat(edit self, edit sleepers: Sleepers, task: Task, mask: Mask) {
+  proved require task < @tasks.size, sleepers.seats.has_free_seat()
+
   seat = sleepers.seats.sit(mask)
   sleepers.seated[seat] = task
   @tasks[task].seat = seat
 }
 
 inline fn Waiters.mask_of(self, task: Task) -> Mask {
+  proved require task < @tasks.size, @tasks[task].state is :receiving(_, _)
+
   :receiving(_, mask) = @tasks[task].state else never
   mask
 }

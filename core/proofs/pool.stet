@@ -81,19 +81,25 @@ spec fn Snapshot.has_dropped_versions(
   message: Message<Payload>,
   has_replaced: Bool,
 ) -> Bool {
-  @letters.size == before.letters.size
-    and @tasks.size == before.tasks.size
+  @keeps_bystanders(before, none)
+    and @has_counted(
+      before,
+      received: 0,
+      replaced: before.replaceable_count(message) - @replaceable_count(message),
+      accepted: 0,
+    )
+    and @sent_count() == before.sent_count()
     and (every slot in 0..@letters.size {
-      identical(@letters[slot], before.letters[slot])
-        or (before.letters[slot].is_outdated_by(@mailbox, message)
-          and before.letters[slot].message.priority < message.priority
-          and identical(@letters[slot], before.letters[slot].gone())
-          and (has_replaced or before.letters[slot].sender is not none))
-    })
-    and (every task in 0..@tasks.size {
-      identical(@tasks[task], before.tasks[task])
-        or (before.tasks[task].state is :sending(_)
-          and identical(@tasks[task], woken<Payload>(:superseded)))
+      letter = before.letters[slot]
+      if identical(@letters[slot], letter) {
+        if letter.sender is some(sender) { @keeps_task(before, sender) }
+      } else {
+        letter.is_outdated_by(@mailbox, message)
+          and letter.message.priority < message.priority
+          and identical(@letters[slot], letter.gone())
+          and @has_told(letter.sender, :superseded)
+          and (has_replaced or letter.sender is not none)
+      }
     })
     and if has_replaced {
       @books.has_room_for(message.priority) and any slot in 0..@letters.size {
@@ -111,6 +117,26 @@ spec fn Snapshot.has_only_admitted(self, before: Snapshot<Payload>) -> Bool {
   @keeps_bystanders(before, none)
     and @has_counted(before, received: 0, replaced: 0, accepted: 0)
     and every slot in 0..@letters.size { @keeps_letter(before, slot) }
+}
+
+proof fn only_twin_is_replaceable<Payload: Plain>(
+  state: Snapshot<Payload>,
+  slot: u32,
+  message: Message<Payload>,
+) {
+  require slot < state.letters.size,
+    state.letters[slot].is_outdated_by(state.mailbox, message),
+    state.letters[slot].sender is none
+  require every other in 0..state.letters.size {
+    other == slot or not state.letters[other].is_outdated_by(state.mailbox, message)
+  }
+
+  claim state.replaceable_count(message) == 1
+
+  prove Snapshot {
+    ..state,
+    letters: state.letters.with_item_at(slot, state.letters[slot].gone()),
+  }.replaceable_count(message) == 0
 }
 
 // The free slots that are left once each task that isn't a blocked sender has been kept one.
