@@ -71,14 +71,34 @@ inline spec fn Kernel.snapshot(self, mailbox: Int) -> Snapshot<Payload> {
 
 inline spec fn Kernel.time(self) -> Int { @pool.waiters.time() }
 
+inline spec fn Kernel.letters(self) -> [Letter<Payload>] { @pool.store.letters }
+
+inline spec fn Kernel.tasks(self) -> [TaskView<Payload>] { @pool.waiters.view }
+
 // Whether the clock and every other mailbox are as they were.
 spec fn Kernel.has_touched_only(self, mailbox: Mailbox, before: Kernel<Payload>) -> Bool {
   @time() == before.time()
-    and are_same_elsewhere(mailbox, @pool.store.letters, before.pool.store.letters)
-    and wait_alike_elsewhere(mailbox, @pool.waiters.view, before.pool.waiters.view)
+    and are_same_elsewhere(mailbox, @letters(), before.letters())
+    and wait_alike_elsewhere(mailbox, @tasks(), before.tasks())
     and @inboxes.size == before.inboxes.size
     and every other in 0..@inboxes.size {
       other == mailbox or @inboxes[other].room.books() == before.inboxes[other].room.books()
+    }
+}
+
+// Whether no count has changed, and no letter has, except that woken senders have taken theirs
+// back.
+spec fn Kernel.has_only_withdrawn(self, before: Kernel<Payload>) -> Bool {
+  @inboxes.size == before.inboxes.size
+    and (every mailbox in 0..@inboxes.size {
+      @inboxes[mailbox].room.books() == before.inboxes[mailbox].room.books()
+    })
+    and @letters().size == before.letters().size
+    and every slot in 0..@letters().size {
+      letter = before.letters()[slot]
+      is_withdrawn =
+        letter.sender is some(task) and task < @tasks().size and @tasks()[task].state is :woken
+      identical(@letters()[slot], if is_withdrawn { letter.gone() } else { letter })
     }
 }
 
@@ -92,6 +112,18 @@ pub proof fn always_keeps_the_rules<Payload: Plain>(kernel: Kernel<Payload>, mai
 // unused slots, and is never delivered.
 pub fn Kernel.new(mailboxes: [Limits], task_count: Size, blank: Payload) -> Kernel<Payload>
     fails TooLarge {
+  claim fails
+    == (mailboxes.size > nothing or task_count + mailboxes.sum(each => each.capacity) > nothing)
+  claim if succeeds {
+    result.time() == 0
+      and result.tasks().size == task_count
+      and result.pool.is_unused()
+      and result.inboxes.size == mailboxes.size
+      and every at in 0..mailboxes.size {
+        result.snapshot(at).books == Books { limits: mailboxes[at] }
+      }
+  }
+
   var slot_count: Int = task_count  // Each task may be blocked with a message.
   for at, limits in mailboxes {
     invariant slot_count == task_count + mailboxes[..at].sum(each => each.capacity)
@@ -117,6 +149,7 @@ pub fn Kernel.new(mailboxes: [Limits], task_count: Size, blank: Payload) -> Kern
       == mailboxes[..at].sum(each => each.capacity)
     invariant every each in 0..at {
       inboxes[each].mailbox() == each
+        and inboxes[each].room.books() == Books { limits: mailboxes[each] }
         and pool.agrees_with(inboxes[each])
         and pool.snapshot(inboxes[each]).has_no_room_for_senders()
     }
@@ -145,6 +178,8 @@ pub fn Kernel.task_count(self) -> Size { @pool.waiters.task_count() }
 // Whether this is a task that may begin a wait. It isn't from when a call returns `:blocked` until
 // `next_woken` reports it.
 pub fn Kernel.is_running(self, task: Task) -> Bool {
+  claim result == (task < @tasks().size and @tasks()[task].state is :running)
+
   task < @task_count() and @pool.waiters.state_of(task) is :running
 }
 
@@ -159,6 +194,30 @@ pub inline fn Kernel.send(
   claim never allocates
   claim @snapshot(mailbox).is_after_send((old self).snapshot(mailbox), message, wait, result)
   claim @has_touched_only(mailbox, old self)
+
+  // Nothing without a key is lost or changed, in any mailbox.
+  claim @letters().size == (old self).letters().size and every slot in 0..@letters().size {
+    letter = (old self).letters()[slot]
+    if letter.is_held() and letter.message.key is none {
+      @letters()[slot].mailbox == letter.mailbox
+        and identical(@letters()[slot].message, letter.message)
+    }
+  }
+
+  // No older value for the same thing is left to arrive after this one.
+  claim result is :full or every slot in 0..@letters().size {
+    if @letters()[slot].is_version_of(mailbox, message) {
+      result is not :handed_to(_)
+        and (identical(@letters()[slot].message, message)
+          or @letters()[slot].message.priority > message.priority)
+    }
+  }
+
+  // A cue never waits while any of the reserve is unused, whatever else is queued.
+  claim if message.priority >= lowest_cue
+      and cue_count((old self).letters(), mailbox) < @snapshot(mailbox).books.limits.cue_reserve {
+    result is not :blocked | :full
+  }
 
   @send_reporting(mailbox, message, wait, _ => {})
 }
@@ -205,7 +264,17 @@ pub inline fn Kernel.receive(
 pub fn Kernel.now(self) -> Ticks { @pool.waiters.now() }
 
 // When the next wait will time out, so that an idle kernel can set one alarm and stop ticking.
-pub fn Kernel.next_deadline(self) -> Ticks? { @pool.waiters.first_due()?.deadline }
+pub fn Kernel.next_deadline(self) -> Ticks? {
+  claim if result is not none {
+    any task in 0..@tasks().size { @tasks()[task].deadline == result }
+  }
+
+  claim every task in 0..@tasks().size {
+    if @tasks()[task].deadline is some(deadline) { result is some(first) and first <= deadline }
+  }
+
+  @pool.waiters.first_due()?.deadline
+}
 
 // Moves the clock forward, and times out the waits whose deadlines it reaches, earliest first.
 pub fn Kernel.advance_to(edit self, now: Ticks) {
@@ -214,10 +283,27 @@ pub fn Kernel.advance_to(edit self, now: Ticks) {
   claim @now() == now
   claim if @next_deadline() is some(deadline) { deadline > now }
 
+  // Just the waits that are due time out.
+  claim @tasks().size == (old self).tasks().size and every task in 0..@tasks().size {
+    before = (old self).tasks()[task]
+    is_due = before.deadline is some(deadline) and deadline <= now
+    identical(@tasks()[task], if is_due { woken<Payload>(:timed_out) } else { before })
+  }
+
+  claim @has_only_withdrawn(old self)
+
   for timed_out in 0..@task_count() {
-    invariant @pool.serves(@inboxes), @time() <= now
-    invariant timed_out + @pool.waiters.view.count(task => task.deadline is not none)
-      <= (old @pool.waiters.view).size
+    invariant @pool.serves(@inboxes), @time() <= now, @has_only_withdrawn(old self)
+    invariant @tasks().size == (old self).tasks().size and every task in 0..@tasks().size {
+      before = (old self).tasks()[task]
+      identical(@tasks()[task], before)
+        or (before.deadline is some(deadline)
+          and deadline <= now
+          and identical(@tasks()[task], woken<Payload>(:timed_out)))
+    }
+
+    invariant timed_out + @tasks().count(task => task.deadline is not none)
+      <= (old self).tasks().size
 
     timer = @pool.waiters.first_due() else break
     if timer.deadline > now { break }
@@ -233,6 +319,14 @@ pub fn Kernel.advance_to(edit self, now: Ticks) {
 pub fn Kernel.cancel(edit self, task: Task) -> Bool {
   require task < @task_count()
   claim never allocates
+  claim result == ((old self).tasks()[task].state is :receiving(_, _) | :sending(_))
+  claim if result {
+    identical(@tasks(), (old self).tasks().with_item_at(task, woken<Payload>(:canceled)))
+      and @time() == (old self).time()
+      and @has_only_withdrawn(old self)
+  } else {
+    identical(self, old self)
+  }
 
   if @pool.waiters.state_of(task) is :running | :woken { return false }
   @abandon_wait(task, :canceled)
@@ -241,20 +335,20 @@ pub fn Kernel.cancel(edit self, task: Task) -> Bool {
 
 fn Kernel.set_clock(edit self, now: Ticks) {
   proved require now >= @time()
-  proved require every task in 0..@pool.waiters.view.size {
-    if @pool.waiters.view[task].deadline is some(deadline) { deadline >= now }
+  proved require every task in 0..@tasks().size {
+    if @tasks()[task].deadline is some(deadline) { deadline >= now }
   }
 
-  claim @time() == now, identical(@pool.waiters.view, old @pool.waiters.view)
+  claim @time() == now, identical(@tasks(), (old self).tasks())
 
   @pool.waiters.set_clock(now)
   proof serves_idle_change(@pool, old @pool, @inboxes)
 }
 
 fn Kernel.abandon_wait(edit self, task: Task, outcome: Outcome<Payload>) {
-  proved require task < @pool.waiters.view.size,
-    @pool.waiters.view[task].state is :receiving(_, _) | :sending(_)
+  proved require task < @tasks().size, @tasks()[task].state is :receiving(_, _) | :sending(_)
   claim @pool.waiters.has_changed(old @pool.waiters, task, woken(outcome))
+  claim @has_only_withdrawn(old self)
 
   :receiving(mailbox, _) | :sending(mailbox) = @pool.waiters.state_of(task) else never
   proof is_ready_for_any(@pool, @inboxes, mailbox)
@@ -266,6 +360,15 @@ fn Kernel.abandon_wait(edit self, task: Task, outcome: Outcome<Payload>) {
 // after each call that edits the kernel.
 pub inline fn Kernel.next_woken(edit self) -> Wakeup<Payload>? {
   claim never allocates
+  claim identical(@inboxes, old @inboxes), identical(@letters(), (old self).letters())
+
+  // A woken task is reported with the outcome that it was given, and only once.
+  claim if result is some(wakeup) {
+    @pool.waiters.has_reported(old @pool.waiters, wakeup)
+  } else {
+    identical(self, old self)
+      and every task in 0..@tasks().size { @tasks()[task].state is not :woken }
+  }
 
   wakeup = @pool.waiters.next_woken()
   proof serves_idle_change(@pool, old @pool, @inboxes)

@@ -260,6 +260,11 @@ fn Pool.abandon_wait(edit self, edit inbox: Inbox, task: Task, outcome: Outcome<
     and mailbox == inbox.mailbox()
   claim @follows(inbox, old self, old inbox), @snapshot(inbox).has_no_room_for_senders()
   claim @waiters.has_changed(old @waiters, task, woken(outcome))
+  claim inbox.room.books() == (old inbox).room.books()
+  claim every slot in 0..@store.letters.size {
+    letter = (old @store.letters)[slot]
+    identical(@store.letters[slot], if letter.sender == task { letter.gone() } else { letter })
+  }
 
   if @waiters.state_of(task) is :sending(_) {
     @withdraw(edit inbox, task, outcome)
