@@ -70,6 +70,10 @@ const prefetch_distance = 12
 
 const no_step = Step { task: 0, action: 0, at: 0 }
 
+// What one send replaces waits here for the report, since the package's own code mustn't allocate
+// during a send. A value has at most one version of each priority.
+type Replaced { steps: [Step; 32] = [no_step; 32], count: Size = 0 }
+
 // The kernel carries the step that sent each message, and the payloads stay in the script.
 type Run<Payload: Plain> {
   tasks: [List<Action<Payload>>],
@@ -77,9 +81,7 @@ type Run<Payload: Plain> {
   steps: List<Step>,  // Where each task has got to.
   ready: Deque<Task> = Deque(),
   pauses: Pauses,
-  // What one send replaces waits here for the report, since nothing may allocate during a send. A
-  // value has at most one version of each priority.
-  replaced: [Step; 32] = [no_step; 32],
+  replaced: Replaced = Replaced {},
   report: Report<Payload>,
 }
 
@@ -159,15 +161,16 @@ inline fn Run.send(
 ) -> Bool {
   if mailbox >= @kernel.mailbox_count() { fail Problem.unknown_mailbox(step) }
   message = Message { kind: newer.kind, priority: newer.priority, payload: step, key: newer.key }
-  var replaced_count: Size = 0
   sent = @kernel.send_reporting(mailbox, message, patience.of(step.task), older => {
-    @replaced[replaced_count] = older.payload
-    replaced_count += 1
+    @replaced.steps[@replaced.count] = older.payload
+    @replaced.count += 1
   })
 
-  for at in 0..replaced_count {
-    older = message_of(@tasks, @replaced[at]).1
-    @report.replacements.push(Replacement { mailbox, older, newer, by: step })
+  if sent is :replaced {
+    for at in 0..replace(edit @replaced.count, 0) {
+      older = message_of(@tasks, @replaced.steps[at]).1
+      @report.replacements.push(Replacement { mailbox, older, newer, by: step })
+    }
   }
 
   if sent is :full { @report.refused.push(step) }
