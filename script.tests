@@ -83,3 +83,39 @@ test "one send can replace a version of every priority" {
   report = run([Limits { capacity: 32 }], [actions])
   expect report.replacements.map(each => each.older.payload) == List.filled_by(32, n => 31 - n)
 }
+
+// The runner's own indexes aren't proved, so this gives it the extremes of every type.
+test "any script gives a report that adds up, or says which step is wrong" (
+  tasks: List<List<Action<u8>>>,
+) {
+  limits = [Limits { capacity: 2, cue_reserve: 1 }, Limits { capacity: 0 }]
+  report = run(limits, tasks) catch Problem(problem) {
+    match problem {
+      :unknown_mailbox(step) => expect tasks[step.task][step.action] is :send(mailbox, _, _)
+          | :receive(mailbox, _, _)
+        and mailbox >= 2
+      :past_last_tick(step) =>
+        expect tasks[step.task][step.action] is :pause(ticks) and ticks > Int.max_value() - step.at
+    }
+
+    return
+  }
+
+  expect report.counts.sum(counts => counts.received) == report.deliveries.size
+  expect report.counts.sum(counts => counts.replaced) == report.replacements.size
+}
+
+test "a wait and a pause may both end on the clock's last tick" {
+  last = Int.max_value()
+  report = run(one_place, [
+    [
+      Action<Int>.receive(0, Mask.all(), :up_to(last)),
+      :receive(0, Mask.all(), :up_to(last)),
+    ].list(),
+    [Action<Int>.pause(last), :pause(0), :send(0, note(1), :no_wait)].list(),
+  ])
+
+  expect report.waits.map(wait => (wait.ticks, wait.ending))
+    == [(last, Ending.timed_out), (0, :received)]
+  expect report.ended_at == last and report.stuck == []
+}

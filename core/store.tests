@@ -112,3 +112,12 @@ test "one key never shares a bucket between mailboxes, however few the slots" (k
   for mailbox in 1..32 { expect rig.find(u32(mailbox), update_of(key)) is none }
   expect rig.find(0, update_of(key)) == slot
 }
+
+test "the last messages of a kernel's life still come in order" {
+  var rig = Rig(1, 3)
+  rig.store.countdown = 3
+  rig.put(0, kind: 5, priority: 0, payload: 1)
+  rig.put(0, kind: 4, priority: 31, payload: 2)
+  rig.put(0, kind: 3, priority: 0, payload: 3)
+  expect rig.drain(0, Mask.all()) == [2, 1, 3]
+}
