@@ -3,6 +3,8 @@
 //
 // No call here waits or switches tasks. One that returns `:blocked` tells your scheduler to suspend
 // the task, and `next_woken` tells it when to resume the task, and with what.
+//
+// The words that the claims use are defined in rules.stet.
 
 pub module
 
@@ -18,14 +20,13 @@ import ./core/store { Front, Lanes, Store }
 import ./core/timer_heap
 import ./core/waiters { Sleepers, State, TaskView, Waiters, deadline_after }
 
-pub type Total = room.Total
-
 pub type Kind = message.Kind
 pub type Priority = message.Priority
 pub type Message<Payload: Plain> = message.Message<Payload>
 pub type Mask = message.Mask
 pub type Limits = room.Limits
 pub type Counts = room.Counts
+pub type Total = room.Total
 pub type Ticks = timer_heap.Ticks
 pub type Task = waiters.Task
 pub type Outcome<Payload: Plain> = waiters.Outcome<Payload>
@@ -61,46 +62,6 @@ TooLarge is Shown {
 
 pub type Kernel<Payload: Plain> { inboxes: List<Inbox>, pool: Pool<Payload> }
   claim @pool.serves(@inboxes)
-
-// A mailbox, as the words in rules.stet see it.
-inline spec fn Kernel.snapshot(self, mailbox: Int) -> Snapshot<Payload> {
-  require 0 <= mailbox < @inboxes.size
-
-  @pool.snapshot(@inboxes[mailbox])
-}
-
-inline spec fn Kernel.time(self) -> Int { @pool.waiters.time() }
-
-inline spec fn Kernel.letters(self) -> [Letter<Payload>] { @pool.store.letters }
-
-inline spec fn Kernel.tasks(self) -> [TaskView<Payload>] { @pool.waiters.view }
-
-// Whether the clock and every other mailbox are as they were.
-spec fn Kernel.has_touched_only(self, mailbox: Mailbox, before: Kernel<Payload>) -> Bool {
-  @time() == before.time()
-    and are_same_elsewhere(mailbox, @letters(), before.letters())
-    and wait_alike_elsewhere(mailbox, @tasks(), before.tasks())
-    and @inboxes.size == before.inboxes.size
-    and every other in 0..@inboxes.size {
-      other == mailbox or @inboxes[other].room.books() == before.inboxes[other].room.books()
-    }
-}
-
-// Whether no count has changed, and no letter has, except that woken senders have taken theirs
-// back.
-spec fn Kernel.has_only_withdrawn(self, before: Kernel<Payload>) -> Bool {
-  @inboxes.size == before.inboxes.size
-    and (every mailbox in 0..@inboxes.size {
-      @inboxes[mailbox].room.books() == before.inboxes[mailbox].room.books()
-    })
-    and @letters().size == before.letters().size
-    and every slot in 0..@letters().size {
-      letter = before.letters()[slot]
-      is_withdrawn =
-        letter.sender is some(task) and task < @tasks().size and @tasks()[task].state is :woken
-      identical(@letters()[slot], if is_withdrawn { letter.gone() } else { letter })
-    }
-}
 
 // Whatever calls have been made, every mailbox keeps the rules.
 pub proof fn always_keeps_the_rules<Payload: Plain>(kernel: Kernel<Payload>, mailbox: Mailbox) {
@@ -173,7 +134,11 @@ pub fn Kernel.counts(self, mailbox: Mailbox) -> Counts {
 
 pub fn Kernel.mailbox_count(self) -> Size { @inboxes.size }
 
-pub fn Kernel.task_count(self) -> Size { @pool.waiters.task_count() }
+pub fn Kernel.task_count(self) -> Size {
+  claim result == @tasks().size
+
+  @pool.waiters.task_count()
+}
 
 // Whether this is a task that may begin a wait. It isn't from when a call returns `:blocked` until
 // `next_woken` reports it.
@@ -261,7 +226,11 @@ pub inline fn Kernel.receive(
   received
 }
 
-pub fn Kernel.now(self) -> Ticks { @pool.waiters.now() }
+pub fn Kernel.now(self) -> Ticks {
+  claim result == @time()
+
+  @pool.waiters.now()
+}
 
 // When the next wait will time out, so that an idle kernel can set one alarm and stop ticking.
 pub fn Kernel.next_deadline(self) -> Ticks? {
@@ -292,6 +261,7 @@ pub fn Kernel.advance_to(edit self, now: Ticks) {
 
   claim @has_only_withdrawn(old self)
 
+  // Each task times out once at most.
   for timed_out in 0..@task_count() {
     invariant @pool.serves(@inboxes), @time() <= now, @has_only_withdrawn(old self)
     invariant @tasks().size == (old self).tasks().size and every task in 0..@tasks().size {
@@ -345,6 +315,7 @@ fn Kernel.set_clock(edit self, now: Ticks) {
   proof serves_idle_change(@pool, old @pool, @inboxes)
 }
 
+// Ends a task's wait, with nothing sent or received.
 fn Kernel.abandon_wait(edit self, task: Task, outcome: Outcome<Payload>) {
   proved require task < @tasks().size, @tasks()[task].state is :receiving(_, _) | :sending(_)
   claim @pool.waiters.has_changed(old @pool.waiters, task, woken(outcome))
@@ -377,6 +348,8 @@ pub inline fn Kernel.next_woken(edit self) -> Wakeup<Payload>? {
 
 // Whether the task that would wait, if any, is running.
 pub inline fn Kernel.allows(self, wait: Wait) -> Bool {
+  claim result == @pool.allows(wait)
+
   // Whether the task is running comes first, since it's the easier to guess.
   match wait {
     :no_wait => true

@@ -1,5 +1,8 @@
 // The kernel's rules, in the words that its claims use. Nothing here runs, or knows how the kernel
 // finds a message or a task.
+//
+// These call only spec functions. An importer's release uses the claims to show that the kernel's
+// guards hold, and it can't use one that calls ordinary code, which might not return.
 
 part of mailboxes
 
@@ -12,6 +15,18 @@ spec data Snapshot<Payload: Plain> {
   tasks: List<TaskView<Payload>>,
   now: Int,
 }
+
+inline spec fn Kernel.snapshot(self, mailbox: Int) -> Snapshot<Payload> {
+  require 0 <= mailbox < @inboxes.size
+
+  @pool.snapshot(@inboxes[mailbox])
+}
+
+inline spec fn Kernel.time(self) -> Int { @pool.waiters.time() }
+
+inline spec fn Kernel.letters(self) -> [Letter<Payload>] { @pool.store.letters }
+
+inline spec fn Kernel.tasks(self) -> [TaskView<Payload>] { @pool.waiters.view }
 
 inline spec fn woken<Payload: Plain>(outcome: Outcome<Payload>) -> TaskView<Payload> {
   TaskView { state: :woken, outcome }
@@ -368,4 +383,31 @@ spec fn wait_alike_elsewhere<Payload: Plain>(
       identical(after[task], before[task])
     }
   }
+}
+
+// Whether the clock and every other mailbox are as they were.
+spec fn Kernel.has_touched_only(self, mailbox: Mailbox, before: Kernel<Payload>) -> Bool {
+  @time() == before.time()
+    and are_same_elsewhere(mailbox, @letters(), before.letters())
+    and wait_alike_elsewhere(mailbox, @tasks(), before.tasks())
+    and @inboxes.size == before.inboxes.size
+    and every other in 0..@inboxes.size {
+      other == mailbox or @inboxes[other].room.books() == before.inboxes[other].room.books()
+    }
+}
+
+// Whether no count has changed, and no letter has, except that woken senders have taken theirs
+// back.
+spec fn Kernel.has_only_withdrawn(self, before: Kernel<Payload>) -> Bool {
+  @inboxes.size == before.inboxes.size
+    and (every mailbox in 0..@inboxes.size {
+      @inboxes[mailbox].room.books() == before.inboxes[mailbox].room.books()
+    })
+    and @letters().size == before.letters().size
+    and every slot in 0..@letters().size {
+      letter = before.letters()[slot]
+      is_withdrawn =
+        letter.sender is some(task) and task < @tasks().size and @tasks()[task].state is :woken
+      identical(@letters()[slot], if is_withdrawn { letter.gone() } else { letter })
+    }
 }
