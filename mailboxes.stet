@@ -88,8 +88,6 @@ pub fn Kernel.new(mailboxes: [Limits], task_count: Size, blank: Payload) -> Kern
   var slot_count: Int = task_count  // Each task may be blocked with a message.
   for at, limits in mailboxes {
     invariant slot_count == task_count + mailboxes[..at].sum(each => each.capacity)
-    invariant slot_count >= task_count,
-      every earlier in 0..at { mailboxes[earlier].capacity <= slot_count }
 
     slot_count = slot_count.checked_add(limits.capacity) else fail TooLarge {}
   }
@@ -101,7 +99,6 @@ pub fn Kernel.new(mailboxes: [Limits], task_count: Size, blank: Payload) -> Kern
     mailbox_count: proof_only(mailboxes.size),
   }
 
-  prove pool.is_valid(), pool.is_unused()
   var inboxes = List<Inbox>()
   inboxes.reserve_exact(mailboxes.size)
   for at, limits in mailboxes {
@@ -201,7 +198,6 @@ pub inline fn Kernel.send_reporting(
   claim @snapshot(mailbox).is_after_send((old self).snapshot(mailbox), message, wait, result)
   claim @has_touched_only(mailbox, old self)
 
-  proof is_ready_for_any(@pool, @inboxes, mailbox)
   sent = @pool.send(edit @inboxes[mailbox], mailbox, message, wait, on_replaced)
   proof still_serves(@pool, @inboxes, old @pool, old @inboxes, mailbox)
   sent
@@ -220,7 +216,6 @@ pub inline fn Kernel.receive(
   claim @snapshot(mailbox).is_after_receive((old self).snapshot(mailbox), mask, wait, result)
   claim @has_touched_only(mailbox, old self)
 
-  proof is_ready_for_any(@pool, @inboxes, mailbox)
   received = @pool.receive(edit @inboxes[mailbox], mailbox, mask, wait)
   proof still_serves(@pool, @inboxes, old @pool, old @inboxes, mailbox)
   received
@@ -322,7 +317,6 @@ fn Kernel.abandon_wait(edit self, task: Task, outcome: Outcome<Payload>) {
   claim @has_only_withdrawn(old self)
 
   :receiving(mailbox, _) | :sending(mailbox) = @pool.waiters.state_of(task) else never
-  proof is_ready_for_any(@pool, @inboxes, mailbox)
   @pool.abandon_wait(edit @inboxes[mailbox], task, outcome)
   proof still_serves(@pool, @inboxes, old @pool, old @inboxes, mailbox)
 }

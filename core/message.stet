@@ -33,11 +33,7 @@ pub fn Mask.of(kinds: [Kind]) -> Mask {
   claim every kind: Kind { result.has(kind) == kinds.has(kind) }
 
   var bits: u32 = 0
-  for at, kind in kinds {
-    invariant every each: Kind { has_bit32(bits, each) == kinds[..at].has(each) }
-
-    bits |= bit(kind)
-  }
+  for kind in kinds { bits |= bit(kind) }
 
   Mask { bits }
 }

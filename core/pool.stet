@@ -243,7 +243,6 @@ fn Pool.admit_senders(edit self, edit inbox: Inbox) {
   for admitted in 0..inbox.room.vacancies() {
     invariant @follows(inbox, old self, old inbox)
     invariant inbox.room.books().vacancies() == vacancies - admitted
-    invariant @snapshot(inbox).has_only_admitted((old self).snapshot(old inbox))
 
     (priority, sender) = @store.first_blocked(inbox.lanes) else return
     if not inbox.room.fits(priority) { return }

@@ -107,14 +107,7 @@ pub fn Ring.after(self, links: Links, item: u32) -> u32 {
   claim count_from(places, result) < count_from(places, item)
 
   next = links.table[item].next
-  proof if next != @first { fewer_are_left(places, item, next) }
   if next == @first { nothing } else { next }
-}
-
-proof fn fewer_are_left(places: [Place], item: u32, later: u32) {
-  require item < places.size, later < places.size
-  require places[later].ring == places[item].ring, places[later].turn > places[item].turn
-  claim count_from(places, later) < count_from(places, item)
 }
 
 // Adds an item at the back.

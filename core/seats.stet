@@ -108,9 +108,6 @@ pub inline fn Seats.sit(edit self, mask: Mask) -> Seat {
   }
 
   @taken |= u8(1) << seat
-  prove every each in 0..8 {
-    has_bit(@taken, each) == (each == seat or has_bit(old @taken, each))
-  }
 
   @elders = with_youngest(@taken, @elders, seat)
   @masks = proof_only(with_mask(@masks, seat, mask))
@@ -190,11 +187,7 @@ pub inline fn Seats.first_wanting(self, kind: Kind) -> Seat? {
 
   candidates = @wanting[kind] & @taken
   if candidates == 0 { return none }
-  prove every each in 0..8 {
-    has_bit(candidates, each) == (@is_taken(each) and @wants(each, kind))
-  }
 
-  prove any each in 0..8 { has_bit(candidates, each) } by bits
   prove is_eldest(@elders, candidates, eldest_below(@taken, @elders, candidates, seat_count))
   Seat(eldest_of(candidates, @elders))
 }

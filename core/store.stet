@@ -331,7 +331,6 @@ pub fn Store.remove(edit self, edit lanes: Lanes, slot: u32) {
   prove are_in_lanes(@entries, @letters)
   prove are_in_lines(@letters, @blocked_slots, @blocked_links.places)
   prove lanes.has_fronts(@letters)
-  prove lanes.has_lasts(@letters)
   proof other_lanes_are_kept(old self, self, slot, lanes.mailbox)
 }
 
@@ -458,7 +457,6 @@ pub inline fn Store.first_blocked(self, lanes: Lanes) -> (Priority, u32)? {
     }
   }
 
-  proof zero_has_no_bits()
   if lanes.blocked_priorities == 0 { return none }
   priority = most_urgent(lanes.blocked_priorities)
   (priority, lanes.blocked[priority].first)
@@ -518,7 +516,6 @@ inline fn Lanes.select(self, mask: Mask) -> Front? {
     has_bit32(matching, kind) == (has_bit32(mask.bits, kind) and has_bit32(@busy_kinds, kind))
   }
 
-  proof zero_has_no_bits()
   if rest == 0 { return none }
 
   // Taking several kinds on each pass lets most searches end after the first.
@@ -528,9 +525,6 @@ inline fn Lanes.select(self, mask: Mask) -> Front? {
   rest &= rest - 1
   for pass in 0..8 {
     invariant @is_best_so_far(matching, rest, best_kind), best_rank == @best_ranks[best_kind]
-    invariant every each in 0..32 {
-      if has_bit32(rest, each) { each > 4 * pass }
-    }
 
     for taken in 0..4 {
       invariant @is_best_so_far(matching, rest, best_kind), best_rank == @best_ranks[best_kind]

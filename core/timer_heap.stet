@@ -72,6 +72,7 @@ spec fn TimerHeap.is_above_children(self, gap: Int, timer: Timer) -> Bool {
   }
 }
 
+// Each timer is no earlier than its parent, and so on up to the root.
 proof fn root_is_earliest(timers: TimerHeap, at: Int) {
   require timers.is_valid(), 0 <= at < timers.count, timers.count <= timers.heap.size
   claim timers.heap[0].deadline <= timers.heap[at].deadline
@@ -103,6 +104,7 @@ pub fn TimerHeap.first(self) -> Timer? {
     if @deadlines[task] is some(deadline) { result is some(timer) and timer.deadline <= deadline }
   }
 
+  // The heap only orders parents and children, so this takes an induction.
   prove every at in 0..@count { @heap[0].deadline <= @heap[at].deadline } by {
     root_is_earliest(self, at)
   }
@@ -140,7 +142,6 @@ pub fn TimerHeap.stop(edit self, task: u32) {
   var gap = Int(position)
   spec last = @heap[@count]
   while 2 * gap + 1 < @count {
-    invariant 0 <= gap < @count < @heap.size, @heap[@count] == last
     invariant @is_valid_around(gap, last.task)
 
     var child = 2 * gap + 1

@@ -132,11 +132,6 @@ proof fn only_twin_is_replaceable<Payload: Plain>(
   }
 
   claim state.replaceable_count(message) == 1
-
-  prove Snapshot {
-    ..state,
-    letters: state.letters.with_item_at(slot, state.letters[slot].gone()),
-  }.replaceable_count(message) == 0
 }
 
 // The free slots that are left once each task that isn't a blocked sender has been kept one.
@@ -204,15 +199,6 @@ spec fn Pool.serves(self, inboxes: [Inbox]) -> Bool {
     }
 }
 
-proof fn is_ready_for_any<Payload: Plain>(pool: Pool<Payload>, inboxes: [Inbox], at: Int) {
-  require pool.serves(inboxes), 0 <= at < inboxes.size
-  claim pool.is_ready(inboxes[at]),
-    inboxes[at].mailbox() == at,
-    pool.snapshot(inboxes[at]).has_no_room_for_senders()
-
-  prove every inbox in inboxes { inbox.room.books().vacancies() >= 0 }
-}
-
 proof fn still_serves<Payload: Plain>(
   pool: Pool<Payload>,
   inboxes: [Inbox],
@@ -254,7 +240,6 @@ proof fn serves_idle_change<Payload: Plain>(
 
   claim pool.serves(inboxes)
 
-  prove pool.is_valid()
   prove every at in 0..inboxes.size { pool.agrees_with(inboxes[at]) }
 }
 

@@ -129,7 +129,7 @@ proof fn salt_parts_mailboxes(shift: Shift, a: Int, b: Int, kind: Kind, key: u32
 
 proof fn salts_differ(hash: u64, a: u64, b: u64, shift: Shift) {
   require a < 1 << (64 - shift), b < 1 << (64 - shift), a != b
-  claim salted(hash, a <<% shift, shift) != salted(hash, b <<% shift, shift) by { cases shift }
+  claim salted(hash, a <<% shift, shift) != salted(hash, b <<% shift, shift)
 }
 
 inline spec fn bucket_of_letter<Payload: Plain>(shift: Shift, letter: Letter<Payload>) -> Int {
