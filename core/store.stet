@@ -246,7 +246,18 @@ pub inline fn Store.add(
   prove @has_free_slots()
   prove @has_buckets()
   prove @has_chains()
-  prove are_in_lanes(@entries, @letters)
+
+  // Finding the neighbors and linking to them are proved apart, which keeps the search short.
+  prove is_next_ahead(old @letters, letter, if as_urgent == 0 { nothing } else { ahead })
+  prove is_next_behind(old @letters, letter, behind)
+  proof links_between(
+    @entries,
+    old @entries,
+    old @letters,
+    slot,
+    letter,
+    if as_urgent == 0 { nothing } else { ahead },
+  )
   prove are_in_lines(@letters, @blocked_slots, @blocked_links.places)
   prove lanes.has_fronts(@letters)
   prove lanes.has_lasts(@letters)

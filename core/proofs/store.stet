@@ -103,6 +103,75 @@ spec fn are_in_lanes<Payload: Plain>(
     }
 }
 
+// Whether a slot has the letter that a new one would follow in its lane, or is `nothing` if none.
+spec fn is_next_ahead<Payload: Plain>(
+  letters: [Letter<Payload>],
+  letter: Letter<Payload>,
+  slot: u32,
+) -> Bool {
+  (slot == nothing
+      or (slot < letters.size
+        and share_a_lane(letters[slot], letter)
+        and rank_of(letters[slot]) > rank_of(letter)))
+    and every other in 0..letters.size {
+      if share_a_lane(letters[other], letter) and rank_of(letters[other]) >= rank_of(letter) {
+        slot < letters.size and rank_of(letters[slot]) <= rank_of(letters[other])
+      }
+    }
+}
+
+// The same, for the letter that would follow the new one.
+spec fn is_next_behind<Payload: Plain>(
+  letters: [Letter<Payload>],
+  letter: Letter<Payload>,
+  slot: u32,
+) -> Bool {
+  (slot == nothing
+      or (slot < letters.size
+        and share_a_lane(letters[slot], letter)
+        and rank_of(letters[slot]) < rank_of(letter)))
+    and every other in 0..letters.size {
+      if share_a_lane(letters[other], letter) and rank_of(letters[other]) <= rank_of(letter) {
+        slot < letters.size and rank_of(letters[slot]) >= rank_of(letters[other])
+      }
+    }
+}
+
+// Linking a new letter in between its neighbors keeps the lanes in order.
+proof fn links_between<Payload: Plain>(
+  after: [Entry<Payload>],
+  before: [Entry<Payload>],
+  letters: [Letter<Payload>],
+  slot: u32,
+  letter: Letter<Payload>,
+  ahead: u32,
+) {
+  require are_in_lanes(before, letters),
+    before.size == letters.size,
+    after.size == letters.size,
+    letters.size <= nothing
+  require slot < letters.size, not letters[slot].is_held(), letter.is_held()
+  require every a in 0..letters.size, b in 0..letters.size {
+    if letters[a].is_held()
+        and share_a_lane(letters[a], letters[b])
+        and rank_of(letters[a]) == rank_of(letters[b]) {
+      a == b
+    }
+  }
+
+  require is_next_ahead(letters, letter, ahead), is_next_behind(letters, letter, after[slot].behind)
+  require ahead == nothing or after[slot].ahead == ahead
+  require every other in 0..letters.size {
+    if other != slot {
+      after[other].behind == (if other == ahead { slot } else { before[other].behind })
+        and after[other].ahead
+          == (if other == after[slot].behind { slot } else { before[other].ahead })
+    }
+  }
+
+  claim are_in_lanes(after, letters.with_item_at(slot, letter))
+}
+
 spec fn hash_of(shift: Shift, mailbox: Int, kind: Kind, key: u32) -> Int {
   opaque
 
