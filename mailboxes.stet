@@ -9,6 +9,7 @@
 pub module
 
 must only panic explicitly
+must terminate
 
 part rules, core/pool, core/proofs/pool
 
