@@ -20,6 +20,7 @@
    queued.
 5. No task sleeps while there's a message or room for it, or after its timeout.
 6. Once a kernel is made, it needs no more memory.
+7. Every call on a kernel ends, and only panics for a caller's mistake or at a limit of its life.
 
 ## Other rules
 - Cues count against the reserve first, so routine traffic may fill every place outside it that cues
@@ -40,4 +41,5 @@
 - In a script, a task goes on to its next action however the last one ended, and only waits and
   pauses take time. A run fails if it reaches an unknown mailbox, or a pause past the last tick.
 - A kernel's capacities and tasks add up to less than 2^32. In its life it can queue 2^59 messages,
-  which would take over a century, and then it panics.
+  which would take over a century, and then it panics. It also panics after 2^63 timeouts of 1,024
+  ticks or more, and when a mailbox's totals outgrow an Int.

@@ -119,27 +119,55 @@ payload and about 40 bytes, and a task another payload and 100 bytes. `send` and
 inlined, so if your code has to be small, call each from one function of your own.
 
 ## What's proved and what's tested
-**Proved**
-- A mailbox's counts add up: accepted equals received plus replaced plus queued. It's computed that
-  way, and what's proved is that counting an arrival adds one to it, and that counting a queued
-  message as received or replaced leaves it alone.
-- By those counts, there's room for a cue whenever a place is free, and always while fewer cues are
-  queued than the reserve. There's room for routine traffic exactly when a free place is left over
-  after the unused part of the reserve.
-- The searches for a message to replace only find one that has a key, with the new message's kind
-  and key, and that's no more urgent. That it's in the same mailbox is only tested.
+**Proved,** for any series of calls on a `Kernel`. rules.stet defines the claims' words. They're
+about the messages really held, which the links, bitmaps, hash table and counts are proved to agree
+with.
+- `receive` returns the most urgent message of the kinds in its mask, and the oldest among equals.
+  It takes that one away and no other, and it only comes back with nothing if nothing matches.
+  `Mask.of` has just the kinds that it's given.
+- `send` hands its message to a sleeper that wants it if there is one, and otherwise queues it if it
+  replaces a queued message or has room. Only otherwise does it block, or return `:full` and change
+  nothing.
+- A send only overwrites messages in its own mailbox that have a key, with the new one's kind and
+  key, and that are no more urgent. It takes away all of those, so no older value is left in the
+  mailbox to arrive after the new one. The same goes for `send_reporting`.
+- Routine messages never fill more than the capacity less the reserve, and a cue never waits while
+  fewer cues are queued than the reserve.
+- `queued` is the number of messages really queued. `received` goes up by one for each message
+  that's returned or handed over, `replaced` for each queued one that's overwritten, and `accepted`
+  for each send that succeeds, at once or by waking with `:sent`. Accepted equals received plus
+  replaced plus queued. A blocked sender's message only goes when its sender is told why.
+- No task sleeps while there's a message for it, and no sender is blocked while there's room for it.
+- `advance_to` times out just the waits that are due, and leaves no deadline at or before the new
+  time. `next_deadline` is the earliest, and `cancel` ends just its task's wait.
+- `next_woken` reports each woken task once, with the outcome that it was given, and only returns
+  none when no task is woken.
+- No index, sum or conversion in the kernel can fail, and it always has a slot for a message. Each
+  of its loops ends, and no loop's limit ever cuts its work short.
 
-The proofs of generic code are for the payloads that this package uses, such as Int. The compiler
-also checks that `send`, `receive`, `advance_to`, `cancel` and `next_woken` never allocate.
+The compiler also checks that `send`, `send_reporting`, `receive`, `advance_to`, `cancel` and
+`next_woken` never allocate. That leaves out whatever your own `on_replaced` does.
 
-**Checked on every call.** A message is only counted as queued if there's room for its class, and
-it's only handed to a task that's receiving and whose mask has its kind. Indexes and counters keep
-their run-time checks.
+**Where the proofs stop.** They're for the payloads and closures that this package uses, such as
+Int. Your program's build proves again, for your own, that the kernel's guards can't fail. So `stet
+check` says that it leaves some guards to `stet prove`, and a first `stet add` or release can take a
+minute.
 
-**Only tested.** That the counts match the messages really held, building and reading a mask, that a
-receiver gets the most urgent and oldest match, that the searches miss nothing and nothing else is
-overwritten, the order and timing of wakeups, that `advance_to` leaves no wait past its deadline,
-and scripted runs. Random steps and random scripts are compared with plain versions that search
-lists (tests/model.tests and tests/plain_run.tests), and random scripts are searched for lost
-messages, stale fader values, late wakeups and cues that were crowded out (tests/harm.tests).
-test/console.sh checks the answers to the console's whole load.
+**Checked on every call.** The caller's mistakes that are listed above panic. So does a kernel that
+has queued 2^59 messages or started 2^63 long timeouts, and a mailbox whose totals outgrow an Int.
+The kernel has no other panics. Most of its indexes keep their run-time checks, though they're
+proved.
+
+**Only tested.**
+- Which of several matching sleepers gets a message, and which blocked sender gets freed room.
+- The order of wakeups, and the time that each says it waited.
+- That `send_reporting` passes on each message that it replaces.
+- Scripted runs. The runner allocates, and has 21 guards, 2 calls of `panic` and 4 loops that aren't
+  proved safe or finite. Those are the guards and loops that `stet add` counts, and a program that
+  doesn't import `script` has none of them.
+
+Random steps and random scripts are compared with plain versions that search lists
+(tests/model.tests and tests/plain_run.tests), and random scripts are searched for lost messages,
+stale fader values, late wakeups and cues that were crowded out (tests/harm.tests). test/console.sh
+checks the answers to the console's whole load, and test/importer.sh that the first example above
+can be released as a project of its own.
