@@ -74,6 +74,12 @@ test "a pause past the clock's last tick is refused" {
   expect run(one_place, tasks) fails Problem.past_last_tick(Step { action: 1, .. })
 }
 
+test "a problem says which action of which task is wrong" {
+  step = Step { task: 3, action: 5, at: 7 }
+  expect "{Problem.unknown_mailbox(step)}" == "task 3, action 5: there's no such mailbox"
+  expect "{Problem.past_last_tick(step)}" == "task 3, action 5: the clock can't go that far"
+}
+
 test "one send can replace a version of every priority" {
   var actions = List.filled_by(32, n => {
     Action<Int>.send(0, Message { kind: 0, priority: u8(31 - n), payload: n, key: 7 }, :no_wait)

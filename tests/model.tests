@@ -143,7 +143,8 @@ fn Model.wake(edit self, task: Task, outcome: Outcome<Int>) {
 
 fn Model.begin(edit self, wait: Wait) {
   match wait {
-    :up_to(task, ticks) => @waiting.push(Waiting { task, since: @now, deadline: @now + ticks })
+    :up_to(task, ticks) =>
+      @waiting.push(Waiting { task, since: @now, deadline: Ticks.of(i128(@now) + ticks) })
     :forever(task) => @waiting.push(Waiting { task, since: @now, deadline: none })
     :no_wait => panic("it can't wait")
   }

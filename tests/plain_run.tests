@@ -2,12 +2,13 @@
 
 import random
 import ../mailboxes { Kind, Limits, Mailbox, Mask, Message, Priority, Task, Ticks, Wait }
-import ../script { Action, Delivery, Ending, Patience, Replacement, Report, Step, Waited }
+import ../script { Action, Delivery, Ending, Patience, Problem, Replacement, Report, Step, Waited }
 import ./model { Model }
 
 // Every message has a payload of its own, by which `sends` finds its mailbox and its step.
 type PlainRun {
   model: Model,
+  mailbox_count: Size,
   steps: List<Step>,
   ready: List<Task>,
   paused: List<(Ticks, Task)> = [],
@@ -18,7 +19,7 @@ type PlainRun {
 fn plain_run(limits: [Limits], tasks: [List<Action<Int>>]) -> Report<Int> {
   steps = List.filled_by(tasks.size, task => Step { task: Task(task), action: 0, at: 0 })
   ready = steps.map(step => step.task)
-  var run = PlainRun { model: Model(limits), steps, ready }
+  var run = PlainRun { model: Model(limits), mailbox_count: limits.size, steps, ready }
   loop {
     while not run.ready.is_empty() {
       task = run.ready.remove(0)
@@ -46,6 +47,10 @@ fn plain_run(limits: [Limits], tasks: [List<Action<Int>>]) -> Report<Int> {
 fn PlainRun.act(edit self, task: Task, action: Action<Int>) -> Bool {
   @steps[task].at = @model.now
   step = @steps[task]
+  if action is :send(mailbox, _, _) | :receive(mailbox, _, _) and mailbox >= @mailbox_count {
+    fail Problem.unknown_mailbox(step)
+  }
+
   match action {
     :send(mailbox, newer, patience) => {
       @sends[newer.payload] = (mailbox, step)
@@ -66,7 +71,10 @@ fn PlainRun.act(edit self, task: Task, action: Action<Int>) -> Bool {
       :empty => @report.refused.push(step)
       :blocked => {}
     }
-    :pause(ticks) => @paused.push((step.at + ticks, task))
+    :pause(ticks) => {
+      until = Ticks.of(i128(step.at) + ticks) else fail Problem.past_last_tick(step)
+      @paused.push((until, task))
+    }
   }
 
   @collect_wakeups()
@@ -107,14 +115,20 @@ fn wait_of(task: Task, patience: Patience) -> Wait {
 }
 
 // Some of these are too long for the timers' wheel.
-fn draw_ticks(edit rng: random.Rng) -> Ticks { rng.below(4) + [0, 0, 0, 0, 62, 1022][rng.below(6)] }
+const everyday_ticks = [0, 0, 0, 0, 62, 1022]
 
-fn draw_action(edit rng: random.Rng, payload: Int) -> Action<Int> {
-  mailbox = Mailbox(rng.below(2))
+// A few of these add up to more than the clock can count.
+const far_ticks = [0, 0, 0, 1022, 1 << 32, 1 << 61, Int.max_value() - 3]
+
+fn draw_ticks(edit rng: random.Rng, near: [Int]) -> Ticks {
+  rng.below(4) + near[rng.below(near.size)]
+}
+
+fn draw_action(edit rng: random.Rng, mailbox: Mailbox, near: [Int], payload: Int) -> Action<Int> {
   patience: Patience = match rng.below(16) {
     0 => :forever
     1..=3 => :no_wait
-    else => :up_to(draw_ticks(edit rng))
+    else => :up_to(draw_ticks(edit rng, near))
   }
 
   key: u32? = if rng.below(3) == 0 { none } else { u32(rng.below(4)) }
@@ -122,7 +136,7 @@ fn draw_action(edit rng: random.Rng, payload: Int) -> Action<Int> {
   match rng.below(8) {
     0..=2 => :send(mailbox, message, patience)
     3..=5 => :receive(mailbox, Mask { bits: u32(1 + rng.below(7)) }, patience)
-    else => :pause(draw_ticks(edit rng))
+    else => :pause(draw_ticks(edit rng, near))
   }
 }
 
@@ -132,8 +146,31 @@ test "a script's report is the one that a plain run gives" (seed: u64) {
   task_count = 1 + rng.below(100)
   length = 300 / task_count
   tasks = List.filled_by(task_count, task => {
-    List.filled_by(length, at => draw_action(edit rng, task * length + at))
+    List.filled_by(length, at => {
+      mailbox = Mailbox(rng.below(2))
+      draw_action(edit rng, mailbox, everyday_ticks, payload: task * length + at)
+    })
   })
 
   expect script.run(limits, tasks) == plain_run(limits, tasks)
+}
+
+test "with more mailboxes, far times and mistakes, a script ends as a plain run does" (seed: u64) {
+  var rng = random.new(seed)
+  limits = List.filled_by(1 + rng.below(5), _ => {
+    capacity = rng.below(4)
+    Limits { capacity, cue_reserve: rng.below(capacity + 1) }
+  })
+
+  tasks = List.filled_by(1 + rng.below(8), task => List.filled_by(6, at => {
+    mailbox = Mailbox(if rng.below(100) == 0 { limits.size } else { rng.below(limits.size) })
+    draw_action(edit rng, mailbox, far_ticks, payload: task * 6 + at)
+  }))
+
+  expected = plain_run(limits, tasks) catch Problem(problem) {
+    expect script.run(limits, tasks) fails Problem(found) and found == problem
+    return
+  }
+
+  expect script.run(limits, tasks) == expected
 }
