@@ -141,7 +141,8 @@ with.
 - `advance_to` times out just the waits that are due, and leaves no deadline at or before the new
   time. `next_deadline` is the earliest, and `cancel` ends just its task's wait.
 - `next_woken` reports each woken task once, with the outcome that it was given, and only returns
-  none when no task is woken.
+  none when no task is woken. `waited` runs from the call that blocked until the wait ended, which
+  for a timeout is its deadline, however far the clock jumps.
 - No index, sum or conversion in the kernel can fail, and it always has a slot for a message. Each
   of its loops ends, and no loop's limit ever cuts its work short.
 
@@ -160,7 +161,7 @@ proved.
 
 **Only tested.**
 - Which of several matching sleepers gets a message, and which blocked sender gets freed room.
-- The order of wakeups, and the time that each says it waited.
+- The order of wakeups.
 - That `send_reporting` passes on each message that it replaces.
 - Scripted runs. The runner allocates, and has 21 guards, 2 calls of `panic` and 4 loops that aren't
   proved safe or finite. Those are the guards and loops that `stet add` counts, and a program that

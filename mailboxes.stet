@@ -248,11 +248,14 @@ pub fn Kernel.advance_to(edit self, now: Ticks) {
   claim @now() == now
   claim if @next_deadline() is some(deadline) { deadline > now }
 
-  // Just the waits that are due time out.
+  // Just the waits that are due time out, and each at its deadline.
   claim @tasks().size == (old self).tasks().size and every task in 0..@tasks().size {
     before = (old self).tasks()[task]
-    is_due = before.deadline is some(deadline) and deadline <= now
-    identical(@tasks()[task], if is_due { woken<Payload>(:timed_out) } else { before })
+    if before.deadline is some(deadline) and deadline <= now {
+      identical(@tasks()[task], before.woken(:timed_out, deadline))
+    } else {
+      identical(@tasks()[task], before)
+    }
   }
 
   claim @has_only_withdrawn(old self)
@@ -265,7 +268,7 @@ pub fn Kernel.advance_to(edit self, now: Ticks) {
       identical(@tasks()[task], before)
         or (before.deadline is some(deadline)
           and deadline <= now
-          and identical(@tasks()[task], woken<Payload>(:timed_out)))
+          and identical(@tasks()[task], before.woken(:timed_out, deadline)))
     }
 
     invariant timed_out + @tasks().count(task => task.deadline is not none)
@@ -287,9 +290,7 @@ pub fn Kernel.cancel(edit self, task: Task) -> Bool {
   claim never allocates
   claim result == ((old self).tasks()[task].state is :receiving(_, _) | :sending(_))
   claim if result {
-    identical(@tasks(), (old self).tasks().with_item_at(task, woken<Payload>(:canceled)))
-      and @time() == (old self).time()
-      and @has_only_withdrawn(old self)
+    @pool.waiters.has_woken(old @pool.waiters, task, :canceled) and @has_only_withdrawn(old self)
   } else {
     identical(self, old self)
   }
@@ -314,7 +315,7 @@ fn Kernel.set_clock(edit self, now: Ticks) {
 // Ends a task's wait, with nothing sent or received.
 fn Kernel.abandon_wait(edit self, task: Task, outcome: Outcome<Payload>) {
   proved require task < @tasks().size, @tasks()[task].state is :receiving(_, _) | :sending(_)
-  claim @pool.waiters.has_changed(old @pool.waiters, task, woken(outcome))
+  claim @pool.waiters.has_woken(old @pool.waiters, task, outcome)
   claim @has_only_withdrawn(old self)
 
   :receiving(mailbox, _) | :sending(mailbox) = @pool.waiters.state_of(task) else never
@@ -328,7 +329,8 @@ pub inline fn Kernel.next_woken(edit self) -> Wakeup<Payload>? {
   claim never allocates
   claim identical(@inboxes, old @inboxes), identical(@letters(), (old self).letters())
 
-  // A woken task is reported with the outcome that it was given, and only once.
+  // A woken task is reported with the outcome that it was given and how long it waited, and only
+  // once.
   claim if result is some(wakeup) {
     @pool.waiters.has_reported(old @pool.waiters, wakeup)
   } else {

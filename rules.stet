@@ -28,10 +28,6 @@ inline spec fn Kernel.letters(self) -> [Letter<Payload>] { @pool.store.letters }
 
 inline spec fn Kernel.tasks(self) -> [TaskView<Payload>] { @pool.waiters.view }
 
-inline spec fn woken<Payload: Plain>(outcome: Outcome<Payload>) -> TaskView<Payload> {
-  TaskView { state: :woken, outcome }
-}
-
 // The task that's willing to wait, if any is.
 spec fn waiting_task(wait: Wait) -> Task? {
   match wait {
@@ -47,7 +43,14 @@ spec fn timeout_of(wait: Wait) -> Ticks? {
 
 // A task that begins to wait now.
 inline spec fn Snapshot.waiting(self, state: State, timeout: Ticks?) -> TaskView<Payload> {
-  TaskView { state, deadline: deadline_after(@now, timeout) }
+  TaskView { state, since: @now, deadline: deadline_after(@now, timeout) }
+}
+
+// A task whose wait ends now.
+inline spec fn Snapshot.woken(self, task: Task, outcome: Outcome<Payload>) -> TaskView<Payload> {
+  require task < @tasks.size
+
+  @tasks[task].woken(outcome, @now)
 }
 
 inline spec fn Snapshot.is_running(self, task: Task) -> Bool {
@@ -173,7 +176,7 @@ spec fn Snapshot.is_after_send(
     )
     and match sent {
       :handed_to(task) => identical(@letters, before.letters)
-        and @has_changed_task(before, task, woken(:received(message)))
+        and @has_changed_task(before, task, before.woken(task, :received(message)))
       :queued | :replaced => any slot in 0..@letters.size {
         @has_placed(before, slot, message, none)
       }
@@ -225,7 +228,8 @@ spec fn Snapshot.has_placed(
     and every other in 0..@letters.size {
       older = before.letters[other]
       if older.is_outdated_by(@mailbox, message) {
-        (other == slot or not @letters[other].is_held()) and @has_told(older.sender, :superseded)
+        (other == slot or not @letters[other].is_held())
+          and @has_told(before, older.sender, :superseded)
       } else if other == slot {
         not older.is_held()
       } else {
@@ -285,7 +289,7 @@ spec fn Snapshot.has_delivered(self, before: Snapshot<Payload>, slot: Int) -> Bo
   0 <= slot < before.letters.size
     and @keeps_bystanders(before, none)
     and not @letters[slot].is_held()
-    and @has_told(before.letters[slot].sender, :sent)
+    and @has_told(before, before.letters[slot].sender, :sent)
     and every other in 0..@letters.size { other == slot or @keeps_letter(before, other) }
 }
 
@@ -297,7 +301,7 @@ inline spec fn Snapshot.keeps_letter(self, before: Snapshot<Payload>, slot: Int)
   if letter.sender is some(sender) and @letters[slot].sender is none {
     identical(@letters[slot], Letter { ..letter, sender: none })
       and letter.mailbox == @mailbox
-      and @has_told(sender, :sent)
+      and @has_told(before, sender, :sent)
   } else {
     identical(@letters[slot], letter)
       and if letter.sender is some(sender) { @keeps_task(before, sender) }
@@ -323,9 +327,16 @@ inline spec fn Snapshot.keeps_task(self, before: Snapshot<Payload>, task: Int) -
 }
 
 // Whether a sender, if there is one, has been woken with this outcome.
-inline spec fn Snapshot.has_told(self, sender: Task?, outcome: Outcome<Payload>) -> Bool {
+inline spec fn Snapshot.has_told(
+  self,
+  before: Snapshot<Payload>,
+  sender: Task?,
+  outcome: Outcome<Payload>,
+) -> Bool {
   if sender is some(task) {
-    task < @tasks.size and identical(@tasks[task], woken(outcome))
+    task < @tasks.size
+      and task < before.tasks.size
+      and identical(@tasks[task], before.woken(task, outcome))
   }
 }
 

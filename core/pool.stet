@@ -258,7 +258,7 @@ fn Pool.abandon_wait(edit self, edit inbox: Inbox, task: Task, outcome: Outcome<
   proved require @waiters.view[task].state is :receiving(mailbox, _) | :sending(mailbox)
     and mailbox == inbox.mailbox()
   claim @follows(inbox, old self, old inbox), @snapshot(inbox).has_no_room_for_senders()
-  claim @waiters.has_changed(old @waiters, task, woken(outcome))
+  claim @waiters.has_woken(old @waiters, task, outcome)
   claim inbox.room.books() == (old inbox).room.books()
   claim every slot in 0..@store.letters.size {
     letter = (old @store.letters)[slot]
@@ -283,7 +283,7 @@ inline fn Pool.hand_over(edit self, edit inbox: Inbox, task: Task, message: Mess
   claim @follows(inbox, old self, old inbox)
   claim inbox.room.books() == Books { ..before.books, received: before.books.received + 1 }
   claim identical(@store.letters, before.letters)
-  claim identical(@waiters.view, before.tasks.with_item_at(task, woken(:received(message))))
+  claim @waiters.has_woken(old @waiters, task, :received(message))
 
   inbox.room.hand_over()
   @waiters.wake_sleeper(edit inbox.sleepers, task, :received(message))
@@ -398,7 +398,7 @@ fn Pool.take_over(
   claim identical(
     @waiters.view,
     before.tasks
-      .with_item_at(sender, woken<Payload>(:superseded))
+      .with_item_at(sender, before.woken(sender, :superseded))
       .with_item_at(task, before.waiting(:sending(mailbox), timeout)),
   )
 
@@ -453,7 +453,7 @@ inline fn Pool.admit(edit self, edit inbox: Inbox, sender: Task, priority: Prior
   claim @follows(inbox, old self, old inbox)
   claim inbox.room.books() == before.books.with_queued(priority, 1)
   claim @store.has_changed(old @store, slot, Letter { ..before.letters[slot], sender: none })
-  claim @waiters.has_changed(old @waiters, sender, woken<Payload>(:sent))
+  claim @waiters.has_woken(old @waiters, sender, :sent)
 
   inbox.room.accept(priority)
   _ = @store.unblock(edit inbox.lanes, sender)
@@ -468,7 +468,7 @@ fn Pool.withdraw(edit self, edit inbox: Inbox, sender: Task, outcome: Outcome<Pa
   proved require @is_ready(inbox), @store.has_sender(before.mailbox, sender)
   claim @follows(inbox, old self, old inbox)
   claim @store.has_changed(old @store, slot, before.letters[slot].gone())
-  claim @waiters.has_changed(old @waiters, sender, woken(outcome))
+  claim @waiters.has_woken(old @waiters, sender, outcome)
 
   freed = @store.unblock(edit inbox.lanes, sender)
   @store.remove(edit inbox.lanes, freed)

@@ -81,7 +81,8 @@ spec fn Snapshot.has_dropped_versions(
   message: Message<Payload>,
   has_replaced: Bool,
 ) -> Bool {
-  @keeps_bystanders(before, none)
+  @now == before.now
+    and @keeps_bystanders(before, none)
     and @has_counted(
       before,
       received: 0,
@@ -97,7 +98,7 @@ spec fn Snapshot.has_dropped_versions(
         letter.is_outdated_by(@mailbox, message)
           and letter.message.priority < message.priority
           and identical(@letters[slot], letter.gone())
-          and @has_told(letter.sender, :superseded)
+          and @has_told(before, letter.sender, :superseded)
           and (has_replaced or letter.sender is not none)
       }
     })
@@ -114,7 +115,8 @@ spec fn Snapshot.has_dropped_versions(
 
 // Whether the only changes are that some blocked senders have been given room.
 spec fn Snapshot.has_only_admitted(self, before: Snapshot<Payload>) -> Bool {
-  @keeps_bystanders(before, none)
+  @now == before.now
+    and @keeps_bystanders(before, none)
     and @has_counted(before, received: 0, replaced: 0, accepted: 0)
     and every slot in 0..@letters.size { @keeps_letter(before, slot) }
 }
