@@ -138,6 +138,7 @@ with.
   for each send that succeeds, at once or by waking with `:sent`. Accepted equals received plus
   replaced plus queued. A blocked sender's message only goes when its sender is told why.
 - No task sleeps while there's a message for it, and no sender is blocked while there's room for it.
+  Freed room goes to the most urgent blocked sender, and the oldest among equals.
 - `advance_to` times out just the waits that are due, and leaves no deadline at or before the new
   time. `next_deadline` is the earliest, and `cancel` ends just its task's wait.
 - `next_woken` reports each woken task once, with the outcome that it was given, and only returns
@@ -160,7 +161,7 @@ The kernel has no other panics. Most of its indexes keep their run-time checks, 
 proved.
 
 **Only tested.**
-- Which of several matching sleepers gets a message, and which blocked sender gets freed room.
+- Which of several matching sleepers gets a message.
 - The order of wakeups.
 - That `send_reporting` passes on each message that it replaces.
 - Scripted runs. The runner allocates, and has 21 guards, 2 calls of `panic` and 4 loops that aren't

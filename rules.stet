@@ -293,7 +293,8 @@ spec fn Snapshot.has_delivered(self, before: Snapshot<Payload>, slot: Int) -> Bo
     and every other in 0..@letters.size { other == slot or @keeps_letter(before, other) }
 }
 
-// Whether a slot and its sender are as they were, or the sender has been given room and told so.
+// Whether a slot and its sender are as they were, or the sender has been given room in its turn and
+// told so.
 inline spec fn Snapshot.keeps_letter(self, before: Snapshot<Payload>, slot: Int) -> Bool {
   require 0 <= slot < @letters.size, slot < before.letters.size
 
@@ -301,10 +302,20 @@ inline spec fn Snapshot.keeps_letter(self, before: Snapshot<Payload>, slot: Int)
   if letter.sender is some(sender) and @letters[slot].sender is none {
     identical(@letters[slot], Letter { ..letter, sender: none })
       and letter.mailbox == @mailbox
+      and @has_no_blocked_before(letter)
       and @has_told(before, sender, :sent)
   } else {
     identical(@letters[slot], letter)
       and if letter.sender is some(sender) { @keeps_task(before, sender) }
+  }
+}
+
+// Whether every sender that's still blocked has a less urgent message, or an equal that's younger.
+inline spec fn Snapshot.has_no_blocked_before(self, letter: Letter<Payload>) -> Bool {
+  every slot in 0..@letters.size {
+    if @letters[slot].mailbox == @mailbox and @letters[slot].sender is not none {
+      letter.goes_before(@letters[slot])
+    }
   }
 }
 

@@ -117,6 +117,11 @@ pub inline fn Ring.push(edit self, edit links: Links, item: u32, name: ProofOnly
   claim links.places.size == old links.places.size
   claim links.places == (old links.places).with_item_at(item, links.places[item])
   claim links.places[item].ring == name, @is_named(name, links.places)
+  claim every other in 0..links.places.size {
+    if other != item and links.places[other].ring == name {
+      links.places[other].turn < links.places[item].turn
+    }
+  }
 
   // In an empty ring, the item is linked in behind itself.
   first = if @is_empty() { item } else { @first }

@@ -403,6 +403,10 @@ pub fn Store.block(edit self, edit lanes: Lanes, slot: u32, sender: u32) {
   proved require @is_valid(), @agrees_with(lanes), sender < @blocked_slots.size
   proved require slot < @letters.size, @letters[slot].mailbox == lanes.mailbox
   proved require every other in 0..@letters.size { @letters[other].sender != sender }
+  proved require @letters[slot].sender is not none or every other in 0..@letters.size {
+    if @letters[other].sender is not none { @letters[other].serial < @letters[slot].serial }
+  }
+
   claim @is_valid(), @agrees_with(lanes), @keeps_lanes(old self, lanes.mailbox)
   claim @has_changed(old self, slot, Letter { ..(old @letters)[slot], sender })
   claim @blocked_slots == (old @blocked_slots).with_item_at(sender, slot)
@@ -457,7 +461,9 @@ pub inline fn Store.first_blocked(self, lanes: Lanes) -> (Priority, u32)? {
 
   claim every slot in 0..@letters.size {
     if @letters[slot].mailbox == lanes.mailbox and @letters[slot].sender is not none {
-      result is some((priority, _)) and @letters[slot].message.priority <= priority
+      result is some((_, sender))
+        and (slot == @blocked_slots[sender]
+          or @letters[@blocked_slots[sender]].goes_before(@letters[slot]))
     }
   }
 
