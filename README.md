@@ -125,9 +125,9 @@ with.
 - `receive` returns the most urgent message of the kinds in its mask, and the oldest among equals.
   It takes that one away and no other, and it only comes back with nothing if nothing matches.
   `Mask.of` has just the kinds that it's given.
-- `send` hands its message to a sleeper that wants it if there is one, and otherwise queues it if it
-  replaces a queued message or has room. Only otherwise does it block, or return `:full` and change
-  nothing.
+- `send` hands its message to the sleeper that has slept the most ticks, of those that want it. If
+  there's none, it queues the message if that replaces a queued one or has room. Only otherwise does
+  it block, or return `:full` and change nothing.
 - A send only overwrites messages in its own mailbox that have a key, with the new one's kind and
   key, and that are no more urgent. It takes away all of those, so no older value is left in the
   mailbox to arrive after the new one. The same goes for `send_reporting`.
@@ -161,7 +161,7 @@ The kernel has no other panics. Most of its indexes keep their run-time checks, 
 proved.
 
 **Only tested.**
-- Which of several matching sleepers gets a message.
+- Which sleeper gets a message, of those that fell asleep on the same tick.
 - The order of wakeups.
 - That `send_reporting` passes on each message that it replaces.
 - Scripted runs. The runner allocates, and has 21 guards, 2 calls of `panic` and 4 loops that aren't

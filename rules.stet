@@ -188,10 +188,17 @@ spec fn Snapshot.is_after_send(
     }
 }
 
+// Whether a task wants this kind, and none that does has slept longer.
+spec fn Snapshot.is_longest_sleeper_for(self, task: Task, kind: Kind) -> Bool {
+  task < @tasks.size and @tasks[task].wants(@mailbox, kind) and every other in 0..@tasks.size {
+    if @tasks[other].wants(@mailbox, kind) { @tasks[task].since <= @tasks[other].since }
+  }
+}
+
 // A message goes to a sleeper if it can, or else into the queue, or else it waits if it may.
 spec fn Snapshot.is_answer_to(self, message: Message<Payload>, wait: Wait, sent: Sent) -> Bool {
   if @has_sleeper_for(message.kind) {
-    sent is :handed_to(task) and task < @tasks.size and @tasks[task].wants(@mailbox, message.kind)
+    sent is :handed_to(task) and @is_longest_sleeper_for(task, message.kind)
   } else if @has_queued_version(message) {
     sent is :replaced
   } else if @books.has_room_for(message.priority) {

@@ -45,6 +45,9 @@ pub spec fn Seats.mask_at(self, seat: Int) -> u32 {
   if 0 <= seat < seat_count { @masks[seat] } else { 0 }
 }
 
+// Of two seats that are taken, whether one was taken no later than the other.
+pub spec fn Seats.came_first(self, seat: Int, other: Int) -> Bool { is_elder(@elders, seat, other) }
+
 spec fn Seats.wants(self, seat: Int, kind: Kind) -> Bool { has_bit32(@mask_at(seat), kind) }
 
 spec fn is_elder(elders: u64, elder: Int, seat: Int) -> Bool { has_bit(elders, 8 * seat + elder) }
@@ -73,7 +76,11 @@ pub fn Seats.new() -> Seats {
   Seats {}
 }
 
-pub spec fn Seats.has_free_seat(self) -> Bool { @taken != 0xff }
+pub spec fn Seats.has_free_seat(self) -> Bool {
+  claim result == not every seat in 0..seat_count { @is_taken(seat) }
+
+  @taken != 0xff
+}
 
 pub inline fn Seats.are_full(self) -> Bool {
   claim result == not @has_free_seat()
@@ -91,6 +98,11 @@ pub inline fn Seats.sit(edit self, mask: Mask) -> Seat {
 
   claim every each in 0..seat_count {
     @mask_at(each) == if each == result { mask.bits } else { (old self).mask_at(each) }
+  }
+
+  claim every a in 0..seat_count, b in 0..seat_count {
+    @came_first(a, b)
+      == if b == result { @is_taken(a) } else { a != result and (old self).came_first(a, b) }
   }
 
   seat = Seat((~@taken).trailing_zeros())
@@ -174,6 +186,9 @@ pub inline fn Seats.leave(edit self, seat: Seat) {
   }
 
   claim every each in 0..seat_count { @mask_at(each) == (old self).mask_at(each) }
+  claim every a in 0..seat_count, b in 0..seat_count {
+    @came_first(a, b) == (old self).came_first(a, b)
+  }
 
   @taken &= ~(u8(1) << seat)
 }
@@ -182,13 +197,14 @@ pub inline fn Seats.leave(edit self, seat: Seat) {
 pub inline fn Seats.first_wanting(self, kind: Kind) -> Seat? {
   claim if result is some(seat) { @is_taken(seat) and @wants(seat, kind) }
   claim every seat in 0..seat_count {
-    if @is_taken(seat) and @wants(seat, kind) { result is not none }
+    if @is_taken(seat) and @wants(seat, kind) { result is some(first) and @came_first(first, seat) }
   }
 
   candidates = @wanting[kind] & @taken
   if candidates == 0 { return none }
 
-  prove is_eldest(@elders, candidates, eldest_below(@taken, @elders, candidates, seat_count))
+  spec eldest = eldest_below(@taken, @elders, candidates, seat_count)
+  prove is_eldest(@elders, candidates, eldest), comes_first(@elders, candidates, eldest)
   Seat(eldest_of(candidates, @elders))
 }
 
@@ -196,8 +212,8 @@ pub inline fn Seats.first_wanting(self, kind: Kind) -> Seat? {
 // Subtracting 1 from each byte then finds that one.
 inline fn eldest_of(candidates: u8, elders: u64) -> Int {
   claim every seat in 0..8 {
-    if is_eldest(elders, candidates, seat) {
-      0 <= result < seat_count and has_bit(candidates, result)
+    if is_eldest(elders, candidates, seat) and comes_first(elders, candidates, seat) {
+      result == seat
     }
   } by bits
 
@@ -208,6 +224,13 @@ inline fn eldest_of(candidates: u8, elders: u64) -> Int {
 spec fn is_eldest(elders: u64, candidates: u8, seat: Int) -> Bool {
   has_bit(candidates, seat) and every other in 0..8 {
     if has_bit(candidates, other) { is_elder(elders, other, seat) == (other == seat) }
+  }
+}
+
+// Whether a seat is the elder of every candidate, so that no other can be the eldest.
+spec fn comes_first(elders: u64, candidates: u8, seat: Int) -> Bool {
+  every other in 0..8 {
+    if has_bit(candidates, other) { is_elder(elders, seat, other) }
   }
 }
 

@@ -127,10 +127,35 @@ inline spec fn Waiters.is_unreported(self, at: Int) -> Bool {
   if @read_at <= @write_at { @read_at <= at < @write_at } else { at >= @read_at or at < @write_at }
 }
 
-// Whether these sleepers are just the tasks that are receiving from their mailbox.
+// Whether these sleepers are just the tasks that are receiving from their mailbox, in the order
+// that they came, and nobody stands while a seat is free.
 pub spec fn Waiters.agrees_with(self, sleepers: Sleepers) -> Bool {
   opaque
 
+  @has_sleepers(sleepers)
+    and @has_in_order(sleepers)
+    and (sleepers.standing.first == nothing or not sleepers.seats.has_free_seat())
+}
+
+// Those with seats came before those that stand, and the seats and the line are each in order.
+spec fn Waiters.has_in_order(self, sleepers: Sleepers) -> Bool {
+  @tasks.size == @links.places.size and every task in 0..@tasks.size, other in 0..@tasks.size {
+    if @tasks[task].state is :receiving(mailbox, _)
+        and mailbox == sleepers.mailbox
+        and @tasks[other].state is :receiving(others, _)
+        and others == sleepers.mailbox {
+      is_ahead = if @tasks[other].seat is some(later) {
+        @tasks[task].seat is some(seat) and sleepers.seats.came_first(seat, later)
+      } else {
+        @tasks[task].seat is not none or @links.places[task].turn <= @links.places[other].turn
+      }
+
+      if is_ahead { @tasks[task].since <= @tasks[other].since }
+    }
+  }
+}
+
+spec fn Waiters.has_sleepers(self, sleepers: Sleepers) -> Bool {
   sleepers.standing.is_named(sleepers.mailbox, @links.places)
     and (every seat in 0..seat_count {
       if sleepers.seats.is_taken(seat) {
@@ -358,8 +383,12 @@ pub inline fn Waiters.find_sleeper(self, edit sleepers: Sleepers, kind: Kind) ->
   claim @agrees_with(sleepers), sleepers.mailbox == old sleepers.mailbox
   claim if result is some(task) {
     task < @view.size and @view[task].wants(sleepers.mailbox, kind)
-  } else {
-    every task in 0..@view.size { not @view[task].wants(sleepers.mailbox, kind) }
+  }
+
+  claim every other in 0..@view.size {
+    if @view[other].wants(sleepers.mailbox, kind) {
+      result is some(task) and @view[task].since <= @view[other].since
+    }
   }
 
   if sleepers.seats.first_wanting(kind) is some(seat) { return sleepers.seated[seat] }
@@ -372,9 +401,11 @@ fn Waiters.find_standing(self, edit sleepers: Sleepers, kind: Kind) -> Task? {
   claim @agrees_with(sleepers), sleepers.mailbox == old sleepers.mailbox
   claim if result is some(task) {
     task < @view.size and @view[task].wants(sleepers.mailbox, kind)
-  } else {
-    every task in 0..@view.size {
-      not (@view[task].wants(sleepers.mailbox, kind) and @tasks[task].seat is none)
+  }
+
+  claim every other in 0..@view.size {
+    if @view[other].wants(sleepers.mailbox, kind) and @tasks[other].seat is none {
+      result is some(task) and @view[task].since <= @view[other].since
     }
   }
 
@@ -422,15 +453,23 @@ pub inline fn Waiters.wake_sleeper(
   }
 
   @wake(task, outcome)
-  prove @is_valid(), @agrees_with(sleepers), @keeps_sleepers(old self, sleepers.mailbox)
+  prove @is_valid(),
+    @has_sleepers(sleepers),
+    @has_in_order(sleepers),
+    @keeps_sleepers(old self, sleepers.mailbox)
   if not sleepers.standing.is_empty() and not sleepers.seats.are_full() {
     @seat_first_standing(edit sleepers)
   }
 }
 
+// Fills the one free seat.
 fn Waiters.seat_first_standing(edit self, edit sleepers: Sleepers) {
-  proved require @is_valid(), @agrees_with(sleepers)
+  proved require @is_valid(), @has_sleepers(sleepers), @has_in_order(sleepers)
   proved require sleepers.standing.first != nothing, sleepers.seats.has_free_seat()
+  proved require every a in 0..seat_count, b in 0..seat_count {
+    a == b or sleepers.seats.is_taken(a) or sleepers.seats.is_taken(b)
+  }
+
   claim @is_valid(), @agrees_with(sleepers), sleepers.mailbox == old sleepers.mailbox
   claim @keeps_sleepers(old self, sleepers.mailbox),
     identical(@view, old @view),
