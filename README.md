@@ -131,6 +131,7 @@ with.
 - A send only overwrites messages in its own mailbox that have a key, with the new one's kind and
   key, and that are no more urgent. It takes away all of those, so no older value is left in the
   mailbox to arrive after the new one. The same goes for `send_reporting`.
+- `send_reporting` passes on only queued messages that it replaces, and as many as it replaces.
 - Routine messages never fill more than the capacity less the reserve, and a cue never waits while
   fewer cues are queued than the reserve.
 - `queued` is the number of messages really queued. `received` goes up by one for each message
@@ -163,7 +164,8 @@ proved.
 **Only tested.**
 - Which sleeper gets a message, of those that fell asleep on the same tick.
 - The order of wakeups.
-- That `send_reporting` passes on each message that it replaces.
+- That `send_reporting` passes on each message just once when it replaces several, and that it calls
+  `on_replaced` only through the helper that its claims watch.
 - Scripted runs. The runner allocates, and has 21 guards, 2 calls of `panic` and 4 loops that aren't
   proved safe or finite. Those are the guards and loops that `stet add` counts, and a program that
   doesn't import `script` has none of them.

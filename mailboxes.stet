@@ -199,6 +199,15 @@ pub inline fn Kernel.send_reporting(
   claim @snapshot(mailbox).is_after_send((old self).snapshot(mailbox), message, wait, result)
   claim @has_touched_only(mailbox, old self)
 
+  // Only messages that it replaces are passed on, and as many as it replaces.
+  claim before pass_on<Payload>(older, _) {
+    (old self).snapshot(mailbox).would_replace(older, message)
+  } except [on_replaced]
+
+  claim if succeeds {
+    pass_on.calls.size == (old self).snapshot(mailbox).replaceable_count(message)
+  } except [on_replaced]
+
   sent = @pool.send(edit @inboxes[mailbox], mailbox, message, wait, on_replaced)
   proof still_serves(@pool, @inboxes, old @pool, old @inboxes, mailbox)
   sent

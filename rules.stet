@@ -210,6 +210,15 @@ spec fn Snapshot.is_answer_to(self, message: Message<Payload>, wait: Wait, sent:
   }
 }
 
+// Whether a message is queued, and a newer one outdates it.
+spec fn Snapshot.would_replace(self, older: Message<Payload>, newer: Message<Payload>) -> Bool {
+  any slot in 0..@letters.size {
+    @letters[slot].is_outdated_by(@mailbox, newer)
+      and @letters[slot].sender is none
+      and identical(@letters[slot].message, older)
+  }
+}
+
 inline spec fn Snapshot.replaceable_count(self, message: Message<Payload>) -> Int {
   @letters.count(letter => letter.is_outdated_by(@mailbox, message) and letter.sender is none)
 }

@@ -39,6 +39,13 @@ inline fn Pool.send(
   proved require @snapshot(inbox).has_no_room_for_senders()
   claim @follows(inbox, old self, old inbox), @snapshot(inbox).has_no_room_for_senders()
   claim @snapshot(inbox).is_after_send((old self).snapshot(old inbox), message, wait, result)
+  claim before pass_on<Payload>(older, _) {
+    (old self).snapshot(old inbox).would_replace(older, message)
+  } except [on_replaced]
+
+  claim if succeeds {
+    pass_on.calls.size == inbox.room.books().replaced - (old inbox).room.books().replaced
+  } except [on_replaced]
 
   // A receiver only sleeps while nothing matches, so there's no message to overtake or to replace.
   if @waiters.find_sleeper(edit inbox.sleepers, message.kind) is some(task) {
@@ -58,7 +65,7 @@ inline fn Pool.send(
     _ = @add_blocked(edit inbox, mailbox, message, bucket, task, wait.timeout())
     return :blocked
   } else if @store.find_twin(inbox.lanes, bucket, message) is some(slot) {
-    on_replaced(@store.entry_at(slot).message())
+    pass_on(@store.entry_at(slot).message(), on_replaced)
     @overwrite(edit inbox, slot, message)
     return :replaced
   }
@@ -92,6 +99,13 @@ fn Pool.replace_or_block(
     not @snapshot(inbox).has_sleeper_for(message.kind)
   claim @follows(inbox, old self, old inbox), @snapshot(inbox).has_no_room_for_senders()
   claim @snapshot(inbox).is_after_send((old self).snapshot(old inbox), message, wait, result)
+  claim before pass_on<Payload>(older, _) {
+    (old self).snapshot(old inbox).would_replace(older, message)
+  } except [on_replaced]
+
+  claim if succeeds {
+    pass_on.calls.size == inbox.room.books().replaced - (old inbox).room.books().replaced
+  } except [on_replaced]
 
   if wait.task() is none and not @can_accept(inbox, message, bucket) { return :full }
 
@@ -111,7 +125,7 @@ fn Pool.replace_or_block(
       return :blocked
     }
 
-    on_replaced(older.message())
+    pass_on(older.message(), on_replaced)
     @overwrite(edit inbox, slot, message)
     proof only_twin_is_replaceable(dropped, slot, message)
     prove @snapshot(inbox).has_placed(before, slot, message, none)
@@ -165,6 +179,14 @@ inline fn Pool.drop_less_urgent(
   proved require @is_ready(inbox), bucket == @store.bucket_for(inbox.mailbox(), message)
   claim @follows(inbox, old self, old inbox)
   claim @snapshot(inbox).has_dropped_versions(before, message, result.1)
+  claim before pass_on<Payload>(older, _) {
+    (old self).snapshot(old inbox).would_replace(older, message)
+  } except [on_replaced]
+
+  claim if succeeds {
+    pass_on.calls.size == inbox.room.books().replaced - before.books.replaced
+  } except [on_replaced]
+
   claim bucket == @store.bucket_for(inbox.mailbox(), message)
   claim if result.0 is some(twin) {
     twin < @store.letters.size and @store.letters[twin].is_twin_of(inbox.mailbox(), message)
@@ -182,6 +204,7 @@ inline fn Pool.drop_less_urgent(
     invariant @follows(inbox, old self, old inbox)
     invariant @snapshot(inbox).has_dropped_versions(before, message, has_replaced)
     invariant bucket == @store.bucket_for(inbox.mailbox(), message)
+    invariant pass_on.calls.size == inbox.room.books().replaced - before.books.replaced
     invariant every each in 0..@store.letters.size {
       if @store.letters[each].is_outdated_by(inbox.mailbox(), message) {
         @store.letters[each].message.priority >= lowest
@@ -194,13 +217,18 @@ inline fn Pool.drop_less_urgent(
     if older.status is :blocked(sender) {
       @withdraw(edit inbox, sender, :superseded)
     } else {
-      on_replaced(older.message())
+      pass_on(older.message(), on_replaced)
       @drop_queued(edit inbox, slot, older.priority)
       has_replaced = true
     }
   }
 
   (none, has_replaced)
+}
+
+// Claims can't name a closure's calls, so each call of `on_replaced` goes through here.
+inline fn pass_on<Payload: Plain>(older: Message<Payload>, on_replaced: fn(Message<Payload>)) {
+  on_replaced(older)
 }
 
 inline fn Pool.receive(
