@@ -174,4 +174,5 @@ Random steps and random scripts are compared with plain versions that search lis
 (tests/model.tests and tests/plain_run.tests), and random scripts are searched for lost messages,
 stale fader values, late wakeups and cues that were crowded out (tests/harm.tests). test/console.sh
 checks the answers to the console's whole load, and test/importer.sh that the first example above
-can be released as a project of its own.
+can be released as a project of its own. slow/importer.sh, which is run by hand, does that for a
+program with its own payload and closure, and a script.
