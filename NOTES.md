@@ -1,9 +1,18 @@
 # Notes
 
 ## Open questions
+- **May a value that isn't accepted yet displace a blocked one?** Here it does, and the first sender
+  wakes with `:superseded`, even if it would wait forever. If the newer one then times out or is
+  canceled, neither arrives, and the light keeps its old level unless the second sender tries again.
+  The alternative is to keep both blocked, and drop the older only once the newer is accepted. That
+  loses neither, but a stale level may then arrive first.
+- **Does "fixed storage" rule out a heap?** Here `Kernel.new` allocates once, so the sizes can be
+  chosen at run time, and the package can't go in a `--freestanding` library. The alternative is
+  arrays whose sizes are part of the kernel's type.
 - **How old is a replacement?** The spec says "oldest first among equals" and "overwritten". Here a
-  new value takes the place in line of the one that it overwrites. If it went to the back, a fader
-  that kept moving might never be read.
+  new value takes the place in line of one of the same priority that it overwrites, so it's received
+  before equals that were sent between the two. If it went to the back, a fader that kept moving
+  might never be read.
 - **May an update replace one of another priority?** Here it replaces those that are no more urgent
   than itself. A more urgent one is left, and is received first, so values stay in the order they
   were sent and a routine update never takes over a cue's room.
@@ -32,9 +41,7 @@
   received.
 - A message counts as received as soon as it's handed to a sleeper. It can't be replaced or
   canceled after that.
-- A newer version also takes over from a blocked sender's message. That sender wakes with
-  `:superseded`, and its message is counted as neither accepted nor replaced. If the newer one then
-  times out, neither arrives, and both senders have been told.
+- A blocked sender's message that's superseded is counted as neither accepted nor replaced.
 - A send that returns `:full` changes nothing, and so replaces nothing.
 - A wait of n ticks times out when the clock reaches its start plus n. Waits time out by deadline,
   and then by age. A wait of 0 ticks doesn't block.

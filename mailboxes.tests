@@ -181,6 +181,16 @@ test "a blocked fader value gives its turn to a newer one, but not to one that's
   expect drain(edit kernel) == [12, 20] and wakeups(edit kernel) == [(2, :sent), (1, :sent)]
 }
 
+test "if the value that took over from a blocked one times out, neither arrives" {
+  var kernel = kernel_with(capacity: 1)
+  _ = kernel.send(desk, report(1))
+  expect kernel.send(desk, level(1, 10), :forever(0)) == :blocked
+  expect kernel.send(desk, level(1, 11), :up_to(1, 1)) == :blocked
+  kernel.advance_to(1)
+  expect wakeups(edit kernel) == [(0, :superseded), (1, :timed_out)]
+  expect drain(edit kernel) == [1]
+}
+
 test "an update that becomes a cue leaves its routine room to a blocked sender" {
   var kernel = kernel_with(capacity: 2, cue_reserve: 1)
   _ = kernel.send(desk, level(1, 10))
