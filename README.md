@@ -66,7 +66,9 @@ kernel, resume the tasks that `next_woken` reports.
 - A message with a `key` replaces unread ones with the same kind and key that are no more urgent
   than it is. It needs no more room, and at the same priority it keeps the old one's place in line.
 - An unknown mailbox or task, a wait by a task that isn't running, and a clock that goes back are
-  the caller's mistakes, and panic.
+  the caller's mistakes, and panic. `is_running` and a wait of 0 ticks accept any task.
+- On x86-64, `next_woken` may copy a large payload through AVX registers, if the processor has them.
+  So an interrupt handler that calls it has to save those as well as the SSE ones.
 
 ## Scripted runs
 `script.run` takes a list of actions for each task and runs them on a simulated clock. Its report has
@@ -110,9 +112,15 @@ bench/main.stet times one kind of call at a time.
 
 Choosing a message compares one number for each kind, however many are queued. A timeout of under
 1,024 ticks takes constant time, and a longer one takes time in the logarithm of the number of
-tasks. A handoff to one of a mailbox's first eight sleepers needs no search, and one to a later
-sleeper passes over those ahead of it that want other kinds. Keys go through a fixed hash, so keys
-that are chosen to collide make a search as long as the queue.
+tasks.
+
+Two things take longer as a kernel grows.
+- A handoff to one of a mailbox's first eight sleepers needs no search, and one to a later sleeper
+  passes over those ahead of it that want other kinds. So does the first send of a kind after the
+  last such sleeper for it has woken. That's 80 ns with 63 sleepers, and 14 µs with 10,000.
+- Keys go through a fixed hash, in one table for all the mailboxes. Keys that collide make a search
+  as long as there are such messages, in any mailbox. Replacing one of 256 takes 450 ns if their
+  keys are multiples of 832,040, and under 10 ns if they're multiples of 1, 512, 1,000 or 65,536.
 
 A kernel takes about 5 KB, and as much again for each mailbox. Each place and each task takes a
 payload and about 40 bytes, and a task another payload and 100 bytes. `send` and `receive` are
@@ -124,6 +132,7 @@ about the messages really held, which the links, bitmaps, hash table and counts 
 with.
 - `receive` returns the most urgent message of the kinds in its mask, and the oldest among equals.
   It takes that one away and no other, and it only comes back with nothing if nothing matches.
+  A message is as old as its `send`, or as the version of the same priority that it took over from.
   `Mask.of` has just the kinds that it's given.
 - `send` hands its message to the sleeper that has slept the most ticks, of those that want it. If
   there's none, it queues the message if that replaces a queued one or has room. Only otherwise does
@@ -158,8 +167,8 @@ minute.
 
 **Checked on every call.** The caller's mistakes that are listed above panic. So does a kernel that
 has queued 2^59 messages or started 2^63 long timeouts, and a mailbox whose totals outgrow an Int.
-The kernel has no other panics. Most of its indexes keep their run-time checks, though they're
-proved.
+The kernel has no other panics, but `Kernel.new` stops the program if there isn't the memory for it.
+Most of the kernel's indexes keep their run-time checks, though they're proved.
 
 **Only tested.**
 - Which sleeper gets a message, of those that fell asleep on the same tick.
