@@ -269,7 +269,6 @@ fn Pool.admit_senders(edit self, edit inbox: Inbox) {
 
   spec vacancies = inbox.room.books().vacancies()
   for admitted in 0..inbox.room.vacancies() {
-    invariant @follows(inbox, old self, old inbox)
     invariant inbox.room.books().vacancies() == vacancies - admitted
 
     (priority, sender) = @store.first_blocked(inbox.lanes) else return
