@@ -4,8 +4,8 @@
 - **May a value that isn't accepted yet displace a blocked one?** Here it does, and the first sender
   wakes with `:superseded`, even if it would wait forever. If the newer one then times out or is
   canceled, neither arrives, and the light keeps its old level unless the second sender tries again.
-  The alternative is to keep both blocked, and drop the older only once the newer is accepted. That
-  loses neither, but a stale level may then arrive first.
+  The alternative is to keep both blocked, and drop the older only once the newer is accepted. Then
+  the older one outlives that timeout, but it may be received when it's already stale.
 - **Does "fixed storage" rule out a heap?** Here `Kernel.new` allocates once, so the sizes can be
   chosen at run time, and the package can't go in a `--freestanding` library. The alternative is
   arrays whose sizes are part of the kernel's type.
