@@ -1,0 +1,77 @@
+// Reads a program's listing from `objdump -d`, follows every path from the functions of
+// handlers.stet that doesn't panic, and prints what an interrupt handler can't safely run.
+
+import io
+
+type Instruction { function: Text, address: Int, text: Text }
+
+// A function starts with a line such as `00001f00 <name>:`, and an instruction is `1f00:\tret`.
+fn parse(listing: Str) -> List<Instruction> {
+  var code = List<Instruction>(), function = ""
+  for line in listing.lines() {
+    if line.strip_suffix(">:") is some(heading) and heading.cut('<').1 is some(name) {
+      function = name
+    } else if line.cut_text(":\t") is (address, some(text)) {
+      code.push(Instruction { function, address: hex(address) else continue, text })
+    }
+  }
+
+  code
+}
+
+fn hex(digits: Str) -> Int? { digits.trim().parse_digits(16) }
+
+fn Instruction.mnemonic(self) -> Str { @text.cut(' ').0 }
+fn Instruction.operands(self) -> Str { (@text.cut(' ').1 else "").trim() }
+
+// A handler saves the general and SSE registers. That leaves out AVX (v…), its masks (k…), the x87
+// (f…) and MMX.
+fn Instruction.is_safe(self) -> Bool {
+  not ["v", "k", "f"].any(start => @text.starts_with(start))
+    and not ["%ymm", "%zmm", "%mm"].any(register => @text.contains(register))
+}
+
+fn is_handler(function: Str) -> Bool { function.starts_with("handlers.") }
+
+// Returns a line for each function that's at fault, with the first fault that was found in it.
+fn find_faults(listing: Str) -> List<Text> {
+  code = parse(listing)
+  var position_of = Map<Int, Int>(), pending = List<Int>()
+  for at, each in code {
+    position_of[each.address] = at
+    is_entry = at == 0 or code[at - 1].function != each.function
+    if is_entry and is_handler(each.function) { pending.push(at) }
+  }
+
+  if pending.is_empty() { return ["the listing has no handlers"] }
+
+  var seen = Set<Int>(), faults = Map<Text, Text>()
+  while pending.pop() is some(at) {
+    each = code[at]
+    if seen.has(at) or each.text.ends_with("<runtime.panic>") { continue }
+    seen.add(at)
+    if not each.is_safe() {
+      _ = faults.get_or_insert(each.function, "runs `{each.text}`")
+    }
+
+    // With a prefix, as in `notrack jmp *%rax`, the mnemonic doesn't come first.
+    if each.mnemonic().starts_with("j") or each.mnemonic() == "call" or each.text.contains(" *") {
+      if hex(each.operands().cut(' ').0) is some(address) and position_of.get(address) is some(to) {
+        pending.push(to)
+      } else {
+        _ = faults.get_or_insert(each.function, "runs `{each.text}`, which can't be followed")
+      }
+    }
+
+    if not ["jmp", "ret", "ud2", "int3"].has(each.mnemonic()) { pending.push(at + 1) }
+  }
+
+  faults.map((function, fault) => "{function} {fault}")
+}
+
+fn main() -> u8 {
+  faults = find_faults(io.read_stdin().utf8_lossy())
+  for fault in faults { Console.print(fault) }
+
+  if faults.is_empty() { 0 } else { 1 }
+}

@@ -1,0 +1,26 @@
+// Puts the lines in a function that a handler calls, from address 20 on.
+fn faults_in(lines: [Str], function: Str = "helper") -> List<Text> {
+  var listing = "10 <handlers.send>:\n  10:\tcall   20 <{function}>\n  11:\tret\n20 <{function}>:\n"
+  for at, line in lines { listing.add("  2{at}:\t{line}\n") }
+  listing.add("30 <runtime.panic>:\n  30:\tvzeroupper\n  31:\tret\n")
+  find_faults(listing)
+}
+
+test "general and SSE registers are safe, and no others are" {
+  expect faults_in(["mov    %rsi,%rax", "movups (%rax),%xmm0", "ret"]) == []
+  line = each("vzeroupper", "vmovups (%rax),%xmm0", "kmovd  %k1,%eax", "fld1", "movq   %rax,%mm0")
+  expect faults_in([line, "ret"]) == ["helper runs `{line}`"]
+}
+
+test "both sides of a branch are followed, but not a panic or the data after a function" {
+  expect faults_in(["jb     22 <helper+0x2>", "ret", "vzeroupper", "ret"]).size == 1
+  expect faults_in(["jb     22 <helper+0x2>", "vzeroupper", "ret"]).size == 1
+  expect faults_in(["jb     20 <helper>", "call   30 <runtime.panic>", "vzeroupper"]) == []
+  expect faults_in(["ret", "vzeroupper"]) == []
+}
+
+test "what can't be checked is a fault" {
+  line = each("call   *%rax", "notrack jmp *%rax", "jmp    99 <elsewhere>")
+  expect faults_in([line, "ret"]) == ["helper runs `{line}`, which can't be followed"]
+  expect find_faults("") == ["the listing has no handlers"]
+}
