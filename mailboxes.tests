@@ -139,6 +139,18 @@ test "a value that's been handed over isn't replaced, even before its task runs"
   expect wakeups(edit kernel) == [(0, :received(level(1, 10)))] and drain(edit kernel) == [11]
 }
 
+test "a payload that's too large for an interrupt handler is still handed over whole" {
+  var kernel = Kernel.new([Limits { capacity: 8 }], task_count: 3, blank: [u8(0); 512])
+  var message = Message { kind: go, priority: 0, payload: [u8(0); 512] }
+  for at, edit byte in message.payload { byte = u8(at % 256) }
+
+  expect kernel.receive(desk, Mask.all(), :up_to(1, 50)) is :blocked
+  kernel.advance_to(3)
+  expect kernel.send(desk, message) == :handed_to(1)
+  expect kernel.next_woken() == Wakeup { task: 1, outcome: :received(message), waited: 3 }
+  expect kernel.next_woken() is none
+}
+
 test "freed room goes to the most urgent blocked sender that may use it" {
   var kernel = kernel_with(capacity: 2, cue_reserve: 1)
   for message in [report(1), cue(2)] { _ = kernel.send(desk, message) }

@@ -3,12 +3,33 @@
 # No claim can say that, so this reads the machine code, and needs no processor that has AVX.
 set -eu
 
+# The machine code doesn't show a `simd` that the compiler has found no use for yet. Only the
+# constructors and the script runner's pauses are out of a handler's reach.
+if grep -nE '^[^/]*\bsimd\b' mailboxes.stet rules.stet core/*.stet core/proofs/*.stet |
+    grep -vE '^core/pauses\.stet:| fn [A-Za-z]+\.new[(_]'; then
+  echo "an interrupt handler may reach that, so it can't be simd"
+  exit 1
+fi
+
 if [ "$(uname -sm)" != "Linux x86_64" ]; then
   echo "it reads the machine code of a program for x86-64 Linux" > "$SKIP_FILE"
   exit 0
 fi
 
+for call in $(sed -En 's/^pub (inline |simd )?fn Kernel\.([a-z_]+).*/\2/p' mailboxes.stet); do
+  if [ "$call" != new ] && ! grep -q "kernel\.$call(" test/interrupt/handlers.stet; then
+    echo "test/interrupt/handlers.stet has to call $call"
+    exit 1
+  fi
+done
+
 stet build test/interrupt/cases.stet -o tmp/interrupt_cases
 tmp/interrupt_cases
 objdump -d --no-show-raw-insn tmp/interrupt_cases > tmp/interrupt_cases.txt
 stet run test/interrupt/find_avx.stet < tmp/interrupt_cases.txt
+
+# One that was inlined wouldn't have been read.
+if [ "$(grep -c '^[0-9a-f]* <handlers\.' tmp/interrupt_cases.txt)" -ne 4 ]; then
+  echo "the program should have a function from handlers.stet for each payload"
+  exit 1
+fi

@@ -1,7 +1,7 @@
 // Makes a console's calls through handlers.stet, and panics at a wrong answer.
 
-import mailboxes { Kernel, Limits, Mask, Message, Wakeup }
-import ./handlers { Answer, Call }
+import mailboxes { Counts, Kernel, Limits, Mask, Message, Wakeup }
+import ./handlers { Answer, Call, Readings }
 
 // Makes each call in turn on a new kernel.
 fn check<P: Plain + Equal>(name: Str, capacity: Size, blank: P, steps: [(Call<P>, Answer<P>)]) {
@@ -23,11 +23,50 @@ fn hand_over<P: Plain + Equal>(blank: P, payload: P) {
   ])
 }
 
+fn time_out<P: Plain + Equal>(blank: P) {
+  readings = Readings {
+    mailbox_count: 1,
+    task_count: 3,
+    now: 0,
+    next_deadline: 5,
+    counts: Counts {},
+    is_running: false,
+    allows: true,
+  }
+
+  check("a timeout", capacity: 8, blank, [
+    (:receive(0, Mask.all(), :up_to(2, 5)), :received(:blocked)),
+    (:look(0, 2, :forever(0)), :seen(readings)),
+    (:advance_to(9), :done),
+    (:next_woken, :woken(Wakeup<P> { task: 2, outcome: :timed_out, waited: 5 })),
+  ])
+}
+
+fn replace_and_cancel<P: Plain + Equal>(blank: P, first: P, second: P) {
+  older = Message { kind: 1, priority: 8, payload: first, key: 7 }
+  newer = Message { ..older, payload: second }
+  check("a replacement", capacity: 1, blank, [
+    (:send(0, older, :no_wait), :sent(:queued)),
+    (:send_reporting(0, newer, :no_wait), :reported(:replaced, older)),
+    (:send(0, Message { kind: 2, priority: 0, payload: blank }, :forever(0)), :sent(:blocked)),
+    (:cancel(0), :canceled(true)),
+    (:next_woken, :woken(Wakeup<P> { task: 0, outcome: :canceled, waited: 0 })),
+    (:receive(0, Mask.all(), :no_wait), :received(:message(newer))),
+  ])
+}
+
 fn with_bytes<n>(blank: [u8; n]) {
   var counting = blank
   for at, edit byte in counting { byte = u8(at) }
 
   hand_over(blank, counting)
+  time_out(blank)
+  replace_and_cancel(blank, [u8(10); n], [u8(11); n])
 }
 
-fn main() { with_bytes([u8(0); 64]) }
+fn main() {
+  with_bytes([u8(0); 16])
+  with_bytes([u8(0); 32])
+  with_bytes([u8(0); 48])
+  with_bytes([u8(0); 64])
+}

@@ -31,6 +31,30 @@ fn Instruction.is_safe(self) -> Bool {
     and not ["%ymm", "%zmm", "%mm"].any(register => @text.contains(register))
 }
 
+fn Instruction.ends_path(self) -> Bool { ["jmp", "ret", "ud2", "int3"].has(@mnemonic()) }
+
+// With a prefix, as in `notrack jmp *%rax`, the mnemonic doesn't come first.
+fn Instruction.is_branch(self) -> Bool {
+  @mnemonic().starts_with("j") or @mnemonic() == "call" or @text.contains(" *")
+}
+
+// Returns the positions that a branch may go to, or none if the listing doesn't show them.
+fn destinations(code: [Instruction], position_of: Map<Int, Int>, at: Int) -> List<Int>? {
+  branch = code[at]
+  if hex(branch.operands().cut(' ').0) is some(address) { return [try position_of.get(address)] }
+
+  // A `match` loads its table's address, as in `lea 9(%rip),%r11 # 1f40 <name+0x40>`, and jumps
+  // three instructions later. The table follows the function's code, and may lead to any of it.
+  load = try code.get(at - 3)
+  if branch.mnemonic() != "jmp" or load.mnemonic() != "lea" { return none }
+  table_address = try hex((try load.text.cut('#').1).cut('<').0)
+  table_at = try position_of.get(table_address)
+  if code[table_at].function != branch.function { return none }
+  first = try code.find_where(each => each.function == branch.function)
+  last = try code[..table_at].find_last_where(each => each.ends_path())  // Padding comes after it.
+  List.filled_by(try Size.of(last + 1 - first), offset => first + offset)
+}
+
 fn is_handler(function: Str) -> Bool { function.starts_with("handlers.") }
 
 // Returns a line for each function that's at fault, with the first fault that was found in it.
@@ -47,23 +71,22 @@ fn find_faults(listing: Str) -> List<Text> {
 
   var seen = Set<Int>(), faults = Map<Text, Text>()
   while pending.pop() is some(at) {
-    each = code[at]
+    each = code.get(at) else return ["the listing is cut short"]
     if seen.has(at) or each.text.ends_with("<runtime.panic>") { continue }
     seen.add(at)
     if not each.is_safe() {
       _ = faults.get_or_insert(each.function, "runs `{each.text}`")
     }
 
-    // With a prefix, as in `notrack jmp *%rax`, the mnemonic doesn't come first.
-    if each.mnemonic().starts_with("j") or each.mnemonic() == "call" or each.text.contains(" *") {
-      if hex(each.operands().cut(' ').0) is some(address) and position_of.get(address) is some(to) {
-        pending.push(to)
+    if each.is_branch() {
+      if destinations(code, position_of, at) is some(found) {
+        pending.extend(found)
       } else {
         _ = faults.get_or_insert(each.function, "runs `{each.text}`, which can't be followed")
       }
     }
 
-    if not ["jmp", "ret", "ud2", "int3"].has(each.mnemonic()) { pending.push(at + 1) }
+    if not each.ends_path() { pending.push(at + 1) }
   }
 
   faults.map((function, fault) => "{function} {fault}")

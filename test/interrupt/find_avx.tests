@@ -19,8 +19,15 @@ test "both sides of a branch are followed, but not a panic or the data after a f
   expect faults_in(["ret", "vzeroupper"]) == []
 }
 
+test "a jump by a table may lead to any of its function's code" {
+  jump: List<Str> = ["lea    1(%rip),%r11 # 27 <helper+0x7>", "nop", "nop", "jmp    *%r10"]
+  expect faults_in(jump + ["ret", "ret", "nop", "vzeroupper"]) == []
+  expect faults_in(jump + ["ret", "vzeroupper", "ret", "nop"]) == ["helper runs `vzeroupper`"]
+}
+
 test "what can't be checked is a fault" {
   line = each("call   *%rax", "notrack jmp *%rax", "jmp    99 <elsewhere>")
   expect faults_in([line, "ret"]) == ["helper runs `{line}`, which can't be followed"]
+  expect find_faults("10 <handlers.send>:\n  10:\tnop\n") == ["the listing is cut short"]
   expect find_faults("") == ["the listing has no handlers"]
 }
