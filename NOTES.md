@@ -30,6 +30,9 @@
 5. No task sleeps while there's a message or room for it, or after its timeout.
 6. Once a kernel is made, it needs no more memory.
 7. Every call on a kernel ends, and only panics for a caller's mistake or at a limit of its life.
+8. With a payload of up to 64 bytes, an interrupt handler that saves the general and SSE registers
+   can make any call on a kernel without harming the task that it interrupted. So no such call uses
+   an AVX register or instruction, unless it panics. `Kernel.new` and scripted runs are exempt.
 
 ## Other rules
 - Cues count against the reserve first, so routine traffic may fill every place outside it that cues

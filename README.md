@@ -67,8 +67,15 @@ kernel, resume the tasks that `next_woken` reports.
   than it is. It needs no more room, and at the same priority it keeps the old one's place in line.
 - An unknown mailbox or task, a wait by a task that isn't running, and a clock that goes back are
   the caller's mistakes, and panic. `is_running` and a wait of 0 ticks accept any task.
-- On x86-64, `next_woken` may copy a large payload through AVX registers, if the processor has them.
-  So an interrupt handler that calls it has to save those as well as the SSE ones.
+
+## Using it from an interrupt handler
+With a payload of **up to 64 bytes**, a handler on x86-64 can make any call on a kernel that's
+already made. It has to save **the general registers, the flags and the SSE registers** (xmm0 to
+xmm15), and no others, since no such call uses an AVX register or instruction unless it panics.
+
+- **With a larger payload, any call may use AVX,** and so the handler has to save the AVX state too.
+  At 512 bytes, for one, `send` calls the runtime's copying routine, which has AVX code.
+- `Kernel.new` and scripted runs may use AVX with any payload, and aren't for handlers.
 
 ## Scripted runs
 `script.run` takes a list of actions for each task and runs them on a simulated clock. Its report has

@@ -4,6 +4,9 @@
 // No call here waits or switches tasks. One that returns `:blocked` tells your scheduler to suspend
 // the task, and `next_woken` tells it when to resume the task, and with what.
 //
+// An interrupt handler may make any call but `new`, so none may use AVX, and nothing that they
+// reach can be `simd`. test/interrupt.sh checks that.
+//
 // The words that the claims use are defined in rules.stet.
 
 pub module
