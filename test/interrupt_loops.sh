@@ -36,4 +36,19 @@ STET
   fi
 }
 
-check '_ = kernel.send(0, message)'
+# A literal key or wait cuts paths away, and with them perhaps the only call.
+for wait in :no_wait ':up_to(u32(at), 5)' ':forever(u32(at))'; do
+  for message in message 'Message { ..message, key: u32(at) }'; do
+    check "_ = kernel.send(0, $message, $wait)"
+    check "_ = kernel.send_reporting(0, $message, $wait, older => { sum += older.kind })"
+  done
+
+  check "if kernel.receive(0, Mask { bits: u32(at) }, $wait) is :message(m) { sum += m.kind }"
+done
+
+check 'kernel.advance_to(at)'
+check '_ = kernel.cancel(u32(at))'
+check 'while kernel.next_woken() is some(wakeup) { sum += wakeup.waited }'
+check 'kernel.advance_to(kernel.next_deadline() else at)'
+check 'sum += kernel.counts(u32(at)).queued + kernel.mailbox_count() + kernel.task_count()'
+check 'if kernel.is_running(u32(at)) and kernel.allows(:forever(u32(sum))) { sum += kernel.now() }'
