@@ -33,6 +33,7 @@
 8. With a payload of up to 64 bytes, an interrupt handler that saves the general and SSE registers
    can make any call on a kernel without harming the task that it interrupted. So no such call uses
    an AVX register or instruction, unless it panics. `Kernel.new` and scripted runs are exempt.
+   Nor does a call get its handler built for AVX, though the handler's own code can.
 
 ## Other rules
 - Cues count against the reserve first, so routine traffic may fill every place outside it that cues

@@ -76,6 +76,13 @@ xmm15), and no others, since no such call uses an AVX register or instruction un
 - **With a larger payload, any call may use AVX,** and so the handler has to save the AVX state too.
   At 512 bytes, for one, `send` calls the runtime's copying routine, which has AVX code.
 - `Kernel.new` and scripted runs may use AVX with any payload, and aren't for handlers.
+- **The handler itself mustn't be built for AVX,** since calls are inlined into it and would then
+  use AVX too. Calling a kernel doesn't cause that, even in a loop, but other code in the handler or
+  its `on_replaced` can: `simd`, a loop that can be vectorized, or a loop with shifts or bit scans
+  and no calls. `Mask.of` has such a loop, unless its kinds are written out, so make any other mask
+  beforehand. To be sure, see that `stet asm` shows no "AVX2 copy" of your handler.
+- A kernel has no lock, so a handler mustn't interrupt another call on the same kernel.
+- The promise is for `stet build` and `stet release`, and not for a `--dev` build.
 
 ## Scripted runs
 `script.run` takes a list of actions for each task and runs them on a simulated clock. Its report has
@@ -104,7 +111,7 @@ mailboxes of 256 places and 16-byte payloads, in a kernel of about 320 KB.
 
 | Load | Time |
 |-|-:|
-| 100 million sends and 57 million receives, with the scheduler that makes them | 2.6 s |
+| 100 million sends and 57 million receives, with the scheduler that makes them | 2.8 s |
 | 20 runs of a script of a million actions | 0.6 s |
 
 bench/main.stet times one kind of call at a time.
@@ -112,7 +119,7 @@ bench/main.stet times one kind of call at a time.
 | One round | 256 messages, 16 tasks | 1,000,000 messages, 10,000 tasks |
 |-|-:|-:|
 | Send and receive, among 3 kinds | 15 ns | 60 ns |
-| Send and receive, among 32 kinds of one priority | 30 ns | 55 ns |
+| Send and receive, among 32 kinds of one priority | 30 ns | 70 ns |
 | Replace a fader value | 3 ns | 45 ns |
 | Hand off, wake, and sleep again with a timeout | 20 ns | 20 ns |
 | The same, with a timeout of up to a million ticks | 40 ns | 45 ns |

@@ -61,9 +61,12 @@ inline fn Pool.send(
       return :queued
     }
 
-    task = wait.task() else return :full
-    _ = @add_blocked(edit inbox, mailbox, message, bucket, task, wait.timeout())
-    return :blocked
+    // Refusing is left to `replace_or_block`, so that a send with no key and no wait still has a
+    // call. Otherwise the compiler would build an interrupt handler that sends in a loop for AVX.
+    if wait.task() is some(task) {
+      _ = @add_blocked(edit inbox, mailbox, message, bucket, task, wait.timeout())
+      return :blocked
+    }
   } else if @store.find_twin(inbox.lanes, bucket, message) is some(slot) {
     pass_on(@store.entry_at(slot).message(), on_replaced)
     @overwrite(edit inbox, slot, message)
