@@ -189,6 +189,11 @@ Most of the kernel's indexes keep their run-time checks, though they're proved.
 - The order of wakeups.
 - That `send_reporting` passes on each message just once when it replaces several, and that it calls
   `on_replaced` only through the helper that its claims watch.
+- That a call uses no AVX, which depends on the compiler. For x86-64 Linux, test/interrupt.sh follows
+  every path that doesn't panic through each call's machine code, with payloads of 16, 32, 48 and 64
+  bytes, and refuses `simd` on any function that a call reaches. test/interrupt_loops.sh makes each
+  call in a loop. slow/interrupt.sh, which is run by hand, reads the code for each size from 1 to
+  64, for other shapes, and with `--min`.
 - Scripted runs. The runner allocates, and has 21 guards, 2 calls of `panic` and 4 loops that aren't
   proved safe or finite. Those are the guards and loops that `stet add` counts, and a program that
   doesn't import `script` has none of them.

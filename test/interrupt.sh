@@ -26,10 +26,4 @@ done
 stet build test/interrupt/cases.stet -o tmp/interrupt_cases
 tmp/interrupt_cases
 objdump -d --no-show-raw-insn tmp/interrupt_cases > tmp/interrupt_cases.txt
-stet run test/interrupt/find_avx.stet < tmp/interrupt_cases.txt
-
-# One that was inlined wouldn't have been read.
-if [ "$(grep -c '^[0-9a-f]* <handlers\.' tmp/interrupt_cases.txt)" -ne 4 ]; then
-  echo "the program should have a function from handlers.stet for each payload"
-  exit 1
-fi
+stet run test/interrupt/find_avx.stet -- 4 < tmp/interrupt_cases.txt

@@ -55,13 +55,18 @@ fn replace_and_cancel<P: Plain + Equal>(blank: P, first: P, second: P) {
   ])
 }
 
-fn with_bytes<n>(blank: [u8; n]) {
+pub fn with_payloads<P: Plain + Equal>(blank: P, first: P, second: P) {
+  hand_over(blank, first)
+  time_out(blank)
+  replace_and_cancel(blank, first, second)
+}
+
+pub fn with_bytes<n>(blank: [u8; n]) {
   var counting = blank
   for at, edit byte in counting { byte = u8(at) }
 
   hand_over(blank, counting)
-  time_out(blank)
-  replace_and_cancel(blank, [u8(10); n], [u8(11); n])
+  with_payloads(blank, [u8(10); n], [u8(11); n])
 }
 
 fn main() {

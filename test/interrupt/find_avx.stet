@@ -58,7 +58,7 @@ fn destinations(code: [Instruction], position_of: Map<Int, Int>, at: Int) -> Lis
 fn is_handler(function: Str) -> Bool { function.starts_with("handlers.") }
 
 // Returns a line for each function that's at fault, with the first fault that was found in it.
-fn find_faults(listing: Str) -> List<Text> {
+fn find_faults(listing: Str, handler_count: Int) -> List<Text> {
   code = parse(listing)
   var position_of = Map<Int, Int>(), pending = List<Int>()
   for at, each in code {
@@ -67,7 +67,8 @@ fn find_faults(listing: Str) -> List<Text> {
     if is_entry and is_handler(each.function) { pending.push(at) }
   }
 
-  if pending.is_empty() { return ["the listing has no handlers"] }
+  // One that was inlined would go unread.
+  if pending.size < handler_count { return ["the listing has only {pending.size} handlers"] }
 
   var seen = Set<Int>(), faults = Map<Text, Text>()
   while pending.pop() is some(at) {
@@ -93,7 +94,8 @@ fn find_faults(listing: Str) -> List<Text> {
 }
 
 fn main() -> u8 {
-  faults = find_faults(io.read_stdin().utf8_lossy())
+  handler_count = Env.args().first()?.to_int() else panic("say how many handlers to expect")
+  faults = find_faults(io.read_stdin().utf8_lossy(), handler_count)
   for fault in faults { Console.print(fault) }
 
   if faults.is_empty() { 0 } else { 1 }

@@ -3,7 +3,7 @@ fn faults_in(lines: [Str], function: Str = "helper") -> List<Text> {
   var listing = "10 <handlers.send>:\n  10:\tcall   20 <{function}>\n  11:\tret\n20 <{function}>:\n"
   for at, line in lines { listing.add("  2{at}:\t{line}\n") }
   listing.add("30 <runtime.panic>:\n  30:\tvzeroupper\n  31:\tret\n")
-  find_faults(listing)
+  find_faults(listing, handler_count: 1)
 }
 
 test "general and SSE registers are safe, and no others are" {
@@ -28,6 +28,6 @@ test "a jump by a table may lead to any of its function's code" {
 test "what can't be checked is a fault" {
   line = each("call   *%rax", "notrack jmp *%rax", "jmp    99 <elsewhere>")
   expect faults_in([line, "ret"]) == ["helper runs `{line}`, which can't be followed"]
-  expect find_faults("10 <handlers.send>:\n  10:\tnop\n") == ["the listing is cut short"]
-  expect find_faults("") == ["the listing has no handlers"]
+  expect find_faults("10 <handlers.send>:\n  10:\tnop\n", 1) == ["the listing is cut short"]
+  expect find_faults("", 1) == ["the listing has only 0 handlers"]
 }
