@@ -1,23 +1,7 @@
 # Notes
 
 ## Open questions
-- **May a value that isn't accepted yet displace a blocked one?** Here it does, and the first sender
-  wakes with `:superseded`, even if it would wait forever. If the newer one then times out or is
-  canceled, neither arrives, and the light keeps its old level unless the second sender tries again.
-  The alternative is to keep both blocked, and drop the older only once the newer is accepted. Then
-  the older one outlives that timeout, but it may be received when it's already stale.
-- **Does "fixed storage" rule out a heap?** Here `Kernel.new` allocates once, so the sizes can be
-  chosen at run time, and the package can't go in a `--freestanding` library. The alternative is
-  arrays whose sizes are part of the kernel's type.
-- **How old is a replacement?** The spec says "oldest first among equals" and "overwritten". Here a
-  new value takes the place in line of one of the same priority that it overwrites, so it's received
-  before equals that were sent between the two. If it went to the back, a fader that kept moving
-  might never be read.
-- **May an update replace one of another priority?** Here it replaces those that are no more urgent
-  than itself. A more urgent one is left, and is received first, so values stay in the order they
-  were sent and a routine update never takes over a cue's room.
-- **Does a blocked sender's message count as a match?** Here it does. Otherwise a mailbox that's full
-  of status reports would keep a cue from the task that's asking for it.
+None.
 
 ## Rules that must always hold
 1. A receiver gets the most urgent message of the types that it asked for, and the oldest among
@@ -28,7 +12,8 @@
 4. No message is lost or received twice: those accepted equal those received, replaced or still
    queued.
 5. No task sleeps while there's a message or room for it, or after its timeout.
-6. Once a kernel is made, it needs no more memory.
+6. Once a kernel is made, it needs no more memory. Allocating once, in `Kernel.new`, is fixed
+   storage.
 7. Every call on a kernel ends, and only panics for a caller's mistake or at a limit of its life.
 8. With a payload of up to 64 bytes, an interrupt handler that saves the general and SSE registers
    can make any call on a kernel without harming the task that it interrupted. So no such call uses
@@ -38,6 +23,15 @@
 ## Other rules
 - Cues count against the reserve first, so routine traffic may fill every place outside it that cues
   haven't spilled into.
+- An update replaces only versions that are no more urgent than itself. A more urgent one is left,
+  and is received first.
+- A replacement keeps the place in line of the one of its priority that it overwrites, so it's
+  received before equals that were sent between the two.
+- A value that isn't accepted yet displaces a blocked one, whose sender wakes with `:superseded`.
+  Only the newest value is wanted, so if that times out or is canceled, its sender has to try again.
+- A blocked sender's message can be received, like any other that matches.
+- A mailbox has tens of sleepers and not thousands, and the console chooses its own keys. So
+  sleepers may be searched, and keys go through a fixed hash.
 - Of the sleepers that match a message, the one that has slept the longest gets it. Tasks have no
   priorities of their own.
 - Freed room goes to the most urgent blocked sender, and the earliest among equals. A message is as

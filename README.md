@@ -65,6 +65,12 @@ kernel, resume the tasks that `next_woken` reports.
   urgent, and 16 and above are cues. A payload is any plain value, such as a record or a variant.
 - A message with a `key` replaces unread ones with the same kind and key that are no more urgent
   than it is. It needs no more room, and at the same priority it keeps the old one's place in line.
+- A newer value also displaces one whose sender is still blocked, even if the newer one has to wait
+  too. **`:superseded` doesn't promise that the newer value will arrive.** If that one times out or
+  is canceled, neither arrives, and it's the newer value's sender who has to send again. The one
+  that was superseded shouldn't, since its value is stale.
+- Fixed storage means that `Kernel.new` allocates once, and no call allocates after that. That needs
+  a heap, which rules out a `--freestanding` build.
 - An unknown mailbox or task, a wait by a task that isn't running, and a clock that goes back are
   the caller's mistakes, and panic. `is_running` and a wait of 0 ticks accept any task.
 
@@ -128,7 +134,8 @@ Choosing a message compares one number for each kind, however many are queued. A
 1,024 ticks takes constant time, and a longer one takes time in the logarithm of the number of
 tasks.
 
-Two things take longer as a kernel grows.
+Two things take longer as a kernel grows. It's meant for tens of sleepers on a mailbox and not
+thousands, and for keys that your own program chooses.
 - A handoff to one of a mailbox's first eight sleepers needs no search, and one to a later sleeper
   passes over those ahead of it that want other kinds. So does the first send of a kind after the
   last such sleeper for it has woken. That's 80 ns with 63 sleepers, and 14 µs with 10,000.

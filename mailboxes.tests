@@ -203,6 +203,21 @@ test "if the value that took over from a blocked one times out, neither arrives"
   expect drain(edit kernel) == [1]
 }
 
+test "the sender of the newest value sends it again after a timeout, and it then arrives" {
+  var kernel = Kernel<Int>.new([Limits { capacity: 1 }], task_count: 3, blank: 0)
+  _ = kernel.send(desk, report(1))
+  expect kernel.send(desk, level(7, 10), :forever(0)) == :blocked
+  expect kernel.send(desk, level(7, 11), :up_to(1, 1)) == :blocked
+  kernel.advance_to(1)
+  expect kernel.next_woken() == Wakeup<Int> { task: 0, outcome: :superseded, waited: 0 }
+  expect kernel.next_woken() == Wakeup<Int> { task: 1, outcome: :timed_out, waited: 1 }
+
+  expect kernel.send(desk, level(7, 11), :forever(1)) == :blocked
+  expect kernel.receive(desk, Mask.all()) == :message(level(7, 11))
+  expect wakeups(edit kernel) == [(1, :sent)]
+  expect kernel.counts(desk) == Counts { accepted: 2, received: 1, queued: 1, routine: 1 }
+}
+
 test "an update that becomes a cue leaves its routine room to a blocked sender" {
   var kernel = kernel_with(capacity: 2, cue_reserve: 1)
   _ = kernel.send(desk, level(1, 10))
