@@ -30,6 +30,7 @@ pub type Message<Payload: Plain> = message.Message<Payload>
 pub type Mask = message.Mask
 pub type Limits = room.Limits
 pub type Counts = room.Counts
+pub type KindCounts = room.KindCounts
 pub type Total = room.Total
 pub type Ticks = timer_heap.Ticks
 pub type Task = waiters.Task
@@ -84,9 +85,7 @@ pub fn Kernel.new(mailboxes: [Limits], task_count: Size, blank: Payload) -> Kern
       and result.tasks().size == task_count
       and result.pool.is_unused()
       and result.inboxes.size == mailboxes.size
-      and every at in 0..mailboxes.size {
-        result.snapshot(at).books == Books { limits: mailboxes[at] }
-      }
+      and every at in 0..mailboxes.size { result.snapshot(at).books.are_new(mailboxes[at]) }
   }
 
   var slot_count: Int = task_count  // Each task may be blocked with a message.
@@ -111,7 +110,7 @@ pub fn Kernel.new(mailboxes: [Limits], task_count: Size, blank: Payload) -> Kern
       == mailboxes[..at].sum(each => each.capacity)
     invariant every each in 0..at {
       inboxes[each].mailbox() == each
-        and inboxes[each].room.books() == Books { limits: mailboxes[each] }
+        and inboxes[each].room.books().are_new(mailboxes[each])
         and pool.agrees_with(inboxes[each])
         and pool.snapshot(inboxes[each]).has_no_room_for_senders()
     }
@@ -131,6 +130,16 @@ pub fn Kernel.counts(self, mailbox: Mailbox) -> Counts {
   claim result.accepted == result.received + result.replaced + result.queued
 
   @inboxes[mailbox].room.counts()
+}
+
+// Counts one kind's routine messages. Cues aren't counted, and nor are messages that were handed
+// over or whose senders are blocked.
+pub fn Kernel.kind_counts(self, mailbox: Mailbox, kind: Kind) -> KindCounts {
+  require mailbox < @mailbox_count()
+  claim result.queued == kind_count(@letters(), mailbox, kind)
+  claim result.peak == @snapshot(mailbox).books.accounts[kind].peak
+
+  @inboxes[mailbox].room.kind_counts(kind)
 }
 
 pub fn Kernel.mailbox_count(self) -> Size { @inboxes.size }

@@ -277,3 +277,25 @@ test "canceling ends a wait, but doesn't take back a message that was handed ove
   expect wakeups(edit kernel) == [(1, :received(cue(2))), (0, :canceled)]
   expect drain(edit kernel) == [] and kernel.next_deadline() is none
 }
+
+test "a kind's counts leave out cues, and messages that are handed over or blocked" {
+  var kernel = kernel_with(capacity: 3)
+  _ = kernel.receive(desk, Mask.all(), :forever(0))
+  expect kernel.send(desk, level(1, 10)) == :handed_to(0)
+  for message in [level(2, 20), level(3, 30, lowest_cue), report(1)] {
+    expect kernel.send(desk, message) == :queued
+  }
+
+  expect kernel.send(desk, level(4, 40), :forever(1)) == :blocked
+  expect kernel.kind_counts(desk, fader) == KindCounts { queued: 1, peak: 1 }
+  expect drain(edit kernel, Mask.of([status])) == [1]
+  expect kernel.kind_counts(desk, fader) == KindCounts { queued: 2, peak: 2 }
+  expect kernel.kind_counts(desk, status) == KindCounts { queued: 0, peak: 1 }
+  expect kernel.kind_counts(desk, 31) == KindCounts {}
+}
+
+test "an update doesn't raise its kind's peak" {
+  var kernel = kernel_with(capacity: 3)
+  for priority in [Priority(4), 4, 8] { _ = kernel.send(desk, level(1, 10, priority)) }
+  expect kernel.kind_counts(desk, fader) == KindCounts { queued: 1, peak: 1 }
+}

@@ -86,6 +86,15 @@ spec fn routine_count<Payload: Plain>(letters: [Letter<Payload>], mailbox: Mailb
   letters.count(letter => letter.is_queued_in(mailbox) and letter.message.priority < lowest_cue)
 }
 
+// How many routine messages of one kind are queued.
+spec fn kind_count<Payload: Plain>(letters: [Letter<Payload>], mailbox: Mailbox, kind: Int) -> Int {
+  letters.count(letter => {
+    letter.is_queued_in(mailbox)
+      and letter.message.priority < lowest_cue
+      and letter.message.kind == kind
+  })
+}
+
 spec fn cue_count<Payload: Plain>(letters: [Letter<Payload>], mailbox: Mailbox) -> Int {
   letters.count(letter => letter.is_queued_in(mailbox) and letter.message.priority >= lowest_cue)
 }
@@ -94,6 +103,9 @@ spec fn cue_count<Payload: Plain>(letters: [Letter<Payload>], mailbox: Mailbox) 
 spec fn Snapshot.has_true_books(self) -> Bool {
   @books.routine == routine_count(@letters, @mailbox)
     and @books.cues == cue_count(@letters, @mailbox)
+    and every kind in 0..32 {
+      @books.accounts[kind].queued == kind_count(@letters, @mailbox, kind)
+    }
 }
 
 // An older version of a value is always the more urgent, so it's received first. While it waits for

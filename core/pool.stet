@@ -17,7 +17,7 @@ fn Pool.new_inbox(self, mailbox: Mailbox, limits: Limits) -> Inbox {
     mailbox < @mailbox_count,
     mailbox < @store.max_mailboxes(),
     limits.capacity <= nothing
-  claim result.mailbox() == mailbox, result.room.books() == Books { limits }
+  claim result.mailbox() == mailbox, result.room.books().are_new(limits)
   claim @agrees_with(result), @snapshot(result).has_no_room_for_senders()
 
   Inbox {
@@ -221,7 +221,7 @@ inline fn Pool.drop_less_urgent(
       @withdraw(edit inbox, sender, :superseded)
     } else {
       pass_on(older.message(), on_replaced)
-      @drop_queued(edit inbox, slot, older.priority)
+      @drop_queued(edit inbox, slot, older.kind, older.priority)
       has_replaced = true
     }
   }
@@ -276,7 +276,8 @@ fn Pool.admit_senders(edit self, edit inbox: Inbox) {
 
     (priority, sender) = @store.first_blocked(inbox.lanes) else return
     if not inbox.room.fits(priority) { return }
-    @admit(edit inbox, sender, priority)
+    kind = @store.entry_at(@store.blocked_slots[sender]).kind
+    @admit(edit inbox, sender, kind, priority)
   }
 }
 
@@ -352,10 +353,10 @@ inline fn Pool.enqueue(
   proved require not before.has_sleeper_for(message.kind), not before.has_outdated(message)
   proved require not before.has_blocked_version(message)
   claim @follows(inbox, old self, old inbox)
-  claim inbox.room.books() == before.books.with_queued(message.priority, 1)
+  claim inbox.room.books() == before.books.with_queued(message.kind, message.priority, 1)
   claim @snapshot(inbox).has_added(before, result, message, none)
 
-  inbox.room.accept(message.priority)
+  inbox.room.accept(message.kind, message.priority)
   @store.add(edit inbox.lanes, message, bucket)
 }
 
@@ -438,18 +439,25 @@ fn Pool.take_over(
   @waiters.block(task, mailbox, timeout)
 }
 
-inline fn Pool.drop_queued(edit self, edit inbox: Inbox, slot: u32, priority: Priority) {
+inline fn Pool.drop_queued(
+  edit self,
+  edit inbox: Inbox,
+  slot: u32,
+  kind: Kind,
+  priority: Priority,
+) {
   spec before = (old self).snapshot(old inbox)
   proved require @is_ready(inbox),
     slot < before.letters.size,
     before.letters[slot].is_queued_in(before.mailbox)
-  proved require before.letters[slot].message.priority == priority
+  proved require before.letters[slot].message.kind == kind,
+    before.letters[slot].message.priority == priority
   claim @follows(inbox, old self, old inbox)
   claim inbox.room.books()
-    == Books { ..before.books.with_queued(priority, -1), replaced: before.books.replaced + 1 }
+    == Books { ..before.books.with_queued(kind, priority, -1), replaced: before.books.replaced + 1 }
   claim @store.has_changed(old @store, slot, before.letters[slot].gone())
 
-  inbox.room.replace(priority)
+  inbox.room.replace(kind, priority)
   @store.remove(edit inbox.lanes, slot)
 }
 
@@ -459,19 +467,23 @@ inline fn Pool.take_front(edit self, edit inbox: Inbox, front: Front) {
     @store.is_front(inbox.lanes, front),
     before.letters[front.slot].is_queued_in(before.mailbox)
   claim @follows(inbox, old self, old inbox)
-  claim inbox.room.books()
-    == Books { ..before.books.with_queued(front.priority, -1), received: before.books.received + 1 }
+  claim inbox.room.books() == Books {
+    ..before.books.with_queued(front.kind, front.priority, -1),
+    received: before.books.received + 1,
+  }
+
   claim @store.has_changed(old @store, front.slot, before.letters[front.slot].gone())
 
   @store.remove_front(edit inbox.lanes, front)
-  inbox.room.deliver(front.priority)
+  inbox.room.deliver(front.kind, front.priority)
 }
 
-inline fn Pool.admit(edit self, edit inbox: Inbox, sender: Task, priority: Priority) {
+inline fn Pool.admit(edit self, edit inbox: Inbox, sender: Task, kind: Kind, priority: Priority) {
   spec before = (old self).snapshot(old inbox)
   spec slot = (old @store.blocked_slots)[sender]
   proved require @is_ready(inbox), @store.has_sender(before.mailbox, sender)
-  proved require before.letters[slot].message.priority == priority,
+  proved require before.letters[slot].message.kind == kind,
+    before.letters[slot].message.priority == priority,
     before.books.has_room_for(priority)
   proved require every other in 0..before.letters.size {
     if before.letters[other].mailbox == before.mailbox
@@ -481,11 +493,11 @@ inline fn Pool.admit(edit self, edit inbox: Inbox, sender: Task, priority: Prior
   }
 
   claim @follows(inbox, old self, old inbox)
-  claim inbox.room.books() == before.books.with_queued(priority, 1)
+  claim inbox.room.books() == before.books.with_queued(kind, priority, 1)
   claim @store.has_changed(old @store, slot, Letter { ..before.letters[slot], sender: none })
   claim @waiters.has_woken(old @waiters, sender, :sent)
 
-  inbox.room.accept(priority)
+  inbox.room.accept(kind, priority)
   _ = @store.unblock(edit inbox.lanes, sender)
   @waiters.wake_sender(sender, :sent)
 }

@@ -51,4 +51,5 @@ check '_ = kernel.cancel(u32(at))'
 check 'while kernel.next_woken() is some(wakeup) { sum += wakeup.waited }'
 check 'kernel.advance_to(kernel.next_deadline() else at)'
 check 'sum += kernel.counts(u32(at)).queued + kernel.mailbox_count() + kernel.task_count()'
+check 'sum += kernel.kind_counts(u32(at), Kind(at)).peak'
 check 'if kernel.is_running(u32(at)) and kernel.allows(:forever(u32(sum))) { sum += kernel.now() }'

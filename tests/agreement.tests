@@ -94,6 +94,10 @@ fn compare(edit rng: random.Rng, world: World, size: Int, steps: Int) {
     for each in 0..world.limits.size {
       expect kernel.counts(Mailbox(each)) == model.counts(Mailbox(each))
     }
+
+    for kind in world.kinds {
+      expect kernel.kind_counts(mailbox, kind) == model.kind_counts(mailbox, kind)
+    }
   }
 }
 

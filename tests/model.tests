@@ -2,7 +2,8 @@
 // only the types of the package.
 
 import ../mailboxes {
-  Counts, Limits, Mailbox, Mask, Message, Outcome, Received, Sent, Task, Ticks, Wait, Wakeup,
+  Counts, Kind, KindCounts, Limits, Mailbox, Mask, Message, Outcome, Received, Sent, Task, Ticks,
+  Wait, Wakeup,
 }
 
 // A letter is queued, unless its sender is still blocked.
@@ -18,6 +19,7 @@ pub type Model {
   pub now: Ticks = 0,
   woken: List<Wakeup<Int>> = [],
   totals: List<Counts>,
+  peaks: Map<(Mailbox, Kind), Size> = Map(),
   pub replaced: List<Message<Int>> = [],
 }
 
@@ -47,6 +49,27 @@ pub fn Model.counts(self, mailbox: Mailbox) -> Counts {
   queued = @letters.filter(letter => letter.mailbox == mailbox and letter.sender is none)
   routine = queued.count(letter => not is_cue(letter.message))
   Counts { ..@totals[mailbox], queued: queued.size, routine }
+}
+
+fn Model.routine_count(self, mailbox: Mailbox, kind: Kind) -> Size {
+  @letters.count(each => {
+    each.mailbox == mailbox
+      and each.sender is none
+      and each.message.kind == kind
+      and not is_cue(each.message)
+  })
+}
+
+pub fn Model.kind_counts(self, mailbox: Mailbox, kind: Kind) -> KindCounts {
+  KindCounts { queued: @routine_count(mailbox, kind), peak: @peaks.get((mailbox, kind)) else 0 }
+}
+
+// This comes last in each call that can queue a message.
+fn Model.note_peaks(edit self, mailbox: Mailbox) {
+  for kind in Set.of(@letters.map(letter => letter.message.kind)) {
+    KindCounts { queued, peak } = @kind_counts(mailbox, kind)
+    @peaks[(mailbox, kind)] = max(peak, queued)
+  }
 }
 
 fn Model.has_room(self, mailbox: Mailbox, message: Message<Int>) -> Bool {
@@ -102,6 +125,7 @@ pub fn Model.send(edit self, mailbox: Mailbox, message: Message<Int>, wait: Wait
 
   @totals[mailbox].accepted += 1
   @admit_senders()
+  @note_peaks(mailbox)
   if is_replacement { :replaced } else { :queued }
 }
 
@@ -121,6 +145,7 @@ pub fn Model.receive(edit self, mailbox: Mailbox, mask: Mask, wait: Wait) -> Rec
   }
 
   @admit_senders()
+  @note_peaks(mailbox)
   :message(letter.message)
 }
 

@@ -1,6 +1,6 @@
 // Makes a console's calls through handlers.stet, and panics at a wrong answer.
 
-import mailboxes { Counts, Kernel, Limits, Mask, Message, Wakeup }
+import mailboxes { Counts, Kernel, KindCounts, Limits, Mask, Message, Wakeup }
 import ./handlers { Answer, Call, Readings }
 
 // Makes each call in turn on a new kernel.
@@ -30,13 +30,14 @@ fn time_out<P: Plain + Equal>(blank: P) {
     now: 0,
     next_deadline: 5,
     counts: Counts {},
+    kind_counts: KindCounts {},
     is_running: false,
     allows: true,
   }
 
   check("a timeout", capacity: 8, blank, [
     (:receive(0, Mask.all(), :up_to(2, 5)), :received(:blocked)),
-    (:look(0, 2, :forever(0)), :seen(readings)),
+    (:look(0, 1, 2, :forever(0)), :seen(readings)),
     (:advance_to(9), :done),
     (:next_woken, :woken(Wakeup<P> { task: 2, outcome: :timed_out, waited: 5 })),
   ])

@@ -2,7 +2,8 @@
 // function here, so each is large and has several callers, which keeps it from being inlined.
 
 import mailboxes {
-  Counts, Kernel, Mailbox, Mask, Message, Received, Sent, Task, Ticks, Wait, Wakeup,
+  Counts, Kernel, Kind, KindCounts, Mailbox, Mask, Message, Received, Sent, Task, Ticks, Wait,
+  Wakeup,
 }
 
 pub type Call<P: Plain> =
@@ -12,7 +13,7 @@ pub type Call<P: Plain> =
   | advance_to(Ticks)
   | cancel(Task)
   | next_woken
-  | look(Mailbox, Task, Wait)  // All the calls that only read.
+  | look(Mailbox, Kind, Task, Wait)  // All the calls that only read.
 
 pub type Answer<P: Plain> =
   | sent(Sent)
@@ -29,6 +30,7 @@ pub data Readings {
   now: Ticks,
   next_deadline: Ticks?,
   counts: Counts,
+  kind_counts: KindCounts,
   is_running: Bool,
   allows: Bool,
 }
@@ -49,12 +51,13 @@ pub fn make<P: Plain>(edit kernel: Kernel<P>, call: Call<P>) -> Answer<P> {
     }
     :cancel(task) => :canceled(kernel.cancel(task))
     :next_woken => :woken(kernel.next_woken())
-    :look(mailbox, task, wait) => :seen(Readings {
+    :look(mailbox, kind, task, wait) => :seen(Readings {
       mailbox_count: kernel.mailbox_count(),
       task_count: kernel.task_count(),
       now: kernel.now(),
       next_deadline: kernel.next_deadline(),
       counts: kernel.counts(mailbox),
+      kind_counts: kernel.kind_counts(mailbox, kind),
       is_running: kernel.is_running(task),
       allows: kernel.allows(wait),
     })
