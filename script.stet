@@ -8,7 +8,8 @@ pub module
 
 import ./core/pauses { Pauses }
 import ./mailboxes {
-  Counts, Kernel, Limits, Mailbox, Mask, Message, Task, Ticks, TooLarge, Wait, Wakeup,
+  Counts, Kernel, Kind, KindCounts, Limits, Mailbox, Mask, Message, Task, Ticks, TooLarge, Wait,
+  Wakeup,
 }
 
 pub type Patience = no_wait | up_to(Ticks) | forever
@@ -51,6 +52,8 @@ pub data Report<Payload: Plain> {
   refused: List<Step> = [],   // These wouldn't wait, and found no room or no message.
   stuck: List<Step> = [],     // These were still blocked when nothing more could happen.
   counts: List<Counts> = [],  // For each mailbox, at the end.
+  // For each mailbox and then for each of the 32 kinds, at the end.
+  kind_counts: List<List<KindCounts>> = [],
   ended_at: Ticks = 0,
 }
 
@@ -107,6 +110,9 @@ pub fn run<Payload: Plain>(mailboxes: [Limits], tasks: [List<Action<Payload>>]) 
     ..take state.report,
     stuck: state.steps.filter(step => not state.kernel.is_running(step.task)),
     counts: List.filled_by(mailboxes.size, mailbox => state.kernel.counts(Mailbox(mailbox))),
+    kind_counts: List.filled_by(mailboxes.size, mailbox => {
+      List.filled_by(32, kind => state.kernel.kind_counts(Mailbox(mailbox), Kind(kind)))
+    }),
     ended_at: state.kernel.now(),
   }
 }

@@ -26,6 +26,8 @@ test "a run reports its deliveries, replacements and waiting times" {
   ]
 
   expect report.counts == [Counts { accepted: 4, received: 3, replaced: 1 }]
+  expect report.kind_counts[0][..3]
+    == [KindCounts { peak: 1 }, KindCounts { peak: 1 }, KindCounts {}]
   expect report.ended_at == 9 and report.refused == [] and report.stuck == []
 }
 

@@ -39,6 +39,9 @@ fn plain_run(limits: [Limits], tasks: [List<Action<Int>>]) -> Report<Int> {
     ..run.report,
     stuck: run.steps.filter(step => not run.model.is_running(step.task)),
     counts: List.filled_by(limits.size, mailbox => run.model.counts(Mailbox(mailbox))),
+    kind_counts: List.filled_by(limits.size, mailbox => {
+      List.filled_by(32, kind => run.model.kind_counts(Mailbox(mailbox), Kind(kind)))
+    }),
     ended_at: run.model.now,
   }
 }
