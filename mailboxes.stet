@@ -20,7 +20,7 @@ import ./core/letter { Letter, is_best_match, no_mailbox }
 import ./core/message
 import ./core/ring { nothing }
 import ./core/room { Books, Room }
-import ./core/store { Front, Lanes, Store }
+import ./core/store { Blocked, Front, Lanes, Store }
 import ./core/timer_heap
 import ./core/waiters { Sleepers, State, TaskView, Waiters, deadline_after }
 

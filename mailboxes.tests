@@ -299,3 +299,15 @@ test "an update doesn't raise its kind's peak" {
   for priority in [Priority(4), 4, 8] { _ = kernel.send(desk, level(1, 10, priority)) }
   expect kernel.kind_counts(desk, fader) == KindCounts { queued: 1, peak: 1 }
 }
+
+test "blocked senders of different kinds get room by urgency, and then by age" {
+  var kernel = kernel_with(capacity: 4)
+  for payload in 0..4 { _ = kernel.send(desk, cue(payload)) }
+  for task, (kind, priority) in [(31, 3), (1, 3), (31, 5), (7, 3)] {
+    message = Message { kind: Kind(kind), priority: Priority(priority), payload: 0 }
+    expect kernel.send(desk, message, :forever(Task(task))) == :blocked
+  }
+
+  expect drain(edit kernel, Mask.of([go])) == [0, 1, 2, 3]
+  expect wakeups(edit kernel) == [(2, :sent), (0, :sent), (1, :sent), (3, :sent)]
+}

@@ -23,6 +23,10 @@ pub inline spec fn Letter.is_queued_in(self, mailbox: u32) -> Bool {
   @mailbox == mailbox and @sender is none
 }
 
+pub inline spec fn Letter.is_blocked_in(self, mailbox: u32) -> Bool {
+  @mailbox == mailbox and @sender is not none
+}
+
 // The slot, once this letter has left it.
 pub inline spec fn Letter.gone(self) -> Letter<Payload> {
   Letter { ..self, mailbox: no_mailbox, sender: none }

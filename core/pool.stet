@@ -258,7 +258,7 @@ inline fn Pool.receive(
     inbox.room.hand_over()
   } else {
     @take_front(edit inbox, front)
-    if @store.first_blocked(inbox.lanes) is not none { @admit_senders(edit inbox) }
+    if @store.has_blocked(inbox.lanes) { @admit_senders(edit inbox) }
   }
 
   :message(entry.message())
@@ -274,10 +274,9 @@ fn Pool.admit_senders(edit self, edit inbox: Inbox) {
   for admitted in 0..inbox.room.vacancies() {
     invariant inbox.room.books().vacancies() == vacancies - admitted
 
-    (priority, sender) = @store.first_blocked(inbox.lanes) else return
-    if not inbox.room.fits(priority) { return }
-    kind = @store.entry_at(@store.blocked_slots[sender]).kind
-    @admit(edit inbox, sender, kind, priority)
+    first = @store.first_blocked(inbox.lanes, Mask.all()) else return
+    if not inbox.room.fits(first.priority) { return }
+    @admit(edit inbox, first)
   }
 }
 
@@ -478,28 +477,28 @@ inline fn Pool.take_front(edit self, edit inbox: Inbox, front: Front) {
   inbox.room.deliver(front.kind, front.priority)
 }
 
-inline fn Pool.admit(edit self, edit inbox: Inbox, sender: Task, kind: Kind, priority: Priority) {
+// This isn't `inline`, so that the loop in `admit_senders` has a call. With none, its bit scans
+// would get it built for AVX.
+fn Pool.admit(edit self, edit inbox: Inbox, blocked: Blocked) {
   spec before = (old self).snapshot(old inbox)
-  spec slot = (old @store.blocked_slots)[sender]
-  proved require @is_ready(inbox), @store.has_sender(before.mailbox, sender)
-  proved require before.letters[slot].message.kind == kind,
-    before.letters[slot].message.priority == priority,
-    before.books.has_room_for(priority)
+  spec slot = (old @store.blocked_slots)[blocked.sender]
+  proved require @is_ready(inbox), @store.is_blocked(before.mailbox, blocked)
+  proved require before.books.has_room_for(blocked.priority)
   proved require every other in 0..before.letters.size {
-    if before.letters[other].mailbox == before.mailbox
-        and before.letters[other].sender is not none {
-      before.letters[other].message.priority <= priority
+    letter = before.letters[other]
+    if letter.is_blocked_in(before.mailbox) and letter.message.kind == blocked.kind {
+      letter.message.priority <= blocked.priority
     }
   }
 
   claim @follows(inbox, old self, old inbox)
-  claim inbox.room.books() == before.books.with_queued(kind, priority, 1)
+  claim inbox.room.books() == before.books.with_queued(blocked.kind, blocked.priority, 1)
   claim @store.has_changed(old @store, slot, Letter { ..before.letters[slot], sender: none })
-  claim @waiters.has_woken(old @waiters, sender, :sent)
+  claim @waiters.has_woken(old @waiters, blocked.sender, :sent)
 
-  inbox.room.accept(kind, priority)
-  _ = @store.unblock(edit inbox.lanes, sender)
-  @waiters.wake_sender(sender, :sent)
+  inbox.room.accept(blocked.kind, blocked.priority)
+  _ = @store.unblock(edit inbox.lanes, blocked.sender)
+  @waiters.wake_sender(blocked.sender, :sent)
 }
 
 // Frees the slot of a blocked sender's message, and wakes the sender. The message took up no room,

@@ -6,7 +6,8 @@
 // finds replaceable messages.
 //
 // A blocked sender's message is in its lane too, so it's selected and replaced like any other, and
-// it doesn't move when it's given room.
+// it doesn't move when it's given room. Its sender is also in a line for its kind and priority, so
+// a kind that has no room is passed over in one step.
 //
 // Traffic is too mixed for a processor to guess, so most `if`s here choose between two values that
 // are already computed. Those need no branch.
@@ -52,18 +53,24 @@ pub type Lanes {
   pub readonly mailbox: ProofOnly<u32>,
   salt: u64,  // The mailbox's number, in the bits of a hash that choose a bucket.
   busy_kinds: u32 = 0,
-  blocked_priorities: u32 = 0,
   // These are for each kind. `best_ranks` has the rank of its front, and then a 0 for no kind.
   fronts: [u32; 32] = [nothing; 32],
   best_ranks: [Rank; 33] = [0; 33],
   busy_priorities: [u32; 32] = [0; 32],
   // By priority, and then by kind. Those that `busy_priorities` doesn't list are out of date.
   lasts: [[u32; 32]; 32] = [[nothing; 32]; 32],
-  blocked: [Ring; 32] = [Ring(); 32],  // The senders that are waiting for room, by priority.
+  // The same again for just the messages that are waiting for room, with a line of their senders.
+  blocked_kinds: u32 = 0,
+  blocked_ranks: [Rank; 33] = [0; 33],
+  blocked_priorities: [u32; 32] = [0; 32],
+  blocked: [[Ring; 32]; 32] = [[Ring(); 32]; 32],
 }
 
 // The first message of a lane.
 pub data Front { slot: u32, kind: Kind, priority: Priority }
+
+// A message that's waiting for room.
+pub data Blocked { sender: u32, kind: Kind, priority: Priority }
 
 type Shift = u8 where 32 <= it < 64
 
@@ -105,6 +112,7 @@ pub spec fn Store.agrees_with(self, lanes: Lanes) -> Bool {
     and lanes.has_fronts(@letters)
     and lanes.has_lasts(@letters)
     and lanes.has_lines(@blocked_links.places)
+    and lanes.has_blocked_ranks(@letters, @blocked_slots)
 }
 
 // Whether a change has left alone the lanes of every mailbox but one.
@@ -412,14 +420,17 @@ pub fn Store.block(edit self, edit lanes: Lanes, slot: u32, sender: u32) {
   claim @blocked_slots == (old @blocked_slots).with_item_at(sender, slot)
 
   edit entry = @entries[slot]
-  edit line = lanes.blocked[entry.priority]
+  Entry { kind, priority, rank, .. } = entry
+  edit line = lanes.blocked[priority][kind]
   match entry.status {
     :queued(_) =>
-      line.push(edit @blocked_links, sender, proof_only(line_of(lanes.mailbox, entry.priority)))
+      line.push(edit @blocked_links, sender, proof_only(line_of(lanes.mailbox, kind, priority)))
     :blocked(earlier) => line.substitute(edit @blocked_links, earlier, sender)
   }
 
-  lanes.blocked_priorities = with_bit(lanes.blocked_priorities, entry.priority)
+  lanes.blocked_priorities[kind] = with_bit(lanes.blocked_priorities[kind], priority)
+  lanes.blocked_ranks[kind] = max(lanes.blocked_ranks[kind], rank)
+  lanes.blocked_kinds = with_bit(lanes.blocked_kinds, kind)
   entry.status = :blocked(sender)
   @blocked_slots[sender] = slot
   @letters = proof_only(@letters.with_item_at(slot, Letter { ..@letters[slot], sender }))
@@ -433,6 +444,13 @@ pub inline spec fn Store.has_sender(self, mailbox: u32, sender: u32) -> Bool {
     and @letters[@blocked_slots[sender]].sender == sender
 }
 
+// Whether a task is blocked with a letter of this kind and priority in this mailbox.
+pub inline spec fn Store.is_blocked(self, mailbox: u32, blocked: Blocked) -> Bool {
+  @has_sender(mailbox, blocked.sender)
+    and @letters[@blocked_slots[blocked.sender]].message.kind == blocked.kind
+    and @letters[@blocked_slots[blocked.sender]].message.priority == blocked.priority
+}
+
 // Marks a blocked sender's message as queued, and returns its slot.
 pub fn Store.unblock(edit self, edit lanes: Lanes, sender: u32) -> u32 {
   proved require @is_valid(), @agrees_with(lanes), @has_sender(lanes.mailbox, sender)
@@ -442,41 +460,49 @@ pub fn Store.unblock(edit self, edit lanes: Lanes, sender: u32) -> u32 {
 
   slot = @blocked_slots[sender]
   message = @entries[slot].message()
-  edit line = lanes.blocked[message.priority]
+  Message { kind, priority, .. } = message
+  edit line = lanes.blocked[priority][kind]
   line.remove(edit @blocked_links, sender)
-  lanes.blocked_priorities = flipped_if(lanes.blocked_priorities, message.priority, line.is_empty())
+  priorities = flipped_if(lanes.blocked_priorities[kind], priority, line.is_empty())
+  lanes.blocked_priorities[kind] = priorities
+  lanes.blocked_kinds = flipped_if(lanes.blocked_kinds, kind, priorities == 0)
+  lanes.blocked_ranks[kind] = if priorities == 0 {
+    0
+  } else {
+    @entries[@blocked_slots[lanes.blocked[most_urgent(priorities)][kind].first]].rank
+  }
+
   @entries[slot].status = :queued(@bucket_of(lanes, message))
   @letters = proof_only(@letters.with_item_at(slot, Letter { ..@letters[slot], sender: none }))
   slot
 }
 
-// Returns the priority and the sender of the most urgent message that's waiting for room, and of
-// the oldest among equals.
-pub inline fn Store.first_blocked(self, lanes: Lanes) -> (Priority, u32)? {
+// Whether any sender is waiting for room.
+pub inline fn Store.has_blocked(self, lanes: Lanes) -> Bool {
   proved require @is_valid(), @agrees_with(lanes)
-  claim if result is some((priority, sender)) {
-    @has_sender(lanes.mailbox, sender)
-      and @letters[@blocked_slots[sender]].message.priority == priority
+  claim result or every slot in 0..@letters.size { not @letters[slot].is_blocked_in(lanes.mailbox) }
+
+  lanes.blocked_kinds != 0
+}
+
+// Returns the most urgent message of these kinds that's waiting for room, and the oldest among
+// equals.
+pub inline fn Store.first_blocked(self, lanes: Lanes, mask: Mask) -> Blocked? {
+  proved require @is_valid(), @agrees_with(lanes)
+  claim if result is some(first) {
+    @is_blocked(lanes.mailbox, first) and has_bit32(mask.bits, first.kind)
   }
 
   claim every slot in 0..@letters.size {
-    if @letters[slot].mailbox == lanes.mailbox and @letters[slot].sender is not none {
-      result is some((_, sender))
-        and (slot == @blocked_slots[sender]
-          or @letters[@blocked_slots[sender]].goes_before(@letters[slot]))
+    if @letters[slot].matches(lanes.mailbox, mask) and @letters[slot].sender is not none {
+      result is some(first)
+        and (slot == @blocked_slots[first.sender]
+          or @letters[@blocked_slots[first.sender]].goes_before(@letters[slot]))
     }
   }
 
-  prove every slot in 0..@letters.size {
-    if @letters[slot].mailbox == lanes.mailbox and @letters[slot].sender is not none {
-      lanes.blocked[@letters[slot].message.priority].first != nothing
-        and has_bit32(lanes.blocked_priorities, @letters[slot].message.priority)
-    }
-  }
-
-  if lanes.blocked_priorities == 0 { return none }
-  priority = most_urgent(lanes.blocked_priorities)
-  (priority, lanes.blocked[priority].first)
+  (kind, priority) = try best_of(lanes.blocked_ranks, lanes.blocked_kinds, mask)
+  Blocked { sender: lanes.blocked[priority][kind].first, kind, priority }
 }
 
 // Returns a slot's message, and its sender if that's blocked.
@@ -507,30 +533,30 @@ pub inline fn Store.select(self, lanes: Lanes, mask: Mask) -> Front? {
     every slot in 0..@letters.size { not @letters[slot].matches(lanes.mailbox, mask) }
   }
 
-  lanes.select(mask)
+  (kind, priority) = try best_of(lanes.best_ranks, lanes.busy_kinds, mask)
+  Front { slot: lanes.fronts[kind], kind, priority }
 }
 
-// Returns the front of the highest rank, of those that match. It looks at one rank for each kind at
-// most, however many messages are queued.
-inline fn Lanes.select(self, mask: Mask) -> Front? {
-  proved require @best_ranks[32] == 0
-  claim if result is some(front) {
-    has_bit32(mask.bits, front.kind)
-      and has_bit32(@busy_kinds, front.kind)
-      and front.slot == @fronts[front.kind]
-      and front.priority == @best_ranks[front.kind] / serial_count
+// Returns the kind that has the highest rank, of those that are present and match, and the priority
+// in that rank. It looks at one rank for each kind at most, however many messages are queued.
+inline fn best_of(ranks: [Rank; 33], present: u32, mask: Mask) -> (Kind, Priority)? {
+  proved require ranks[32] == 0
+  claim if result is some((kind, priority)) {
+    has_bit32(mask.bits, kind)
+      and has_bit32(present, kind)
+      and priority == ranks[kind] / serial_count
   }
 
   claim every kind in 0..32 {
-    if has_bit32(mask.bits, kind) and has_bit32(@busy_kinds, kind) {
-      result is some(front) and @best_ranks[kind] <= @best_ranks[front.kind]
+    if has_bit32(mask.bits, kind) and has_bit32(present, kind) {
+      result is some((best, _)) and ranks[kind] <= ranks[best]
     }
   }
 
-  var rest = @busy_kinds & mask.bits
+  var rest = present & mask.bits
   spec matching = rest
   prove every kind in 0..32 {
-    has_bit32(matching, kind) == (has_bit32(mask.bits, kind) and has_bit32(@busy_kinds, kind))
+    has_bit32(matching, kind) == (has_bit32(mask.bits, kind) and has_bit32(present, kind))
   }
 
   if rest == 0 { return none }
@@ -538,20 +564,20 @@ inline fn Lanes.select(self, mask: Mask) -> Front? {
   // Taking several kinds on each pass lets most searches end after the first.
   proof clears_lowest_bit(rest)
   var best_kind = rest.trailing_zeros()
-  var best_rank = @best_ranks[best_kind]
+  var best_rank = ranks[best_kind]
   rest &= rest - 1
   for pass in 0..8 {
-    invariant @is_best_so_far(matching, rest, best_kind), best_rank == @best_ranks[best_kind]
+    invariant is_best_so_far(ranks, matching, rest, best_kind), best_rank == ranks[best_kind]
 
     for taken in 0..4 {
-      invariant @is_best_so_far(matching, rest, best_kind), best_rank == @best_ranks[best_kind]
+      invariant is_best_so_far(ranks, matching, rest, best_kind), best_rank == ranks[best_kind]
       invariant every each in 0..32 {
         if has_bit32(rest, each) { each > 4 * pass + taken }
       }
 
       proof clears_lowest_bit(rest)
       kind = rest.trailing_zeros()
-      rank = @best_ranks[kind]
+      rank = ranks[kind]
       best_kind = if rank > best_rank { kind } else { best_kind }
       best_rank = max(rank, best_rank)
       rest &= rest -% 1
@@ -560,8 +586,7 @@ inline fn Lanes.select(self, mask: Mask) -> Front? {
     if rest == 0 { break }
   }
 
-  priority = Priority(best_rank >> priority_shift)
-  Front { slot: @fronts[best_kind], kind: Kind(best_kind), priority }
+  (Kind(best_kind), Priority(best_rank >> priority_shift))
 }
 
 // Whether a slot has the newest letter that a message outdates.
