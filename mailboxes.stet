@@ -29,6 +29,7 @@ pub type Priority = message.Priority
 pub type Message<Payload: Plain> = message.Message<Payload>
 pub type Mask = message.Mask
 pub type Limits = room.Limits
+pub type Share = room.Share
 pub type Counts = room.Counts
 pub type KindCounts = room.KindCounts
 pub type Total = room.Total
@@ -75,9 +76,16 @@ pub proof fn always_keeps_the_rules<Payload: Plain>(kernel: Kernel<Payload>, mai
 }
 
 // Allocates all the memory that the kernel will ever use. `blank` is any payload. It fills the
-// unused slots, and is never delivered.
-pub fn Kernel.new(mailboxes: [Limits], task_count: Size, blank: Payload) -> Kernel<Payload>
-    fails TooLarge {
+// unused slots, and is never delivered. `shares` has a list for each mailbox in turn, and those
+// past its end have none.
+pub fn Kernel.new(
+  mailboxes: [Limits],
+  task_count: Size,
+  blank: Payload,
+  shares: [List<Share>] = [],
+) -> Kernel<Payload> fails TooLarge {
+  require shares.size <= mailboxes.size
+  require every at in 0..shares.size { mailboxes[at].allows(shares[at]) }
   claim fails
     == (mailboxes.size > nothing or task_count + mailboxes.sum(each => each.capacity) > nothing)
   claim if succeeds {
@@ -85,7 +93,9 @@ pub fn Kernel.new(mailboxes: [Limits], task_count: Size, blank: Payload) -> Kern
       and result.tasks().size == task_count
       and result.pool.is_unused()
       and result.inboxes.size == mailboxes.size
-      and every at in 0..mailboxes.size { result.snapshot(at).books.are_new(mailboxes[at]) }
+      and every at in 0..mailboxes.size {
+        result.snapshot(at).books.are_new(mailboxes[at], shares_for(shares, at))
+      }
   }
 
   var slot_count: Int = task_count  // Each task may be blocked with a message.
@@ -110,12 +120,13 @@ pub fn Kernel.new(mailboxes: [Limits], task_count: Size, blank: Payload) -> Kern
       == mailboxes[..at].sum(each => each.capacity)
     invariant every each in 0..at {
       inboxes[each].mailbox() == each
-        and inboxes[each].room.books().are_new(mailboxes[each])
+        and inboxes[each].room.books().are_new(mailboxes[each], shares_for(shares, each))
         and pool.agrees_with(inboxes[each])
         and pool.snapshot(inboxes[each]).has_no_room_for_senders()
     }
 
-    inboxes.push(pool.new_inbox(Mailbox(at), limits))
+    given: [Share] = if at < shares.size { shares[at] } else { [] }
+    inboxes.push(pool.new_inbox(Mailbox(at), limits, given))
   }
 
   Kernel { inboxes, pool }

@@ -28,6 +28,11 @@ inline spec fn Kernel.letters(self) -> [Letter<Payload>] { @pool.store.letters }
 
 inline spec fn Kernel.tasks(self) -> [TaskView<Payload>] { @pool.waiters.view }
 
+// The shares that a mailbox was given.
+spec fn shares_for(shares: [List<Share>], mailbox: Int) -> [Share] {
+  if 0 <= mailbox < shares.size { shares[mailbox] } else { [] }
+}
+
 // The task that's willing to wait, if any is.
 spec fn waiting_task(wait: Wait) -> Task? {
   match wait {
@@ -143,7 +148,7 @@ spec fn Snapshot.has_no_room_for_senders(self) -> Bool {
 
   every slot in 0..@letters.size {
     if @letters[slot].mailbox == @mailbox and @letters[slot].sender is not none {
-      not @books.has_room_for(@letters[slot].message.priority)
+      not @books.has_room_for(@letters[slot].message.kind, @letters[slot].message.priority)
     }
   }
 }
@@ -164,6 +169,7 @@ spec fn Snapshot.has_each_senders_letter(self) -> Bool {
 // What's true of every mailbox between calls.
 spec fn Snapshot.keeps_the_rules(self) -> Bool {
   @has_true_books()
+    and @books.add_up()
     and @books.is_within_limits()
     and @has_each_senders_letter()
     and @has_versions_in_order()
@@ -213,7 +219,7 @@ spec fn Snapshot.is_answer_to(self, message: Message<Payload>, wait: Wait, sent:
     sent is :handed_to(task) and @is_longest_sleeper_for(task, message.kind)
   } else if @has_queued_version(message) {
     sent is :replaced
-  } else if @books.has_room_for(message.priority) {
+  } else if @books.has_room_for(message.kind, message.priority) {
     sent is :queued
   } else if waiting_task(wait) is not none {
     sent is :blocked

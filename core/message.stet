@@ -73,6 +73,16 @@ internal inline fn with_bit(bitmap: u32, position: u8) -> u32 {
   bitmap | bit(position)
 }
 
+// Sets a bit or clears it, without a branch.
+internal inline fn with_bit_as(bitmap: u32, position: u8, is_set: Bool) -> u32 {
+  proved require position < 32
+  claim every n in 0..32 {
+    has_bit32(result, n) == if n == position { is_set } else { has_bit32(bitmap, n) }
+  }
+
+  (bitmap & ~bit(position)) | (u32(Int(is_set)) << position)
+}
+
 // Flips a bit or leaves it, without a branch.
 internal inline fn flipped_if(bitmap: u32, position: u8, should_flip: Bool) -> u32 {
   proved require position < 32

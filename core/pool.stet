@@ -11,17 +11,18 @@ type Pool<Payload: Plain> {
   mailbox_count: ProofOnly<Size>,
 }
 
-fn Pool.new_inbox(self, mailbox: Mailbox, limits: Limits) -> Inbox {
+fn Pool.new_inbox(self, mailbox: Mailbox, limits: Limits, shares: [Share]) -> Inbox {
   proved require @is_valid(),
     @is_unused(),
     mailbox < @mailbox_count,
     mailbox < @store.max_mailboxes(),
-    limits.capacity <= nothing
-  claim result.mailbox() == mailbox, result.room.books().are_new(limits)
+    limits.capacity <= nothing,
+    limits.suits(shares)
+  claim result.mailbox() == mailbox, result.room.books().are_new(limits, shares)
   claim @agrees_with(result), @snapshot(result).has_no_room_for_senders()
 
   Inbox {
-    room: Room(limits),
+    room: Room(limits, shares),
     sleepers: @waiters.new_sleepers(mailbox),
     lanes: @store.new_lanes(mailbox),
   }
@@ -56,7 +57,7 @@ inline fn Pool.send(
   // Most messages are either the only version of their value, or follow one that's just like them.
   bucket = @store.bucket_of(inbox.lanes, message)
   if not @store.may_have_version(inbox.lanes, bucket, message) {
-    if inbox.room.fits(message.priority) {
+    if inbox.room.fits(message.kind, message.priority) {
       _ = @enqueue(edit inbox, message, bucket)
       return :queued
     }
@@ -132,7 +133,7 @@ fn Pool.replace_or_block(
     @overwrite(edit inbox, slot, message)
     proof only_twin_is_replaceable(dropped, slot, message)
     prove @snapshot(inbox).has_placed(before, slot, message, none)
-  } else if inbox.room.fits(message.priority) {
+  } else if has_replaced or inbox.room.fits(message.kind, message.priority) {
     slot = @enqueue(edit inbox, message, bucket)
     prove dropped.replaceable_count(message) == 0
     prove @snapshot(inbox).has_placed(before, slot, message, none)
@@ -158,14 +159,15 @@ fn Pool.replace_or_block(
   :replaced
 }
 
-// A message always fits in the room of one that it replaces, since that one is no more urgent.
+// A message that replaces a queued one needs no room, since that one has its kind and is no more
+// urgent.
 fn Pool.can_accept(self, inbox: Inbox, message: Message<Payload>, bucket: u32) -> Bool {
   proved require @is_ready(inbox), bucket == @store.bucket_for(inbox.mailbox(), message)
   claim result
-    == (inbox.room.books().has_room_for(message.priority)
+    == (inbox.room.books().has_room_for(message.kind, message.priority)
       or @snapshot(inbox).has_queued_version(message))
 
-  inbox.room.fits(message.priority)
+  inbox.room.fits(message.kind, message.priority)
     or @store.find_replaceable(inbox.lanes, bucket, message, only_queued: true) is not none
 }
 
@@ -264,7 +266,7 @@ inline fn Pool.receive(
   :message(entry.message())
 }
 
-// Gives free room to blocked senders. If the most urgent one doesn't fit, then none does.
+// Gives free room to blocked senders, until none of their messages has any.
 fn Pool.admit_senders(edit self, edit inbox: Inbox) {
   proved require @is_ready(inbox)
   claim @follows(inbox, old self, old inbox), @snapshot(inbox).has_no_room_for_senders()
@@ -274,8 +276,13 @@ fn Pool.admit_senders(edit self, edit inbox: Inbox) {
   for admitted in 0..inbox.room.vacancies() {
     invariant inbox.room.books().vacancies() == vacancies - admitted
 
-    first = @store.first_blocked(inbox.lanes, Mask.all()) else return
-    if not inbox.room.fits(first.priority) { return }
+    var first = @store.first_blocked(inbox.lanes, Mask.all()) else return
+
+    // A cue would fit, so if the most urgent message doesn't, they're all routine.
+    if not inbox.room.fits(first.kind, first.priority) {
+      first = @store.first_blocked(inbox.lanes, inbox.room.kinds_with_room()) else return
+    }
+
     @admit(edit inbox, first)
   }
 }
@@ -347,7 +354,7 @@ inline fn Pool.enqueue(
   bucket: u32,
 ) -> u32 {
   spec before = (old self).snapshot(old inbox)
-  proved require @is_ready(inbox), before.books.has_room_for(message.priority)
+  proved require @is_ready(inbox), before.books.can_hold(message.kind, message.priority)
   proved require bucket == @store.bucket_for(before.mailbox, message)
   proved require not before.has_sleeper_for(message.kind), not before.has_outdated(message)
   proved require not before.has_blocked_version(message)
@@ -483,7 +490,7 @@ fn Pool.admit(edit self, edit inbox: Inbox, blocked: Blocked) {
   spec before = (old self).snapshot(old inbox)
   spec slot = (old @store.blocked_slots)[blocked.sender]
   proved require @is_ready(inbox), @store.is_blocked(before.mailbox, blocked)
-  proved require before.books.has_room_for(blocked.priority)
+  proved require before.books.has_room_for(blocked.kind, blocked.priority)
   proved require every other in 0..before.letters.size {
     letter = before.letters[other]
     if letter.is_blocked_in(before.mailbox) and letter.message.kind == blocked.kind {

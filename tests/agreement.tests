@@ -1,8 +1,9 @@
 // Takes the same random steps in a kernel and in its plain version, and compares every answer.
 
 import random
-import ../mailboxes { Kernel, Kind, Limits, Mailbox, Mask, Message, Priority, Task, Wait }
+import ../mailboxes { Kernel, Kind, Limits, Mailbox, Mask, Message, Priority, Share, Task, Wait }
 import ./model { Model }
+import ./random_shares { draw_shares }
 
 // What a run draws its steps from. With few choices, steps often meet.
 type World {
@@ -11,6 +12,7 @@ type World {
   kinds: List<Kind>,
   priorities: List<Priority>,
   keys: List<u32>,
+  shares: List<List<Share>> = [],
 }
 
 fn draw_world(edit rng: random.Rng, size: Int) -> World {
@@ -57,8 +59,8 @@ fn draw_wait(edit rng: random.Rng, model: Model, task: Task) -> Wait {
 }
 
 fn compare(edit rng: random.Rng, world: World, size: Int, steps: Int) {
-  var kernel = Kernel<Int>.new(world.limits, world.task_count, blank: -1)
-  var model = Model(world.limits)
+  var kernel = Kernel<Int>.new(world.limits, world.task_count, blank: -1, shares: world.shares)
+  var model = Model(world.limits, world.shares)
   for step in 0..steps {
     mailbox = Mailbox(rng.below(world.limits.size))
     task = Task(rng.below(world.task_count))
@@ -113,6 +115,31 @@ test "a small kernel agrees with the plain version" (seed: u64) {
 
 test "a larger kernel agrees with the plain version" (seed: u64) {
   compare_drawn(seed, 24, steps: 800)
+}
+
+test "a kernel with shares agrees with the plain version" (seed: u64) {
+  var rng = random.new(seed)
+  size = pick(edit rng, [4, 8, 16])
+  var world = draw_world(edit rng, size)
+  world.shares = world.limits.map(limits => draw_shares(edit rng, limits, world.kinds))
+  compare(edit rng, world, size, steps: 400)
+}
+
+// Cues often spill into kept places here, and senders of several kinds wait at once.
+test "a crowded mailbox with shares agrees with the plain version" (seed: u64) {
+  var rng = random.new(seed)
+  limits = Limits { capacity: 3 + rng.below(6), cue_reserve: rng.below(3) }
+  kinds: List<Kind> = [0, 1, 2, 31]
+  world = World {
+    limits: [limits],
+    task_count: 12,
+    kinds,
+    priorities: [0, 8, 15, 16],
+    keys: [1, 2],
+    shares: [draw_shares(edit rng, limits, kinds)],
+  }
+
+  compare(edit rng, world, size: 6, steps: 400)
 }
 
 // There are 32 buckets for 120 values, so unrelated messages are often in one chain.

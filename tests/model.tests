@@ -2,8 +2,8 @@
 // only the types of the package.
 
 import ../mailboxes {
-  Counts, Kind, KindCounts, Limits, Mailbox, Mask, Message, Outcome, Received, Sent, Task, Ticks,
-  Wait, Wakeup,
+  Counts, Kind, KindCounts, Limits, Mailbox, Mask, Message, Outcome, Received, Sent, Share, Task,
+  Ticks, Wait, Wakeup,
 }
 
 // A letter is queued, unless its sender is still blocked.
@@ -13,6 +13,7 @@ type Waiting { task: Task, since: Ticks, deadline: Ticks? }
 
 pub type Model {
   limits: List<Limits>,
+  shares: List<List<Share>>,
   letters: List<Letter> = [],    // Oldest first.
   sleepers: List<Sleeper> = [],  // Oldest first.
   waiting: List<Waiting> = [],   // Senders and receivers, oldest first.
@@ -23,7 +24,9 @@ pub type Model {
   pub replaced: List<Message<Int>> = [],
 }
 
-pub fn Model.new(limits: [Limits]) -> Model { Model { limits, totals: limits.map(_ => Counts {}) } }
+pub fn Model.new(limits: [Limits], shares: [List<Share>] = []) -> Model {
+  Model { limits, shares, totals: limits.map(_ => Counts {}) }
+}
 
 fn is_cue(message: Message<Int>) -> Bool { message.priority >= 16 }
 
@@ -76,7 +79,20 @@ fn Model.has_room(self, mailbox: Mailbox, message: Message<Int>) -> Bool {
   Counts { queued, routine, .. } = @counts(mailbox)
   free = @limits[mailbox].capacity - queued
   kept_for_cues = max(@limits[mailbox].cue_reserve - (queued - routine), 0)
-  if is_cue(message) { free > 0 } else { free > kept_for_cues }
+  if is_cue(message) { return free > 0 }
+
+  var kept_for_kinds = 0
+  for share in @shares.get(mailbox) else [] {
+    used = @routine_count(mailbox, share.kind)
+    if share.kind == message.kind {
+      if share.ceiling == used { return false }
+      if used < share.kept { return free > kept_for_cues }
+    }
+
+    if used < share.kept { kept_for_kinds += share.kept - used }
+  }
+
+  free > kept_for_cues + kept_for_kinds
 }
 
 // Returns the position of the most urgent letter that passes a test, and the first among equals.

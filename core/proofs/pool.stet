@@ -103,7 +103,7 @@ spec fn Snapshot.has_dropped_versions(
       }
     })
     and if has_replaced {
-      @books.has_room_for(message.priority) and any slot in 0..@letters.size {
+      @books.can_hold(message.kind, message.priority) and any slot in 0..@letters.size {
         before.letters[slot].is_outdated_by(@mailbox, message)
           and before.letters[slot].message.priority < message.priority
           and before.letters[slot].sender is none

@@ -1,0 +1,158 @@
+// Shares, case by case. Each kernel has three tasks and one mailbox.
+
+import sim
+import tasks
+import ../mailboxes {
+  Counts, Kernel, Kind, KindCounts, Limits, Mask, Message, Outcome, Priority, Share, Task,
+}
+
+const go: Kind = 0
+const fader: Kind = 1
+const status: Kind = 2
+
+fn kernel_with(capacity: Size, cue_reserve: Size, shares: List<Share>) -> Kernel<Int> {
+  Kernel.new([Limits { capacity, cue_reserve }], task_count: 3, blank: 0, shares: [shares])
+}
+
+fn cue(payload: Int) -> Message<Int> { Message { kind: go, priority: 20, payload } }
+
+fn level(number: u32, payload: Int = 0, priority: Priority = 8) -> Message<Int> {
+  Message { kind: fader, priority, payload, key: number }
+}
+
+fn report(payload: Int, priority: Priority = 0, key: u32? = none) -> Message<Int> {
+  Message { kind: status, priority, payload, key }
+}
+
+fn queue(edit kernel: Kernel<Int>, messages: [Message<Int>]) {
+  for message in messages { expect kernel.send(0, message) == :queued }
+}
+
+fn wakeups(edit kernel: Kernel<Int>) -> List<(Task, Outcome<Int>)> {
+  var woken = List<(Task, Outcome<Int>)>()
+  while kernel.next_woken() is some(wakeup) { woken.push((wakeup.task, wakeup.outcome)) }
+  woken
+}
+
+fn totals(kernel: Kernel<Int>) -> (Int, Int, Int, Int) {
+  Counts { accepted, received, replaced, queued, .. } = kernel.counts(0)
+  (accepted, received, replaced, queued)
+}
+
+test "reports can't take the places that are kept for faders" {
+  var kernel = kernel_with(capacity: 8, cue_reserve: 2, [Share { kind: fader, kept: 3 }])
+  queue(edit kernel, [report(1), report(2), report(3)])
+  expect kernel.send(0, report(4)) == :full
+  queue(edit kernel, [level(1), level(2), level(3)])
+  expect kernel.send(0, level(4)) == :full
+  queue(edit kernel, [cue(1), cue(2)])
+  expect kernel.send(0, cue(3)) == :full
+  expect kernel.kind_counts(0, each(fader, status)) == KindCounts { queued: 3, peak: 3 }
+  expect kernel.kind_counts(0, go) == KindCounts { queued: 0, peak: 0 }
+}
+
+test "a sender at its ceiling holds up nobody else, and its message can still be received" {
+  var kernel = kernel_with(capacity: 3, cue_reserve: 0, [Share { kind: status, ceiling: 1 }])
+  queue(edit kernel, [report(1)])
+  expect kernel.send(0, report(2, priority: 9), :forever(0)) == :blocked
+  queue(edit kernel, [level(1), level(2)])
+  expect kernel.send(0, level(3), :forever(1)) == :blocked
+  expect kernel.receive(0, Mask.of([fader])) == :message(level(1))
+  expect wakeups(edit kernel) == [(1, :sent)]
+  expect kernel.receive(0, Mask.all()) == :message(report(2, priority: 9))
+  expect wakeups(edit kernel) == [(0, :sent)]
+  expect totals(kernel) == (5, 2, 0, 3)
+  expect kernel.kind_counts(0, status) == KindCounts { queued: 1, peak: 1 }
+}
+
+test "a ceiling holds back neither an update nor a cue" {
+  var kernel = kernel_with(capacity: 4, cue_reserve: 0, [Share { kind: fader, ceiling: 1 }])
+  queue(edit kernel, [level(7, 10)])
+  expect kernel.send(0, level(7, 11)) == :replaced
+  expect kernel.send(0, level(8), :forever(0)) == :blocked
+  var replaced = List<Int>()
+  sent = kernel.send_reporting(0, level(7, 0, 20), :no_wait, older => replaced.push(older.payload))
+  expect sent == :replaced and replaced == [11]
+  expect wakeups(edit kernel) == [(0, :sent)]
+  queue(edit kernel, [Message { ..cue(1), kind: fader }])
+  expect totals(kernel) == (5, 0, 2, 3)
+  expect kernel.kind_counts(0, fader) == KindCounts { queued: 1, peak: 1 }
+}
+
+test "kept places that cues have taken go back to their kind, and an update needs none" {
+  var kernel = kernel_with(capacity: 4, cue_reserve: 1, [Share { kind: fader, kept: 2 }])
+  queue(edit kernel, [report(1, key: 5), cue(1), cue(2), cue(3)])
+  expect kernel.send(0, report(2, priority: 3, key: 5)) == :replaced
+  expect kernel.send(0, report(3, priority: 9), :forever(0)) == :blocked
+  expect kernel.send(0, level(1), :forever(1)) == :blocked
+  expect kernel.receive(0, Mask.of([go])) == :message(cue(1))
+  expect wakeups(edit kernel) == [(1, :sent)]
+  for payload in [2, 3] {
+    expect kernel.receive(0, Mask.of([go])) == :message(cue(payload))
+  }
+
+  expect wakeups(edit kernel) == [] and kernel.counts(0).queued == 2
+  queue(edit kernel, [level(2)])
+  expect totals(kernel) == (7, 3, 1, 3)
+}
+
+test "a kind with a ceiling of 0 can still pass straight from sender to receiver" {
+  var kernel = kernel_with(capacity: 4, cue_reserve: 0, [Share { kind: status, ceiling: 0 }])
+  expect kernel.send(0, report(1)) == :full
+  expect kernel.receive(0, Mask.of([status]), :forever(1)) == :blocked
+  expect kernel.send(0, report(2)) == :handed_to(1)
+  expect kernel.send(0, report(3), :forever(0)) == :blocked
+  expect kernel.receive(0, Mask.all()) == :message(report(3))
+  expect wakeups(edit kernel) == [(1, :received(report(2))), (0, :sent)]
+  expect totals(kernel) == (2, 2, 0, 0)
+  expect kernel.kind_counts(0, status) == KindCounts { queued: 0, peak: 0 }
+}
+
+test "all the routine places may be kept, which leaves none for another kind" {
+  shares: List<Share> = [Share { kind: fader, kept: 4 }, Share { kind: status, kept: 2 }]
+  var kernel = kernel_with(capacity: 8, cue_reserve: 2, shares)
+  expect kernel.send(0, Message { kind: 3, priority: 0, payload: 0 }) == :full
+}
+
+test "a ceiling may be above the capacity, however far" {
+  ceiling = each(100, 1 << 32, 1 << 56)
+  var kernel = kernel_with(capacity: 8, cue_reserve: 2, [Share { kind: status, ceiling }])
+  queue(edit kernel, List.filled(6, report(1)))
+  expect kernel.send(0, report(1)) == :full
+}
+
+test "no kernel is made from bad shares" {
+  sim.allow_panics(1)
+  kept = each(3, 1 << 56)
+  mistake = each(0..4)
+  expect tasks.isolated(() => {
+    shares: List<List<Share>> = match mistake {
+      0 => [[Share { kind: fader, kept: 4 }, Share { kind: status, kept }]]
+      1 => [[Share { kind: fader, kept, ceiling: 2 }]]
+      2 => [[Share { kind: fader }, Share { kind: status }, Share { kind: fader }]]
+      else => [[], [Share { kind: fader }]]  // There's no second mailbox.
+    }
+
+    _ = Kernel<Int>.new([Limits { capacity: 8, cue_reserve: 2 }], task_count: 3, blank: 0, shares)
+  }) fails tasks.StopReport { reason: :panic, .. }
+}
+
+test "an update that replaces several versions lets in each sender that then has room" {
+  shares: List<Share> = [Share { kind: status, ceiling: 0 }]
+  var kernel = kernel_with(capacity: 3, cue_reserve: 0, shares)
+  queue(edit kernel, [level(7, 10, 9), level(7, 11, 8), level(7, 12, 7)])
+  for task, message in [level(1, 0, 2), report(1, priority: 15), level(2, 0, 3)] {
+    expect kernel.send(0, message, :forever(Task(task))) == :blocked
+  }
+
+  expect kernel.send(0, level(7, 13, 9)) == :replaced
+  expect wakeups(edit kernel) == [(2, :sent), (0, :sent)]
+  expect kernel.kind_counts(0, fader) == KindCounts { queued: 3, peak: 3 }
+}
+
+test "each mailbox has its own shares, and those past the end of the list have none" {
+  shares: List<List<Share>> = [[], [Share { kind: status, ceiling: 0 }]]
+  var kernel = Kernel<Int>.new([Limits { capacity: 1 }; 3], task_count: 0, blank: 0, shares)
+  expect kernel.send(0, report(1)) == :queued and kernel.send(2, report(1)) == :queued
+  expect kernel.send(1, report(1)) == :full
+}
