@@ -8,8 +8,8 @@ pub module
 
 import ./core/pauses { Pauses }
 import ./mailboxes {
-  Counts, Kernel, Kind, KindCounts, Limits, Mailbox, Mask, Message, Task, Ticks, TooLarge, Wait,
-  Wakeup,
+  Counts, Kernel, Kind, KindCounts, Limits, Mailbox, Mask, Message, Share, Task, Ticks, TooLarge,
+  Wait, Wakeup,
 }
 
 pub type Patience = no_wait | up_to(Ticks) | forever
@@ -89,9 +89,13 @@ type Run<Payload: Plain> {
 }
 
 // Runs a script until every task has ended or is stuck. The same script gives the same report.
-pub fn run<Payload: Plain>(mailboxes: [Limits], tasks: [List<Action<Payload>>]) -> Report<Payload>
-    fails Problem | TooLarge {
-  kernel = Kernel.new(mailboxes, tasks.size, blank: no_step)
+// `shares` is as for `Kernel.new`.
+pub fn run<Payload: Plain>(
+  mailboxes: [Limits],
+  tasks: [List<Action<Payload>>],
+  shares: [List<Share>] = [],
+) -> Report<Payload> fails Problem | TooLarge {
+  kernel = Kernel.new(mailboxes, tasks.size, blank: no_step, shares)
   steps = List.filled_by(tasks.size, task => Step { task: Task(task), action: 0, at: 0 })
   var state = Run { tasks, kernel, steps, pauses: Pauses(tasks.size), report: Report<Payload> {} }
   state.report.reserve_for(tasks.sum(actions => actions.size))

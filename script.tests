@@ -127,3 +127,35 @@ test "a wait and a pause may both end on the clock's last tick" {
     == [(last, Ending.timed_out), (0, :received)]
   expect report.ended_at == last and report.stuck == []
 }
+
+fn reports_and_faders() -> List<List<Action<Int>>> {
+  report = Message { kind: 2, priority: 0, payload: 0 }
+  [
+    List.filled_by(4, payload => :send(0, Message { ..report, payload }, :up_to(5))),
+    [
+      :pause(1),
+      :send(0, Message { ..level(0), key: 1 }, :no_wait),
+      :send(0, Message { ..level(0), key: 2 }, :no_wait),
+    ],
+    [:pause(7), :receive(0, Mask.of([2]), :no_wait)],
+  ]
+}
+
+test "a ceiling on reports leaves room for faders" {
+  report = run([Limits { capacity: 4 }], reports_and_faders(), [[Share { kind: 2, ceiling: 2 }]])
+  expect report.deliveries.map(each => (each.message.payload, each.waited)) == [(0, 7)]
+  expect report.waits == [
+    Waited { step: Step { task: 0, action: 2, at: 0 }, ticks: 5, ending: :timed_out },
+    Waited { step: Step { task: 0, action: 3, at: 5 }, ticks: 2, ending: :sent },
+  ]
+
+  expect report.refused == [] and report.stuck == []
+  expect report.counts == [Counts { accepted: 5, received: 1, queued: 4, routine: 4 }]
+  expect report.kind_counts[0][each(1, 2)] == KindCounts { queued: 2, peak: 2 }
+}
+
+test "with no shares, the same reports shut the faders out" {
+  report = run([Limits { capacity: 4 }], reports_and_faders())
+  expect report.refused == [Step { task: 1, action: 1, at: 1 }, Step { task: 1, action: 2, at: 1 }]
+  expect report.kind_counts[0][2] == KindCounts { queued: 3, peak: 4 }
+}

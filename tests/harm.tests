@@ -2,8 +2,9 @@
 // what would hurt a show. Nothing here knows how a message is chosen, replaced or given room.
 
 import random
-import ../mailboxes { Kind, Limits, Mailbox, Mask, Message, Priority }
+import ../mailboxes { Kind, Limits, Mailbox, Mask, Message, Priority, Share }
 import ../script { Action, Patience, Report, Step }
+import ./random_shares { draw_shares }
 
 type Script = List<List<Action<Int>>>
 
@@ -32,6 +33,13 @@ fn draw_action(edit rng: random.Rng, payload: Int) -> Action<Int> {
   }
 }
 
+// Each test that calls this runs twice: with no shares, and with some.
+fn run(tasks: Script, seed: u64) -> Report<Int> {
+  if each(true, false) { return script.run(limits, tasks) }
+  var rng = random.new(~seed)
+  script.run(limits, tasks, limits.map(own => draw_shares(edit rng, own, kinds: [0, 1])))
+}
+
 fn action_at(tasks: Script, step: Step) -> Action<Int> { tasks[step.task][step.action] }
 
 // Returns the payloads of the sends that finished, and whose tasks weren't told that they failed.
@@ -52,7 +60,7 @@ fn accepted_payloads(tasks: Script, report: Report<Int>) -> List<Int> {
 
 test "no message is lost, made up or used twice" (seed: u64) {
   tasks = draw_script(seed)
-  report = script.run(limits, tasks)
+  report = run(tasks, seed)
   accepted = accepted_payloads(tasks, report)
   gone = report.deliveries.map(each => each.message.payload)
     + report.replacements.map(each => each.older.payload)
@@ -63,7 +71,7 @@ test "no message is lost, made up or used twice" (seed: u64) {
 }
 
 test "a message is only overwritten by a value for the same fader" (seed: u64) {
-  for each in script.run(limits, draw_script(seed)).replacements {
+  for each in run(draw_script(seed), seed).replacements {
     expect each.older.key is not none
     expect each.older.key == each.newer.key and each.older.kind == each.newer.kind
   }
@@ -71,7 +79,7 @@ test "a message is only overwritten by a value for the same fader" (seed: u64) {
 
 test "a fader never jumps back to an older value" (seed: u64) {
   var latest = Map<(Mailbox, Kind, u32), Step>()
-  for each in script.run(limits, draw_script(seed)).deliveries {
+  for each in run(draw_script(seed), seed).deliveries {
     fader = (each.mailbox, each.message.kind, each.message.key else continue)
     if latest.get(fader) is some(before) {
       expect before.at <= each.sent.at
@@ -84,7 +92,7 @@ test "a fader never jumps back to an older value" (seed: u64) {
 
 test "no task waits past its timeout, or times out early" (seed: u64) {
   tasks = draw_script(seed)
-  report = script.run(limits, tasks)
+  report = run(tasks, seed)
   for wait in report.waits {
     if action_at(tasks, wait.step) is :send(_, _, :up_to(limit)) | :receive(_, _, :up_to(limit)) {
       expect wait.ticks <= limit and (wait.ticks == limit) == (wait.ending is :timed_out)
@@ -108,5 +116,34 @@ test "no flood of routine traffic delays the cues that the reserve is for" (seed
 
   cue = Action<Int>.send(0, Message { kind: 0, priority: 16, payload: -1 }, :no_wait)
   tasks.push([:pause(rng.below(20)), cue, :pause(rng.below(20)), cue])
-  expect script.run(limits, tasks).refused.all(step => step.task != 5)
+  expect run(tasks, seed).refused.all(step => step.task != 5)
+}
+
+test "no other traffic delays the faders that places are kept for, or passes a ceiling" (
+  seed: u64,
+) {
+  var rng = random.new(seed)
+  var tasks: Script = List.filled_by(5, _ => List.filled_by(30, payload => {
+    kind = Kind(2 + rng.below(3))
+    if rng.below(4) == 0 { return Action<Int>.receive(0, Mask.of([kind]), :no_wait) }
+    key: u32? = if rng.below(2) == 0 { none } else { u32(rng.below(3)) }
+    message = Message { kind, priority: Priority(rng.below(16)), payload, key }
+    Action<Int>.send(0, message, :up_to(rng.below(4)))
+  }))
+
+  // This task never has more than two faders and two cues unread.
+  fader = Action<Int>.send(0, Message { kind: 1, priority: 0, payload: -1 }, :no_wait)
+  cue = Action<Int>.send(0, Message { kind: 0, priority: 16, payload: -2 }, :no_wait)
+  read = Action<Int>.receive(0, Mask.of([0, 1]), :no_wait)
+  tasks.push([])
+  for _ in 0..4 {
+    for action in [cue, fader, cue, fader, read, read, read, read] {
+      tasks[5] += [:pause(rng.below(3)), action]
+    }
+  }
+
+  shares: List<Share> = [Share { kind: 1, kept: 2 }, Share { kind: 2, kept: 1, ceiling: 2 }]
+  report = script.run([Limits { capacity: 8, cue_reserve: 2 }], tasks, [shares])
+  expect report.refused.all(step => step.task != 5)
+  expect report.kind_counts[0][2].peak <= 2
 }

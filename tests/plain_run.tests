@@ -1,9 +1,10 @@
 // Runs random scripts in a plain way, on the plain kernel, and compares the whole report.
 
 import random
-import ../mailboxes { Kind, Limits, Mailbox, Mask, Message, Priority, Task, Ticks, Wait }
+import ../mailboxes { Kind, Limits, Mailbox, Mask, Message, Priority, Share, Task, Ticks, Wait }
 import ../script { Action, Delivery, Ending, Patience, Problem, Replacement, Report, Step, Waited }
 import ./model { Model }
+import ./random_shares { draw_shares }
 
 // Every message has a payload of its own, by which `sends` finds its mailbox and its step.
 type PlainRun {
@@ -16,10 +17,14 @@ type PlainRun {
   report: Report<Int> = Report<Int> {},
 }
 
-fn plain_run(limits: [Limits], tasks: [List<Action<Int>>]) -> Report<Int> {
+fn plain_run(
+  limits: [Limits],
+  tasks: [List<Action<Int>>],
+  shares: [List<Share>] = [],
+) -> Report<Int> {
   steps = List.filled_by(tasks.size, task => Step { task: Task(task), action: 0, at: 0 })
   ready = steps.map(step => step.task)
-  var run = PlainRun { model: Model(limits), mailbox_count: limits.size, steps, ready }
+  var run = PlainRun { model: Model(limits, shares), mailbox_count: limits.size, steps, ready }
   loop {
     while not run.ready.is_empty() {
       task = run.ready.remove(0)
@@ -156,6 +161,18 @@ test "a script's report is the one that a plain run gives" (seed: u64) {
   })
 
   expect script.run(limits, tasks) == plain_run(limits, tasks)
+}
+
+test "with shares, a script's report is the one that a plain run gives" (seed: u64) {
+  var rng = random.new(seed)
+  limits = [Limits { capacity: 6, cue_reserve: 1 }, Limits { capacity: rng.below(4) }]
+  shares = limits.map(each => draw_shares(edit rng, each, kinds: [0, 1, 2]))
+  tasks = List.filled_by(10, task => List.filled_by(20, at => {
+    mailbox = Mailbox(rng.below(2))
+    draw_action(edit rng, mailbox, everyday_ticks, payload: task * 20 + at)
+  }))
+
+  expect script.run(limits, tasks, shares) == plain_run(limits, tasks, shares)
 }
 
 test "with more mailboxes, far times and mistakes, a script ends as a plain run does" (seed: u64) {
