@@ -1,6 +1,6 @@
 // Times the kernel's calls, in a mailbox of a console's size and in one far larger.
 
-import mailboxes { Kernel, Kind, Limits, Mask, Message, Priority, Task }
+import mailboxes { Kernel, Kind, Limits, Mask, Message, Priority, Share, Task }
 
 const rounds = 5_000_000
 
@@ -34,8 +34,8 @@ fn time(name: Str, round: fn(Int) -> Bool) {
   Console.print("  {name.pad_end(48)}{nanoseconds.to_fixed(0).pad_start(5)} ns")
 }
 
-fn time_queueing(name: Str, size: Size, kinds: Int, priorities: Int) {
-  var kernel = Kernel<Int>.new([Limits { capacity: size }], task_count: 0, blank: 0)
+fn time_queueing(name: Str, size: Size, kinds: Int, priorities: Int, shares: [List<Share>] = []) {
+  var kernel = Kernel<Int>.new([Limits { capacity: size }], task_count: 0, blank: 0, shares)
   for n in 1..size { _ = kernel.send(0, message_of(n, kinds, priorities)) }
   time(name, n => {
     kernel.send(0, message_of(n, kinds, priorities)) is :queued
@@ -86,15 +86,35 @@ fn time_blocking(size: Size, task_count: Size) {
   })
 }
 
+// Every task but one is blocked at a ceiling, with a message that's more urgent than that one's.
+fn time_passing(size: Size, task_count: Size) {
+  shares = List.filled_by(31, n => Share { kind: Kind(n + 1), ceiling: 0 })
+  var kernel = Kernel<Int>.new([Limits { capacity: size }], task_count, blank: 0, [shares])
+  for task in 1..task_count {
+    held = Message { kind: Kind(1 + task % 31), priority: Priority(1 + task % 15), payload: 0 }
+    _ = kernel.send(0, held, :forever(Task(task)))
+  }
+
+  message = Message { kind: 0, priority: 0, payload: 0 }
+  for _ in 0..=size { _ = kernel.send(0, message, :forever(0)) }
+  time("the same, past senders at their ceilings", _ => {
+    _ = kernel.receive(0, Mask { bits: 1 })
+    kernel.next_woken() is not none and kernel.send(0, message, :forever(0)) is :blocked
+  })
+}
+
 fn main() {
+  shares: List<List<Share>> = [List.filled_by(3, n => Share { kind: Kind(n), ceiling: 1_000_000 })]
   for (size, task_count) in [(256, 16), (1_000_000, 10_000)] {
     Console.print("{size} messages, {task_count} tasks")
     time_queueing("send and receive, 3 kinds and 3 priorities", size, kinds: 3, priorities: 3)
+    time_queueing("the same, with shares", size, kinds: 3, priorities: 3, shares)
     time_queueing("send and receive, 32 kinds and 1 priority", size, kinds: 32, priorities: 1)
     time_selecting(size)
     time_replacing(size)
     time_handoff("hand off, wake and sleep with a timeout", task_count, longest: 1000)
     time_handoff("the same, with a very long timeout", task_count, longest: 1_000_000)
     time_blocking(size, task_count)
+    time_passing(size, task_count)
   }
 }
