@@ -51,6 +51,8 @@ pub data KindCounts { queued: Size = 0, peak: Size = 0 }
 // One kind's part of the books, which only counts routine messages.
 pub spec data Account { kept: Int = 0, ceiling: Size? = none, queued: Int = 0, peak: Int = 0 }
 
+inline spec fn Share.account(self) -> Account { Account { kept: @kept, ceiling: @ceiling } }
+
 // A kind is owed those of its kept places that it isn't using.
 pub inline spec fn Account.owed(self) -> Int { max(@kept - @queued, 0) }
 
@@ -80,9 +82,7 @@ spec fn are_opened(accounts: [Account], shares: [Share]) -> Bool {
   opaque
 
   accounts.size == 32
-    and (every share in shares {
-      accounts[share.kind] == Account { kept: share.kept, ceiling: share.ceiling }
-    })
+    and (every share in shares { accounts[share.kind] == share.account() })
     and every kind in 0..32 {
       accounts[kind] == Account {} or any share in shares { share.kind == kind }
     }
@@ -208,6 +208,12 @@ spec fn Shares.agree_with(self, accounts: [Account]) -> Bool {
   }
 }
 
+fn Shares.add(edit self, share: Share) {
+  @kept[share.kind] = share.kept
+  @ceilings[share.kind] = share.ceiling
+  @update(share.kind, was_owed: 0, queued: 0)
+}
+
 // Takes note that a kind has gone from being owed some places to having this many messages queued.
 inline fn Shares.update(edit self, kind: Kind, was_owed: Size, queued: u32) {
   owed = @owed_to(kind, queued)
@@ -246,11 +252,8 @@ pub fn Room.new(limits: Limits, given: [Share]) -> Room {
   var shares = Shares { are_given: not given.is_empty() }
   spec var accounts = range_list(0, 32).map(_ => Account {})
   for share in given {
-    Share { kind, kept, ceiling } = share
-    shares.kept[kind] = kept
-    shares.ceilings[kind] = ceiling
-    shares.update(kind, was_owed: 0, queued: 0)
-    spec accounts = accounts.with_item_at(kind, Account { kept, ceiling })
+    shares.add(share)
+    spec accounts = accounts.with_item_at(share.kind, share.account())
   }
 
   allowed = [u32(limits.capacity - limits.cue_reserve), u32(limits.capacity)]

@@ -11,14 +11,17 @@ fi
 mkdir -p tmp/interrupt_loops
 program=tmp/interrupt_loops/handler
 
-# Takes the body of the loop. A function's copy for AVX2 has a name that ends in _v3.
+# Takes the body of the loop. A function's copy for AVX2 has a name that ends in _v3. Kernel.new
+# may have one, since no handler calls it.
 check() {
   cat > $program.stet <<STET
-import mailboxes { Kernel, Kind, Limits, Mask, Message }
+import mailboxes { Kernel, Kind, Limits, Mask, Message, Share }
 
 fn main() {
   count = Env.args().size
-  var kernel = Kernel.new([Limits { capacity: 8 }], task_count: count, blank: [u8(0); 64]), sum = 0
+  shares: List<List<Share>> = if count > 1 { [[Share { kind: 1, kept: 2, ceiling: count }]] } else { [] }
+  var kernel = Kernel.new([Limits { capacity: 8 }], task_count: count, blank: [u8(0); 64], shares)
+  var sum = 0
   for at in 0..count {
     message = Message { kind: Kind(at), priority: 8, payload: [u8(at); 64] }
     $1
@@ -30,7 +33,7 @@ STET
 
   stet build $program.stet -o $program > $program.log 2>&1 || { cat $program.log; exit 1; }
   nm $program > $program.txt
-  if grep '_v3$' $program.txt | grep -v ' prelude\.'; then
+  if grep '_v3$' $program.txt | grep -vE ' (prelude\.|mailboxes\.Kernel\.new#)'; then
     echo "that's built for AVX, because of a loop over: $1"
     exit 1
   fi

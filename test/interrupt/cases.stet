@@ -1,11 +1,17 @@
 // Makes a console's calls through handlers.stet, and panics at a wrong answer.
 
-import mailboxes { Counts, Kernel, KindCounts, Limits, Mask, Message, Wakeup }
+import mailboxes { Counts, Kernel, KindCounts, Limits, Mask, Message, Share, Wakeup }
 import ./handlers { Answer, Call, Readings }
 
 // Makes each call in turn on a new kernel.
-fn check<P: Plain + Equal>(name: Str, capacity: Size, blank: P, steps: [(Call<P>, Answer<P>)]) {
-  var kernel = Kernel.new([Limits { capacity }], task_count: 3, blank)
+fn check<P: Plain + Equal>(
+  name: Str,
+  capacity: Size,
+  blank: P,
+  steps: [(Call<P>, Answer<P>)],
+  shares: [List<Share>] = [],
+) {
+  var kernel = Kernel.new([Limits { capacity }], task_count: 3, blank, shares)
   for at, (call, answer) in steps {
     if handlers.make(edit kernel, call) != answer { panic("{name}: step {at} is answered wrongly") }
   }
@@ -56,10 +62,30 @@ fn replace_and_cancel<P: Plain + Equal>(blank: P, first: P, second: P) {
   ])
 }
 
+fn pass_a_held_sender<P: Plain + Equal>(blank: P) {
+  report = Message { kind: 2, priority: 9, payload: blank }
+  level = Message { kind: 1, priority: 8, payload: blank }
+  shares: List<List<Share>> = [[Share { kind: 1, kept: 1 }, Share { kind: 2, ceiling: 0 }]]
+  check(
+    "a share",
+    capacity: 1,
+    blank,
+    [
+      (:send(0, report, :forever(0)), :sent(:blocked)),
+      (:send(0, level, :no_wait), :sent(:queued)),
+      (:send(0, level, :forever(1)), :sent(:blocked)),
+      (:receive(0, Mask { bits: 0b10 }, :no_wait), :received(:message(level))),
+      (:next_woken, :woken(Wakeup<P> { task: 1, outcome: :sent, waited: 0 })),
+    ],
+    shares,
+  )
+}
+
 pub fn with_payloads<P: Plain + Equal>(blank: P, first: P, second: P) {
   hand_over(blank, first)
   time_out(blank)
   replace_and_cancel(blank, first, second)
+  pass_a_held_sender(blank)
 }
 
 pub fn with_bytes<n>(blank: [u8; n]) {
