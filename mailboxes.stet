@@ -73,6 +73,13 @@ pub type Kernel<Payload: Plain> { inboxes: List<Inbox>, pool: Pool<Payload> }
 pub proof fn always_keeps_the_rules<Payload: Plain>(kernel: Kernel<Payload>, mailbox: Mailbox) {
   require mailbox < kernel.inboxes.size
   claim kernel.snapshot(mailbox).keeps_the_rules()
+
+  // A kind never has more routine messages queued than its ceiling.
+  claim every kind in 0..32 {
+    if kernel.snapshot(mailbox).books.accounts[kind].ceiling is some(ceiling) {
+      kind_count(kernel.letters(), mailbox, kind) <= ceiling
+    }
+  }
 }
 
 // Allocates all the memory that the kernel will ever use. `blank` is any payload. It fills the
@@ -202,6 +209,16 @@ pub inline fn Kernel.send(
   // A cue never waits while any of the reserve is unused, whatever else is queued.
   claim if message.priority >= lowest_cue
       and cue_count((old self).letters(), mailbox) < @snapshot(mailbox).books.limits.cue_reserve {
+    result is not :blocked | :full
+  }
+
+  // Nor does a routine message while its kind has a kept place unused and cues are within their
+  // reserve, whatever other kinds have sent.
+  spec books = (old self).snapshot(mailbox).books
+  claim if message.priority < lowest_cue
+      and kind_count((old self).letters(), mailbox, message.kind)
+        < books.accounts[message.kind].kept
+      and cue_count((old self).letters(), mailbox) <= books.limits.cue_reserve {
     result is not :blocked | :full
   }
 

@@ -336,7 +336,7 @@ inline spec fn Snapshot.keeps_letter(self, before: Snapshot<Payload>, slot: Int)
   if letter.sender is some(sender) and @letters[slot].sender is none {
     identical(@letters[slot], Letter { ..letter, sender: none })
       and letter.mailbox == @mailbox
-      and @has_no_blocked_before(letter)
+      and @has_admitted_in_turn(letter)
       and @has_told(before, sender, :sent)
   } else {
     identical(@letters[slot], letter)
@@ -344,13 +344,17 @@ inline spec fn Snapshot.keeps_letter(self, before: Snapshot<Payload>, slot: Int)
   }
 }
 
-// Whether every sender that's still blocked has a less urgent message, or an equal that's younger.
-inline spec fn Snapshot.has_no_blocked_before(self, letter: Letter<Payload>) -> Bool {
-  every slot in 0..@letters.size {
-    if @letters[slot].mailbox == @mailbox and @letters[slot].sender is not none {
-      letter.goes_before(@letters[slot])
+// Whether a letter that's been let in had room, and every sender that's still blocked either has a
+// less urgent message, or an equal that's younger, or would have no room even without that letter.
+inline spec fn Snapshot.has_admitted_in_turn(self, letter: Letter<Payload>) -> Bool {
+  without = @books.with_queued(letter.message.kind, letter.message.priority, -1)
+  without.has_room_for(letter.message.kind, letter.message.priority)
+    and every slot in 0..@letters.size {
+      other = @letters[slot]
+      if other.is_blocked_in(@mailbox) and not letter.goes_before(other) {
+        not without.has_room_for(other.message.kind, other.message.priority)
+      }
     }
-  }
 }
 
 // Whether nothing has happened to any task, apart from the caller and the mailbox's blocked
@@ -395,8 +399,9 @@ inline spec fn Snapshot.has_changed_task(
   task < before.tasks.size and identical(@tasks, before.tasks.with_item_at(task, to))
 }
 
-// Whether the totals have risen by these amounts. `accepted` is for the call's own message, and the
-// total also rises by one for each blocked sender that the call wakes with `:sent`.
+// Whether the totals have risen by these amounts, and the peaks have kept up. `accepted` is for the
+// call's own message, and the total also rises by one for each blocked sender that the call wakes
+// with `:sent`.
 inline spec fn Snapshot.has_counted(
   self,
   before: Snapshot<Payload>,
@@ -405,6 +410,7 @@ inline spec fn Snapshot.has_counted(
   accepted: Int,
 ) -> Bool {
   @books.limits == before.books.limits
+    and @books.has_carried_on(before.books)
     and @books.received == before.books.received + received
     and @books.replaced == before.books.replaced + replaced
     and @books.accepted()

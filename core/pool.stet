@@ -49,16 +49,21 @@ inline fn Pool.send(
   } except [on_replaced]
 
   // A receiver only sleeps while nothing matches, so there's no message to overtake or to replace.
+  spec before = @snapshot(inbox)
   if @waiters.find_sleeper(edit inbox.sleepers, message.kind) is some(task) {
     @hand_over(edit inbox, task, message)
+    prove before.replaceable_count(message) == 0
+    prove @snapshot(inbox).has_counted(before, received: 1, replaced: 0, accepted: 1)
     return :handed_to(task)
   }
 
   // Most messages are either the only version of their value, or follow one that's just like them.
   bucket = @store.bucket_of(inbox.lanes, message)
   if not @store.may_have_version(inbox.lanes, bucket, message) {
+    prove before.replaceable_count(message) == 0
     if inbox.room.fits(message.kind, message.priority) {
       _ = @enqueue(edit inbox, message, bucket)
+      prove @snapshot(inbox).has_counted(before, received: 0, replaced: 0, accepted: 1)
       return :queued
     }
 
@@ -66,11 +71,14 @@ inline fn Pool.send(
     // call. Otherwise the compiler would build an interrupt handler that sends in a loop for AVX.
     if wait.task() is some(task) {
       _ = @add_blocked(edit inbox, mailbox, message, bucket, task, wait.timeout())
+      prove @snapshot(inbox).has_counted(before, received: 0, replaced: 0, accepted: 0)
       return :blocked
     }
   } else if @store.find_twin(inbox.lanes, bucket, message) is some(slot) {
     pass_on(@store.entry_at(slot).message(), on_replaced)
     @overwrite(edit inbox, slot, message)
+    proof only_twin_is_replaceable(before, slot, message)
+    prove @snapshot(inbox).has_counted(before, received: 0, replaced: 1, accepted: 1)
     return :replaced
   }
 

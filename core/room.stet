@@ -162,6 +162,15 @@ pub inline spec fn Books.with_queued(self, kind: Kind, priority: Priority, more:
   }
 }
 
+// Whether each kind has the share that it had before, and a peak that has risen only to its count.
+pub spec fn Books.has_carried_on(self, before: Books) -> Bool {
+  every kind in 0..32 {
+    @accounts[kind].kept == before.accounts[kind].kept
+      and @accounts[kind].ceiling == before.accounts[kind].ceiling
+      and @accounts[kind].peak == max(before.accounts[kind].peak, @accounts[kind].queued)
+  }
+}
+
 type Tally { queued: u32 = 0, peak: u32 = 0 }
 
 // `held` and `allowed` each have a number for routine traffic and then one for cues, so that
@@ -177,14 +186,21 @@ pub type Room {
 }
   claim @held[0] + @shares.owed <= @allowed[0] <= @allowed[1]
   claim Int(@held[0]) + Int(@held[1]) <= @allowed[1]
-  claim @accounts.size == 32, @held[0] == @accounts.sum(account => account.queued)
+  claim @accounts.size == 32, are_tallied(@accounts, @tallies, @held[0])
   claim @shares.agree_with(@accounts)
-  claim every kind in 0..32 {
-    account = @accounts[kind]
-    account.queued == @tallies[kind].queued
-      and account.queued <= account.peak == @tallies[kind].peak
-      and if account.ceiling is some(most) { account.peak <= most and account.kept <= most }
-  }
+
+spec fn are_tallied(accounts: [Account], tallies: [Tally; 32], routine: Int) -> Bool {
+  opaque
+
+  accounts.size == 32
+    and routine == accounts.sum(account => account.queued)
+    and every kind in 0..32 {
+      account = accounts[kind]
+      account.queued == tallies[kind].queued
+        and account.queued <= account.peak == tallies[kind].peak
+        and if account.ceiling is some(most) { account.peak <= most and account.kept <= most }
+    }
+}
 
 // Each kind's share, and what they come to now. A mailbox that has none only ever reads
 // `are_given`.
@@ -198,6 +214,8 @@ type Shares {
 }
 
 spec fn Shares.agree_with(self, accounts: [Account]) -> Bool {
+  opaque
+
   accounts.size == 32 and @owed == accounts.sum(account => account.owed()) and every kind in 0..32 {
     account = accounts[kind]
     account.kept == @kept[kind]
@@ -209,6 +227,8 @@ spec fn Shares.agree_with(self, accounts: [Account]) -> Bool {
 }
 
 fn Shares.add(edit self, share: Share) {
+  proved require @owed + share.kept <= 0xffff_ffff
+
   @kept[share.kind] = share.kept
   @ceilings[share.kind] = share.ceiling
   @update(share.kind, was_owed: 0, queued: 0)
@@ -216,6 +236,8 @@ fn Shares.add(edit self, share: Share) {
 
 // Takes note that a kind has gone from being owed some places to having this many messages queued.
 inline fn Shares.update(edit self, kind: Kind, was_owed: Size, queued: u32) {
+  proved require was_owed <= @owed, @owed - was_owed + max(@kept[kind] - queued, 0) <= 0xffff_ffff
+
   owed = @owed_to(kind, queued)
   @owed += owed - was_owed
   @owed_kinds = with_bit_as(@owed_kinds, kind, owed > 0)
@@ -249,14 +271,21 @@ pub fn Room.new(limits: Limits, given: [Share]) -> Room {
   proved require limits.capacity <= 0xffff_ffff, limits.suits(given)
   claim result.books().are_new(limits, given)
 
+  allowed = [u32(limits.capacity - limits.cue_reserve), u32(limits.capacity)]
   var shares = Shares { are_given: not given.is_empty() }
   spec var accounts = range_list(0, 32).map(_ => Account {})
-  for share in given {
+  for at, share in given {
+    invariant accounts.size == 32, shares.are_given == (given.size > 0)
+    invariant shares.owed == given[..at].sum(each => each.kept)
+    invariant shares.agree_with(accounts), are_opened(accounts, given[..at])
+    invariant are_tallied(accounts, [Tally {}; 32], 0)
+
+    prove accounts[share.kind] == Account {}
+    prove shares.owed + share.kept <= allowed[0]
     shares.add(share)
     spec accounts = accounts.with_item_at(share.kind, share.account())
   }
 
-  allowed = [u32(limits.capacity - limits.cue_reserve), u32(limits.capacity)]
   Room { allowed, shares, accounts: proof_only(accounts) }
 }
 

@@ -434,6 +434,25 @@ pub fn Store.block(edit self, edit lanes: Lanes, slot: u32, sender: u32) {
   entry.status = :blocked(sender)
   @blocked_slots[sender] = slot
   @letters = proof_only(@letters.with_item_at(slot, Letter { ..@letters[slot], sender }))
+  proof zero_has_no_bits()
+  prove @is_valid()
+  prove has_bit32(lanes.blocked_priorities[kind], priority)
+  prove lanes.has_lines(@blocked_links.places)
+  prove rank == rank_of(@letters[slot]), rank / serial_count == priority
+  prove (old lanes).has_blocked_rank(kind, old @letters, old @blocked_slots)
+  spec best = old lanes.blocked_ranks[kind]
+  prove if has_bit32(old lanes.blocked_kinds, kind) and best / serial_count == priority {
+    rank <= best
+  } by {
+    line_has_its_letter(old self, old lanes, kind, priority)
+  }
+
+  prove if rank > best { lanes.blocked[priority][kind].first == sender }
+  prove lanes.has_blocked_rank(kind, @letters, @blocked_slots) by { cases rank > best }
+  proof other_kinds_are_kept(old self, self, old lanes, lanes, slot, kind)
+  prove lanes.has_fronts(@letters)
+  prove lanes.has_lasts(@letters)
+  proof other_lines_are_kept(old self, self, slot, lanes.mailbox)
 }
 
 // Whether a task is blocked with a letter in this mailbox.
@@ -466,14 +485,28 @@ pub fn Store.unblock(edit self, edit lanes: Lanes, sender: u32) -> u32 {
   priorities = flipped_if(lanes.blocked_priorities[kind], priority, line.is_empty())
   lanes.blocked_priorities[kind] = priorities
   lanes.blocked_kinds = flipped_if(lanes.blocked_kinds, kind, priorities == 0)
-  lanes.blocked_ranks[kind] = if priorities == 0 {
-    0
-  } else {
-    @entries[@blocked_slots[lanes.blocked[most_urgent(priorities)][kind].first]].rank
-  }
-
   @entries[slot].status = :queued(@bucket_of(lanes, message))
   @letters = proof_only(@letters.with_item_at(slot, Letter { ..@letters[slot], sender: none }))
+  proof zero_has_no_bits()
+  prove @is_valid()
+  prove has_bit32(old lanes.blocked_priorities[kind], priority)
+  prove has_bit32(old lanes.blocked_kinds, kind)
+  prove lanes.has_lines(@blocked_links.places)
+
+  if priorities == 0 {
+    lanes.blocked_ranks[kind] = 0
+  } else {
+    highest = most_urgent(priorities)
+    proof line_has_its_letter(self, lanes, kind, highest)
+    lanes.blocked_ranks[kind] = @entries[@blocked_slots[lanes.blocked[highest][kind].first]].rank
+    prove lanes.blocked_ranks[kind] / serial_count == highest
+  }
+
+  prove lanes.has_blocked_rank(kind, @letters, @blocked_slots)
+  proof other_kinds_are_kept(old self, self, old lanes, lanes, slot, kind)
+  prove lanes.has_fronts(@letters)
+  prove lanes.has_lasts(@letters)
+  proof other_lines_are_kept(old self, self, slot, lanes.mailbox)
   slot
 }
 
@@ -481,6 +514,15 @@ pub fn Store.unblock(edit self, edit lanes: Lanes, sender: u32) -> u32 {
 pub inline fn Store.has_blocked(self, lanes: Lanes) -> Bool {
   proved require @is_valid(), @agrees_with(lanes)
   claim result or every slot in 0..@letters.size { not @letters[slot].is_blocked_in(lanes.mailbox) }
+
+  proof zero_has_no_bits()
+  prove every slot in 0..@letters.size {
+    if @letters[slot].is_blocked_in(lanes.mailbox) {
+      has_bit32(lanes.blocked_kinds, @letters[slot].message.kind)
+    }
+  } by {
+    is_ranked(self, lanes, slot)
+  }
 
   lanes.blocked_kinds != 0
 }
@@ -501,7 +543,18 @@ pub inline fn Store.first_blocked(self, lanes: Lanes, mask: Mask) -> Blocked? {
     }
   }
 
+  prove every slot in 0..@letters.size {
+    if @letters[slot].is_blocked_in(lanes.mailbox) {
+      has_bit32(lanes.blocked_kinds, @letters[slot].message.kind)
+        and rank_of(@letters[slot]) <= lanes.blocked_ranks[@letters[slot].message.kind]
+    }
+  } by {
+    is_ranked(self, lanes, slot)
+  }
+
   (kind, priority) = try best_of(lanes.blocked_ranks, lanes.blocked_kinds, mask)
+  prove lanes.has_blocked_rank(kind, @letters, @blocked_slots)
+  proof line_has_its_letter(self, lanes, kind, priority)
   Blocked { sender: lanes.blocked[priority][kind].first, kind, priority }
 }
 

@@ -90,6 +90,9 @@ spec fn Snapshot.has_dropped_versions(
       accepted: 0,
     )
     and @sent_count() == before.sent_count()
+    and (every kind in 0..32 {
+      @books.accounts[kind].queued <= before.books.accounts[kind].queued
+    })
     and (every slot in 0..@letters.size {
       letter = before.letters[slot]
       if identical(@letters[slot], letter) {
@@ -118,6 +121,9 @@ spec fn Snapshot.has_only_admitted(self, before: Snapshot<Payload>) -> Bool {
   @now == before.now
     and @keeps_bystanders(before, none)
     and @has_counted(before, received: 0, replaced: 0, accepted: 0)
+    and (every kind in 0..32 {
+      @books.accounts[kind].queued >= before.books.accounts[kind].queued
+    })
     and every slot in 0..@letters.size { @keeps_letter(before, slot) }
 }
 
@@ -269,6 +275,7 @@ proof fn same_queue_counts<Payload: Plain>(
   require are_same_elsewhere(changed, a, b), mailbox != changed
   claim routine_count(a, mailbox) == routine_count(b, mailbox),
     cue_count(a, mailbox) == cue_count(b, mailbox)
+  claim every kind in 0..32 { kind_count(a, mailbox, kind) == kind_count(b, mailbox, kind) }
   decreases a.size
 
   if a.size > 0 {
