@@ -1,7 +1,7 @@
 // A moment on a lighting console. Three tasks send to one small mailbox, and a slow output task
-// reads it.
+// reads it. Then comes a minute of a show, in which shares keep reports from shutting faders out.
 
-import mailboxes { Kind, Limits, Mailbox, Mask, Message, lowest_cue }
+import mailboxes { Kind, Limits, Mailbox, Mask, Message, Share, lowest_cue }
 import script { Action }
 
 const output: Mailbox = 0
@@ -50,7 +50,7 @@ fn fader_task() -> List<Action<Event>> {
   actions
 }
 
-fn main() {
+fn show_a_moment() {
   tasks: List<List<Action<Event>>> = [
     output_task(),
     [:pause(2), send(:cue(1)), :pause(2), send(:cue(2))],
@@ -82,4 +82,46 @@ fn main() {
   Console.print(
     "{counts.accepted} accepted = {counts.received} received + {counts.replaced} replaced + {counts.queued} queued"
   )
+}
+
+const frame_count = 2400  // There are 40 a second, and each is a tick.
+const fader_count = 10
+
+// In each frame, every fader moves and the output reads the moves. Nobody reads the reports.
+fn minute_of_a_show() -> List<List<Action<Event>>> {
+  var reads = List<Action<Event>>(), moves = List<Action<Event>>(), reports = List<Action<Event>>()
+  for frame in 0..frame_count {
+    for number in 0..fader_count {
+      moves.push(:send(output, message_for(:level(u8(number), u8(frame % 100))), :no_wait))
+      reads.push(:receive(output, Mask.of([go, fader]), :no_wait))
+    }
+
+    if frame % 6 == 0 {
+      reports.push(:send(output, message_for(:temperature(41)), :no_wait))
+    }
+
+    moves.push(:pause(1))
+    reads.push(:pause(1))
+    reports.push(:pause(1))
+  }
+
+  [moves, reads, reports]
+}
+
+fn show_a_minute(title: Str, shares: List<Share>) {
+  report = script.run([Limits { capacity: 128, cue_reserve: 8 }], minute_of_a_show(), [shares])
+  refused = report.refused.count(step => step.task == 0)
+  peaks = report.kind_counts[output].map(counts => counts.peak)
+  Console.print(title)
+  Console.print("  {refused} of {frame_count * fader_count} fader moves were refused")
+  Console.print("  at most {peaks[fader]} faders and {peaks[status]} reports were queued")
+}
+
+fn main() {
+  show_a_moment()
+  show_a_minute("A minute with no shares", [])
+  show_a_minute("A minute with 10 places kept for faders, and a ceiling of 32 for reports", [
+    Share { kind: fader, kept: fader_count },
+    Share { kind: status, ceiling: 32 },
+  ])
 }

@@ -1,6 +1,6 @@
 import system { FakeLog, FakeStdout }
 
-test "cues go first, only a fader's last value arrives, and a report times out" {
+test "cues go first, only a fader's last value arrives, a report times out, and shares protect faders" {
   var stdout = FakeStdout.new()
   code = with Console = edit stdout, Log = FakeLog.new() { main() }
   expect code == 0
@@ -21,5 +21,11 @@ test "cues go first, only a fader's last value arrives, and a report times out" 
       tick 0: monitor waited 6 ticks (timed_out)
       tick 6: monitor waited 2 ticks (sent)
     9 accepted = 6 received + 3 replaced + 0 queued
+    A minute with no shares
+      17120 of 24000 fader moves were refused
+      at most 10 faders and 120 reports were queued
+    A minute with 10 places kept for faders, and a ceiling of 32 for reports
+      0 of 24000 fader moves were refused
+      at most 10 faders and 32 reports were queued
     """
 }
