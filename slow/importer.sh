@@ -1,6 +1,7 @@
 #!/bin/sh
 # Releases a program that asks more of the package than README.md's first example does. It has its
-# own payload, runs a script, and has an on_replaced that prints and sends on another kernel.
+# own payload and shares, runs a script, and has an on_replaced that prints and sends on another
+# kernel.
 set -eu
 
 package=$PWD
@@ -13,7 +14,7 @@ cp "$package/package.stet" .
 cat > src/main.stet <<'STET'
 must only panic explicitly
 
-import desk/mailboxes { Kernel, Limits, Mask, Message }
+import desk/mailboxes { Kernel, Limits, Mask, Message, Share }
 import desk/mailboxes/script { Action }
 
 type Event = idle | level(F32) | frame([u8; 512])
@@ -21,7 +22,8 @@ type Event = idle | level(F32) | frame([u8; 512])
 fn main() {
   limits = [Limits { capacity: 2 }]
   var desk = Kernel<Event>.new(limits, task_count: 0, blank: :idle)
-  var archive = Kernel<Event>.new(limits, task_count: 0, blank: :idle)
+  shares: List<List<Share>> = [[Share { kind: 1, kept: 1, ceiling: 1 }]]
+  var archive = Kernel<Event>.new(limits, task_count: 0, blank: :idle, shares)
   for event in [Event.level(0.5), :frame([u8(7); 512])] {
     if desk.mailbox_count() == 0 { panic("the desk has a mailbox") }
     message = Message { kind: 1, priority: 8, payload: event, key: 7 }
