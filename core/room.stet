@@ -275,13 +275,10 @@ pub fn Room.new(limits: Limits, given: [Share]) -> Room {
   var shares = Shares { are_given: not given.is_empty() }
   spec var accounts = range_list(0, 32).map(_ => Account {})
   for at, share in given {
-    invariant accounts.size == 32, shares.are_given == (given.size > 0)
     invariant shares.owed == given[..at].sum(each => each.kept)
     invariant shares.agree_with(accounts), are_opened(accounts, given[..at])
     invariant are_tallied(accounts, [Tally {}; 32], 0)
 
-    prove accounts[share.kind] == Account {}
-    prove shares.owed + share.kept <= allowed[0]
     shares.add(share)
     spec accounts = accounts.with_item_at(share.kind, share.account())
   }

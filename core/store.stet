@@ -434,7 +434,6 @@ pub fn Store.block(edit self, edit lanes: Lanes, slot: u32, sender: u32) {
   entry.status = :blocked(sender)
   @blocked_slots[sender] = slot
   @letters = proof_only(@letters.with_item_at(slot, Letter { ..@letters[slot], sender }))
-  proof zero_has_no_bits()
   prove @is_valid()
   prove has_bit32(lanes.blocked_priorities[kind], priority)
   prove lanes.has_lines(@blocked_links.places)
@@ -448,10 +447,8 @@ pub fn Store.block(edit self, edit lanes: Lanes, slot: u32, sender: u32) {
   }
 
   prove if rank > best { lanes.blocked[priority][kind].first == sender }
-  prove lanes.has_blocked_rank(kind, @letters, @blocked_slots) by { cases rank > best }
+  prove lanes.has_blocked_rank(kind, @letters, @blocked_slots)
   proof other_kinds_are_kept(old self, self, old lanes, lanes, slot, kind)
-  prove lanes.has_fronts(@letters)
-  prove lanes.has_lasts(@letters)
   proof other_lines_are_kept(old self, self, slot, lanes.mailbox)
 }
 
@@ -487,7 +484,6 @@ pub fn Store.unblock(edit self, edit lanes: Lanes, sender: u32) -> u32 {
   lanes.blocked_kinds = flipped_if(lanes.blocked_kinds, kind, priorities == 0)
   @entries[slot].status = :queued(@bucket_of(lanes, message))
   @letters = proof_only(@letters.with_item_at(slot, Letter { ..@letters[slot], sender: none }))
-  proof zero_has_no_bits()
   prove @is_valid()
   prove has_bit32(old lanes.blocked_priorities[kind], priority)
   prove has_bit32(old lanes.blocked_kinds, kind)
@@ -499,13 +495,10 @@ pub fn Store.unblock(edit self, edit lanes: Lanes, sender: u32) -> u32 {
     highest = most_urgent(priorities)
     proof line_has_its_letter(self, lanes, kind, highest)
     lanes.blocked_ranks[kind] = @entries[@blocked_slots[lanes.blocked[highest][kind].first]].rank
-    prove lanes.blocked_ranks[kind] / serial_count == highest
   }
 
   prove lanes.has_blocked_rank(kind, @letters, @blocked_slots)
   proof other_kinds_are_kept(old self, self, old lanes, lanes, slot, kind)
-  prove lanes.has_fronts(@letters)
-  prove lanes.has_lasts(@letters)
   proof other_lines_are_kept(old self, self, slot, lanes.mailbox)
   slot
 }
@@ -515,7 +508,6 @@ pub inline fn Store.has_blocked(self, lanes: Lanes) -> Bool {
   proved require @is_valid(), @agrees_with(lanes)
   claim result or every slot in 0..@letters.size { not @letters[slot].is_blocked_in(lanes.mailbox) }
 
-  proof zero_has_no_bits()
   prove every slot in 0..@letters.size {
     if @letters[slot].is_blocked_in(lanes.mailbox) {
       has_bit32(lanes.blocked_kinds, @letters[slot].message.kind)
@@ -553,7 +545,6 @@ pub inline fn Store.first_blocked(self, lanes: Lanes, mask: Mask) -> Blocked? {
   }
 
   (kind, priority) = try best_of(lanes.blocked_ranks, lanes.blocked_kinds, mask)
-  prove lanes.has_blocked_rank(kind, @letters, @blocked_slots)
   proof line_has_its_letter(self, lanes, kind, priority)
   Blocked { sender: lanes.blocked[priority][kind].first, kind, priority }
 }
