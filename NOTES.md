@@ -26,18 +26,6 @@ None.
 10. With shares, a call takes no longer for there being more messages queued.
 
 ## Other rules
-- A mailbox may give a kind a share: places that are kept for it, and a ceiling. Both count only the
-  kind's routine messages that are queued.
-- Cues count against the reserve first, and are owed the rest of it. A kind is owed the kept places
-  that it isn't using. A cue may take any free place. A routine message has no room at its kind's
-  ceiling. Below that, it has room when more places are free than are owed to cues, if its kind is
-  owed one, and otherwise when more are free than are owed to cues and all kinds together.
-- A handoff, receiving a blocked sender's message and replacing a queued version need no room, even
-  at a ceiling. Nothing queued is dropped to make room, and shares don't change the order of
-  receiving.
-- A kind's peak is the most routine messages that it had queued after any call.
-- Bad shares are the caller's mistake: more kept than the kind's ceiling, more kept in all than the
-  capacity less the reserve, or two shares for one kind. A ceiling may be above the capacity.
 - An update replaces only versions that are no more urgent than itself. A more urgent one is left,
   and is received first.
 - A replacement keeps the place in line of the one of its priority that it overwrites, so it's
@@ -49,8 +37,6 @@ None.
   sleepers may be searched, and keys go through a fixed hash.
 - Of the sleepers that match a message, the one that has slept the longest gets it. Tasks have no
   priorities of their own.
-- Freed room goes to the most urgent blocked sender whose message has room, and the earliest among
-  equals, until none has room.
 - A message is as old as its `send`, however long it was blocked, and counts as accepted once it's
   queued or received.
 - A message counts as received as soon as it's handed to a sleeper. It can't be replaced or

@@ -2,7 +2,7 @@
 Kernel message queues with priorities, receiving by type, replaceable updates and direct handoff to
 sleeping tasks, all in fixed storage. On a lighting console, cues, fader values and status reports
 can share one mailbox: cues go first and have room of their own, and a fader's new value overwrites
-its unread one.
+its unread one. Shares keep one slow kind from shutting out the rest.
 
 Add it with `stet add PATH/TO/THIS/FOLDER desk/mailboxes`.
 
@@ -58,6 +58,7 @@ kernel, resume the tasks that `next_woken` reports.
 | `advance_to(now)` | Moves the clock, and times out waits. `next_deadline()` says when that's next needed. |
 | `cancel(task)` | Ends a task's wait early. |
 | `counts(mailbox)` | How many messages were accepted, received and replaced, and how many are queued. |
+| `kind_counts(mailbox, kind)` | How many routine messages of a kind are `queued`, and its `peak`: the most that were after any call. |
 
 - `wait` is `:no_wait` (the default, for interrupt handlers too), `:up_to(task, ticks)` or
   `:forever(task)`.
@@ -73,6 +74,59 @@ kernel, resume the tasks that `next_woken` reports.
   a heap, which rules out a `--freestanding` build.
 - An unknown mailbox or task, a wait by a task that isn't running, and a clock that goes back are
   the caller's mistakes, and panic. `is_running` and a wait of 0 ticks accept any task.
+
+## Shares
+If nobody reads status reports, they fill the routine room, and fader moves are refused. To prevent
+that, give a kind a `Share`: places that are `kept` for it, a `ceiling`, or both. Each counts only
+the kind's routine messages that are queued.
+
+```stet
+import desk/mailboxes { Kernel, Kind, Limits, Message, Share }
+
+const fader: Kind = 1
+const status: Kind = 2
+
+fn main() {
+  // There's a list for each mailbox in turn, and any mailboxes after those have no shares.
+  shares: List<List<Share>> = [
+    [Share { kind: fader, kept: 40 }, Share { kind: status, ceiling: 32 }],
+  ]
+
+  limits = Limits { capacity: 128, cue_reserve: 8 }
+  var kernel = Kernel<Int>.new([limits], task_count: 4, blank: 0, shares)
+
+  for n in 0..1000 { _ = kernel.send(0, Message { kind: status, priority: 0, payload: n }) }
+  sent = kernel.send(0, Message { kind: fader, priority: 8, payload: 60, key: 7 })
+  Console.print("{sent}, beside {kernel.kind_counts(0, status).queued} reports")
+}
+```
+```text
+queued, beside 32 reports
+```
+
+Cues are *owed* the part of their reserve that they aren't using, and each kind is owed those of its
+kept places that it isn't using.
+
+| A message that is | Has room |
+|-|-|
+| A cue, of any kind | When any place is free, even a kept one |
+| Routine, with its kind at its ceiling | Never |
+| Routine, with its kind owed a place | When more places are free than cues are owed |
+| Any other | When more places are free than are owed to cues and all kinds together |
+
+- So a kept place is certain only while cues are within their reserve.
+- A send with no room waits or returns `:full`. Nothing queued is dropped to make room, and shares
+  don't change the order of receiving.
+- A handoff, receiving a blocked sender's message and replacing a queued version need no room. So a
+  kind with a ceiling of 0 can still pass straight from sender to receiver.
+- Freed room goes to the most urgent blocked sender whose message has room, and the oldest among
+  equals, until none has room. A sender that's held back by a share holds up nobody else.
+- To choose the numbers, run a show or a script and read each kind's `peak`. Every kind has one,
+  with a share or without. It leaves out cues, and messages that were handed over or are blocked.
+- **Bad shares are the caller's mistake, and panic:** more kept than the kind's ceiling, more kept
+  in all than the capacity less the reserve, two shares for one kind, or more lists than mailboxes.
+  A ceiling may be above the capacity. `Share` itself refuses the first, and `limits.allows(shares)`
+  tests one mailbox's list for the next two.
 
 ## Using it from an interrupt handler
 With a payload of **up to 64 bytes**, a handler on x86-64 can make any call on a kernel that's
@@ -91,8 +145,10 @@ xmm15), and no others, since no such call uses an AVX register or instruction un
 - The promise is for `stet build` and `stet release`, and not for a `--dev` build.
 
 ## Scripted runs
-`script.run` takes a list of actions for each task and runs them on a simulated clock. Its report has
-the deliveries, replacements and waiting times, and the steps that were refused or are stuck.
+`script.run` takes a list of actions for each task and runs them on a simulated clock. Its report
+has the deliveries, replacements and waiting times, and the steps that were refused or are stuck.
+Shares are an optional third argument, and `report.kind_counts[mailbox][kind]` is as it stood at the
+end.
 
 ```stet
 import desk/mailboxes { Limits, Mask, Message }
@@ -109,11 +165,14 @@ fn main() {
   }
 }
 ```
-demo/main.stet is a longer one. Build it with `stet build demo/main.stet -o tmp/demo`.
+demo/main.stet is a longer one. It also runs a minute of a show in which nobody reads reports, where
+17,120 of 24,000 fader moves are refused without shares, and none with them. Build it with
+`stet build demo/main.stet -o tmp/demo`.
 
 ## Speed
 These are from one x86-64 core. bench/console.stet runs a large console's traffic, with 64 tasks, 16
-mailboxes of 256 places and 16-byte payloads, in a kernel of about 320 KB.
+mailboxes of 256 places and 16-byte payloads, in a kernel of about 400 KB. Both tables were timed
+before there were shares, and what those add is below.
 
 | Load | Time |
 |-|-:|
@@ -143,9 +202,28 @@ thousands, and for keys that your own program chooses.
   as long as there are such messages, in any mailbox. Replacing one of 256 takes 450 ns if their
   keys are multiples of 832,040, and under 10 ns if they're multiples of 1, 512, 1,000 or 65,536.
 
-A kernel takes about 5 KB, and as much again for each mailbox. Each place and each task takes a
+A kernel takes about 5 KB, and 10 KB for each mailbox. Each place and each task takes a
 payload and about 40 bytes, and a task another payload and 100 bytes. `send` and `receive` are
 inlined, so if your code has to be small, call each from one function of your own.
+
+### What shares cost
+**Memory.** They account for 5 of each mailbox's 10 KB, whether it has any or not: 4 KB to line
+blocked senders up by kind, and 1 KB for the shares and counts. They add nothing to a place or a
+task.
+
+**Time.** With no shares, counting each kind makes the console's load take about 1.06 times as long
+as in the table. The times here are from a slower machine than those above.
+
+| One round | 256 messages, 16 tasks | 1,000,000 messages, 10,000 tasks |
+|-|-:|-:|
+| Send and receive, with no shares | 30 ns | 60 ns |
+| The same, in a mailbox that has shares | 40 ns | 70 ns |
+| Receive, admit a sender and block it again, with no shares (45 ns before there were any) | 60 ns | 60 ns |
+| The same, with every other task blocked at a ceiling, among 31 kinds | 90 ns | 105 ns |
+
+Deciding whether a message has room takes constant time. Choosing a blocked sender compares at most
+two numbers for each kind, however many messages are queued or senders are held back. The larger
+kernel is slower because less of it is in the cache.
 
 ## What's proved and what's tested
 **Proved,** for any series of calls on a `Kernel`. rules.stet defines the claims' words. They're
@@ -157,19 +235,27 @@ with.
   `Mask.of` has just the kinds that it's given.
 - `send` hands its message to the sleeper that has slept the most ticks, of those that want it. If
   there's none, it queues the message if that replaces a queued one or has room. Only otherwise does
-  it block, or return `:full` and change nothing.
+  it block, or return `:full` and change nothing. Room is as in the table under Shares, by the
+  shares that the kernel was made with, which never change.
 - A send only overwrites messages in its own mailbox that have a key, with the new one's kind and
   key, and that are no more urgent. It takes away all of those, so no older value is left in the
   mailbox to arrive after the new one. The same goes for `send_reporting`.
 - `send_reporting` passes on only queued messages that it replaces, and as many as it replaces.
 - Routine messages never fill more than the capacity less the reserve, and a cue never waits while
   fewer cues are queued than the reserve.
+- A kind never has more routine messages queued than its ceiling. While it has fewer than its kept
+  places, and cues are within their reserve, its routine messages never wait and are never refused.
+- `kind_counts` gives the number of a kind's routine messages that are really queued. Its peak
+  starts at 0, and after each call is the greater of that number and what it was.
+- `Limits.allows` is true just when no kind has two shares and the kept places fit beside the
+  reserve.
 - `queued` is the number of messages really queued. `received` goes up by one for each message
   that's returned or handed over, `replaced` for each queued one that's overwritten, and `accepted`
   for each send that succeeds, at once or by waking with `:sent`. Accepted equals received plus
   replaced plus queued. A blocked sender's message only goes when its sender is told why.
-- No task sleeps while there's a message for it, and no sender is blocked while there's room for it.
-  Freed room goes to the most urgent blocked sender, and the oldest among equals.
+- No task sleeps while there's a message for it, and no sender is blocked while its own message has
+  room. A blocked message is only queued if it has room, and only passes one that's more urgent, or
+  equal and older, if that one would have no room even without it.
 - `advance_to` times out just the waits that are due, and leaves no deadline at or before the new
   time. `next_deadline` is the earliest, and `cancel` ends just its task's wait.
 - `next_woken` reports each woken task once, with the outcome that it was given, and only returns
@@ -194,6 +280,7 @@ Most of the kernel's indexes keep their run-time checks, though they're proved.
 **Only tested.**
 - Which sleeper gets a message, of those that fell asleep on the same tick.
 - The order of wakeups.
+- That a call takes no longer with more messages queued, which bench/main.stet measures by hand.
 - That `send_reporting` passes on each message just once when it replaces several, and that it calls
   `on_replaced` only through the helper that its claims watch.
 - That a call uses no AVX, which depends on the compiler. For x86-64 Linux, test/interrupt.sh follows
@@ -201,13 +288,14 @@ Most of the kernel's indexes keep their run-time checks, though they're proved.
   bytes, and refuses `simd` on any function that a call reaches. test/interrupt_loops.sh makes each
   call in a loop. slow/interrupt.sh, which is run by hand, reads the code for each size from 1 to
   64, for other shapes, and with `--min`.
-- Scripted runs. The runner allocates, and has 21 guards, 2 calls of `panic` and 4 loops that aren't
+- Scripted runs. The runner allocates, and has 22 guards, 2 calls of `panic` and 4 loops that aren't
   proved safe or finite. Those are the guards and loops that `stet add` counts, and a program that
   doesn't import `script` has none of them.
 
-Random steps and random scripts are compared with plain versions that search lists
-(tests/model.tests and tests/plain_run.tests), and random scripts are searched for lost messages,
-stale fader values, late wakeups and cues that were crowded out (tests/harm.tests). test/console.sh
-checks the answers to the console's whole load, and test/importer.sh that the first example above
-can be released as a project of its own. slow/importer.sh, which is run by hand, does that for a
-program with its own payload and closure, and a script.
+With shares and without, random steps and random scripts are compared with plain versions that
+search lists (tests/model.tests and tests/plain_run.tests), and random scripts are searched for lost
+messages, stale fader values, late wakeups, and cues or faders that were crowded out
+(tests/harm.tests). test/console.sh checks the answers to the console's whole load, and
+test/importer.sh that the first example above can be released as a project of its own.
+slow/importer.sh, which is run by hand, does that for a program with its own payload, closure and
+shares, and a script.
