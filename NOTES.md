@@ -1,7 +1,12 @@
 # Notes
 
 ## Open questions
-None.
+- Should a change of share be refused when the messages already queued don't fit it? The ticket
+  names one refusal, for keeping too many places in all. But a ceiling below what its kind has
+  queued, or kept places that other kinds' routine messages are filling, can't take effect at once
+  without losing a message or breaking rule 9. So those changes are refused too, and can be made
+  once enough has been received. Accepting them and letting the excess drain would need a weaker
+  rule 9.
 
 ## Rules that must always hold
 1. A receiver gets the most urgent message of the types that it asked for, and the oldest among
@@ -24,6 +29,9 @@ None.
    places, and cues are within their reserve, a routine message of that kind never waits and is
    never refused, whatever other kinds have sent.
 10. With shares, a call takes no longer for there being more messages queued.
+11. A refused change of share changes nothing, and no change touches another kind's share or another
+    mailbox.
+12. A change of share loses no message, and leaves the order of receiving as it was.
 
 ## Other rules
 - An update replaces only versions that are no more urgent than itself. A more urgent one is left,
@@ -43,6 +51,8 @@ None.
   canceled after that.
 - A blocked sender's message that's superseded is counted as neither accepted nor replaced.
 - A send that returns `:full` changes nothing, and so replaces nothing.
+- Only queued routine messages can get a change of share refused. Cues that have spilled past their
+  reserve don't, and nor do blocked senders, who stay blocked if they still have no room.
 - A wait of n ticks times out when the clock reaches its start plus n. Waits time out by deadline,
   and then by age. A wait of 0 ticks doesn't block.
 - In a script, a task goes on to its next action however the last one ended, and only waits and
