@@ -271,6 +271,19 @@ pub inline fn Kernel.receive(
   received
 }
 
+// Gives a kind a new share in place of any that it had, and lets in the blocked senders whose
+// messages then have room. A share with neither number takes the old one away.
+//
+// It returns false and changes nothing if the share can't hold at once: if the kind has more queued
+// than the new ceiling, or if the routine messages that are queued and the kept places that would
+// be unused come to more than the capacity less the reserve.
+pub fn Kernel.set_share(edit self, mailbox: Mailbox, share: Share) -> Bool {
+  require mailbox < @mailbox_count()
+  claim never allocates
+
+  @pool.set_share(edit @inboxes[mailbox], share)
+}
+
 pub fn Kernel.now(self) -> Ticks {
   claim result == @time()
 

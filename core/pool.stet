@@ -274,6 +274,14 @@ inline fn Pool.receive(
   :message(entry.message())
 }
 
+fn Pool.set_share(edit self, edit inbox: Inbox, share: Share) -> Bool {
+  proved require @is_ready(inbox)
+
+  if not inbox.room.set_share(share) { return false }
+  @admit_senders(edit inbox)
+  true
+}
+
 // Gives free room to blocked senders, until none of their messages has any.
 fn Pool.admit_senders(edit self, edit inbox: Inbox) {
   proved require @is_ready(inbox)

@@ -1,4 +1,4 @@
-// Shares, case by case. Each kernel has three tasks and one mailbox.
+// Shares and changes to them, case by case. Each kernel has three tasks and one mailbox.
 
 import sim
 import tasks
@@ -155,4 +155,119 @@ test "each mailbox has its own shares, and those past the end of the list have n
   var kernel = Kernel<Int>.new([Limits { capacity: 1 }; 3], task_count: 0, blank: 0, shares)
   expect kernel.send(0, report(1)) == :queued and kernel.send(2, report(1)) == :queued
   expect kernel.send(1, report(1)) == :full
+}
+
+test "a running kernel can be given a ceiling, and have it taken away" {
+  var kernel = kernel_with(capacity: 8, cue_reserve: 2, [])
+  expect kernel.set_share(0, Share { kind: status, ceiling: 2 })
+  queue(edit kernel, [report(1), report(2)])
+  expect kernel.send(0, report(3)) == :full
+  expect kernel.set_share(0, Share { kind: status })
+  queue(edit kernel, [report(4)])
+  expect kernel.kind_counts(0, status) == KindCounts { queued: 3, peak: 3 }
+}
+
+test "a ceiling can be lowered below the peak, which carries on" {
+  var kernel = kernel_with(capacity: 8, cue_reserve: 0, [Share { kind: status, ceiling: 4 }])
+  queue(edit kernel, [report(1), report(2), report(3)])
+  for payload in [1, 2] {
+    expect kernel.receive(0, Mask.all()) == :message(report(payload))
+  }
+
+  expect kernel.set_share(0, Share { kind: status, ceiling: 2 })
+  queue(edit kernel, [report(4)])
+  expect kernel.send(0, report(5)) == :full
+  expect totals(kernel) == (4, 2, 0, 2)
+  expect kernel.kind_counts(0, status) == KindCounts { queued: 2, peak: 3 }
+}
+
+test "raising a ceiling lets blocked senders in, in the usual order" {
+  var kernel = kernel_with(capacity: 4, cue_reserve: 0, [Share { kind: status, ceiling: 1 }])
+  (a, b, c, d) = (report(1), report(2), report(3, priority: 3), report(4))
+  queue(edit kernel, [a])
+  for task, message in [b, c, d] {
+    expect kernel.send(0, message, :forever(Task(task))) == :blocked
+  }
+
+  expect kernel.set_share(0, Share { kind: status, ceiling: 3 })
+  expect wakeups(edit kernel) == [(1, :sent), (0, :sent)] and not kernel.is_running(2)
+  expect totals(kernel) == (3, 0, 0, 3)
+  for message in [c, a, b, d] { expect kernel.receive(0, Mask.all()) == :message(message) }
+}
+
+test "places can be kept in a mailbox that's in use" {
+  var kernel = kernel_with(capacity: 8, cue_reserve: 2, [])
+  queue(edit kernel, [report(1), report(2)])
+  expect kernel.set_share(0, Share { kind: fader, kept: 3 })
+  queue(edit kernel, [report(3)])
+  expect kernel.send(0, report(4)) == :full
+  queue(edit kernel, [level(1), level(2), level(3)])
+  expect kernel.send(0, level(4)) == :full
+  expect totals(kernel) == (6, 0, 0, 6)
+}
+
+test "keeping fewer places lets another kind's blocked sender in" {
+  var kernel = kernel_with(capacity: 4, cue_reserve: 0, [Share { kind: fader, kept: 3 }])
+  queue(edit kernel, [report(1)])
+  expect kernel.send(0, report(2), :forever(0)) == :blocked
+  expect kernel.set_share(0, Share { kind: fader, kept: 2 })
+  expect wakeups(edit kernel) == [(0, :sent)]
+  expect kernel.send(0, report(3)) == :full
+  queue(edit kernel, [level(1), level(2)])
+  expect totals(kernel) == (4, 0, 0, 4)
+}
+
+test "keeping too many places in all is refused, and a kind's old ones don't count" {
+  var kernel = kernel_with(capacity: 8, cue_reserve: 2, [Share { kind: fader, kept: 4 }])
+  expect not kernel.set_share(0, Share { kind: status, kept: each(3, 1 << 32, 1 << 56) })
+  other = Message { kind: 3, priority: 0, payload: 0 }
+  queue(edit kernel, [other])
+  expect kernel.receive(0, Mask.all()) == :message(other)
+  expect kernel.set_share(0, Share { kind: fader, kept: 6 })
+  expect kernel.send(0, report(1)) == :full
+}
+
+test "a ceiling below what's queued is refused, until enough has been received" {
+  var kernel = kernel_with(capacity: 8, cue_reserve: 0, [Share { kind: status, ceiling: 4 }])
+  queue(edit kernel, [report(1), report(2), report(3)])
+  expect not kernel.set_share(0, Share { kind: status, ceiling: 2 })
+  queue(edit kernel, [report(4)])
+  expect kernel.send(0, report(5)) == :full
+  for payload in [1, 2] {
+    expect kernel.receive(0, Mask.all()) == :message(report(payload))
+  }
+
+  expect kernel.set_share(0, Share { kind: status, ceiling: 2 })
+  expect kernel.send(0, report(6)) == :full
+}
+
+test "places that another kind is filling can't be kept, until enough has been received" {
+  var kernel = kernel_with(capacity: 8, cue_reserve: 2, [])
+  queue(edit kernel, [report(1), report(2), report(3), report(4), level(1)])
+  expect not kernel.set_share(0, Share { kind: fader, kept: 3 })
+  expect kernel.receive(0, Mask.of([status])) == :message(report(1))
+  expect kernel.set_share(0, Share { kind: fader, kept: 3 })
+  expect kernel.send(0, report(5)) == :full
+  queue(edit kernel, [level(2), level(3)])
+}
+
+test "cues and blocked senders don't get a change refused" {
+  var kernel = kernel_with(capacity: 3, cue_reserve: 1, [])
+  queue(edit kernel, [cue(1), cue(2), Message { ..cue(3), kind: status }])
+  expect kernel.send(0, report(1, priority: 9), :forever(0)) == :blocked
+  expect kernel.send(0, level(1), :forever(1)) == :blocked
+  expect kernel.set_share(0, Share { kind: status, ceiling: 0 })
+  expect kernel.set_share(0, Share { kind: fader, kept: 2 })
+  expect wakeups(edit kernel) == []
+  expect kernel.receive(0, Mask.all()) == :message(cue(1))
+  expect wakeups(edit kernel) == [(1, :sent)]
+}
+
+test "an unknown mailbox, or a change that keeps more than its ceiling, is a mistake" {
+  sim.allow_panics(1)
+  (mailbox, kept) = each((u32(1), 2), (u32(0), 3))
+  expect tasks.isolated(() => {
+    var kernel = kernel_with(capacity: 8, cue_reserve: 2, [])
+    _ = kernel.set_share(mailbox, Share { kind: fader, kept, ceiling: 2 })
+  }) fails tasks.StopReport { reason: :panic, .. }
 }
