@@ -3,7 +3,7 @@
 import random
 import ../mailboxes { Kernel, Kind, Limits, Mailbox, Mask, Message, Priority, Share, Task, Wait }
 import ./model { Model }
-import ./random_shares { draw_shares }
+import ./random_shares { draw_change, draw_shares }
 
 // What a run draws its steps from. With few choices, steps often meet.
 type World {
@@ -13,6 +13,7 @@ type World {
   priorities: List<Priority>,
   keys: List<u32>,
   shares: List<List<Share>> = [],
+  has_changes: Bool = false,
 }
 
 fn draw_world(edit rng: random.Rng, size: Int) -> World {
@@ -80,6 +81,11 @@ fn compare(edit rng: random.Rng, world: World, size: Int, steps: Int) {
       expect kernel.receive(mailbox, mask, wait) == model.receive(mailbox, mask, wait)
     }
 
+    if world.has_changes and rng.below(4) == 0 {
+      share = draw_change(edit rng, world.kinds)
+      expect kernel.set_share(mailbox, share) == model.set_share(mailbox, share)
+    }
+
     if rng.below(12) == 0 { expect kernel.cancel(task) == model.cancel(task) }
 
     if rng.below(size) == 0 {
@@ -125,6 +131,17 @@ test "a kernel with shares agrees with the plain version" (seed: u64) {
   compare(edit rng, world, size, steps: 400)
 }
 
+test "a kernel whose shares change agrees with the plain version" (seed: u64) {
+  var rng = random.new(seed)
+  size = pick(edit rng, [4, 8, 16])
+  var world = World { ..draw_world(edit rng, size), has_changes: true }
+  if rng.below(2) == 0 {
+    world.shares = world.limits.map(limits => draw_shares(edit rng, limits, world.kinds))
+  }
+
+  compare(edit rng, world, size, steps: 400)
+}
+
 // Cues often spill into kept places here, and senders of several kinds wait at once.
 test "a crowded mailbox with shares agrees with the plain version" (seed: u64) {
   var rng = random.new(seed)
@@ -137,6 +154,7 @@ test "a crowded mailbox with shares agrees with the plain version" (seed: u64) {
     priorities: [0, 8, 15, 16],
     keys: [1, 2],
     shares: [draw_shares(edit rng, limits, kinds)],
+    has_changes: each(false, true),
   }
 
   compare(edit rng, world, size: 6, steps: 400)

@@ -1,10 +1,11 @@
 // Runs random scripts in which several tasks act on the same ticks, and looks in each report for
-// what would hurt a show. Nothing here knows how a message is chosen, replaced or given room.
+// what would hurt a show. Scripts can't change a share, so those changes are made on a kernel.
+// Nothing here knows how a message is chosen, replaced or given room.
 
 import random
-import ../mailboxes { Kind, Limits, Mailbox, Mask, Message, Priority, Share }
+import ../mailboxes { Kernel, Kind, Limits, Mailbox, Mask, Message, Priority, Share, Task, Wait }
 import ../script { Action, Patience, Report, Step }
-import ./random_shares { draw_shares }
+import ./random_shares { draw_change, draw_shares }
 
 type Script = List<List<Action<Int>>>
 
@@ -146,4 +147,45 @@ test "no other traffic delays the faders that places are kept for, or passes a c
   report = script.run([Limits { capacity: 8, cue_reserve: 2 }], tasks, [shares])
   expect report.refused.all(step => step.task != 5)
   expect report.kind_counts[0][2].peak <= 2
+}
+
+// Returns all that a receiver would get from a copy of a kernel, in order.
+fn drained(take kernel: Kernel<Int>) -> List<Message<Int>> {
+  var messages = List<Message<Int>>()
+  while kernel.receive(0, Mask.all()) is :message(message) { messages.push(message) }
+  messages
+}
+
+// Tries every kept place in a copy of a kernel, once its cues are read.
+fn expect_shares_hold(take kernel: Kernel<Int>, shares: [Share]) {
+  while kernel.receive(0, Mask.of([3])) is :message(_) {}
+  for share in shares {
+    queued = kernel.kind_counts(0, share.kind).queued
+    expect queued <= (share.ceiling else queued)
+    for payload in queued..share.kept {
+      expect kernel.send(0, Message { kind: share.kind, priority: 0, payload }) == :queued
+    }
+  }
+}
+
+test "no change of share loses or reorders a message, or promises what it can't give" (seed: u64) {
+  var rng = random.new(seed)
+  var kernel = Kernel<Int>.new([Limits { capacity: 8, cue_reserve: 2 }], task_count: 4, blank: 0)
+  var shares = List.filled_by(3, kind => Share { kind: Kind(kind) })
+  for payload in 0..100 {
+    // Kind 3 is for cues, and the others are routine.
+    kind = Kind(rng.below(4))
+    priority = Priority(rng.below(3) + 16 * Int(kind == 3))
+    task = Task(rng.below(4))
+    wait: Wait = if kernel.is_running(task) { :forever(task) } else { :no_wait }
+    _ = kernel.send(0, Message { kind, priority, payload }, wait)
+    if rng.below(4) > 0 { _ = kernel.receive(0, Mask.of([Kind(rng.below(4))])) }
+
+    before = drained(kernel)
+    share = draw_change(edit rng, kinds: [0, 1, 2])
+    if kernel.set_share(0, share) { shares[share.kind] = share }
+    expect drained(kernel) == before
+    expect_shares_hold(kernel, shares)
+    while kernel.next_woken() is some(wakeup) { expect wakeup.outcome is :sent }
+  }
 }

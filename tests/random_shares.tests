@@ -1,6 +1,13 @@
 import random
 import ../mailboxes { Kind, Limits, Share }
 
+// Draws what an operator might type, which a mailbox may have to refuse.
+pub fn draw_change(edit rng: random.Rng, kinds: [Kind]) -> Share {
+  kept = if rng.below(2) == 0 { 0 } else { rng.below(6) }
+  ceiling: Size? = if rng.below(2) == 0 { none } else { kept + rng.below(4) }
+  Share { kind: kinds[rng.below(kinds.size)], kept, ceiling }
+}
+
 // Gives good shares to most of these kinds. Their ceilings are low, so that they're often reached.
 pub fn draw_shares(edit rng: random.Rng, limits: Limits, kinds: [Kind]) -> List<Share> {
   var shares = List<Share>(), left = limits.capacity - limits.cue_reserve
