@@ -501,7 +501,7 @@ inline fn Pool.take_front(edit self, edit inbox: Inbox, front: Front) {
 }
 
 // This isn't `inline`, so that the loop in `admit_senders` has a call. With none, its bit scans
-// would get it built for AVX.
+// would get it built for AVX. Where the compiler inlines it anyway, that call is `TimerHeap.stop`.
 fn Pool.admit(edit self, edit inbox: Inbox, blocked: Blocked) {
   spec before = (old self).snapshot(old inbox)
   spec slot = (old @store.blocked_slots)[blocked.sender]

@@ -49,6 +49,8 @@ for wait in :no_wait ':up_to(u32(at), 5)' ':forever(u32(at))'; do
   check "if kernel.receive(0, Mask { bits: u32(at) }, $wait) is :message(m) { sum += m.kind }"
 done
 
+check '_ = kernel.set_share(0, Share { kind: Kind(at), kept: at, ceiling: count })'
+check '_ = kernel.set_share(0, Share { kind: Kind(at) })'
 check 'kernel.advance_to(at)'
 check '_ = kernel.cancel(u32(at))'
 check 'while kernel.next_woken() is some(wakeup) { sum += wakeup.waited }'

@@ -81,11 +81,23 @@ fn pass_a_held_sender<P: Plain + Equal>(blank: P) {
   )
 }
 
+fn change_a_share<P: Plain + Equal>(blank: P) {
+  report = Message { kind: 2, priority: 0, payload: blank }
+  check("a change of share", capacity: 1, blank, [
+    (:set_share(0, Share { kind: 1, kept: 2 }), :changed(false)),
+    (:set_share(0, Share { kind: 2, ceiling: 0 }), :changed(true)),
+    (:send(0, report, :forever(0)), :sent(:blocked)),
+    (:set_share(0, Share { kind: 2 }), :changed(true)),
+    (:next_woken, :woken(Wakeup<P> { task: 0, outcome: :sent, waited: 0 })),
+  ])
+}
+
 pub fn with_payloads<P: Plain + Equal>(blank: P, first: P, second: P) {
   hand_over(blank, first)
   time_out(blank)
   replace_and_cancel(blank, first, second)
   pass_a_held_sender(blank)
+  change_a_share(blank)
 }
 
 pub fn with_bytes<n>(blank: [u8; n]) {

@@ -2,14 +2,15 @@
 // function here, so each is large and has several callers, which keeps it from being inlined.
 
 import mailboxes {
-  Counts, Kernel, Kind, KindCounts, Mailbox, Mask, Message, Received, Sent, Task, Ticks, Wait,
-  Wakeup,
+  Counts, Kernel, Kind, KindCounts, Mailbox, Mask, Message, Received, Sent, Share, Task, Ticks,
+  Wait, Wakeup,
 }
 
 pub type Call<P: Plain> =
   | send(Mailbox, Message<P>, Wait)
   | send_reporting(Mailbox, Message<P>, Wait)
   | receive(Mailbox, Mask, Wait)
+  | set_share(Mailbox, Share)
   | advance_to(Ticks)
   | cancel(Task)
   | next_woken
@@ -19,6 +20,7 @@ pub type Answer<P: Plain> =
   | sent(Sent)
   | reported(Sent, Message<P>?)
   | received(Received<P>)
+  | changed(Bool)
   | done
   | canceled(Bool)
   | woken(Wakeup<P>?)
@@ -45,6 +47,7 @@ pub fn make<P: Plain>(edit kernel: Kernel<P>, call: Call<P>) -> Answer<P> {
       :reported(sent, replaced)
     }
     :receive(mailbox, mask, wait) => :received(kernel.receive(mailbox, mask, wait))
+    :set_share(mailbox, share) => :changed(kernel.set_share(mailbox, share))
     :advance_to(now) => {
       kernel.advance_to(now)
       :done
