@@ -279,9 +279,34 @@ pub inline fn Kernel.receive(
 // be unused come to more than the capacity less the reserve.
 pub fn Kernel.set_share(edit self, mailbox: Mailbox, share: Share) -> Bool {
   require mailbox < @mailbox_count()
+  spec before = (old self).snapshot(mailbox)
   claim never allocates
+  claim result == before.books.can_give(share)
+  claim if result {
+    @snapshot(mailbox).is_after_change(before, share) and @has_touched_only(mailbox, old self)
+  } else {
+    identical(self, old self)
+  }
 
-  @pool.set_share(edit @inboxes[mailbox], share)
+  // No message is lost or changed, or moves in line, in any mailbox.
+  claim @letters().size == before.letters.size and every slot in 0..@letters().size {
+    identical(@letters()[slot], Letter { ..before.letters[slot], sender: @letters()[slot].sender })
+  }
+
+  // No other kind's share changes.
+  claim every kind in 0..32 {
+    account = @snapshot(mailbox).books.accounts[kind]
+    was = before.books.accounts[kind]
+    kind == share.kind or (account.kept == was.kept and account.ceiling == was.ceiling)
+  }
+
+  // It never keeps more places in all than the capacity less the reserve.
+  claim @snapshot(mailbox).books.accounts.sum(account => account.kept)
+    <= before.books.limits.capacity - before.books.limits.cue_reserve
+
+  is_made = @pool.set_share(edit @inboxes[mailbox], share)
+  proof still_serves(@pool, @inboxes, old @pool, old @inboxes, mailbox)
+  is_made
 }
 
 pub fn Kernel.now(self) -> Ticks {

@@ -327,6 +327,23 @@ spec fn Snapshot.has_delivered(self, before: Snapshot<Payload>, slot: Int) -> Bo
     and every other in 0..@letters.size { other == slot or @keeps_letter(before, other) }
 }
 
+// All that a change of share does, if it's made. One kind has a new share, and blocked senders are
+// given what room there is.
+spec fn Snapshot.is_after_change(self, before: Snapshot<Payload>, share: Share) -> Bool {
+  @has_only_admitted(Snapshot { ..before, books: before.books.with_share(share) })
+}
+
+// Whether the only changes are that some blocked senders have been given room.
+spec fn Snapshot.has_only_admitted(self, before: Snapshot<Payload>) -> Bool {
+  @now == before.now
+    and @keeps_bystanders(before, none)
+    and @has_counted(before, received: 0, replaced: 0, accepted: 0)
+    and (every kind in 0..32 {
+      @books.accounts[kind].queued >= before.books.accounts[kind].queued
+    })
+    and every slot in 0..@letters.size { @keeps_letter(before, slot) }
+}
+
 // Whether a slot and its sender are as they were, or the sender has been given room in its turn and
 // told so.
 inline spec fn Snapshot.keeps_letter(self, before: Snapshot<Payload>, slot: Int) -> Bool {

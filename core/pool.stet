@@ -275,7 +275,15 @@ inline fn Pool.receive(
 }
 
 fn Pool.set_share(edit self, edit inbox: Inbox, share: Share) -> Bool {
-  proved require @is_ready(inbox)
+  spec before = (old self).snapshot(old inbox)
+  proved require @is_ready(inbox), before.has_no_room_for_senders()
+  claim @follows(inbox, old self, old inbox), @snapshot(inbox).has_no_room_for_senders()
+  claim result == before.books.can_give(share)
+  claim if result {
+    @snapshot(inbox).is_after_change(before, share)
+  } else {
+    identical(self, old self) and identical(inbox, old inbox)
+  }
 
   if not inbox.room.set_share(share) { return false }
   @admit_senders(edit inbox)

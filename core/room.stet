@@ -172,6 +172,14 @@ pub inline spec fn Books.with_share(self, share: Share) -> Books {
   }
 }
 
+// Whether a kind's new share can hold at once. The kind is within its ceiling, and there's a
+// routine place for each that any kind keeps or fills.
+pub spec fn Books.can_give(self, share: Share) -> Bool {
+  @accounts[share.kind].queued <= (share.ceiling else @accounts[share.kind].queued)
+    and @with_share(share).accounts.sum(account => max(account.kept, account.queued))
+      <= @limits.capacity - @limits.cue_reserve
+}
+
 // Whether each kind has the share that it had before, and a peak that has risen only to its count.
 pub spec fn Books.has_carried_on(self, before: Books) -> Bool {
   every kind in 0..32 {
@@ -305,7 +313,11 @@ pub fn Room.new(limits: Limits, given: [Share]) -> Room {
 
 // Gives a kind a new share, unless that couldn't hold beside the messages that are queued.
 pub fn Room.set_share(edit self, share: Share) -> Bool {
-  spec after = @books().with_share(share)
+  spec before = (old self).books()
+  spec after = before.with_share(share)
+  claim result == before.can_give(share)
+  claim if result { @books() == after } else { identical(self, old self) }
+
   queued = @tallies[share.kind].queued
   if share.ceiling is some(most) and queued > most { return false }
 

@@ -116,17 +116,6 @@ spec fn Snapshot.has_dropped_versions(
     }
 }
 
-// Whether the only changes are that some blocked senders have been given room.
-spec fn Snapshot.has_only_admitted(self, before: Snapshot<Payload>) -> Bool {
-  @now == before.now
-    and @keeps_bystanders(before, none)
-    and @has_counted(before, received: 0, replaced: 0, accepted: 0)
-    and (every kind in 0..32 {
-      @books.accounts[kind].queued >= before.books.accounts[kind].queued
-    })
-    and every slot in 0..@letters.size { @keeps_letter(before, slot) }
-}
-
 proof fn only_twin_is_replaceable<Payload: Plain>(
   state: Snapshot<Payload>,
   slot: u32,
