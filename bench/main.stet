@@ -103,6 +103,18 @@ fn time_passing(size: Size, task_count: Size) {
   })
 }
 
+// The mailbox is nearly full, and every task is blocked at a ceiling that no change raises.
+fn time_changing(size: Size, task_count: Size) {
+  shares: List<List<Share>> = [[Share { kind: 3, ceiling: 0 }]]
+  var kernel = Kernel<Int>.new([Limits { capacity: size }], task_count, blank: 0, shares)
+  for n in 8..size { _ = kernel.send(0, message_of(n, 3, 1)) }
+  for task in 0..task_count {
+    _ = kernel.send(0, Message { kind: 3, priority: 0, payload: 0 }, :forever(Task(task)))
+  }
+
+  time("change a share", n => kernel.set_share(0, Share { kind: 4, kept: scatter(n, 8) }))
+}
+
 fn main() {
   shares: List<List<Share>> = [List.filled_by(3, n => Share { kind: Kind(n), ceiling: 1_000_000 })]
   for (size, task_count) in [(256, 16), (1_000_000, 10_000)] {
@@ -116,5 +128,6 @@ fn main() {
     time_handoff("the same, with a very long timeout", task_count, longest: 1_000_000)
     time_blocking(size, task_count)
     time_passing(size, task_count)
+    time_changing(size, task_count)
   }
 }
