@@ -244,13 +244,9 @@ spec fn Shares.agree_with(self, accounts: [Account]) -> Bool {
   }
 }
 
-// What all the kinds would be owed if one that has this many messages queued had a new share.
-fn Shares.owed_with(self, share: Share, queued: u32) -> Int {
-  @owed - @owed_to(share.kind, queued) + max(share.kept - queued, 0)
-}
-
 fn Shares.set(edit self, share: Share, queued: u32) {
-  proved require @owed_to(share.kind, queued) <= @owed, @owed_with(share, queued) <= 0xffff_ffff
+  spec owed_to_others = (old @owed) - max((old @kept)[share.kind] - queued, 0)
+  proved require 0 <= owed_to_others <= 0xffff_ffff - max(share.kept - queued, 0)
 
   was_owed = @owed_to(share.kind, queued)
   @are_given = true
@@ -322,7 +318,8 @@ pub fn Room.set_share(edit self, share: Share) -> Bool {
   if share.ceiling is some(most) and queued > most { return false }
 
   // Each kept place is either filled or owed, so this also refuses keeping too many in all.
-  if @held[0] + @shares.owed_with(share, queued) > @allowed[0] { return false }
+  owed = @shares.owed - @shares.owed_to(share.kind, queued) + max(share.kept - queued, 0)
+  if @held[0] + owed > @allowed[0] { return false }
   @shares.set(share, queued)
   @accounts = proof_only(after.accounts)
   true
