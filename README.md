@@ -57,6 +57,7 @@ kernel, resume the tasks that `next_woken` reports.
 | `next_woken()` | Returns a task, how long it waited, and `:received(m)`, `:sent`, `:superseded`, `:timed_out` or `:canceled`. |
 | `advance_to(now)` | Moves the clock, and times out waits. `next_deadline()` says when that's next needed. |
 | `cancel(task)` | Ends a task's wait early. |
+| `set_share(mailbox, share)` | Gives one kind a new share, and returns whether the change was made. |
 | `counts(mailbox)` | How many messages were accepted, received and replaced, and how many are queued. |
 | `kind_counts(mailbox, kind)` | How many routine messages of a kind are `queued`, and its `peak`: the most that were after any call. |
 
@@ -123,10 +124,58 @@ kept places that it isn't using.
   equals, until none has room. A sender that's held back by a share holds up nobody else.
 - To choose the numbers, run a show or a script and read each kind's `peak`. Every kind has one,
   with a share or without. It leaves out cues, and messages that were handed over or are blocked.
-- **Bad shares are the caller's mistake, and panic:** more kept than the kind's ceiling, more kept
-  in all than the capacity less the reserve, two shares for one kind, or more lists than mailboxes.
-  A ceiling may be above the capacity. `Share` itself refuses the first, and `limits.allows(shares)`
-  tests one mailbox's list for the next two.
+- **Bad shares for a new kernel are the caller's mistake, and panic:** more kept than the kind's
+  ceiling, more kept in all than the capacity less the reserve, two shares for one kind, or more
+  lists than mailboxes. A ceiling may be above the capacity. `Share` itself refuses the first, and
+  `limits.allows(shares)` tests one mailbox's list for the next two.
+
+### Changing a share during a show
+`set_share` gives one kind a new share in one mailbox of a running kernel. It stands in for the
+kind's old share, so one with neither number takes that away. The call never waits.
+
+```stet
+import desk/mailboxes { Kernel, Kind, Limits, Mask, Message, Share }
+
+const fader: Kind = 1
+const status: Kind = 2
+
+fn main() {
+  var kernel = Kernel<Int>.new([Limits { capacity: 128, cue_reserve: 8 }], task_count: 4, blank: 0)
+  for n in 0..10 { _ = kernel.send(0, Message { kind: status, priority: 0, payload: n }) }
+
+  // A second wing of faders is plugged in.
+  if kernel.set_share(0, Share { kind: fader, kept: 80 }) { Console.print("80 places are kept") }
+
+  // The show begins, with reports from the rig check still unread.
+  while not kernel.set_share(0, Share { kind: status, ceiling: 4 }) {
+    _ = kernel.receive(0, Mask.of([status]))
+  }
+
+  Console.print("{kernel.kind_counts(0, status).queued} reports are left")
+}
+```
+```text
+80 places are kept
+4 reports are left
+```
+
+A change takes effect at once. Blocked senders whose messages then have room are let in, in the
+usual order, so call `next_woken` afterward. No message is lost or moves in line, and counts and
+peaks carry on, so a peak may be above a new ceiling.
+
+**It returns false, and changes nothing, if the new share can't hold at once:**
+
+| A change is refused if | It can be made once |
+|-|-|
+| More places would be kept in all than the capacity less the reserve. The kind's old ones don't count. | Another kind keeps fewer |
+| The kind has more routine messages queued than the new ceiling | Enough of them are received |
+| The routine messages that are queued, and the places that all kinds would be owed, come to more than the capacity less the reserve | Enough messages that aren't in kept places are received |
+
+- Cues and blocked senders never get a change refused.
+- A refused change isn't remembered, so senders may refill each place that's freed. To be sure of
+  it, receive and try again within one critical section, as the example does.
+- An unknown mailbox, and a `Share` that keeps more than its own ceiling, are still the caller's
+  mistakes, and panic. So compare an operator's two numbers before you make a `Share` of them.
 
 ## Using it from an interrupt handler
 With a payload of **up to 64 bytes**, a handler on x86-64 can make any call on a kernel that's
@@ -220,10 +269,14 @@ as in the table. The times here are from a slower machine than those above.
 | The same, in a mailbox that has shares | 40 ns | 70 ns |
 | Receive, admit a sender and block it again, with no shares (45 ns before there were any) | 60 ns | 60 ns |
 | The same, with every other task blocked at a ceiling, among 31 kinds | 90 ns | 105 ns |
+| Change a share, letting nobody in | 20 ns | 20 ns |
 
 Deciding whether a message has room takes constant time. Choosing a blocked sender compares at most
 two numbers for each kind, however many messages are queued or senders are held back. The larger
 kernel is slower because less of it is in the cache.
+
+A change takes longer for each sender that it lets in: 0.35 ms for 10,000 of them. After any change
+that's made, a mailbox runs at the speed of one that has shares, even if they're all taken away.
 
 ## What's proved and what's tested
 **Proved,** for any series of calls on a `Kernel`. rules.stet defines the claims' words. They're
@@ -236,7 +289,7 @@ with.
 - `send` hands its message to the sleeper that has slept the most ticks, of those that want it. If
   there's none, it queues the message if that replaces a queued one or has room. Only otherwise does
   it block, or return `:full` and change nothing. Room is as in the table under Shares, by the
-  shares that the kernel was made with, which never change.
+  shares that the kernel was made with, which only `set_share` changes.
 - A send only overwrites messages in its own mailbox that have a key, with the new one's kind and
   key, and that are no more urgent. It takes away all of those, so no older value is left in the
   mailbox to arrive after the new one. The same goes for `send_reporting`.
@@ -245,6 +298,10 @@ with.
   fewer cues are queued than the reserve.
 - A kind never has more routine messages queued than its ceiling. While it has fewer than its kept
   places, and cues are within their reserve, its routine messages never wait and are never refused.
+- `set_share` is refused in just the three cases in its table, and then changes nothing. Otherwise
+  the kind has the new share, and all else that happens is that blocked senders are let in and
+  counted. No message is lost or moves in line, and other kinds' shares and other mailboxes are as
+  they were. Every other rule here holds after it.
 - `kind_counts` gives the number of a kind's routine messages that are really queued. Its peak
   starts at 0, and after each call is the greater of that number and what it was.
 - `Limits.allows` is true just when no kind has two shares and the kept places fit beside the
@@ -264,8 +321,8 @@ with.
 - No index, sum or conversion in the kernel can fail, and it always has a slot for a message. Each
   of its loops ends, and no loop's limit ever cuts its work short.
 
-The compiler also checks that `send`, `send_reporting`, `receive`, `advance_to`, `cancel` and
-`next_woken` never allocate. That leaves out whatever your own `on_replaced` does.
+The compiler also checks that `send`, `send_reporting`, `receive`, `set_share`, `advance_to`, `cancel`
+and `next_woken` never allocate. That leaves out whatever your own `on_replaced` does.
 
 **Where the proofs stop.** They're for the payloads and closures that this package uses, such as
 Int. Your program's build proves again, for your own, that the kernel's guards can't fail. So `stet
@@ -295,7 +352,7 @@ Most of the kernel's indexes keep their run-time checks, though they're proved.
 With shares and without, random steps and random scripts are compared with plain versions that
 search lists (tests/model.tests and tests/plain_run.tests), and random scripts are searched for lost
 messages, stale fader values, late wakeups, and cues or faders that were crowded out
-(tests/harm.tests). test/console.sh checks the answers to the console's whole load, and
-test/importer.sh that the first example above can be released as a project of its own.
-slow/importer.sh, which is run by hand, does that for a program with its own payload, closure and
-shares, and a script.
+(tests/harm.tests). Random changes of share are compared and searched in the same ways.
+test/console.sh checks the answers to the console's whole load, and test/importer.sh that the first
+example above can be released as a project of its own. slow/importer.sh, which is run by hand, does
+that for a program with its own payload, closure and shares, a change of share, and a script.
