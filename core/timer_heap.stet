@@ -107,7 +107,7 @@ pub fn TimerHeap.first(self) -> Timer? {
 
   // The heap only orders parents and children, so this takes an induction.
   prove every at in 0..@count { @heap[0].deadline <= @heap[at].deadline } by {
-    root_is_earliest(self, at)
+    root_is_earliest(self, at)  // It follows the timer's parents up to the root.
   }
 
   if @count == 0 { none } else { @heap[0] }
