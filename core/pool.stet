@@ -300,14 +300,14 @@ fn Pool.admit_senders(edit self, edit inbox: Inbox) {
   for admitted in 0..inbox.room.vacancies() {
     invariant inbox.room.books().vacancies() == vacancies - admitted
 
-    var first = @store.first_blocked(inbox.lanes, Mask.all()) else return
-
-    // A cue would fit, so if the most urgent message doesn't, they're all routine.
-    if not inbox.room.fits(first.kind, first.priority) {
-      first = @store.first_blocked(inbox.lanes, inbox.room.kinds_with_room()) else return
+    first = @store.first_blocked(inbox.lanes, Mask.all()) else return
+    if inbox.room.fits(first.kind, first.priority) {
+      @admit(edit inbox, first)
+    } else {
+      // A cue would fit, so if the most urgent message doesn't, they're all routine.
+      next = @store.first_blocked(inbox.lanes, inbox.room.kinds_with_room()) else return
+      @admit(edit inbox, next)
     }
-
-    @admit(edit inbox, first)
   }
 }
 
@@ -508,8 +508,8 @@ inline fn Pool.take_front(edit self, edit inbox: Inbox, front: Front) {
   inbox.room.deliver(front.kind, front.priority)
 }
 
-// This isn't `inline`, so that the loop in `admit_senders` has a call. With none, its bit scans
-// would get it built for AVX. Where the compiler inlines it anyway, that call is `TimerHeap.stop`.
+// The loop in `admit_senders` has to keep a call, or its bit scans would get it built for AVX. So
+// this isn't `inline`, and is called from two places, since the compiler would inline a lone call.
 fn Pool.admit(edit self, edit inbox: Inbox, blocked: Blocked) {
   spec before = (old self).snapshot(old inbox)
   spec slot = (old @store.blocked_slots)[blocked.sender]
