@@ -9,7 +9,6 @@ if [ "$(uname -sm)" != "Linux x86_64" ]; then
 fi
 
 mkdir -p tmp/interrupt_loops
-program=tmp/interrupt_loops/handler
 
 # Takes the body of the loop. A function's copy for AVX2 has a name that ends in _v3. Kernel.new
 # may have one, since no handler calls it.
@@ -40,21 +39,35 @@ STET
 }
 
 # A literal key or wait cuts paths away, and with them perhaps the only call.
-for wait in :no_wait ':up_to(u32(at), 5)' ':forever(u32(at))'; do
+check_with_wait() {
+  program=tmp/interrupt_loops/$1 wait=$2
   for message in message 'Message { ..message, key: u32(at) }'; do
     check "_ = kernel.send(0, $message, $wait)"
     check "_ = kernel.send_reporting(0, $message, $wait, older => { sum += older.kind })"
   done
 
   check "if kernel.receive(0, Mask { bits: u32(at) }, $wait) is :message(m) { sum += m.kind }"
-done
+}
 
-check '_ = kernel.set_share(0, Share { kind: Kind(at), kept: at, ceiling: count })'
-check '_ = kernel.set_share(0, Share { kind: Kind(at) })'
-check 'kernel.advance_to(at)'
-check '_ = kernel.cancel(u32(at))'
-check 'while kernel.next_woken() is some(wakeup) { sum += wakeup.waited }'
-check 'kernel.advance_to(kernel.next_deadline() else at)'
-check 'sum += kernel.counts(u32(at)).queued + kernel.mailbox_count() + kernel.task_count()'
-check 'sum += kernel.kind_counts(u32(at), Kind(at)).peak'
-check 'if kernel.is_running(u32(at)) and kernel.allows(:forever(u32(sum))) { sum += kernel.now() }'
+check_others() {
+  program=tmp/interrupt_loops/others
+  check '_ = kernel.set_share(0, Share { kind: Kind(at), kept: at, ceiling: count })'
+  check '_ = kernel.set_share(0, Share { kind: Kind(at) })'
+  check 'kernel.advance_to(at)'
+  check '_ = kernel.cancel(u32(at))'
+  check 'while kernel.next_woken() is some(wakeup) { sum += wakeup.waited }'
+  check 'kernel.advance_to(kernel.next_deadline() else at)'
+  check 'sum += kernel.counts(u32(at)).queued + kernel.mailbox_count() + kernel.task_count()'
+  check 'sum += kernel.kind_counts(u32(at), Kind(at)).peak'
+  check 'if kernel.is_running(u32(at)) and kernel.allows(:forever(u32(sum))) { sum += kernel.now() }'
+}
+
+# These run side by side, to keep the script under a minute.
+check_with_wait no_wait :no_wait & groups=$!
+check_with_wait up_to ':up_to(u32(at), 5)' & groups="$groups $!"
+check_with_wait forever ':forever(u32(at))' & groups="$groups $!"
+check_others & groups="$groups $!"
+
+status=0
+for group in $groups; do wait "$group" || status=1; done
+exit $status
