@@ -279,53 +279,56 @@ A change takes longer for each sender that it lets in: 0.35 ms for 10,000 of the
 that's made, a mailbox runs at the speed of one that has shares, even if they're all taken away.
 
 ## What's proved and what's tested
-**Proved,** for any series of calls on a `Kernel`. rules.stet defines the claims' words. They're
-about the messages really held, which the links, bitmaps, hash table and counts are proved to agree
-with.
+**Proved,** for any series of calls on a `Kernel`. The claims are in mailboxes.stet, and rules.stet
+defines their terms.
 - `receive` returns the most urgent message of the kinds in its mask, and the oldest among equals.
   It takes that one away and no other, and it only comes back with nothing if nothing matches.
-  A message is as old as its `send`, or as the version of the same priority that it took over from.
+  A message is as old as its `send`, unless it replaced one of the same priority and took its place.
   `Mask.of` has just the kinds that it's given.
 - `send` hands its message to the sleeper that has slept the most ticks, of those that want it. If
   there's none, it queues the message if that replaces a queued one or has room. Only otherwise does
   it block, or return `:full` and change nothing. Room is as in the table under Shares, by the
   shares that the kernel was made with, which only `set_share` changes.
-- A send only overwrites messages in its own mailbox that have a key, with the new one's kind and
-  key, and that are no more urgent. It takes away all of those, so no older value is left in the
-  mailbox to arrive after the new one. The same goes for `send_reporting`.
-- `send_reporting` passes on only queued messages that it replaces, and as many as it replaces.
+- A message without a key is never overwritten. One with a key is overwritten only by a send to its
+  mailbox with the same kind and key, and at least its priority. Unless that send returns `:full`,
+  no older value is left in the mailbox to arrive after the new one. That doesn't cover a value that
+  was already handed to a sleeper, whose task may be resumed later.
+- `send_reporting` keeps the same rules as `send`. It reports only queued messages that it replaces,
+  and as many as it replaces.
 - Routine messages never fill more than the capacity less the reserve, and a cue never waits while
   fewer cues are queued than the reserve.
 - A kind never has more routine messages queued than its ceiling. While it has fewer than its kept
   places, and cues are within their reserve, its routine messages never wait and are never refused.
-- `set_share` is refused in just the three cases in its table, and then changes nothing. Otherwise
-  the kind has the new share, and all else that happens is that blocked senders are let in and
-  counted. No message is lost or moves in line, and other kinds' shares and other mailboxes are as
-  they were. Every other rule here holds after it.
-- `kind_counts` gives the number of a kind's routine messages that are really queued. Its peak
-  starts at 0, and after each call is the greater of that number and what it was.
+- `set_share` is refused in just the three cases under "Changing a share during a show", and then
+  changes nothing. Otherwise it gives the kind its new share, and lets in the blocked senders who
+  then have room. No message is lost or moves in line, and other kinds' shares and other mailboxes
+  are as they were. Every other rule here holds after it.
+- `kind_counts` gives the number of a kind's routine messages that are really queued, and the most
+  that have been after any call.
 - `Limits.allows` is true just when no kind has two shares and the kept places fit beside the
   reserve.
-- `queued` is the number of messages really queued. `received` goes up by one for each message
-  that's returned or handed over, `replaced` for each queued one that's overwritten, and `accepted`
-  for each send that succeeds, at once or by waking with `:sent`. Accepted equals received plus
-  replaced plus queued. A blocked sender's message only goes when its sender is told why.
+- In `counts`, `queued` is the number of messages really queued. `received` goes up by one for each
+  message that's returned or handed over, `replaced` for each queued one that's overwritten, and
+  `accepted` for each send that succeeds, at once or by waking with `:sent`. Accepted equals
+  received plus replaced plus queued.
 - No task sleeps while there's a message for it, and no sender is blocked while its own message has
-  room. A blocked message is only queued if it has room, and only passes one that's more urgent, or
-  equal and older, if that one would have no room even without it.
+  room. A blocked sender's message is never dropped without its sender being told why.
+- A blocked sender is only let in if its message has room. It never takes a place that could have
+  gone to a blocked message that's more urgent, or as urgent and older.
 - `advance_to` times out just the waits that are due, and leaves no deadline at or before the new
   time. `next_deadline` is the earliest, and `cancel` ends just its task's wait.
 - `next_woken` reports each woken task once, with the outcome that it was given, and only returns
   none when no task is woken. `waited` runs from the call that blocked until the wait ended, which
   for a timeout is its deadline, however far the clock jumps.
 - No index, sum or conversion in the kernel can fail, and it always has a slot for a message. Each
-  of its loops ends, and no loop's limit ever cuts its work short.
+  of its loops ends, with its work done.
 
 The compiler also checks that `send`, `send_reporting`, `receive`, `set_share`, `advance_to`, `cancel`
 and `next_woken` never allocate. That leaves out whatever your own `on_replaced` does.
 
-**Where the proofs stop.** They're for the payloads and closures that this package uses, such as
-Int. Your program's build proves again, for your own, that the kernel's guards can't fail. So `stet
+**Where the proofs stop.** The rules above are proved for the payloads and closures that this
+package itself uses, such as an Int payload. For your own, your program's build proves again just
+that the kernel's guards can't fail, which are its checks on indexes, sums and the like. So `stet
 check` says that it leaves some guards to `stet prove`, and a first `stet add` or release can take a
 minute.
 
@@ -338,8 +341,9 @@ Most of the kernel's indexes keep their run-time checks, though they're proved.
 - Which sleeper gets a message, of those that fell asleep on the same tick.
 - The order of wakeups.
 - That a call takes no longer with more messages queued, which bench/main.stet measures by hand.
-- That `send_reporting` passes on each message just once when it replaces several, and that it calls
-  `on_replaced` only through the helper that its claims watch.
+- That your `on_replaced` is called just once for each replaced message, and for nothing else. The
+  proof stops at a one-line helper that calls it, and would allow one replaced message to be reported
+  twice in place of another.
 - That a call uses no AVX, which depends on the compiler. For x86-64 Linux, test/interrupt.sh follows
   every path that doesn't panic through each call's machine code, with payloads of 16, 32, 48 and 64
   bytes, and refuses `simd` on any function that a call reaches. test/interrupt_loops.sh makes each
