@@ -1,0 +1,16 @@
+// A timer handler that only moves the clock and collects wakeups, for host.c to call.
+
+import mailboxes { Kernel, Limits, Mask }
+
+pub type Desk { kernel: Kernel<Int> }
+
+export fn Desk.new() -> Desk {
+  Desk { kernel: Kernel.new([Limits { capacity: 8 }], 16, 0) catch _ { panic("too large") } }
+}
+
+export fn Desk.sleep(edit self, task: u32) { _ = @kernel.receive(0, Mask.all(), :up_to(task, 1)) }
+
+export fn Desk.on_timer(edit self) {
+  @kernel.advance_to(@kernel.now() + 1)
+  while @kernel.next_woken() is not none {}
+}
