@@ -1,5 +1,5 @@
-// Reads a program's listing from `objdump -d`, follows every path from the functions of
-// handlers.stet that doesn't panic, and prints what an interrupt handler can't safely run.
+// Reads a program's listing from `objdump -d`, follows every path from a handler that doesn't
+// panic, and prints what an interrupt handler can't safely run, or couldn't with some profile.
 
 import io
 
@@ -31,6 +31,17 @@ fn Instruction.is_safe(self) -> Bool {
     and not ["%ymm", "%zmm", "%mm"].any(register => @text.contains(register))
 }
 
+// The compiler builds a loop that has one of these for AVX, unless the loop makes a call, and a
+// profile can take any call away. A shift by a variable may have become a test of one bit.
+fn Instruction.invites_avx(self) -> Bool {
+  match @mnemonic() {
+    "bsf" | "bsr" | "tzcnt" | "lzcnt" | "mul" => true
+    "shl" | "shr" | "sar" | "bt" | "btc" | "btr" | "bts" =>
+      @operands().starts_with("%") and @operands().contains(",")
+    else => false
+  }
+}
+
 fn Instruction.ends_path(self) -> Bool { ["jmp", "ret", "ud2", "int3"].has(@mnemonic()) }
 
 // With a prefix, as in `notrack jmp *%rax`, the mnemonic doesn't come first.
@@ -55,7 +66,10 @@ fn destinations(code: [Instruction], position_of: Map<Int, Int>, at: Int) -> Lis
   List.filled_by(try Size.of(last + 1 - first), offset => first + offset)
 }
 
-fn is_handler(function: Str) -> Bool { function.starts_with("handlers.") }
+// The handlers are the functions of handlers.stet, and a library's exports that are named for one.
+fn is_handler(function: Str) -> Bool {
+  function.starts_with("handlers.") or function.contains("_stet_x_Desk_on_")
+}
 
 // Returns a line for each function that's at fault, with the first fault that was found in it.
 fn find_faults(listing: Str, handler_count: Int) -> List<Text> {
@@ -77,6 +91,8 @@ fn find_faults(listing: Str, handler_count: Int) -> List<Text> {
     seen.add(at)
     if not each.is_safe() {
       _ = faults.get_or_insert(each.function, "runs `{each.text}`")
+    } else if each.invites_avx() {
+      _ = faults.get_or_insert(each.function, "runs `{each.text}`, so a profile may give it AVX")
     }
 
     if each.is_branch() {

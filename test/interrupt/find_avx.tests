@@ -12,6 +12,12 @@ test "general and SSE registers are safe, and no others are" {
   expect faults_in([line, "ret"]) == ["helper runs `{line}`"]
 }
 
+test "a bit scan or a shift by a variable is a fault, and a rotation or a fixed shift isn't" {
+  expect faults_in(["rol    %cl,%eax", "shr    $0x3b,%rax", "shr    %rax", "ret"]) == []
+  line = each("bsf    %ecx,%edi", "shl    %cl,%rax", "bts    %ecx,%eax", "mul    %rdx")
+  expect faults_in([line, "ret"]) == ["helper runs `{line}`, so a profile may give it AVX"]
+}
+
 test "both sides of a branch are followed, but not a panic or the data after a function" {
   expect faults_in(["jb     22 <helper+0x2>", "ret", "vzeroupper", "ret"]).size == 1
   expect faults_in(["jb     22 <helper+0x2>", "vzeroupper", "ret"]).size == 1
