@@ -17,13 +17,13 @@ fn message_of(n: u32) -> Message<Payload> {
     kind: Kind(n % 4),
     priority: Priority((n >> 2) % 32),
     payload: [u8.wrap(n); 64],
-    key: if (n >> 7) % 2 == 0 { none } else { (n >> 8) % 4 },
+    key: if (n >> 7) % 4 == 0 { none } else { (n >> 8) % 4 },
   }
 }
 
 fn share_of(kind: Kind, n: u32) -> Share {
   kept = Int((n >> 2) % 4)
-  Share { kind, kept, ceiling: if (n >> 4) % 2 == 0 { none } else { kept + Int((n >> 5) % 4) } }
+  Share { kind, kept, ceiling: if (n >> 4) % 4 == 0 { none } else { kept + Int((n >> 5) % 4) } }
 }
 
 fn Desk.wait_of(self, n: u32) -> Wait {
