@@ -24,7 +24,8 @@
 8. With a payload of up to 64 bytes, an interrupt handler that saves the general and SSE registers
    can make any call on a kernel without harming the task that it interrupted. So no such call uses
    an AVX register or instruction, unless it panics. `Kernel.new` and scripted runs are exempt.
-   Nor does a call get its handler built for AVX, though the handler's own code can.
+   Nor does a call get its handler built for AVX, though the handler's own code can. That holds with
+   a profile as without, in the builds that README.md names.
 9. A kind never has more routine messages queued than its ceiling. While it has fewer than its kept
    places, and cues are within their reserve, a routine message of that kind never waits and is
    never refused, whatever other kinds have sent.

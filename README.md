@@ -187,11 +187,32 @@ xmm15), and no others, since no such call uses an AVX register or instruction un
 - `Kernel.new` and scripted runs may use AVX with any payload, and aren't for handlers.
 - **The handler itself mustn't be built for AVX,** since calls are inlined into it and would then
   use AVX too. Calling a kernel doesn't cause that, even in a loop, but other code in the handler or
-  its `on_replaced` can: `simd`, a loop that can be vectorized, or a loop with shifts or bit scans
-  and no calls. `Mask.of` has such a loop, unless its kinds are written out, so make any other mask
-  beforehand. To be sure, see that `stet asm` shows no "AVX2 copy" of your handler.
+  its `on_replaced` can: `simd`, or a loop that has vector work, a bit scan, a shift by a variable or
+  a `mul_high`. `Mask.of` has a loop that may be vectorized, unless its kinds are written out, so
+  make any other mask beforehand.
 - A kernel has no lock, so a handler mustn't interrupt another call on the same kernel.
-- The promise is for `stet build` and `stet release`, and not for a `--dev` build.
+
+### Which builds are safe
+The promise is for `stet build` and `stet release`, with a profile (a .counts file) or without. **It
+leaves out:**
+- `--dev` and `--debug` builds.
+- The build with counters that `stet build --profile` runs your command on. So don't run that one
+  under real interrupts, or have its handlers save the AVX state.
+- Any build that fails the check below. A package can't forbid AVX, so this one avoids all that's
+  known to make the compiler choose it. No profile that was tried fails, but not every profile can be
+  tried, and another version of Stet may choose differently.
+
+**Check each build that you ship,** and again whenever its profile or Stet changes. This lists the
+functions of a program or a library that are built for AVX:
+
+```sh
+nm out/libdesk.a | grep _v3
+```
+
+It mustn't list your handler, a function that your handler calls, or any of this package's but a
+`new` or the script runner's. If it does, delete the .counts file and build again, or have that
+handler save the AVX state. `stet asm HANDLER PROGRAM` says "AVX2 copy" of such a function too, and
+shows its loops and what it calls.
 
 ## Scripted runs
 `script.run` takes a list of actions for each task and runs them on a simulated clock. Its report
@@ -346,9 +367,11 @@ Most of the kernel's indexes keep their run-time checks, though they're proved.
   twice in place of another.
 - That a call uses no AVX, which depends on the compiler. For x86-64 Linux, test/interrupt.sh follows
   every path that doesn't panic through each call's machine code, with payloads of 16, 32, 48 and 64
-  bytes, and refuses `simd` on any function that a call reaches. test/interrupt_loops.sh makes each
-  call in a loop. slow/interrupt.sh, which is run by hand, reads the code for each size from 1 to
-  64, for other shapes, and with `--min`.
+  bytes. It refuses AVX, `simd`, and the scans and shifts that a profile could turn into AVX.
+  test/interrupt_loops.sh makes each call in a loop, test/interrupt_profiles.sh does that with drawn
+  profiles, and test/interrupt_timer.sh watches a register across a profiled timer handler. The
+  scripts in slow/, which are run by hand, try each size from 1 to 64, other shapes, `--min`, every
+  call inlined, and a release with a profile.
 - Scripted runs. The runner allocates, and has 22 guards, 2 calls of `panic` and 4 loops that aren't
   proved safe or finite. Those are the guards and loops that `stet add` counts, and a program that
   doesn't import `script` has none of them.

@@ -4,8 +4,9 @@
 // No call here waits or switches tasks. One that returns `:blocked` tells your scheduler to suspend
 // the task, and `next_woken` tells it when to resume the task, and with what.
 //
-// An interrupt handler may make any call but `new`, so none may use AVX, and nothing that they
-// reach can be `simd`. test/interrupt.sh checks that.
+// An interrupt handler may make any call but `new`, so none may use AVX. Nothing that they reach
+// can be `simd`, be vectorized, or use the instructions that core/bits.stet stands in for. The
+// scripts test/interrupt*.sh check that.
 //
 // The words that the claims use are defined in rules.stet.
 

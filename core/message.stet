@@ -2,6 +2,8 @@
 
 must only panic explicitly
 
+import ./bits { highest_bit }
+
 // A message's type, whose meaning is up to the program. A set of kinds fits in a 32-bit mask.
 pub type Kind = u8 where it < 32
 
@@ -60,8 +62,9 @@ internal inline fn Mask.union(self, other: Mask) -> Mask {
 
 internal fn bit(position: u8) -> u32 {
   require position < 32
+  claim result == u32(1) << position
 
-  u32(1) << position
+  u32(1).rotate_left(position)
 }
 
 internal inline fn with_bit(bitmap: u32, position: u8) -> u32 {
@@ -80,7 +83,7 @@ internal inline fn with_bit_as(bitmap: u32, position: u8, is_set: Bool) -> u32 {
     has_bit32(result, n) == if n == position { is_set } else { has_bit32(bitmap, n) }
   }
 
-  (bitmap & ~bit(position)) | (u32(Int(is_set)) << position)
+  (bitmap & ~bit(position)) | u32(Int(is_set)).rotate_left(position)
 }
 
 // Flips a bit or leaves it, without a branch.
@@ -90,7 +93,7 @@ internal inline fn flipped_if(bitmap: u32, position: u8, should_flip: Bool) -> u
     has_bit32(result, n) == (has_bit32(bitmap, n) != (should_flip and n == position))
   }
 
-  bitmap ^ (u32(Int(should_flip)) << position)
+  bitmap ^ u32(Int(should_flip)).rotate_left(position)
 }
 
 // Returns the most urgent of the priorities whose bits are set.
@@ -102,5 +105,5 @@ internal fn most_urgent(bitmap: u32) -> Priority {
       if has_bit32(bitmap, n) { n <= result }
     }
 
-  Priority(31 - bitmap.leading_zeros())
+  Priority(highest_bit(bitmap))
 }

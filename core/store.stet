@@ -16,6 +16,7 @@ must only panic explicitly
 
 part proofs/store
 
+import ./bits { lowest_bit, shifted_right }
 import ./letter { Letter, is_best_match, no_mailbox }
 import ./message { Kind, Mask, Message, Priority, bit, flipped_if, most_urgent, with_bit }
 import ./ring { Links, Place, Ring, no_ring, nothing }
@@ -195,7 +196,7 @@ pub inline fn Store.bucket_of(self, lanes: Lanes, message: Message<Payload>) -> 
 
   key = message.key else return 0  // It joins no chain, so any bucket will do.
   packed = (u64(message.kind) << 32) | u64(key)
-  u32((packed *% golden_ratio +% lanes.salt) >> @hash_shift)
+  u32(shifted_right(packed *% golden_ratio +% lanes.salt, @hash_shift))
 }
 
 // Puts a message behind its equals, and returns its slot.
@@ -226,8 +227,8 @@ pub inline fn Store.add(
 
   // It follows the last of the messages that are at least as urgent, if there are any.
   proof lowest_bit_from(lanes.busy_priorities[kind], priority)
-  as_urgent = lanes.busy_priorities[kind] & (u32.max_value() <<% priority)
-  last = lanes.lasts[(as_urgent | bit(31)).trailing_zeros()][kind]
+  as_urgent = lanes.busy_priorities[kind] & (0 -% bit(priority))
+  last = lanes.lasts[lowest_bit(as_urgent | bit(31))][kind]
   front = lanes.fronts[kind]
   lanes.lasts[priority][kind] = slot
   lanes.fronts[kind] = if as_urgent == 0 { slot } else { front }
@@ -607,7 +608,7 @@ inline fn best_of(ranks: [Rank; 33], present: u32, mask: Mask) -> (Kind, Priorit
 
   // Taking several kinds on each pass lets most searches end after the first.
   proof clears_lowest_bit(rest)
-  var best_kind = rest.trailing_zeros()
+  var best_kind = lowest_bit(rest)
   var best_rank = ranks[best_kind]
   rest &= rest - 1
   for pass in 0..8 {
@@ -620,7 +621,7 @@ inline fn best_of(ranks: [Rank; 33], present: u32, mask: Mask) -> (Kind, Priorit
       }
 
       proof clears_lowest_bit(rest)
-      kind = rest.trailing_zeros()
+      kind = lowest_bit(rest)
       rank = ranks[kind]
       best_kind = if rank > best_rank { kind } else { best_kind }
       best_rank = max(rank, best_rank)

@@ -5,6 +5,7 @@
 
 must only panic explicitly
 
+import ./bits { lowest_bit64, shifted_right }
 import ./ring { Links, Ring, no_ring, nothing }
 import ./timer_heap { Ticks, TimerHeap }
 
@@ -130,9 +131,9 @@ inline fn Timers.ticks_to_busy_spoke(self) -> Int? {
   }
 
   from = @now % spoke_count
-  nearby = @busy_spokes[from / 64] >> (from % 64)
+  nearby = shifted_right(@busy_spokes[from / 64], from % 64)
   proof lowest_bit_from(@busy_spokes[from / 64], from % 64)
-  if nearby != 0 { return nearby.trailing_zeros() }
+  if nearby != 0 { return lowest_bit64(nearby) }
 
   // The last pass comes back to the first word, for the spokes that are just behind the clock.
   for ahead in 1..=word_count {
@@ -142,7 +143,7 @@ inline fn Timers.ticks_to_busy_spoke(self) -> Int? {
 
     word = @busy_spokes[(from / 64 + ahead) % word_count]
     proof lowest_bit_from(word, 0)
-    if word != 0 { return 64 * ahead - from % 64 + word.trailing_zeros() }
+    if word != 0 { return 64 * ahead - from % 64 + lowest_bit64(word) }
   }
 
   none
@@ -192,7 +193,7 @@ inline fn mark_busy(edit words: [u64; word_count], spoke: Int) {
     is_busy(words, each) == (each == spoke or is_busy(old words, each))
   }
 
-  words[spoke / 64] |= u64(1) << (spoke % 64)
+  words[spoke / 64] |= u64(1).rotate_left(spoke % 64)
 }
 
 inline fn flip_if(edit words: [u64; word_count], spoke: Int, should_flip: Bool) {
@@ -201,7 +202,7 @@ inline fn flip_if(edit words: [u64; word_count], spoke: Int, should_flip: Bool) 
     is_busy(words, each) == (is_busy(old words, each) != (should_flip and each == spoke))
   }
 
-  words[spoke / 64] ^= u64(Int(should_flip)) << (spoke % 64)
+  words[spoke / 64] ^= u64(Int(should_flip)).rotate_left(spoke % 64)
 }
 
 proof fn lowest_bit_from(word: u64, from: Int) {
