@@ -19,7 +19,8 @@
 5. No task sleeps while there's a message for it, or after its timeout, and no sender stays blocked
    while its own message has room.
 6. Once a kernel is made, it needs no more memory. Allocating once, in `Kernel.new`, is fixed
-   storage.
+   storage. That touches all of it, so no later call takes a page fault on it while the host keeps
+   it resident.
 7. Every call on a kernel ends, and only panics for a caller's mistake or at a limit of its life.
 8. With a payload of up to 64 bytes, an interrupt handler that saves the general and SSE registers
    can make any call on a kernel without harming the task that it interrupted. So no such call uses

@@ -73,6 +73,10 @@ kernel, resume the tasks that `next_woken` reports.
   that was superseded shouldn't, since its value is stale.
 - Fixed storage means that `Kernel.new` allocates once, and no call allocates after that. That needs
   a heap, which rules out a `--freestanding` build.
+- `Kernel.new` also touches every page of that storage, so no call takes a page fault on it. **The
+  host has to keep it resident,** along with the `Kernel` value itself, the program's code and
+  constants, and the handler's stack. On Linux, call `mlockall`, and don't fork afterward, which
+  makes the next write to each page a fault.
 - An unknown mailbox or task, a wait by a task that isn't running, and a clock that goes back are
   the caller's mistakes, and panic. `is_running` and a wait of 0 ticks accept any task.
 
@@ -372,6 +376,9 @@ Most of the kernel's indexes keep their run-time checks, though they're proved.
   profiles, and test/interrupt_timer.sh watches a register across a profiled timer handler. The
   scripts in slow/, which are run by hand, try each size from 1 to 64, other shapes, `--min`, every
   call inlined, and a release with a profile.
+- That `Kernel.new` touches all of its storage, which depends on the compiler too. On Linux,
+  test/page_faults.sh uses every slot, timer and wakeup of kernels of up to 200,000 tasks, and counts
+  no page faults.
 - Scripted runs. The runner allocates, and has 22 guards, 2 calls of `panic` and 4 loops that aren't
   proved safe or finite. Those are the guards and loops that `stet add` counts, and a program that
   doesn't import `script` has none of them.

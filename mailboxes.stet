@@ -83,9 +83,9 @@ pub proof fn always_keeps_the_rules<Payload: Plain>(kernel: Kernel<Payload>, mai
   }
 }
 
-// Allocates all the memory that the kernel will ever use. `blank` is any payload. It fills the
-// unused slots, and is never delivered. `shares` has a list for each mailbox in turn, and those
-// past its end have none.
+// Allocates all the memory that the kernel will ever use, and touches every page of it. `blank` is
+// any payload. It fills the unused slots, and is never delivered. `shares` has a list for each
+// mailbox in turn, and those past its end have none.
 pub fn Kernel.new(
   mailboxes: [Limits],
   task_count: Size,
@@ -114,6 +114,8 @@ pub fn Kernel.new(
   }
 
   if mailboxes.size > nothing or slot_count > nothing { fail TooLarge {} }
+
+  // `List.filled` leaves a list of zeros untouched, so no part of the pool starts as one of those.
   pool = Pool {
     store: Store.new(mailboxes.size, slot_count, task_count, blank),
     waiters: Waiters<Payload>.new(task_count),

@@ -164,10 +164,23 @@ pub fn Store.new(
     serial: 0,
   }
 
+  // `filled` writes the whole of each payload, where `filled_by` may write just a variant's tag.
+  var entries = List.filled(slot_count, Entry { payload: blank })
+  for slot in 0..slot_count {
+    invariant entries.size == slot_count and every each in 0..slot_count {
+      identical(entries[each], Entry {
+        payload: blank,
+        behind: if each < slot { u32(each + 1) } else { nothing },
+      })
+    }
+
+    entries[slot].behind = u32(slot + 1)
+  }
+
   // There's a bucket for each slot, and for each mailbox.
   bucket_bits = max(max(slot_count, mailbox_count), 1).bit_width()
   Store {
-    entries: List.filled_by(slot_count, slot => Entry { payload: blank, behind: u32(slot + 1) }),
+    entries,
     buckets: List.filled(1 << bucket_bits, nothing),
     hash_shift: Shift(64 - bucket_bits),
     blocked_links: Links(task_count),

@@ -87,7 +87,7 @@ pub fn TimerHeap.new(task_count: Size) -> TimerHeap {
   claim every task in 0..task_count { result.deadlines[task] is none }
 
   TimerHeap {
-    heap: List.filled(task_count, Timer { deadline: 0, order: 0, task: 0 }),
+    heap: List.filled(task_count, Timer { deadline: 0, order: 0, task: nothing }),
     positions: List.filled(task_count, nothing),
     deadlines: proof_only(List<Ticks?>.filled(task_count, none)),
   }

@@ -221,10 +221,10 @@ pub fn Waiters.new(task_count: Size) -> Waiters<Payload> {
     identical(result.view[task], TaskView<Payload> { state: :running })
   }
 
-  unused = Wakeup<Payload> { task: 0, outcome: :canceled, waited: 0 }
+  unused = Wakeup<Payload> { task: nothing, outcome: :canceled, waited: 0 }
   Waiters {
     view: proof_only(range_list(0, task_count).map(_ => TaskView<Payload> { state: :running })),
-    tasks: List.filled(task_count, Waiter {}),
+    tasks: List.filled_by(task_count, _ => Waiter {}),  // `filled` wouldn't write these zeros.
     timers: Timers(task_count),
     links: Links(task_count),
     wakeups: List.filled(task_count + 1, unused),
