@@ -1,14 +1,16 @@
-// Shares and changes to them, case by case. Each kernel has three tasks and one mailbox.
+// Shares and changes to them, case by case. Most kernels have three tasks and one mailbox.
 
 import sim
 import tasks
 import ../mailboxes {
   Counts, Kernel, Kind, KindCounts, Limits, Mask, Message, Outcome, Priority, Share, Task,
 }
+import ./random_shares { set_in_turn }
 
 const go: Kind = 0
 const fader: Kind = 1
 const status: Kind = 2
+const wing: Kind = 3
 
 fn kernel_with(capacity: Size, cue_reserve: Size, shares: List<Share>) -> Kernel<Int> {
   Kernel.new([Limits { capacity, cue_reserve }], task_count: 3, blank: 0, shares: [shares])
@@ -270,4 +272,26 @@ test "an unknown mailbox, or a change that keeps more than its ceiling, is a mis
     var kernel = kernel_with(capacity: 8, cue_reserve: 2, [])
     _ = kernel.set_share(mailbox, Share { kind: fader, kept, ceiling: 2 })
   }) fails tasks.StopReport { reason: :panic, .. }
+}
+
+// Four places are kept for faders, and reports have filled the rest and blocked four tasks.
+fn kernel_with_blocked_reports() -> Kernel<Int> {
+  shares: List<List<Share>> = [[Share { kind: fader, kept: 4 }]]
+  var kernel = Kernel.new([Limits { capacity: 8, cue_reserve: 2 }], task_count: 4, blank: 0, shares)
+  queue(edit kernel, [report(1), report(2)])
+  for task in 0..4 {
+    expect kernel.send(0, report(3 + task), :forever(Task(task))) == :blocked
+  }
+
+  kernel
+}
+
+test "kept places can be moved to another kind, and no blocked sender gets them" {
+  var kernel = kernel_with_blocked_reports()
+  shares: List<Share> = [Share { kind: fader }, Share { kind: wing, kept: 4 }]
+  expect set_in_turn(edit kernel, each(shares, shares.reversed()))
+  expect wakeups(edit kernel) == []
+  expect kernel.send(0, level(1)) == :full
+  queue(edit kernel, List.filled(4, Message { kind: wing, priority: 0, payload: 0 }))
+  expect totals(kernel) == (6, 0, 0, 6)
 }
