@@ -5,7 +5,7 @@
 import random
 import ../mailboxes { Kernel, Kind, Limits, Mailbox, Mask, Message, Priority, Share, Task, Wait }
 import ../script { Action, Patience, Report, Step }
-import ./random_shares { draw_change, draw_shares }
+import ./random_shares { draw_change, draw_changes, draw_shares, set_in_turn }
 
 type Script = List<List<Action<Int>>>
 
@@ -168,22 +168,60 @@ fn expect_shares_hold(take kernel: Kernel<Int>, shares: [Share]) {
   }
 }
 
+// Sends to a kernel that has four tasks, and usually receives. Kind 3 is for cues, and the others
+// are routine.
+fn add_traffic(edit rng: random.Rng, edit kernel: Kernel<Int>, payload: Int) {
+  kind = Kind(rng.below(4))
+  priority = Priority(rng.below(3) + 16 * Int(kind == 3))
+  task = Task(rng.below(4))
+  wait: Wait = if kernel.is_running(task) { :forever(task) } else { :no_wait }
+  _ = kernel.send(0, Message { kind, priority, payload }, wait)
+  if rng.below(4) > 0 { _ = kernel.receive(0, Mask.of([Kind(rng.below(4))])) }
+}
+
 test "no change of share loses or reorders a message, or promises what it can't give" (seed: u64) {
   var rng = random.new(seed)
   var kernel = Kernel<Int>.new([Limits { capacity: 8, cue_reserve: 2 }], task_count: 4, blank: 0)
   var shares = List.filled_by(3, kind => Share { kind: Kind(kind) })
   for payload in 0..100 {
-    // Kind 3 is for cues, and the others are routine.
-    kind = Kind(rng.below(4))
-    priority = Priority(rng.below(3) + 16 * Int(kind == 3))
-    task = Task(rng.below(4))
-    wait: Wait = if kernel.is_running(task) { :forever(task) } else { :no_wait }
-    _ = kernel.send(0, Message { kind, priority, payload }, wait)
-    if rng.below(4) > 0 { _ = kernel.receive(0, Mask.of([Kind(rng.below(4))])) }
-
+    add_traffic(edit rng, edit kernel, payload)
     before = drained(kernel)
     share = draw_change(edit rng, kinds: [0, 1, 2])
     if kernel.set_share(0, share) { shares[share.kind] = share }
+    expect drained(kernel) == before
+    expect_shares_hold(kernel, shares)
+    while kernel.next_woken() is some(wakeup) { expect wakeup.outcome is :sent }
+  }
+}
+
+// Whether a new kernel with these shares would take all the routine messages that one has queued.
+fn could_hold(kernel: Kernel<Int>, own: Limits, shares: List<Share>) -> Bool {
+  if not own.allows(shares) { return false }
+  var fresh = Kernel<Int>.new([own], task_count: 0, blank: 0, [shares])
+  for kind in [Kind(0), 1, 2] {
+    for payload in 0..kernel.kind_counts(0, kind).queued {
+      if fresh.send(0, Message { kind, priority: 0, payload }) is :full { return false }
+    }
+  }
+
+  true
+}
+
+test "several shares are given whenever they could hold, and otherwise none is" (seed: u64) {
+  var rng = random.new(seed)
+  own = Limits { capacity: 8, cue_reserve: 2 }
+  var kernel = Kernel<Int>.new([own], task_count: 4, blank: 0)
+  var shares = List.filled_by(3, kind => Share { kind: Kind(kind) })
+  for payload in 0..100 {
+    add_traffic(edit rng, edit kernel, payload)
+    changes = draw_changes(edit rng, kinds: [0, 1, 2])
+    var wanted = shares
+    for share in changes { wanted[share.kind] = share }
+
+    before = drained(kernel)
+    should_be_made = could_hold(kernel, own, wanted)
+    expect set_in_turn(edit kernel, changes) == should_be_made
+    if should_be_made { shares = wanted }
     expect drained(kernel) == before
     expect_shares_hold(kernel, shares)
     while kernel.next_woken() is some(wakeup) { expect wakeup.outcome is :sent }

@@ -17,6 +17,14 @@ pub fn draw_change(edit rng: random.Rng, kinds: [Kind]) -> Share {
   Share { kind: kinds[rng.below(kinds.size)], kept, ceiling }
 }
 
+// The same for any number of these kinds, in any order.
+pub fn draw_changes(edit rng: random.Rng, kinds: [Kind]) -> List<Share> {
+  var named = Set.of(kinds).keys()
+  rng.shuffle(edit named)
+  named.truncate(rng.below(named.size + 1))
+  named.map(kind => draw_change(edit rng, [kind]))
+}
+
 // Gives good shares to most of these kinds. Their ceilings are low, so that they're often reached.
 pub fn draw_shares(edit rng: random.Rng, limits: Limits, kinds: [Kind]) -> List<Share> {
   var shares = List<Share>(), left = limits.capacity - limits.cue_reserve
