@@ -1,12 +1,7 @@
 # Notes
 
 ## Open questions
-- Should a change of share be refused when the messages already queued don't fit it? The ticket
-  names one refusal, for keeping too many places in all. But a ceiling below what its kind has
-  queued, or kept places that other kinds' routine messages are filling, can't take effect at once
-  without losing a message or breaking rule 9. So those changes are refused too, and can be made
-  once enough has been received. Accepting them and letting the excess drain would need a weaker
-  rule 9.
+None.
 
 ## Rules that must always hold
 1. A receiver gets the most urgent message of the types that it asked for, and the oldest among
@@ -31,9 +26,13 @@
    places, and cues are within their reserve, a routine message of that kind never waits and is
    never refused, whatever other kinds have sent.
 10. With shares, a call takes no longer for there being more messages queued.
-11. A refused change of share changes nothing, and no change touches another kind's share or another
-    mailbox.
-12. A change of share loses no message, and leaves the order of receiving as it was.
+11. A refused change of shares changes nothing, and no change touches another mailbox or the share of
+    a kind that it doesn't name. A change that what's queued doesn't fit is refused.
+12. A change of shares loses no message, and leaves the order of receiving as it was.
+13. A change of several shares is made whole or not at all, and no blocked sender takes a place that's
+    kept after it.
+14. Its refusal gives the first reason that applies, and is "too many kept" just when no receiving
+    could help.
 
 ## Other rules
 - An update replaces only versions that are no more urgent than itself. A more urgent one is left,

@@ -20,7 +20,7 @@ part rules, core/pool, core/proofs/pool
 import ./core/letter { Letter, is_best_match, no_mailbox }
 import ./core/message
 import ./core/ring { nothing }
-import ./core/room { Books, Room }
+import ./core/room { Books, Room, have_distinct_kinds }
 import ./core/store { Blocked, Front, Lanes, Store }
 import ./core/timer_heap
 import ./core/waiters { Sleepers, State, TaskView, Waiters, deadline_after }
@@ -31,6 +31,7 @@ pub type Message<Payload: Plain> = message.Message<Payload>
 pub type Mask = message.Mask
 pub type Limits = room.Limits
 pub type Share = room.Share
+pub type Changed = room.Changed
 pub type Counts = room.Counts
 pub type KindCounts = room.KindCounts
 pub type Total = room.Total
@@ -310,6 +311,25 @@ pub fn Kernel.set_share(edit self, mailbox: Mailbox, share: Share) -> Bool {
   is_made = @pool.set_share(edit @inboxes[mailbox], share)
   proof still_serves(@pool, @inboxes, old @pool, old @inboxes, mailbox)
   is_made
+}
+
+// Gives any number of kinds new shares, which are judged together and are all made or none. Only
+// then does it let in the blocked senders whose messages have room.
+pub fn Kernel.set_shares(edit self, mailbox: Mailbox, shares: [Share]) -> Changed {
+  require mailbox < @mailbox_count()
+  require every at in 0..shares.size, earlier in 0..at { shares[earlier].kind != shares[at].kind }
+  spec before = (old self).snapshot(mailbox)
+  claim never allocates
+  claim result == before.books.answer_to(shares)
+  claim if result is :made {
+    @snapshot(mailbox).is_after_changes(before, shares) and @has_touched_only(mailbox, old self)
+  } else {
+    identical(self, old self)
+  }
+
+  changed = @pool.set_shares(edit @inboxes[mailbox], shares)
+  proof still_serves(@pool, @inboxes, old @pool, old @inboxes, mailbox)
+  changed
 }
 
 pub fn Kernel.now(self) -> Ticks {

@@ -333,6 +333,11 @@ spec fn Snapshot.is_after_change(self, before: Snapshot<Payload>, share: Share) 
   @has_only_admitted(Snapshot { ..before, books: before.books.with_share(share) })
 }
 
+// The same for several shares. They're all in place before any sender is given room.
+spec fn Snapshot.is_after_changes(self, before: Snapshot<Payload>, shares: [Share]) -> Bool {
+  @has_only_admitted(Snapshot { ..before, books: before.books.with_shares(shares) })
+}
+
 // Whether the only changes are that some blocked senders have been given room.
 spec fn Snapshot.has_only_admitted(self, before: Snapshot<Payload>) -> Bool {
   @now == before.now

@@ -13,10 +13,20 @@ pub data Limits { capacity: Size, cue_reserve: Size = 0 } where cue_reserve <= c
 pub data Share { kind: Kind, kept: Size = 0, ceiling: Size? = none }
   where kept <= (ceiling else kept)
 
+// The answer to a change of several shares. A refusal is the first of these reasons that applies.
+pub type Changed =
+  | made
+  | too_many_kept  // More would be kept than the capacity less the reserve, whatever is received.
+  | over_ceiling   // A kind has more routine messages queued than its new ceiling.
+  | crowded        // The queued routine messages and the places that would be owed don't all fit.
+
+pub inline spec fn have_distinct_kinds(shares: [Share]) -> Bool {
+  every at in 0..shares.size, earlier in 0..at { shares[earlier].kind != shares[at].kind }
+}
+
 // Whether no kind has two shares, and the places that they keep all fit beside the reserve.
 pub spec fn Limits.suits(self, shares: [Share]) -> Bool {
-  shares.sum(share => share.kept) <= @capacity - @cue_reserve
-    and every at in 0..shares.size, earlier in 0..at { shares[earlier].kind != shares[at].kind }
+  shares.sum(share => share.kept) <= @capacity - @cue_reserve and have_distinct_kinds(shares)
 }
 
 // Whether a mailbox with these limits may have these shares.
@@ -180,6 +190,36 @@ pub spec fn Books.can_give(self, share: Share) -> Bool {
       <= @limits.capacity - @limits.cue_reserve
 }
 
+// A kind's account, with its new share if one of these is for it.
+pub spec fn Books.account_with(self, shares: [Share], kind: Int) -> Account {
+  require 0 <= kind < 32
+
+  share = shares.first_where(each => each.kind == kind) else return @accounts[kind]
+  Account { ..@accounts[kind], kept: share.kept, ceiling: share.ceiling }
+}
+
+// The books with new shares for any number of kinds.
+pub spec fn Books.with_shares(self, shares: [Share]) -> Books {
+  accounts = range_list(0, 32).map(kind => @account_with(shares, kind))
+  Books { ..self, accounts, owed: accounts.sum(account => account.owed()) }
+}
+
+pub spec fn Books.answer_to(self, shares: [Share]) -> Changed {
+  after = @with_shares(shares)
+  routine_places = @limits.capacity - @limits.cue_reserve
+  if after.accounts.sum(account => account.kept) > routine_places {
+    :too_many_kept
+  } else if any account in after.accounts {
+    account.ceiling is some(most) and account.queued > most
+  } {
+    :over_ceiling
+  } else if after.routine + after.owed > routine_places {
+    :crowded
+  } else {
+    :made
+  }
+}
+
 // Whether each kind has the share that it had before, and a peak that has risen only to its count.
 pub spec fn Books.has_carried_on(self, before: Books) -> Bool {
   every kind in 0..32 {
@@ -323,6 +363,49 @@ pub fn Room.set_share(edit self, share: Share) -> Bool {
   @shares.set(share, queued)
   @accounts = proof_only(after.accounts)
   true
+}
+
+// Gives some kinds new shares, all together or not at all.
+pub fn Room.set_shares(edit self, given: [Share]) -> Changed {
+  spec before = (old self).books()
+  proved require have_distinct_kinds(given)
+  claim result == before.answer_to(given)
+  claim if result is :made {
+    @books() == before.with_shares(given)
+  } else {
+    identical(self, old self)
+  }
+
+  answer = @judge(given)
+  if answer is not :made { return answer }
+  for share in given { @shares.set(share, @tallies[share.kind].queued) }
+  @accounts = proof_only(before.with_shares(given).accounts)
+  :made
+}
+
+fn Room.judge(self, given: [Share]) -> Changed {
+  claim result == @books().answer_to(given)
+
+  var kept = 0, owed = 0, is_over_ceiling = false
+  for kind in 0..32 {
+    share = given.first_where(each => each.kind == kind)
+      else Share { kind: Kind(kind), kept: @shares.kept[kind], ceiling: @shares.ceilings[kind] }
+    queued = @tallies[kind].queued
+
+    // Leaving here also keeps the loop from being vectorized, which a handler can't afford.
+    kept += share.kept
+    if kept > @allowed[0] { return :too_many_kept }
+    if share.ceiling is some(most) and queued > most { is_over_ceiling = true }
+    owed += max(share.kept - queued, 0)
+  }
+
+  if is_over_ceiling {
+    :over_ceiling
+  } else if @held[0] + owed > @allowed[0] {
+    :crowded
+  } else {
+    :made
+  }
 }
 
 pub fn Room.counts(self) -> Counts {

@@ -5,7 +5,7 @@
 import random
 import ../mailboxes { Kernel, Kind, Limits, Mailbox, Mask, Message, Priority, Share, Task, Wait }
 import ../script { Action, Patience, Report, Step }
-import ./random_shares { draw_change, draw_changes, draw_shares, set_in_turn }
+import ./random_shares { draw_change, draw_changes, draw_shares }
 
 type Script = List<List<Action<Int>>>
 
@@ -220,7 +220,7 @@ test "several shares are given whenever they could hold, and otherwise none is" 
 
     before = drained(kernel)
     should_be_made = could_hold(kernel, own, wanted)
-    expect set_in_turn(edit kernel, changes) == should_be_made
+    expect (kernel.set_shares(0, changes) is :made) == should_be_made
     if should_be_made { shares = wanted }
     expect drained(kernel) == before
     expect_shares_hold(kernel, shares)

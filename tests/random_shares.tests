@@ -1,14 +1,5 @@
 import random
-import ../mailboxes { Kernel, Kind, Limits, Share }
-
-// The only way that there is to give several kinds new shares.
-pub fn set_in_turn(edit kernel: Kernel<Int>, shares: [Share]) -> Bool {
-  for share in shares {
-    if not kernel.set_share(0, share) { return false }
-  }
-
-  true
-}
+import ../mailboxes { Kind, Limits, Share }
 
 // Draws what an operator might type, which a mailbox may have to refuse.
 pub fn draw_change(edit rng: random.Rng, kinds: [Kind]) -> Share {

@@ -5,7 +5,6 @@ import tasks
 import ../mailboxes {
   Counts, Kernel, Kind, KindCounts, Limits, Mask, Message, Outcome, Priority, Share, Task,
 }
-import ./random_shares { set_in_turn }
 
 const go: Kind = 0
 const fader: Kind = 1
@@ -289,9 +288,61 @@ fn kernel_with_blocked_reports() -> Kernel<Int> {
 test "kept places can be moved to another kind, and no blocked sender gets them" {
   var kernel = kernel_with_blocked_reports()
   shares: List<Share> = [Share { kind: fader }, Share { kind: wing, kept: 4 }]
-  expect set_in_turn(edit kernel, each(shares, shares.reversed()))
+  expect kernel.set_shares(0, each(shares, shares.reversed())) == :made
   expect wakeups(edit kernel) == []
   expect kernel.send(0, level(1)) == :full
   queue(edit kernel, List.filled(4, Message { kind: wing, priority: 0, payload: 0 }))
   expect totals(kernel) == (6, 0, 0, 6)
+}
+
+test "a blocked sender gets just the place that no kind keeps after a change" {
+  var kernel = kernel_with_blocked_reports()
+  expect kernel.set_shares(0, [Share { kind: fader, kept: 1 }, Share { kind: wing, kept: 2 }])
+    == :made
+  expect wakeups(edit kernel) == [(0, :sent)] and not kernel.is_running(each(1, 2, 3))
+  expect totals(kernel) == (3, 0, 0, 3)
+}
+
+test "a move that's refused leaves the old places kept" {
+  var kernel = kernel_with_blocked_reports()
+  expect kernel.set_shares(0, [Share { kind: fader }, Share { kind: wing, kept: 5 }]) == :crowded
+  expect wakeups(edit kernel) == []
+  queue(edit kernel, [level(1), level(2), level(3), level(4)])
+  expect totals(kernel) == (6, 0, 0, 6)
+}
+
+test "a refusal gives the first reason that applies" {
+  var kernel = kernel_with(capacity: 128, cue_reserve: 8, [])
+  queue(edit kernel, List.filled_by(10, n => report(n)))
+  low = Share { kind: status, ceiling: 4 }
+  expect kernel.set_shares(0, [Share { kind: fader, kept: 121 }, low]) == :too_many_kept
+  expect kernel.set_shares(0, [Share { kind: fader, kept: 111 }, low]) == :over_ceiling
+  expect kernel.set_shares(0, [Share { kind: fader, kept: 111 }]) == :crowded
+  expect kernel.set_shares(0, []) == :made
+  enough = Share { kind: status, ceiling: 10 }
+  expect kernel.set_shares(0, [Share { kind: fader, kept: 110 }, enough]) == :made
+  expect totals(kernel) == (10, 0, 0, 10)
+}
+
+test "every kind can be named at once, with any numbers" {
+  var kernel = kernel_with(capacity: 32, cue_reserve: 0, [])
+  huge = List.filled_by(32, kind => Share { kind: Kind(kind), kept: 1 << 56 })
+  expect kernel.set_shares(0, huge) == :too_many_kept
+  expect kernel.set_shares(0, huge.map(share => Share { ..share, kept: 1, ceiling: 1 << 56 }))
+    == :made
+  for kind in 0..32 {
+    message = Message { kind: Kind(kind), priority: 0, payload: 0 }
+    expect kernel.send(0, message) == :queued and kernel.send(0, message) == :full
+  }
+}
+
+test "an unknown mailbox, or two shares for one kind, is a mistake even in a hopeless change" {
+  sim.allow_panics(1)
+  (mailbox, last) = each((u32(1), wing), (u32(0), fader))
+  kept = each(0, 99)
+  expect tasks.isolated(() => {
+    var kernel = kernel_with(capacity: 8, cue_reserve: 2, [])
+    shares = [Share { kind: fader, kept }, Share { kind: status }, Share { kind: last }]
+    _ = kernel.set_shares(mailbox, shares)
+  }) fails tasks.StopReport { reason: :panic, .. }
 }
