@@ -3,7 +3,7 @@
 import random
 import ../mailboxes { Kernel, Kind, Limits, Mailbox, Mask, Message, Priority, Share, Task, Wait }
 import ./model { Model }
-import ./random_shares { draw_change, draw_shares }
+import ./random_shares { draw_change, draw_changes, draw_shares }
 
 // What a run draws its steps from. With few choices, steps often meet.
 type World {
@@ -84,6 +84,12 @@ fn compare(edit rng: random.Rng, world: World, size: Int, steps: Int) {
     if world.has_changes and rng.below(4) == 0 {
       share = draw_change(edit rng, world.kinds)
       expect kernel.set_share(mailbox, share) == model.set_share(mailbox, share)
+    }
+
+    if world.has_changes and rng.below(4) == 0 {
+      // Most of those that name many kinds would keep too many places.
+      shares = draw_changes(edit rng, world.kinds.first_items(1 + rng.below(world.kinds.size)))
+      expect kernel.set_shares(mailbox, shares) == model.set_shares(mailbox, shares)
     }
 
     if rng.below(12) == 0 { expect kernel.cancel(task) == model.cancel(task) }

@@ -2,8 +2,8 @@
 // only the types of the package.
 
 import ../mailboxes {
-  Counts, Kind, KindCounts, Limits, Mailbox, Mask, Message, Outcome, Received, Sent, Share, Task,
-  Ticks, Wait, Wakeup,
+  Changed, Counts, Kind, KindCounts, Limits, Mailbox, Mask, Message, Outcome, Received, Sent, Share,
+  Task, Ticks, Wait, Wakeup,
 }
 
 // A letter is queued, unless its sender is still blocked.
@@ -186,6 +186,26 @@ pub fn Model.set_share(edit self, mailbox: Mailbox, share: Share) -> Bool {
   @admit_senders()
   @note_peaks(mailbox)
   true
+}
+
+pub fn Model.set_shares(edit self, mailbox: Mailbox, given: [Share]) -> Changed {
+  @shares.grow_to(@limits.size, [])
+  shares = @shares[mailbox].filter(each => not given.any(new => new.kind == each.kind)) + given
+  routine_places = @limits[mailbox].capacity - @limits[mailbox].cue_reserve
+  if shares.sum(each => each.kept) > routine_places { return :too_many_kept }
+
+  var needed = @counts(mailbox).routine
+  for each in shares {
+    used = @routine_count(mailbox, each.kind)
+    if each.ceiling is some(ceiling) and used > ceiling { return :over_ceiling }
+    if used < each.kept { needed += each.kept - used }
+  }
+
+  if needed > routine_places { return :crowded }
+  @shares[mailbox] = shares
+  @admit_senders()
+  @note_peaks(mailbox)
+  :made
 }
 
 fn Model.admit_senders(edit self) {
