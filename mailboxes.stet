@@ -315,6 +315,7 @@ pub fn Kernel.set_share(edit self, mailbox: Mailbox, share: Share) -> Bool {
 
 // Gives any number of kinds new shares, which are judged together and are all made or none. Only
 // then does it let in the blocked senders whose messages have room.
+// allow(slow-guard): there are 32 kinds, so the search for a repeated one ends by the 33rd share.
 pub fn Kernel.set_shares(edit self, mailbox: Mailbox, shares: [Share]) -> Changed {
   require mailbox < @mailbox_count()
   require every at in 0..shares.size, earlier in 0..at { shares[earlier].kind != shares[at].kind }

@@ -62,11 +62,20 @@ check_others() {
   check 'if kernel.is_running(u32(at)) and kernel.allows(:forever(u32(sum))) { sum += kernel.now() }'
 }
 
+# A list that's written out has no search left in it, so the loop over the kinds is at its simplest.
+check_set_shares() {
+  program=tmp/interrupt_loops/set_shares
+  check '_ = kernel.set_shares(0, shares[at])'
+  check '_ = kernel.set_shares(0, [Share { kind: 1 }, Share { kind: Kind(at), kept: at }])'
+  check '_ = kernel.set_shares(0, [])'
+}
+
 # These run side by side, to keep the script under a minute.
 check_with_wait no_wait :no_wait & groups=$!
 check_with_wait up_to ':up_to(u32(at), 5)' & groups="$groups $!"
 check_with_wait forever ':forever(u32(at))' & groups="$groups $!"
 check_others & groups="$groups $!"
+check_set_shares & groups="$groups $!"
 
 status=0
 for group in $groups; do wait "$group" || status=1; done

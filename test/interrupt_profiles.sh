@@ -15,7 +15,7 @@ cd tmp/interrupt_profiles
 link="cc -O2 -iquote out -iquote . $tests/drawn/host.c out/desk_rt.c out/libdesk.a -pthread -o host"
 quietly() { "$@" > log.txt 2>&1 || { cat log.txt; exit 1; }; }
 
-for seed in ${*:-137 148 164 196 255}; do
+for seed in ${*:-137 148 164 196 385 511}; do
   # The seed's bits say which handlers are exported, since the fewer there are, the more is inlined.
   awk -v bits="$seed" '
     /^export fn Desk\.on_/ { if (bits % 2 == 0) sub(/^export/, "pub"); bits = int(bits / 2) }

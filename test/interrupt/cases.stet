@@ -92,12 +92,25 @@ fn change_a_share<P: Plain + Equal>(blank: P) {
   ])
 }
 
+fn change_two_shares<P: Plain + Equal>(blank: P) {
+  report = Message { kind: 2, priority: 0, payload: blank }
+  kept = Share { kind: 1, kept: 1 }
+  check("a change of two shares", capacity: 1, blank, [
+    (:set_shares(0, [kept, Share { kind: 2, kept: 1 }]), :changed_all(:too_many_kept)),
+    (:set_shares(0, [kept]), :changed_all(:made)),
+    (:send(0, report, :forever(0)), :sent(:blocked)),
+    (:set_shares(0, [Share { kind: 1 }, Share { kind: 2, kept: 1 }]), :changed_all(:made)),
+    (:next_woken, :woken(Wakeup<P> { task: 0, outcome: :sent, waited: 0 })),
+  ])
+}
+
 pub fn with_payloads<P: Plain + Equal>(blank: P, first: P, second: P) {
   hand_over(blank, first)
   time_out(blank)
   replace_and_cancel(blank, first, second)
   pass_a_held_sender(blank)
   change_a_share(blank)
+  change_two_shares(blank)
 }
 
 pub fn with_bytes<n>(blank: [u8; n]) {

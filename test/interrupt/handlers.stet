@@ -2,8 +2,8 @@
 // function here, so each is large and has several callers, which keeps it from being inlined.
 
 import mailboxes {
-  Counts, Kernel, Kind, KindCounts, Mailbox, Mask, Message, Received, Sent, Share, Task, Ticks,
-  Wait, Wakeup,
+  Changed, Counts, Kernel, Kind, KindCounts, Mailbox, Mask, Message, Received, Sent, Share, Task,
+  Ticks, Wait, Wakeup,
 }
 
 pub type Call<P: Plain> =
@@ -11,6 +11,7 @@ pub type Call<P: Plain> =
   | send_reporting(Mailbox, Message<P>, Wait)
   | receive(Mailbox, Mask, Wait)
   | set_share(Mailbox, Share)
+  | set_shares(Mailbox, List<Share>)
   | advance_to(Ticks)
   | cancel(Task)
   | next_woken
@@ -21,6 +22,7 @@ pub type Answer<P: Plain> =
   | reported(Sent, Message<P>?)
   | received(Received<P>)
   | changed(Bool)
+  | changed_all(Changed)
   | done
   | canceled(Bool)
   | woken(Wakeup<P>?)
@@ -48,6 +50,7 @@ pub fn make<P: Plain>(edit kernel: Kernel<P>, call: Call<P>) -> Answer<P> {
     }
     :receive(mailbox, mask, wait) => :received(kernel.receive(mailbox, mask, wait))
     :set_share(mailbox, share) => :changed(kernel.set_share(mailbox, share))
+    :set_shares(mailbox, shares) => :changed_all(kernel.set_shares(mailbox, shares))
     :advance_to(now) => {
       kernel.advance_to(now)
       :done

@@ -31,9 +31,7 @@ fn use_all(edit kernel: Kernel<Payload>, capacity: Size, timeout: Int) {
 
   collect(edit kernel)
   for at in 0..mailbox_count {
-    for kind in 0..32 {
-      _ = kernel.set_share(Mailbox(at), Share { kind: Kind(kind) })
-    }
+    _ = kernel.set_shares(Mailbox(at), [Share { kind: 0 }, Share { kind: 31 }])
 
     for n in 0..capacity { _ = kernel.send(Mailbox(at), message_of(n)) }
   }

@@ -81,3 +81,10 @@ export fn Desk.on_next_woken(edit self, numbers: [u32]) {
     if @kernel.next_woken() is some(wakeup) { @sum +%= wakeup.task }
   }
 }
+
+export fn Desk.on_set_shares(edit self, numbers: [u32]) {
+  for n in numbers {
+    shares = [share_of(0, n), share_of(1, n >> 7), share_of(2, n >> 14)]
+    _ = @kernel.set_shares(0, shares[..n % 4])
+  }
+}
