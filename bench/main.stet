@@ -113,6 +113,10 @@ fn time_changing(size: Size, task_count: Size) {
   }
 
   time("change a share", n => kernel.set_share(0, Share { kind: 4, kept: scatter(n, 8) }))
+  time("change two shares together", n => {
+    kept = scatter(n, 8)
+    kernel.set_shares(0, [Share { kind: 4, kept }, Share { kind: 5, kept: 8 - kept }]) is :made
+  })
 }
 
 fn main() {
