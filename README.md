@@ -143,18 +143,22 @@ import desk/mailboxes { Kernel, Kind, Limits, Mask, Message, Share }
 const fader: Kind = 1
 const status: Kind = 2
 
+// Makes a change in mailbox 0, and receives messages until it can be made.
+fn change_share(edit kernel: Kernel<Int>, share: Share, _handle: fn(Message<Int>)) {
+  while not kernel.set_share(0, share) { _ = kernel.receive(0, Mask.of([status])) }
+}
+
 fn main() {
   var kernel = Kernel<Int>.new([Limits { capacity: 128, cue_reserve: 8 }], task_count: 4, blank: 0)
-  for n in 0..10 { _ = kernel.send(0, Message { kind: status, priority: 0, payload: n }) }
+  for n in 0..10 {
+    _ = kernel.send(0, Message { kind: status, priority: 0, payload: n })
+  }
 
   // A second wing of faders is plugged in.
   if kernel.set_share(0, Share { kind: fader, kept: 80 }) { Console.print("80 places are kept") }
 
   // The show begins, with reports from the rig check still unread.
-  while not kernel.set_share(0, Share { kind: status, ceiling: 4 }) {
-    _ = kernel.receive(0, Mask.of([status]))
-  }
-
+  change_share(edit kernel, Share { kind: status, ceiling: 4 }, _ => {})
   Console.print("{kernel.kind_counts(0, status).queued} reports are left")
 }
 ```
