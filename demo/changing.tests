@@ -1,5 +1,8 @@
 // Tries README.md's way to change shares during a show.
 
+import mailboxes { Priority, Task, Wait }
+import random
+
 fn report(payload: Int) -> Message<Int> { Message { kind: status, priority: 0, payload } }
 
 fn kernel_with(limits: Limits, messages: [Message<Int>]) -> Kernel<Int> {
@@ -24,4 +27,32 @@ test "lowering a ceiling passes on a cue and then the oldest reports" {
   expect handled == [cue, report(0), report(1)]
   expect drained(kernel) == reports[2..]
   expect kernel.send(0, report(7)) == :full
+}
+
+const small = Limits { capacity: 8, cue_reserve: 2 }
+
+// Queues cues and routine messages of three kinds, until some senders may be blocked.
+fn draw_kernel(edit rng: random.Rng) -> Kernel<Int> {
+  var kernel = kernel_with(small, [])
+  for payload in 0..rng.below(16) {
+    task = Task(rng.below(4))
+    wait: Wait = if kernel.is_running(task) { :forever(task) } else { :no_wait }
+    message = Message { kind: Kind(rng.below(3)), priority: Priority(rng.below(20)), payload }
+    _ = kernel.send(0, message, wait)
+  }
+
+  kernel
+}
+
+fn payloads_of(messages: [Message<Int>]) -> List<Int> {
+  messages.map(each => each.payload).sorted()
+}
+
+test "every message is either handled once or left in the mailbox" (seed: u64) {
+  var rng = random.new(seed)
+  var kernel = draw_kernel(edit rng), handled = List<Message<Int>>()
+  before = drained(kernel)
+  share = Share { kind: status, ceiling: rng.below(4) }
+  change_share(edit kernel, share, message => handled.push(message))
+  expect payloads_of(handled + drained(kernel)) == payloads_of(before)
 }
