@@ -143,14 +143,16 @@ import desk/mailboxes { Kernel, Kind, Limits, Mask, Message, Share }
 const fader: Kind = 1
 const status: Kind = 2
 
-// Makes a change in mailbox 0, and receives messages until it can be made.
-fn change_share(edit kernel: Kernel<Int>, share: Share, _handle: fn(Message<Int>)) {
-  while not kernel.set_share(0, share) { _ = kernel.receive(0, Mask.of([status])) }
+// Makes a change in mailbox 0, and passes on each message that has to be received first.
+fn change_share(edit kernel: Kernel<Int>, share: Share, handle: fn(Message<Int>)) {
+  while not kernel.set_share(0, share) {
+    if kernel.receive(0, Mask.of([status])) is :message(message) { handle(message) }
+  }
 }
 
 fn main() {
   var kernel = Kernel<Int>.new([Limits { capacity: 128, cue_reserve: 8 }], task_count: 4, blank: 0)
-  for n in 0..10 {
+  for n in 0..6 {
     _ = kernel.send(0, Message { kind: status, priority: 0, payload: n })
   }
 
@@ -158,12 +160,17 @@ fn main() {
   if kernel.set_share(0, Share { kind: fader, kept: 80 }) { Console.print("80 places are kept") }
 
   // The show begins, with reports from the rig check still unread.
-  change_share(edit kernel, Share { kind: status, ceiling: 4 }, _ => {})
+  change_share(edit kernel, Share { kind: status, ceiling: 4 }, message => {
+    Console.print("handling {message.payload}")
+  })
+
   Console.print("{kernel.kind_counts(0, status).queued} reports are left")
 }
 ```
 ```text
 80 places are kept
+handling 0
+handling 1
 4 reports are left
 ```
 
@@ -182,6 +189,8 @@ peaks carry on, so a peak may be above a new ceiling.
 - Cues and blocked senders never get a change refused.
 - A refused change isn't remembered, so senders may refill each place that's freed. To be sure of
   it, receive and try again within one critical section, as the example does.
+- **Cues come out first,** since receiving is always by urgency, though taking one makes no room for
+  a change. So treat each message that you take as you would at any other time.
 - An unknown mailbox, and a `Share` that keeps more than its own ceiling, are still the caller's
   mistakes, and panic. So compare an operator's two numbers before you make a `Share` of them.
 
