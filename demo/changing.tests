@@ -1,6 +1,6 @@
 // Tries README.md's way to change shares during a show.
 
-import mailboxes { Priority, Task, Wait }
+import mailboxes { Counts, Priority, Task, Wait }
 import random
 
 fn report(payload: Int) -> Message<Int> { Message { kind: status, priority: 0, payload } }
@@ -55,4 +55,11 @@ test "every message is either handled once or left in the mailbox" (seed: u64) {
   share = Share { kind: status, ceiling: rng.below(4) }
   change_share(edit kernel, share, message => handled.push(message))
   expect payloads_of(handled + drained(kernel)) == payloads_of(before)
+}
+
+test "keeping too many places stops at once" {
+  var kernel =
+    kernel_with(Limits { capacity: 128, cue_reserve: 8 }, List.filled_by(10, n => report(n)))
+  change_share(edit kernel, Share { kind: fader, kept: 121 }, _ => panic("it took a message"))
+  expect kernel.counts(0) == Counts { accepted: 10, queued: 10, routine: 10 }
 }
