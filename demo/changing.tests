@@ -63,3 +63,12 @@ test "keeping too many places stops at once" {
   change_share(edit kernel, Share { kind: fader, kept: 121 }, _ => panic("it took a message"))
   expect kernel.counts(0) == Counts { accepted: 10, queued: 10, routine: 10 }
 }
+
+test "any change ends, and takes messages only if an empty mailbox would allow it" (seed: u64) {
+  var rng = random.new(seed)
+  var kernel = draw_kernel(edit rng)
+  share = Share { kind: Kind(rng.below(3)), kept: rng.below(9) }
+  is_possible = small.allows([share])
+  change_share(edit kernel, share, _ => { expect is_possible })
+  expect kernel.set_share(0, share) == is_possible
+}
