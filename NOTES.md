@@ -33,6 +33,8 @@ None.
     kept after it.
 14. Its refusal gives the first reason that applies, and is "too many kept" just when no receiving
     could help.
+15. README.md's way to make a change always ends, passes on every message that it takes, and takes
+    none for a change that can never be made.
 
 ## Other rules
 - An update replaces only versions that are no more urgent than itself. A more urgent one is left,

@@ -58,6 +58,7 @@ kernel, resume the tasks that `next_woken` reports.
 | `advance_to(now)` | Moves the clock, and times out waits. `next_deadline()` says when that's next needed. |
 | `cancel(task)` | Ends a task's wait early. |
 | `set_share(mailbox, share)` | Gives one kind a new share, and returns whether the change was made. |
+| `set_shares(mailbox, shares)` | Gives several kinds new shares together. Returns `:made`, `:too_many_kept`, `:over_ceiling` or `:crowded`. |
 | `counts(mailbox)` | How many messages were accepted, received and replaced, and how many are queued. |
 | `kind_counts(mailbox, kind)` | How many routine messages of a kind are `queued`, and its `peak`: the most that were after any call. |
 
@@ -133,20 +134,43 @@ kept places that it isn't using.
   lists than mailboxes. A ceiling may be above the capacity. `Share` itself refuses the first, and
   `limits.allows(shares)` tests one mailbox's list for the next two.
 
-### Changing a share during a show
-`set_share` gives one kind a new share in one mailbox of a running kernel. It stands in for the
-kind's old share, so one with neither number takes that away. The call never waits.
+### Changing shares during a show
+`set_shares` gives any number of kinds new shares in one mailbox of a running kernel. Each stands in
+for its kind's old share, so one with neither number takes that away. They're judged together, in
+any order, and all are made or none. The call never waits.
+
+It returns `:made`, or else changes nothing and gives the first of these reasons that applies:
+
+| Reason | A change is refused if | It can be made once |
+|-|-|-|
+| `:too_many_kept` | More places would be kept in all than the capacity less the reserve. The named kinds' old ones don't count. | Fewer are kept. No receiving can help. |
+| `:over_ceiling` | A kind has more routine messages queued than its new ceiling | Enough of them are received |
+| `:crowded` | The routine messages that are queued, and the places that all kinds would be owed, come to more than the capacity less the reserve | Enough messages that aren't in kept places are received |
+
+A refused change isn't remembered, so senders may refill each place that's freed. To be sure of a
+change, receive and try again within one critical section, like this:
 
 ```stet
-import desk/mailboxes { Kernel, Kind, Limits, Mask, Message, Share }
+import desk/mailboxes { Changed, Kernel, Kind, Limits, Mask, Message, Share }
 
 const fader: Kind = 1
 const status: Kind = 2
 
-// Makes a change in mailbox 0, and passes on each message that has to be received first.
-fn change_share(edit kernel: Kernel<Int>, share: Share, handle: fn(Message<Int>)) {
-  while not kernel.set_share(0, share) {
-    if kernel.receive(0, Mask.of([status])) is :message(message) { handle(message) }
+// Makes a change in mailbox 0, and passes on each message that it receives to make way for that.
+// It returns `:made`, or else `:too_many_kept` with nothing received.
+fn change_shares(edit kernel: Kernel<Int>, shares: [Share], handle: fn(Message<Int>)) -> Changed {
+  loop {
+    changed = kernel.set_shares(0, shares)
+    if changed is :made | :too_many_kept { return changed }
+
+    // A kind that's over its ceiling has to be read. If it's just crowded, any may be in the way.
+    over = shares.first_where(share => {
+      share.ceiling is some(most) and kernel.kind_counts(0, share.kind).queued > most
+    })
+
+    mask = if over is some(share) { Mask.of([share.kind]) } else { Mask.all() }
+    :message(message) = kernel.receive(0, mask) else panic("a queued message is in the way")
+    handle(message)
   }
 }
 
@@ -156,43 +180,39 @@ fn main() {
     _ = kernel.send(0, Message { kind: status, priority: 0, payload: n })
   }
 
-  // A second wing of faders is plugged in.
-  if kernel.set_share(0, Share { kind: fader, kept: 80 }) { Console.print("80 places are kept") }
-
-  // The show begins, with reports from the rig check still unread.
-  change_share(edit kernel, Share { kind: status, ceiling: 4 }, message => {
-    Console.print("handling {message.payload}")
-  })
-
-  Console.print("{kernel.kind_counts(0, status).queued} reports are left")
+  // The show begins, with reports from the rig check still unread. The operator slips at first.
+  for kept in [800, 80] {
+    shares = [Share { kind: fader, kept }, Share { kind: status, ceiling: 4 }]
+    changed =
+      change_shares(edit kernel, shares, message => Console.print("report {message.payload}"))
+    Console.print("{changed}, with {kernel.kind_counts(0, status).queued} reports left")
+  }
 }
 ```
 ```text
-80 places are kept
-handling 0
-handling 1
-4 reports are left
+too_many_kept, with 6 reports left
+report 0
+report 1
+made, with 4 reports left
 ```
 
-A change takes effect at once. Blocked senders whose messages then have room are let in, in the
-usual order, so call `next_woken` afterward. No message is lost or moves in line, and counts and
-peaks carry on, so a peak may be above a new ceiling.
-
-**It returns false, and changes nothing, if the new share can't hold at once:**
-
-| A change is refused if | It can be made once |
-|-|-|
-| More places would be kept in all than the capacity less the reserve. The kind's old ones don't count. | Another kind keeps fewer |
-| The kind has more routine messages queued than the new ceiling | Enough of them are received |
-| The routine messages that are queued, and the places that all kinds would be owed, come to more than the capacity less the reserve | Enough messages that aren't in kept places are received |
-
-- Cues and blocked senders never get a change refused.
-- A refused change isn't remembered, so senders may refill each place that's freed. To be sure of
-  it, receive and try again within one critical section, as the example does.
 - **Cues come out first,** since receiving is always by urgency, though taking one makes no room for
-  a change. So treat each message that you take as you would at any other time.
-- An unknown mailbox, and a `Share` that keeps more than its own ceiling, are still the caller's
-  mistakes, and panic. So compare an operator's two numbers before you make a `Share` of them.
+  a change. In a crowded mailbox, so may faders from their kept places. So `handle` has to treat each
+  message as your program would at any other time.
+- The loop always ends, since each pass takes one of the messages that were queued or blocked, and
+  nothing can send meanwhile. Call `next_woken` after it.
+
+A change takes effect at once. Once all its shares are in place, blocked senders whose messages have
+room are let in, in the usual order, so call `next_woken` afterward. No message is lost or moves in
+line, and counts and peaks carry on, so a peak may be above a new ceiling.
+
+- `set_share` changes one kind's share in the same way, and just returns whether the change was made.
+- **To move kept places from one kind to another, name both in one change.** Between two calls,
+  blocked senders would take them.
+- Cues and blocked senders never get a change refused. A change that names no kind is made.
+- An unknown mailbox, two shares for one kind, and a `Share` that keeps more than its own ceiling are
+  the caller's mistakes, and panic. So compare an operator's two numbers before you make a `Share` of
+  them.
 
 ## Using it from an interrupt handler
 With a payload of **up to 64 bytes**, a handler on x86-64 can make any call on a kernel that's
@@ -337,7 +357,7 @@ defines their terms.
   fewer cues are queued than the reserve.
 - A kind never has more routine messages queued than its ceiling. While it has fewer than its kept
   places, and cues are within their reserve, its routine messages never wait and are never refused.
-- `set_share` is refused in just the three cases under "Changing a share during a show", and then
+- `set_share` is refused in just the three cases under "Changing shares during a show", and then
   changes nothing. Otherwise it gives the kind its new share, and lets in the blocked senders who
   then have room. No message is lost or moves in line, and other kinds' shares and other mailboxes
   are as they were. Every other rule here holds after it.

@@ -2,6 +2,7 @@
 
 import mailboxes { Counts, Priority, Task, Wait }
 import random
+import /tests/random_shares { draw_changes, draw_shares }
 
 fn report(payload: Int) -> Message<Int> { Message { kind: status, priority: 0, payload } }
 
@@ -23,7 +24,8 @@ test "lowering a ceiling passes on a cue and then the oldest reports" {
   cue = Message { kind: status, priority: 20, payload: 6 }
   var kernel = kernel_with(Limits { capacity: 8, cue_reserve: 2 }, reports + [cue])
   var handled = List<Message<Int>>()
-  change_share(edit kernel, Share { kind: status, ceiling: 4 }, message => handled.push(message))
+  shares = [Share { kind: status, ceiling: 4 }]
+  expect change_shares(edit kernel, shares, message => handled.push(message)) == :made
   expect handled == [cue, report(0), report(1)]
   expect drained(kernel) == reports[2..]
   expect kernel.send(0, report(7)) == :full
@@ -52,23 +54,26 @@ test "every message is either handled once or left in the mailbox" (seed: u64) {
   var rng = random.new(seed)
   var kernel = draw_kernel(edit rng), handled = List<Message<Int>>()
   before = drained(kernel)
-  share = Share { kind: status, ceiling: rng.below(4) }
-  change_share(edit kernel, share, message => handled.push(message))
+  shares = draw_shares(edit rng, small, kinds: [0, 1, 2])
+  expect change_shares(edit kernel, shares, message => handled.push(message)) == :made
   expect payloads_of(handled + drained(kernel)) == payloads_of(before)
 }
 
 test "keeping too many places stops at once" {
-  var kernel =
-    kernel_with(Limits { capacity: 128, cue_reserve: 8 }, List.filled_by(10, n => report(n)))
-  change_share(edit kernel, Share { kind: fader, kept: 121 }, _ => panic("it took a message"))
+  reports = List.filled_by(10, n => report(n))
+  var kernel = kernel_with(Limits { capacity: 128, cue_reserve: 8 }, reports)
+  shares = [Share { kind: fader, kept: 121 }]
+  expect change_shares(edit kernel, shares, _ => panic("it took a message")) == :too_many_kept
   expect kernel.counts(0) == Counts { accepted: 10, queued: 10, routine: 10 }
 }
 
 test "any change ends, and takes messages only if an empty mailbox would allow it" (seed: u64) {
   var rng = random.new(seed)
   var kernel = draw_kernel(edit rng)
-  share = Share { kind: Kind(rng.below(3)), kept: rng.below(9) }
-  is_possible = small.allows([share])
-  change_share(edit kernel, share, _ => { expect is_possible })
-  expect kernel.set_share(0, share) == is_possible
+  alone: List<Share> = [Share { kind: Kind(rng.below(3)), kept: rng.below(9) }]
+  shares = each(alone, draw_changes(edit rng, kinds: [0, 1, 2]))
+  is_possible = small.allows(shares)
+  changed = change_shares(edit kernel, shares, _ => { expect is_possible })
+  expect changed == if is_possible { :made } else { :too_many_kept }
+  expect kernel.set_shares(0, shares) == changed
 }
