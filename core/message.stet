@@ -67,6 +67,14 @@ internal fn bit(position: u8) -> u32 {
   u32(1).rotate_left(position)
 }
 
+// A position's bit, and all those above it.
+internal inline fn bits_from(position: u8) -> u32 {
+  proved require position < 32
+  claim result == u32(0xffff_ffff) <<% position
+
+  0 -% bit(position)
+}
+
 internal inline fn with_bit(bitmap: u32, position: u8) -> u32 {
   proved require position < 32
   claim every n in 0..32 {
