@@ -346,7 +346,7 @@ defines their terms.
 - `send` hands its message to the sleeper that has slept the most ticks, of those that want it. If
   there's none, it queues the message if that replaces a queued one or has room. Only otherwise does
   it block, or return `:full` and change nothing. Room is as in the table under Shares, by the
-  shares that the kernel was made with, which only `set_share` changes.
+  shares that the kernel was made with, which only `set_share` and `set_shares` change.
 - A message without a key is never overwritten. One with a key is overwritten only by a send to its
   mailbox with the same kind and key, and at least its priority. Unless that send returns `:full`,
   no older value is left in the mailbox to arrive after the new one. That doesn't cover a value that
@@ -361,6 +361,10 @@ defines their terms.
   changes nothing. Otherwise it gives the kind its new share, and lets in the blocked senders who
   then have room. No message is lost or moves in line, and other kinds' shares and other mailboxes
   are as they were. Every other rule here holds after it.
+- `set_shares` does the same for each kind that it names, wherever that is in the list, or else for
+  none. Its answer is as in that table. Blocked senders are let in by the new shares alone, so none
+  takes a place that they keep. `:too_many_kept` depends only on the shares and the limits, and any
+  other refusal leaves a routine message that can be received.
 - `kind_counts` gives the number of a kind's routine messages that are really queued, and the most
   that have been after any call.
 - `Limits.allows` is true just when no kind has two shares and the kept places fit beside the
@@ -381,8 +385,9 @@ defines their terms.
 - No index, sum or conversion in the kernel can fail, and it always has a slot for a message. Each
   of its loops ends, with its work done.
 
-The compiler also checks that `send`, `send_reporting`, `receive`, `set_share`, `advance_to`, `cancel`
-and `next_woken` never allocate. That leaves out whatever your own `on_replaced` does.
+The compiler also checks that `send`, `send_reporting`, `receive`, `set_share`, `set_shares`,
+`advance_to`, `cancel` and `next_woken` never allocate. That leaves out whatever your own
+`on_replaced` does.
 
 **Where the proofs stop.** The rules above are proved for the payloads and closures that this
 package itself uses, such as an Int payload. For your own, your program's build proves again just
@@ -398,6 +403,8 @@ Most of the kernel's indexes keep their run-time checks, though they're proved.
 **Only tested.**
 - Which sleeper gets a message, of those that fell asleep on the same tick.
 - The order of wakeups.
+- The `change_shares` loop above, in demo/changing.tests: that it ends, passes on every message that
+  it takes, and takes none for a change that can never be made.
 - That a call takes no longer with more messages queued, which bench/main.stet measures by hand.
 - That your `on_replaced` is called just once for each replaced message, and for nothing else. The
   proof stops at a one-line helper that calls it, and would allow one replaced message to be reported
@@ -419,7 +426,8 @@ Most of the kernel's indexes keep their run-time checks, though they're proved.
 With shares and without, random steps and random scripts are compared with plain versions that
 search lists (tests/model.tests and tests/plain_run.tests), and random scripts are searched for lost
 messages, stale fader values, late wakeups, and cues or faders that were crowded out
-(tests/harm.tests). Random changes of share are compared and searched in the same ways.
+(tests/harm.tests). Random changes of one share and of several are compared and searched in the
+same ways.
 test/console.sh checks the answers to the console's whole load, and test/importer.sh that the first
 example above can be released as a project of its own. slow/importer.sh, which is run by hand, does
 that for a program with its own payload, closure and shares, a change of share, and a script.

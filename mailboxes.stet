@@ -328,6 +328,33 @@ pub fn Kernel.set_shares(edit self, mailbox: Mailbox, shares: [Share]) -> Change
     identical(self, old self)
   }
 
+  // No message is lost or changed, or moves in line, in any mailbox.
+  claim @letters().size == before.letters.size and every slot in 0..@letters().size {
+    identical(@letters()[slot], Letter { ..before.letters[slot], sender: @letters()[slot].sender })
+  }
+
+  // Each share that's given is then its kind's, wherever it is in the list, and no other changes.
+  claim if result is :made {
+    every share in shares {
+      account = @snapshot(mailbox).books.accounts[share.kind]
+      account.kept == share.kept and account.ceiling == share.ceiling
+    }
+  }
+
+  claim every kind in 0..32 {
+    account = @snapshot(mailbox).books.accounts[kind]
+    was = before.books.accounts[kind]
+    (any share in shares { share.kind == kind })
+      or (account.kept == was.kept and account.ceiling == was.ceiling)
+  }
+
+  claim if shares.size == 0 { result is :made }
+
+  // Any other refusal than `:too_many_kept` leaves a routine message to receive, so it can't last.
+  claim if result is :over_ceiling | :crowded { routine_count(before.letters, mailbox) > 0 }
+
+  proof room.naming_no_kind_is_made(before.books, shares)
+  proof room.receiving_can_help(before.books, shares)
   changed = @pool.set_shares(edit @inboxes[mailbox], shares)
   proof still_serves(@pool, @inboxes, old @pool, old @inboxes, mailbox)
   changed

@@ -70,6 +70,8 @@ pub inline spec fn Account.is_at_ceiling(self) -> Bool {
   @ceiling is some(most) and @queued >= most
 }
 
+inline spec fn Account.is_over_ceiling(self) -> Bool { @ceiling is some(most) and @queued > most }
+
 // A room's numbers, as claims see them. `routine` and `cues` count the messages that are queued,
 // and `owed` is what all the kinds are owed together.
 pub spec data Books {
@@ -123,6 +125,7 @@ pub inline spec fn Books.is_within_limits(self) -> Bool {
     and every kind in 0..32 {
       account = @accounts[kind]
       0 <= account.queued <= account.peak
+        and account.kept >= 0
         and account.owed() <= @owed
         and if account.ceiling is some(most) { account.queued <= most and account.kept <= most }
     }
@@ -209,14 +212,42 @@ pub spec fn Books.answer_to(self, shares: [Share]) -> Changed {
   routine_places = @limits.capacity - @limits.cue_reserve
   if after.accounts.sum(account => account.kept) > routine_places {
     :too_many_kept
-  } else if any account in after.accounts {
-    account.ceiling is some(most) and account.queued > most
-  } {
+  } else if any kind in 0..32 { after.accounts[kind].is_over_ceiling() } {
     :over_ceiling
   } else if after.routine + after.owed > routine_places {
     :crowded
   } else {
     :made
+  }
+}
+
+// A change that names no kind is made, and leaves the books as they are.
+pub proof fn naming_no_kind_is_made(books: Books, shares: [Share]) {
+  require books.is_within_limits(), books.add_up()
+  claim if shares.size == 0 {
+    books.answer_to(shares) is :made and books.with_shares(shares) == books
+  }
+
+  if shares.size == 0 {
+    prove books.with_shares(shares).accounts == books.accounts
+    prove books.accounts.sum(account => account.kept)
+      <= books.accounts.sum(account => account.queued + account.owed())
+  }
+}
+
+// Once no routine message is left, a change is only refused for keeping too many places.
+pub proof fn receiving_can_help(books: Books, shares: [Share]) {
+  require books.is_within_limits(), books.add_up()
+  claim if books.answer_to(shares) is :over_ceiling | :crowded { books.routine > 0 }
+
+  if books.routine == 0 {
+    spec after = books.with_shares(shares).accounts
+    prove every kind in 0..32 { books.accounts[kind].queued == 0 }
+    prove every kind in 0..32 {
+      after[kind].queued == 0 and after[kind].owed() == after[kind].kept
+    }
+
+    prove after.sum(account => account.owed()) == after.sum(account => account.kept)
   }
 }
 
@@ -284,9 +315,12 @@ spec fn Shares.agree_with(self, accounts: [Account]) -> Bool {
   }
 }
 
+// Partway through a change of several shares, each kind may be owed a whole mailbox.
+const max_owed = 32 * 0xffff_ffff
+
 fn Shares.set(edit self, share: Share, queued: u32) {
   spec owed_to_others = (old @owed) - max((old @kept)[share.kind] - queued, 0)
-  proved require 0 <= owed_to_others <= 0xffff_ffff - max(share.kept - queued, 0)
+  proved require 0 <= owed_to_others <= max_owed - max(share.kept - queued, 0)
 
   was_owed = @owed_to(share.kind, queued)
   @are_given = true
@@ -297,7 +331,7 @@ fn Shares.set(edit self, share: Share, queued: u32) {
 
 // Takes note that a kind has gone from being owed some places to having this many messages queued.
 inline fn Shares.update(edit self, kind: Kind, was_owed: Size, queued: u32) {
-  proved require was_owed <= @owed, @owed - was_owed + max(@kept[kind] - queued, 0) <= 0xffff_ffff
+  proved require was_owed <= @owed, @owed - was_owed + max(@kept[kind] - queued, 0) <= max_owed
 
   owed = @owed_to(kind, queued)
   @owed += owed - was_owed
@@ -378,16 +412,34 @@ pub fn Room.set_shares(edit self, given: [Share]) -> Changed {
 
   answer = @judge(given)
   if answer is not :made { return answer }
-  for share in given { @shares.set(share, @tallies[share.kind].queued) }
-  @accounts = proof_only(before.with_shares(given).accounts)
+  spec var accounts = before.accounts
+  for at, share in given {
+    invariant @shares.agree_with(accounts)
+    invariant every kind in 0..32 { accounts[kind] == before.account_with(given[..at], kind) }
+    invariant every kind in 0..32 { 0 <= accounts[kind].owed() <= 0xffff_ffff }
+
+    spec account = before.with_shares(given).accounts[share.kind]
+    prove account == Account { ..accounts[share.kind], kept: share.kept, ceiling: share.ceiling }
+    prove share.kept <= 0xffff_ffff
+    spec accounts = accounts.with_item_at(share.kind, account)
+    prove accounts.sum(each => each.owed()) <= max_owed
+    @shares.set(share, @tallies[share.kind].queued)
+  }
+
+  @accounts = proof_only(accounts)
   :made
 }
 
 fn Room.judge(self, given: [Share]) -> Changed {
   claim result == @books().answer_to(given)
 
+  spec after = @books().with_shares(given).accounts
   var kept = 0, owed = 0, is_over_ceiling = false
   for kind in 0..32 {
+    invariant kept == after[..kind].sum(account => account.kept), 0 <= owed <= kept <= @allowed[0]
+    invariant owed == after[..kind].sum(account => account.owed())
+    invariant is_over_ceiling == any at in 0..kind { after[at].is_over_ceiling() }
+
     share = given.first_where(each => each.kind == kind)
       else Share { kind: Kind(kind), kept: @shares.kept[kind], ceiling: @shares.ceilings[kind] }
     queued = @tallies[kind].queued
