@@ -1,6 +1,6 @@
 #!/bin/sh
 # Releases a program that asks more of the package than README.md's first example does. It has its
-# own payload and shares, changes one, runs a script, and has an on_replaced that prints and sends on
+# own payload and shares, changes them, runs a script, and has an on_replaced that prints and sends on
 # another kernel.
 set -eu
 
@@ -34,6 +34,9 @@ fn main() {
 
   if archive.mailbox_count() == 0 { panic("the archive has a mailbox") }
   for ceiling in [0, 2] { Console.print("{archive.set_share(0, Share { kind: 1, ceiling })}") }
+  for kept in [3, 1] {
+    Console.print("{archive.set_shares(0, [Share { kind: 1 }, Share { kind: 2, kept }])}")
+  }
 
   tasks: List<List<Action<Event>>> = [
     [:send(0, Message { kind: 0, priority: 0, payload: :level(0.25) }, :forever)],
@@ -48,5 +51,5 @@ STET
 
 stet add "$package" desk/mailboxes
 stet release
-printf '%s\n' 'level(0.5) queued' false true 'level(0.25) waited 5' > expected.txt
+printf '%s\n' 'level(0.5) queued' false true too_many_kept made 'level(0.25) waited 5' > expected.txt
 out/main | diff expected.txt -
