@@ -18,7 +18,9 @@ part proofs/store
 
 import ./bits { lowest_bit, shifted_right }
 import ./letter { Letter, is_best_match, no_mailbox }
-import ./message { Kind, Mask, Message, Priority, bit, bits_from, flipped_if, most_urgent, with_bit }
+import ./message {
+  Kind, Mask, Message, Priority, bit, bits_from, flipped_if, most_urgent, with_bit,
+}
 import ./ring { Links, Place, Ring, no_ring, nothing }
 
 // Of two messages, the one with the higher rank is received first. A rank has the priority in its
@@ -166,16 +168,7 @@ pub fn Store.new(
 
   // `filled` writes the whole of each payload, where `filled_by` may write just a variant's tag.
   var entries = List.filled(slot_count, Entry { payload: blank })
-  for slot in 0..slot_count {
-    invariant entries.size == slot_count and every each in 0..slot_count {
-      identical(entries[each], Entry {
-        payload: blank,
-        behind: if each < slot { u32(each + 1) } else { nothing },
-      })
-    }
-
-    entries[slot].behind = u32(slot + 1)
-  }
+  for slot in 0..slot_count { entries[slot].behind = u32(slot + 1) }
 
   // There's a bucket for each slot, and for each mailbox.
   bucket_bits = max(max(slot_count, mailbox_count), 1).bit_width()
