@@ -76,8 +76,8 @@ kernel, resume the tasks that `next_woken` reports.
   a heap, which rules out a `--freestanding` build.
 - `Kernel.new` also touches every page of that storage, so no call takes a page fault on it. **The
   host has to keep it resident,** along with the `Kernel` value itself, the program's code and
-  constants, and the handler's stack. On Linux, call `mlockall`, and don't fork afterward, which
-  makes the next write to each page a fault.
+  constants, and the handler's stack. On Linux, call `mlockall`. Also turn transparent huge pages
+  off, and don't fork afterward, since each can make a resident page fault.
 - An unknown mailbox or task, a wait by a task that isn't running, and a clock that goes back are
   the caller's mistakes, and panic. `is_running` and a wait of 0 ticks accept any task.
 

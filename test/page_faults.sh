@@ -3,14 +3,17 @@
 # so that it can't be given memory that another has touched.
 set -eu
 
-if [ "$(uname -s)" != Linux ]; then
-  echo "it counts page faults as Linux does" > "$SKIP_FILE"
+if [ "$(uname -s)" != Linux ] || ! command -v cc > /dev/null; then
+  echo "it needs Linux and a C compiler" > "$SKIP_FILE"
   exit 0
 fi
 
+mkdir -p tmp
+cc test/page_faults/small_pages.c -o tmp/small_pages
+
 status=0
 check() {
-  faults=$("$@")
+  faults=$(tmp/small_pages "$@")
   if [ "$faults" != 0 ]; then echo "$* took $faults page faults"; status=1; fi
 }
 
