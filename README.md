@@ -333,8 +333,10 @@ Deciding whether a message has room takes constant time. Choosing a blocked send
 two numbers for each kind, however many messages are queued or senders are held back. The larger
 kernel is slower because less of it is in the cache.
 
-A change takes longer for each sender that it lets in: 0.35 ms for 10,000 of them. After any change
-that's made, a mailbox runs at the speed of one that has shares, even if they're all taken away.
+`set_shares` looks at all 32 kinds, so with two shares it takes about seven times as long as
+`set_share`. A change takes longer for each sender that it lets in: 0.35 ms for 10,000 of them. Once
+a kind has been given a share, a mailbox runs at the speed of one that has shares, even if they're all
+taken away.
 
 ## What's proved and what's tested
 **Proved,** for any series of calls on a `Kernel`. The claims are in mailboxes.stet, and rules.stet
