@@ -164,9 +164,11 @@ inline fn set_group(edit wanting: [u8; 35], group: Int, seat: Seat, mask: Mask) 
   prove every n in 0..8 { has_bit(wanted, n) == has_bit32(mask.bits, 8 * group + n) }
 
   // Each kind is either in this word or untouched, and saying so keeps the search short.
-  prove every kind in 0..32 {
+  prove every kind in 0..32, each in 0..8 {
     if 8 * group <= kind < 8 * group + 8 {
-      position_of(kind) == 9 * group + (kind - 8 * group)
+      at = 8 * (kind - 8 * group) + each
+      has_bit(wanting[position_of(kind)], each) == has_bit(word, at)
+        and has_bit((old wanting)[position_of(kind)], each) == has_bit(before, at)
     } else {
       wanting[position_of(kind)] == (old wanting)[position_of(kind)]
     }
