@@ -26,11 +26,11 @@ None.
    places, and cues are within their reserve, a routine message of that kind never waits and is
    never refused, whatever other kinds have sent.
 10. With shares, a call takes no longer for there being more messages queued.
-11. A refused change of shares changes nothing, and no change touches another mailbox or the share of
-    a kind that it doesn't name. A change that what's queued doesn't fit is refused.
+11. A refused change of shares changes nothing, and no change touches another mailbox or the share
+    of a kind that it doesn't name. A change that what's queued doesn't fit is refused.
 12. A change of shares loses no message, and leaves the order of receiving as it was.
-13. A change of several shares is made whole or not at all, and no blocked sender takes a place that's
-    kept after it.
+13. A change of several shares is made whole or not at all, and no blocked sender takes a place
+    that's kept after it.
 14. Its refusal gives the first reason that applies, and is "too many kept" just when no receiving
     could help.
 15. README.md's way to make a change always ends, passes on every message that it takes, and takes

@@ -197,8 +197,8 @@ made, with 4 reports left
 ```
 
 - **Cues come out first,** since receiving is always by urgency, though taking one makes no room for
-  a change. In a crowded mailbox, so may faders from their kept places. So `handle` has to treat each
-  message as your program would at any other time.
+  a change. In a crowded mailbox, so may faders from their kept places. So `handle` has to treat
+  each message as your program would at any other time.
 - The loop always ends, since each pass takes one of the messages that were queued or blocked, and
   nothing can send meanwhile. Call `next_woken` after it.
 
@@ -206,13 +206,14 @@ A change takes effect at once. Once all its shares are in place, blocked senders
 room are let in, in the usual order, so call `next_woken` afterward. No message is lost or moves in
 line, and counts and peaks carry on, so a peak may be above a new ceiling.
 
-- `set_share` changes one kind's share in the same way, and just returns whether the change was made.
+- `set_share` changes one kind's share in the same way, and just returns whether the change was
+  made.
 - **To move kept places from one kind to another, name both in one change.** Between two calls,
   blocked senders would take them.
 - Cues and blocked senders never get a change refused. A change that names no kind is made.
-- An unknown mailbox, two shares for one kind, and a `Share` that keeps more than its own ceiling are
-  the caller's mistakes, and panic. So compare an operator's two numbers before you make a `Share` of
-  them.
+- An unknown mailbox, two shares for one kind, and a `Share` that keeps more than its own ceiling
+  are the caller's mistakes, and panic. So compare an operator's two numbers before you make a
+  `Share` of them.
 
 ## Using it from an interrupt handler
 With a payload of **up to 64 bytes**, a handler on x86-64 can make any call on a kernel that's
@@ -224,8 +225,8 @@ xmm15), and no others, since no such call uses an AVX register or instruction un
 - `Kernel.new` and scripted runs may use AVX with any payload, and aren't for handlers.
 - **The handler itself mustn't be built for AVX,** since calls are inlined into it and would then
   use AVX too. Calling a kernel doesn't cause that, even in a loop, but other code in the handler or
-  its `on_replaced` can: `simd`, or a loop that has vector work, a bit scan, a shift by a variable or
-  a `mul_high`. `Mask.of` has a loop that may be vectorized, unless its kinds are written out, so
+  its `on_replaced` can: `simd`, or a loop that has vector work, a bit scan, a shift by a variable
+  or a `mul_high`. `Mask.of` has a loop that may be vectorized, unless its kinds are written out, so
   make any other mask beforehand.
 - A kernel has no lock, so a handler mustn't interrupt another call on the same kernel.
 
@@ -236,8 +237,8 @@ leaves out:**
 - The build with counters that `stet build --profile` runs your command on. So don't run that one
   under real interrupts, or have its handlers save the AVX state.
 - Any build that fails the check below. A package can't forbid AVX, so this one avoids all that's
-  known to make the compiler choose it. No profile that was tried fails, but not every profile can be
-  tried, and another version of Stet may choose differently.
+  known to make the compiler choose it. No profile that was tried fails, but not every profile can
+  be tried, and another version of Stet may choose differently.
 
 **Check each build that you ship,** and again whenever its profile or Stet changes. This lists the
 functions of a program or a library that are built for AVX:
@@ -335,8 +336,8 @@ kernel is slower because less of it is in the cache.
 
 `set_shares` looks at all 32 kinds, so with two shares it takes about seven times as long as
 `set_share`. A change takes longer for each sender that it lets in: 0.35 ms for 10,000 of them. Once
-a kind has been given a share, a mailbox runs at the speed of one that has shares, even if they're all
-taken away.
+a kind has been given a share, a mailbox runs at the speed of one that has shares, even if they're
+all taken away.
 
 ## What's proved and what's tested
 **Proved,** for any series of calls on a `Kernel`. The claims are in mailboxes.stet, and rules.stet
@@ -409,18 +410,18 @@ Most of the kernel's indexes keep their run-time checks, though they're proved.
   it takes, and takes none for a change that can never be made.
 - That a call takes no longer with more messages queued, which bench/main.stet measures by hand.
 - That your `on_replaced` is called just once for each replaced message, and for nothing else. The
-  proof stops at a one-line helper that calls it, and would allow one replaced message to be reported
-  twice in place of another.
-- That a call uses no AVX, which depends on the compiler. For x86-64 Linux, test/interrupt.sh follows
-  every path that doesn't panic through each call's machine code, with payloads of 16, 32, 48 and 64
-  bytes. It refuses AVX, `simd`, and the scans and shifts that a profile could turn into AVX.
-  test/interrupt_loops.sh makes each call in a loop, test/interrupt_profiles.sh does that with drawn
-  profiles, and test/interrupt_timer.sh watches a register across a profiled timer handler. The
-  scripts in slow/, which are run by hand, try each size from 1 to 64, other shapes, `--min`, every
-  call inlined, and a release with a profile.
+  proof stops at a one-line helper that calls it, and would allow one replaced message to be
+  reported twice in place of another.
+- That a call uses no AVX, which depends on the compiler. For x86-64 Linux, test/interrupt.sh
+  follows every path that doesn't panic through each call's machine code, with payloads of 16, 32,
+  48 and 64 bytes. It refuses AVX, `simd`, and the scans and shifts that a profile could turn into
+  AVX. test/interrupt_loops.sh makes each call in a loop, test/interrupt_profiles.sh does that with
+  drawn profiles, and test/interrupt_timer.sh watches a register across a profiled timer handler.
+  The scripts in slow/, which are run by hand, try each size from 1 to 64, other shapes, `--min`,
+  every call inlined, and a release with a profile.
 - That `Kernel.new` touches all of its storage, which depends on the compiler too. On Linux,
-  test/page_faults.sh uses every slot, timer and wakeup of kernels of up to 200,000 tasks, and counts
-  no page faults.
+  test/page_faults.sh uses every slot, timer and wakeup of kernels of up to 200,000 tasks, and
+  counts no page faults.
 - Scripted runs. The runner allocates, and has 22 guards, 2 calls of `panic` and 4 loops that aren't
   proved safe or finite. Those are the guards and loops that `stet add` counts, and a program that
   doesn't import `script` has none of them.
@@ -428,8 +429,7 @@ Most of the kernel's indexes keep their run-time checks, though they're proved.
 With shares and without, random steps and random scripts are compared with plain versions that
 search lists (tests/model.tests and tests/plain_run.tests), and random scripts are searched for lost
 messages, stale fader values, late wakeups, and cues or faders that were crowded out
-(tests/harm.tests). Random changes of one share and of several are compared and searched in the
-same ways.
-test/console.sh checks the answers to the console's whole load, and test/importer.sh that the first
-example above can be released as a project of its own. slow/importer.sh, which is run by hand, does
-that for a program with its own payload, closure and shares, a change of share, and a script.
+(tests/harm.tests). Random changes of one share and of several are compared and searched in the same
+ways. test/console.sh checks the answers to the console's whole load, and test/importer.sh that the
+first example above can be released as a project of its own. slow/importer.sh, which is run by hand,
+does that for a program with its own payload, closure and shares, changes of share, and a script.
