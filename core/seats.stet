@@ -140,12 +140,12 @@ spec fn with_mask(masks: [u32; seat_count], seat: Seat, mask: Mask) -> [u32; sea
 // Says which of eight kinds a seat wants.
 inline fn set_group(edit wanting: [u8; 35], group: Int, seat: Seat, mask: Mask) {
   proved require 0 <= group < 4
-  claim every each in 0..seat_count, kind in 0..32 {
-    has_bit(wanting[position_of(kind)], each)
-      == if each == seat and 8 * group <= kind < 8 * group + 8 {
-        has_bit32(mask.bits, kind)
+  claim every each in 0..seat_count, at in 0..35 {
+    has_bit(wanting[at], each)
+      == if each == seat and 9 * group <= at < 9 * group + 8 {
+        has_bit32(mask.bits, at - group)
       } else {
-        has_bit((old wanting)[position_of(kind)], each)
+        has_bit((old wanting)[at], each)
       }
   }
 
@@ -163,15 +163,18 @@ inline fn set_group(edit wanting: [u8; 35], group: Int, seat: Seat, mask: Mask) 
 
   prove every n in 0..8 { has_bit(wanted, n) == has_bit32(mask.bits, 8 * group + n) }
 
-  // Each kind is either in this word or untouched, and saying so keeps the search short.
-  prove every kind in 0..32, each in 0..8 {
-    if 8 * group <= kind < 8 * group + 8 {
-      at = 8 * (kind - 8 * group) + each
-      has_bit(wanting[position_of(kind)], each) == has_bit(word, at)
-        and has_bit((old wanting)[position_of(kind)], each) == has_bit(before, at)
-    } else {
-      wanting[position_of(kind)] == (old wanting)[position_of(kind)]
-    }
+  // Taking the word's own bytes first keeps the search short enough for an importer's release.
+  prove every n in 0..8, each in 0..8 {
+    has_bit(wanting[9 * group + n], each)
+      == if each == seat {
+        has_bit32(mask.bits, 8 * group + n)
+      } else {
+        has_bit((old wanting)[9 * group + n], each)
+      }
+  }
+
+  prove every at in 0..35 {
+    9 * group <= at < 9 * group + 8 or wanting[at] == (old wanting)[at]
   }
 }
 
