@@ -247,10 +247,10 @@ functions of a program or a library that are built for AVX:
 nm out/libdesk.a | grep _v3
 ```
 
-It mustn't list your handler, a function that your handler calls, or any of this package's but a
-`new` or the script runner's. If it does, delete the .counts file and build again, or have that
-handler save the AVX state. `stet asm HANDLER PROGRAM` says "AVX2 copy" of such a function too, and
-shows its loops and what it calls.
+It mustn't list your handler, a function that it calls or is inlined into, or any of this package's
+but a `new` or the script runner's. If it does, delete the .counts file and build again, or have
+that handler save the AVX state. `stet asm HANDLER PROGRAM` finds a handler wherever it was inlined,
+and says "AVX2 copy" if it's built that way.
 
 ## Scripted runs
 `script.run` takes a list of actions for each task and runs them on a simulated clock. Its report
