@@ -1,30 +1,9 @@
+import ./tests/helpers { cue, fader, go, kernel_with, level, receive_all, report, status, wakeups }
+
 const desk: Mailbox = 0
 
-const go: Kind = 0
-const fader: Kind = 1
-const status: Kind = 2
-
-fn kernel_with(capacity: Size, cue_reserve: Size = 0) -> Kernel<Int> {
-  Kernel.new([Limits { capacity, cue_reserve }], task_count: 4, blank: 0)
-}
-
-fn cue(payload: Int) -> Message<Int> { Message { kind: go, priority: lowest_cue, payload } }
-fn report(payload: Int) -> Message<Int> { Message { kind: status, priority: 0, payload } }
-
-fn level(key: u32, payload: Int, priority: Priority = 8) -> Message<Int> {
-  Message { kind: fader, priority, payload, key }
-}
-
 fn drain(edit kernel: Kernel<Int>, mask: Mask = Mask.all()) -> List<Int> {
-  var payloads = List<Int>()
-  while kernel.receive(desk, mask) is :message(message) { payloads.push(message.payload) }
-  payloads
-}
-
-fn wakeups(edit kernel: Kernel<Int>) -> List<(Task, Outcome<Int>)> {
-  var woken = List<(Task, Outcome<Int>)>()
-  while kernel.next_woken() is some(wakeup) { woken.push((wakeup.task, wakeup.outcome)) }
-  woken
+  receive_all(edit kernel, mask).map(message => message.payload)
 }
 
 test "a cue overtakes reports, unless the receiver asks only for reports" {
@@ -111,7 +90,7 @@ test "the longest sleeper that matches gets a message directly, though the mailb
 }
 
 test "sleepers keep their order when there are more of them than seats" {
-  var kernel = Kernel<Int>.new([Limits { capacity: 0 }], task_count: 20, blank: 0)
+  var kernel = kernel_with(capacity: 0, task_count: 20)
   for task in 0..19 {
     _ = kernel.receive(
       desk,
@@ -204,7 +183,7 @@ test "if the value that took over from a blocked one times out, neither arrives"
 }
 
 test "the sender of the newest value sends it again after a timeout, and it then arrives" {
-  var kernel = Kernel<Int>.new([Limits { capacity: 1 }], task_count: 3, blank: 0)
+  var kernel = kernel_with(capacity: 1, task_count: 3)
   _ = kernel.send(desk, report(1))
   expect kernel.send(desk, level(7, 10), :forever(0)) == :blocked
   expect kernel.send(desk, level(7, 11), :up_to(1, 1)) == :blocked

@@ -1,13 +1,14 @@
+import ./tests/helpers { level }
+
 const one_place = [Limits { capacity: 1 }]
 
 fn note(payload: Int) -> Message<Int> { Message { kind: 0, priority: 0, payload } }
-fn level(payload: Int) -> Message<Int> { Message { kind: 1, priority: 8, payload, key: 7 } }
 
 test "a run reports its deliveries, replacements and waiting times" {
   sender: List<Action<Int>> = [
-    :send(0, level(10), :forever),
+    :send(0, level(7, 10), :forever),
     :pause(2),
-    :send(0, level(11), :forever),
+    :send(0, level(7, 11), :forever),
     :send(0, note(1), :forever),
     :pause(4),
     :send(0, note(2), :no_wait),
@@ -19,7 +20,8 @@ test "a run reports its deliveries, replacements and waiting times" {
     == [(11, 2, 3), (1, 2, 3), (2, 9, 0)]
 
   by = Step { task: 0, action: 2, at: 2 }
-  expect report.replacements == [Replacement { mailbox: 0, older: level(10), newer: level(11), by }]
+  expect report.replacements
+    == [Replacement { mailbox: 0, older: level(7, 10), newer: level(7, 11), by }]
   expect report.waits == [
     Waited { step: Step { task: 0, action: 3, at: 2 }, ticks: 3, ending: :sent },
     Waited { step: Step { task: 1, action: 3, at: 5 }, ticks: 4, ending: :received },
@@ -132,11 +134,7 @@ fn reports_and_faders() -> List<List<Action<Int>>> {
   report = Message { kind: 2, priority: 0, payload: 0 }
   [
     List.filled_by(4, payload => :send(0, Message { ..report, payload }, :up_to(5))),
-    [
-      :pause(1),
-      :send(0, Message { ..level(0), key: 1 }, :no_wait),
-      :send(0, Message { ..level(0), key: 2 }, :no_wait),
-    ],
+    [:pause(1), :send(0, level(1), :no_wait), :send(0, level(2), :no_wait)],
     [:pause(7), :receive(0, Mask.of([2]), :no_wait)],
   ]
 }

@@ -2,32 +2,19 @@
 
 import mailboxes { Counts, Priority, Task, Wait }
 import random
+import /tests/helpers { contents, kernel_with, queue, report }
 import /tests/random_shares { draw_changes, draw_shares }
-
-fn report(payload: Int) -> Message<Int> { Message { kind: status, priority: 0, payload } }
-
-fn kernel_with(limits: Limits, messages: [Message<Int>]) -> Kernel<Int> {
-  var kernel = Kernel<Int>.new([limits], task_count: 4, blank: 0)
-  for message in messages { expect kernel.send(0, message) == :queued }
-  kernel
-}
-
-// Returns all that a receiver would get from a copy of a kernel, in order.
-fn drained(take kernel: Kernel<Int>) -> List<Message<Int>> {
-  var messages = List<Message<Int>>()
-  while kernel.receive(0, Mask.all()) is :message(message) { messages.push(message) }
-  messages
-}
 
 test "lowering a ceiling passes on a cue and then the oldest reports" {
   reports = List.filled_by(6, n => report(n))
-  cue = Message { kind: status, priority: 20, payload: 6 }
-  var kernel = kernel_with(Limits { capacity: 8, cue_reserve: 2 }, reports + [cue])
+  cue = report(6, priority: 20)
+  var kernel = kernel_with(capacity: 8, cue_reserve: 2)
+  queue(edit kernel, reports + [cue])
   var handled = List<Message<Int>>()
   shares = [Share { kind: status, ceiling: 4 }]
   expect change_shares(edit kernel, shares, message => handled.push(message)) == :made
   expect handled == [cue, report(0), report(1)]
-  expect drained(kernel) == reports[2..]
+  expect contents(kernel) == reports[2..]
   expect kernel.send(0, report(7)) == :full
 }
 
@@ -35,7 +22,7 @@ const small = Limits { capacity: 8, cue_reserve: 2 }
 
 // Queues cues and routine messages of three kinds, until some senders may be blocked.
 fn draw_kernel(edit rng: random.Rng) -> Kernel<Int> {
-  var kernel = kernel_with(small, [])
+  var kernel = kernel_with(small.capacity, small.cue_reserve)
   for payload in 0..rng.below(16) {
     task = Task(rng.below(4))
     wait: Wait = if kernel.is_running(task) { :forever(task) } else { :no_wait }
@@ -53,15 +40,15 @@ fn payloads_of(messages: [Message<Int>]) -> List<Int> {
 test "every message is either handled once or left in the mailbox" (seed: u64) {
   var rng = random.new(seed)
   var kernel = draw_kernel(edit rng), handled = List<Message<Int>>()
-  before = drained(kernel)
+  before = contents(kernel)
   shares = draw_shares(edit rng, small, kinds: [0, 1, 2])
   expect change_shares(edit kernel, shares, message => handled.push(message)) == :made
-  expect payloads_of(handled + drained(kernel)) == payloads_of(before)
+  expect payloads_of(handled + contents(kernel)) == payloads_of(before)
 }
 
 test "keeping too many places stops at once" {
-  reports = List.filled_by(10, n => report(n))
-  var kernel = kernel_with(Limits { capacity: 128, cue_reserve: 8 }, reports)
+  var kernel = kernel_with(capacity: 128, cue_reserve: 8)
+  queue(edit kernel, List.filled_by(10, n => report(n)))
   shares = [Share { kind: fader, kept: 121 }]
   expect change_shares(edit kernel, shares, _ => panic("it took a message")) == :too_many_kept
   expect kernel.counts(0) == Counts { accepted: 10, queued: 10, routine: 10 }

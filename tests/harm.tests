@@ -5,6 +5,7 @@
 import random
 import ../mailboxes { Kernel, Kind, Limits, Mailbox, Mask, Message, Priority, Share, Task, Wait }
 import ../script { Action, Patience, Report, Step }
+import ./helpers { contents, kernel_with }
 import ./random_shares { draw_change, draw_changes, draw_shares }
 
 type Script = List<List<Action<Int>>>
@@ -149,13 +150,6 @@ test "no other traffic delays the faders that places are kept for, or passes a c
   expect report.kind_counts[0][2].peak <= 2
 }
 
-// Returns all that a receiver would get from a copy of a kernel, in order.
-fn drained(take kernel: Kernel<Int>) -> List<Message<Int>> {
-  var messages = List<Message<Int>>()
-  while kernel.receive(0, Mask.all()) is :message(message) { messages.push(message) }
-  messages
-}
-
 // Tries every kept place in a copy of a kernel, once its cues are read.
 fn expect_shares_hold(take kernel: Kernel<Int>, shares: [Share]) {
   while kernel.receive(0, Mask.of([3])) is :message(_) {}
@@ -181,14 +175,14 @@ fn add_traffic(edit rng: random.Rng, edit kernel: Kernel<Int>, payload: Int) {
 
 test "no change of share loses or reorders a message, or promises what it can't give" (seed: u64) {
   var rng = random.new(seed)
-  var kernel = Kernel<Int>.new([Limits { capacity: 8, cue_reserve: 2 }], task_count: 4, blank: 0)
+  var kernel = kernel_with(capacity: 8, cue_reserve: 2)
   var shares = List.filled_by(3, kind => Share { kind: Kind(kind) })
   for payload in 0..100 {
     add_traffic(edit rng, edit kernel, payload)
-    before = drained(kernel)
+    before = contents(kernel)
     share = draw_change(edit rng, kinds: [0, 1, 2])
     if kernel.set_share(0, share) { shares[share.kind] = share }
-    expect drained(kernel) == before
+    expect contents(kernel) == before
     expect_shares_hold(kernel, shares)
     while kernel.next_woken() is some(wakeup) { expect wakeup.outcome is :sent }
   }
@@ -210,7 +204,7 @@ fn could_hold(kernel: Kernel<Int>, own: Limits, shares: List<Share>) -> Bool {
 test "several shares are given whenever they could hold, and otherwise none is" (seed: u64) {
   var rng = random.new(seed)
   own = Limits { capacity: 8, cue_reserve: 2 }
-  var kernel = Kernel<Int>.new([own], task_count: 4, blank: 0)
+  var kernel = kernel_with(own.capacity, own.cue_reserve)
   var shares = List.filled_by(3, kind => Share { kind: Kind(kind) })
   for payload in 0..100 {
     add_traffic(edit rng, edit kernel, payload)
@@ -218,11 +212,11 @@ test "several shares are given whenever they could hold, and otherwise none is" 
     var wanted = shares
     for share in changes { wanted[share.kind] = share }
 
-    before = drained(kernel)
+    before = contents(kernel)
     should_be_made = could_hold(kernel, own, wanted)
     expect (kernel.set_shares(0, changes) is :made) == should_be_made
     if should_be_made { shares = wanted }
-    expect drained(kernel) == before
+    expect contents(kernel) == before
     expect_shares_hold(kernel, shares)
     while kernel.next_woken() is some(wakeup) { expect wakeup.outcome is :sent }
   }

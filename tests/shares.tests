@@ -1,43 +1,10 @@
-// Shares and changes to them, case by case. Most kernels have three tasks and one mailbox.
+// Shares and changes to them, case by case.
 
 import sim
 import tasks
-import ../mailboxes {
-  Counts, Kernel, Kind, KindCounts, Limits, Mask, Message, Outcome, Priority, Share, Task,
-}
-
-const go: Kind = 0
-const fader: Kind = 1
-const status: Kind = 2
-const wing: Kind = 3
-
-fn kernel_with(capacity: Size, cue_reserve: Size, shares: List<Share>) -> Kernel<Int> {
-  Kernel.new([Limits { capacity, cue_reserve }], task_count: 3, blank: 0, shares: [shares])
-}
-
-fn cue(payload: Int) -> Message<Int> { Message { kind: go, priority: 20, payload } }
-
-fn level(number: u32, payload: Int = 0, priority: Priority = 8) -> Message<Int> {
-  Message { kind: fader, priority, payload, key: number }
-}
-
-fn report(payload: Int, priority: Priority = 0, key: u32? = none) -> Message<Int> {
-  Message { kind: status, priority, payload, key }
-}
-
-fn queue(edit kernel: Kernel<Int>, messages: [Message<Int>]) {
-  for message in messages { expect kernel.send(0, message) == :queued }
-}
-
-fn wakeups(edit kernel: Kernel<Int>) -> List<(Task, Outcome<Int>)> {
-  var woken = List<(Task, Outcome<Int>)>()
-  while kernel.next_woken() is some(wakeup) { woken.push((wakeup.task, wakeup.outcome)) }
-  woken
-}
-
-fn totals(kernel: Kernel<Int>) -> (Int, Int, Int, Int) {
-  Counts { accepted, received, replaced, queued, .. } = kernel.counts(0)
-  (accepted, received, replaced, queued)
+import ../mailboxes { Kernel, Kind, KindCounts, Limits, Mask, Message, Share, Task }
+import ./helpers {
+  cue, fader, go, kernel_with, level, queue, report, status, totals, wakeups, wing,
 }
 
 test "reports can't take the places that are kept for faders" {
@@ -140,7 +107,7 @@ test "no kernel is made from bad shares" {
 
 test "an update that replaces several versions lets in each sender that then has room" {
   shares: List<Share> = [Share { kind: status, ceiling: 0 }]
-  var kernel = kernel_with(capacity: 3, cue_reserve: 0, shares)
+  var kernel = kernel_with(capacity: 3, cue_reserve: 0, shares, task_count: 3)
   queue(edit kernel, [level(7, 10, 9), level(7, 11, 8), level(7, 12, 7)])
   for task, message in [level(1, 0, 2), report(1, priority: 15), level(2, 0, 3)] {
     expect kernel.send(0, message, :forever(Task(task))) == :blocked
@@ -159,7 +126,7 @@ test "each mailbox has its own shares, and those past the end of the list have n
 }
 
 test "a running kernel can be given a ceiling, and have it taken away" {
-  var kernel = kernel_with(capacity: 8, cue_reserve: 2, [])
+  var kernel = kernel_with(capacity: 8, cue_reserve: 2)
   expect kernel.set_share(0, Share { kind: status, ceiling: 2 })
   queue(edit kernel, [report(1), report(2)])
   expect kernel.send(0, report(3)) == :full
@@ -183,7 +150,8 @@ test "a ceiling can be lowered below the peak, which carries on" {
 }
 
 test "raising a ceiling lets blocked senders in, in the usual order" {
-  var kernel = kernel_with(capacity: 4, cue_reserve: 0, [Share { kind: status, ceiling: 1 }])
+  shares: List<Share> = [Share { kind: status, ceiling: 1 }]
+  var kernel = kernel_with(capacity: 4, cue_reserve: 0, shares, task_count: 3)
   (a, b, c, d) = (report(1), report(2), report(3, priority: 3), report(4))
   queue(edit kernel, [a])
   for task, message in [b, c, d] {
@@ -197,7 +165,7 @@ test "raising a ceiling lets blocked senders in, in the usual order" {
 }
 
 test "places can be kept in a mailbox that's in use" {
-  var kernel = kernel_with(capacity: 8, cue_reserve: 2, [])
+  var kernel = kernel_with(capacity: 8, cue_reserve: 2)
   queue(edit kernel, [report(1), report(2)])
   expect kernel.set_share(0, Share { kind: fader, kept: 3 })
   queue(edit kernel, [report(3)])
@@ -243,7 +211,7 @@ test "a ceiling below what's queued is refused, until enough has been received" 
 }
 
 test "places that another kind is filling can't be kept, until enough has been received" {
-  var kernel = kernel_with(capacity: 8, cue_reserve: 2, [])
+  var kernel = kernel_with(capacity: 8, cue_reserve: 2)
   queue(edit kernel, [report(1), report(2), report(3), report(4), level(1)])
   expect not kernel.set_share(0, Share { kind: fader, kept: 3 })
   expect kernel.receive(0, Mask.of([status])) == :message(report(1))
@@ -253,7 +221,7 @@ test "places that another kind is filling can't be kept, until enough has been r
 }
 
 test "cues and blocked senders don't get a change refused" {
-  var kernel = kernel_with(capacity: 3, cue_reserve: 1, [])
+  var kernel = kernel_with(capacity: 3, cue_reserve: 1)
   queue(edit kernel, [cue(1), cue(2), Message { ..cue(3), kind: status }])
   expect kernel.send(0, report(1, priority: 9), :forever(0)) == :blocked
   expect kernel.send(0, level(1), :forever(1)) == :blocked
@@ -268,15 +236,14 @@ test "an unknown mailbox, or a change that keeps more than its ceiling, is a mis
   sim.allow_panics(1)
   (mailbox, kept) = each((u32(1), 2), (u32(0), 3))
   expect tasks.isolated(() => {
-    var kernel = kernel_with(capacity: 8, cue_reserve: 2, [])
+    var kernel = kernel_with(capacity: 8, cue_reserve: 2)
     _ = kernel.set_share(mailbox, Share { kind: fader, kept, ceiling: 2 })
   }) fails tasks.StopReport { reason: :panic, .. }
 }
 
 // Four places are kept for faders, and reports have filled the rest and blocked four tasks.
 fn kernel_with_blocked_reports() -> Kernel<Int> {
-  shares: List<List<Share>> = [[Share { kind: fader, kept: 4 }]]
-  var kernel = Kernel.new([Limits { capacity: 8, cue_reserve: 2 }], task_count: 4, blank: 0, shares)
+  var kernel = kernel_with(capacity: 8, cue_reserve: 2, [Share { kind: fader, kept: 4 }])
   queue(edit kernel, [report(1), report(2)])
   for task in 0..4 {
     expect kernel.send(0, report(3 + task), :forever(Task(task))) == :blocked
@@ -312,7 +279,7 @@ test "a move that's refused leaves the old places kept" {
 }
 
 test "a refusal gives the first reason that applies" {
-  var kernel = kernel_with(capacity: 128, cue_reserve: 8, [])
+  var kernel = kernel_with(capacity: 128, cue_reserve: 8)
   queue(edit kernel, List.filled_by(10, n => report(n)))
   low = Share { kind: status, ceiling: 4 }
   expect kernel.set_shares(0, [Share { kind: fader, kept: 121 }, low]) == :too_many_kept
@@ -325,7 +292,7 @@ test "a refusal gives the first reason that applies" {
 }
 
 test "every kind can be named at once, with any numbers" {
-  var kernel = kernel_with(capacity: 32, cue_reserve: 0, [])
+  var kernel = kernel_with(capacity: 32)
   huge = List.filled_by(32, kind => Share { kind: Kind(kind), kept: 1 << 56 })
   expect kernel.set_shares(0, huge) == :too_many_kept
   expect kernel.set_shares(0, huge.map(share => Share { ..share, kept: 1, ceiling: 1 << 56 }))
@@ -341,7 +308,7 @@ test "an unknown mailbox, or two shares for one kind, is a mistake even in a hop
   (mailbox, last) = each((u32(1), wing), (u32(0), fader))
   kept = each(0, 99)
   expect tasks.isolated(() => {
-    var kernel = kernel_with(capacity: 8, cue_reserve: 2, [])
+    var kernel = kernel_with(capacity: 8, cue_reserve: 2)
     shares = [Share { kind: fader, kept }, Share { kind: status }, Share { kind: last }]
     _ = kernel.set_shares(mailbox, shares)
   }) fails tasks.StopReport { reason: :panic, .. }
