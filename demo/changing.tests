@@ -3,7 +3,7 @@
 import mailboxes { Counts, Priority, Task, Wait }
 import random
 import /tests/helpers { contents, kernel_with, queue, report }
-import /tests/random_shares { draw_changes, draw_shares }
+import /tests/draws { draw_allowed_shares, draw_several_shares }
 
 test "lowering a ceiling passes on a cue and then the oldest reports" {
   reports = List.filled_by(6, n => report(n))
@@ -41,7 +41,7 @@ test "every message is either handled once or left in the mailbox" (seed: u64) {
   var rng = random.new(seed)
   var kernel = draw_kernel(edit rng), handled = List<Message<Int>>()
   before = contents(kernel)
-  shares = draw_shares(edit rng, small, kinds: [0, 1, 2])
+  shares = draw_allowed_shares(edit rng, small, kinds: [0, 1, 2])
   expect change_shares(edit kernel, shares, message => handled.push(message)) == :made
   expect payloads_of(handled + contents(kernel)) == payloads_of(before)
 }
@@ -58,7 +58,7 @@ test "any change ends, and takes messages only if an empty mailbox would allow i
   var rng = random.new(seed)
   var kernel = draw_kernel(edit rng)
   alone: List<Share> = [Share { kind: Kind(rng.below(3)), kept: rng.below(9) }]
-  shares = each(alone, draw_changes(edit rng, kinds: [0, 1, 2]))
+  shares = each(alone, draw_several_shares(edit rng, kinds: [0, 1, 2]))
   is_possible = small.allows(shares)
   changed = change_shares(edit kernel, shares, _ => { expect is_possible })
   expect changed == if is_possible { :made } else { :too_many_kept }

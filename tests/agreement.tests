@@ -3,7 +3,7 @@
 import random
 import ../mailboxes { Kernel, Kind, Limits, Mailbox, Mask, Message, Priority, Share, Task, Wait }
 import ./model { Model }
-import ./random_shares { draw_change, draw_changes, draw_shares }
+import ./draws { draw_allowed_shares, draw_one_share, draw_several_shares, pick }
 
 // What a run draws its steps from. With few choices, steps often meet.
 type World {
@@ -28,8 +28,6 @@ fn draw_world(edit rng: random.Rng, size: Int) -> World {
     keys: List.filled_by(1 + rng.below(3), _ => u32(rng.below(1 << 32))),
   }
 }
-
-fn pick<T: Plain>(edit rng: random.Rng, choices: [T]) -> T { choices[rng.below(choices.size)] }
 
 fn draw_message(edit rng: random.Rng, world: World, payload: Int) -> Message<Int> {
   Message {
@@ -82,13 +80,14 @@ fn compare(edit rng: random.Rng, world: World, size: Int, steps: Int) {
     }
 
     if world.has_changes and rng.below(4) == 0 {
-      share = draw_change(edit rng, world.kinds)
+      share = draw_one_share(edit rng, world.kinds)
       expect kernel.set_share(mailbox, share) == model.set_share(mailbox, share)
     }
 
     if world.has_changes and rng.below(4) == 0 {
       // Most of those that name many kinds would keep too many places.
-      shares = draw_changes(edit rng, world.kinds.first_items(1 + rng.below(world.kinds.size)))
+      shares =
+        draw_several_shares(edit rng, world.kinds.first_items(1 + rng.below(world.kinds.size)))
       expect kernel.set_shares(mailbox, shares) == model.set_shares(mailbox, shares)
     }
 
@@ -133,7 +132,7 @@ test "a kernel with shares agrees with the plain version" (seed: u64) {
   var rng = random.new(seed)
   size = pick(edit rng, [4, 8, 16])
   var world = draw_world(edit rng, size)
-  world.shares = world.limits.map(limits => draw_shares(edit rng, limits, world.kinds))
+  world.shares = world.limits.map(limits => draw_allowed_shares(edit rng, limits, world.kinds))
   compare(edit rng, world, size, steps: 400)
 }
 
@@ -142,7 +141,7 @@ test "a kernel whose shares change agrees with the plain version" (seed: u64) {
   size = pick(edit rng, [4, 8, 16])
   var world = World { ..draw_world(edit rng, size), has_changes: true }
   if rng.below(2) == 0 {
-    world.shares = world.limits.map(limits => draw_shares(edit rng, limits, world.kinds))
+    world.shares = world.limits.map(limits => draw_allowed_shares(edit rng, limits, world.kinds))
   }
 
   compare(edit rng, world, size, steps: 400)
@@ -159,7 +158,7 @@ test "a crowded mailbox with shares agrees with the plain version" (seed: u64) {
     kinds,
     priorities: [0, 8, 15, 16],
     keys: [1, 2],
-    shares: [draw_shares(edit rng, limits, kinds)],
+    shares: [draw_allowed_shares(edit rng, limits, kinds)],
     has_changes: each(false, true),
   }
 

@@ -4,42 +4,39 @@
 
 import random
 import ../mailboxes { Kernel, Kind, Limits, Mailbox, Mask, Message, Priority, Share, Task, Wait }
-import ../script { Action, Patience, Report, Step }
+import ../script { Action, Report, Step }
 import ./helpers { contents, kernel_with }
-import ./random_shares { draw_change, draw_changes, draw_shares }
+import ./draws { Mix, draw_action, draw_allowed_shares, draw_one_share, draw_several_shares }
 
 type Script = List<List<Action<Int>>>
 
 const limits = [Limits { capacity: 4, cue_reserve: 2 }, Limits { capacity: 1 }]
 
+// With few kinds and keys, and short waits, tasks often meet.
+const crowded = Mix {
+  kind_count: 2,
+  key_count: 2,
+  priorities: [0, 8, 16, 24],
+  sends_in_8: 4,
+  no_waits_in_16: 4,
+  timeouts: [0, 1, 2, 3, 4, 5],
+  pauses: [0, 1, 2],
+}
+
 // Every message has a payload of its own.
 fn draw_script(seed: u64) -> Script {
   var rng = random.new(seed)
-  List.filled_by(6, task => List.filled_by(40, at => draw_action(edit rng, task * 40 + at)))
-}
-
-fn draw_action(edit rng: random.Rng, payload: Int) -> Action<Int> {
-  mailbox = Mailbox(rng.below(2))
-  patience: Patience = match rng.below(16) {
-    0 => :forever
-    1..=4 => :no_wait
-    else => :up_to(rng.below(6))
-  }
-
-  key: u32? = if rng.below(3) == 0 { none } else { u32(rng.below(2)) }
-  message = Message { kind: Kind(rng.below(2)), priority: Priority(8 * rng.below(4)), payload, key }
-  match rng.below(8) {
-    0..=3 => :send(mailbox, message, patience)
-    4..=6 => :receive(mailbox, Mask { bits: u32(1 + rng.below(3)) }, patience)
-    else => :pause(rng.below(3))
-  }
+  List.filled_by(6, task => List.filled_by(40, at => {
+    mailbox = Mailbox(rng.below(2))
+    draw_action(edit rng, crowded, mailbox, payload: task * 40 + at)
+  }))
 }
 
 // Each test that calls this runs twice: with no shares, and with some.
 fn run(tasks: Script, seed: u64) -> Report<Int> {
   if each(true, false) { return script.run(limits, tasks) }
   var rng = random.new(~seed)
-  script.run(limits, tasks, limits.map(own => draw_shares(edit rng, own, kinds: [0, 1])))
+  script.run(limits, tasks, limits.map(own => draw_allowed_shares(edit rng, own, kinds: [0, 1])))
 }
 
 fn action_at(tasks: Script, step: Step) -> Action<Int> { tasks[step.task][step.action] }
@@ -180,7 +177,7 @@ test "no change of share loses or reorders a message, or promises what it can't 
   for payload in 0..100 {
     add_traffic(edit rng, edit kernel, payload)
     before = contents(kernel)
-    share = draw_change(edit rng, kinds: [0, 1, 2])
+    share = draw_one_share(edit rng, kinds: [0, 1, 2])
     if kernel.set_share(0, share) { shares[share.kind] = share }
     expect contents(kernel) == before
     expect_shares_hold(kernel, shares)
@@ -208,7 +205,7 @@ test "several shares are given whenever they could hold, and otherwise none is" 
   var shares = List.filled_by(3, kind => Share { kind: Kind(kind) })
   for payload in 0..100 {
     add_traffic(edit rng, edit kernel, payload)
-    changes = draw_changes(edit rng, kinds: [0, 1, 2])
+    changes = draw_several_shares(edit rng, kinds: [0, 1, 2])
     var wanted = shares
     for share in changes { wanted[share.kind] = share }
 

@@ -1,10 +1,10 @@
 // Runs random scripts in a plain way, on the plain kernel, and compares the whole report.
 
 import random
-import ../mailboxes { Kind, Limits, Mailbox, Mask, Message, Priority, Share, Task, Ticks, Wait }
+import ../mailboxes { Kind, Limits, Mailbox, Message, Share, Task, Ticks, Wait }
 import ../script { Action, Delivery, Ending, Patience, Problem, Replacement, Report, Step, Waited }
 import ./model { Model }
-import ./random_shares { draw_shares }
+import ./draws { Mix, draw_action, draw_allowed_shares }
 
 // Every message has a payload of its own, by which `sends` finds its mailbox and its step.
 type PlainRun {
@@ -128,23 +128,17 @@ const everyday_ticks = [0, 0, 0, 0, 62, 1022]
 // A few of these add up to more than the clock can count.
 const far_ticks = [0, 0, 0, 1022, 1 << 32, 1 << 61, Int.max_value() - 3]
 
-fn draw_ticks(edit rng: random.Rng, near: [Int]) -> Ticks {
-  rng.below(4) + near[rng.below(near.size)]
-}
-
-fn draw_action(edit rng: random.Rng, mailbox: Mailbox, near: [Int], payload: Int) -> Action<Int> {
-  patience: Patience = match rng.below(16) {
-    0 => :forever
-    1..=3 => :no_wait
-    else => :up_to(draw_ticks(edit rng, near))
-  }
-
-  key: u32? = if rng.below(3) == 0 { none } else { u32(rng.below(4)) }
-  message = Message { kind: Kind(rng.below(3)), priority: Priority(8 * rng.below(3)), payload, key }
-  match rng.below(8) {
-    0..=2 => :send(mailbox, message, patience)
-    3..=5 => :receive(mailbox, Mask { bits: u32(1 + rng.below(7)) }, patience)
-    else => :pause(draw_ticks(edit rng, near))
+// Its timeouts and pauses are up to 3 ticks longer than one of these.
+fn mix_near(ticks: [Int]) -> Mix {
+  times = ticks.flat_map(near => List.filled_by(4, more => Ticks(near + more)))
+  Mix {
+    kind_count: 3,
+    key_count: 4,
+    priorities: [0, 8, 16],
+    sends_in_8: 3,
+    no_waits_in_16: 3,
+    timeouts: times,
+    pauses: times,
   }
 }
 
@@ -156,7 +150,7 @@ test "a script's report is the one that a plain run gives" (seed: u64) {
   tasks = List.filled_by(task_count, task => {
     List.filled_by(length, at => {
       mailbox = Mailbox(rng.below(2))
-      draw_action(edit rng, mailbox, everyday_ticks, payload: task * length + at)
+      draw_action(edit rng, mix_near(everyday_ticks), mailbox, payload: task * length + at)
     })
   })
 
@@ -166,10 +160,10 @@ test "a script's report is the one that a plain run gives" (seed: u64) {
 test "with shares, a script's report is the one that a plain run gives" (seed: u64) {
   var rng = random.new(seed)
   limits = [Limits { capacity: 6, cue_reserve: 1 }, Limits { capacity: rng.below(4) }]
-  shares = limits.map(each => draw_shares(edit rng, each, kinds: [0, 1, 2]))
+  shares = limits.map(each => draw_allowed_shares(edit rng, each, kinds: [0, 1, 2]))
   tasks = List.filled_by(10, task => List.filled_by(20, at => {
     mailbox = Mailbox(rng.below(2))
-    draw_action(edit rng, mailbox, everyday_ticks, payload: task * 20 + at)
+    draw_action(edit rng, mix_near(everyday_ticks), mailbox, payload: task * 20 + at)
   }))
 
   expect script.run(limits, tasks, shares) == plain_run(limits, tasks, shares)
@@ -184,7 +178,7 @@ test "with more mailboxes, far times and mistakes, a script ends as a plain run 
 
   tasks = List.filled_by(1 + rng.below(8), task => List.filled_by(6, at => {
     mailbox = Mailbox(if rng.below(100) == 0 { limits.size } else { rng.below(limits.size) })
-    draw_action(edit rng, mailbox, far_ticks, payload: task * 6 + at)
+    draw_action(edit rng, mix_near(far_ticks), mailbox, payload: task * 6 + at)
   }))
 
   expected = plain_run(limits, tasks) catch Problem(problem) {
