@@ -170,21 +170,6 @@ fn add_traffic(edit rng: random.Rng, edit kernel: Kernel<Int>, payload: Int) {
   if rng.below(4) > 0 { _ = kernel.receive(0, Mask.of([Kind(rng.below(4))])) }
 }
 
-test "no change of share loses or reorders a message, or promises what it can't give" (seed: u64) {
-  var rng = random.new(seed)
-  var kernel = kernel_with(capacity: 8, cue_reserve: 2)
-  var shares = List.filled_by(3, kind => Share { kind: Kind(kind) })
-  for payload in 0..100 {
-    add_traffic(edit rng, edit kernel, payload)
-    before = contents(kernel)
-    share = draw_one_share(edit rng, kinds: [0, 1, 2])
-    if kernel.set_share(0, share) { shares[share.kind] = share }
-    expect contents(kernel) == before
-    expect_shares_hold(kernel, shares)
-    while kernel.next_woken() is some(wakeup) { expect wakeup.outcome is :sent }
-  }
-}
-
 // Whether a new kernel with these shares would take all the routine messages that one has queued.
 fn could_hold(kernel: Kernel<Int>, own: Limits, shares: List<Share>) -> Bool {
   if not own.allows(shares) { return false }
@@ -198,21 +183,34 @@ fn could_hold(kernel: Kernel<Int>, own: Limits, shares: List<Share>) -> Bool {
   true
 }
 
-test "several shares are given whenever they could hold, and otherwise none is" (seed: u64) {
+test "a change is made just when it could hold, and loses or reorders no message" (seed: u64) {
+  is_single = each(true, false)
   var rng = random.new(seed)
   own = Limits { capacity: 8, cue_reserve: 2 }
+  kinds: List<Kind> = [0, 1, 2]
   var kernel = kernel_with(own.capacity, own.cue_reserve)
-  var shares = List.filled_by(3, kind => Share { kind: Kind(kind) })
+  var shares = kinds.map(kind => Share { kind })
   for payload in 0..100 {
     add_traffic(edit rng, edit kernel, payload)
-    changes = draw_several_shares(edit rng, kinds: [0, 1, 2])
+    change: List<Share> = if is_single {
+      [draw_one_share(edit rng, kinds)]
+    } else {
+      draw_several_shares(edit rng, kinds)
+    }
+
     var wanted = shares
-    for share in changes { wanted[share.kind] = share }
+    for share in change { wanted[share.kind] = share }
 
     before = contents(kernel)
     should_be_made = could_hold(kernel, own, wanted)
-    expect (kernel.set_shares(0, changes) is :made) == should_be_made
-    if should_be_made { shares = wanted }
+    is_made = if is_single {
+      kernel.set_share(0, change[0])
+    } else {
+      kernel.set_shares(0, change) is :made
+    }
+
+    expect is_made == should_be_made
+    if is_made { shares = wanted }
     expect contents(kernel) == before
     expect_shares_hold(kernel, shares)
     while kernel.next_woken() is some(wakeup) { expect wakeup.outcome is :sent }
