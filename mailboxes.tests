@@ -1,4 +1,6 @@
-import ./tests/helpers { cue, fader, go, kernel_with, level, receive_all, report, status, wakeups }
+import ./tests/helpers {
+  cue, fader, go, kernel_with, level, receive_all, report, status, totals, wakeups,
+}
 
 const desk: Mailbox = 0
 
@@ -110,6 +112,21 @@ test "sleepers keep their order when there are more of them than seats" {
   expect kernel.send(desk, report(1)) == :full
 }
 
+test "a sleeper is found for the first and last kind of each group of eight" {
+  var kernel = kernel_with(capacity: 1, task_count: 8)
+  kinds: List<Kind> = [0, 7, 8, 15, 16, 23, 24, 31]
+  for task, kind in kinds {
+    expect kernel.receive(desk, Mask.of([kind]), :forever(Task(task))) == :blocked
+  }
+
+  expect kernel.send(desk, Message { ..report(0), kind: 9 }) == :queued
+  for task, kind in reverse kinds {
+    expect kernel.send(desk, Message { ..report(0), kind }) == :handed_to(Task(task))
+  }
+
+  expect totals(kernel) == (9, 8, 0, 1)
+}
+
 test "a value that's been handed over isn't replaced, even before its task runs" {
   var kernel = kernel_with(capacity: 1)
   _ = kernel.receive(desk, Mask.all(), :forever(0))
@@ -170,6 +187,30 @@ test "a blocked fader value gives its turn to a newer one, but not to one that's
   expect kernel.send(desk, level(1, 12), :forever(2)) == :blocked
   expect wakeups(edit kernel) == [(0, :superseded)]
   expect drain(edit kernel) == [12, 20] and wakeups(edit kernel) == [(2, :sent), (1, :sent)]
+}
+
+test "an urgent value that has to wait supersedes each blocked version, from the least urgent up" {
+  var kernel = kernel_with(capacity: 0, task_count: 8)
+  expect kernel.send(desk, level(7, 10, priority: 8), :forever(0)) == :blocked
+  expect kernel.send(desk, level(7, 11, priority: 4), :forever(1)) == :blocked
+  expect wakeups(edit kernel) == []
+  expect kernel.send(desk, level(7, 12, priority: 9), :forever(2)) == :blocked
+  expect wakeups(edit kernel) == [(1, :superseded), (0, :superseded)]
+  expect kernel.receive(desk, Mask.all()) == :message(level(7, 12, priority: 9))
+  expect wakeups(edit kernel) == [(2, :sent)]
+  expect kernel.receive(desk, Mask.all()) == :empty
+  expect totals(kernel) == (1, 1, 0, 0)
+}
+
+test "an update reports the queued version that it replaces, and not a blocked one" {
+  var kernel = kernel_with(capacity: 1, task_count: 8), replaced = List<Message<Int>>()
+  expect kernel.send(desk, level(7, 10)) == :queued
+  expect kernel.send(desk, level(7, 11, priority: 4), :forever(0)) == :blocked
+  sent = kernel.send_reporting(desk, level(7, 12), :no_wait, older => replaced.push(older))
+  expect sent == :replaced and replaced == [level(7, 10)]
+  expect wakeups(edit kernel) == [(0, :superseded)]
+  expect drain(edit kernel) == [12]
+  expect totals(kernel) == (2, 1, 1, 0)
 }
 
 test "if the value that took over from a blocked one times out, neither arrives" {
@@ -236,6 +277,22 @@ test "one jump of the clock times waits out by deadline, and then by age" {
 
   kernel.advance_to(1000)
   expect wakeups(edit kernel) == [(3, :timed_out), (1, :timed_out), (0, :timed_out)]
+}
+
+test "long and short waits time out in order, as the clock passes the end of the wheel" {
+  var kernel = kernel_with(capacity: 1, task_count: 8)
+  for task, (now, ticks) in [(1000, 1024), (1001, 1023), (1001, 23)] {
+    kernel.advance_to(now)
+    expect kernel.receive(desk, Mask.all(), :up_to(Task(task), ticks)) == :blocked
+  }
+
+  expect kernel.next_deadline() == 1024
+  kernel.advance_to(3000)
+  for (task, waited) in [(Task(2), 23), (0, 1024), (1, 1023)] {
+    expect kernel.next_woken() == Wakeup<Int> { task, outcome: :timed_out, waited }
+  }
+
+  expect kernel.next_woken() is none and kernel.next_deadline() is none
 }
 
 test "a deadline on the clock's last tick comes, and one past it doesn't" {

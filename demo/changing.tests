@@ -2,20 +2,30 @@
 
 import mailboxes { Counts, Priority, Task, Wait }
 import random
-import /tests/helpers { contents, kernel_with, queue, report }
+import /tests/helpers { contents, cue, kernel_with, level, queue, report, totals, wing }
 import /tests/draws { draw_allowed_shares, draw_several_shares }
 
 test "lowering a ceiling passes on a cue and then the oldest reports" {
   reports = List.filled_by(6, n => report(n))
-  cue = report(6, priority: 20)
+  urgent = report(6, priority: 20)
   var kernel = kernel_with(capacity: 8, cue_reserve: 2)
-  queue(edit kernel, reports + [cue])
+  queue(edit kernel, reports + [urgent])
   var handled = List<Message<Int>>()
   shares = [Share { kind: status, ceiling: 4 }]
   expect change_shares(edit kernel, shares, message => handled.push(message)) == :made
-  expect handled == [cue, report(0), report(1)]
+  expect handled == [urgent, report(0), report(1)]
   expect contents(kernel) == reports[2..]
   expect kernel.send(0, report(7)) == :full
+}
+
+test "keeping places in a crowded mailbox passes on messages of every kind, by urgency" {
+  var kernel = kernel_with(capacity: 8, cue_reserve: 2, task_count: 8)
+  queue(edit kernel, [report(1), report(2), report(3), report(4), level(7), cue(5, priority: 20)])
+  var handled = List<Message<Int>>()
+  shares = [Share { kind: wing, kept: 4 }]
+  expect change_shares(edit kernel, shares, message => handled.push(message)) == :made
+  expect handled == [cue(5, priority: 20), level(7), report(1), report(2)]
+  expect totals(kernel) == (6, 4, 0, 2)
 }
 
 const small = Limits { capacity: 8, cue_reserve: 2 }

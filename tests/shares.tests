@@ -2,7 +2,9 @@
 
 import sim
 import tasks
-import ../mailboxes { Kernel, Kind, KindCounts, Limits, Mask, Message, Share, Task }
+import ../mailboxes {
+  Changed, Kernel, Kind, KindCounts, Limits, Mask, Message, Priority, Share, Task, Wakeup,
+}
 import ./helpers {
   cue, fader, go, kernel_with, level, queue, report, status, totals, wakeups, wing,
 }
@@ -289,6 +291,48 @@ test "a refusal gives the first reason that applies" {
   enough = Share { kind: status, ceiling: 10 }
   expect kernel.set_shares(0, [Share { kind: fader, kept: 110 }, enough]) == :made
   expect totals(kernel) == (10, 0, 0, 10)
+}
+
+test "one share gets the same answer from either call" {
+  is_single = each(true, false)
+  var kernel = kernel_with(capacity: 8, cue_reserve: 2, task_count: 8)
+  queue(edit kernel, [report(1), report(2), report(3)])
+  for (share, answer) in [
+    (Share { kind: fader, kept: 7 }, Changed.too_many_kept),
+    (Share { kind: status, ceiling: 2 }, Changed.over_ceiling),
+    (Share { kind: fader, kept: 4 }, Changed.crowded),
+    (Share { kind: fader, kept: 3 }, Changed.made),
+  ] {
+    if is_single {
+      expect kernel.set_share(0, share) == (answer is :made)
+    } else {
+      expect kernel.set_shares(0, [share]) == answer
+    }
+  }
+
+  expect kernel.send(0, report(4)) == :full
+  expect totals(kernel) == (3, 0, 0, 3)
+}
+
+test "taking two ceilings away lets senders in by urgency and age, and stops their timers" {
+  shares: List<Share> = [Share { kind: status, ceiling: 0 }, Share { kind: wing, ceiling: 0 }]
+  var kernel = kernel_with(capacity: 3, cue_reserve: 0, shares, task_count: 8)
+  for task, (kind, priority) in [(status, 0), (wing, 5), (status, 5), (wing, 0)] {
+    message = Message { kind, priority: Priority(priority), payload: 0 }
+    expect kernel.send(0, message, :up_to(Task(task), 10)) == :blocked
+  }
+
+  kernel.advance_to(4)
+  expect kernel.set_shares(0, [Share { kind: status }, Share { kind: wing }]) == :made
+  for task in [Task(1), 2, 0] {
+    expect kernel.next_woken() == Wakeup<Int> { task, outcome: :sent, waited: 4 }
+  }
+
+  expect kernel.next_woken() is none
+  kernel.advance_to(20)
+  expect kernel.next_woken() == Wakeup<Int> { task: 3, outcome: :timed_out, waited: 10 }
+  expect kernel.next_woken() is none
+  expect totals(kernel) == (3, 0, 0, 3)
 }
 
 test "every kind can be named at once, with any numbers" {
