@@ -116,13 +116,13 @@ pub fn Kernel.new(
 
   if mailboxes.size > nothing or slot_count > nothing { fail TooLarge {} }
 
-  // `List.filled` leaves a list of zeros untouched, so no part of the pool starts as one of those.
   pool = Pool {
     store: Store.new(mailboxes.size, slot_count, task_count, blank),
     waiters: Waiters<Payload>.new(task_count),
     mailbox_count: proof_only(mailboxes.size),
   }
 
+  // The pool's lists come from core/storage.stet. This one is touched as each inbox is pushed.
   var inboxes = List<Inbox>()
   inboxes.reserve_exact(mailboxes.size)
   for at, limits in mailboxes {

@@ -10,6 +10,8 @@
 
 must only panic explicitly
 
+import ./storage { touched_list }
+
 // Stands for no item, so a table has fewer entries than this.
 pub const nothing: u32 = 0xffff_ffff
 
@@ -59,7 +61,7 @@ pub fn Links.new(count: Size) -> Links {
   claim every item in 0..count { result.places[item].ring == no_ring }
 
   spec places = range_list(0, count).map(_ => Place { ring: no_ring, turn: 0 })
-  Links { table: List.filled(count, Link {}), places: proof_only(places) }
+  Links { table: touched_list(count, Link {}), places: proof_only(places) }
 }
 
 // The last item is the one before the first, which keeps a ring down to four bytes.

@@ -22,6 +22,7 @@ import ./message {
   Kind, Mask, Message, Priority, bit, bits_from, flipped_if, most_urgent, with_bit,
 }
 import ./ring { Links, Place, Ring, no_ring, nothing }
+import ./storage { touched_list }
 
 // Of two messages, the one with the higher rank is received first. A rank has the priority in its
 // top five bits, and below them a number that counts down with each message. No rank is 0.
@@ -166,18 +167,17 @@ pub fn Store.new(
     serial: 0,
   }
 
-  // `filled` writes the whole of each payload, where `filled_by` may write just a variant's tag.
-  var entries = List.filled(slot_count, Entry { payload: blank })
+  var entries = touched_list(slot_count, Entry { payload: blank })
   for slot in 0..slot_count { entries[slot].behind = u32(slot + 1) }
 
   // There's a bucket for each slot, and for each mailbox.
   bucket_bits = max(max(slot_count, mailbox_count), 1).bit_width()
   Store {
     entries,
-    buckets: List.filled(1 << bucket_bits, nothing),
+    buckets: touched_list(1 << bucket_bits, nothing),
     hash_shift: Shift(64 - bucket_bits),
     blocked_links: Links(task_count),
-    blocked_slots: List.filled(task_count, nothing),
+    blocked_slots: touched_list(task_count, nothing),
     letters: proof_only(range_list(0, slot_count).map(_ => unused)),
     free: proof_only(range_list(0, slot_count).map(slot => u32(slot))),
   }

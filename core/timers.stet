@@ -7,6 +7,7 @@ must only panic explicitly
 
 import ./bits { lowest_bit64, shifted_right }
 import ./ring { Links, Ring, no_ring, nothing }
+import ./storage { touched_list }
 import ./timer_heap { Ticks, TimerHeap }
 
 const spoke_count = 1024
@@ -72,7 +73,7 @@ pub fn Timers.new(task_count: Size) -> Timers {
 
   Timers {
     links: Links(task_count),
-    positions: List.filled(task_count, Position(nowhere)),
+    positions: touched_list(task_count, Position(nowhere)),
     heap: TimerHeap(task_count),
     deadlines: proof_only(List<Ticks?>.filled(task_count, none)),
   }

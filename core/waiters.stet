@@ -6,6 +6,7 @@ import ./letter { no_mailbox }
 import ./message { Kind, Mask, Message, is_subset }
 import ./ring { Links, Ring, count_from, no_ring, nothing }
 import ./seats { Seat, Seats, seat_count }
+import ./storage { touched_list }
 import ./timer_heap { Ticks }
 import ./timers { Due, Timers }
 
@@ -224,10 +225,10 @@ pub fn Waiters.new(task_count: Size) -> Waiters<Payload> {
   unused = Wakeup<Payload> { task: nothing, outcome: :canceled, waited: 0 }
   Waiters {
     view: proof_only(range_list(0, task_count).map(_ => TaskView<Payload> { state: :running })),
-    tasks: List.filled_by(task_count, _ => Waiter {}),  // `filled` wouldn't write these zeros.
+    tasks: touched_list(task_count, Waiter {}),
     timers: Timers(task_count),
     links: Links(task_count),
-    wakeups: List.filled(task_count + 1, unused),
+    wakeups: touched_list(task_count + 1, unused),
   }
 }
 

@@ -17,6 +17,9 @@ check() {
   if [ "$faults" != 0 ]; then echo "$* took $faults page faults"; status=1; fi
 }
 
+stet build test/page_faults/fillers.stet -o tmp/page_faults_fillers
+check tmp/page_faults_fillers
+
 stet build test/page_faults/timeouts.stet -o tmp/page_faults_timeouts
 check tmp/page_faults_timeouts 10000
 check tmp/page_faults_timeouts 100000
