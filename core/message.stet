@@ -2,7 +2,7 @@
 
 must only panic explicitly
 
-import ./bits { highest_bit }
+import ./bits { bit, highest_bit }
 
 // A message's type, whose meaning is up to the program. A set of kinds fits in a 32-bit mask.
 pub type Kind = u8 where it < 32
@@ -58,50 +58,6 @@ internal inline fn Mask.union(self, other: Mask) -> Mask {
   }
 
   Mask { bits: @bits | other.bits }
-}
-
-internal fn bit(position: u8) -> u32 {
-  require position < 32
-  claim result == u32(1) << position
-
-  u32(1).rotate_left(position)
-}
-
-// A position's bit, and all those above it.
-internal inline fn bits_from(position: u8) -> u32 {
-  proved require position < 32
-  claim result == u32(0xffff_ffff) <<% position
-
-  0 -% bit(position)
-}
-
-internal inline fn with_bit(bitmap: u32, position: u8) -> u32 {
-  proved require position < 32
-  claim every n in 0..32 {
-    has_bit32(result, n) == (n == position or has_bit32(bitmap, n))
-  }
-
-  bitmap | bit(position)
-}
-
-// Sets a bit or clears it, without a branch.
-internal inline fn with_bit_as(bitmap: u32, position: u8, is_set: Bool) -> u32 {
-  proved require position < 32
-  claim every n in 0..32 {
-    has_bit32(result, n) == if n == position { is_set } else { has_bit32(bitmap, n) }
-  }
-
-  (bitmap & ~bit(position)) | u32(Int(is_set)).rotate_left(position)
-}
-
-// Flips a bit or leaves it, without a branch.
-internal inline fn flipped_if(bitmap: u32, position: u8, should_flip: Bool) -> u32 {
-  proved require position < 32
-  claim every n in 0..32 {
-    has_bit32(result, n) == (has_bit32(bitmap, n) != (should_flip and n == position))
-  }
-
-  bitmap ^ u32(Int(should_flip)).rotate_left(position)
 }
 
 // Returns the most urgent of the priorities whose bits are set.

@@ -3,7 +3,8 @@
 
 must only panic explicitly
 
-import ./message { Kind, Mask, Priority, lowest_cue, with_bit_as }
+import ./bits { with_bit_as }
+import ./message { Kind, Mask, Priority, lowest_cue }
 
 // A mailbox queues up to `capacity` messages, and `cue_reserve` of those places are only for cues.
 pub data Limits { capacity: Size, cue_reserve: Size = 0 } where cue_reserve <= capacity

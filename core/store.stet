@@ -16,11 +16,9 @@ must only panic explicitly
 
 part proofs/store
 
-import ./bits { lowest_bit, shifted_right }
+import ./bits { bit, bits_from, flipped_if, lowest_bit, shifted_right, with_bit }
 import ./letter { Letter, is_best_match, no_mailbox }
-import ./message {
-  Kind, Mask, Message, Priority, bit, bits_from, flipped_if, most_urgent, with_bit,
-}
+import ./message { Kind, Mask, Message, Priority, most_urgent }
 import ./ring { Links, Place, Ring, no_ring, nothing }
 import ./storage { touched_list }
 

@@ -5,7 +5,7 @@
 
 must only panic explicitly
 
-import ./bits { lowest_bit64, shifted_right }
+import ./bits { flip_wide_bit_if, has_wide_bit, lowest_bit64, set_wide_bit, shifted_right }
 import ./ring { Links, Ring, no_ring, nothing }
 import ./storage { touched_list }
 import ./timer_heap { Ticks, TimerHeap }
@@ -50,7 +50,7 @@ pub type Timers {
   }
   claim every spoke in 0..spoke_count {
     @spokes[spoke].is_named(spoke, @links.places)
-      and is_busy(@busy_spokes, spoke) == (@spokes[spoke].first != nothing)
+      and has_wide_bit(@busy_spokes, spoke) == (@spokes[spoke].first != nothing)
   }
 
 // How long it is until the clock next points at a spoke.
@@ -60,10 +60,6 @@ inline spec fn ticks_between(now: Int, spoke: Int) -> Int {
   } else {
     spoke + spoke_count - now % spoke_count
   }
-}
-
-spec fn is_busy(words: [u64; word_count], spoke: Int) -> Bool {
-  0 <= spoke < spoke_count and has_bit(words[spoke / 64], spoke % 64)
 }
 
 pub fn Timers.new(task_count: Size) -> Timers {
@@ -109,7 +105,7 @@ pub inline fn Timers.first(self) -> Due? {
   }
 
   prove every task in 0..@deadlines.size {
-    if @positions[task] < spoke_count { is_busy(@busy_spokes, @positions[task]) }
+    if @positions[task] < spoke_count { has_wide_bit(@busy_spokes, @positions[task]) }
   }
 
   far = @heap.first().map(timer => Due { deadline: timer.deadline, task: timer.task })
@@ -122,11 +118,11 @@ pub inline fn Timers.first(self) -> Due? {
 
 inline fn Timers.ticks_to_busy_spoke(self) -> Int? {
   claim if result is some(ticks) {
-    0 <= ticks < spoke_count and is_busy(@busy_spokes, (@now + ticks) % spoke_count)
+    0 <= ticks < spoke_count and has_wide_bit(@busy_spokes, (@now + ticks) % spoke_count)
   }
 
   claim every spoke in 0..spoke_count {
-    if is_busy(@busy_spokes, spoke) {
+    if has_wide_bit(@busy_spokes, spoke) {
       result is some(ticks) and ticks <= ticks_between(@now, spoke)
     }
   }
@@ -139,7 +135,7 @@ inline fn Timers.ticks_to_busy_spoke(self) -> Int? {
   // The last pass comes back to the first word, for the spokes that are just behind the clock.
   for ahead in 1..=word_count {
     invariant every spoke in 0..spoke_count {
-      if is_busy(@busy_spokes, spoke) { ticks_between(@now, spoke) >= 64 * ahead - from % 64 }
+      if has_wide_bit(@busy_spokes, spoke) { ticks_between(@now, spoke) >= 64 * ahead - from % 64 }
     }
 
     word = @busy_spokes[(from / 64 + ahead) % word_count]
@@ -168,7 +164,7 @@ pub inline fn Timers.start(edit self, task: u32, ticks: Ticks) {
   spoke = deadline % spoke_count
   @positions[task] = Position(spoke)
   @spokes[spoke].push(edit @links, task, proof_only(spoke))
-  mark_busy(edit @busy_spokes, spoke)
+  set_wide_bit(edit @busy_spokes, spoke)
   @deadlines = proof_only(@deadlines.with_item_at(task, deadline))
 }
 
@@ -180,30 +176,12 @@ pub inline fn Timers.stop(edit self, task: u32) {
   position = replace(edit @positions[task], nowhere)
   if position < spoke_count {
     @spokes[position].remove(edit @links, task)
-    flip_if(edit @busy_spokes, position, @spokes[position].is_empty())
+    flip_wide_bit_if(edit @busy_spokes, position, @spokes[position].is_empty())
   } else if position == in_heap {
     @heap.stop(task)
   }
 
   @deadlines = proof_only(@deadlines.with_item_at(task, none))
-}
-
-inline fn mark_busy(edit words: [u64; word_count], spoke: Int) {
-  proved require 0 <= spoke < spoke_count
-  claim every each in 0..spoke_count {
-    is_busy(words, each) == (each == spoke or is_busy(old words, each))
-  }
-
-  words[spoke / 64] |= u64(1).rotate_left(spoke % 64)
-}
-
-inline fn flip_if(edit words: [u64; word_count], spoke: Int, should_flip: Bool) {
-  proved require 0 <= spoke < spoke_count
-  claim every each in 0..spoke_count {
-    is_busy(words, each) == (is_busy(old words, each) != (should_flip and each == spoke))
-  }
-
-  words[spoke / 64] ^= u64(Int(should_flip)).rotate_left(spoke % 64)
 }
 
 proof fn lowest_bit_from(word: u64, from: Int) {
