@@ -39,6 +39,14 @@ pub inline fn highest_bit(bitmap: u32) -> Int {
   (filled | (filled >> 16)).count_ones() - 1
 }
 
+// Shifts a word that has no set bit to lose.
+pub inline fn shifted_left(word: u64, count: Int) -> u64 {
+  proved require 0 <= count < 64, ((word <<% count) >> count) == word
+  claim result == word <<% count
+
+  word.rotate_left(count)
+}
+
 pub inline fn shifted_right(word: u64, count: Int) -> u64 {
   proved require 0 <= count < 64
   claim result == word >> count
@@ -47,12 +55,29 @@ pub inline fn shifted_right(word: u64, count: Int) -> u64 {
   (word & (0 -% u64(1).rotate_left(count))).rotate_right(count)
 }
 
+// One of a bitmap's bytes, counting from the lowest.
+pub inline fn byte_of(bitmap: u32, at: Int) -> u8 {
+  proved require 0 <= at < 4
+  claim result == u8.wrap(bitmap >> (8 * at))
+
+  // The bits that go round the end are cut off with the other bytes.
+  u8.wrap(bitmap.rotate_right(8 * at))
+}
+
 // A bitmap with just this position's bit.
 pub fn bit(position: u8) -> u32 {
   require position < 32
   claim result == u32(1) << position
 
   u32(1).rotate_left(position)
+}
+
+// The same, in a byte.
+pub inline fn bit8(position: u8) -> u8 {
+  proved require position < 8
+  claim result == u8(1) << position
+
+  u8(1).rotate_left(position)
 }
 
 // A position's bit, and all those above it.
