@@ -12,7 +12,7 @@ mkdir handlers
 cp -R "$package"/*.stet "$package/core" .
 cp "$package/test/interrupt/drawn/desk.stet" handlers
 sed -Ei '/fn (out_of_|[A-Za-z]+\.new[(_])/! s/^((pub |internal )?)fn /\1inline fn /' \
-  mailboxes.stet core/*.stet
+  mailboxes.stet core/*.stet core/room/*.stet
 
 stet build handlers/desk.stet --lib c -o out
 nm out/libdesk.a > symbols.txt

@@ -5,7 +5,7 @@ set -eu
 
 # The machine code doesn't show a `simd` that the compiler has found no use for yet. Only the
 # constructors and the script runner's pauses are out of a handler's reach.
-if grep -nE '^[^/]*\bsimd\b' mailboxes.stet rules.stet core/*.stet core/proofs/*.stet |
+if grep -nE '^[^/]*\bsimd\b' mailboxes.stet rules.stet core/*.stet core/*/*.stet |
     grep -vE '^core/pauses\.stet:| fn [A-Za-z]+\.new[(_]'; then
   echo "an interrupt handler may reach that, so it can't be simd"
   exit 1
