@@ -20,7 +20,7 @@ part rules, core/pool, core/proofs/pool
 import ./core/letter { Letter, is_best_match, no_mailbox }
 import ./core/message
 import ./core/ring { nothing }
-import ./core/room { Books, Room, have_distinct_kinds }
+import ./core/room { Books, Room }
 import ./core/store { Blocked, Front, Lanes, Store }
 import ./core/timer_heap
 import ./core/waiters { Sleepers, State, TaskView, Waiters, deadline_after }
@@ -275,46 +275,9 @@ pub inline fn Kernel.receive(
   received
 }
 
-// Gives a kind a new share in place of any that it had, and lets in the blocked senders whose
-// messages then have room. A share with neither number takes the old one away.
-//
-// It returns false and changes nothing if the share can't hold at once: if the kind has more queued
-// than the new ceiling, or if the routine messages that are queued and the kept places that would
-// be unused come to more than the capacity less the reserve.
-pub fn Kernel.set_share(edit self, mailbox: Mailbox, share: Share) -> Bool {
-  require mailbox < @mailbox_count()
-  spec before = (old self).snapshot(mailbox)
-  claim never allocates
-  claim result == before.books.can_give(share)
-  claim if result {
-    @snapshot(mailbox).is_after_change(before, share) and @has_touched_only(mailbox, old self)
-  } else {
-    identical(self, old self)
-  }
-
-  // No message is lost or changed, or moves in line, in any mailbox.
-  claim @letters().size == before.letters.size and every slot in 0..@letters().size {
-    identical(@letters()[slot], Letter { ..before.letters[slot], sender: @letters()[slot].sender })
-  }
-
-  // No other kind's share changes.
-  claim every kind in 0..32 {
-    account = @snapshot(mailbox).books.accounts[kind]
-    was = before.books.accounts[kind]
-    kind == share.kind or (account.kept == was.kept and account.ceiling == was.ceiling)
-  }
-
-  // It never keeps more places in all than the capacity less the reserve.
-  claim @snapshot(mailbox).books.accounts.sum(account => account.kept)
-    <= before.books.limits.capacity - before.books.limits.cue_reserve
-
-  is_made = @pool.set_share(edit @inboxes[mailbox], share)
-  proof still_serves(@pool, @inboxes, old @pool, old @inboxes, mailbox)
-  is_made
-}
-
 // Gives any number of kinds new shares, which are judged together and are all made or none. Only
-// then does it let in the blocked senders whose messages have room.
+// then does it let in the blocked senders whose messages have room. Each share stands in for its
+// kind's old one, so one with neither number takes that away.
 // allow(slow-guard): there are 32 kinds, so the search for a repeated one ends by the 33rd share.
 pub fn Kernel.set_shares(edit self, mailbox: Mailbox, shares: [Share]) -> Changed {
   require mailbox < @mailbox_count()
@@ -323,29 +286,20 @@ pub fn Kernel.set_shares(edit self, mailbox: Mailbox, shares: [Share]) -> Change
   claim never allocates
   claim result == before.books.answer_to(shares)
   claim if result is :made {
-    @snapshot(mailbox).is_after_changes(before, shares) and @has_touched_only(mailbox, old self)
+    @snapshot(mailbox).is_after_change(before, shares) and @has_touched_only(mailbox, old self)
   } else {
     identical(self, old self)
   }
 
-  // No message is lost or changed, or moves in line, in any mailbox.
-  claim @letters().size == before.letters.size and every slot in 0..@letters().size {
-    identical(@letters()[slot], Letter { ..before.letters[slot], sender: @letters()[slot].sender })
-  }
+  claim @snapshot(mailbox).keeps_every_message(before)
+  claim @snapshot(mailbox).keeps_other_shares(before, shares)
 
-  // Each share that's given is then its kind's, wherever it is in the list, and no other changes.
+  // Each share that's given is then its kind's, wherever it is in the list.
   claim if result is :made {
     every share in shares {
       account = @snapshot(mailbox).books.accounts[share.kind]
       account.kept == share.kept and account.ceiling == share.ceiling
     }
-  }
-
-  claim every kind in 0..32 {
-    account = @snapshot(mailbox).books.accounts[kind]
-    was = before.books.accounts[kind]
-    (any share in shares { share.kind == kind })
-      or (account.kept == was.kept and account.ceiling == was.ceiling)
   }
 
   claim if shares.size == 0 { result is :made }
@@ -355,9 +309,37 @@ pub fn Kernel.set_shares(edit self, mailbox: Mailbox, shares: [Share]) -> Change
 
   proof room.naming_no_kind_is_made(before.books, shares)
   proof room.receiving_can_help(before.books, shares)
-  changed = @pool.set_shares(edit @inboxes[mailbox], shares)
+  changed = @inboxes[mailbox].room.set_shares(shares)
+  if changed is not :made { return changed }
+  @pool.admit_senders(edit @inboxes[mailbox])
   proof still_serves(@pool, @inboxes, old @pool, old @inboxes, mailbox)
-  changed
+  :made
+}
+
+// `set_shares` with a single share, which only returns whether the change was made. It's a call of
+// its own because it's about five times as fast.
+pub fn Kernel.set_share(edit self, mailbox: Mailbox, share: Share) -> Bool {
+  require mailbox < @mailbox_count()
+  spec before = (old self).snapshot(mailbox)
+  claim never allocates
+  claim result == (before.books.answer_to([share]) is :made)
+  claim if result {
+    @snapshot(mailbox).is_after_change(before, [share]) and @has_touched_only(mailbox, old self)
+  } else {
+    identical(self, old self)
+  }
+
+  claim @snapshot(mailbox).keeps_every_message(before)
+  claim @snapshot(mailbox).keeps_other_shares(before, [share])
+
+  // It never keeps more places in all than the capacity less the reserve.
+  claim @snapshot(mailbox).books.accounts.sum(account => account.kept)
+    <= before.books.limits.capacity - before.books.limits.cue_reserve
+
+  if not @inboxes[mailbox].room.set_share(share) { return false }
+  @pool.admit_senders(edit @inboxes[mailbox])
+  proof still_serves(@pool, @inboxes, old @pool, old @inboxes, mailbox)
+  true
 }
 
 pub fn Kernel.now(self) -> Ticks {

@@ -327,15 +327,31 @@ spec fn Snapshot.has_delivered(self, before: Snapshot<Payload>, slot: Int) -> Bo
     and every other in 0..@letters.size { other == slot or @keeps_letter(before, other) }
 }
 
-// All that a change of share does, if it's made. One kind has a new share, and blocked senders are
+// All that a change of shares does, if it's made. They're all in place before blocked senders are
 // given what room there is.
-spec fn Snapshot.is_after_change(self, before: Snapshot<Payload>, share: Share) -> Bool {
-  @has_only_admitted(Snapshot { ..before, books: before.books.with_share(share) })
+spec fn Snapshot.is_after_change(self, before: Snapshot<Payload>, shares: [Share]) -> Bool {
+  @has_only_admitted(Snapshot { ..before, books: before.books.with_shares(shares) })
 }
 
-// The same for several shares. They're all in place before any sender is given room.
-spec fn Snapshot.is_after_changes(self, before: Snapshot<Payload>, shares: [Share]) -> Bool {
-  @has_only_admitted(Snapshot { ..before, books: before.books.with_shares(shares) })
+// Whether no message has been lost or changed, or has moved in line, in any mailbox.
+inline spec fn Snapshot.keeps_every_message(self, before: Snapshot<Payload>) -> Bool {
+  @letters.size == before.letters.size and every slot in 0..@letters.size {
+    identical(@letters[slot], Letter { ..before.letters[slot], sender: @letters[slot].sender })
+  }
+}
+
+// Whether each kind that none of these shares names has the share that it had.
+inline spec fn Snapshot.keeps_other_shares(
+  self,
+  before: Snapshot<Payload>,
+  shares: [Share],
+) -> Bool {
+  every kind in 0..32 {
+    account = @books.accounts[kind]
+    was = before.books.accounts[kind]
+    (any share in shares { share.kind == kind })
+      or (account.kept == was.kept and account.ceiling == was.ceiling)
+  }
 }
 
 // Whether the only changes are that some blocked senders have been given room.

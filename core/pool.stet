@@ -271,38 +271,6 @@ inline fn Pool.receive(
   :message(entry.message())
 }
 
-fn Pool.set_share(edit self, edit inbox: Inbox, share: Share) -> Bool {
-  spec before = (old self).snapshot(old inbox)
-  proved require @is_ready(inbox), before.has_no_room_for_senders()
-  claim @follows(inbox, old self, old inbox), @snapshot(inbox).has_no_room_for_senders()
-  claim result == before.books.can_give(share)
-  claim if result {
-    @snapshot(inbox).is_after_change(before, share)
-  } else {
-    identical(self, old self) and identical(inbox, old inbox)
-  }
-
-  if not inbox.room.set_share(share) { return false }
-  @admit_senders(edit inbox)
-  true
-}
-
-fn Pool.set_shares(edit self, edit inbox: Inbox, shares: [Share]) -> Changed {
-  spec before = (old self).snapshot(old inbox)
-  proved require @is_ready(inbox), before.has_no_room_for_senders(), have_distinct_kinds(shares)
-  claim @follows(inbox, old self, old inbox), @snapshot(inbox).has_no_room_for_senders()
-  claim result == before.books.answer_to(shares)
-  claim if result is :made {
-    @snapshot(inbox).is_after_changes(before, shares)
-  } else {
-    identical(self, old self) and identical(inbox, old inbox)
-  }
-
-  changed = inbox.room.set_shares(shares)
-  if changed is :made { @admit_senders(edit inbox) }
-  changed
-}
-
 // Gives free room to blocked senders, until none of their messages has any.
 fn Pool.admit_senders(edit self, edit inbox: Inbox) {
   proved require @is_ready(inbox)

@@ -132,24 +132,6 @@ pub fn Room.new(limits: Limits, given: [Share]) -> Room {
   Room { allowed, shares, accounts: proof_only(accounts) }
 }
 
-// Gives a kind a new share, unless that couldn't hold beside the messages that are queued.
-pub fn Room.set_share(edit self, share: Share) -> Bool {
-  spec before = (old self).books()
-  spec after = before.with_share(share)
-  claim result == before.can_give(share)
-  claim if result { @books() == after } else { identical(self, old self) }
-
-  queued = @tallies[share.kind].queued
-  if share.ceiling is some(most) and queued > most { return false }
-
-  // Each kept place is either filled or owed, so this also refuses keeping too many in all.
-  owed = @shares.owed - @shares.owed_to(share.kind, queued) + max(share.kept - queued, 0)
-  if @held[0] + owed > @allowed[0] { return false }
-  @shares.set(share, queued)
-  @accounts = proof_only(after.accounts)
-  true
-}
-
 // Gives some kinds new shares, all together or not at all.
 pub fn Room.set_shares(edit self, given: [Share]) -> Changed {
   spec before = (old self).books()
@@ -209,6 +191,26 @@ fn Room.judge(self, given: [Share]) -> Changed {
   } else {
     :made
   }
+}
+
+// `set_shares` with a single share. It's about five times as fast, since it gives no reason for a
+// refusal, and so needn't go through all the kinds to add up what they keep.
+pub fn Room.set_share(edit self, share: Share) -> Bool {
+  spec before = (old self).books()
+  spec after = before.with_shares([share])
+  claim result == (before.answer_to([share]) is :made)
+  claim if result { @books() == after } else { identical(self, old self) }
+
+  proof one_share_is_judged_alone(before, share)
+  queued = @tallies[share.kind].queued
+  if share.ceiling is some(most) and queued > most { return false }
+
+  // Each kept place is either filled or owed, so this also refuses keeping too many in all.
+  owed = @shares.owed - @shares.owed_to(share.kind, queued) + max(share.kept - queued, 0)
+  if @held[0] + owed > @allowed[0] { return false }
+  @shares.set(share, queued)
+  @accounts = proof_only(after.accounts)
+  true
 }
 
 pub fn Room.counts(self) -> Counts {

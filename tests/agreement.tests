@@ -81,7 +81,7 @@ fn compare(edit rng: random.Rng, world: World, size: Int, steps: Int) {
 
     if world.has_changes and rng.below(4) == 0 {
       share = draw_one_share(edit rng, world.kinds)
-      expect kernel.set_share(mailbox, share) == model.set_share(mailbox, share)
+      expect kernel.set_share(mailbox, share) == (model.set_shares(mailbox, [share]) is :made)
     }
 
     if world.has_changes and rng.below(4) == 0 {

@@ -165,29 +165,6 @@ pub fn Model.receive(edit self, mailbox: Mailbox, mask: Mask, wait: Wait) -> Rec
   :message(letter.message)
 }
 
-pub fn Model.set_share(edit self, mailbox: Mailbox, share: Share) -> Bool {
-  @shares.grow_to(@limits.size, [])
-  shares = @shares[mailbox].filter(each => each.kind != share.kind) + [share]
-  routine_places = @limits[mailbox].capacity - @limits[mailbox].cue_reserve
-  if shares.sum(each => each.kept) > routine_places { return false }
-
-  // Nothing can be dropped, and every ceiling and kept place has to hold from now on.
-  var free = routine_places - @counts(mailbox).routine
-  for each in shares {
-    used = @routine_count(mailbox, each.kind)
-    if each.ceiling is some(ceiling) and used > ceiling { return false }
-    for _ in used..each.kept {
-      if free == 0 { return false }
-      free -= 1
-    }
-  }
-
-  @shares[mailbox] = shares
-  @admit_senders()
-  @note_peaks(mailbox)
-  true
-}
-
 pub fn Model.set_shares(edit self, mailbox: Mailbox, given: [Share]) -> Changed {
   @shares.grow_to(@limits.size, [])
   shares = @shares[mailbox].filter(each => not given.any(new => new.kind == each.kind)) + given
