@@ -81,7 +81,7 @@ inline fn Pool.send(
 
   // Passing `message` itself would make the paths above write it to the stack too.
   Message { kind, priority, payload, key } = message
-  @replace_or_block(
+  @send_among_versions(
     edit inbox,
     mailbox,
     Message { kind, priority, payload, key },
@@ -91,9 +91,9 @@ inline fn Pool.send(
   )
 }
 
-// Sends a message that no sleeper wants, whatever versions of it there are, and with room or
-// without.
-fn Pool.replace_or_block(
+// The rest of a send, for a message that no sleeper wants and that may have any versions in the
+// mailbox. Like any send, it may be refused, be queued, replace others or block.
+fn Pool.send_among_versions(
   edit self,
   edit inbox: Inbox,
   mailbox: Mailbox,
@@ -119,49 +119,13 @@ fn Pool.replace_or_block(
   if wait.task() is none and not @can_accept(inbox, message, bucket) { return :full }
 
   spec before = @snapshot(inbox)
-  (twin, has_replaced) = @drop_less_urgent(edit inbox, message, bucket, on_replaced)
-  spec dropped = @snapshot(inbox)
-  var slot: u32 = 0
-  if twin is some(same_place) {
-    slot = same_place
-    older = @store.entry_at(slot)
-    if older.status is :blocked(sender) {
-      prove not has_replaced, not before.has_queued_version(message)
-      task = wait.known_task()
-      @take_over(edit inbox, mailbox, slot, sender, message, task, wait.timeout())
-      prove @snapshot(inbox).has_placed(before, slot, message, task)
-      prove dropped.replaceable_count(message) == 0
-      return :blocked
-    }
-
-    pass_on(older.message(), on_replaced)
-    @overwrite(edit inbox, slot, message)
-    proof only_twin_is_replaceable(dropped, slot, message)
-    prove @snapshot(inbox).has_placed(before, slot, message, none)
-  } else if has_replaced or inbox.room.fits(message.kind, message.priority) {
-    slot = @enqueue(edit inbox, message, bucket)
-    prove dropped.replaceable_count(message) == 0
-    prove @snapshot(inbox).has_placed(before, slot, message, none)
-    if not has_replaced { return :queued }
-  } else {
-    prove not has_replaced, not before.has_queued_version(message)
-    task = wait.known_task()
-    slot = @add_blocked(edit inbox, mailbox, message, bucket, task, wait.timeout())
-    prove dropped.replaceable_count(message) == 0
-    prove @snapshot(inbox).has_placed(before, slot, message, task)
-    return :blocked
-  }
-
-  spec placed = @snapshot(inbox)
-  prove placed.has_counted(
-    before,
-    received: 0,
-    replaced: before.replaceable_count(message),
-    accepted: 1,
-  )
-  @admit_senders(edit inbox)
-  prove @snapshot(inbox).has_placed(before, slot, message, none)
-  :replaced
+  dropped = @drop_less_urgent(edit inbox, message, bucket, on_replaced)
+  Placed { slot, sent } = @place(edit inbox, mailbox, message, bucket, wait, dropped, on_replaced)
+  spec sender = blocked_task(wait, sent)
+  prove @snapshot(inbox).has_placed(before, slot, message, sender)
+  if sent is :replaced { @admit_senders(edit inbox) }  // Replacing may have freed room.
+  prove @snapshot(inbox).has_placed(before, slot, message, sender)
+  sent
 }
 
 // A message that replaces a queued one needs no room, since that one has its kind and is no more
@@ -176,19 +140,23 @@ fn Pool.can_accept(self, inbox: Inbox, message: Message<Payload>, bucket: u32) -
     or @store.find_replaceable(inbox.lanes, bucket, message, only_queued: true) is not none
 }
 
-// Drops the versions of a message that are less urgent than it is. Returns the slot of the one with
-// its own priority, if there is one, and whether any that it dropped was queued.
+data Dropped {
+  twin: u32?,          // The slot of the version with the message's own priority, which is left.
+  has_replaced: Bool,  // Whether any version that was dropped was queued, and not blocked.
+}
+
+// Drops the versions of a message that are less urgent than it is.
 inline fn Pool.drop_less_urgent(
   edit self,
   edit inbox: Inbox,
   message: Message<Payload>,
   bucket: u32,
   on_replaced: fn(Message<Payload>),
-) -> (u32?, Bool) {
+) -> Dropped {
   spec before = (old self).snapshot(old inbox)
   proved require @is_ready(inbox), bucket == @store.bucket_for(inbox.mailbox(), message)
   claim @follows(inbox, old self, old inbox)
-  claim @snapshot(inbox).has_dropped_versions(before, message, result.1)
+  claim @snapshot(inbox).has_dropped_versions(before, message, result.has_replaced)
   claim before pass_on<Payload>(older, _) {
     (old self).snapshot(old inbox).would_replace(older, message)
   } except [on_replaced]
@@ -198,15 +166,7 @@ inline fn Pool.drop_less_urgent(
   } except [on_replaced]
 
   claim bucket == @store.bucket_for(inbox.mailbox(), message)
-  claim if result.0 is some(twin) {
-    twin < @store.letters.size and @store.letters[twin].is_twin_of(inbox.mailbox(), message)
-  }
-
-  claim every slot in 0..@store.letters.size {
-    if @store.letters[slot].is_outdated_by(inbox.mailbox(), message) {
-      result.0 is some(twin) and twin == slot
-    }
-  }
+  claim @snapshot(inbox).has_only_twin(result.twin, message)
 
   // Versions are found from the least urgent up, so one of the same priority is the last.
   var has_replaced = false
@@ -223,7 +183,7 @@ inline fn Pool.drop_less_urgent(
 
     slot = @store.find_replaceable(inbox.lanes, bucket, message, only_queued: false) else break
     older = @store.entry_at(slot)
-    if older.priority == message.priority { return (slot, has_replaced) }
+    if older.priority == message.priority { return Dropped { twin: slot, has_replaced } }
     if older.status is :blocked(sender) {
       @withdraw(edit inbox, sender, :superseded)
     } else {
@@ -233,7 +193,62 @@ inline fn Pool.drop_less_urgent(
     }
   }
 
-  (none, has_replaced)
+  Dropped { twin: none, has_replaced }
+}
+
+data Placed { slot: u32, sent: Sent }
+
+// Gives a message its twin's slot or a new one, once its less urgent versions have been dropped.
+inline fn Pool.place(
+  edit self,
+  edit inbox: Inbox,
+  mailbox: Mailbox,
+  message: Message<Payload>,
+  bucket: u32,
+  wait: Wait,
+  dropped: Dropped,
+  on_replaced: fn(Message<Payload>),
+) -> Placed {
+  spec before = (old self).snapshot(old inbox)
+  proved require @is_ready(inbox), inbox.mailbox() == mailbox, @allows(wait)
+  proved require bucket == @store.bucket_for(mailbox, message),
+    not before.has_sleeper_for(message.kind)
+  proved require before.has_only_twin(dropped.twin, message)
+  proved require before.can_place(message, wait, dropped.has_replaced)
+  claim @follows(inbox, old self, old inbox)
+  claim @snapshot(inbox).is_after_placing(before, message, wait, result)
+  claim if dropped.has_replaced {
+    result.sent is :replaced
+  } else {
+    before.is_answer_to(message, wait, result.sent)
+  }
+
+  claim before pass_on<Payload>(older, _) {
+    (old self).snapshot(old inbox).would_replace(older, message)
+  } except [on_replaced]
+
+  claim if succeeds {
+    pass_on.calls.size == inbox.room.books().replaced - before.books.replaced
+  } except [on_replaced]
+
+  if dropped.twin is some(slot) {
+    older = @store.entry_at(slot)
+    if older.status is :blocked(sender) {
+      @take_over(edit inbox, mailbox, slot, sender, message, wait.known_task(), wait.timeout())
+      Placed { slot, sent: :blocked }
+    } else {
+      pass_on(older.message(), on_replaced)
+      @overwrite(edit inbox, slot, message)
+      proof only_twin_is_replaceable(before, slot, message)
+      Placed { slot, sent: :replaced }
+    }
+  } else if dropped.has_replaced or inbox.room.fits(message.kind, message.priority) {
+    slot = @enqueue(edit inbox, message, bucket)
+    Placed { slot, sent: if dropped.has_replaced { :replaced } else { :queued } }
+  } else {
+    slot = @add_blocked(edit inbox, mailbox, message, bucket, wait.known_task(), wait.timeout())
+    Placed { slot, sent: :blocked }
+  }
 }
 
 // Claims can't name a closure's calls, so each call of `on_replaced` goes through here.
