@@ -3,14 +3,9 @@
 # own payload and shares, changes them, runs a script, and has an on_replaced that prints and sends on
 # another kernel.
 set -eu
+. test/common.sh
 
-package=$PWD
-project=$(mktemp -d)
-trap 'rm -rf "$project"' EXIT
-cd "$project"
-
-mkdir src
-cp "$package/package.stet" .
+enter_scratch_project
 cat > src/main.stet <<'STET'
 must only panic explicitly
 

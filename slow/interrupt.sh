@@ -2,6 +2,8 @@
 # Reads the machine code as test/interrupt.sh does, for every size of payload from 1 to 64 bytes and
 # for other shapes than bytes, in a plain build and with --min.
 set -eu
+. test/common.sh
+needs linux x86_64
 
 mkdir -p tmp/interrupt
 program=tmp/interrupt/payloads
@@ -22,8 +24,7 @@ STET
   for option in '' --min; do
     stet build $option $program.stet -o $program
     $program
-    objdump -d --no-show-raw-insn $program > $program.txt
-    stet run test/interrupt/find_avx.stet -- "$(echo "$lines" | wc -l)" < $program.txt
+    find_avx $program "$(echo "$lines" | wc -l)"
   done
 }
 

@@ -2,6 +2,7 @@
 # Checks that an interrupt handler which saves only the general and SSE registers can call a kernel.
 # No claim can say that, so this reads the machine code, and needs no processor that has AVX.
 set -eu
+. test/common.sh
 
 # The machine code doesn't show a `simd` that the compiler has found no use for yet. Only the
 # constructors and the script runner's pauses are out of a handler's reach.
@@ -11,10 +12,7 @@ if grep -nE '^[^/]*\bsimd\b' mailboxes.stet rules.stet core/*.stet core/*/*.stet
   exit 1
 fi
 
-if [ "$(uname -sm)" != "Linux x86_64" ]; then
-  echo "it reads the machine code of a program for x86-64 Linux" > "$SKIP_FILE"
-  exit 0
-fi
+needs linux x86_64
 
 for call in $(sed -En 's/^pub (inline |simd )?fn Kernel\.([a-z_]+).*/\2/p' mailboxes.stet); do
   if [ "$call" != new ] && ! grep -q "kernel\.$call(" test/interrupt/handlers.stet; then
@@ -25,5 +23,4 @@ done
 
 stet build test/interrupt/cases.stet -o tmp/interrupt_cases
 tmp/interrupt_cases
-objdump -d --no-show-raw-insn tmp/interrupt_cases > tmp/interrupt_cases.txt
-stet run test/interrupt/find_avx.stet -- 4 < tmp/interrupt_cases.txt
+find_avx tmp/interrupt_cases 4

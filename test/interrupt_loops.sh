@@ -2,11 +2,8 @@
 # Checks that a handler isn't built for AVX just because it calls a kernel in a loop. The compiler
 # decides that from all that's inlined into the loop, so each one is a program of its own.
 set -eu
-
-if [ "$(uname -sm)" != "Linux x86_64" ]; then
-  echo "it reads the symbols of a program for x86-64 Linux" > "$SKIP_FILE"
-  exit 0
-fi
+. test/common.sh
+needs linux x86_64
 
 mkdir -p tmp/interrupt_loops
 

@@ -2,17 +2,14 @@
 # For each seed, profiles some handlers on drawn work, builds them with that profile, and reads their
 # machine code as test/interrupt.sh does. To try other seeds, give them as arguments.
 set -eu
+. test/common.sh
+needs linux x86_64 cc
 
-if [ "$(uname -sm)" != "Linux x86_64" ] || ! command -v cc > /dev/null; then
-  echo "it needs x86-64 Linux and a C compiler" > "$SKIP_FILE"
-  exit 0
-fi
-
-tests=$PWD/test/interrupt
 mkdir -p tmp/interrupt_profiles
 cd tmp/interrupt_profiles
 
-link="cc -O2 -iquote out -iquote . $tests/drawn/host.c out/desk_rt.c out/libdesk.a -pthread -o host"
+cp "$package/test/interrupt/every_edit_host.c" .
+link=$(link_command every_edit every_edit_host.c)
 quietly() { "$@" > log.txt 2>&1 || { cat log.txt; exit 1; }; }
 
 for seed in ${*:-137 148 164 196 385 511}; do
@@ -20,16 +17,15 @@ for seed in ${*:-137 148 164 196 385 511}; do
   awk -v bits="$seed" '
     /^export fn Desk\.on_/ { if (bits % 2 == 0) sub(/^export/, "pub"); bits = int(bits / 2) }
     { print }
-  ' "$tests/drawn/desk.stet" > desk.stet
-  sed -En 's/^export fn Desk\.(on_[a-z_]+).*/HANDLER(\1)/p' desk.stet > handlers.h
+  ' "$package/test/interrupt/every_edit.stet" > every_edit.stet
+  sed -En 's/^export fn Desk\.(on_[a-z_]+).*/HANDLER(\1)/p' every_edit.stet > handlers.h
   echo "seed $seed:" $(cat handlers.h)
 
-  rm -rf out desk.counts
-  quietly stet build desk.stet --lib c -o out --profile -- sh -c "$link && ./host $seed"
+  rm -rf out every_edit.counts
+  quietly stet build every_edit.stet --lib c -o out --profile -- sh -c "$link && ./host $seed"
   rm -r out
-  quietly stet build desk.stet --lib c -o out
-  grep -q 'optimized with desk.counts' log.txt
+  quietly stet build every_edit.stet --lib c -o out
+  grep -q 'optimized with every_edit.counts' log.txt
   $link
-  objdump -d --no-show-raw-insn host > host.txt
-  stet run "$tests/find_avx.stet" -- "$(wc -l < handlers.h)" < host.txt
+  find_avx host "$(wc -l < handlers.h)"
 done

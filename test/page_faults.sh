@@ -2,13 +2,9 @@
 # Checks that no call takes a page fault on a kernel's storage. Each kernel has a process of its own,
 # so that it can't be given memory that another has touched.
 set -eu
+. test/common.sh
+needs linux cc
 
-if [ "$(uname -s)" != Linux ] || ! command -v cc > /dev/null; then
-  echo "it needs Linux and a C compiler" > "$SKIP_FILE"
-  exit 0
-fi
-
-mkdir -p tmp
 cc test/page_faults/small_pages.c -o tmp/small_pages
 
 status=0

@@ -1,4 +1,7 @@
-// A handler for each call that edits a kernel, which makes it in a loop, for host.c to profile.
+// A handler for each call that edits a kernel, which makes it in a loop, for
+// every_edit_host.c to profile.
+
+must terminate
 
 import mailboxes { Kernel, Kind, Limits, Mask, Message, Priority, Share, Wait }
 

@@ -1,4 +1,6 @@
-// A timer handler that only moves the clock and collects wakeups, for host.c to call.
+// A timer handler that only moves the clock and collects wakeups, for timer_host.c to call.
+
+must terminate
 
 import mailboxes { Kernel, Limits, Mask }
 
@@ -12,5 +14,7 @@ export fn Desk.sleep(edit self, task: u32) { _ = @kernel.receive(0, Mask.all(), 
 
 export fn Desk.on_timer(edit self) {
   @kernel.advance_to(@kernel.now() + 1)
-  while @kernel.next_woken() is not none {}
+  for _ in 0..=@kernel.task_count() {
+    if @kernel.next_woken() is none { break }
+  }
 }
