@@ -412,11 +412,11 @@ Most of the kernel's indexes keep their run-time checks, though they're proved.
 - That your `on_replaced` is called just once for each replaced message, and for nothing else. The
   proof stops at a one-line helper that calls it, and would allow one replaced message to be
   reported twice in place of another.
-- That a call uses no AVX, which depends on the compiler. For x86-64 Linux, test/interrupt.sh
+- That a call uses no AVX, which depends on the compiler. For x86-64 Linux, test/no_avx_in_calls.sh
   follows every path that doesn't panic through each call's machine code, with payloads of 16, 32,
   48 and 64 bytes. It refuses AVX, `simd`, and the scans and shifts that a profile could turn into
-  AVX. test/interrupt_loops.sh makes each call in a loop, test/interrupt_profiles.sh does that with
-  drawn profiles, and test/interrupt_timer.sh watches a register across a profiled timer handler.
+  AVX. test/no_avx_in_loops.sh makes each call in a loop, test/no_avx_with_profiles.sh does that with
+  drawn profiles, and test/timer_register.sh watches a register across a profiled timer handler.
   The scripts in slow/, which are run by hand, try each size from 1 to 64, other shapes, `--min`,
   every call inlined, and a release with a profile.
 - That `Kernel.new` touches all of its storage, which depends on the compiler too. On Linux,

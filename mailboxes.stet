@@ -6,7 +6,7 @@
 //
 // An interrupt handler may make any call but `new`, so none may use AVX. Nothing that they reach
 // can be `simd`, be vectorized, or use the instructions that core/bits.stet stands in for. The
-// scripts test/interrupt*.sh check that.
+// scripts test/no_avx_*.sh check that.
 //
 // The words that the claims use are defined in rules.stet.
 

@@ -1,12 +1,12 @@
 #!/bin/sh
-# Reads the machine code as test/interrupt.sh does, for every size of payload from 1 to 64 bytes and
-# for other shapes than bytes, in a plain build and with --min.
+# Reads the machine code as test/no_avx_in_calls.sh does, for every size of payload from 1 to 64
+# bytes and for other shapes than bytes, in a plain build and with --min.
 set -eu
 . test/common.sh
 needs linux x86_64
 
-mkdir -p tmp/interrupt
-program=tmp/interrupt/payloads
+mkdir -p tmp/no_avx_for_any_payload
+program=tmp/no_avx_for_any_payload/payloads
 
 # Takes a line of main for each payload from standard input.
 check() {

@@ -21,6 +21,6 @@ for call in $(sed -En 's/^pub (inline |simd )?fn Kernel\.([a-z_]+).*/\2/p' mailb
   fi
 done
 
-stet build test/interrupt/cases.stet -o tmp/interrupt_cases
-tmp/interrupt_cases
-find_avx tmp/interrupt_cases 4
+stet build test/interrupt/cases.stet -o tmp/no_avx_in_calls
+tmp/no_avx_in_calls
+find_avx tmp/no_avx_in_calls 4

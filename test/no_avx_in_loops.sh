@@ -5,7 +5,7 @@ set -eu
 . test/common.sh
 needs linux x86_64
 
-mkdir -p tmp/interrupt_loops
+mkdir -p tmp/no_avx_in_loops
 
 # Takes the body of the loop. A function's copy for AVX2 has a name that ends in _v3. Kernel.new
 # may have one, since no handler calls it.
@@ -37,7 +37,7 @@ STET
 
 # A literal key or wait cuts paths away, and with them perhaps the only call.
 check_with_wait() {
-  program=tmp/interrupt_loops/$1 wait=$2
+  program=tmp/no_avx_in_loops/$1 wait=$2
   for message in message 'Message { ..message, key: u32(at) }'; do
     check "_ = kernel.send(0, $message, $wait)"
     check "_ = kernel.send_reporting(0, $message, $wait, older => { sum += older.kind })"
@@ -47,7 +47,7 @@ check_with_wait() {
 }
 
 check_others() {
-  program=tmp/interrupt_loops/others
+  program=tmp/no_avx_in_loops/others
   check '_ = kernel.set_share(0, Share { kind: Kind(at), kept: at, ceiling: count })'
   check '_ = kernel.set_share(0, Share { kind: Kind(at) })'
   check 'kernel.advance_to(at)'
@@ -61,7 +61,7 @@ check_others() {
 
 # A list that's written out has no search left in it, so the loop over the kinds is at its simplest.
 check_set_shares() {
-  program=tmp/interrupt_loops/set_shares
+  program=tmp/no_avx_in_loops/set_shares
   check '_ = kernel.set_shares(0, shares[at])'
   check '_ = kernel.set_shares(0, [Share { kind: 1 }, Share { kind: Kind(at), kept: at }])'
   check '_ = kernel.set_shares(0, [])'

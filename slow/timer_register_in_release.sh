@@ -1,5 +1,5 @@
 #!/bin/sh
-# Profiles the timer handler of test/interrupt_timer.sh in a project of its own, and checks both its
+# Profiles the timer handler of test/timer_register.sh in a project of its own, and checks both its
 # build and its release.
 set -eu
 . test/common.sh
