@@ -2,8 +2,6 @@
 
 import mailboxes { Kernel, Kind, Limits, Mask, Message, Priority, Share, Task }
 
-const rounds = 5_000_000
-
 // Scatters consecutive numbers, so that the processor can't guess what comes next.
 fn scatter(n: Int, limit: Int) -> Int {
   mixed = u64(n) *% 0x9e37_79b9_7f4a_7c15
@@ -24,7 +22,7 @@ fn level_of(fader: Int, payload: Int) -> Message<Int> {
 }
 
 // Runs one round after another. Each says whether the kernel did what it's meant to time.
-fn time(name: Str, round: fn(Int) -> Bool) {
+fn time(name: Str, round: fn(Int) -> Bool, rounds: Int = 5_000_000) {
   start = Clock.monotonic()
   for n in 0..rounds {
     if not round(n) { panic("a round didn't do what it's meant to time") }
@@ -119,6 +117,41 @@ fn time_changing(size: Size, task_count: Size) {
   })
 }
 
+// Only the last sleeper wants the message, so each send passes over all the others.
+fn time_searching(task_count: Size) {
+  var kernel = Kernel<Int>.new([Limits { capacity: 0 }], task_count, blank: 0)
+  for task in 1..task_count {
+    _ = kernel.receive(0, Mask { bits: 1 }, :forever(Task(task)))
+  }
+
+  time("hand off to the last of {task_count} sleepers", n => {
+    _ = kernel.receive(0, Mask.all(), :forever(0))
+    kernel.send(0, level_of(0, n)) is :handed_to(_) and kernel.next_woken() is not none
+  }, rounds: 100_000_000 / task_count)
+}
+
+fn time_hashing(key_step: Int) {
+  var kernel = Kernel<Int>.new([Limits { capacity: 256 }], task_count: 0, blank: 0)
+  for fader in 0..256 { _ = kernel.send(0, level_of(fader * key_step, 0)) }
+  time("replace one of 256, with keys {key_step} apart", n => {
+    kernel.send(0, level_of(scatter(n, 256) * key_step, n)) is :replaced
+  })
+}
+
+// Each round has a kernel of its own, in which every task is blocked at a ceiling.
+fn time_admitting(task_count: Size) {
+  shares: List<List<Share>> = [[Share { kind: 0, ceiling: 0 }]]
+  var kernel = Kernel<Int>.new([Limits { capacity: task_count }], task_count, blank: 0, shares)
+  for task in 0..task_count {
+    _ = kernel.send(0, message_of(task, 1, 1), :forever(Task(task)))
+  }
+
+  var kernels = List.filled(100, kernel)
+  time("change a share, and let in {task_count} senders", n => {
+    kernels[n].set_share(0, Share { kind: 0 }) and kernels[n].counts(0).queued == task_count
+  }, rounds: kernels.size)
+}
+
 fn main() {
   shares: List<List<Share>> = [List.filled_by(3, n => Share { kind: Kind(n), ceiling: 1_000_000 })]
   for (size, task_count) in [(256, 16), (1_000_000, 10_000)] {
@@ -134,4 +167,9 @@ fn main() {
     time_passing(size, task_count)
     time_changing(size, task_count)
   }
+
+  Console.print("What takes longer as a kernel grows")
+  for task_count in [63, 10_000] { time_searching(task_count) }
+  for key_step in [1, 512, 1000, 65_536, 832_040] { time_hashing(key_step) }
+  time_admitting(10_000)
 }
