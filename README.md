@@ -1,10 +1,22 @@
 # mailboxes
-Kernel message queues with priorities, receiving by type, replaceable updates and direct handoff to
-sleeping tasks, all in fixed storage. On a lighting console, cues, fader values and status reports
-can share one mailbox: cues go first and have room of their own, and a fader's new value overwrites
-its unread one. Shares keep one slow kind from shutting out the rest.
+This Stet package gives a kernel message queues for its tasks, all in fixed storage. A receiver asks
+for certain kinds of message, and gets the most urgent. A new value can replace an unread one, and a
+sleeping receiver is handed its message directly.
 
-Add it with `stet add PATH/TO/THIS/FOLDER desk/mailboxes`.
+It was made for a lighting console, where urgent cues, fader values and slow status reports share
+one mailbox. Cues go first and have room of their own, only a fader's latest value arrives, and
+reports can be kept from shutting out the rest.
+
+## Getting started
+Make a project, and add this package to it.
+
+```sh
+stet new desk tool empty
+cd desk
+stet add PATH/TO/THIS/FOLDER desk/mailboxes
+```
+
+Put this in src/main.stet, and run it with `stet run`. The other examples run in the same way.
 
 ```stet
 import desk/mailboxes { Kernel, Kind, Limits, Mask, Message, lowest_cue }
@@ -44,7 +56,7 @@ task 1 gets cue 12 after 3 ticks
 level 60
 ```
 
-## Using it from a scheduler
+## Calling it from a scheduler
 A `Kernel` is a plain value, with no lock, threads or clock of its own, so call it from inside your
 critical section. When a call returns `:blocked`, suspend that task. After each call that edits the
 kernel, resume the tasks that `next_woken` reports.
@@ -52,34 +64,27 @@ kernel, resume the tasks that `next_woken` reports.
 | Call | What it does |
 |-|-|
 | `send(mailbox, message, wait)` | Returns `:handed_to(task)`, `:queued`, `:replaced`, `:blocked` or `:full`. |
-| `send_reporting(…, on_replaced)` | The same, and passes on each queued message that it replaces. |
+| `send_reporting(…, on_replaced)` | Does the same, and passes on each queued message that it replaces. |
 | `receive(mailbox, mask, wait)` | Returns `:message(m)`, `:blocked` or `:empty`. |
 | `next_woken()` | Returns a task, how long it waited, and `:received(m)`, `:sent`, `:superseded`, `:timed_out` or `:canceled`. |
 | `advance_to(now)` | Moves the clock, and times out waits. `next_deadline()` says when that's next needed. |
 | `cancel(task)` | Ends a task's wait early. |
-| `set_share(mailbox, share)` | Gives one kind a new share, and returns whether the change was made. |
-| `set_shares(mailbox, shares)` | Gives several kinds new shares together. Returns `:made`, `:too_many_kept`, `:over_ceiling` or `:crowded`. |
-| `counts(mailbox)` | How many messages were accepted, received and replaced, and how many are queued. |
-| `kind_counts(mailbox, kind)` | How many routine messages of a kind are `queued`, and its `peak`: the most that were after any call. |
+| `set_shares(mailbox, shares)` | Gives some kinds new shares together. Returns `:made`, or why it can't. |
+| `set_share(mailbox, share)` | Does the same for one share, faster, and only returns whether it was made. |
+| `counts(mailbox)` | Says how many messages were accepted, received and replaced, and how many are queued. |
+| `kind_counts(mailbox, kind)` | Says how many of a kind's routine messages are `queued`, and the `peak` after any call. |
 
-- `wait` is `:no_wait` (the default, for interrupt handlers too), `:up_to(task, ticks)` or
-  `:forever(task)`.
-- A message's type is its `kind`. Kinds and priorities run from 0 to 31, a higher priority is more
-  urgent, and 16 and above are cues. A payload is any plain value, such as a record or a variant.
+- `wait` is `:no_wait`, `:up_to(task, ticks)` or `:forever(task)`. The first is the default, and is
+  the one for interrupt handlers.
+- Kinds and priorities run from 0 to 31, and a higher priority is more urgent. Messages of priority
+  16 and above are *cues*, and the rest are *routine*. A payload is any plain value.
 - A message with a `key` replaces unread ones with the same kind and key that are no more urgent
   than it is. It needs no more room, and at the same priority it keeps the old one's place in line.
-- A newer value also displaces one whose sender is still blocked, even if the newer one has to wait
-  too. **`:superseded` doesn't promise that the newer value will arrive.** If that one times out or
-  is canceled, neither arrives, and it's the newer value's sender who has to send again. The one
-  that was superseded shouldn't, since its value is stale.
-- Fixed storage means that `Kernel.new` allocates once, and no call allocates after that. That needs
-  a heap, which rules out a `--freestanding` build.
-- `Kernel.new` also touches every page of that storage, so no call takes a page fault on it. **The
-  host has to keep it resident,** along with the `Kernel` value itself, the program's code and
-  constants, and the handler's stack. On Linux, call `mlockall`. Also turn transparent huge pages
-  off, and don't fork afterward, since each can make a resident page fault.
-- An unknown mailbox or task, a wait by a task that isn't running, and a clock that goes back are
-  the caller's mistakes, and panic. `is_running` and a wait of 0 ticks accept any task.
+- A blocked sender's message can be received like any other, and a newer value displaces it even if
+  that has to wait too. Its sender then wakes with `:superseded`.
+- **`:superseded` doesn't promise that the newer value will arrive.** If that one times out or is
+  canceled, neither arrives, and its sender has to send again. The superseded sender shouldn't,
+  since its value is stale.
 
 ## Shares
 If nobody reads status reports, they fill the routine room, and fader moves are refused. To prevent
@@ -110,8 +115,11 @@ fn main() {
 queued, beside 32 reports
 ```
 
+To choose the numbers, run a show or a script and read each kind's `peak`. Every kind has one, with
+a share or without. It leaves out cues, and messages that were handed over or are blocked.
+
 Cues are *owed* the part of their reserve that they aren't using, and each kind is owed those of its
-kept places that it isn't using.
+kept places that it isn't using. That decides which messages have room.
 
 | A message that is | Has room |
 |-|-|
@@ -120,35 +128,29 @@ kept places that it isn't using.
 | Routine, with its kind owed a place | When more places are free than cues are owed |
 | Any other | When more places are free than are owed to cues and all kinds together |
 
-- So a kept place is certain only while cues are within their reserve.
+- **A kept place is certain only while cues are within their reserve.**
 - A send with no room waits or returns `:full`. Nothing queued is dropped to make room, and shares
   don't change the order of receiving.
 - A handoff, receiving a blocked sender's message and replacing a queued version need no room. So a
   kind with a ceiling of 0 can still pass straight from sender to receiver.
 - Freed room goes to the most urgent blocked sender whose message has room, and the oldest among
-  equals, until none has room. A sender that's held back by a share holds up nobody else.
-- To choose the numbers, run a show or a script and read each kind's `peak`. Every kind has one,
-  with a share or without. It leaves out cues, and messages that were handed over or are blocked.
-- **Bad shares for a new kernel are the caller's mistake, and panic:** more kept than the kind's
-  ceiling, more kept in all than the capacity less the reserve, two shares for one kind, or more
-  lists than mailboxes. A ceiling may be above the capacity. `Share` itself refuses the first, and
-  `limits.allows(shares)` tests one mailbox's list for the next two.
+  equals. A sender that's held back by a share holds up nobody else.
 
 ### Changing shares during a show
-`set_shares` gives any number of kinds new shares in one mailbox of a running kernel. Each stands in
-for its kind's old share, so one with neither number takes that away. They're judged together, in
-any order, and all are made or none. The call never waits.
-
-It returns `:made`, or else changes nothing and gives the first of these reasons that applies:
+`set_shares` gives any number of kinds new shares in one mailbox of a running kernel, and never
+waits. Each stands in for its kind's old share, so one with neither number takes that away. They're
+judged together, in any order. The call makes them all and returns `:made`, or else changes nothing
+and gives the first of these reasons that applies.
 
 | Reason | A change is refused if | It can be made once |
 |-|-|-|
 | `:too_many_kept` | More places would be kept in all than the capacity less the reserve. The named kinds' old ones don't count. | Fewer are kept. No receiving can help. |
-| `:over_ceiling` | A kind has more routine messages queued than its new ceiling | Enough of them are received |
-| `:crowded` | The routine messages that are queued, and the places that all kinds would be owed, come to more than the capacity less the reserve | Enough messages that aren't in kept places are received |
+| `:over_ceiling` | A kind has more routine messages queued than its new ceiling. | Enough of them are received. |
+| `:crowded` | The queued routine messages and the places that all kinds would be owed come to more than the capacity less the reserve. | Enough messages that aren't in kept places are received. |
 
 A refused change isn't remembered, so senders may refill each place that's freed. To be sure of a
-change, receive and try again within one critical section, like this:
+change, receive and try again within one critical section, as below. The loop always ends, since
+each pass takes a message and nothing can send meanwhile.
 
 ```stet
 import desk/mailboxes { Changed, Kernel, Kind, Limits, Mask, Message, Share }
@@ -196,67 +198,20 @@ report 1
 made, with 4 reports left
 ```
 
-- **Cues come out first,** since receiving is always by urgency, though taking one makes no room for
-  a change. In a crowded mailbox, so may faders from their kept places. So `handle` has to treat
-  each message as your program would at any other time.
-- The loop always ends, since each pass takes one of the messages that were queued or blocked, and
-  nothing can send meanwhile. Call `next_woken` after it.
-
-A change takes effect at once. Once all its shares are in place, blocked senders whose messages have
-room are let in, in the usual order, so call `next_woken` afterward. No message is lost or moves in
-line, and counts and peaks carry on, so a peak may be above a new ceiling.
-
-- `set_share` changes one kind's share in the same way, and just returns whether the change was
-  made.
+- **Cues come out first,** though taking one makes no room for a change, and in a crowded mailbox so
+  may faders from their kept places. So `handle` has to treat each message as your program would at
+  any other time.
 - **To move kept places from one kind to another, name both in one change.** Between two calls,
   blocked senders would take them.
-- Cues and blocked senders never get a change refused. A change that names no kind is made.
-- An unknown mailbox, two shares for one kind, and a `Share` that keeps more than its own ceiling
-  are the caller's mistakes, and panic. So compare an operator's two numbers before you make a
-  `Share` of them.
-
-## Using it from an interrupt handler
-With a payload of **up to 64 bytes**, a handler on x86-64 can make any call on a kernel that's
-already made. It has to save **the general registers, the flags and the SSE registers** (xmm0 to
-xmm15), and no others, since no such call uses an AVX register or instruction unless it panics.
-
-- **With a larger payload, any call may use AVX,** and so the handler has to save the AVX state too.
-  At 512 bytes, for one, `send` calls the runtime's copying routine, which has AVX code.
-- `Kernel.new` and scripted runs may use AVX with any payload, and aren't for handlers.
-- **The handler itself mustn't be built for AVX,** since calls are inlined into it and would then
-  use AVX too. Calling a kernel doesn't cause that, even in a loop, but other code in the handler or
-  its `on_replaced` can: `simd`, or a loop that has vector work, a bit scan, a shift by a variable
-  or a `mul_high`. `Mask.of` has a loop that may be vectorized, unless its kinds are written out, so
-  make any other mask beforehand.
-- A kernel has no lock, so a handler mustn't interrupt another call on the same kernel.
-
-### Which builds are safe
-The promise is for `stet build` and `stet release`, with a profile (a .counts file) or without. **It
-leaves out:**
-- `--dev` and `--debug` builds.
-- The build with counters that `stet build --profile` runs your command on. So don't run that one
-  under real interrupts, or have its handlers save the AVX state.
-- Any build that fails the check below. A package can't forbid AVX, so this one avoids all that's
-  known to make the compiler choose it. No profile that was tried fails, but not every profile can
-  be tried, and another version of Stet may choose differently.
-
-**Check each build that you ship,** and again whenever its profile or Stet changes. This lists the
-functions of a program or a library that are built for AVX:
-
-```sh
-nm out/libdesk.a | grep _v3
-```
-
-It mustn't list your handler, a function that it calls or is inlined into, or any of this package's
-but a `new` or the script runner's. If it does, delete the .counts file and build again, or have
-that handler save the AVX state. `stet asm HANDLER PROGRAM` finds a handler wherever it was inlined,
-and says "AVX2 copy" if it's built that way.
+- A change takes effect at once, and lets in the blocked senders who then have room. So call
+  `next_woken` after it, and after the loop.
+- Cues and blocked senders never get a change refused, and a change that names no kind is made.
+- Counts and peaks carry on, so a peak may be above a new ceiling.
 
 ## Scripted runs
-`script.run` takes a list of actions for each task and runs them on a simulated clock. Its report
+`script.run` takes a list of actions for each task, and runs them on a simulated clock. Its report
 has the deliveries, replacements and waiting times, and the steps that were refused or are stuck.
-Shares are an optional third argument, and `report.kind_counts[mailbox][kind]` is as it stood at the
-end.
+Shares are an optional third argument, and `report.kind_counts[mailbox][kind]` has the final peaks.
 
 ```stet
 import desk/mailboxes { Limits, Mask, Message }
@@ -269,87 +224,27 @@ fn main() {
   ]
 
   for each in script.run([Limits { capacity: 1 }], tasks).deliveries {
-    Console.print("{each.message.payload} waited {each.waited} ticks")  // 41 waited 5 ticks
+    Console.print("{each.message.payload} waited {each.waited} ticks")
   }
 }
 ```
-demo/main.stet is a longer one. It also runs a minute of a show in which nobody reads reports, where
-17,120 of 24,000 fader moves are refused without shares, and none with them. Build it with
-`stet build demo/main.stet -o tmp/demo`.
+```text
+41 waited 5 ticks
+```
 
-## Speed
-These are from one x86-64 core. bench/console.stet runs a large console's traffic, with 64 tasks, 16
-mailboxes of 256 places and 16-byte payloads, in a kernel of about 400 KB. Both tables were timed
-before there were shares, and what those add is below.
-
-| Load | Time |
-|-|-:|
-| 100 million sends and 57 million receives, with the scheduler that makes them | 2.8 s |
-| 20 runs of a script of a million actions | 0.6 s |
-
-bench/main.stet times one kind of call at a time.
-
-| One round | 256 messages, 16 tasks | 1,000,000 messages, 10,000 tasks |
-|-|-:|-:|
-| Send and receive, among 3 kinds | 15 ns | 60 ns |
-| Send and receive, among 32 kinds of one priority | 30 ns | 70 ns |
-| Replace a fader value | 3 ns | 45 ns |
-| Hand off, wake, and sleep again with a timeout | 20 ns | 20 ns |
-| The same, with a timeout of up to a million ticks | 40 ns | 45 ns |
-
-Choosing a message compares one number for each kind, however many are queued. A timeout of under
-1,024 ticks takes constant time, and a longer one takes time in the logarithm of the number of
-tasks.
-
-Two things take longer as a kernel grows. It's meant for tens of sleepers on a mailbox and not
-thousands, and for keys that your own program chooses.
-- A handoff to one of a mailbox's first eight sleepers needs no search, and one to a later sleeper
-  passes over those ahead of it that want other kinds. So does the first send of a kind after the
-  last such sleeper for it has woken. That's 80 ns with 63 sleepers, and 14 µs with 10,000.
-- Keys go through a fixed hash, in one table for all the mailboxes. Keys that collide make a search
-  as long as there are such messages, in any mailbox. Replacing one of 256 takes 450 ns if their
-  keys are multiples of 832,040, and under 10 ns if they're multiples of 1, 512, 1,000 or 65,536.
-
-A kernel takes about 5 KB, and 10 KB for each mailbox. Each place and each task takes a
-payload and about 40 bytes, and a task another payload and 100 bytes. `send` and `receive` are
-inlined, so if your code has to be small, call each from one function of your own.
-
-### What shares cost
-**Memory.** They account for 5 of each mailbox's 10 KB, whether it has any or not: 4 KB to line
-blocked senders up by kind, and 1 KB for the shares and counts. They add nothing to a place or a
-task.
-
-**Time.** With no shares, counting each kind makes the console's load take about 1.06 times as long
-as in the table. The times here are from a slower machine than those above.
-
-| One round | 256 messages, 16 tasks | 1,000,000 messages, 10,000 tasks |
-|-|-:|-:|
-| Send and receive, with no shares | 30 ns | 60 ns |
-| The same, in a mailbox that has shares | 40 ns | 70 ns |
-| Receive, admit a sender and block it again, with no shares (45 ns before there were any) | 60 ns | 60 ns |
-| The same, with every other task blocked at a ceiling, among 31 kinds | 90 ns | 105 ns |
-| Change a share, letting nobody in | 20 ns | 20 ns |
-
-Deciding whether a message has room takes constant time. Choosing a blocked sender compares at most
-two numbers for each kind, however many messages are queued or senders are held back. The larger
-kernel is slower because less of it is in the cache.
-
-`set_shares` looks at all 32 kinds, so with two shares it takes about seven times as long as
-`set_share`. A change takes longer for each sender that it lets in: 0.35 ms for 10,000 of them. Once
-a kind has been given a share, a mailbox runs at the speed of one that has shares, even if they're
-all taken away.
+For a longer one, run `stet run demo/main.stet` in this folder. It includes a minute of a show in
+which nobody reads reports. Without shares, 17,120 of its 24,000 fader moves are refused, and with
+them none is.
 
 ## What's proved and what's tested
-**Proved,** for any series of calls on a `Kernel`. The claims are in mailboxes.stet, and rules.stet
-defines their terms.
-- `receive` returns the most urgent message of the kinds in its mask, and the oldest among equals.
-  It takes that one away and no other, and it only comes back with nothing if nothing matches.
-  A message is as old as its `send`, unless it replaced one of the same priority and took its place.
-  `Mask.of` has just the kinds that it's given.
+**These are proved,** for any series of calls on a `Kernel`. The claims are in mailboxes.stet, and
+rules.stet and core/room/books.stet define their terms.
+- `receive` takes the most urgent message of the kinds in its mask, and the oldest among equals. It
+  takes no other, and only comes back with nothing if nothing matches. A message is as old as its
+  `send`, unless it took the place of one that it replaced. `Mask.of` has just the kinds it's given.
 - `send` hands its message to the sleeper that has slept the most ticks, of those that want it. If
-  there's none, it queues the message if that replaces a queued one or has room. Only otherwise does
-  it block, or return `:full` and change nothing. Room is as in the table under Shares, by the
-  shares that the kernel was made with, which only `set_share` and `set_shares` change.
+  there's none, it queues the message if that replaces a queued one or has room by the table above.
+  Only otherwise does it block, or return `:full` and change nothing.
 - A message without a key is never overwritten. One with a key is overwritten only by a send to its
   mailbox with the same kind and key, and at least its priority. Unless that send returns `:full`,
   no older value is left in the mailbox to arrive after the new one. That doesn't cover a value that
@@ -360,22 +255,17 @@ defines their terms.
   fewer cues are queued than the reserve.
 - A kind never has more routine messages queued than its ceiling. While it has fewer than its kept
   places, and cues are within their reserve, its routine messages never wait and are never refused.
-- `set_share` is refused in just the three cases under "Changing shares during a show", and then
-  changes nothing. Otherwise it gives the kind its new share, and lets in the blocked senders who
-  then have room. No message is lost or moves in line, and other kinds' shares and other mailboxes
-  are as they were. Every other rule here holds after it.
-- `set_shares` does the same for each kind that it names, wherever that is in the list, or else for
-  none. Its answer is as in that table. Blocked senders are let in by the new shares alone, so none
-  takes a place that they keep. `:too_many_kept` depends only on the shares and the limits, and any
-  other refusal leaves a routine message that can be received.
-- `kind_counts` gives the number of a kind's routine messages that are really queued, and the most
-  that have been after any call.
-- `Limits.allows` is true just when no kind has two shares and the kept places fit beside the
-  reserve.
-- In `counts`, `queued` is the number of messages really queued. `received` goes up by one for each
-  message that's returned or handed over, `replaced` for each queued one that's overwritten, and
-  `accepted` for each send that succeeds, at once or by waking with `:sent`. Accepted equals
-  received plus replaced plus queued.
+- A mailbox has the shares that it was made with, until `set_shares` or `set_share` changes them.
+  Each call is refused just as the table of reasons says, and then changes nothing. Otherwise each
+  named kind gets its new share, and only then are blocked senders let in. No message is lost or
+  moves in line, and other kinds' shares and other mailboxes are as they were.
+- `:too_many_kept` depends only on the shares and the limits, and any other refusal leaves a routine
+  message that can be received. `Limits.allows` is true just when no kind has two shares and the
+  kept places fit beside the reserve.
+- `counts` and `kind_counts` give the numbers of messages that are really queued, and each kind's
+  true peak. `received` counts each message that's returned or handed over, `replaced` each queued
+  one that's overwritten, and `accepted` each send that succeeds, at once or by waking with `:sent`.
+  Accepted equals received plus replaced plus queued.
 - No task sleeps while there's a message for it, and no sender is blocked while its own message has
   room. A blocked sender's message is never dropped without its sender being told why.
 - A blocked sender is only let in if its message has room. It never takes a place that could have
@@ -385,51 +275,125 @@ defines their terms.
 - `next_woken` reports each woken task once, with the outcome that it was given, and only returns
   none when no task is woken. `waited` runs from the call that blocked until the wait ended, which
   for a timeout is its deadline, however far the clock jumps.
-- No index, sum or conversion in the kernel can fail, and it always has a slot for a message. Each
-  of its loops ends, with its work done.
+- No index, sum or conversion in the kernel can fail, it always has a slot for a message, and each
+  of its loops ends. No call that edits it allocates, unless your own `on_replaced` does.
 
-The compiler also checks that `send`, `send_reporting`, `receive`, `set_share`, `set_shares`,
-`advance_to`, `cancel` and `next_woken` never allocate. That leaves out whatever your own
-`on_replaced` does.
+The proofs cover the payloads and closures that this package itself uses, such as an Int payload.
+For your own, your build only proves again that the kernel's checks on indexes, sums and the like
+can't fail, and most of those checks still run. So `stet check` says that it leaves some guards to
+`stet prove`, and a first `stet add` or release can take a minute or two.
 
-**Where the proofs stop.** The rules above are proved for the payloads and closures that this
-package itself uses, such as an Int payload. For your own, your program's build proves again just
-that the kernel's guards can't fail, which are its checks on indexes, sums and the like. So `stet
-check` says that it leaves some guards to `stet prove`, and a first `stet add` or release can take a
-minute.
+**These are only tested.**
+- The order of wakeups is tested, and so is which sleeper gets a message, of those that fell asleep
+  on the same tick.
+- The `change_shares` loop above ends, passes on every message that it takes, and takes none for a
+  change that can never be made.
+- Your `on_replaced` is called just once for each replaced message, and for nothing else. The proof
+  stops at a one-line helper that calls it, and would allow one message to be reported twice in
+  place of another.
+- No call uses AVX. That depends on the compiler, and is tested on x86-64 Linux, with payloads of
+  16, 32, 48 and 64 bytes and with profiles. Other sizes and builds are tested by hand.
+- `Kernel.new` touches all of its storage. That depends on the compiler too, and is tested on Linux
+  with up to 200,000 tasks.
+- A call takes no longer with more messages queued, which is only measured by hand.
+- Scripted runs are tested. The runner allocates, and has the 22 guards and 4 loops that `stet add`
+  counts as unproved, and 2 calls of `panic`. A program that doesn't import `script` has none.
 
-**Checked on every call.** The caller's mistakes that are listed above panic. So does a kernel that
-has queued 2^59 messages or started 2^63 long timeouts, and a mailbox whose totals outgrow an Int.
-The kernel has no other panics, but `Kernel.new` stops the program if there isn't the memory for it.
-Most of the kernel's indexes keep their run-time checks, though they're proved.
+The tests also compare random calls and scripts with plain versions that search lists, and look in
+them for lost messages, stale fader values, late wakeups, and cues or faders that were crowded out.
+`stet prove` checks the proofs, `stet test --scripts` runs the tests, and test/README.md lists them.
 
-**Only tested.**
-- Which sleeper gets a message, of those that fell asleep on the same tick.
-- The order of wakeups.
-- The `change_shares` loop above, in demo/changing.tests: that it ends, passes on every message that
-  it takes, and takes none for a change that can never be made.
-- That a call takes no longer with more messages queued, which bench/main.stet measures by hand.
-- That your `on_replaced` is called just once for each replaced message, and for nothing else. The
-  proof stops at a one-line helper that calls it, and would allow one replaced message to be
-  reported twice in place of another.
-- That a call uses no AVX, which depends on the compiler. For x86-64 Linux, test/no_avx_in_calls.sh
-  follows every path that doesn't panic through each call's machine code, with payloads of 16, 32,
-  48 and 64 bytes. It refuses AVX, `simd`, and the scans and shifts that a profile could turn into
-  AVX. test/no_avx_in_loops.sh makes each call in a loop, test/no_avx_with_profiles.sh does that with
-  drawn profiles, and test/timer_register.sh watches a register across a profiled timer handler.
-  The scripts in slow/, which are run by hand, try each size from 1 to 64, other shapes, `--min`,
-  every call inlined, and a release with a profile.
-- That `Kernel.new` touches all of its storage, which depends on the compiler too. On Linux,
-  test/page_faults.sh uses every slot, timer and wakeup of kernels of up to 200,000 tasks, and
-  counts no page faults.
-- Scripted runs. The runner allocates, and has 22 guards, 2 calls of `panic` and 4 loops that aren't
-  proved safe or finite. Those are the guards and loops that `stet add` counts, and a program that
-  doesn't import `script` has none of them.
+## Warnings and limits
+### What panics
+These are checked on every call, and are the caller's mistakes.
+- A mailbox or a task is unknown, a task waits when it isn't running, or the clock goes back.
+  `is_running` and a wait of 0 ticks accept any task.
+- A `Share` keeps more than its own ceiling, so compare an operator's two numbers before you make
+  one. A ceiling may be above the capacity.
+- One list has two shares for a kind, or a new kernel's list keeps more than the capacity less the
+  reserve. `limits.allows(shares)` tests a list for both.
+- A new kernel is given more lists of shares than it has mailboxes.
 
-With shares and without, random steps and random scripts are compared with plain versions that
-search lists (tests/model.tests and tests/plain_run.tests), and random scripts are searched for lost
-messages, stale fader values, late wakeups, and cues or faders that were crowded out
-(tests/harm.tests). Random changes of one share and of several are compared and searched in the same
-ways. test/console.sh checks the answers to the console's whole load, and test/importer.sh that the
-first example above can be released as a project of its own. slow/importer.sh, which is run by hand,
-does that for a program with its own payload, closure and shares, changes of share, and a script.
+A kernel also panics once it has queued 2^59 messages or started 2^63 timeouts of 1,024 ticks or
+more, and when a mailbox's totals outgrow an Int. It has no other panics, but `Kernel.new` stops the
+program if there isn't the memory for it.
+
+If your shares are only known at run time, `stet check` gives a **`slow-guard` warning** where you
+call `Kernel.new` or `set_shares`, since checking them takes a loop. That loop is short, as a list
+can only have 32 shares. To quiet it, write `// allow(slow-guard): why` above the call.
+
+### Memory
+A kernel takes about 5 KB, and 10 KB for each mailbox, half of which is for shares whether it has
+any or not. Each place and each task takes a payload and about 40 bytes, and a task takes another
+payload and 100 bytes. `send` and `receive` are inlined, so if your code has to be small, call each
+from one function of your own.
+
+`Kernel.new` allocates all of that, so it needs a heap, which rules out a `--freestanding` build. It
+also touches every page, so that no later call takes a page fault. **The host has to keep that
+storage resident,** along with the `Kernel` value itself, the program's code and constants, and the
+handler's stack. On Linux, call `mlockall`. Also turn transparent huge pages off, and don't fork
+afterward, since each can make a resident page fault.
+
+### Interrupt handlers
+With a payload of **up to 64 bytes**, a handler on x86-64 can make any call on a kernel that's
+already made. It has to save **the general registers, the flags and the SSE registers** (xmm0 to
+xmm15), and no others, since no such call uses an AVX register or instruction unless it panics.
+
+- A kernel has no lock, so a handler mustn't interrupt another call on the same kernel.
+- **With a larger payload, any call may use AVX,** so the handler has to save the AVX state too.
+  `Kernel.new` and scripted runs may use AVX with any payload, and aren't for handlers.
+- **The handler itself mustn't be built for AVX,** since calls are inlined into it. Calling a kernel
+  doesn't cause that, even in a loop, but other code in the handler or its `on_replaced` can:
+  `simd`, or a loop that has vector work, a bit scan, a shift by a variable or a `mul_high`.
+  `Mask.of` has such a loop unless its kinds are written out, so make any other mask beforehand.
+- The promise is for `stet build` and `stet release`, with a profile (a .counts file) or without.
+  **It leaves out `--dev` and `--debug` builds,** and the build with counters that `--profile` runs
+  your command on. Don't run those under real interrupts, unless their handlers save the AVX state.
+
+**Check each build that you ship,** and again whenever its profile or Stet changes, since the
+promise also leaves out any build that fails this check. A package can't forbid AVX, so this one
+avoids all that's known to bring it in, but another profile or version of Stet may differ. This
+lists the functions that are built for AVX in the program that `stet release` writes. For a library,
+give it the .a file.
+
+```sh
+nm out/main | grep _v3
+```
+
+It mustn't list your handler, a function that it calls or is inlined into, or any of this package's
+but a `new` or the script runner's. If it does, delete the .counts file and build again, or have
+that handler save the AVX state. `stet asm HANDLER PROGRAM` finds a handler wherever it was inlined,
+and says "AVX2 copy" if it's built that way.
+
+## Speed
+These times are all from one core of an Intel Xeon, and each is the middle of five runs. To get your
+own, run `stet build bench/main.stet -o tmp/bench` in this folder, and then `tmp/bench`.
+
+| One round | 256 messages, 16 tasks | 1,000,000 messages, 10,000 tasks |
+|-|-:|-:|
+| Send and receive, among 3 kinds | 35 ns | 75 ns |
+| The same, in a mailbox that has shares | 45 ns | 85 ns |
+| Send and receive, among 32 kinds of one priority | 65 ns | 105 ns |
+| Replace a fader value | 7 ns | 90 ns |
+| Hand off, wake, and sleep again with a timeout | 35 ns | 40 ns |
+| The same, with a timeout of up to a million ticks | 65 ns | 75 ns |
+| Receive, admit a sender and block it again | 65 ns | 65 ns |
+| The same, with every other task blocked at a ceiling | 95 ns | 115 ns |
+| Change a share by `set_share`, letting nobody in | 18 ns | 17 ns |
+| Change two shares by `set_shares`, letting nobody in | 120 ns | 115 ns |
+
+bench/console.stet runs a large console's traffic, with 64 tasks and 16 mailboxes of 256 places. Its
+100 million sends and 57 million receives take 5.4 s, with the scheduler that makes them, and 20
+runs of a script of a million actions take 1.3 s.
+
+Choosing a message or a blocked sender compares at most two numbers for each kind, however many are
+queued, so the larger kernel is slower because less of it is in the cache. A mailbox that has ever
+had a share runs at the speed of one that has shares. These things do take longer as a kernel grows.
+- **A mailbox is meant for tens of sleepers, and not thousands.** A handoff to one after the first
+  eight passes over those ahead of it that want other kinds, and so does the next send of a kind
+  once the last such sleeper for it has woken. A round takes 120 ns with 63, and 18 µs with 10,000.
+- **Keys should be ones that your own program chooses.** They go through a fixed hash, in one table
+  for all the mailboxes, and those that collide are searched. Replacing one of 256 takes 650 ns if
+  they're multiples of 832,040, and under 15 ns if they're multiples of 1, 512, 1,000 or 65,536.
+- A change of shares takes longer for each sender that it lets in, which is 0.35 ms for 10,000.
+- A timeout of 1,024 ticks or more takes time in the logarithm of the number of tasks.

@@ -32,6 +32,6 @@ looks at one of them. Their programs are in test/interrupt/.
 |-|-|
 | test/page_faults.sh | Uses all the storage of kernels of several sizes, and counts page faults. |
 | test/console.sh | Runs bench/console.stet, and compares its answers with console.expected. |
-| test/readme_changing.sh | Runs README.md's way to change shares. |
+| test/readme.sh | Runs each example in README.md, and compares what it prints. |
 | test/importer.sh | Releases README.md's first example as a project of its own. |
 | slow/importer.sh | Releases a program that has its own payload, closure, shares and script. |
