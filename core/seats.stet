@@ -191,6 +191,7 @@ inline fn set_group(edit wanting: [u8; wanting_size], group: Int, seat: Seat, ma
       }
   }
 
+  // The bytes outside the word are as they were.
   prove every at in 0..wanting_size {
     start <= at < start + group_size or wanting[at] == (old wanting)[at]
   }
